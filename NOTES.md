@@ -1,0 +1,24 @@
+# Notes
+
+## Open questions
+SPEC.md is a short brief, so these were decided here.
+
+- **What does the error allowance apply to?** To each entry of the table, as a relative part and an
+  absolute part, of which the larger counts. It isn't an average, and isn't a limit on the flows,
+  though a limit on those follows from it.
+- **What are the units?** Exchange areas are in square meters, temperatures in kelvins, and the
+  integer flows in nanowatts. A positive flow heats its surface.
+- **What if the engineer's table isn't symmetric?** Each pair is asked for once, with the lower
+  number first, so the other half is never seen. Averaging the halves is left to the caller.
+- **Should an operator be saved to a file?** The brief doesn't ask for it, so it lives in memory.
+
+## Rules that must always hold
+1. The exchange between two surfaces is exactly the same in both directions.
+2. No heat is made or lost: the net flows sum to exactly zero.
+3. Equal temperatures produce no flow.
+4. Every packed exchange is within my allowance. A block that fails its check is split or stored
+   more precisely.
+5. Heat never runs from cold to hot: no packed exchange is negative, so the hottest surface never
+   gains heat and the coldest never loses any.
+6. The flows are those of the packed table, and the whole table is never held in memory.
+7. The breakdown accounts for every byte of data that the operator keeps.
