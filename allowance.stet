@@ -1,0 +1,27 @@
+// The error check that every block has to pass.
+
+// The finest absolute allowance, in square meters. It's a few quanta, so rounding can always meet
+// it.
+pub const min_absolute = 1e-21
+
+// How far each packed exchange may be from the true one. The larger of the two parts counts.
+pub data Allowance {
+  relative: F64,  // A share of the true exchange, so 0.01 is one percent.
+  absolute: F64,  // In square meters. An exchange this small may be dropped.
+}
+
+// A relative part of 1 or more would accept a table of zeros, and was probably meant as a
+// percentage.
+pub fn Allowance.is_valid(self) -> Bool {
+  0.0 <= @relative < 1.0 and @absolute >= min_absolute and @absolute.is_finite()
+}
+
+pub inline fn Allowance.for_entry(self, exact: F64) -> F64 {
+  share = @relative * exact
+  if share > @absolute { share } else { @absolute }
+}
+
+// A negative exchange is refused however close it is, since it would move heat from cold to hot.
+pub inline fn Allowance.accepts(self, exact: F64, packed: F64) -> Bool {
+  (packed >= 0.0) & ((packed - exact).abs() <= @for_entry(exact))
+}
