@@ -1,0 +1,58 @@
+// Tables for the tests.
+
+import random
+import ./grouping { Position }
+
+// A table that's written out in full, row by row.
+pub data Model { positions: List<Position>, areas: List<F64> }
+
+pub fn Model.area(self, a: Int, b: Int) -> F64 { @areas[a * @positions.size + b] }
+
+pub fn Model.of(take positions: List<Position>, area: fn(Int, Int) -> F64) -> Model {
+  count = positions.size
+  var areas = List.filled(count * count, 0.0)
+  for a in 0..count {
+    for b in a + 1..count {
+      areas[a * count + b] = area(a, b)
+      areas[b * count + a] = areas[a * count + b]
+    }
+  }
+
+  Model { positions, areas }
+}
+
+// Surfaces scattered along a boom, whose exchange falls with the square of their distance.
+pub fn boom(count: Size, seed: Int = 1) -> Model {
+  var rng = random.new(seed)
+  positions = List.filled_by(count, _ => Position {
+    x: rng.float() * 8.0,
+    y: rng.float() * 0.2,
+    z: rng.float() * 0.2,
+  })
+
+  Model.of(positions, (a, b) => {
+    (p, q) = (positions[a], positions[b])
+    1e-5 / ((p.x - q.x).powi(2) + (p.y - q.y).powi(2) + (p.z - q.z).powi(2) + 0.01)
+  })
+}
+
+pub type Texture = smooth | noisy | shadowed | spiked | uneven | sparse
+
+// A boom whose table is roughened in one of the ways that real ones are, and scaled.
+pub fn rough_boom(count: Size, texture: Texture, scale: F64, seed: Int) -> Model {
+  var rng = random.new(seed)
+  plain = boom(count, seed)
+  sizes = List.filled_by(count, _ => F64(1).ldexp(-rng.below(14)))
+  Model.of(plain.positions, (a, b) => {
+    factor = match texture {
+      :smooth => 1.0
+      :noisy => rng.float()
+      :shadowed => if plain.positions[a].y + plain.positions[b].y > 0.25 { 0.0 } else { 1.0 }
+      :spiked => if rng.chance(0.001) { 100.0 } else { 1.0 }
+      :uneven => sizes[a] * sizes[b]
+      :sparse => if rng.chance(0.01) { 1.0 } else { 0.0 }
+    }
+
+    plain.area(a, b) * factor * scale
+  })
+}
