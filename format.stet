@@ -142,4 +142,7 @@ pub fn Tile.quanta_at(self, row: Size, column: Size) -> i128 {
   quanta
 }
 
+// A tile, and the slots of its first row and first column.
+pub data PlacedTile { row: Size, column: Size, tile: Tile }
+
 pub fn square_meters(quanta: i128) -> F64 { F64(quanta) * step_of(0) }

@@ -9,7 +9,7 @@ pub module
 
 import parallel
 import ./allowance
-import ./format { Span, Tile, max_tile_size }
+import ./format { PlacedTile, Span, max_tile_size }
 import ./grouping { leaf_size }
 import ./packing
 import ./sheet { Sheet }
@@ -32,9 +32,6 @@ TableError is Shown {
     }
   }
 }
-
-// A tile, and the slots of its first row and first column.
-type PlacedTile { row: Size, column: Size, tile: Tile }
 
 // A packed table.
 pub type Operator {
