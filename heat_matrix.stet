@@ -12,15 +12,22 @@ import ./allowance
 import ./format { PlacedTile, Span, max_tile_size }
 import ./grouping { leaf_size }
 import ./packing
+import ./product { Level }
 import ./sheet { Sheet }
+import ./thermal { Scale }
 
 pub type Allowance = allowance.Allowance
+pub type FlowError = thermal.FlowError
 pub type Position = grouping.Position
 
 // The most exchange that a table may hold, in square meters. It keeps exact sums within 128 bits.
 pub const max_exchange = 1e7
 
-pub type TableError = bad_allowance | bad_position(Size) | bad_exchange(Size, Size)
+pub type TableError =
+  | bad_allowance
+  | bad_position(Size)
+  | bad_exchange(Size, Size)
+  | too_much_exchange
 
 TableError is Shown {
   fn text(self) -> Text {
@@ -29,6 +36,7 @@ TableError is Shown {
       :bad_position(surface) => "the position of surface {surface} isn't finite"
       :bad_exchange(a, b) =>
         "the exchange between surfaces {a} and {b} isn't from 0 to {max_exchange} square meters"
+      :too_much_exchange => "the exchanges add up to more than {max_exchange} square meters"
     }
   }
 }
@@ -38,6 +46,7 @@ pub type Operator {
   slots: List<Size>,  // Each surface's slot.
   tile_size: Span,
   tiles: List<PlacedTile>,  // The tiles on and above the diagonal, column by column.
+  totals: List<i128>,       // Each slot's exchange with all the others, in quanta.
 }
 
 // Packs the table whose entries `exchange` gives, as exchange areas in square meters.
@@ -79,7 +88,14 @@ fn compress_in_tiles(
     PlacedTile { row, column, tile: packing.pack(sheet, allowed) }
   })
 
-  Operator { slots, tile_size, tiles }
+  totals = product.multiply(tiles, List<Level>.filled(order.size.round_up(leaf_size), 1))
+
+  // Each pair is in the totals of both its surfaces.
+  if totals.sum(total => format.square_meters(total)) > 2.0 * max_exchange {
+    fail :too_much_exchange
+  }
+
+  Operator { slots, tile_size, tiles, totals }
 }
 
 // Asks for the exchanges between two lists of surfaces. The padding that fills out the last leaf
@@ -121,4 +137,18 @@ fn Operator.quanta_at(self, row: Size, column: Size) -> i128 {
   tiles_across = column / @tile_size
   placed = @tiles[tiles_across * (tiles_across + 1) / 2 + row / @tile_size]
   placed.tile.quanta_at(row - placed.row, column - placed.column)
+}
+
+// Returns the heat that each surface gains, in nanowatts, given each one's temperature in kelvins.
+// For surface a, that's the sum over b of `exchange(a, b) * σ * (kelvins[b]^4 - kelvins[a]^4)`.
+pub fn Operator.net_flows(self, kelvins: [F64]) -> List<Int> fails FlowError {
+  if kelvins.size != @slots.size { fail :wrong_count(kelvins.size, @slots.size) }
+  scale = Scale.of(kelvins) else return List.filled(kelvins.size, 0)
+
+  var levels = List<Level>.filled(@totals.size, 0)
+  for surface, slot in @slots { levels[slot] = scale.level(kelvins[surface]) }
+
+  received = product.multiply(@tiles, levels)
+  exact = @slots.map(slot => received[slot] - @totals[slot] * levels[slot])
+  thermal.to_nanowatts(exact, scale.unit_in_nanowatts())
 }

@@ -70,3 +70,71 @@ test "a bad exchange is refused, with its pair" {
     1.0
   }) fails :bad_exchange(3, 37)
 }
+
+// The Stefan-Boltzmann law, in nanowatts for each square meter.
+fn emitted(kelvin: F64) -> F64 { 5.670374419e-8 * kelvin.powi(4) * 1e9 }
+
+test "heat flows from a warm plate to a cold one" {
+  operator = compress([origin, origin], one_percent, (_, _) => 0.5)
+
+  // Half of 5.670374419e-8 * (300^4 - 100^4) is 226.81497676 W.
+  expect operator.net_flows([300.0, 100.0]) == [-226_814_976_760, 226_814_976_760]
+}
+
+test "flows balance, follow the packed table, and never run from cold to hot" (
+  texture: Texture,
+  seed: u32,
+) {
+  set_time_limit(120s)
+  (model, allowed) = any_case(texture, seed)
+  operator = packed(model, allowed)
+  var rng = random.new(seed)
+  kelvins = model.positions.map(_ => (40.0 + 400.0 * rng.float()).clamp(100.0, 400.0))
+  flows = operator.net_flows(kelvins)
+  expect flows.size == kelvins.size and flows.sum() == 0
+
+  level_size = (emitted(400.0) - emitted(100.0)) / F64(1 << 30)
+  for a, flow in flows {
+    var expected = 0.0, total = 0.0
+    for b, kelvin in kelvins {
+      area = operator.exchange(a, b)
+      expected += area * (emitted(kelvin) - emitted(kelvins[a]))
+      total += area
+    }
+
+    expect (F64(flow) - expected).abs() <= 1.0 + total * level_size
+    expect (kelvins[a] < 400.0 or flow <= 0) and (kelvins[a] > 100.0 or flow >= 0)
+  }
+}
+
+test "equal temperatures produce no flow" {
+  count = each(0, 1, 100)
+  kelvins = List.filled(count, each(0.0, 2.7, 293.15, 1e70))
+  expect packed(boom(count), one_percent).net_flows(kelvins) == List.filled(count, 0)
+}
+
+test "surfaces at one temperature have no flow, whatever goes on where they can't see" {
+  plain = boom(200)
+  model =
+    Model.of(plain.positions, (a, b) => if (a < 150) == (b < 150) { plain.area(a, b) } else { 0.0 })
+  kelvins = List.filled_by(200, i => if i < 150 { 293.15 } else { F64(2 * i) })
+  flows = packed(model, Allowance { relative: 0.01, absolute: 1e-21 }).net_flows(kelvins)
+  expect flows[..150].all(flow => flow == 0) and flows[199] < 0
+}
+
+test "bad temperatures are refused" {
+  operator = compress([origin, origin], one_percent, (_, _) => 1.0)
+  expect operator.net_flows([300.0]) fails :wrong_count(1, 2)
+  expect operator.net_flows([
+    300.0,
+    each(-1.0, F64.nan(), F64.infinity(), 1e80),
+  ]) fails :bad_temperature(1)
+  expect operator.net_flows([0.0, 1e6]) fails :too_much_heat
+}
+
+test "the largest table works, and a larger one is refused" {
+  operator = compress([origin, origin], one_percent, (_, _) => 9.99e6)
+  watts = F64(operator.net_flows([0.0, 100.0])[0]) / 1e9
+  expect watts.is_near(operator.exchange(0, 1) * 5.670374419, 1e-6)
+  expect compress([origin, origin, origin], one_percent, (_, _) => 4e6) fails :too_much_exchange
+}

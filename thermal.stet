@@ -1,0 +1,81 @@
+// The two ends of a flow calculation, which are the only places where it rounds: temperatures to
+// levels, and exact flows to nanowatts.
+
+import ./format
+import ./product { Level, max_level }
+
+// The Stefan-Boltzmann constant, in nanowatts for each square meter and kelvin to the fourth.
+const stefan_boltzmann = 56.70374419
+
+// Flows are differences of running totals, so this is half the range of an Int.
+const max_nanowatts = (1 << 62) - 1
+
+pub type FlowError =
+  | wrong_count(Size, Size)  // How many temperatures there were, and how many surfaces.
+  | bad_temperature(Size)
+  | too_much_heat
+
+FlowError is Shown {
+  fn text(self) -> Text {
+    match self {
+      :wrong_count(given, needed) => "there are {given} temperatures for {needed} surfaces"
+      :bad_temperature(surface) =>
+        "the temperature of surface {surface} is negative, too large or not a number"
+      :too_much_heat => "the flows are too large to count in nanowatts"
+    }
+  }
+}
+
+fn fourth_power(kelvin: F64) -> F64 { (kelvin * kelvin) * (kelvin * kelvin) }
+
+// Spreads the levels evenly over the fourth powers from the coldest surface to the hottest.
+pub type Scale { lowest: F64, spread: F64 }
+
+// Returns none if no two temperatures differ.
+pub fn Scale.of(kelvins: [F64]) -> Scale? fails FlowError {
+  var lowest = F64.infinity(), highest = 0.0
+  for surface, kelvin in kelvins {
+    power = fourth_power(kelvin)
+    if not (kelvin >= 0.0 and power.is_finite()) { fail :bad_temperature(surface) }
+    if power < lowest { lowest = power }
+    if power > highest { highest = power }
+  }
+
+  if highest > lowest { Scale { lowest, spread: highest - lowest } } else { none }
+}
+
+pub fn Scale.level(self, kelvin: F64) -> Level {
+  share = (fourth_power(kelvin) - @lowest) / @spread
+  steps = (share * F64(2 * max_level)).round_half_even().to_int(0, 2 * max_level)
+    else panic("the scale was made from this temperature")
+  Level(steps - max_level)
+}
+
+// The flow through one quantum of exchange, between surfaces that are one level apart.
+pub fn Scale.unit_in_nanowatts(self) -> F64 {
+  @spread / F64(2 * max_level) * format.square_meters(1) * stefan_boltzmann
+}
+
+// Rounds exact flows that balance to whole nanowatts that balance too.
+//
+// Rounding each by itself would make or lose heat. So this rounds their running total, which
+// starts and ends at zero, and returns its steps.
+pub fn to_nanowatts(exact: [i128], unit: F64) -> List<Int> fails FlowError {
+  var flows = List<Int>(), total: i128 = 0, rounded = 0
+  flows.reserve(exact.size)
+  for flow in exact {
+    total += flow
+    next = nearest_nanowatt(total, unit)
+    flows.push(next - rounded)
+    rounded = next
+  }
+
+  if total != 0 { panic("the flows through a symmetric table balance") }
+  flows
+}
+
+fn nearest_nanowatt(amount: i128, unit: F64) -> Int fails FlowError {
+  if amount == 0 { return 0 }
+  (F64(amount) * unit).round_half_even().to_int(-max_nanowatts, max_nanowatts)
+    else fail :too_much_heat
+}
