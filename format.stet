@@ -33,10 +33,32 @@ pub fn Region.has(self, row: Int, column: Int) -> Bool {
 // The number of bytes in a code.
 pub type Width = Int where 1 <= it <= 2
 
+pub const max_patterns = 48
+pub type PatternCount = Int where 0 <= it <= max_patterns
+
 // What follows a block's header.
 pub type Form =
   // An unsigned code for each entry of one leaf against another, row by row.
   | entries(Width)
+  // So many patterns with codes of two bytes, and then so many with codes of one. A pattern is a
+  // weight of two bytes, a signed code for each row, and a signed code for each column. It adds
+  // the product of those three to each entry.
+  | patterns(PatternCount, PatternCount)
+
+pub const weight_size = 2
+
+// A weight times a code is below 2^23, so that a product with a tile of levels fits in an Int.
+pub fn max_weight(width: Width) -> Int {
+  if width == 1 { 65_535 } else { 255 }
+}
+
+pub fn max_code(width: Width) -> Int {
+  if width == 1 { 127 } else { 32_767 }
+}
+
+pub inline fn Region.pattern_size(self, width: Width) -> Size {
+  weight_size + (@rows + @columns) * width
+}
 
 pub data Header { region: Region, shift: Shift, form: Form }
 
@@ -46,6 +68,7 @@ fn Header.bytes(self) -> [u8; header_size] {
   Region { row, column, rows, columns } = @region
   form: [Int; 3] = match @form {
     :entries(width) => [width, 0, 0]
+    :patterns(wide, narrow) => [0, wide, narrow]
   }
 
   fields = [
@@ -71,13 +94,15 @@ inline fn Header.read(bytes: [u8]) -> Header {
     columns: Int(bytes[3]) * leaf_size,
   }
 
-  Header { region, shift: bytes[4], form: :entries(bytes[5]) }
+  form: Form = if bytes[5] == 0 { :patterns(bytes[6], bytes[7]) } else { :entries(bytes[5]) }
+  Header { region, shift: bytes[4], form }
 }
 
 // The number of bytes that follow this header.
 pub fn Header.body_size(self) -> Size {
   match @form {
     :entries(width) => leaf_size * leaf_size * width
+    :patterns(wide, narrow) => wide * @region.pattern_size(2) + narrow * @region.pattern_size(1)
   }
 }
 
@@ -89,12 +114,35 @@ pub inline fn unsigned_code<width>(codes: [u8], at: Size) -> Int {
   if width == 1 { codes[at] } else { codes.load_le16(2 * at) }
 }
 
+pub inline fn signed_code<width>(codes: [u8], at: Size) -> Int {
+  require (at + 1) * width <= codes.size
+
+  if width == 1 { i8.wrap(codes[at]) } else { i16.wrap(codes.load_le16(2 * at)) }
+}
+
 // Returns what this block adds to one entry, in steps. The position is within the block.
 fn Block.steps_at(self, row: Size, column: Size) -> Int {
   match @header.form {
     :entries(1) => unsigned_code<1>(@body, row * leaf_size + column)
     :entries(_) => unsigned_code<2>(@body, row * leaf_size + column)
+    :patterns(wide, _) => {
+      region = @header.region
+      split = wide * region.pattern_size(2)
+      pattern_steps<2>(@body[..split], region, row, column)
+        + pattern_steps<1>(@body[split..], region, row, column)
+    }
   }
+}
+
+fn pattern_steps<width>(patterns: [u8], region: Region, row: Size, column: Size) -> Int {
+  var steps = 0
+  for pattern in patterns.chunks(region.pattern_size(width)) {
+    codes = pattern[weight_size..]
+    steps += Int(pattern.load_le16(0)) * signed_code<width>(codes, row)
+      * signed_code<width>(codes, region.rows + column)
+  }
+
+  steps
 }
 
 pub type Tile { bytes: List<u8> = [] }

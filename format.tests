@@ -18,3 +18,18 @@ test "blocks that cover the same entry add up, and the rest is zero" {
     expect tile.quanta_at(row, column) == 0
   }
 }
+
+test "an entry of a block of patterns is the sum of their products" {
+  var wide = List.filled(2 + 2 * 96, u8(0)), narrow = List.filled(2 + 96, u8(0)), tile = Tile.new()
+  for (at, code) in [(0, 3), (1 + 40, 1000), (1 + 64 + 7, 2000)] {
+    wide.store_le16(2 * at, u16(code))
+  }
+
+  narrow.store_le16(0, 500)
+  narrow[2 + 40] = u8.wrap(-4)
+  narrow[2 + 64 + 7] = 9
+  region = Region { row: 0, column: 64, rows: 64, columns: 32 }
+  tile.add(Header { region, shift: 1, form: :patterns(1, 1) }, wide + narrow)
+  expect tile.quanta_at(40, 71) == 2 * (3 * 1000 * 2000 - 500 * 4 * 9)
+  expect tile.quanta_at(41, 71) == 0
+}
