@@ -6,6 +6,9 @@
 // The size of the smallest group.
 pub const leaf_size = 32
 
+// Groups are distant if the gap between them is more than this share of the smaller one's diagonal.
+const min_gap = 0.1
+
 // The center of a surface. Any unit of length will do.
 pub data Position { x: F64, y: F64, z: F64 }
 
@@ -41,6 +44,28 @@ fn Bounds.extent(self, axis: Axis) -> F64 { @high.along(axis) - @low.along(axis)
 fn Bounds.longest_axis(self) -> Axis {
   longer: Axis = if @extent(:y) > @extent(:x) { :y } else { :x }
   if @extent(:z) > @extent(longer) { :z } else { longer }
+}
+
+fn Bounds.diagonal(self) -> F64 { @extent(:x).hypot(@extent(:y)).hypot(@extent(:z)) }
+
+// The distance between the nearest points of two boxes.
+fn Bounds.gap(self, other: Bounds) -> F64 {
+  var gap = 0.0
+  for axis in Axis.all {
+    apart =
+      max(@low.along(axis) - other.high.along(axis), other.low.along(axis) - @high.along(axis))
+    if apart > 0.0 { gap = gap.hypot(apart) }
+  }
+
+  gap
+}
+
+// Says whether two groups are far enough apart that their exchange is likely to be smooth.
+pub fn are_distant(a: [Position], b: [Position]) -> Bool {
+  require a.size > 0, b.size > 0
+
+  (first, second) = (Bounds.around(a), Bounds.around(b))
+  first.gap(second) > min_gap * min(first.diagonal(), second.diagonal())
 }
 
 // Returns the number of the surface in each slot.

@@ -73,6 +73,7 @@ fn compress_in_tiles(
   if positions.find_where(at => not at.is_finite()) is some(surface) { fail :bad_position(surface) }
 
   order = grouping.order_by_position(positions)
+  placed = order.map(surface => positions[surface])
   var slots = List<Size>.filled(order.size, 0)
   for slot, surface in order { slots[surface] = slot }
 
@@ -85,7 +86,13 @@ fn compress_in_tiles(
     rows = order[row..].first_items(tile_size)
     columns = order[column..].first_items(tile_size)
     sheet = read_sheet(rows, columns, row == column, exchange)
-    PlacedTile { row, column, tile: packing.pack(sheet, allowed) }
+    tile = packing.pack(
+      sheet,
+      placed[row..].first_items(tile_size),
+      placed[column..].first_items(tile_size),
+      allowed,
+    )
+    PlacedTile { row, column, tile }
   })
 
   totals = product.multiply(tiles, List<Level>.filled(order.size.round_up(leaf_size), 1))

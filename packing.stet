@@ -3,16 +3,18 @@
 import ./allowance { Allowance }
 import ./entries
 import ./format { Region, Span, Tile, max_tile_size }
-import ./grouping { leaf_size }
+import ./grouping { Position, leaf_size }
+import ./patterns
 import ./sheet { Sheet }
 
-type Packer { sheet: read Sheet, allowance: Allowance }
+// `rows` and `columns` have the positions of the sheet's surfaces, without its padding.
+type Packer { sheet: read Sheet, rows: [Position], columns: [Position], allowance: Allowance }
 
-pub fn pack(sheet: Sheet, allowance: Allowance) -> Tile {
+pub fn pack(sheet: Sheet, rows: [Position], columns: [Position], allowance: Allowance) -> Tile {
   require allowance.is_valid()
 
   var tile = Tile.new()
-  Packer { sheet, allowance }.add(edit tile, sheet.whole(), max_tile_size)
+  Packer { sheet, rows, columns, allowance }.add(edit tile, sheet.whole(), max_tile_size)
   tile.finish()
   tile
 }
@@ -22,6 +24,11 @@ fn Packer.add(self, edit tile: Tile, region: Region, size: Span) {
   decreases size
 
   if @allowance.accepts(@sheet.peak(region), 0.0) { return }
+  if @is_distant(region)
+      and patterns.try_add_patterns(edit tile, @sheet, region, @allowance, pattern_budget(region)) {
+    return
+  }
+
   if size <= leaf_size {
     entries.add_entries(edit tile, @sheet, region, @allowance)
     return
@@ -41,3 +48,13 @@ fn Packer.add(self, edit tile: Tile, region: Region, size: Span) {
     }
   }
 }
+
+fn Packer.is_distant(self, region: Region) -> Bool {
+  grouping.are_distant(
+    @rows[region.row..].first_items(region.rows),
+    @columns[region.column..].first_items(region.columns),
+  )
+}
+
+// Patterns never take more than a byte for each entry, which is the least that entries would.
+fn pattern_budget(region: Region) -> Size { region.rows * region.columns }

@@ -1,0 +1,196 @@
+// Packs a smooth region as a few rounded row and column patterns, by cross approximation.
+//
+// The search goes round the region's rows, and checks each against the rounded patterns so far.
+// Where an entry misses, the error along a row and a column near it becomes the next pattern. It
+// ends once every row has passed since the last change, so the search is also the error check.
+
+import ./allowance { Allowance }
+import ./format {
+  Header, Region, Shift, Tile, Width, max_code, max_patterns, max_weight, quantum_exponent, step_of,
+}
+import ./grouping { leaf_size }
+import ./sheet { Sheet }
+
+// The region's peak takes this many bits of steps, which is about the most that a pattern of
+// one-byte codes can reach.
+const peak_bits = 30
+
+// Rows are visited this far apart, so that a bad part shows up early. It's a prime that divides no
+// region's height, so every row gets its turn.
+const row_stride = 619
+
+// One-byte codes are used if their rounding takes no more than this share of the allowance.
+const rounding_share = 0.3
+
+// The codes are whole numbers. Their products and sums stay below 2^53, so floats hold them
+// exactly.
+type Pattern { width: Width, weight: Int, row_codes: List<F64>, column_codes: List<F64> }
+
+// One row and one column of the error that's left, which meet at an entry that isn't zero.
+type Cross { row: Size, column: Size, along_row: List<F64>, along_column: List<F64> }
+
+type Fit {
+  sheet: read Sheet,
+  region: Region,
+  allowance: Allowance,
+  step: F64,
+  patterns: List<Pattern> = [],
+}
+
+// Stores a region as patterns of at most `budget` bytes. Returns false, and stores nothing, if they
+// don't pass the check.
+pub fn try_add_patterns(
+  edit tile: Tile,
+  sheet: Sheet,
+  region: Region,
+  allowance: Allowance,
+  budget: Size,
+) -> Bool {
+  (_, exponent) = sheet.peak(region).frexp()
+  shift: Shift = max(exponent - quantum_exponent - peak_bits, 0)
+  var fit = Fit { sheet, region, allowance, step: step_of(shift) }
+  var errors = List.filled(region.columns, 0.0), row = 0, rows_passed = 0, size = 0
+  while rows_passed < region.rows {
+    if fit.check_row(row, edit errors) {
+      rows_passed += 1
+    } else {
+      pattern = fit.pattern_for(fit.cross_near(row, errors)) else return false
+      size += region.pattern_size(pattern.width)
+      if size > budget or fit.patterns.size == max_patterns { return false }
+      fit.patterns.push(pattern)
+      rows_passed = 0
+    }
+
+    row = (row + row_stride) % region.rows
+  }
+
+  fit.write(edit tile, shift)
+  true
+}
+
+// Unpacks a row exactly as a reader would, and says whether all of it is within the allowance.
+simd fn Fit.check_row(self, row: Size, edit errors: [F64]) -> Bool {
+  line = @sheet.line(@region, row)
+  var misses = 0
+  for at in 0..line.size by leaf_size {
+    var packed = [0.0; leaf_size]
+    for pattern in @patterns {
+      factor = F64(pattern.weight) * pattern.row_codes[row] * @step
+      codes = pattern.column_codes[at..at + leaf_size]
+      for k in 0..leaf_size { packed[k] += factor * codes[k] }
+    }
+
+    exact = line[at..at + leaf_size]
+    edit leaf_errors = errors[at..at + leaf_size]
+    for k in 0..leaf_size { leaf_errors[k] = exact[k] - packed[k] }
+    for k in 0..leaf_size { misses += Int(not @allowance.accepts(exact[k], packed[k])) }
+  }
+
+  misses == 0
+}
+
+simd fn Fit.column_errors(self, column: Size) -> List<F64> {
+  var errors = List.filled_by(@region.rows, row => @sheet.line(@region, row)[column])
+  for pattern in @patterns {
+    factor = F64(pattern.weight) * pattern.column_codes[column] * @step
+    for row, code in pattern.row_codes { errors[row] -= factor * code }
+  }
+
+  errors
+}
+
+// Climbs from a row that missed toward the largest error, since dividing by a small one would
+// magnify the others.
+fn Fit.cross_near(self, missed_row: Size, errors: [F64]) -> Cross {
+  var cross = Cross {
+    row: missed_row,
+    column: largest_at(errors),
+    along_row: copy errors,
+    along_column: [],
+  }
+
+  cross.along_column = @column_errors(cross.column)
+  for _ in 0..2 {
+    row = largest_at(cross.along_column)
+    if row == cross.row { break }
+    cross.row = row
+    _ = @check_row(row, edit cross.along_row)
+    cross.column = largest_at(cross.along_row)
+    cross.along_column = @column_errors(cross.column)
+  }
+
+  cross
+}
+
+fn largest_at(values: [F64]) -> Size {
+  values.find_max_by(value => value.abs()) else panic("a region isn't empty")
+}
+
+// Returns the pattern that cancels a cross, or none if that's too large or too small for its codes.
+fn Fit.pattern_for(self, cross: Cross) -> Pattern? {
+  if cross.rounded(1, @step) is some(narrow) and @is_close(narrow, cross) { return narrow }
+  cross.rounded(2, @step)
+}
+
+fn Cross.rounded(self, width: Width, step: F64) -> Pattern? {
+  // The pivot is the largest error in its row, so the pattern's peak is the largest in its column.
+  pivot = @along_row[@column]
+  peak = @along_column[largest_at(@along_column)].abs()
+  steps = peak / step
+  if steps < 1.0 { return none }
+
+  weight = try (steps / F64(max_code(width) * max_code(width))).ceil().to_int(1, max_weight(width))
+  top_code = (steps / F64(weight)).sqrt()
+  Pattern {
+    width,
+    weight,
+    row_codes: scaled(@along_column, top_code / peak),
+    column_codes: scaled(@along_row, top_code / pivot),
+  }
+}
+
+simd fn scaled(values: [F64], factor: F64) -> List<F64> {
+  values.map(value => (value * factor).round_half_even())
+}
+
+// Says whether a pattern's rounding is small beside the allowance, judging by its cross.
+fn Fit.is_close(self, pattern: Pattern, cross: Cross) -> Bool {
+  unit = F64(pattern.weight) * @step
+  for column, exact in @sheet.line(@region, cross.row) {
+    rounded = unit * pattern.row_codes[cross.row] * pattern.column_codes[column]
+    if (rounded - cross.along_row[column]).abs() > rounding_share * @allowance.for_entry(exact) {
+      return false
+    }
+  }
+
+  for row, wanted in cross.along_column {
+    rounded = unit * pattern.row_codes[row] * pattern.column_codes[cross.column]
+    exact = @sheet.line(@region, row)[cross.column]
+    if (rounded - wanted).abs() > rounding_share * @allowance.for_entry(exact) { return false }
+  }
+
+  true
+}
+
+fn Fit.write(self, edit tile: Tile, shift: Shift) {
+  var body = List<u8>()
+  for width in [2, 1] {
+    for pattern in @patterns {
+      if pattern.width == width { pattern.write(edit body) }
+    }
+  }
+
+  wide = @patterns.count(pattern => pattern.width == 2)
+  tile.add(Header { region: @region, shift, form: :patterns(wide, @patterns.size - wide) }, body)
+}
+
+fn Pattern.write(self, edit body: List<u8>) {
+  body.put_le16(u16(@weight))
+  limit = max_code(@width)
+  for codes in [@row_codes[..], @column_codes[..]] {
+    for value in codes {
+      code = value.to_int(-limit, limit) else panic("a code was scaled to fit")
+      if @width == 1 { body.push(u8.wrap(code)) } else { body.put_le16(u16.wrap(code)) }
+    }
+  }
+}
