@@ -9,6 +9,7 @@ pub module
 
 import parallel
 import ./allowance
+import ./breakdown
 import ./format { PlacedTile, Span, max_tile_size }
 import ./grouping { leaf_size }
 import ./packing
@@ -17,6 +18,7 @@ import ./sheet { Sheet }
 import ./thermal { Scale }
 
 pub type Allowance = allowance.Allowance
+pub type Breakdown = breakdown.Breakdown
 pub type FlowError = thermal.FlowError
 pub type Position = grouping.Position
 
@@ -158,4 +160,10 @@ pub fn Operator.net_flows(self, kelvins: [F64]) -> List<Int> fails FlowError {
   received = product.multiply(@tiles, levels)
   exact = @slots.map(slot => received[slot] - @totals[slot] * levels[slot])
   thermal.to_nanowatts(exact, scale.unit_in_nanowatts())
+}
+
+// Says how many bytes of data the operator holds, and what for.
+pub fn Operator.breakdown(self) -> Breakdown {
+  // A slot is an Int, and a total is an i128.
+  breakdown.count(@tiles, surface_bytes: 8 * @slots.size + 16 * @totals.size)
 }

@@ -138,3 +138,35 @@ test "the largest table works, and a larger one is refused" {
   expect watts.is_near(operator.exchange(0, 1) * 5.670374419, 1e-6)
   expect compress([origin, origin, origin], one_percent, (_, _) => 4e6) fails :too_much_exchange
 }
+
+test "two distant clumps take patterns between them, and entries within each" {
+  positions = List.filled_by(64, i => Position { ..origin, x: F64(i % 2) * 100.0 + F64(i) / 64.0 })
+  bytes = compress(positions, one_percent, (_, _) => 0.75).breakdown()
+  expect "{bytes}" == """
+    entries           2,048 bytes in 2 blocks
+    patterns             66 bytes in 1 block
+    headers              64 bytes
+    surfaces          1,536 bytes
+    total             3,714 bytes
+    """
+}
+
+test "the breakdown accounts for every byte of the tiles" {
+  operator = packed(rough_boom(200, each(Texture.all), 1.0, 1), one_percent)
+  bytes = operator.breakdown()
+  expect bytes.surface_bytes == 200 * 8 + 224 * 16
+  expect bytes.total_bytes() - bytes.surface_bytes
+    == operator.tiles.sum(placed => 40 + placed.tile.size())
+}
+
+test "a table that's within the allowance of zero has no blocks" {
+  bytes = packed(boom(100), Allowance { relative: 0.0, absolute: 1e-3 }).breakdown()
+  expect bytes.entry_blocks == 0 and bytes.pattern_blocks == 0
+}
+
+test "a smooth table takes under a byte for each pair, and more if the allowance is tighter" {
+  model = boom(600)
+  loose = packed(model, one_percent, 256).breakdown()
+  tight = packed(model, Allowance { ..one_percent, relative: 1e-4 }, 256).breakdown()
+  expect loose.total_bytes() < 600 * 599 / 2 and loose.total_bytes() < tight.total_bytes()
+}
