@@ -22,3 +22,7 @@ SPEC.md is a short brief, so these were decided here.
    gains heat and the coldest never loses any.
 6. The flows are those of the packed table, and the whole table is never held in memory.
 7. The breakdown accounts for every byte of data that the operator keeps.
+
+## Other rules
+- A zero in the table stays exactly zero, whatever the allowance, so surfaces that can't see each
+  other exchange nothing.

@@ -21,7 +21,9 @@ pub inline fn Allowance.for_entry(self, exact: F64) -> F64 {
   if share > @absolute { share } else { @absolute }
 }
 
-// A negative exchange is refused however close it is, since it would move heat from cold to hot.
+// Two errors are refused however small they are. A negative exchange would move heat from cold to
+// hot, and one in place of a zero would move it between surfaces that can't see each other.
 pub inline fn Allowance.accepts(self, exact: F64, packed: F64) -> Bool {
-  (packed >= 0.0) & ((packed - exact).abs() <= @for_entry(exact))
+  is_physical = (packed == 0.0) | ((packed > 0.0) & (exact > 0.0))
+  is_physical & ((packed - exact).abs() <= @for_entry(exact))
 }

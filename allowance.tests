@@ -10,6 +10,8 @@ test "the larger part of the allowance counts, in both directions" {
 
 expect quarter_or_one.accepts(0.5, 0.0)
 expect not quarter_or_one.accepts(0.5, -0.001)
+expect quarter_or_one.accepts(0.0, 0.0)
+expect not quarter_or_one.accepts(0.0, 0.001)
 expect not quarter_or_one.accepts(0.5, F64.nan())
 
 fn is_valid(relative: F64, absolute: F64) -> Bool { Allowance { relative, absolute }.is_valid() }

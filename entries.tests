@@ -3,10 +3,9 @@ import ./format { square_meters }
 
 // Packs a leaf, checks each entry, and returns the bytes that an entry took.
 fn bytes_per_entry(relative: F64, absolute: F64, values: [F64]) -> Int {
-  var sheet = Sheet.zeros(32, 32), tile = Tile.new()
-  whole = sheet.whole()
-  for at, value in values { sheet.line(whole, at / 32)[at % 32] = value }
-  add_entries(edit tile, sheet, whole, Allowance { relative, absolute })
+  sheet = Sheet(32, 32, values + List.filled(1024 - values.size, 0.0))
+  var tile = Tile.new()
+  add_entries(edit tile, sheet, sheet.whole(), Allowance { relative, absolute })
   for at, value in values {
     packed = square_meters(tile.quanta_at(at / 32, at % 32))
     expect packed >= 0.0 and (packed - value).abs() <= max(absolute, relative * value)

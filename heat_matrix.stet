@@ -115,10 +115,10 @@ fn read_sheet(
   is_on_diagonal: Bool,
   exchange: pure fn(Int, Int) -> F64,
 ) -> Sheet fails TableError {
-  var sheet = Sheet.zeros(rows.size.round_up(leaf_size), columns.size.round_up(leaf_size))
-  whole = sheet.whole()
+  (height, width) = (rows.size.round_up(leaf_size), columns.size.round_up(leaf_size))
+  var values = List.filled(height * width, 0.0)
   for row, from in rows {
-    edit line = sheet.line(whole, row)
+    edit line = values.chunk(row, width)
     first = if is_on_diagonal { row + 1 } else { 0 }
     for column in first..columns.size {
       (a, b) = (min(from, columns[column]), max(from, columns[column]))
@@ -128,7 +128,7 @@ fn read_sheet(
     }
   }
 
-  sheet
+  Sheet(height, width, values)
 }
 
 pub fn Operator.surface_count(self) -> Size { @slots.size }

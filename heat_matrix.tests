@@ -18,6 +18,7 @@ fn expect_within(operator: Operator, model: Model, allowed: Allowance) {
     expect operator.exchange(a, a) == 0.0
     for b in 0..a {
       (found, exact) = (operator.exchange(a, b), model.area(a, b))
+      expect exact > 0.0 or found == 0.0
       expect found >= 0.0 and found == operator.exchange(b, a)
       expect (found - exact).abs() <= max(allowed.absolute, allowed.relative * exact)
     }
@@ -118,7 +119,7 @@ test "surfaces at one temperature have no flow, whatever goes on where they can'
   model =
     Model.of(plain.positions, (a, b) => if (a < 150) == (b < 150) { plain.area(a, b) } else { 0.0 })
   kelvins = List.filled_by(200, i => if i < 150 { 293.15 } else { F64(2 * i) })
-  flows = packed(model, Allowance { relative: 0.01, absolute: 1e-21 }).net_flows(kelvins)
+  flows = packed(model, Allowance { relative: 0.01, absolute: 1e-7 }).net_flows(kelvins)
   expect flows[..150].all(flow => flow == 0) and flows[199] < 0
 }
 

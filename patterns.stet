@@ -9,7 +9,7 @@ import ./format {
   Header, Region, Shift, Tile, Width, max_code, max_patterns, max_weight, quantum_exponent, step_of,
 }
 import ./grouping { leaf_size }
-import ./sheet { Sheet }
+import ./sheet { Sheet, zero_mask }
 
 // The region's peak takes this many bits of steps, which is about the most that a pattern of
 // one-byte codes can reach.
@@ -54,7 +54,8 @@ pub fn try_add_patterns(
     if fit.check_row(row, edit errors) {
       rows_passed += 1
     } else {
-      pattern = fit.pattern_for(fit.cross_near(row, errors)) else return false
+      var pattern = fit.pattern_for(fit.cross_near(row, errors)) else return false
+      fit.keep_zeros(edit pattern)
       size += region.pattern_size(pattern.width)
       if size > budget or fit.patterns.size == max_patterns { return false }
       fit.patterns.push(pattern)
@@ -170,6 +171,17 @@ fn Fit.is_close(self, pattern: Pattern, cross: Cross) -> Bool {
   }
 
   true
+}
+
+// Takes a pattern out of each row where it would disturb a zero. Other patterns could hardly cancel
+// it there exactly, so that row is left for a pattern with the same zeros.
+simd fn Fit.keep_zeros(self, edit pattern: Pattern) {
+  touched = pattern.column_codes.chunks(leaf_size).map(leaf => ~zero_mask(leaf[..leaf_size]))
+  for row in 0..@region.rows {
+    var disturbed: u32 = 0
+    for leaf, zeros in @sheet.zeros_in_line(@region, row) { disturbed |= zeros & touched[leaf] }
+    if disturbed != 0 { pattern.row_codes[row] = 0.0 }
+  }
 }
 
 fn Fit.write(self, edit tile: Tile, shift: Shift) {

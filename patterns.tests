@@ -3,12 +3,9 @@ import ./format { Form, square_meters }
 
 // Fits 96 rows and 64 columns, checks each entry, and returns the block's form if there is one.
 fn fitted(allowance: Allowance, area: fn(Int, Int) -> F64) -> Form? {
-  var sheet = Sheet.zeros(96, 64), tile = Tile.new()
+  sheet = Sheet(96, 64, List.filled_by(96 * 64, at => area(at / 64, at % 64)))
   whole = sheet.whole()
-  for row in 0..96 {
-    for column in 0..64 { sheet.line(whole, row)[column] = area(row, column) }
-  }
-
+  var tile = Tile.new()
   if not try_add_patterns(edit tile, sheet, whole, allowance, 2000) {
     expect tile.size() == 0
     return none
@@ -18,6 +15,7 @@ fn fitted(allowance: Allowance, area: fn(Int, Int) -> F64) -> Form? {
   for row in 0..96 {
     for column, exact in sheet.line(whole, row) {
       packed = square_meters(tile.quanta_at(row, column))
+      expect exact > 0.0 or packed == 0.0
       expect packed >= 0.0
         and (packed - exact).abs() <= max(allowance.absolute, allowance.relative * exact)
     }
@@ -53,5 +51,10 @@ test "noise, and an allowance finer than the codes, are refused" {
 
 test "rows and columns of zeros stay zero" {
   expect fitted(within(0.01), (i, j) => if i % 5 == 0 or j > 50 { 0.0 } else { falling(i, j) })
+    is not none
+}
+
+test "a corner of zeros stays zero, as where two groups share a flat panel" {
+  expect fitted(within(0.01), (i, j) => if i % 3 == 0 and j > 40 { 0.0 } else { falling(i, j) })
     is not none
 }
