@@ -33,7 +33,8 @@ pub fn Region.has(self, row: Int, column: Int) -> Bool {
 // The number of bytes in a code.
 pub type Width = Int where 1 <= it <= 2
 
-pub const max_patterns = 48
+// A block that needs more patterns than this usually packs smaller once it is split.
+pub const max_patterns = 24
 pub type PatternCount = Int where 0 <= it <= max_patterns
 
 // What follows a block's header.

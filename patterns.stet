@@ -9,7 +9,7 @@ import ./format {
   Header, Region, Shift, Tile, Width, max_code, max_patterns, max_weight, quantum_exponent, step_of,
 }
 import ./grouping { leaf_size }
-import ./sheet { Sheet, zero_mask }
+import ./sheet { Sheet, largest, zero_mask }
 
 // The region's peak takes this many bits of steps, which is about the most that a pattern of
 // one-byte codes can reach.
@@ -20,7 +20,7 @@ const peak_bits = 30
 const row_stride = 619
 
 // One-byte codes are used if their rounding takes no more than this share of the allowance.
-const rounding_share = 0.3
+const rounding_share = 0.6
 
 // The codes are whole numbers. Their products and sums stay below 2^53, so floats hold them
 // exactly.
@@ -90,41 +90,39 @@ simd fn Fit.check_row(self, row: Size, edit errors: [F64]) -> Bool {
   misses == 0
 }
 
+// Like `check_row`, this adds up the patterns before it subtracts, so both find the same errors.
 simd fn Fit.column_errors(self, column: Size) -> List<F64> {
-  var errors = List.filled_by(@region.rows, row => @sheet.line(@region, row)[column])
+  var errors = List.filled(@region.rows, 0.0)
   for pattern in @patterns {
     factor = F64(pattern.weight) * pattern.column_codes[column] * @step
     for row, code in pattern.row_codes { errors[row] -= factor * code }
   }
 
+  for row, edit error in errors { error += @sheet.line(@region, row)[column] }
   errors
 }
 
-// Climbs from a row that missed toward the largest error, since dividing by a small one would
-// magnify the others.
+// Climbs one step from a row that missed toward the largest error, since dividing by a small one
+// would magnify the others. More steps save almost nothing.
 fn Fit.cross_near(self, missed_row: Size, errors: [F64]) -> Cross {
-  var cross = Cross {
-    row: missed_row,
-    column: largest_at(errors),
-    along_row: copy errors,
-    along_column: [],
-  }
-
-  cross.along_column = @column_errors(cross.column)
-  for _ in 0..2 {
-    row = largest_at(cross.along_column)
-    if row == cross.row { break }
-    cross.row = row
-    _ = @check_row(row, edit cross.along_row)
-    cross.column = largest_at(cross.along_row)
-    cross.along_column = @column_errors(cross.column)
-  }
-
-  cross
+  row = largest_at(@column_errors(largest_at(errors)))
+  var along_row = copy errors
+  if row != missed_row { _ = @check_row(row, edit along_row) }
+  column = largest_at(along_row)
+  Cross { row, column, along_row, along_column: @column_errors(column) }
 }
 
-fn largest_at(values: [F64]) -> Size {
-  values.find_max_by(value => value.abs()) else panic("a region isn't empty")
+simd fn largest_at(errors: [F64]) -> Size {
+  var peaks = [0.0; leaf_size]
+  for at in 0..errors.size by leaf_size {
+    leaf = errors[at..at + leaf_size]
+    for k in 0..leaf_size {
+      peaks[k] = if leaf[k].abs() > peaks[k] { leaf[k].abs() } else { peaks[k] }
+    }
+  }
+
+  peak = largest(peaks)
+  errors.find_where(error => error.abs() == peak) else panic("errors are finite")
 }
 
 // Returns the pattern that cancels a cross, or none if that's too large or too small for its codes.

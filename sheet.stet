@@ -48,7 +48,8 @@ pub inline fn zero_mask(leaf: [F64]) -> u32 {
   mask
 }
 
-fn largest(values: [F64]) -> F64 {
+// Returns the largest of some values that are at least zero.
+pub fn largest(values: [F64]) -> F64 {
   var peak = 0.0
   for value in values {
     peak = if value > peak { value } else { peak }
