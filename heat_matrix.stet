@@ -141,6 +141,12 @@ pub fn Operator.exchange(self, a: Size, b: Size) -> F64 {
   format.square_meters(@quanta_at(min(@slots[a], @slots[b]), max(@slots[a], @slots[b])))
 }
 
+pub proof fn exchange_is_symmetric(operator: Operator, a: Size, b: Size) {
+  require a < operator.surface_count(), b < operator.surface_count()
+
+  claim identical(operator.exchange(a, b), operator.exchange(b, a))
+}
+
 fn Operator.quanta_at(self, row: Size, column: Size) -> i128 {
   if row == column { return 0 }
   tiles_across = column / @tile_size
@@ -151,6 +157,11 @@ fn Operator.quanta_at(self, row: Size, column: Size) -> i128 {
 // Returns the heat that each surface gains, in nanowatts, given each one's temperature in kelvins.
 // For surface a, that's the sum over b of `exchange(a, b) * σ * (kelvins[b]^4 - kelvins[a]^4)`.
 pub fn Operator.net_flows(self, kelvins: [F64]) -> List<Int> fails FlowError {
+  claim if succeeds { result.size == @surface_count() and result.sum() == 0 }
+  claim if succeeds and kelvins.all(kelvin => identical(kelvin, kelvins[0])) {
+    result.all(flow => flow == 0)
+  }
+
   if kelvins.size != @slots.size { fail :wrong_count(kelvins.size, @slots.size) }
   scale = Scale.of(kelvins) else return List.filled(kelvins.size, 0)
 

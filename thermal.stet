@@ -33,6 +33,8 @@ pub type Scale { lowest: F64, spread: F64 }
 
 // Returns none if no two temperatures differ.
 pub fn Scale.of(kelvins: [F64]) -> Scale? fails FlowError {
+  claim if succeeds and kelvins.all(kelvin => identical(kelvin, kelvins[0])) { result is none }
+
   var lowest = F64.infinity(), highest = 0.0
   for surface, kelvin in kelvins {
     power = fourth_power(kelvin)
@@ -61,9 +63,18 @@ pub fn Scale.unit_in_nanowatts(self) -> F64 {
 // Rounding each by itself would make or lose heat. So this rounds their running total, which
 // starts and ends at zero, and returns its steps.
 pub fn to_nanowatts(exact: [i128], unit: F64) -> List<Int> fails FlowError {
+  claim if succeeds { result.size == exact.size and result.sum() == 0 }
+  claim if succeeds {
+    every at, flow in exact { flow != 0 or result[at] == 0 }
+  }
+
   var flows = List<Int>(), total: i128 = 0, rounded = 0
   flows.reserve(exact.size)
-  for flow in exact {
+  for at, flow in exact {
+    invariant flows.size == at and flows.sum() == rounded
+    invariant rounded == nearest_nanowatt(total, unit)
+    invariant every done in 0..at { exact[done] != 0 or flows[done] == 0 }
+
     total += flow
     next = nearest_nanowatt(total, unit)
     flows.push(next - rounded)
