@@ -5,6 +5,9 @@ import ./format { Header, Region, Shift, Tile, Width, quantum_exponent, step_of 
 import ./grouping { leaf_size }
 import ./sheet { Sheet }
 
+// The largest exchange takes this many bytes as a number of quanta.
+const max_code_size = 12
+
 // Stores a region with the fewest bytes for each entry that pass the check.
 pub fn add_entries(edit tile: Tile, sheet: Sheet, region: Region, allowance: Allowance) {
   require region.rows == leaf_size, region.columns == leaf_size, allowance.is_valid()
@@ -12,7 +15,7 @@ pub fn add_entries(edit tile: Tile, sheet: Sheet, region: Region, allowance: All
   peak = sheet.peak(region)
   var bytes_left = 1, shift = finest_shift(peak, 1)
   while not passes(sheet, region, allowance, shift) {
-    if shift == 0 { panic("rounding to quanta meets every valid allowance") }
+    if bytes_left >= max_code_size { panic("rounding to quanta meets every valid allowance") }
     bytes_left += 1
     shift = finest_shift(peak, bytes_left)
   }

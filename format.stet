@@ -166,6 +166,8 @@ pub type Blocks { rest: [u8] }
 
 pub Blocks is Iterator {
   fn next(edit self) -> Block? {
+    claim result is none or @rest.size < old @rest.size
+
     if @rest.is_empty() { return none }
     header = Header.read(@rest[..header_size])
     end = header_size + header.body_size()

@@ -70,13 +70,21 @@ pub fn are_distant(a: [Position], b: [Position]) -> Bool {
 
 // Returns the number of the surface in each slot.
 pub fn order_by_position(positions: [Position]) -> List<Size> {
+  claim result.size == positions.size
+  claim every surface in 0..positions.size { result.has(surface) }
+
   var order = List<Size>.filled_by(positions.size, surface => surface)
 
   // Each pass sorts every group along its longest side, which separates the group's two halves.
   var size = leaf_size
   while size < order.size { size *= 2 }
+  spec all = order
   while size > leaf_size {
+    invariant is_permutation(order, all)
+
     for start in 0..order.size by size {
+      invariant is_permutation(order, all)
+
       edit group = order[start..min(start + size, order.size)]
       axis = Bounds.around(group.map(surface => positions[surface])).longest_axis()
       group.sort_by(surface => positions[surface].along(axis))

@@ -10,7 +10,7 @@ pub module
 import parallel
 import ./allowance
 import ./breakdown
-import ./format { PlacedTile, Span, max_tile_size }
+import ./format { PlacedTile, max_tile_size }
 import ./grouping { leaf_size }
 import ./packing
 import ./product { Level }
@@ -43,10 +43,12 @@ TableError is Shown {
   }
 }
 
+type TileSize = Int where leaf_size <= it <= max_tile_size
+
 // A packed table.
 pub type Operator {
   slots: List<Size>,  // Each surface's slot.
-  tile_size: Span,
+  tile_size: TileSize,
   tiles: List<PlacedTile>,  // The tiles on and above the diagonal, column by column.
   totals: List<i128>,       // Each slot's exchange with all the others, in quanta.
 }
@@ -66,10 +68,10 @@ pub fn compress(
 fn compress_in_tiles(
   positions: [Position],
   allowed: Allowance,
-  tile_size: Span,
+  tile_size: TileSize,
   exchange: pure fn(Int, Int) -> F64,
 ) -> Operator fails TableError {
-  require tile_size >= leaf_size, tile_size.is_power_of_two()
+  require tile_size.is_power_of_two()
 
   if not allowed.is_valid() { fail :bad_allowance }
   if positions.find_where(at => not at.is_finite()) is some(surface) { fail :bad_position(surface) }
@@ -158,8 +160,8 @@ fn Operator.quanta_at(self, row: Size, column: Size) -> i128 {
 // For surface a, that's the sum over b of `exchange(a, b) * σ * (kelvins[b]^4 - kelvins[a]^4)`.
 pub fn Operator.net_flows(self, kelvins: [F64]) -> List<Int> fails FlowError {
   claim if succeeds { result.size == @surface_count() and result.sum() == 0 }
-  claim if succeeds and kelvins.all(kelvin => identical(kelvin, kelvins[0])) {
-    result.all(flow => flow == 0)
+  claim if kelvins.size == @surface_count() and thermal.is_uniform(kelvins) {
+    succeeds and result.all(flow => flow == 0)
   }
 
   if kelvins.size != @slots.size { fail :wrong_count(kelvins.size, @slots.size) }

@@ -5,7 +5,7 @@ const one_percent = Allowance { relative: 0.01, absolute: 1e-15 }
 const origin = Position { x: 0.0, y: 0.0, z: 0.0 }
 
 // Small tiles let a small table have several.
-fn packed(model: Model, allowed: Allowance, tile_size: Span = 64) -> Operator {
+fn packed(model: Model, allowed: Allowance, tile_size: TileSize = 64) -> Operator {
   compress_in_tiles(model.positions, allowed, tile_size, (a, b) => {
     if a >= b { panic("only pairs with a < b are asked for") }
     model.area(a, b)

@@ -49,24 +49,32 @@ pub fn try_add_patterns(
   (_, exponent) = sheet.peak(region).frexp()
   shift: Shift = max(exponent - quantum_exponent - peak_bits, 0)
   var fit = Fit { sheet, region, allowance, step: step_of(shift) }
-  var errors = List.filled(region.columns, 0.0), row = 0, rows_passed = 0, size = 0
-  while rows_passed < region.rows {
-    if fit.check_row(row, edit errors) {
-      rows_passed += 1
-    } else {
-      var pattern = fit.pattern_for(fit.cross_near(row, errors)) else return false
-      fit.keep_zeros(edit pattern)
-      size += region.pattern_size(pattern.width)
-      if size > budget or fit.patterns.size == max_patterns { return false }
-      fit.patterns.push(pattern)
-      rows_passed = 0
-    }
+  var errors = List.filled(region.columns, 0.0), last_miss = 0, size = 0
+  while fit.next_miss(last_miss, edit errors) is some(row) {
+    decreases max_patterns - fit.patterns.size
 
-    row = (row + row_stride) % region.rows
+    if fit.patterns.size >= max_patterns { return false }
+    var pattern = fit.pattern_for(fit.cross_near(row, errors)) else return false
+    size += region.pattern_size(pattern.width)
+    if size > budget { return false }
+    fit.keep_zeros(edit pattern)
+    fit.patterns.push(pattern)
+    last_miss = row
   }
 
   fit.write(edit tile, shift)
   true
+}
+
+// Returns the next row after `start` that fails the check, and leaves its errors in `errors`.
+// Returns none if all the rows pass.
+fn Fit.next_miss(self, start: Size, edit errors: [F64]) -> Size? {
+  for turn in 1..=@region.rows {
+    row = (start + turn * row_stride) % @region.rows
+    if not @check_row(row, edit errors) { return row }
+  }
+
+  none
 }
 
 // Unpacks a row exactly as a reader would, and says whether all of it is within the allowance.

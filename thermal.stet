@@ -26,17 +26,32 @@ FlowError is Shown {
   }
 }
 
-fn fourth_power(kelvin: F64) -> F64 { (kelvin * kelvin) * (kelvin * kelvin) }
+fn fourth_power(kelvin: F64) -> F64 {
+  claim if 0.0 <= kelvin <= 1e12 { 0.0 <= result <= 1e50 }
+
+  square = kelvin * kelvin
+  square * square
+}
+
+// All the temperatures are the same, and are in a range that takes in every real one.
+pub spec fn is_uniform(kelvins: [F64]) -> Bool {
+  every kelvin in kelvins { identical(kelvin, kelvins[0]) and 0.0 <= kelvin <= 1e12 }
+}
 
 // Spreads the levels evenly over the fourth powers from the coldest surface to the hottest.
 pub type Scale { lowest: F64, spread: F64 }
 
 // Returns none if no two temperatures differ.
 pub fn Scale.of(kelvins: [F64]) -> Scale? fails FlowError {
-  claim if succeeds and kelvins.all(kelvin => identical(kelvin, kelvins[0])) { result is none }
+  claim if is_uniform(kelvins) { succeeds and result is none }
 
   var lowest = F64.infinity(), highest = 0.0
   for surface, kelvin in kelvins {
+    invariant if surface == 0 { lowest == F64.infinity() and highest == 0.0 }
+    invariant if surface > 0 and is_uniform(kelvins) {
+      lowest == fourth_power(kelvins[0]) and highest == lowest
+    }
+
     power = fourth_power(kelvin)
     if not (kelvin >= 0.0 and power.is_finite()) { fail :bad_temperature(surface) }
     if power < lowest { lowest = power }
