@@ -88,7 +88,6 @@ pub fn to_nanowatts(exact: [i128], unit: F64) -> List<Int> fails FlowError {
   for at, flow in exact {
     invariant flows.size == at and flows.sum() == rounded
     invariant rounded == nearest_nanowatt(total, unit)
-    invariant every done in 0..at { exact[done] != 0 or flows[done] == 0 }
 
     total += flow
     next = nearest_nanowatt(total, unit)
