@@ -171,3 +171,11 @@ test "a smooth table takes under a byte for each pair, and more if the allowance
   tight = packed(model, Allowance { ..one_percent, relative: 1e-4 }, 256).breakdown()
   expect loose.total_bytes() < 600 * 599 / 2 and loose.total_bytes() < tight.total_bytes()
 }
+
+test "errors say which input was wrong" {
+  expect "{TableError.bad_exchange(3, 37)}"
+    == "the exchange between surfaces 3 and 37 isn't from 0 to 10000000 square meters"
+  expect "{TableError.bad_position(4)}" == "the position of surface 4 isn't finite"
+  expect "{FlowError.wrong_count(1, 2)}"
+    == "the number of temperatures is 1, but the number of surfaces is 2"
+}

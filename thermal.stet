@@ -18,7 +18,8 @@ pub type FlowError =
 FlowError is Shown {
   fn text(self) -> Text {
     match self {
-      :wrong_count(given, needed) => "there are {given} temperatures for {needed} surfaces"
+      :wrong_count(given, needed) =>
+        "the number of temperatures is {given}, but the number of surfaces is {needed}"
       :bad_temperature(surface) =>
         "the temperature of surface {surface} is negative, too large or not a number"
       :too_much_heat => "the flows are too large to count in nanowatts"
