@@ -26,3 +26,5 @@ SPEC.md is a short brief, so these were decided here.
 ## Other rules
 - A zero in the table stays exactly zero, whatever the allowance, so surfaces that can't see each
   other exchange nothing.
+- An operator doesn't depend on the number of cores, and nor do its flows.
+- Renumbering the surfaces can change the rounding, within the allowance.

@@ -6,7 +6,6 @@
 //
 // Every packed exchange is a whole number of quanta. That's what lets the flows be exact.
 
-import arrays
 import ./grouping { leaf_size }
 
 // One quantum is 2^-72 square meters.
@@ -65,7 +64,7 @@ pub data Header { region: Region, shift: Shift, form: Form }
 
 pub const header_size = 8
 
-fn Header.bytes(self) -> [u8; header_size] {
+fn Header.bytes(self) -> List<u8> {
   Region { row, column, rows, columns } = @region
   form: [Int; 3] = match @form {
     :entries(width) => [width, 0, 0]
@@ -82,7 +81,7 @@ fn Header.bytes(self) -> [u8; header_size] {
     form[1],
     form[2],
   ]
-  arrays.map(fields, field => u8(field))
+  fields.map(field => u8(field))
 }
 
 inline fn Header.read(bytes: [u8]) -> Header {

@@ -1,6 +1,5 @@
 // A model of the inside of a satellite: a box of six panels around a spherical fuel tank.
 
-import arrays
 import heat_matrix { Position }
 import math { pi }
 
@@ -38,7 +37,7 @@ pub fn mesh(count: Int, has_tank: Bool) -> List<Surface> {
     z = 1.0 - (2.0 * F64(k) + 1.0) / F64(cells)
     (ring, angle) = ((1.0 - z * z).sqrt(), F64(k) * pi * (3.0 - 5.0.sqrt()))
     normal = [ring * angle.cos(), ring * angle.sin(), z]
-    center = arrays.map(normal, part => part * tank_radius)
+    center = [normal[0] * tank_radius, normal[1] * tank_radius, normal[2] * tank_radius]
     surfaces.push(Surface { part: :tank, center, normal, area: tank_area / F64(cells) })
   }
 
