@@ -13,6 +13,7 @@ import ./breakdown
 import ./format { PlacedTile, max_tile_size }
 import ./grouping { leaf_size }
 import ./packing
+import ./position
 import ./product { Level }
 import ./sheet { Sheet }
 import ./thermal { Scale }
@@ -20,7 +21,7 @@ import ./thermal { Scale }
 pub type Allowance = allowance.Allowance
 pub type Breakdown = breakdown.Breakdown
 pub type FlowError = thermal.FlowError
-pub type Position = grouping.Position
+pub type Position = position.Position
 
 // The most exchange that a table may hold, in square meters. It keeps exact sums within 128 bits.
 pub const max_exchange = 1e7
@@ -47,7 +48,7 @@ type TileSize = Int where leaf_size <= it <= max_tile_size
 
 // A packed table.
 pub type Operator {
-  slots: List<Size>,  // Each surface's slot.
+  slots: List<Size>,  // Each surface's patch times `tile_size`, plus its place in the patch.
   tile_size: TileSize,
   tiles: List<PlacedTile>,  // The tiles on and above the diagonal, column by column.
   totals: List<i128>,       // Each slot's exchange with all the others, in quanta.
@@ -76,30 +77,26 @@ fn compress_in_tiles(
   if not allowed.is_valid() { fail :bad_allowance }
   if positions.find_where(at => not at.is_finite()) is some(surface) { fail :bad_position(surface) }
 
-  order = grouping.order_by_position(positions)
-  placed = order.map(surface => positions[surface])
-  var slots = List<Size>.filled(order.size, 0)
-  for slot, surface in order { slots[surface] = slot }
-
-  var corners = List<(Size, Size)>()
-  for column in 0..order.size by tile_size {
-    for row in 0..=column by tile_size { corners.push((row, column)) }
+  groups = grouping.group(positions, tile_size)
+  var slots = List<Size>.filled(positions.size, 0), corners = List<(Size, Size)>()
+  for column in 0..groups.patch_count() {
+    for at, surface in groups.patch(column) { slots[surface] = column * tile_size + at }
+    for row in 0..=column { corners.push((row, column)) }
   }
 
   tiles = parallel.map(corners, ((row, column)) => {
-    rows = order[row..].first_items(tile_size)
-    columns = order[column..].first_items(tile_size)
-    sheet = read_sheet(rows, columns, row == column, exchange)
+    (rows, columns) = (groups.patch(row), groups.patch(column))
     tile = packing.pack(
-      sheet,
-      placed[row..].first_items(tile_size),
-      placed[column..].first_items(tile_size),
+      read_sheet(rows, columns, row == column, exchange),
+      rows.map(surface => positions[surface]),
+      columns.map(surface => positions[surface]),
       allowed,
     )
-    PlacedTile { row, column, tile }
+    PlacedTile { row: row * tile_size, column: column * tile_size, tile }
   })
 
-  totals = product.multiply(tiles, List<Level>.filled(order.size.round_up(leaf_size), 1))
+  slot_count = (slots.max() else 0) / leaf_size * leaf_size + leaf_size
+  totals = product.multiply(tiles, List<Level>.filled(slot_count, 1))
 
   // Each pair is in the totals of both its surfaces.
   if totals.sum(total => format.square_meters(total)) > 2.0 * max_exchange {

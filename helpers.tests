@@ -1,7 +1,7 @@
 // Tables for the tests.
 
 import random
-import ./grouping { Position }
+import ./position { Position }
 
 // A table that's written out in full, row by row.
 pub data Model { positions: List<Position>, areas: List<F64> }
@@ -54,5 +54,16 @@ pub fn rough_boom(count: Size, texture: Texture, scale: F64, seed: Int) -> Model
     }
 
     plain.area(a, b) * factor * scale
+  })
+}
+
+// Three square panels that meet at a corner, turned about z. Surface i is on panel `i % 3`.
+pub fn corner(side: Size, turn: F64) -> List<Position> {
+  List.filled_by(3 * side * side, i => {
+    var at = [0.0; 3]
+    at[(i + 1) % 3] = F64(i / 3 % side) + 0.5
+    at[(i + 2) % 3] = F64(i / 3 / side) + 0.5
+    (cos, sin) = (turn.cos(), turn.sin())
+    Position { x: cos * at[0] - sin * at[1], y: sin * at[0] + cos * at[1], z: at[2] }
   })
 }

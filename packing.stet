@@ -3,7 +3,8 @@
 import ./allowance { Allowance }
 import ./entries
 import ./format { Region, Span, Tile, max_tile_size }
-import ./grouping { Position, leaf_size }
+import ./grouping { leaf_size }
+import ./position { Position }
 import ./patterns
 import ./sheet { Sheet }
 
@@ -50,7 +51,7 @@ fn Packer.add(self, edit tile: Tile, region: Region, size: Span) {
 }
 
 fn Packer.is_distant(self, region: Region) -> Bool {
-  grouping.are_distant(
+  position.are_distant(
     @rows[region.row..].first_items(region.rows),
     @columns[region.column..].first_items(region.columns),
   )
