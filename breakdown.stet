@@ -1,9 +1,15 @@
 // Says where an operator's bytes go.
 
-import ./format { PlacedTile, header_size }
+import ./format { Table }
 
-// A PlacedTile is two slots and a list, which is three words.
-const placed_tile_size = 40
+// The sizes of the packed form's parts.
+const tile_size = 24
+const layer_size = 152
+const place_size = 4
+const byte_codes_size = 256
+const block_size = 24
+const weight_size = 4
+const quad_size = 64
 
 pub data Breakdown {
   entry_bytes: Size = 0,    // Individually rounded entries.
@@ -34,21 +40,18 @@ fn line(name: Str, bytes: Size) -> Text {
   "{name.pad_end(8)} {bytes.with_commas().pad_start(14)} bytes"
 }
 
-pub fn count(tiles: [PlacedTile], surface_bytes: Size) -> Breakdown {
-  var found = Breakdown { surface_bytes, header_bytes: tiles.size * placed_tile_size }
-  for placed in tiles {
-    for block in placed.tile.blocks() {
-      found.header_bytes += header_size
-      match block.header.form {
-        :entries(_) => {
-          found.entry_bytes += block.body.size
-          found.entry_blocks += 1
-        }
-        :patterns(_, _) => {
-          found.pattern_bytes += block.body.size
-          found.pattern_blocks += 1
-        }
-      }
+pub fn count(table: Table, surface_bytes: Size) -> Breakdown {
+  var found = Breakdown { surface_bytes }
+  found.header_bytes = 8 * table.starts.size + tile_size * table.tiles.size
+  for tile in table.tiles {
+    for layer in tile.layers {
+      found.header_bytes += layer_size
+        + place_size * layer.byte_places.size
+        + block_size * layer.blocks.size
+      found.entry_bytes += byte_codes_size * layer.byte_codes.size
+      found.entry_blocks += layer.byte_codes.size
+      found.pattern_bytes += weight_size * layer.weights.size + quad_size * layer.quads.size
+      found.pattern_blocks += layer.blocks.size
     }
   }
 

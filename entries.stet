@@ -1,74 +1,118 @@
 // Packs one leaf against another as individually rounded entries.
 
 import ./allowance { Allowance }
-import ./format { Header, Region, Shift, Tile, Width, quantum_exponent, step_of }
+import ./format { ByteCodes, LeafNumber, Place, Shift, Tile, max_weight, unit_of }
 import ./grouping { leaf_size }
-import ./sheet { Sheet }
+import ./ladder { Ladder }
+import ./sheet { Leaf, largest }
+
+// A step is at least this many units, so that little is lost in rounding it up to a whole number.
+const min_weight = 16.0
 
 // The largest exchange takes this many bytes as a number of quanta.
-const max_code_size = 12
+const max_blocks = 12
 
-// Stores a region with the fewest bytes for each entry that pass the check.
-pub fn add_entries(edit tile: Tile, sheet: Sheet, region: Region, allowance: Allowance) {
-  require region.rows == leaf_size, region.columns == leaf_size, allowance.is_valid()
+// Stores a leaf with the fewest bytes for each entry that pass the check. If one isn't enough, it
+// stores the entries' top bits, and goes on with what's left of them.
+pub fn add_entries(
+  edit tile: Tile,
+  ladder: Ladder,
+  row: LeafNumber,
+  column: LeafNumber,
+  exact: Leaf,
+  allowance: Allowance,
+) {
+  require allowance.is_valid()
 
-  peak = sheet.peak(region)
-  var bytes_left = 1, shift = finest_shift(peak, 1)
-  while not passes(sheet, region, allowance, shift) {
-    if bytes_left >= max_code_size { panic("rounding to quanta meets every valid allowance") }
-    bytes_left += 1
-    shift = finest_shift(peak, bytes_left)
+  var rest = exact
+  for _ in 0..=max_blocks {
+    highest = peak(rest)
+    if highest == 0.0 { return }
+
+    // A power of two keeps round numbers exact, but the finest step passes more often.
+    (_, exponent) = highest.frexp()
+    binary = Step.at_least(F64(1).ldexp(exponent - 8), ladder)
+    for step in [binary, Step.at_least(highest / 255.0, ladder)] {
+      if rounded(rest, step.size(), exact, allowance) is some(codes) {
+        tile.layer(step.shift).add_bytes(Place { row, column, weight: step.weight }, codes)
+        return
+      }
+    }
+
+    codes = peel(edit rest, binary.size())
+    tile.layer(binary.shift).add_bytes(Place { row, column, weight: binary.weight }, codes)
   }
 
-  // A code of more than two bytes is cut into digits, with a block for each.
-  var digit_shift = shift
-  while bytes_left > 0 {
-    width = min(bytes_left, 2)
-    header = Header { region, shift: digit_shift, form: :entries(width) }
-    tile.add(header, digits(sheet, header, width, shift))
-    bytes_left -= width
-    if bytes_left > 0 { digit_shift += 8 * width }
+  panic("rounding to quanta meets every valid allowance")
+}
+
+// What one code counts.
+type Step { shift: Shift, weight: u16 }
+
+fn Step.at_least(size: F64, ladder: Ladder) -> Step {
+  shift = ladder.shift_for(size / min_weight)
+  weight = max((size / unit_of(shift)).ceil(), 1.0).to_int(1, max_weight)
+    else panic("the ladder's rungs are close enough")
+  Step { shift, weight: u16(weight) }
+}
+
+fn Step.size(self) -> F64 { F64(@weight) * unit_of(@shift) }
+
+simd fn peak(values: Leaf) -> F64 {
+  var peaks = [0.0; leaf_size]
+  for line in values {
+    for k in 0..leaf_size {
+      peaks[k] = if line[k] > peaks[k] { line[k] } else { peaks[k] }
+    }
   }
+
+  largest(peaks)
 }
 
-// Returns the smallest shift at which the peak's code fits in so many bytes.
-fn finest_shift(peak: F64, bytes: Int) -> Shift {
-  (_, exponent) = peak.frexp()
-  shift = max(exponent - quantum_exponent - 8 * bytes, 0)
-  rounds_past_limit = (peak / step_of(shift)).round_half_even() >= F64(1).ldexp(8 * bytes)
-  if rounds_past_limit { shift + 1 } else { shift }
-}
-
-simd fn passes(sheet: Sheet, region: Region, allowance: Allowance, shift: Shift) -> Bool {
-  step = step_of(shift)
+// Rounds what's left of each entry to whole steps, if that's close enough for all of them.
+simd fn rounded(rest: Leaf, step: F64, exact: Leaf, allowance: Allowance) -> ByteCodes? {
   per_step = 1.0 / step
-  for row in 0..leaf_size {
-    var misses = 0
-    for exact in sheet.line(region, row) {
-      misses += Int(not allowance.accepts(exact, (exact * per_step).round_half_even() * step))
+  var steps = [[0.0; leaf_size]; leaf_size], misses = 0
+  for i in 0..leaf_size {
+    for k in 0..leaf_size {
+      nearest = (rest[i][k] * per_step).round_half_even()
+      steps[i][k] = if nearest < 255.0 { nearest } else { 255.0 }
     }
 
-    if misses > 0 { return false }
+    for k in 0..leaf_size {
+      misses += Int(steps[i][k].mul_add(-step, rest[i][k]).abs() > allowance.for_entry(exact[i][k]))
+    }
   }
 
-  true
+  if misses == 0 { as_bytes(steps) } else { none }
 }
 
-// Rounds each entry to steps of `rounding_shift`, and returns the digit of it that a block holds.
-// Codes can be too long for an Int, but they're floats scaled by powers of two, so this is exact.
-simd fn digits(sheet: Sheet, header: Header, width: Width, rounding_shift: Shift) -> List<u8> {
-  per_step = 1.0 / step_of(rounding_shift)
-  per_digit = step_of(rounding_shift) / step_of(header.shift)
-  base = F64(1 << (8 * width))
-  var body = List.filled(header.body_size(), u8(0))
-  for row in 0..leaf_size {
-    for column, exact in sheet.line(header.region, row) {
-      upper = ((exact * per_step).round_half_even() * per_digit).floor()
-      digit = (upper - (upper / base).floor() * base).to_int() else panic("a digit is small")
-      at = row * leaf_size + column
-      if width == 1 { body[at] = u8(digit) } else { body.store_le16(2 * at, u16(digit)) }
-    }
+// Takes as many whole steps as it can from each entry, and returns their numbers. The step is a
+// power of two, so what's left is exact.
+simd fn peel(edit rest: Leaf, step: F64) -> ByteCodes {
+  per_step = 1.0 / step
+  var steps = [[0.0; leaf_size]; leaf_size]
+  for i in 0..leaf_size {
+    for k in 0..leaf_size { steps[i][k] = (rest[i][k] * per_step).floor() }
+    for k in 0..leaf_size { rest[i][k] -= steps[i][k] * step }
   }
 
-  body
+  as_bytes(steps)
+}
+
+// Every number is already from 0 to 255, so nothing is clamped.
+inline fn as_bytes(steps: Leaf) -> ByteCodes {
+  var codes = [[u8(0); 64]; 4]
+  for q in 0..4 {
+    var fours = [u32(0); leaf_size]
+    for i in 0..4 {
+      for k in 0..leaf_size {
+        fours[k] |= u32(steps[4 * q + i][k].to_int_clamped(0, 255)) << (8 * i)
+      }
+    }
+
+    for k in 0..64 { codes[q][k] = u8.wrap(fours[k / 4] >> (8 * (k % 4))) }
+  }
+
+  codes
 }

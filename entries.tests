@@ -3,19 +3,21 @@ import ./format { square_meters }
 
 // Packs a leaf, checks each entry, and returns the bytes that an entry took.
 fn bytes_per_entry(relative: F64, absolute: F64, values: [F64]) -> Int {
-  sheet = Sheet(32, 32, values + List.filled(1024 - values.size, 0.0))
-  var tile = Tile.new()
-  add_entries(edit tile, sheet, sheet.whole(), Allowance { relative, absolute })
-  for at, value in values {
-    packed = square_meters(tile.quanta_at(at / 32, at % 32))
+  var leaf = [[0.0; leaf_size]; leaf_size], tile = Tile {}
+  for at, value in values { leaf[at / leaf_size][at % leaf_size] = value }
+  add_entries(edit tile, Ladder(largest(values)), 0, 0, leaf, Allowance { relative, absolute })
+  for at in 0..leaf_size * leaf_size {
+    (packed, value) =
+      (square_meters(tile.quanta_at(at / leaf_size, at % leaf_size)), values.get(at) else 0.0)
+    expect value > 0.0 or packed == 0.0
     expect packed >= 0.0 and (packed - value).abs() <= max(absolute, relative * value)
   }
 
-  tile.size() / 1024
+  tile.layers.sum(layer => layer.byte_codes.size)
 }
 
 test "a block that fails its check is stored more precisely" {
-  values = List.filled_by(1024, i => 0.5 + F64(i) / 2099.0)
+  values = List.filled_by(256, i => 0.5 + F64(4 * i) / 2099.0)
   for (relative, bytes) in [(1e-2, 1), (1e-3, 2), (1e-5, 3), (1e-9, 4), (0.0, 7)] {
     expect bytes_per_entry(relative, 1e-21, values) == bytes
   }
@@ -27,7 +29,7 @@ test "a peak that rounds up to a power of two still fits" {
 }
 
 test "the largest and the smallest exchanges can share a block" {
-  expect bytes_per_entry(0.0, 1e-21, [1e7, 3e-21, 0.0, 5e-324, 1e-9]) == 12
+  expect bytes_per_entry(0.0, 1e-21, [1e7, 3e-21, 0.0, 5e-324, 1e-9]) == 8
 }
 
 test "entries of any size are within any allowance" (seed: u32) {

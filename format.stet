@@ -1,198 +1,195 @@
 // The packed form.
 //
-// The half of the table above its diagonal is cut into square *tiles*, and a tile is a run of
-// *blocks*. Each block is a header and then its codes, in little-endian order. An exchange is the
-// sum of what the blocks that cover it say, so a region with no block is zero and costs nothing.
+// The half of the table above its diagonal is cut into *tiles*, one for each pair of patches. A
+// tile is a few *layers*, each of which counts in a unit of its own and holds *blocks* of codes. An
+// exchange is the sum of what the blocks that cover it say, so a part with no block is zero and
+// costs nothing.
 //
-// Every packed exchange is a whole number of quanta. That's what lets the flows be exact.
+// Every packed exchange is a whole number of quanta. That's what lets the flows be exact. Codes are
+// laid out in fours, because that's how a processor's dot products of bytes read them.
 
 import ./grouping { leaf_size }
 
 // One quantum is 2^-72 square meters.
 pub const quantum_exponent = -72
 
-// The most slots along a tile's side.
-pub const max_tile_size = 1024
+// The most leaves in a patch.
+pub const max_leaves = 64
 
-// A block's codes count steps of 2^shift quanta.
+pub type LeafNumber = u8 where it < max_leaves
+
+// Some of a patch's leaves, with a bit for each.
+pub type Leaves = u64
+
+pub fn only(leaf: LeafNumber) -> Leaves { u64(1) << leaf }
+
+pub type Members { rest: Leaves }
+
+pub Members is Iterator {
+  inline fn next(edit self) -> LeafNumber? {
+    if @rest == 0 { return none }
+    leaf = LeafNumber(@rest.trailing_zeros())
+    @rest &= @rest - 1
+    leaf
+  }
+}
+
+pub fn members(leaves: Leaves) -> Members { Members { rest: leaves } }
+
+// A layer's unit is 2^shift quanta.
 pub type Shift = Int where 0 <= it < 96
 
-// Returns the size of a step in square meters.
-pub fn step_of(shift: Shift) -> F64 { F64(1).ldexp(shift + quantum_exponent) }
+// Returns the size of a unit in square meters.
+pub fn unit_of(shift: Shift) -> F64 { F64(1).ldexp(shift + quantum_exponent) }
 
-pub type Span = Int where 0 <= it <= max_tile_size
+pub fn square_meters(quanta: i128) -> F64 { F64(quanta) * unit_of(0) }
 
-// A rectangle in a tile. All four numbers count slots, and are multiples of `leaf_size`.
-pub data Region { row: Span, column: Span, rows: Span, columns: Span }
+pub const max_weight = 32_767
 
-pub fn Region.has(self, row: Int, column: Int) -> Bool {
-  @row <= row < @row + @rows and @column <= column < @column + @columns
+// Which leaf against which a block of entries covers, and how many units each of its codes counts.
+pub data Place { row: LeafNumber, column: LeafNumber, weight: u16 where it <= max_weight }
+
+// A code for each entry of one leaf against another.
+pub type ByteCodes = [[u8; 64]; 4]
+
+pub inline fn byte_code(codes: ByteCodes, row: Int, column: Int) -> u8 {
+  codes[row / 4][4 * column + row % 4]
 }
 
-// The number of bytes in a code.
-pub type Width = Int where 1 <= it <= 2
+// Patterns that cover some row leaves against some column leaves. A pattern is a weight, a code for
+// each row and a code for each column, and adds the product of those three to each entry.
+//
+// Codes are kept in *planes* of signed bytes. The first `wide` patterns have two planes each, of
+// which the first counts 256 times the second, and the rest have one. Four planes are a *quad*.
+pub data Block { rows: Leaves, columns: Leaves, quads: QuadCount, wide: u32 }
 
-// A block that needs more patterns than this usually packs smaller once it is split.
-pub const max_patterns = 24
-pub type PatternCount = Int where 0 <= it <= max_patterns
+// A block that needs more planes than this usually packs smaller once it is split.
+pub const max_quads = 8
+pub type QuadCount = u32 where it <= max_quads
 
-// What follows a block's header.
-pub type Form =
-  // An unsigned code for each entry of one leaf against another, row by row.
-  | entries(Width)
-  // So many patterns with codes of two bytes, and then so many with codes of one. A pattern is a
-  // weight of two bytes, a signed code for each row, and a signed code for each column. It adds
-  // the product of those three to each entry.
-  | patterns(PatternCount, PatternCount)
+// The codes of one leaf in one quad: four for its first surface, then four for the next, and so on.
+pub type Quad = [i8; 64]
 
-pub const weight_size = 2
+// A block has the quads of each of its row leaves in turn, and then those of its column leaves.
+pub fn Block.size(self) -> Size { (@rows.count_ones() + @columns.count_ones()) * Int(@quads) }
 
-// A weight times a code is below 2^23, so that a product with a tile of levels fits in an Int.
-pub fn max_weight(width: Width) -> Int {
-  if width == 1 { 65_535 } else { 255 }
+// No block's entries may reach this many units, so that a layer's sums fit in 64 bits.
+pub const max_units = 1 << 38
+
+// A product takes the levels in two halves if a layer's sums could otherwise pass 64 bits.
+pub type Passes = Int where 1 <= it <= 2
+
+pub data Layer {
+  shift: Shift,
+  rows: Leaves = 0,  // The leaves that any block covers.
+  columns: Leaves = 0,
+  passes: Passes = 2,
+  byte_places: List<Place> = [],
+  byte_codes: List<ByteCodes> = [],
+  blocks: List<Block> = [],
+  weights: List<u32> = [],  // One for each plane of each block.
+  quads: List<Quad> = [],
 }
 
-pub fn max_code(width: Width) -> Int {
-  if width == 1 { 127 } else { 32_767 }
+fn Layer.cover(edit self, rows: Leaves, columns: Leaves) {
+  @rows |= rows
+  @columns |= columns
 }
 
-pub inline fn Region.pattern_size(self, width: Width) -> Size {
-  weight_size + (@rows + @columns) * width
+pub fn Layer.add_bytes(edit self, place: Place, codes: ByteCodes) {
+  @cover(only(place.row), only(place.column))
+  @byte_places.push(place)
+  @byte_codes.push(codes)
 }
 
-pub data Header { region: Region, shift: Shift, form: Form }
+pub fn Layer.add_patterns(edit self, block: Block, weights: [u32], quads: [Quad]) {
+  require weights.size == 4 * Int(block.quads), quads.size == block.size()
 
-pub const header_size = 8
-
-fn Header.bytes(self) -> List<u8> {
-  Region { row, column, rows, columns } = @region
-  form: [Int; 3] = match @form {
-    :entries(width) => [width, 0, 0]
-    :patterns(wide, narrow) => [0, wide, narrow]
-  }
-
-  fields = [
-    row / leaf_size,
-    column / leaf_size,
-    rows / leaf_size,
-    columns / leaf_size,
-    @shift,
-    form[0],
-    form[1],
-    form[2],
-  ]
-  fields.map(field => u8(field))
-}
-
-inline fn Header.read(bytes: [u8]) -> Header {
-  require bytes.size == header_size
-
-  region = Region {
-    row: Int(bytes[0]) * leaf_size,
-    column: Int(bytes[1]) * leaf_size,
-    rows: Int(bytes[2]) * leaf_size,
-    columns: Int(bytes[3]) * leaf_size,
-  }
-
-  form: Form = if bytes[5] == 0 { :patterns(bytes[6], bytes[7]) } else { :entries(bytes[5]) }
-  Header { region, shift: bytes[4], form }
-}
-
-// The number of bytes that follow this header.
-pub fn Header.body_size(self) -> Size {
-  match @form {
-    :entries(width) => leaf_size * leaf_size * width
-    :patterns(wide, narrow) => wide * @region.pattern_size(2) + narrow * @region.pattern_size(1)
-  }
-}
-
-pub data Block { header: Header, body: [u8] }
-
-pub inline fn unsigned_code<width>(codes: [u8], at: Size) -> Int {
-  require (at + 1) * width <= codes.size
-
-  if width == 1 { codes[at] } else { codes.load_le16(2 * at) }
-}
-
-pub inline fn signed_code<width>(codes: [u8], at: Size) -> Int {
-  require (at + 1) * width <= codes.size
-
-  if width == 1 { i8.wrap(codes[at]) } else { i16.wrap(codes.load_le16(2 * at)) }
-}
-
-// Returns what this block adds to one entry, in steps. The position is within the block.
-fn Block.steps_at(self, row: Size, column: Size) -> Int {
-  match @header.form {
-    :entries(1) => unsigned_code<1>(@body, row * leaf_size + column)
-    :entries(_) => unsigned_code<2>(@body, row * leaf_size + column)
-    :patterns(wide, _) => {
-      region = @header.region
-      split = wide * region.pattern_size(2)
-      pattern_steps<2>(@body[..split], region, row, column)
-        + pattern_steps<1>(@body[split..], region, row, column)
-    }
-  }
-}
-
-fn pattern_steps<width>(patterns: [u8], region: Region, row: Size, column: Size) -> Int {
-  var steps = 0
-  for pattern in patterns.chunks(region.pattern_size(width)) {
-    codes = pattern[weight_size..]
-    steps += Int(pattern.load_le16(0)) * signed_code<width>(codes, row)
-      * signed_code<width>(codes, region.rows + column)
-  }
-
-  steps
-}
-
-pub type Tile { bytes: List<u8> = [] }
-
-pub fn Tile.new() -> Tile { Tile {} }
-
-pub fn Tile.add(edit self, header: Header, body: [u8]) {
-  require body.size == header.body_size()
-
-  @bytes.extend(header.bytes())
-  @bytes.extend(body)
+  @cover(block.rows, block.columns)
+  @blocks.push(block)
+  @weights.extend(weights)
+  @quads.extend(quads)
 }
 
 // Gives back the memory that was set aside for more blocks.
-pub fn Tile.finish(edit self) { @bytes.shrink_to_fit() }
-
-pub fn Tile.size(self) -> Size { @bytes.size }
-
-pub type Blocks { rest: [u8] }
-
-pub Blocks is Iterator {
-  fn next(edit self) -> Block? {
-    claim result is none or @rest.size < old @rest.size
-
-    if @rest.is_empty() { return none }
-    header = Header.read(@rest[..header_size])
-    end = header_size + header.body_size()
-    block = Block { header, body: @rest[header_size..end] }
-    @rest = @rest[end..]
-    block
-  }
+pub fn Layer.finish(edit self) {
+  @byte_places.shrink_to_fit()
+  @byte_codes.shrink_to_fit()
+  @blocks.shrink_to_fit()
+  @weights.shrink_to_fit()
+  @quads.shrink_to_fit()
 }
 
-pub fn Tile.blocks(self) -> Blocks { Blocks { rest: @bytes } }
-
-// Unpacks one entry.
-pub fn Tile.quanta_at(self, row: Size, column: Size) -> i128 {
-  var quanta: i128 = 0
-  for block in @blocks() {
-    region = block.header.region
-    if region.has(row, column) {
-      steps = block.steps_at(row - region.row, column - region.column)
-      quanta += i128(steps) * (i128(1) << block.header.shift)
+// Unpacks one entry, given its place in the tile.
+fn Layer.units_at(self, row: Size, column: Size) -> i128 {
+  (row_leaf, column_leaf) = (LeafNumber(row / leaf_size), LeafNumber(column / leaf_size))
+  (i, j) = (row % leaf_size, column % leaf_size)
+  var units: i128 = 0, weights = @weights[..], quads = @quads[..]
+  for at, place in @byte_places {
+    if place.row == row_leaf and place.column == column_leaf {
+      units += i128(place.weight) * byte_code(@byte_codes[at], i, j)
     }
   }
 
-  quanta
+  for block in @blocks {
+    count = Int(block.quads)
+    if block.rows & only(row_leaf) != 0 and block.columns & only(column_leaf) != 0 {
+      row_quads = quads[count * rank(block.rows, row_leaf)..]
+      column_quads = quads[count * (block.rows.count_ones() + rank(block.columns, column_leaf))..]
+      for plane in 0..4 * count {
+        units += i128(weights[plane]) * block.code(row_quads, plane, i)
+          * block.code(column_quads, plane, j)
+      }
+    }
+
+    weights = weights[4 * count..]
+    quads = quads[block.size()..]
+  }
+
+  units
 }
 
-// A tile, and the slots of its first row and first column.
-pub data PlacedTile { row: Size, column: Size, tile: Tile }
+// Returns how many of some leaves come before one.
+fn rank(leaves: Leaves, leaf: LeafNumber) -> Size { (leaves & (only(leaf) - 1)).count_ones() }
 
-pub fn square_meters(quanta: i128) -> F64 { F64(quanta) * step_of(0) }
+// Returns a surface's code in the pattern that starts at a plane, or 0 if none starts there.
+fn Block.code(self, quads: [Quad], plane: Size, surface: Size) -> Int {
+  first = Int(quads[plane / 4][4 * surface + plane % 4])
+  if plane >= 2 * Int(@wide) { return first }
+  if plane % 2 == 0 { 256 * first + quads[plane / 4][4 * surface + plane % 4 + 1] } else { 0 }
+}
+
+pub data Tile { layers: List<Layer> = [] }
+
+// Returns the layer that has a shift, and adds it if it's new.
+pub fn Tile.layer(edit self, shift: Shift) -> edit Layer {
+  at = @layers.find_where(layer => layer.shift == shift) else @layers.size
+  if at == @layers.size { @layers.push(Layer { shift }) }
+  @layers[at]
+}
+
+pub fn Tile.quanta_at(self, row: Size, column: Size) -> i128 {
+  @layers.sum(layer => layer.units_at(row, column) * (i128(1) << layer.shift))
+}
+
+// A packed table. A surface's *slot* is its leaf's number times `leaf_size`, plus its place there.
+pub data Table {
+  starts: List<Size>,  // The number of each patch's first leaf, and then the number of leaves.
+  tiles: List<Tile>,   // Those on and above the diagonal, column by column.
+}
+
+pub fn Table.patch_count(self) -> Size { @starts.size - 1 }
+
+pub fn Table.tile(self, row: Size, column: Size) -> read Tile {
+  @tiles[column * (column + 1) / 2 + row]
+}
+
+// Unpacks the entry of two slots.
+pub fn Table.quanta_at(self, row: Size, column: Size) -> i128 {
+  require row < column
+
+  down = @starts.partition_point(start => start <= row / leaf_size) - 1
+  across = @starts.partition_point(start => start <= column / leaf_size) - 1
+  @tile(down, across)
+    .quanta_at(row - @starts[down] * leaf_size, column - @starts[across] * leaf_size)
+}

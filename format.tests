@@ -1,35 +1,27 @@
-fn leaf_at(row: Span, column: Span) -> Region { Region { row, column, rows: 32, columns: 32 } }
-
-test "a header reads back as it was written" (shift: Shift, form: Form) {
-  header = Header { region: Region { row: 992, column: 64, rows: 32, columns: 1024 }, shift, form }
-  expect Header.read(header.bytes()) == header
+test "a set's leaves come out in order" {
+  expect members(only(63) | only(0) | only(5)).list() == [0, 5, 63]
+  expect members(0).count() == 0
 }
 
 test "blocks that cover the same entry add up, and the rest is zero" {
-  var tile = Tile.new(), narrow = List.filled(1024, u8(0)), wide = List.filled(2048, u8(0))
-  narrow[2 * 32 + 5] = 255
-  wide.store_le16(2 * (2 * 32 + 5), 65_535)
-  tile.add(Header { region: leaf_at(32, 64), shift: 80, form: :entries(1) }, narrow)
-  tile.add(Header { region: leaf_at(32, 64), shift: 64, form: :entries(2) }, wide)
+  var tile = Tile {}, codes = [[u8(0); 64]; 4]
+  codes[1][4 * 5 + 2] = 255
+  tile.layer(80).add_bytes(Place { row: 2, column: 4, weight: 3 }, codes)
+  tile.layer(64).add_bytes(Place { row: 2, column: 4, weight: 7 }, codes)
 
-  expect tile.size() == 8 + 1024 + 8 + 2048
-  expect square_meters(tile.quanta_at(34, 69)) == 255.0 * 256.0 + 65_535.0 / 256.0
-  for (row, column) in [(37, 66), (2, 69), (34, 5), (66, 69), (34, 101)] {
+  expect tile.layers.size == 2
+  expect square_meters(tile.quanta_at(38, 69)) == 255.0 * (3.0 * 256.0 + 7.0 / 256.0)
+  for (row, column) in [(37, 70), (6, 69), (38, 5), (54, 69), (38, 85)] {
     expect tile.quanta_at(row, column) == 0
   }
 }
 
 test "an entry of a block of patterns is the sum of their products" {
-  var wide = List.filled(2 + 2 * 96, u8(0)), narrow = List.filled(2 + 96, u8(0)), tile = Tile.new()
-  for (at, code) in [(0, 3), (1 + 40, 1000), (1 + 64 + 7, 2000)] {
-    wide.store_le16(2 * at, u16(code))
-  }
-
-  narrow.store_le16(0, 500)
-  narrow[2 + 40] = u8.wrap(-4)
-  narrow[2 + 64 + 7] = 9
-  region = Region { row: 0, column: 64, rows: 64, columns: 32 }
-  tile.add(Header { region, shift: 1, form: :patterns(1, 1) }, wide + narrow)
+  var quads = List<Quad>.filled(3, [0; 64]), tile = Tile {}
+  quads[1][4 * 8..4 * 9].copy_from([4, -24, -4, 0])
+  quads[2][4 * 7..4 * 8].copy_from([8, -48, 9, 0])
+  block = Block { rows: only(0) | only(2), columns: only(4), quads: 1, wide: 1 }
+  tile.layer(1).add_patterns(block, [3, 3, 500, 0], quads)
   expect tile.quanta_at(40, 71) == 2 * (3 * 1000 * 2000 - 500 * 4 * 9)
-  expect tile.quanta_at(41, 71) == 0
+  expect tile.quanta_at(41, 71) == 0 and tile.quanta_at(24, 71) == 0
 }

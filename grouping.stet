@@ -7,7 +7,7 @@ import parallel
 import ./panels
 import ./position { Bounds, Position }
 
-pub const leaf_size = 32
+pub const leaf_size = 16
 
 pub data Grouping {
   order: List<Size>,   // The surfaces' numbers.

@@ -17,10 +17,10 @@ test "every surface gets exactly one slot" (count: u8, spread: u8) {
 }
 
 test "each leaf of a shuffled grid is a compact patch" {
-  grid = shuffled_grid(8, 32)
+  grid = shuffled_grid(16, 32)
   for leaf in group(grid, 1024).order.chunks(leaf_size) {
     bounds = Bounds.around(leaf.map(surface => grid[surface]))
-    expect [bounds.extent(:y), bounds.extent(:z)].sorted() == [3.0, 7.0]
+    expect (bounds.extent(:y), bounds.extent(:z)) == (3.0, 3.0)
   }
 }
 

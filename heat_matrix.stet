@@ -10,12 +10,13 @@ pub module
 import parallel
 import ./allowance
 import ./breakdown
-import ./format { PlacedTile, max_tile_size }
+import ./digits { Levels }
+import ./format { Table }
 import ./grouping { leaf_size }
 import ./packing
 import ./position
-import ./product { Level }
-import ./sheet { Sheet }
+import ./product
+import ./sheet { Sheet, max_tile_size }
 import ./thermal { Scale }
 
 pub type Allowance = allowance.Allowance
@@ -48,10 +49,9 @@ type TileSize = Int where leaf_size <= it <= max_tile_size
 
 // A packed table.
 pub type Operator {
-  slots: List<Size>,  // Each surface's patch times `tile_size`, plus its place in the patch.
-  tile_size: TileSize,
-  tiles: List<PlacedTile>,  // The tiles on and above the diagonal, column by column.
-  totals: List<i128>,       // Each slot's exchange with all the others, in quanta.
+  slots: List<Size>,  // Each surface's slot.
+  table: Table,
+  totals: List<i128>,  // Each slot's exchange with all the others, in quanta.
 }
 
 // Packs the table whose entries `exchange` gives, as exchange areas in square meters.
@@ -79,31 +79,34 @@ fn compress_in_tiles(
 
   groups = grouping.group(positions, tile_size)
   var slots = List<Size>.filled(positions.size, 0), corners = List<(Size, Size)>()
+  var starts: List<Size> = [0]
   for column in 0..groups.patch_count() {
-    for at, surface in groups.patch(column) { slots[surface] = column * tile_size + at }
+    patch = groups.patch(column)
+    for at, surface in patch { slots[surface] = starts[column] * leaf_size + at }
+    starts.push(starts[column] + patch.size.ceil_div(leaf_size))
     for row in 0..=column { corners.push((row, column)) }
   }
 
   tiles = parallel.map(corners, ((row, column)) => {
     (rows, columns) = (groups.patch(row), groups.patch(column))
-    tile = packing.pack(
+    packing.pack(
       read_sheet(rows, columns, row == column, exchange),
       rows.map(surface => positions[surface]),
       columns.map(surface => positions[surface]),
       allowed,
     )
-    PlacedTile { row: row * tile_size, column: column * tile_size, tile }
   })
 
-  slot_count = (slots.max() else 0) / leaf_size * leaf_size + leaf_size
-  totals = product.multiply(tiles, List<Level>.filled(slot_count, 1))
+  table = Table { starts, tiles }
+  ones = List<Levels>.filled(table.starts[table.patch_count()], [1; leaf_size])
+  totals = product.multiply(table, ones)
 
   // Each pair is in the totals of both its surfaces.
   if totals.sum(total => format.square_meters(total)) > 2.0 * max_exchange {
     fail :too_much_exchange
   }
 
-  Operator { slots, tile_size, tiles, totals }
+  Operator { slots, table, totals }
 }
 
 // Asks for the exchanges between two lists of surfaces. The padding that fills out the last leaf
@@ -147,10 +150,7 @@ pub proof fn exchange_is_symmetric(operator: Operator, a: Size, b: Size) {
 }
 
 fn Operator.quanta_at(self, row: Size, column: Size) -> i128 {
-  if row == column { return 0 }
-  tiles_across = column / @tile_size
-  placed = @tiles[tiles_across * (tiles_across + 1) / 2 + row / @tile_size]
-  placed.tile.quanta_at(row - placed.row, column - placed.column)
+  if row < column { @table.quanta_at(row, column) } else { 0 }
 }
 
 // Returns the heat that each surface gains, in nanowatts, given each one's temperature in kelvins.
@@ -164,16 +164,19 @@ pub fn Operator.net_flows(self, kelvins: [F64]) -> List<Int> fails FlowError {
   if kelvins.size != @slots.size { fail :wrong_count(kelvins.size, @slots.size) }
   scale = Scale.of(kelvins) else return List.filled(kelvins.size, 0)
 
-  var levels = List<Level>.filled(@totals.size, 0)
-  for surface, slot in @slots { levels[slot] = scale.level(kelvins[surface]) }
+  var levels = List<Levels>.filled(@totals.size / leaf_size, [0; leaf_size])
+  for surface, slot in @slots {
+    levels[slot / leaf_size][slot % leaf_size] = scale.level(kelvins[surface])
+  }
 
-  received = product.multiply(@tiles, levels)
-  exact = @slots.map(slot => received[slot] - @totals[slot] * levels[slot])
+  received = product.multiply(@table, levels)
+  exact =
+    @slots.map(slot => received[slot] - @totals[slot] * levels[slot / leaf_size][slot % leaf_size])
   thermal.to_nanowatts(exact, scale.unit_in_nanowatts())
 }
 
 // Says how many bytes of data the operator holds, and what for.
 pub fn Operator.breakdown(self) -> Breakdown {
   // A slot is an Int, and a total is an i128.
-  breakdown.count(@tiles, surface_bytes: 8 * @slots.size + 16 * @totals.size)
+  breakdown.count(@table, surface_bytes: 8 * @slots.size + 16 * @totals.size)
 }

@@ -1,4 +1,5 @@
 import random
+import sim
 import ./helpers { Model, Texture, boom, rough_boom }
 
 const one_percent = Allowance { relative: 0.01, absolute: 1e-15 }
@@ -38,7 +39,7 @@ fn any_case(texture: Texture, seed: Int) -> (Model, Allowance) {
 }
 
 test "every exchange is symmetric and within the allowance, at the edges of leaves and tiles" {
-  model = boom(each(0, 1, 2, 31, 32, 33, 64, 65, 129))
+  model = boom(each(0, 1, 2, 15, 16, 17, 31, 32, 33, 64, 65, 129))
   expect_within(packed(model, one_percent), model, one_percent)
 }
 
@@ -144,20 +145,20 @@ test "two distant clumps take patterns between them, and entries within each" {
   positions = List.filled_by(64, i => Position { ..origin, x: F64(i % 2) * 100.0 + F64(i) / 64.0 })
   bytes = compress(positions, one_percent, (_, _) => 0.75).breakdown()
   expect "{bytes}" == """
-    entries           2,048 bytes in 2 blocks
-    patterns             66 bytes in 1 block
-    headers              64 bytes
+    entries           1,536 bytes in 6 blocks
+    patterns            272 bytes in 1 block
+    headers             240 bytes
     surfaces          1,536 bytes
-    total             3,714 bytes
+    total             3,584 bytes
     """
 }
 
-test "the breakdown accounts for every byte of the tiles" {
+test "the breakdown accounts for every byte that a copy of the operator takes" {
   operator = packed(rough_boom(200, each(Texture.all), 1.0, 1), one_percent)
-  bytes = operator.breakdown()
-  expect bytes.surface_bytes == 200 * 8 + 224 * 16
-  expect bytes.total_bytes() - bytes.surface_bytes
-    == operator.tiles.sum(placed => 40 + placed.tile.size())
+  var twin: Operator? = none
+  allocated = sim.bytes_allocated(() => { twin = copy operator })
+  expect twin?.breakdown().total_bytes() == allocated
+  expect operator.breakdown().surface_bytes == 200 * 8 + 208 * 16
 }
 
 test "a table that's within the allowance of zero has no blocks" {

@@ -2,21 +2,35 @@
 
 import ./allowance { Allowance }
 import ./entries
-import ./format { Region, Span, Tile, max_tile_size }
+import ./format { LeafNumber, Tile }
 import ./grouping { leaf_size }
 import ./position { Position }
 import ./patterns
-import ./sheet { Sheet }
+import ./ladder { Ladder }
+import ./product
+import ./sheet { Region, Sheet, Span, max_tile_size }
 
 // `rows` and `columns` have the positions of the sheet's surfaces, without its padding.
-type Packer { sheet: read Sheet, rows: [Position], columns: [Position], allowance: Allowance }
+type Packer {
+  sheet: read Sheet,
+  rows: [Position],
+  columns: [Position],
+  allowance: Allowance,
+  ladder: Ladder,
+}
 
 pub fn pack(sheet: Sheet, rows: [Position], columns: [Position], allowance: Allowance) -> Tile {
   require allowance.is_valid()
 
-  var tile = Tile.new()
-  Packer { sheet, rows, columns, allowance }.add(edit tile, sheet.whole(), max_tile_size)
-  tile.finish()
+  var tile = Tile {}
+  ladder = Ladder(sheet.peak(sheet.whole()))
+  Packer { sheet, rows, columns, allowance, ladder }.add(edit tile, sheet.whole(), max_tile_size)
+  tile.layers.shrink_to_fit()
+  for edit layer in tile.layers {
+    layer.finish()
+    layer.passes = product.passes_for(layer)
+  }
+
   tile
 }
 
@@ -26,12 +40,20 @@ fn Packer.add(self, edit tile: Tile, region: Region, size: Span) {
 
   if @allowance.accepts(@sheet.peak(region), 0.0) { return }
   if @is_distant(region)
-      and patterns.try_add_patterns(edit tile, @sheet, region, @allowance, pattern_budget(region)) {
+      and patterns.try_add_patterns(
+        edit tile,
+        @ladder,
+        @sheet,
+        region,
+        @allowance,
+        pattern_budget(region),
+      ) {
     return
   }
 
   if size <= leaf_size {
-    entries.add_entries(edit tile, @sheet, region, @allowance)
+    (row, column) = (LeafNumber(region.row / leaf_size), LeafNumber(region.column / leaf_size))
+    entries.add_entries(edit tile, @ladder, row, column, @sheet.leaf(region), @allowance)
     return
   }
 
@@ -57,5 +79,5 @@ fn Packer.is_distant(self, region: Region) -> Bool {
   )
 }
 
-// Patterns never take more than a byte for each entry, which is the least that entries would.
-fn pattern_budget(region: Region) -> Size { region.rows * region.columns }
+// A byte of patterns takes longer to multiply than one of entries, so they have to be much smaller.
+fn pattern_budget(region: Region) -> Size { region.rows * region.columns / 3 }

@@ -5,15 +5,20 @@
 // ends once every row has passed since the last change, so the search is also the error check.
 
 import ./allowance { Allowance }
-import ./format {
-  Header, Region, Shift, Tile, Width, max_code, max_patterns, max_weight, quantum_exponent, step_of,
-}
+import ./format { Block, Layer, Quad, QuadCount, Tile, max_quads, max_units, unit_of }
 import ./grouping { leaf_size }
-import ./sheet { Sheet, largest, zero_mask }
+import ./ladder { Ladder }
+import ./sheet { Region, Sheet, largest, leaves_of, zero_mask }
 
-// The region's peak takes this many bits of steps, which is about the most that a pattern of
-// one-byte codes can reach.
-const peak_bits = 30
+// The allowance of a region's peak is at least this many units.
+const units_in_allowance = 8192.0
+
+// The number of planes that a pattern's codes take.
+type Width = Int where 1 <= it <= 2
+
+fn max_code(width: Width) -> Int {
+  if width == 1 { 127 } else { 127 * 256 + 127 }
+}
 
 // Rows are visited this far apart, so that a bad part shows up early. It's a prime that divides no
 // region's height, so every row gets its turn.
@@ -41,28 +46,28 @@ type Fit {
 // don't pass the check.
 pub fn try_add_patterns(
   edit tile: Tile,
+  ladder: Ladder,
   sheet: Sheet,
   region: Region,
   allowance: Allowance,
   budget: Size,
 ) -> Bool {
-  (_, exponent) = sheet.peak(region).frexp()
-  shift: Shift = max(exponent - quantum_exponent - peak_bits, 0)
-  var fit = Fit { sheet, region, allowance, step: step_of(shift) }
-  var errors = List.filled(region.columns, 0.0), last_miss = 0, size = 0
+  peak = sheet.peak(region)
+  shift = ladder.shift_for(allowance.for_entry(peak) / units_in_allowance)
+  if 2.0 * peak / unit_of(shift) >= F64(max_units) { return false }
+  var fit = Fit { sheet, region, allowance, step: unit_of(shift) }
+  var errors = List.filled(region.columns, 0.0), last_miss = 0, planes = 0
   while fit.next_miss(last_miss, edit errors) is some(row) {
-    decreases max_patterns - fit.patterns.size
-
-    if fit.patterns.size >= max_patterns { return false }
     var pattern = fit.pattern_for(fit.cross_near(row, errors)) else return false
-    size += region.pattern_size(pattern.width)
-    if size > budget { return false }
+    planes += pattern.width
+    size = planes.round_up(4) * (region.rows + region.columns)
+    if planes > 4 * max_quads or size > budget { return false }
     fit.keep_zeros(edit pattern)
     fit.patterns.push(pattern)
     last_miss = row
   }
 
-  fit.write(edit tile, shift)
+  fit.write(edit tile.layer(shift), planes.ceil_div(4))
   true
 }
 
@@ -146,7 +151,8 @@ fn Cross.rounded(self, width: Width, step: F64) -> Pattern? {
   steps = peak / step
   if steps < 1.0 { return none }
 
-  weight = try (steps / F64(max_code(width) * max_code(width))).ceil().to_int(1, max_weight(width))
+  weight =
+    try (steps / F64(max_code(width) * max_code(width))).ceil().to_int(1, Int(u32.max_value()))
   top_code = (steps / F64(weight)).sqrt()
   Pattern {
     width,
@@ -190,25 +196,27 @@ simd fn Fit.keep_zeros(self, edit pattern: Pattern) {
   }
 }
 
-fn Fit.write(self, edit tile: Tile, shift: Shift) {
-  var body = List<u8>()
-  for width in [2, 1] {
-    for pattern in @patterns {
-      if pattern.width == width { pattern.write(edit body) }
-    }
+fn Fit.write(self, edit layer: Layer, count: Size) {
+  block = Block {
+    rows: leaves_of(@region.row, @region.rows),
+    columns: leaves_of(@region.column, @region.columns),
+    quads: QuadCount(count),
+    wide: u32(@patterns.count(pattern => pattern.width == 2)),
   }
 
-  wide = @patterns.count(pattern => pattern.width == 2)
-  tile.add(Header { region: @region, shift, form: :patterns(wide, @patterns.size - wide) }, body)
-}
-
-fn Pattern.write(self, edit body: List<u8>) {
-  body.put_le16(u16(@weight))
-  limit = max_code(@width)
-  for codes in [@row_codes[..], @column_codes[..]] {
-    for value in codes {
-      code = value.to_int(-limit, limit) else panic("a code was scaled to fit")
-      if @width == 1 { body.push(u8.wrap(code)) } else { body.put_le16(u16.wrap(code)) }
+  var weights = List<u32>(), quads = List<Quad>.filled(block.size(), [0; 64])
+  for pattern in @patterns.sorted_by(pattern => -pattern.width) {
+    for at, value in pattern.row_codes + pattern.column_codes {
+      code = value.to_int() else panic("a code was scaled to fit")
+      edit quad = quads[at / leaf_size * count + weights.size / 4]
+      first = 4 * (at % leaf_size) + weights.size % 4
+      if pattern.width == 2 { quad[first] = i8((code + 128) >> 8) }
+      quad[first + pattern.width - 1] = i8.wrap(code)
     }
+
+    weights.grow_by(pattern.width, u32(pattern.weight))
   }
+
+  weights.grow_to(4 * count, 0)
+  layer.add_patterns(block, weights, quads)
 }

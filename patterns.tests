@@ -1,17 +1,19 @@
 import random
-import ./format { Form, square_meters }
+import ./format { square_meters }
 
-// Fits 96 rows and 64 columns, checks each entry, and returns the block's form if there is one.
-fn fitted(allowance: Allowance, area: fn(Int, Int) -> F64) -> Form? {
+// Fits 96 rows and 64 columns, and checks each entry. If there's a block, it returns its numbers of
+// wide and narrow patterns.
+fn fitted(allowance: Allowance, area: fn(Int, Int) -> F64) -> (Int, Int)? {
   sheet = Sheet(96, 64, List.filled_by(96 * 64, at => area(at / 64, at % 64)))
   whole = sheet.whole()
-  var tile = Tile.new()
-  if not try_add_patterns(edit tile, sheet, whole, allowance, 2000) {
-    expect tile.size() == 0
+  var tile = Tile {}
+  if not try_add_patterns(edit tile, Ladder(sheet.peak(whole)), sheet, whole, allowance, 2000) {
+    expect tile.layers.is_empty()
     return none
   }
 
-  expect tile.size() <= 8 + 2000
+  layer = tile.layers[0]
+  expect 64 * layer.quads.size <= 2000
   for row in 0..96 {
     for column, exact in sheet.line(whole, row) {
       packed = square_meters(tile.quanta_at(row, column))
@@ -21,7 +23,8 @@ fn fitted(allowance: Allowance, area: fn(Int, Int) -> F64) -> Form? {
     }
   }
 
-  tile.blocks().first()?.header.form
+  wide = Int(layer.blocks[0].wide)
+  (wide, layer.weights.count(weight => weight > 0) - 2 * wide)
 }
 
 fn within(relative: F64) -> Allowance { Allowance { relative, absolute: 1e-21 } }
@@ -29,12 +32,12 @@ fn within(relative: F64) -> Allowance { Allowance { relative, absolute: 1e-21 } 
 fn falling(row: Int, column: Int) -> F64 { 1e-3 / F64(100 + row + column).powi(2) }
 
 test "a product of a row and a column is one pattern, whose codes are as wide as they need to be" {
-  expect fitted(within(0.1), (i, j) => F64((100 + i) * (100 + j)) * 1e-12) == :patterns(0, 1)
-  expect fitted(within(0.001), (i, j) => F64((100 + i) * (100 + j)) * 1e-12) == :patterns(1, 0)
+  expect fitted(within(0.1), (i, j) => F64((100 + i) * (100 + j)) * 1e-12) == (0, 1)
+  expect fitted(within(0.001), (i, j) => F64((100 + i) * (100 + j)) * 1e-12) == (1, 0)
 }
 
 test "a smooth region takes only a few patterns" {
-  expect fitted(within(0.001), falling) is some(:patterns(wide, narrow)) and wide + narrow <= 4
+  expect fitted(within(0.001), falling) is some((wide, narrow)) and wide + narrow <= 4
 }
 
 test "the check finds one odd entry, wherever it is" {

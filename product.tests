@@ -1,15 +1,18 @@
 import random
-import ./format { Form, Header, Region, Tile }
+import ./format { Block, LeafNumber, Place, Quad, QuadCount, Tile, max_quads, max_weight, only }
 
 // Unpacks every entry, and multiplies in the obvious way.
-fn plain_multiply(tiles: [PlacedTile], tile_size: Size, levels: [Level]) -> List<i128> {
-  var sums = List<i128>.filled(levels.size, 0)
-  for placed in tiles {
-    for i in 0..tile_size {
-      for j in 0..tile_size {
-        quanta = placed.tile.quanta_at(i, j)
-        sums[placed.row + i] += quanta * levels[placed.column + j]
-        sums[placed.column + j] += quanta * levels[placed.row + i]
+fn plain_multiply(table: Table, levels: [Levels]) -> List<i128> {
+  var sums = List<i128>.filled(levels.size * leaf_size, 0)
+  for across in 0..table.patch_count() {
+    for down in 0..=across {
+      (top, left) = (table.starts[down] * leaf_size, table.starts[across] * leaf_size)
+      for row in top..table.starts[down + 1] * leaf_size {
+        for column in left..table.starts[across + 1] * leaf_size {
+          quanta = table.tile(down, across).quanta_at(row - top, column - left)
+          sums[row] += quanta * levels[column / leaf_size][column % leaf_size]
+          sums[column] += quanta * levels[row / leaf_size][row % leaf_size]
+        }
       }
     }
   }
@@ -17,67 +20,124 @@ fn plain_multiply(tiles: [PlacedTile], tile_size: Size, levels: [Level]) -> List
   sums
 }
 
-fn add_any_block(edit tile: Tile, edit rng: random.Rng) {
-  leaf = Region { row: 32 * rng.below(2), column: 32 * rng.below(2), rows: 32, columns: 32 }
-  shift = rng.below(50)
-  if rng.chance(0.5) {
-    header = Header { region: leaf, shift, form: :entries(rng.between(1, 2)) }
-    tile.add(header, rng.bytes(header.body_size()))
-    return
+// A table whose patches all have the same number of leaves.
+fn table_of(patches: Size, leaves: Size, tile: fn(Int) -> Tile) -> Table {
+  var tiles = List.filled_by(patches * (patches + 1) / 2, tile)
+  for edit each_tile in tiles {
+    for edit layer in each_tile.layers { layer.passes = passes_for(layer) }
   }
 
-  region = Region { ..leaf, rows: 64 - leaf.row, columns: 64 - leaf.column }
-  (wide, narrow) = (rng.below(4), rng.below(4))
-  var body = List<u8>()
-  for p in 0..wide + narrow {
-    width = if p < wide { 2 } else { 1 }
-    body.put_le16(u16(rng.between(1, format.max_weight(width))))
-    body.extend(rng.bytes((region.rows + region.columns) * width))
+  Table { starts: List<Size>.filled_by(patches + 1, patch => patch * leaves), tiles }
+}
+
+fn add_any_entries(edit layer: Layer, edit rng: random.Rng) {
+  var codes = [[u8(0); 64]; 4]
+  for edit four in codes { four.copy_from(rng.bytes(64)) }
+  (row, column) = (LeafNumber(rng.below(3)), LeafNumber(rng.below(3)))
+  layer.add_bytes(Place { row, column, weight: u16(rng.between(1, max_weight)) }, codes)
+}
+
+// The first pattern is wide and positive, and outweighs the others, so no entry is negative.
+fn add_any_patterns(edit layer: Layer, edit rng: random.Rng) {
+  count = rng.between(1, 3)
+  block = Block {
+    rows: u64(rng.between(1, 7)),
+    columns: u64(rng.between(1, 7)),
+    quads: QuadCount(count),
+    wide: u32(rng.between(1, 2 * count)),
   }
 
-  tile.add(Header { region, shift, form: :patterns(wide, narrow) }, body)
+  var quads = List<Quad>.filled(block.size(), [0; 64])
+  for at, edit quad in quads {
+    for k, edit code in quad {
+      plane = at % count * 4 + k % 4
+      is_high = plane < 2 * Int(block.wide) and plane % 2 == 0
+      code = i8(
+        if plane == 0 {
+          rng.between(100, 127)
+        } else if is_high {
+          rng.between(-9, 9)
+        } else {
+          rng.between(-128, 127)
+        }
+      )
+    }
+  }
+
+  scale = rng.between(1, 200)
+  var weights = List.filled_by(4 * count, _ => u32(rng.between(0, 1000 * scale) / 100))
+  weights[..2 * Int(block.wide)].fill(u32(scale))
+  layer.add_patterns(block, weights, quads)
 }
 
 test "random blocks multiply as their entries do" (seed: u32) {
-  var rng = random.new(seed), tiles = List<PlacedTile>()
-  for (row, column) in [(0, 0), (0, 64), (64, 64)] {
-    var tile = Tile.new()
-    for _ in 0..rng.below(4) { add_any_block(edit tile, edit rng) }
+  var rng = random.new(seed)
+  table = table_of(2, 3, _ => {
+    var tile = Tile {}
+    for _ in 0..rng.below(5) {
+      edit layer = tile.layer(rng.below(3) * 23)
+      if rng.chance(0.5) {
+        add_any_entries(edit layer, edit rng)
+      } else {
+        add_any_patterns(edit layer, edit rng)
+      }
+    }
 
-    tiles.push(PlacedTile { row, column, tile })
+    tile
+  })
+
+  var levels = List<Levels>.filled(6, [0; leaf_size])
+  for edit leaf in levels {
+    for edit level in leaf { level = Level(rng.between(0, max_level)) }
   }
 
-  levels = List<Level>.filled_by(128, _ => Level(rng.between(-max_level, max_level)))
-  expect multiply(tiles, levels) == plain_multiply(tiles, 64, levels)
+  expect multiply(table, levels) == plain_multiply(table, levels)
 }
 
-test "the largest entries and levels don't overflow, in more tiles than there are parts" {
-  var tile = Tile.new()
-  region = Region { row: 0, column: 0, rows: 32, columns: 32 }
-  tile.add(Header { region, shift: 63, form: :entries(2) }, List.filled(2048, u8(255)))
-  tiles = List.filled_by(max_parts + 3, k => PlacedTile { row: 0, column: 32 * k, tile })
-  levels = List<Level>.filled(32 * tiles.size, Level(each(max_level, -max_level)))
-  expect multiply(tiles, levels) == plain_multiply(tiles, 32, levels)
+// Between them, these have the largest and the smallest of each digit.
+fn extreme_levels(leaves: Size) -> List<Levels> {
+  level = each(max_level, max_level - 1, 0x3f7f_7f7f, 0x3f7f_7f80)
+  List<Levels>.filled(leaves, [Level(level); leaf_size])
 }
 
-test "the most patterns, with the largest weights, codes and levels, don't overflow" {
-  (width, level) = (each(1, 2), each(max_level, -max_level))
-  (weight, code) = (format.max_weight(width), format.max_code(width))
-  size = format.max_tile_size
-  var body = List<u8>(), tile = Tile.new()
-  for _ in 0..max_patterns {
-    body.put_le16(u16(weight))
-    for _ in 0..2 * size { body.extend(u16(code).le_bytes()[..width]) }
+test "the largest entries and levels don't overflow, in more patches than there are bands" {
+  var tile = Tile {}
+  tile.layer(63).add_bytes(Place { row: 0, column: 0, weight: max_weight }, [[255; 64]; 4])
+  table = table_of(max_bands + 3, 1, _ => tile)
+  levels = extreme_levels(max_bands + 3)
+  expect multiply(table, levels) == plain_multiply(table, levels)
+}
+
+test "the most patterns, with the largest codes and levels, don't overflow, however heavy" {
+  (wide, code, weight) = (each(0, 2 * max_quads), each(127, -128), each(1, 15))
+  block = Block {
+    rows: u64.max_value(),
+    columns: u64.max_value(),
+    quads: max_quads,
+    wide: u32(wide),
   }
 
-  form: Form = if width == 2 { :patterns(max_patterns, 0) } else { :patterns(0, max_patterns) }
-  tile.add(
-    Header { region: Region { row: 0, column: 0, rows: size, columns: size }, shift: 0, form },
-    body,
+  var tile = Tile {}
+  tile.layer(0).add_patterns(
+    block,
+    List.filled(4 * max_quads, u32(if wide == 0 { weight << 15 } else { weight })),
+    List<Quad>.filled(block.size(), [i8(code); 64]),
   )
-  sums = multiply(
-    [PlacedTile { row: 0, column: size, tile }],
-    List<Level>.filled(2 * size, Level(level)),
-  )
-  expect sums.all(sum => sum == i128(max_patterns) * weight * code * code * size * level)
+
+  units = tile.quanta_at(0, 0)
+  expect units > 1 << 33 and units < format.max_units
+  levels = extreme_levels(2 * max_leaves)
+  sums = multiply(table_of(2, max_leaves, at => if at == 1 { tile } else { Tile {} }), levels)
+  expect sums.all(sum => sum == units * max_leaves * leaf_size * levels[0][0])
+}
+
+test "a layer takes two passes just when a sum of the largest levels would pass 64 bits" {
+  weight = each((1 << 30) - 1, 1 << 30)
+  var tile = Tile {}
+  block = Block { rows: only(0), columns: only(0), quads: 1, wide: 0 }
+  tile.layer(0).add_patterns(block, [u32(weight), 0, 0, 0], List<Quad>.filled(2, [1; 64]))
+  table = table_of(2, 1, _ => tile)
+  expect table.tiles[0].layers[0].passes == if weight == 1 << 30 { 2 } else { 1 }
+  levels = extreme_levels(2)
+  expect multiply(table, levels) == plain_multiply(table, levels)
 }

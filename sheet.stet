@@ -1,7 +1,21 @@
 // One tile of the true table, which is all of it that a core holds at a time.
 
-import ./format { Region, Span }
+import ./format { Leaves, max_leaves }
 import ./grouping { leaf_size }
+
+pub const max_tile_size = max_leaves * leaf_size
+pub type Span = Int where 0 <= it <= max_tile_size
+
+// A rectangle in a tile. All four numbers count slots, and are multiples of `leaf_size`.
+pub data Region { row: Span, column: Span, rows: Span, columns: Span }
+
+// Returns the leaves of so many slots from `start`.
+pub fn leaves_of(start: Span, count: Span) -> Leaves {
+  (u64.max_value() >> (max_leaves - count / leaf_size)) << (start / leaf_size)
+}
+
+// The entries of one leaf against another, row by row.
+pub type Leaf = [[F64; leaf_size]; leaf_size]
 
 pub type Sheet {
   rows: Span,
@@ -64,6 +78,12 @@ pub fn Sheet.whole(self) -> Region { Region { row: 0, column: 0, rows: @rows, co
 pub fn Sheet.line(self, region: Region, row: Size) -> [F64] {
   start = (region.row + row) * @columns + region.column
   @values[start..start + region.columns]
+}
+
+pub fn Sheet.leaf(self, region: Region) -> Leaf {
+  var leaf = [[0.0; leaf_size]; leaf_size]
+  for row in 0..leaf_size { leaf[row].copy_from(@line(region, row)) }
+  leaf
 }
 
 // Returns the zero masks of one row of a region.

@@ -1,8 +1,8 @@
 // The two ends of a flow calculation, which are the only places where it rounds: temperatures to
 // levels, and exact flows to nanowatts.
 
+import ./digits { Level, max_level }
 import ./format
-import ./product { Level, max_level }
 
 // The Stefan-Boltzmann constant, in nanowatts for each square meter and kelvin to the fourth.
 const stefan_boltzmann = 56.70374419
@@ -64,14 +64,14 @@ pub fn Scale.of(kelvins: [F64]) -> Scale? fails FlowError {
 
 pub fn Scale.level(self, kelvin: F64) -> Level {
   share = (fourth_power(kelvin) - @lowest) / @spread
-  steps = (share * F64(2 * max_level)).round_half_even().to_int(0, 2 * max_level)
+  steps = (share * F64(max_level)).round_half_even().to_int(0, max_level)
     else panic("the scale was made from this temperature")
-  Level(steps - max_level)
+  Level(steps)
 }
 
 // The flow through one quantum of exchange, between surfaces that are one level apart.
 pub fn Scale.unit_in_nanowatts(self) -> F64 {
-  @spread / F64(2 * max_level) * format.square_meters(1) * stefan_boltzmann
+  @spread / F64(max_level) * format.square_meters(1) * stefan_boltzmann
 }
 
 // Rounds exact flows that balance to whole nanowatts that balance too.

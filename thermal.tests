@@ -1,7 +1,6 @@
 test "levels run from the coldest to the hottest, by fourth powers" {
   scale = Scale.of([200.0, 0.0, 100.0]) else panic("they differ")
-  expect [0.0, 100.0, 200.0].map(kelvin => Int(scale.level(kelvin)) + max_level)
-    == [0, 1 << 26, 1 << 30]
+  expect [0.0, 100.0, 200.0].map(kelvin => Int(scale.level(kelvin))) == [0, 1 << 26, 1 << 30]
 }
 
 // Rounding each of these alone would give 0, 0, 0 and -1.

@@ -1,0 +1,277 @@
+// Multiplies one layer by its leaves' levels. Each code is read once and used in both directions.
+//
+// Sums here are taken modulo 2^64, so a layer's sums are exact if their final values fit a u64,
+// whatever they passed through. No 32-bit lane overflows unless a comment says so, and there `+%`
+// only lets the compiler use a dot product.
+
+import ./digits { Digits, word_of }
+import ./format { Block, ByteCodes, Layer, Leaves, Place, Quad, max_leaves, max_quads, members }
+import ./grouping { leaf_size }
+
+// A sum for each surface of a leaf: first the even ones, and then the odd.
+pub type LeafSums = [Int; leaf_size]
+
+pub fn lane_of(surface: Size) -> Size { surface % 2 * 8 + surface / 2 }
+
+pub type PatchSums = [LeafSums; max_leaves]
+
+type Lanes = [i32; leaf_size]
+
+// How far ahead to ask memory for blocks of entries, and for quads.
+const blocks_ahead = 8
+const quads_ahead = 48
+
+pub fn add_layer(
+  layer: Layer,
+  rows: [Digits],
+  columns: [Digits],
+  edit to_rows: PatchSums,
+  edit to_columns: PatchSums,
+) {
+  add_bytes(layer.byte_places, layer.byte_codes, rows, columns, edit to_rows, edit to_columns)
+  add_patterns(layer, rows, columns, edit to_rows, edit to_columns)
+}
+
+simd fn add_bytes(
+  places: [Place],
+  blocks: [ByteCodes],
+  rows: [Digits],
+  columns: [Digits],
+  edit to_rows: PatchSums,
+  edit to_columns: PatchSums,
+) {
+  require places.size == blocks.size
+
+  for at, place in places {
+    blocks.prefetch(at + blocks_ahead)
+    add_leaf(
+      blocks[at],
+      i32(place.weight),
+      rows[place.row],
+      columns[place.column],
+      edit to_rows[place.row],
+      edit to_columns[place.column],
+    )
+  }
+}
+
+inline fn add_leaf(
+  codes: ByteCodes,
+  weight: i32,
+  row: Digits,
+  column: Digits,
+  edit to_row: LeafSums,
+  edit to_column: LeafSums,
+) {
+  var turned = [[u8(0); 64]; 4]
+  for q in 0..4 {
+    for k in 0..64 { turned[q][k] = codes[k / 16][16 * q + k % 4 * 4 + k / 4 % 4] }
+  }
+
+  // Each direction has a sum for the levels' low 16 bits and one for the rest. The four take turns,
+  // so that none waits for its last product.
+  var sums = [[i32(0); leaf_size]; 4]
+  for digit in reverse 0..2 {
+    for s in 0..4 {
+      for k in 0..leaf_size { sums[s][k] = sums[s][k] <<% 8 }
+    }
+
+    for q in 0..4 {
+      for half in 0..2 {
+        at = 4 * q + 2 * half + digit
+        sums[half] = dot_entries(sums[half], codes[q], row.signed[at])
+        sums[2 + half] = dot_entries(sums[2 + half], turned[q], column.signed[at])
+      }
+    }
+  }
+
+  add_halves(edit to_column, sums[0], sums[1], weight)
+  add_halves(edit to_row, sums[2], sums[3], weight)
+}
+
+// Adds, to each lane, its four codes times four digits.
+inline fn dot_entries(sums: Lanes, codes: [u8; 64], digits: u32) -> Lanes {
+  (a, b, c, d) =
+    (i8.wrap(digits), i8.wrap(digits >> 8), i8.wrap(digits >> 16), i8.wrap(digits >> 24))
+  var next = [i32(0); leaf_size]
+  for k in 0..leaf_size {
+    next[k] = sums[k] +% (
+      i32(codes[4 * k]) * i32(a) + i32(codes[4 * k + 1]) * i32(b) + i32(codes[4 * k + 2]) * i32(c)
+        + i32(codes[4 * k + 3]) * i32(d)
+    )
+  }
+
+  next
+}
+
+// Adds `weight * (low + high * 2^16)`.
+inline fn add_halves(edit sums: LeafSums, low: Lanes, high: Lanes, weight: i32) {
+  upper = weight << 16
+  for odd in 0..2 {
+    for k in 0..8 {
+      sums[8 * odd + k] = sums[8 * odd + k]
+        +% Int(low[2 * k + odd]) * Int(weight)
+        +% Int(high[2 * k + odd]) * Int(upper)
+    }
+  }
+}
+
+// How strongly the four planes of a quad are driven by the levels on their other side: the lowest
+// byte of each, then the next, and so on.
+type Strengths = [u32; 8]
+
+simd fn add_patterns(
+  layer: Layer,
+  rows: [Digits],
+  columns: [Digits],
+  edit to_rows: PatchSums,
+  edit to_columns: PatchSums,
+) {
+  var weights = layer.weights[..], quads = layer.quads[..]
+  var on_rows = [[u32(0); 8]; max_quads], on_columns = [[u32(0); 8]; max_quads]
+  for block in layer.blocks {
+    count = Int(block.quads)
+    split = block.rows.count_ones() * count
+    measure(block, block.rows, weights, quads, rows, edit on_columns)
+    measure(block, block.columns, weights, quads[split..], columns, edit on_rows)
+    spread(block.rows, quads, on_rows[..count], edit to_rows)
+    spread(block.columns, quads[split..], on_columns[..count], edit to_columns)
+    weights = weights[4 * count..]
+    quads = quads[block.size()..]
+  }
+}
+
+// Works out how strongly one side of a block drives the other.
+inline fn measure(
+  block: Block,
+  leaves: Leaves,
+  weights: [u32],
+  quads: [Quad],
+  levels: [Digits],
+  edit strengths: [Strengths; max_quads],
+) {
+  for q in 0..Int(block.quads) {
+    // Each plane has a lane for each digit of each four surfaces.
+    var sums = [[i32(0); leaf_size]; 4], at = q
+    for leaf in members(leaves) {
+      quads.prefetch(at + quads_ahead)
+      (codes, digits) = (quads[at], levels[leaf].unsigned)
+      for plane in 0..4 {
+        var spread_out = [i8(0); 64]
+        for k in 0..64 { spread_out[k] = codes[k / 16 * 16 + k % 4 * 4 + plane] }
+        for k in 0..leaf_size {
+          sums[plane][k] = sums[plane][k] +% (
+            i32(digits[4 * k]) * i32(spread_out[4 * k])
+              + i32(digits[4 * k + 1]) * i32(spread_out[4 * k + 1])
+              + i32(digits[4 * k + 2]) * i32(spread_out[4 * k + 2])
+              + i32(digits[4 * k + 3]) * i32(spread_out[4 * k + 3])
+          )
+        }
+      }
+
+      at += Int(block.quads)
+    }
+
+    var by_digit = [i32(0); leaf_size]
+    for four in 0..4 {
+      for k in 0..leaf_size { by_digit[k] = by_digit[k] +% sums[k / 4][4 * four + k % 4] }
+    }
+
+    var totals = [0; 4]
+    for digit in 0..4 {
+      for k in 0..4 {
+        totals[k] = totals[k] +% (Int(by_digit[4 * k + digit]) <<% (8 * digit))
+      }
+    }
+
+    // The two planes of a wide pattern share one total.
+    wide_planes = 2 * Int(block.wide) - 4 * q
+    plane_weights = weights[4 * q..4 * q + 4]
+    var driven = [0; 4]
+    for k in 0..4 {
+      whole = (totals[k / 2 * 2] <<% 8) +% totals[k / 2 * 2 + 1]
+      total = if k < wide_planes { whole <<% (8 - k % 2 * 8) } else { totals[k] }
+      driven[k] = total *% Int(plane_weights[k])
+    }
+
+    var bytes = [u8(0); 32]
+    for k in 0..32 { bytes[k] = u8.wrap(driven[k / 8] >> (8 * (k % 8))) }
+    var turned = [u8(0); 32], words = [u32(0); 8]
+    for k in 0..32 { turned[k] = bytes[k % 4 * 8 + k / 4] }
+    for k in 0..8 { words[k] = word_of(turned, k) }
+    strengths[q] = words
+  }
+}
+
+// Adds what the other side of a block sends to each surface of this one.
+inline fn spread(leaves: Leaves, quads: [Quad], strengths: [Strengths], edit sums: PatchSums) {
+  var at = 0
+  for leaf in members(leaves) {
+    var by_digit = [[i32(0); leaf_size]; 8]
+    for digits in strengths {
+      codes = quads[at]
+      for digit in 0..8 {
+        by_digit[digit] = dot_planes(by_digit[digit], codes, digits[digit])
+      }
+
+      at += 1
+    }
+
+    // The top four digits only count modulo 2^32, and may wrap.
+    var low = [i32(0); leaf_size], middle = [i32(0); leaf_size], top = [i32(0); leaf_size]
+    for k in 0..leaf_size { low[k] = by_digit[0][k] +% (by_digit[1][k] <<% 8) }
+    for k in 0..leaf_size {
+      middle[k] = by_digit[2][k] +% (by_digit[3][k] <<% 8) +% (low[k] >> 16)
+    }
+
+    for k in 0..leaf_size {
+      top[k] = (middle[k] >> 16)
+        +% by_digit[4][k]
+        +% (by_digit[5][k] <<% 8)
+        +% (by_digit[6][k] <<% 16)
+        +% (by_digit[7][k] <<% 24)
+    }
+
+    var bottom = [u32(0); leaf_size]
+    for k in 0..leaf_size {
+      bottom[k] = u32.wrap(low[k] & 0xffff) | u32.wrap(middle[k] <<% 16)
+    }
+
+    add_words(edit sums[leaf], bottom, top)
+  }
+}
+
+// Adds `bottom + top * 2^32`.
+inline fn add_words(edit sums: LeafSums, bottom: [u32; leaf_size], top: Lanes) {
+  var bottoms = [u64(0); 8], tops = [u64(0); 8]
+  for k in 0..8 {
+    bottoms[k] = u64(bottom[2 * k]) | (u64(bottom[2 * k + 1]) << 32)
+  }
+
+  for k in 0..8 {
+    tops[k] = u64(u32.wrap(top[2 * k])) | (u64(u32.wrap(top[2 * k + 1])) << 32)
+  }
+
+  for k in 0..8 {
+    sums[k] = sums[k] +% Int.wrap((bottoms[k] & 0xffff_ffff) | (tops[k] <<% 32))
+  }
+
+  for k in 0..8 {
+    sums[8 + k] = sums[8 + k] +% Int.wrap((bottoms[k] >> 32) | (tops[k] & 0xffff_ffff_0000_0000))
+  }
+}
+
+// Adds, to each lane, its four codes times four digits.
+inline fn dot_planes(sums: Lanes, codes: Quad, digits: u32) -> Lanes {
+  (a, b, c, d) =
+    (u8.wrap(digits), u8.wrap(digits >> 8), u8.wrap(digits >> 16), u8.wrap(digits >> 24))
+  var next = [i32(0); leaf_size]
+  for k in 0..leaf_size {
+    next[k] = sums[k] +% (
+      i32(a) * i32(codes[4 * k]) + i32(b) * i32(codes[4 * k + 1]) + i32(c) * i32(codes[4 * k + 2])
+        + i32(d) * i32(codes[4 * k + 3])
+    )
+  }
+
+  next
+}
