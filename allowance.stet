@@ -27,3 +27,9 @@ pub inline fn Allowance.accepts(self, exact: F64, packed: F64) -> Bool {
   is_physical = (packed == 0.0) | ((packed > 0.0) & (exact > 0.0))
   is_physical & ((packed - exact).abs() <= @for_entry(exact))
 }
+
+// Returns how far a packed exchange could move and still be accepted, if the true one isn't zero.
+internal inline fn Allowance.room(self, exact: F64, packed: F64) -> F64 {
+  spare = @for_entry(exact) - (packed - exact).abs()
+  if packed < spare { packed } else { spare }
+}

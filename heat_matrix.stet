@@ -10,13 +10,13 @@ pub module
 import parallel
 import ./allowance
 import ./breakdown
-import ./digits { Levels }
-import ./format { Table }
+import ./digits { Level, Levels }
+import ./format { Table, max_leaves }
 import ./grouping { leaf_size }
 import ./packing
-import ./position
+import ./position { Bounds }
 import ./product
-import ./sheet { Sheet, max_tile_size }
+import ./sheet { Sheet }
 import ./thermal { Scale }
 
 pub type Allowance = allowance.Allowance
@@ -45,13 +45,14 @@ TableError is Shown {
   }
 }
 
+const max_tile_size = max_leaves * leaf_size
 type TileSize = Int where leaf_size <= it <= max_tile_size
 
 // A packed table.
 pub type Operator {
   slots: List<Size>,  // Each surface's slot.
   table: Table,
-  totals: List<i128>,  // Each slot's exchange with all the others, in quanta.
+  totals: List<i128>,  // Each surface's exchange with all the others, in quanta.
 }
 
 // Packs the table whose entries `exchange` gives, as exchange areas in square meters.
@@ -87,19 +88,23 @@ fn compress_in_tiles(
     for row in 0..=column { corners.push((row, column)) }
   }
 
+  boxes = List.filled_by(groups.patch_count(), number => {
+    leaves = groups.patch(number).chunks(leaf_size)
+    leaves.map(leaf => Bounds.around(leaf.map(surface => positions[surface])))
+  })
+
   tiles = parallel.map(corners, ((row, column)) => {
     (rows, columns) = (groups.patch(row), groups.patch(column))
-    packing.pack(
-      read_sheet(rows, columns, row == column, exchange),
-      rows.map(surface => positions[surface]),
-      columns.map(surface => positions[surface]),
-      allowed,
-    )
+    sheet = Sheet.read(rows, columns, row == column, max_exchange, exchange) catch bad {
+      fail TableError.bad_exchange(bad.a, bad.b)
+    }
+
+    packing.pack(sheet, boxes[row], boxes[column], allowed)
   })
 
   table = Table { starts, tiles }
-  ones = List<Levels>.filled(table.starts[table.patch_count()], [1; leaf_size])
-  totals = product.multiply(table, ones)
+  received = product.multiply(table, spread_out(table, slots, _ => 1))
+  totals = slots.map(slot => received[slot])
 
   // Each pair is in the totals of both its surfaces.
   if totals.sum(total => format.square_meters(total)) > 2.0 * max_exchange {
@@ -109,28 +114,14 @@ fn compress_in_tiles(
   Operator { slots, table, totals }
 }
 
-// Asks for the exchanges between two lists of surfaces. The padding that fills out the last leaf
-// stays zero, and so does everything on or below the table's diagonal.
-fn read_sheet(
-  rows: [Size],
-  columns: [Size],
-  is_on_diagonal: Bool,
-  exchange: pure fn(Int, Int) -> F64,
-) -> Sheet fails TableError {
-  (height, width) = (rows.size.round_up(leaf_size), columns.size.round_up(leaf_size))
-  var values = List.filled(height * width, 0.0)
-  for row, from in rows {
-    edit line = values.chunk(row, width)
-    first = if is_on_diagonal { row + 1 } else { 0 }
-    for column in first..columns.size {
-      (a, b) = (min(from, columns[column]), max(from, columns[column]))
-      area = exchange(a, b)
-      if not (0.0 <= area <= max_exchange) { fail :bad_exchange(a, b) }
-      line[column] = area
-    }
+// Puts each surface's level in its slot, and zero in the padding.
+fn spread_out(table: Table, slots: [Size], level_of: fn(Size) -> Level) -> List<Levels> {
+  var levels = List<Levels>.filled(table.starts[table.patch_count()], [0; leaf_size])
+  for surface, slot in slots {
+    levels[slot / leaf_size][slot % leaf_size] = level_of(surface)
   }
 
-  Sheet(height, width, values)
+  levels
 }
 
 pub fn Operator.surface_count(self) -> Size { @slots.size }
@@ -164,14 +155,13 @@ pub fn Operator.net_flows(self, kelvins: [F64]) -> List<Int> fails FlowError {
   if kelvins.size != @slots.size { fail :wrong_count(kelvins.size, @slots.size) }
   scale = Scale.of(kelvins) else return List.filled(kelvins.size, 0)
 
-  var levels = List<Levels>.filled(@totals.size / leaf_size, [0; leaf_size])
-  for surface, slot in @slots {
-    levels[slot / leaf_size][slot % leaf_size] = scale.level(kelvins[surface])
-  }
-
+  levels = spread_out(@table, @slots, surface => scale.level(kelvins[surface]))
   received = product.multiply(@table, levels)
-  exact =
-    @slots.map(slot => received[slot] - @totals[slot] * levels[slot / leaf_size][slot % leaf_size])
+  exact = List.filled_by(@slots.size, surface => {
+    slot = @slots[surface]
+    received[slot] - @totals[surface] * levels[slot / leaf_size][slot % leaf_size]
+  })
+
   thermal.to_nanowatts(exact, scale.unit_in_nanowatts())
 }
 

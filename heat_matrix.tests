@@ -142,14 +142,14 @@ test "the largest table works, and a larger one is refused" {
 }
 
 test "two distant clumps take patterns between them, and entries within each" {
-  positions = List.filled_by(64, i => Position { ..origin, x: F64(i % 2) * 100.0 + F64(i) / 64.0 })
+  positions = List.filled_by(128, i => Position { ..origin, x: F64(i % 2) * 100.0 + F64(i) / 64.0 })
   bytes = compress(positions, one_percent, (_, _) => 0.75).breakdown()
   expect "{bytes}" == """
-    entries           1,536 bytes in 6 blocks
-    patterns            272 bytes in 1 block
-    headers             240 bytes
-    surfaces          1,536 bytes
-    total             3,584 bytes
+    entries           5,120 bytes in 20 blocks
+    patterns            528 bytes in 1 block
+    headers             296 bytes
+    surfaces          3,072 bytes
+    total             9,016 bytes
     """
 }
 
@@ -158,7 +158,7 @@ test "the breakdown accounts for every byte that a copy of the operator takes" {
   var twin: Operator? = none
   allocated = sim.bytes_allocated(() => { twin = copy operator })
   expect twin?.breakdown().total_bytes() == allocated
-  expect operator.breakdown().surface_bytes == 200 * 8 + 208 * 16
+  expect operator.breakdown().surface_bytes == 200 * 8 + 200 * 16
 }
 
 test "a table that's within the allowance of zero has no blocks" {

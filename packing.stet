@@ -1,30 +1,53 @@
 // Decides how each part of a tile is stored.
 
 import ./allowance { Allowance }
+import ./cover { Marks, Region }
 import ./entries
-import ./format { LeafNumber, Tile }
-import ./grouping { leaf_size }
-import ./position { Position }
-import ./patterns
+import ./format { LeafNumber, Tile, max_leaves, members, only }
 import ./ladder { Ladder }
+import ./patterns
+import ./position { Bounds }
 import ./product
-import ./sheet { Region, Sheet, Span, max_tile_size }
+import ./sheet { Sheet }
 
-// `rows` and `columns` have the positions of the sheet's surfaces, without its padding.
 type Packer {
   sheet: read Sheet,
-  rows: [Position],
-  columns: [Position],
   allowance: Allowance,
   ladder: Ladder,
+  entry_bytes: Size,  // What an entry is likely to take, if it's rounded by itself.
+  tile: Tile = Tile {},
+  unpacked: Marks = [0; max_leaves],
 }
 
-pub fn pack(sheet: Sheet, rows: [Position], columns: [Position], allowance: Allowance) -> Tile {
-  require allowance.is_valid()
+// `rows` and `columns` have the box around each of the sheet's leaves.
+pub fn pack(sheet: Sheet, rows: [Bounds], columns: [Bounds], allowance: Allowance) -> Tile {
+  require allowance.is_valid(), rows.size == sheet.rows, columns.size == sheet.columns
 
-  var tile = Tile {}
-  ladder = Ladder(sheet.peak(sheet.whole()))
-  Packer { sheet, rows, columns, allowance, ladder }.add(edit tile, sheet.whole(), max_tile_size)
+  peak = sheet.peak()
+  if allowance.accepts(peak, 0.0) { return Tile {} }
+  (_, bits) = (peak / allowance.for_entry(peak)).frexp()
+  var packer = Packer { sheet, allowance, ladder: Ladder(peak), entry_bytes: bits.ceil_div(8) }
+
+  // Patterns can't keep a zero exactly zero, so they only take leaves that have none.
+  var smooth: Marks = [0; max_leaves]
+  for row in 0..sheet.rows {
+    for column in 0..sheet.columns {
+      extent = sheet.extent(LeafNumber(row), LeafNumber(column))
+      if allowance.accepts(extent.high, 0.0) { continue }
+      packer.unpacked[row] |= only(LeafNumber(column))
+      if extent.low > 0.0 and rows[row].is_distant(columns[column]) {
+        smooth[row] |= only(LeafNumber(column))
+      }
+    }
+  }
+
+  while cover.best_region(smooth, packer.entry_bytes) is some(region) {
+    cover.unmark(edit smooth, region)
+    packer.add_patterns(region)
+  }
+
+  packer.add_entries()
+  var tile = take packer.tile
   tile.layers.shrink_to_fit()
   for edit layer in tile.layers {
     layer.finish()
@@ -34,50 +57,23 @@ pub fn pack(sheet: Sheet, rows: [Position], columns: [Position], allowance: Allo
   tile
 }
 
-// Stores one group against another. A group has `size` slots, unless it's the last.
-fn Packer.add(self, edit tile: Tile, region: Region, size: Span) {
-  decreases size
-
-  if @allowance.accepts(@sheet.peak(region), 0.0) { return }
-  if @is_distant(region)
-      and patterns.try_add_patterns(
-        edit tile,
-        @ladder,
-        @sheet,
-        region,
-        @allowance,
-        pattern_budget(region),
-      ) {
-    return
+// Stores a region as patterns, and splits it if they fail their check. What's too small to be
+// worth that stays unpacked.
+fn Packer.add_patterns(edit self, region: Region) {
+  budget = region.budget(@entry_bytes)
+  if budget == 0 { return }
+  if patterns.try_add_patterns(edit @tile, @ladder, @sheet, region, @allowance, budget) {
+    cover.unmark(edit @unpacked, region)
+  } else if region.rows.count_ones() * region.columns.count_ones() > 1 {
+    for half in region.halves() { @add_patterns(half) }
   }
+}
 
-  if size <= leaf_size {
-    (row, column) = (LeafNumber(region.row / leaf_size), LeafNumber(region.column / leaf_size))
-    entries.add_entries(edit tile, @ladder, row, column, @sheet.leaf(region), @allowance)
-    return
-  }
-
-  half = size / 2
-  for down in 0..region.rows by half {
-    for across in 0..region.columns by half {
-      quarter = Region {
-        row: region.row + down,
-        column: region.column + across,
-        rows: min(half, region.rows - down),
-        columns: min(half, region.columns - across),
-      }
-
-      @add(edit tile, quarter, half)
+fn Packer.add_entries(edit self) {
+  for number in 0..@sheet.rows {
+    row = LeafNumber(number)
+    for column in members(@unpacked[row]) {
+      entries.add_entries(edit @tile, @ladder, row, column, @sheet.leaf(row, column), @allowance)
     }
   }
 }
-
-fn Packer.is_distant(self, region: Region) -> Bool {
-  position.are_distant(
-    @rows[region.row..].first_items(region.rows),
-    @columns[region.column..].first_items(region.columns),
-  )
-}
-
-// A byte of patterns takes longer to multiply than one of entries, so they have to be much smaller.
-fn pattern_budget(region: Region) -> Size { region.rows * region.columns / 3 }

@@ -1,49 +1,53 @@
 // Packs a smooth region as a few rounded row and column patterns, by cross approximation.
 //
-// The search goes round the region's rows, and checks each against the rounded patterns so far.
+// The search goes round the region's leaves, and checks each against the rounded patterns so far.
 // Where an entry misses, the error along a row and a column near it becomes the next pattern. It
-// ends once every row has passed since the last change, so the search is also the error check.
+// ends once every leaf has passed since the last change, so the search is also the error check.
 
 import ./allowance { Allowance }
-import ./format { Block, Layer, Quad, QuadCount, Tile, max_quads, max_units, unit_of }
+import ./cover { Region }
+import ./format { Block, Layer, LeafNumber, Quad, QuadCount, Tile, max_units, members, unit_of }
 import ./grouping { leaf_size }
 import ./ladder { Ladder }
-import ./sheet { Region, Sheet, largest, leaves_of, zero_mask }
+import ./sheet { Extent, Leaf, Line, Sheet, largest, smallest }
 
-// The allowance of a region's peak is at least this many units.
-const units_in_allowance = 8192.0
+// A region's tightest allowance is at least this many units, so that small patterns have some bits.
+const units_in_allowance = 128.0
+
+// Leaves are visited this far apart, so that a bad part shows up early. It's a prime that divides
+// no region's number of leaves, so every leaf gets its turn.
+const leaf_stride = 2531
+
+// One plane is used if its rounding takes no more than this share of the allowance.
+const rounding_share = 0.6
+
+// The search gives up if so many patterns in a row haven't halved the error.
+const patience = 6
 
 // The number of planes that a pattern's codes take.
 type Width = Int where 1 <= it <= 2
 
-fn max_code(width: Width) -> Int {
-  if width == 1 { 127 } else { 127 * 256 + 127 }
+fn max_code(width: Width) -> F64 {
+  if width == 1 { 127.0 } else { 127.0 * 256.0 + 127.0 }
 }
 
-// Rows are visited this far apart, so that a bad part shows up early. It's a prime that divides no
-// region's height, so every row gets its turn.
-const row_stride = 619
-
-// One-byte codes are used if their rounding takes no more than this share of the allowance.
-const rounding_share = 0.6
-
-// The codes are whole numbers. Their products and sums stay below 2^53, so floats hold them
-// exactly.
-type Pattern { width: Width, weight: Int, row_codes: List<F64>, column_codes: List<F64> }
-
-// One row and one column of the error that's left, which meet at an entry that isn't zero.
-type Cross { row: Size, column: Size, along_row: List<F64>, along_column: List<F64> }
+// `size` is the most that the pattern adds to any entry, in square meters.
+type Pattern { width: Width, weight: u32, size: F64 }
 
 type Fit {
   sheet: read Sheet,
-  region: Region,
+  rows: List<LeafNumber>,
+  columns: List<LeafNumber>,
   allowance: Allowance,
-  step: F64,
+  unit: F64,
+  tightest: F64,  // The smallest allowance of any entry.
   patterns: List<Pattern> = [],
+  row_parts: List<Line> = [],     // Each pattern's row codes, times its weight in square meters.
+  column_codes: List<Line> = [],  // Each pattern's column codes.
 }
 
-// Stores a region as patterns of at most `budget` bytes. Returns false, and stores nothing, if they
-// don't pass the check.
+// Stores a region that has no zeros as patterns of at most `budget` quads. Returns false, and
+// stores nothing, if they don't pass the check.
 pub fn try_add_patterns(
   edit tile: Tile,
   ladder: Ladder,
@@ -52,171 +56,244 @@ pub fn try_add_patterns(
   allowance: Allowance,
   budget: Size,
 ) -> Bool {
-  peak = sheet.peak(region)
-  shift = ladder.shift_for(allowance.for_entry(peak) / units_in_allowance)
-  if 2.0 * peak / unit_of(shift) >= F64(max_units) { return false }
-  var fit = Fit { sheet, region, allowance, step: unit_of(shift) }
-  var errors = List.filled(region.columns, 0.0), last_miss = 0, planes = 0
-  while fit.next_miss(last_miss, edit errors) is some(row) {
-    var pattern = fit.pattern_for(fit.cross_near(row, errors)) else return false
-    planes += pattern.width
-    size = planes.round_up(4) * (region.rows + region.columns)
-    if planes > 4 * max_quads or size > budget { return false }
-    fit.keep_zeros(edit pattern)
-    fit.patterns.push(pattern)
-    last_miss = row
+  (rows, columns) = (members(region.rows).list(), members(region.columns).list())
+  var extent = Extent { low: F64.infinity(), high: 0.0 }
+  for row in rows {
+    for column in columns { extent = extent.join(sheet.extent(row, column)) }
   }
 
-  fit.write(edit tile.layer(shift), planes.ceil_div(4))
+  tightest = allowance.for_entry(extent.low)
+  shift = ladder.shift_for(tightest / units_in_allowance)
+  unit = unit_of(shift)
+  if extent.high + allowance.for_entry(extent.high) >= F64(max_units) * unit { return false }
+
+  var fit = Fit { sheet, rows, columns, allowance, unit, tightest }
+  if not fit.search(4 * budget) { return false }
+  fit.write(edit tile.layer(shift), region)
   true
 }
 
-// Returns the next row after `start` that fails the check, and leaves its errors in `errors`.
-// Returns none if all the rows pass.
-fn Fit.next_miss(self, start: Size, edit errors: [F64]) -> Size? {
-  for turn in 1..=@region.rows {
-    row = (start + turn * row_stride) % @region.rows
-    if not @check_row(row, edit errors) { return row }
+// Adds patterns until every entry passes. Returns false if that would take too many planes.
+fn Fit.search(edit self, max_planes: Size) -> Bool {
+  var along_row = List.filled(@columns.size, [0.0; leaf_size])
+  var along_column = List.filled(@rows.size, [0.0; leaf_size])
+  var start = 0
+  while @next_miss(start) is some((leaf, missed_row)) {
+    // Climbs toward the largest error, since dividing by a small one would magnify the others.
+    @row_errors(missed_row, edit along_row)
+    column = largest_at(along_row)
+    @column_errors(column, edit along_column)
+    row = largest_at(along_column)
+    if row != missed_row { @row_errors(row, edit along_row) }
+
+    if not @add_pattern(along_row, along_column, item(along_row, column)) { return false }
+    if @planes() > max_planes or @is_stuck() { return false }
+    start = leaf
+  }
+
+  true
+}
+
+fn Fit.planes(self) -> Size { @patterns.sum(pattern => pattern.width) }
+
+fn Fit.is_stuck(self) -> Bool {
+  if @patterns.size <= patience { return false }
+  earlier = @patterns[@patterns.size - 1 - patience].size
+  @patterns.last_items(patience).all(pattern => pattern.size > earlier / 2.0)
+}
+
+// The check adds up the patterns as floats. This is more than that can differ from their exact sum.
+fn Fit.margin(self) -> F64 {
+  F64(@patterns.size + 4) * F64.epsilon() * @patterns.sum(pattern => pattern.size)
+}
+
+// Returns the next leaf from `start` that fails the check, and the region's row that's worst in it.
+// Returns none if all the leaves pass.
+simd fn Fit.next_miss(self, start: Size) -> (Size, Size)? {
+  (height, width, margin) = (@rows.size, @columns.size, @margin())
+  stride = leaf_stride % (height * width)
+  var i = start / width, j = start % width
+  for _ in 0..height * width {
+    var next_i = i + stride / width, next_j = j + stride % width
+    if next_j >= width { (next_i, next_j) = (next_i + 1, next_j - width) }
+    if next_i >= height { next_i -= height }
+    @sheet.prefetch(@rows[next_i], @columns[next_j])
+
+    var packed = [[0.0; leaf_size]; leaf_size]
+    for p in 0..@patterns.size {
+      (parts, codes) = (p * height + i, @column_codes[p * width + j])
+      for r in 0..leaf_size {
+        part = @row_parts[parts][r]
+        for k in 0..leaf_size { packed[r][k] = codes[k].mul_add(part, packed[r][k]) }
+      }
+    }
+
+    exact = @sheet.leaf(@rows[i], @columns[j])
+    var least = [F64.infinity(); leaf_size]
+    for r in 0..leaf_size {
+      for k in 0..leaf_size {
+        room = @allowance.room(exact[r][k], packed[r][k])
+        least[k] = if room < least[k] { room } else { least[k] }
+      }
+    }
+
+    var misses = 0
+    for k in 0..leaf_size { misses += Int(least[k] < margin) }
+    if misses > 0 { return (i * width + j, @worst_row(i, j)) }
+    (i, j) = (next_i, next_j)
   }
 
   none
 }
 
-// Unpacks a row exactly as a reader would, and says whether all of it is within the allowance.
-simd fn Fit.check_row(self, row: Size, edit errors: [F64]) -> Bool {
-  line = @sheet.line(@region, row)
-  var misses = 0
-  for at in 0..line.size by leaf_size {
-    var packed = [0.0; leaf_size]
-    for pattern in @patterns {
-      factor = F64(pattern.weight) * pattern.row_codes[row] * @step
-      codes = pattern.column_codes[at..at + leaf_size]
-      for k in 0..leaf_size { packed[k] += factor * codes[k] }
+// Returns the region's row that has the least room in one leaf.
+inline fn Fit.worst_row(self, i: Size, j: Size) -> Size {
+  var worst = 0, least = F64.infinity()
+  for r in 0..leaf_size {
+    (exact, packed) = (@sheet.leaf(@rows[i], @columns[j])[r], @packed_line(i * leaf_size + r, j))
+    var rooms = [0.0; leaf_size]
+    for k in 0..leaf_size { rooms[k] = @allowance.room(exact[k], packed[k]) }
+    room = smallest(rooms)
+    if room < least { (worst, least) = (r, room) }
+  }
+
+  i * leaf_size + worst
+}
+
+inline fn Fit.packed_line(self, row: Size, j: Size) -> Line {
+  var packed = [0.0; leaf_size]
+  for p in 0..@patterns.size {
+    part = @row_parts[p * @rows.size + row / leaf_size][row % leaf_size]
+    codes = @column_codes[p * @columns.size + j]
+    for k in 0..leaf_size { packed[k] = codes[k].mul_add(part, packed[k]) }
+  }
+
+  packed
+}
+
+simd fn Fit.row_errors(self, row: Size, edit errors: [Line]) {
+  for j, edit line in errors {
+    exact = @sheet.leaf(@rows[row / leaf_size], @columns[j])[row % leaf_size]
+    packed = @packed_line(row, j)
+    for k in 0..leaf_size { line[k] = exact[k] - packed[k] }
+  }
+}
+
+simd fn Fit.column_errors(self, column: Size, edit errors: [Line]) {
+  (j, lane) = (column / leaf_size, column % leaf_size)
+  for i, edit line in errors {
+    leaf = @sheet.leaf(@rows[i], @columns[j])
+    for r in 0..leaf_size { line[r] = leaf[r][lane] }
+  }
+
+  for p in 0..@patterns.size {
+    code = @column_codes[p * @columns.size + j][lane]
+    for i, edit line in errors {
+      parts = @row_parts[p * @rows.size + i]
+      for k in 0..leaf_size { line[k] = parts[k].mul_add(-code, line[k]) }
     }
-
-    exact = line[at..at + leaf_size]
-    edit leaf_errors = errors[at..at + leaf_size]
-    for k in 0..leaf_size { leaf_errors[k] = exact[k] - packed[k] }
-    for k in 0..leaf_size { misses += Int(not @allowance.accepts(exact[k], packed[k])) }
   }
-
-  misses == 0
 }
 
-// Like `check_row`, this adds up the patterns before it subtracts, so both find the same errors.
-simd fn Fit.column_errors(self, column: Size) -> List<F64> {
-  var errors = List.filled(@region.rows, 0.0)
-  for pattern in @patterns {
-    factor = F64(pattern.weight) * pattern.column_codes[column] * @step
-    for row, code in pattern.row_codes { errors[row] -= factor * code }
-  }
+fn item(lines: [Line], at: Size) -> F64 { lines[at / leaf_size][at % leaf_size] }
 
-  for row, edit error in errors { error += @sheet.line(@region, row)[column] }
-  errors
-}
-
-// Climbs one step from a row that missed toward the largest error, since dividing by a small one
-// would magnify the others. More steps save almost nothing.
-fn Fit.cross_near(self, missed_row: Size, errors: [F64]) -> Cross {
-  row = largest_at(@column_errors(largest_at(errors)))
-  var along_row = copy errors
-  if row != missed_row { _ = @check_row(row, edit along_row) }
-  column = largest_at(along_row)
-  Cross { row, column, along_row, along_column: @column_errors(column) }
-}
-
-simd fn largest_at(errors: [F64]) -> Size {
+inline fn peak_of(errors: [Line]) -> F64 {
   var peaks = [0.0; leaf_size]
-  for at in 0..errors.size by leaf_size {
-    leaf = errors[at..at + leaf_size]
+  for line in errors {
     for k in 0..leaf_size {
-      peaks[k] = if leaf[k].abs() > peaks[k] { leaf[k].abs() } else { peaks[k] }
+      peaks[k] = if line[k].abs() > peaks[k] { line[k].abs() } else { peaks[k] }
     }
   }
 
-  peak = largest(peaks)
-  errors.find_where(error => error.abs() == peak) else panic("errors are finite")
+  largest(peaks)
 }
 
-// Returns the pattern that cancels a cross, or none if that's too large or too small for its codes.
-fn Fit.pattern_for(self, cross: Cross) -> Pattern? {
-  if cross.rounded(1, @step) is some(narrow) and @is_close(narrow, cross) { return narrow }
-  cross.rounded(2, @step)
-}
-
-fn Cross.rounded(self, width: Width, step: F64) -> Pattern? {
-  // The pivot is the largest error in its row, so the pattern's peak is the largest in its column.
-  pivot = @along_row[@column]
-  peak = @along_column[largest_at(@along_column)].abs()
-  steps = peak / step
-  if steps < 1.0 { return none }
-
-  weight =
-    try (steps / F64(max_code(width) * max_code(width))).ceil().to_int(1, Int(u32.max_value()))
-  top_code = (steps / F64(weight)).sqrt()
-  Pattern {
-    width,
-    weight,
-    row_codes: scaled(@along_column, top_code / peak),
-    column_codes: scaled(@along_row, top_code / pivot),
-  }
-}
-
-simd fn scaled(values: [F64], factor: F64) -> List<F64> {
-  values.map(value => (value * factor).round_half_even())
-}
-
-// Says whether a pattern's rounding is small beside the allowance, judging by its cross.
-fn Fit.is_close(self, pattern: Pattern, cross: Cross) -> Bool {
-  unit = F64(pattern.weight) * @step
-  for column, exact in @sheet.line(@region, cross.row) {
-    rounded = unit * pattern.row_codes[cross.row] * pattern.column_codes[column]
-    if (rounded - cross.along_row[column]).abs() > rounding_share * @allowance.for_entry(exact) {
-      return false
+simd fn largest_at(errors: [Line]) -> Size {
+  peak = peak_of(errors)
+  for at, line in errors {
+    var found: u32 = 0
+    for k in 0..leaf_size {
+      found |= if line[k].abs() == peak { u32(1) << k } else { 0 }
     }
+
+    if found != 0 { return at * leaf_size + found.trailing_zeros() }
   }
 
-  for row, wanted in cross.along_column {
-    rounded = unit * pattern.row_codes[row] * pattern.column_codes[cross.column]
-    exact = @sheet.line(@region, row)[cross.column]
-    if (rounded - wanted).abs() > rounding_share * @allowance.for_entry(exact) { return false }
-  }
+  panic("errors are finite")
+}
 
+// Adds the pattern that cancels the errors along a row and a column, which meet at `pivot`. Returns
+// false if it's too large or too small for its codes.
+simd fn Fit.add_pattern(edit self, along_row: [Line], along_column: [Line], pivot: F64) -> Bool {
+  (row_peak, column_peak) = (peak_of(along_row), peak_of(along_column))
+  size = row_peak * (column_peak / pivot.abs())
+  if not (size >= @unit) { return false }
+
+  width: Width = if size / (2.0 * max_code(1)) <= rounding_share * @tightest { 1 } else { 2 }
+  units = size / @unit
+  weight = (units / (max_code(width) * max_code(width))).ceil().to_int(1, Int(u32.max_value()))
+    else return false
+  top_code = (units / F64(weight)).sqrt()
+  add_scaled(edit @row_parts, along_column, top_code / column_peak, F64(weight) * @unit)
+  add_scaled(edit @column_codes, along_row, (top_code / row_peak).copysign(pivot), 1.0)
+  @patterns.push(Pattern { width, weight: u32(weight), size: 2.0 * size })
   true
 }
 
-// Takes a pattern out of each row where it would disturb a zero. Other patterns could hardly cancel
-// it there exactly, so that row is left for a pattern with the same zeros.
-simd fn Fit.keep_zeros(self, edit pattern: Pattern) {
-  touched = pattern.column_codes.chunks(leaf_size).map(leaf => ~zero_mask(leaf[..leaf_size]))
-  for row in 0..@region.rows {
-    var disturbed: u32 = 0
-    for leaf, zeros in @sheet.zeros_in_line(@region, row) { disturbed |= zeros & touched[leaf] }
-    if disturbed != 0 { pattern.row_codes[row] = 0.0 }
+// Rounds each of `values` times `scale` to a code, and adds that times `step` to a list.
+inline fn add_scaled(edit lines: List<Line>, values: [Line], scale: F64, step: F64) {
+  for line in values {
+    var scaled = [0.0; leaf_size]
+    for k in 0..leaf_size { scaled[k] = (line[k] * scale).round_half_even() * step }
+    lines.push(scaled)
   }
 }
 
-fn Fit.write(self, edit layer: Layer, count: Size) {
+fn Fit.write(self, edit layer: Layer, region: Region) {
+  count = @planes().ceil_div(4)
+  wide = @patterns.count(pattern => pattern.width == 2)
   block = Block {
-    rows: leaves_of(@region.row, @region.rows),
-    columns: leaves_of(@region.column, @region.columns),
+    rows: region.rows,
+    columns: region.columns,
     quads: QuadCount(count),
-    wide: u32(@patterns.count(pattern => pattern.width == 2)),
+    wide: u32(wide),
   }
 
   var weights = List<u32>(), quads = List<Quad>.filled(block.size(), [0; 64])
-  for pattern in @patterns.sorted_by(pattern => -pattern.width) {
-    for at, value in pattern.row_codes + pattern.column_codes {
-      code = value.to_int() else panic("a code was scaled to fit")
-      edit quad = quads[at / leaf_size * count + weights.size / 4]
-      first = 4 * (at % leaf_size) + weights.size % 4
-      if pattern.width == 2 { quad[first] = i8((code + 128) >> 8) }
-      quad[first + pattern.width - 1] = i8.wrap(code)
+  split = @rows.size * count
+  for width in [2, 1] {
+    for p, pattern in @patterns {
+      if pattern.width != width { continue }
+      (plane, step) = (weights.size, F64(pattern.weight) * @unit)
+      write_codes(edit quads[..split], plane, pattern.width, @row_parts.chunk(p, @rows.size), step)
+      write_codes(
+        edit quads[split..],
+        plane,
+        pattern.width,
+        @column_codes.chunk(p, @columns.size),
+        1.0,
+      )
+      weights.grow_by(width, pattern.weight)
     }
-
-    weights.grow_by(pattern.width, u32(pattern.weight))
   }
 
   weights.grow_to(4 * count, 0)
   layer.add_patterns(block, weights, quads)
+}
+
+// Writes one side of a pattern, given its codes times `step`. They were scaled to fit, so nothing
+// is clamped.
+simd fn write_codes(edit quads: [Quad], plane: Size, width: Width, lines: [Line], step: F64) {
+  (count, per_step) = (quads.size / lines.size, 1.0 / step)
+  for leaf, line in lines {
+    var words = [u32(0); leaf_size]
+    for k in 0..leaf_size {
+      code = i32((line[k] * per_step).round_half_even().to_int_clamped(-32_768, 32_767))
+      (high, low) = (u32.wrap((code + 128) >> 8) & 255, u32.wrap(code) & 255)
+      words[k] = (if width == 2 { high | (low << 8) } else { low }) <<% (8 * (plane & 3))
+    }
+
+    edit quad = quads[leaf * count + plane / 4]
+    for k in 0..64 { quad[k] |= i8.wrap(words[k / 4] >> (8 * (k % 4))) }
+  }
 }

@@ -4,23 +4,22 @@ import ./format { square_meters }
 // Fits 96 rows and 64 columns, and checks each entry. If there's a block, it returns its numbers of
 // wide and narrow patterns.
 fn fitted(allowance: Allowance, area: fn(Int, Int) -> F64) -> (Int, Int)? {
-  sheet = Sheet(96, 64, List.filled_by(96 * 64, at => area(at / 64, at % 64)))
-  whole = sheet.whole()
+  (rows, columns) = (List<Size>.filled_by(96, i => i), List<Size>.filled_by(64, j => 96 + j))
+  areas = List.filled_by(96 * 64, at => area(at / 64, at % 64))
+  sheet = Sheet.read(rows, columns, false, 1e7, (a, b) => areas[64 * a + b - 96])
+  whole = Region { rows: 0b11_1111, columns: 0b1111 }
   var tile = Tile {}
-  if not try_add_patterns(edit tile, Ladder(sheet.peak(whole)), sheet, whole, allowance, 2000) {
+  if not try_add_patterns(edit tile, Ladder(sheet.peak()), sheet, whole, allowance, 3) {
     expect tile.layers.is_empty()
     return none
   }
 
   layer = tile.layers[0]
-  expect 64 * layer.quads.size <= 2000
-  for row in 0..96 {
-    for column, exact in sheet.line(whole, row) {
-      packed = square_meters(tile.quanta_at(row, column))
-      expect exact > 0.0 or packed == 0.0
-      expect packed >= 0.0
-        and (packed - exact).abs() <= max(allowance.absolute, allowance.relative * exact)
-    }
+  expect layer.blocks[0].quads <= 3
+  for at, exact in areas {
+    packed = square_meters(tile.quanta_at(at / 64, at % 64))
+    expect packed >= 0.0
+      and (packed - exact).abs() <= max(allowance.absolute, allowance.relative * exact)
   }
 
   wide = Int(layer.blocks[0].wide)
@@ -33,7 +32,11 @@ fn falling(row: Int, column: Int) -> F64 { 1e-3 / F64(100 + row + column).powi(2
 
 test "a product of a row and a column is one pattern, whose codes are as wide as they need to be" {
   expect fitted(within(0.1), (i, j) => F64((100 + i) * (100 + j)) * 1e-12) == (0, 1)
-  expect fitted(within(0.001), (i, j) => F64((100 + i) * (100 + j)) * 1e-12) == (1, 0)
+  expect fitted(within(0.004), (i, j) => F64((100 + i) * (100 + j)) * 1e-12) == (1, 0)
+}
+
+test "a wide pattern whose codes are too coarse in its layer is corrected by a narrow one" {
+  expect fitted(within(0.001), (i, j) => F64((100 + i) * (100 + j)) * 1e-12) == (1, 1)
 }
 
 test "a smooth region takes only a few patterns" {
@@ -52,12 +55,7 @@ test "noise, and an allowance finer than the codes, are refused" {
   expect fitted(within(1e-12), falling) is none
 }
 
-test "rows and columns of zeros stay zero" {
-  expect fitted(within(0.01), (i, j) => if i % 5 == 0 or j > 50 { 0.0 } else { falling(i, j) })
-    is not none
-}
-
-test "a corner of zeros stays zero, as where two groups share a flat panel" {
-  expect fitted(within(0.01), (i, j) => if i % 3 == 0 and j > 40 { 0.0 } else { falling(i, j) })
-    is not none
+test "entries far below the absolute allowance don't come out negative" {
+  (allowance, width) = (Allowance { relative: 0.01, absolute: 1e-9 }, each(1000.0, 3000.0, 9000.0))
+  _ = fitted(allowance, (i, j) => 1e-6 * (-F64((i + j) * (i + j)) / width).exp())
 }

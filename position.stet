@@ -67,24 +67,20 @@ pub fn Bounds.breadth(self, axis: Axis) -> F64 {
   }
 }
 
-fn Bounds.diagonal(self) -> F64 { @high.minus(@low).length() }
-
-// The distance between the nearest points of two boxes.
-fn Bounds.gap(self, other: Bounds) -> F64 {
-  var gap = 0.0
-  for axis in Axis.all {
-    apart =
-      max(@low.along(axis) - other.high.along(axis), other.low.along(axis) - @high.along(axis))
-    if apart > 0.0 { gap = gap.hypot(apart) }
+// Says whether two groups are far enough apart that their exchange is likely to be smooth.
+pub inline fn Bounds.is_distant(self, other: Bounds) -> Bool {
+  gap = Position {
+    x: gap_between(@low.x - other.high.x, other.low.x - @high.x),
+    y: gap_between(@low.y - other.high.y, other.low.y - @high.y),
+    z: gap_between(@low.z - other.high.z, other.low.z - @high.z),
   }
 
-  gap
+  (first, second) = (@high.minus(@low), other.high.minus(other.low))
+  squared = gap.dot(gap) / (min_gap * min_gap)
+  squared > first.dot(first) or squared > second.dot(second)
 }
 
-// Says whether two groups are far enough apart that their exchange is likely to be smooth.
-pub fn are_distant(a: [Position], b: [Position]) -> Bool {
-  require a.size > 0, b.size > 0
-
-  (first, second) = (Bounds.around(a), Bounds.around(b))
-  first.gap(second) > min_gap * min(first.diagonal(), second.diagonal())
+inline fn gap_between(above: F64, below: F64) -> F64 {
+  apart = if above > below { above } else { below }
+  if apart > 0.0 { apart } else { 0.0 }
 }

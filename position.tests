@@ -3,3 +3,7 @@ test "groups are distant only if there's a gap between them" {
   expect are_distant(line[..32], line[64..]) and are_distant(line[64..], line[..32])
   expect not are_distant(line[..32], line[..32]) and not are_distant(line[..40], line[20..])
 }
+
+fn are_distant(a: [Position], b: [Position]) -> Bool {
+  Bounds.around(a).is_distant(Bounds.around(b))
+}

@@ -1,104 +1,200 @@
 // One tile of the true table, which is all of it that a core holds at a time.
+//
+// A short leaf is padded with copies of its last surface, which keeps its entries smooth. The
+// padding's level is always zero, so it adds nothing to a product.
 
-import ./format { Leaves, max_leaves }
+import ./format { LeafNumber, max_leaves }
 import ./grouping { leaf_size }
 
-pub const max_tile_size = max_leaves * leaf_size
-pub type Span = Int where 0 <= it <= max_tile_size
-
-// A rectangle in a tile. All four numbers count slots, and are multiples of `leaf_size`.
-pub data Region { row: Span, column: Span, rows: Span, columns: Span }
-
-// Returns the leaves of so many slots from `start`.
-pub fn leaves_of(start: Span, count: Span) -> Leaves {
-  (u64.max_value() >> (max_leaves - count / leaf_size)) << (start / leaf_size)
-}
+pub type Line = [F64; leaf_size]
 
 // The entries of one leaf against another, row by row.
-pub type Leaf = [[F64; leaf_size]; leaf_size]
+pub type Leaf = [Line; leaf_size]
 
-pub type Sheet {
-  rows: Span,
-  columns: Span,
-  values: List<F64>,
-  zero_masks: List<u32>,  // A bit for each of `values`, which is set if that's zero.
-  leaf_peaks: List<F64>,  // The largest value of each leaf against each other, row by row.
+// The smallest and the largest of some entries.
+pub data Extent { low: F64, high: F64 }
+
+pub fn Extent.join(self, other: Extent) -> Extent {
+  Extent { low: min(@low, other.low), high: max(@high, other.high) }
 }
 
-// `values` has the rows one after another.
-pub simd fn Sheet.new(rows: Span, columns: Span, take values: List<F64>) -> Sheet {
-  require values.size == rows * columns, rows % leaf_size == 0, columns % leaf_size == 0
+type Spot { extent: Extent = Extent { low: 0.0, high: 0.0 }, at: Size = 0 }
 
-  var zero_masks = List.filled(values.size / leaf_size, u32(0)), leaf_peaks = List<F64>()
-  for top in 0..rows by leaf_size {
-    for left in 0..columns by leaf_size {
-      var peaks = [0.0; leaf_size]
-      for row in top..top + leaf_size {
-        start = row * columns + left
-        leaf = values[start..start + leaf_size]
-        for k in 0..leaf_size {
-          peaks[k] = if leaf[k] > peaks[k] { leaf[k] } else { peaks[k] }
-        }
+pub type Sheet {
+  pub readonly rows: Size,  // In leaves.
+  pub readonly columns: Size,
+  spots: List<Spot>,   // One for each leaf against each other, row by row.
+  leaves: List<Leaf>,  // A leaf of zeros, and then all the others.
+}
 
-        zero_masks[start / leaf_size] = zero_mask(leaf)
+pub inline fn Sheet.extent(self, row: LeafNumber, column: LeafNumber) -> Extent {
+  @spots[row * @columns + column].extent
+}
+
+pub inline fn Sheet.leaf(self, row: LeafNumber, column: LeafNumber) -> read Leaf {
+  @leaves[@spots[row * @columns + column].at]
+}
+
+pub inline fn Sheet.prefetch(self, row: LeafNumber, column: LeafNumber) {
+  @leaves.prefetch(@spots[row * @columns + column].at)
+}
+
+pub fn Sheet.peak(self) -> F64 {
+  var peak = 0.0
+  for spot in @spots { peak = max(peak, spot.extent.high) }
+  peak
+}
+
+// An exchange that isn't from 0 to the limit, between surfaces `a < b`.
+pub data BadEntry { a: Size, b: Size }
+
+// A leaf of rows is read against this many columns at a time, which keeps their entries and the
+// caller's data for them in the fastest cache.
+const span = 8 * leaf_size
+type Strip = [[F64; span]; leaf_size]
+
+// Asks for the exchanges between two patches. In a patch against itself, everything on or below
+// the diagonal is left as zero.
+pub fn Sheet.read(
+  rows: [Size],
+  columns: [Size],
+  is_on_diagonal: Bool,
+  limit: F64,
+  exchange: pure fn(Int, Int) -> F64,
+) -> Sheet fails BadEntry {
+  require 0 < rows.size <= max_leaves * leaf_size, 0 < columns.size <= max_leaves * leaf_size
+
+  (height, width) = (rows.size.ceil_div(leaf_size), columns.size.ceil_div(leaf_size))
+  var sheet = Sheet {
+    rows: height,
+    columns: width,
+    spots: List.filled(height * width, Spot {}),
+    leaves: [],
+  }
+
+  sheet.leaves.reserve_exact(height * width + 1)
+  sheet.leaves.push([[0.0; leaf_size]; leaf_size])
+
+  var strip = [[0.0; span]; leaf_size]
+  for left in 0..columns.size by span {
+    across = columns[left..].first_items(span)
+    (lowest, highest) = (across.min() else 0, across.max() else 0)
+    for top in 0..if is_on_diagonal { left + across.size } else { rows.size } by leaf_size {
+      down = rows[top..].first_items(leaf_size)
+      for i, from in down {
+        skipped = if is_on_diagonal { max(top + i + 1 - left, 0) } else { 0 }
+        edit line = strip[i][..across.size]
+        line[..skipped].fill(0.0)
+        ask(from, across[skipped..], lowest, highest, edit line[skipped..], exchange)
       }
 
-      leaf_peaks.push(largest(peaks))
+      pad(edit strip, down.size, across.size)
+      first = top / leaf_size * width + left / leaf_size
+      if not sheet.keep(strip, first, across.size.ceil_div(leaf_size), limit) {
+        fail first_bad(strip, down, across, limit)
+      }
     }
   }
 
-  Sheet { rows, columns, values, zero_masks, leaf_peaks }
+  sheet
 }
 
-// Returns a bit for each of a leaf's values, which is set if that's zero.
-pub inline fn zero_mask(leaf: [F64]) -> u32 {
-  require leaf.size == leaf_size
+// Most of a table's time is spent here. Where one argument stays the same, the compiler takes the
+// caller's work on that surface out of the loop.
+fn ask(
+  from: Size,
+  others: [Size],
+  lowest: Size,
+  highest: Size,
+  edit line: [F64],
+  exchange: pure fn(Int, Int) -> F64,
+) {
+  require line.size == others.size
 
-  var mask: u32 = 0
-  for k in 0..leaf_size {
-    mask |= if leaf[k] == 0.0 { u32(1) << k } else { 0 }
+  if from < lowest {
+    for k, other in others { line[k] = exchange(from, other) }
+  } else if from > highest {
+    for k, other in others { line[k] = exchange(other, from) }
+  } else {
+    for k, other in others { line[k] = exchange(min(from, other), max(from, other)) }
+  }
+}
+
+fn pad(edit strip: Strip, rows: Size, columns: Size) {
+  if columns % leaf_size != 0 {
+    for edit line in strip {
+      line[columns..columns.round_up(leaf_size)].fill(line[columns - 1])
+    }
   }
 
-  mask
+  for row in rows..leaf_size { strip[row] = strip[rows - 1] }
 }
 
-// Returns the largest of some values that are at least zero.
-pub fn largest(values: [F64]) -> F64 {
-  var peak = 0.0
-  for value in values {
-    peak = if value > peak { value } else { peak }
+// Stores a strip's first leaves, in the spots from `first` on. Returns false at a bad entry.
+simd fn Sheet.keep(edit self, strip: Strip, first: Size, count: Size, limit: F64) -> Bool {
+  require count <= span / leaf_size
+
+  for number in 0..count {
+    left = number * leaf_size
+    var lows = [F64.infinity(); leaf_size], highs = [0.0; leaf_size], sums = [0.0; leaf_size]
+    for i in 0..leaf_size {
+      for k in 0..leaf_size {
+        value = strip[i][left + k]
+        lows[k] = if value < lows[k] { value } else { lows[k] }
+        highs[k] = if value > highs[k] { value } else { highs[k] }
+        sums[k] += value
+      }
+    }
+
+    // Only the sums notice an entry that isn't a number.
+    var bad = 0
+    for k in 0..leaf_size {
+      bad += Int((lows[k] < 0.0) | (highs[k] > limit) | (sums[k] != sums[k]))
+    }
+
+    if bad > 0 { return false }
+
+    high = largest(highs)
+    if high == 0.0 { continue }
+    var leaf = [[0.0; leaf_size]; leaf_size]
+    for i in 0..leaf_size {
+      for k in 0..leaf_size { leaf[i][k] = strip[i][left + k] }
+    }
+
+    @spots[first + number] = Spot { extent: Extent { low: smallest(lows), high }, at: @leaves.size }
+    @leaves.push(leaf)
   }
 
-  peak
+  true
 }
 
-pub fn Sheet.whole(self) -> Region { Region { row: 0, column: 0, rows: @rows, columns: @columns } }
-
-// Returns one row of a region.
-pub fn Sheet.line(self, region: Region, row: Size) -> [F64] {
-  start = (region.row + row) * @columns + region.column
-  @values[start..start + region.columns]
-}
-
-pub fn Sheet.leaf(self, region: Region) -> Leaf {
-  var leaf = [[0.0; leaf_size]; leaf_size]
-  for row in 0..leaf_size { leaf[row].copy_from(@line(region, row)) }
-  leaf
-}
-
-// Returns the zero masks of one row of a region.
-pub fn Sheet.zeros_in_line(self, region: Region, row: Size) -> [u32] {
-  start = ((region.row + row) * @columns + region.column) / leaf_size
-  @zero_masks[start..start + region.columns / leaf_size]
-}
-
-// Returns the largest exchange in a region.
-pub fn Sheet.peak(self, region: Region) -> F64 {
-  var peak = 0.0
-  for top in region.row..region.row + region.rows by leaf_size {
-    start = (top / leaf_size * @columns + region.column) / leaf_size
-    peak = max(peak, largest(@leaf_peaks[start..start + region.columns / leaf_size]))
+fn first_bad(strip: Strip, down: [Size], across: [Size], limit: F64) -> BadEntry {
+  for i, from in down {
+    for k, to in across {
+      if not (0.0 <= strip[i][k] <= limit) {
+        return BadEntry { a: min(from, to), b: max(from, to) }
+      }
+    }
   }
 
-  peak
+  panic("the padding only copies entries")
+}
+
+pub inline fn largest(line: Line) -> F64 {
+  var peaks = line
+  for round in 0..4 {
+    var others = [0.0; leaf_size]
+    for k in 0..leaf_size { others[k] = peaks[k ^ (8 >> round)] }
+    for k in 0..leaf_size {
+      peaks[k] = if others[k] > peaks[k] { others[k] } else { peaks[k] }
+    }
+  }
+
+  peaks[0]
+}
+
+pub inline fn smallest(line: Line) -> F64 {
+  var negated = [0.0; leaf_size]
+  for k in 0..leaf_size { negated[k] = -line[k] }
+  -largest(negated)
 }
