@@ -1,6 +1,7 @@
 // Says where an operator's bytes go.
 
 import ./format { Table }
+import ./product { Plan }
 
 // The sizes of the packed form's parts.
 const tile_size = 24
@@ -40,9 +41,9 @@ fn line(name: Str, bytes: Size) -> Text {
   "{name.pad_end(8)} {bytes.with_commas().pad_start(14)} bytes"
 }
 
-pub fn count(table: Table, surface_bytes: Size) -> Breakdown {
+pub fn count(table: Table, plan: Plan, surface_bytes: Size) -> Breakdown {
   var found = Breakdown { surface_bytes }
-  found.header_bytes = 8 * table.starts.size + tile_size * table.tiles.size
+  found.header_bytes = plan.bytes() + 8 * table.starts.size + tile_size * table.tiles.size
   for tile in table.tiles {
     for layer in tile.layers {
       found.header_bytes += layer_size

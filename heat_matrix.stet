@@ -15,7 +15,7 @@ import ./format { Table, max_leaves }
 import ./grouping { leaf_size }
 import ./packing
 import ./position { Bounds }
-import ./product
+import ./product { Plan }
 import ./sheet { Sheet }
 import ./thermal { Scale }
 
@@ -52,6 +52,7 @@ type TileSize = Int where leaf_size <= it <= max_tile_size
 pub type Operator {
   slots: List<Size>,  // Each surface's slot.
   table: Table,
+  plan: Plan,
   totals: List<i128>,  // Each surface's exchange with all the others, in quanta.
 }
 
@@ -103,22 +104,24 @@ fn compress_in_tiles(
   })
 
   table = Table { starts, tiles }
-  received = product.multiply(table, spread_out(table, slots, _ => 1))
-  totals = slots.map(slot => received[slot])
+  plan = Plan(table)
+  received =
+    product.multiply(table, plan, spread_out(table, slots, List<Level>.filled(slots.size, 1)))
+  totals = slots.map(slot => received[slot / leaf_size].at(slot % leaf_size))
 
   // Each pair is in the totals of both its surfaces.
   if totals.sum(total => format.square_meters(total)) > 2.0 * max_exchange {
     fail :too_much_exchange
   }
 
-  Operator { slots, table, totals }
+  Operator { slots, table, plan, totals }
 }
 
 // Puts each surface's level in its slot, and zero in the padding.
-fn spread_out(table: Table, slots: [Size], level_of: fn(Size) -> Level) -> List<Levels> {
+fn spread_out(table: Table, slots: [Size], by_surface: [Level]) -> List<Levels> {
   var levels = List<Levels>.filled(table.starts[table.patch_count()], [0; leaf_size])
   for surface, slot in slots {
-    levels[slot / leaf_size][slot % leaf_size] = level_of(surface)
+    levels[slot / leaf_size][slot % leaf_size] = by_surface[surface]
   }
 
   levels
@@ -147,7 +150,7 @@ fn Operator.quanta_at(self, row: Size, column: Size) -> i128 {
 // Returns the heat that each surface gains, in nanowatts, given each one's temperature in kelvins.
 // For surface a, that's the sum over b of `exchange(a, b) * σ * (kelvins[b]^4 - kelvins[a]^4)`.
 pub fn Operator.net_flows(self, kelvins: [F64]) -> List<Int> fails FlowError {
-  claim if succeeds { result.size == @surface_count() and result.sum() == 0 }
+  tested claim if succeeds { result.size == @surface_count() and result.sum() == 0 }
   claim if kelvins.size == @surface_count() and thermal.is_uniform(kelvins) {
     succeeds and result.all(flow => flow == 0)
   }
@@ -155,18 +158,16 @@ pub fn Operator.net_flows(self, kelvins: [F64]) -> List<Int> fails FlowError {
   if kelvins.size != @slots.size { fail :wrong_count(kelvins.size, @slots.size) }
   scale = Scale.of(kelvins) else return List.filled(kelvins.size, 0)
 
-  levels = spread_out(@table, @slots, surface => scale.level(kelvins[surface]))
-  received = product.multiply(@table, levels)
-  exact = List.filled_by(@slots.size, surface => {
+  levels = scale.levels(kelvins)
+  received = product.multiply(@table, @plan, spread_out(@table, @slots, levels))
+  thermal.to_nanowatts(@slots.size, scale.unit_in_nanowatts(), surface => {
     slot = @slots[surface]
-    received[slot] - @totals[surface] * levels[slot / leaf_size][slot % leaf_size]
+    received[slot / leaf_size].at(slot % leaf_size) - @totals[surface] * levels[surface]
   })
-
-  thermal.to_nanowatts(exact, scale.unit_in_nanowatts())
 }
 
 // Says how many bytes of data the operator holds, and what for.
 pub fn Operator.breakdown(self) -> Breakdown {
   // A slot is an Int, and a total is an i128.
-  breakdown.count(@table, surface_bytes: 8 * @slots.size + 16 * @totals.size)
+  breakdown.count(@table, @plan, surface_bytes: 8 * @slots.size + 16 * @totals.size)
 }

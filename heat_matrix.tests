@@ -147,9 +147,9 @@ test "two distant clumps take patterns between them, and entries within each" {
   expect "{bytes}" == """
     entries           5,120 bytes in 20 blocks
     patterns            528 bytes in 1 block
-    headers             296 bytes
+    headers             328 bytes
     surfaces          3,072 bytes
-    total             9,016 bytes
+    total             9,048 bytes
     """
 }
 

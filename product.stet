@@ -13,31 +13,66 @@ const max_bands = 8
 // A layer with two passes takes this many of the levels' low bits, and then the rest.
 const half_bits = 15
 
-// The sums of one job, for the leaves of its two bands.
-type Job { down: Size, across: Size, rows: List<Sums>, columns: List<Sums> }
+// The tiles between two bands of patches.
+type Job { down: Size, across: Size }
 
-// Returns, for each slot, the sum over all slots of their exchange in quanta times their level.
-pub fn multiply(table: Table, levels: [Levels]) -> List<i128> {
-  digits = cut(levels)
+// How a table's product is shared out among cores.
+pub type Plan {
+  edges: List<Size>,  // Each band's first patch, and then the number of patches.
+  jobs: List<Job>,    // Longest first, so that the cores finish together.
+}
+
+pub fn Plan.new(table: Table) -> Plan {
   bands = table.patch_count().clamp(1, max_bands)
   edges = List<Size>.filled_by(bands + 1, band => band * table.patch_count() / bands)
+  var jobs = List<(Int, Job)>()
+  for across in 0..bands {
+    for down in 0..=across {
+      var cost = 0
+      for column in edges[across]..edges[across + 1] {
+        for row in edges[down]..min(edges[down + 1], column + 1) {
+          cost += table.tile(row, column).layers.sum(cost_of)
+        }
+      }
 
-  // The jobs on the diagonal are the shortest, so they go last.
-  var pairs = List<(Size, Size)>()
-  for apart in reverse 0..bands {
-    for down in 0..bands - apart { pairs.push((down, down + apart)) }
+      if cost > 0 { jobs.push((cost, Job { down, across })) }
+    }
   }
 
-  jobs =
-    parallel.map(pairs, ((down, across)) => run_job(table, edges, down, across, levels, digits))
-  var received = List<i128>.filled(levels.size * leaf_size, 0)
-  parallel.parts(
-    edit received,
-    edges.map(patch => table.starts[patch] * leaf_size),
-    (band, edit slots) => gather(jobs, band, edit slots),
-  )
+  jobs.sort_by(((cost, _)) => -cost)
+  Plan { edges, jobs: jobs.map(((_, job)) => job) }
+}
+
+// A block of entries takes about as long as three quads.
+fn cost_of(layer: Layer) -> Int {
+  layer.passes * (3 * layer.byte_places.size + layer.quads.size)
+}
+
+pub fn Plan.bytes(self) -> Size { 8 * @edges.size + 16 * @jobs.size }
+
+// What a job found for the leaves of each of its patches. A list is empty if it found nothing.
+type Found { rows: List<List<Sums>>, columns: List<List<Sums>> }
+
+// Returns, for each leaf, the sums over all slots of their exchange in quanta times their level.
+pub fn multiply(table: Table, plan: Plan, levels: [Levels]) -> List<Sums> {
+  digits = cut(levels)
+  found = parallel.map(plan.jobs, job => run_job(table, plan.edges, job, levels, digits))
+  var received = List.filled(levels.size, Sums.zeros())
+  parallel.parts(edit received, table.starts, (patch, edit sums) => {
+    band = plan.edges.partition_point(edge => edge <= patch) - 1
+    for at, job in plan.jobs {
+      if job.down == band { merge(edit sums, found[at].rows[patch - plan.edges[band]]) }
+      if job.across == band {
+        merge(edit sums, found[at].columns[patch - plan.edges[band]])
+      }
+    }
+  })
 
   received
+}
+
+simd fn merge(edit sums: [Sums], others: [Sums]) {
+  for leaf, other in others { sums[leaf].merge(other) }
 }
 
 simd fn cut(levels: [Levels]) -> List<Digits> {
@@ -47,23 +82,20 @@ simd fn cut(levels: [Levels]) -> List<Digits> {
   digits
 }
 
-fn run_job(
-  table: Table,
-  edges: [Size],
-  down: Size,
-  across: Size,
-  levels: [Levels],
-  digits: [Digits],
-) -> Job {
-  (top, left) = (table.starts[edges[down]], table.starts[edges[across]])
-  var rows = List.filled(table.starts[edges[down + 1]] - top, Sums.zeros())
-  var columns = List.filled(table.starts[edges[across + 1]] - left, Sums.zeros())
+fn run_job(table: Table, edges: [Size], job: Job, levels: [Levels], digits: [Digits]) -> Found {
+  (top, bottom) = (edges[job.down], edges[job.down + 1])
+  (left, right) = (edges[job.across], edges[job.across + 1])
+  var found = Found { rows: List.filled(bottom - top, []), columns: List.filled(right - left, []) }
   var to_rows = [[0; leaf_size]; max_leaves], to_columns = [[0; leaf_size]; max_leaves]
-  for column_patch in edges[across]..edges[across + 1] {
-    for row_patch in edges[down]..min(edges[down + 1], column_patch + 1) {
-      (row, row_end) = (table.starts[row_patch], table.starts[row_patch + 1])
-      (column, column_end) = (table.starts[column_patch], table.starts[column_patch + 1])
-      for layer in table.tile(row_patch, column_patch).layers {
+  for across in left..right {
+    for down in top..min(bottom, across + 1) {
+      (row, row_end) = (table.starts[down], table.starts[down + 1])
+      (column, column_end) = (table.starts[across], table.starts[across + 1])
+      for layer in table.tile(down, across).layers {
+        edit row_sums = found.rows[down - top]
+        edit column_sums = found.columns[across - left]
+        row_sums.grow_to(row_end - row, Sums.zeros())
+        column_sums.grow_to(column_end - column, Sums.zeros())
         for half in 0..layer.passes {
           if layer.passes == 2 {
             row_digits = cut_half(levels[row..row_end], half)
@@ -73,15 +105,14 @@ fn run_job(
             kernels.add_layer(layer, digits[row..], digits[column..], edit to_rows, edit to_columns)
           }
 
-          shift = layer.shift + half * half_bits
-          drain(edit to_rows, layer.rows, shift, edit rows[row - top..])
-          drain(edit to_columns, layer.columns, shift, edit columns[column - left..])
+          drain(edit to_rows, layer.rows, layer.shift + half * half_bits, edit row_sums)
+          drain(edit to_columns, layer.columns, layer.shift + half * half_bits, edit column_sums)
         }
       }
     }
   }
 
-  Job { down, across, rows, columns }
+  found
 }
 
 simd fn cut_half(levels: [Levels], half: Int) -> List<Digits> {
@@ -104,21 +135,6 @@ simd fn drain(edit from: PatchSums, leaves: Leaves, shift: Int, edit to: [Sums])
   for leaf in members(leaves) {
     to[leaf].add(from[leaf], shift)
     from[leaf] = [0; leaf_size]
-  }
-}
-
-// Adds up what the jobs found for one band.
-simd fn gather(jobs: [Job], band: Size, edit slots: [i128]) {
-  var parts = List<[Sums]>()
-  for job in jobs {
-    if job.down == band { parts.push(job.rows) }
-    if job.across == band { parts.push(job.columns) }
-  }
-
-  for leaf in 0..slots.size / leaf_size {
-    var sums = Sums.zeros()
-    for part in parts { sums.merge(part[leaf]) }
-    for k in 0..leaf_size { slots[leaf * leaf_size + k] = sums.at(kernels.lane_of(k)) }
   }
 }
 

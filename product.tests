@@ -20,6 +20,11 @@ fn plain_multiply(table: Table, levels: [Levels]) -> List<i128> {
   sums
 }
 
+fn fast_multiply(table: Table, levels: [Levels]) -> List<i128> {
+  sums = multiply(table, Plan(table), levels)
+  List.filled_by(levels.size * leaf_size, slot => sums[slot / leaf_size].at(slot % leaf_size))
+}
+
 // A table whose patches all have the same number of leaves.
 fn table_of(patches: Size, leaves: Size, tile: fn(Int) -> Tile) -> Table {
   var tiles = List.filled_by(patches * (patches + 1) / 2, tile)
@@ -91,7 +96,7 @@ test "random blocks multiply as their entries do" (seed: u32) {
     for edit level in leaf { level = Level(rng.between(0, max_level)) }
   }
 
-  expect multiply(table, levels) == plain_multiply(table, levels)
+  expect fast_multiply(table, levels) == plain_multiply(table, levels)
 }
 
 // Between them, these have the largest and the smallest of each digit.
@@ -105,7 +110,7 @@ test "the largest entries and levels don't overflow, in more patches than there 
   tile.layer(63).add_bytes(Place { row: 0, column: 0, weight: max_weight }, [[255; 64]; 4])
   table = table_of(max_bands + 3, 1, _ => tile)
   levels = extreme_levels(max_bands + 3)
-  expect multiply(table, levels) == plain_multiply(table, levels)
+  expect fast_multiply(table, levels) == plain_multiply(table, levels)
 }
 
 test "the most patterns, with the largest codes and levels, don't overflow, however heavy" {
@@ -127,7 +132,7 @@ test "the most patterns, with the largest codes and levels, don't overflow, howe
   units = tile.quanta_at(0, 0)
   expect units > 1 << 33 and units < format.max_units
   levels = extreme_levels(2 * max_leaves)
-  sums = multiply(table_of(2, max_leaves, at => if at == 1 { tile } else { Tile {} }), levels)
+  sums = fast_multiply(table_of(2, max_leaves, at => if at == 1 { tile } else { Tile {} }), levels)
   expect sums.all(sum => sum == units * max_leaves * leaf_size * levels[0][0])
 }
 
@@ -139,5 +144,5 @@ test "a layer takes two passes just when a sum of the largest levels would pass 
   table = table_of(2, 1, _ => tile)
   expect table.tiles[0].layers[0].passes == if weight == 1 << 30 { 2 } else { 1 }
   levels = extreme_levels(2)
-  expect multiply(table, levels) == plain_multiply(table, levels)
+  expect fast_multiply(table, levels) == plain_multiply(table, levels)
 }

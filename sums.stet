@@ -2,7 +2,7 @@
 // vectors.
 
 import ./grouping { leaf_size }
-import ./kernels { LeafSums }
+import ./kernels { LeafSums, lane_of }
 
 pub type Sums { low: [u64; leaf_size] = [0; leaf_size], high: [u64; leaf_size] = [0; leaf_size] }
 
@@ -36,6 +36,9 @@ pub inline fn Sums.merge(edit self, other: Sums) {
   }
 }
 
-pub inline fn Sums.at(self, lane: Size) -> i128 {
+pub inline fn Sums.at(self, surface: Size) -> i128 {
+  require surface < leaf_size
+
+  lane = lane_of(surface)
   i128(Int.wrap(@high[lane])) * (i128(1) << 64) + @low[lane]
 }

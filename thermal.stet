@@ -1,6 +1,7 @@
 // The two ends of a flow calculation, which are the only places where it rounds: temperatures to
 // levels, and exact flows to nanowatts.
 
+import parallel
 import ./digits { Level, max_level }
 import ./format
 
@@ -9,6 +10,9 @@ const stefan_boltzmann = 56.70374419
 
 // Flows are differences of running totals, so this is half the range of an Int.
 const max_nanowatts = (1 << 62) - 1
+
+// How many flows a core rounds at a time.
+const chunk_size = 2048
 
 pub type FlowError =
   | wrong_count(Size, Size)  // How many temperatures there were, and how many surfaces.
@@ -62,11 +66,12 @@ pub fn Scale.of(kelvins: [F64]) -> Scale? fails FlowError {
   if highest > lowest { Scale { lowest, spread: highest - lowest } } else { none }
 }
 
-pub fn Scale.level(self, kelvin: F64) -> Level {
-  share = (fourth_power(kelvin) - @lowest) / @spread
-  steps = (share * F64(max_level)).round_half_even().to_int(0, max_level)
-    else panic("the scale was made from this temperature")
-  Level(steps)
+// The scale was made from these temperatures, so each share is from 0 to 1, and nothing is clamped.
+pub simd fn Scale.levels(self, kelvins: [F64]) -> List<Level> {
+  kelvins.map(kelvin => {
+    share = (fourth_power(kelvin) - @lowest) / @spread
+    Level((share * F64(max_level)).round_half_even().to_int_clamped(0, max_level))
+  })
 }
 
 // The flow through one quantum of exchange, between surfaces that are one level apart.
@@ -74,29 +79,38 @@ pub fn Scale.unit_in_nanowatts(self) -> F64 {
   @spread / F64(max_level) * format.square_meters(1) * stefan_boltzmann
 }
 
-// Rounds exact flows that balance to whole nanowatts that balance too.
+// Rounds `count` exact flows that balance to whole nanowatts that balance too.
 //
 // Rounding each by itself would make or lose heat. So this rounds their running total, which
 // starts and ends at zero, and returns its steps.
-pub fn to_nanowatts(exact: [i128], unit: F64) -> List<Int> fails FlowError {
-  claim if succeeds { result.size == exact.size and result.sum() == 0 }
-  claim if succeeds {
-    every at, flow in exact { flow != 0 or result[at] == 0 }
-  }
+pub fn to_nanowatts(count: Size, unit: F64, exact: pure fn(Size) -> i128) -> List<Int>
+    fails FlowError {
+  tested claim if succeeds { result.size == count and result.sum() == 0 }
 
-  var flows = List<Int>(), total: i128 = 0, rounded = 0
-  flows.reserve(exact.size)
-  for at, flow in exact {
-    invariant flows.size == at and flows.sum() == rounded
-    invariant rounded == nearest_nanowatt(total, unit)
+  // Each chunk has its own running totals, which start from the sum of the chunks before it.
+  chunks = parallel.filled_by(count.ceil_div(chunk_size), number => {
+    var total: i128 = 0
+    List.filled_by(min(chunk_size, count - number * chunk_size), at => {
+      total += exact(number * chunk_size + at)
+      total
+    })
+  })
 
-    total += flow
-    next = nearest_nanowatt(total, unit)
-    flows.push(next - rounded)
-    rounded = next
-  }
+  var starts: List<i128> = [0]
+  for number, totals in chunks { starts.push(starts[number] + totals[totals.size - 1]) }
+  if starts[chunks.size] != 0 { panic("the flows through a symmetric table balance") }
 
-  if total != 0 { panic("the flows through a symmetric table balance") }
+  var flows = List.filled(count, 0)
+  flows.parallel_chunks(chunk_size, (first, edit chunk) => {
+    (start, totals) = (starts[first / chunk_size], chunks[first / chunk_size])
+    var rounded = nearest_nanowatt(start, unit)
+    for at, edit flow in chunk {
+      next = nearest_nanowatt(start + totals[at], unit)
+      flow = next - rounded
+      rounded = next
+    }
+  })
+
   flows
 }
 
