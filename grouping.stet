@@ -27,7 +27,10 @@ pub fn group(positions: [Position], patch_size: Size) -> Grouping {
 
   labels = panels.labels(positions)
   var order = List<Size>.filled_by(positions.size, surface => surface)
-  order.sort_by_int(surface => labels[surface])
+
+  // The panels go from last to first, so that a tile's columns usually have the lower numbers.
+  // Closures tend to do more work on the first of a pair, and `sheet` shares the work on a column.
+  order.sort_by_int(surface => -labels[surface])
 
   var panel_bounds: List<Size> = [0]
   for at in 1..=order.size {

@@ -81,11 +81,10 @@ pub fn Sheet.read(
     (lowest, highest) = (across.min() else 0, across.max() else 0)
     for top in 0..if is_on_diagonal { left + across.size } else { rows.size } by leaf_size {
       down = rows[top..].first_items(leaf_size)
-      for i, from in down {
-        skipped = if is_on_diagonal { max(top + i + 1 - left, 0) } else { 0 }
-        edit line = strip[i][..across.size]
-        line[..skipped].fill(0.0)
-        ask(from, across[skipped..], lowest, highest, edit line[skipped..], exchange)
+      if is_on_diagonal and top >= left {
+        ask_above_diagonal(down, across, top - left, edit strip, exchange)
+      } else {
+        ask(down, across, lowest, highest, edit strip, exchange)
       }
 
       pad(edit strip, down.size, across.size)
@@ -99,24 +98,71 @@ pub fn Sheet.read(
   sheet
 }
 
-// Most of a table's time is spent here. Where one argument stays the same, the compiler takes the
-// caller's work on that surface out of the loop.
+// Most of a table's time is spent here, in the caller's closure. The compiler can often turn a loop
+// of such calls into vector code, but not in a `simd fn`, and it does best if it's known which
+// surface comes first.
 fn ask(
-  from: Size,
-  others: [Size],
+  down: [Size],
+  across: [Size],
   lowest: Size,
   highest: Size,
-  edit line: [F64],
+  edit strip: Strip,
   exchange: pure fn(Int, Int) -> F64,
 ) {
+  require down.size <= leaf_size, across.size <= span
+
+  for top in 0..down.size by 4 {
+    four = down[top..].first_items(4)
+    edit lines = strip[top..top + 4]
+    if four.size == 4 and four.all(from => from > highest) {
+      ask_four(four, across, edit lines, (from, other) => exchange(other, from))
+    } else if four.size == 4 and four.all(from => from < lowest) {
+      ask_four(four, across, edit lines, (from, other) => exchange(from, other))
+    } else {
+      for i, from in four {
+        ask_one(from, across, edit lines[i][..across.size], exchange)
+      }
+    }
+  }
+}
+
+// The four calls share the work of fetching and preparing the other surface. They're written out
+// because a loop over them is much slower wherever the closure is too long to be vectorized.
+inline fn ask_four(
+  four: [Size],
+  others: [Size],
+  edit lines: [[F64; span]],
+  exchange: pure fn(Int, Int) -> F64,
+) {
+  require four.size == 4, lines.size == 4, others.size <= span
+
+  (first, second, third, fourth) = (four[0], four[1], four[2], four[3])
+  for k, other in others {
+    lines[0][k] = exchange(first, other)
+    lines[1][k] = exchange(second, other)
+    lines[2][k] = exchange(third, other)
+    lines[3][k] = exchange(fourth, other)
+  }
+}
+
+fn ask_one(from: Size, others: [Size], edit line: [F64], exchange: pure fn(Int, Int) -> F64) {
   require line.size == others.size
 
-  if from < lowest {
-    for k, other in others { line[k] = exchange(from, other) }
-  } else if from > highest {
-    for k, other in others { line[k] = exchange(other, from) }
-  } else {
-    for k, other in others { line[k] = exchange(min(from, other), max(from, other)) }
+  for k, other in others { line[k] = exchange(min(from, other), max(from, other)) }
+}
+
+// The first of `down` is `across[offset]`.
+fn ask_above_diagonal(
+  down: [Size],
+  across: [Size],
+  offset: Size,
+  edit strip: Strip,
+  exchange: pure fn(Int, Int) -> F64,
+) {
+  for i, from in down {
+    skipped = offset + i + 1
+    strip[i][..skipped].fill(0.0)
+    ask_one(from, across[skipped..], edit strip[i][skipped..across.size], exchange)
   }
 }
 
