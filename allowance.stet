@@ -28,8 +28,28 @@ pub inline fn Allowance.accepts(self, exact: F64, packed: F64) -> Bool {
   is_physical & ((packed - exact).abs() <= @for_entry(exact))
 }
 
+// Says whether the allowance is loose enough to check on entries that are rounded to F32.
+internal fn Allowance.suits_f32(self) -> Bool { @relative >= 0.001 }
+
+// A check in floats keeps back this share of the allowance. That's more than the rounding of an
+// entry to a type that the allowance suits, and of the check's own arithmetic.
+const held_back = 1.0 / 4096.0
+
+// An allowance, for checking entries of type T.
+pub type Check<T: Float + Ordered> { relative: T, absolute: T }
+
+pub fn Check.new(allowance: Allowance) -> Check<T> {
+  kept = 1.0 - held_back
+  Check { relative: T(kept * allowance.relative), absolute: T(kept * allowance.absolute) }
+}
+
+pub inline fn Check.for_entry(self, exact: T) -> T {
+  share = @relative * exact
+  if share > @absolute { share } else { @absolute }
+}
+
 // Returns how far a packed exchange could move and still be accepted, if the true one isn't zero.
-internal inline fn Allowance.room(self, exact: F64, packed: F64) -> F64 {
+pub inline fn Check.room(self, exact: T, packed: T) -> T {
   spare = @for_entry(exact) - (packed - exact).abs()
   if packed < spare { packed } else { spare }
 }

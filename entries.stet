@@ -1,6 +1,6 @@
 // Packs one leaf against another as individually rounded entries.
 
-import ./allowance { Allowance }
+import ./allowance { Check }
 import ./format { ByteCodes, LeafNumber, Place, Shift, Tile, max_weight, unit_of }
 import ./grouping { leaf_size }
 import ./ladder { Ladder }
@@ -14,16 +14,14 @@ const max_blocks = 12
 
 // Stores a leaf with the fewest bytes for each entry that pass the check. If one isn't enough, it
 // stores the entries' top bits, and goes on with what's left of them.
-pub fn add_entries(
+pub fn add_entries<T: Float + Ordered>(
   edit tile: Tile,
   ladder: Ladder,
   row: LeafNumber,
   column: LeafNumber,
-  exact: Leaf,
-  allowance: Allowance,
+  exact: Leaf<T>,
+  check: Check<T>,
 ) {
-  require allowance.is_valid()
-
   var rest = exact
   for _ in 0..=max_blocks {
     highest = peak(rest)
@@ -33,13 +31,13 @@ pub fn add_entries(
     (_, exponent) = highest.frexp()
     binary = Step.at_least(F64(1).ldexp(exponent - 8), ladder)
     for step in [binary, Step.at_least(highest / 255.0, ladder)] {
-      if rounded(rest, step.size(), exact, allowance) is some(codes) {
+      if rounded(rest, T(step.size()), exact, check) is some(codes) {
         tile.layer(step.shift).add_bytes(Place { row, column, weight: step.weight }, codes)
         return
       }
     }
 
-    codes = peel(edit rest, binary.size())
+    codes = peel(edit rest, T(binary.size()))
     tile.layer(binary.shift).add_bytes(Place { row, column, weight: binary.weight }, codes)
   }
 
@@ -58,21 +56,26 @@ fn Step.at_least(size: F64, ladder: Ladder) -> Step {
 
 fn Step.size(self) -> F64 { F64(@weight) * unit_of(@shift) }
 
-simd fn peak(values: Leaf) -> F64 {
-  var peaks = [0.0; leaf_size]
+simd fn peak<T: Float + Ordered>(values: Leaf<T>) -> F64 {
+  var peaks = [T(0); leaf_size]
   for line in values {
     for k in 0..leaf_size {
       peaks[k] = if line[k] > peaks[k] { line[k] } else { peaks[k] }
     }
   }
 
-  largest(peaks)
+  F64(largest(peaks))
 }
 
 // Rounds what's left of each entry to whole steps, if that's close enough for all of them.
-simd fn rounded(rest: Leaf, step: F64, exact: Leaf, allowance: Allowance) -> ByteCodes? {
+simd fn rounded<T: Float + Ordered>(
+  rest: Leaf<T>,
+  step: T,
+  exact: Leaf<T>,
+  check: Check<T>,
+) -> ByteCodes? {
   per_step = 1.0 / step
-  var steps = [[0.0; leaf_size]; leaf_size], misses = 0
+  var steps = [[T(0); leaf_size]; leaf_size], misses = 0
   for i in 0..leaf_size {
     for k in 0..leaf_size {
       nearest = (rest[i][k] * per_step).round_half_even()
@@ -80,7 +83,7 @@ simd fn rounded(rest: Leaf, step: F64, exact: Leaf, allowance: Allowance) -> Byt
     }
 
     for k in 0..leaf_size {
-      misses += Int(steps[i][k].mul_add(-step, rest[i][k]).abs() > allowance.for_entry(exact[i][k]))
+      misses += Int(steps[i][k].mul_add(-step, rest[i][k]).abs() > check.for_entry(exact[i][k]))
     }
   }
 
@@ -89,9 +92,9 @@ simd fn rounded(rest: Leaf, step: F64, exact: Leaf, allowance: Allowance) -> Byt
 
 // Takes as many whole steps as it can from each entry, and returns their numbers. The step is a
 // power of two, so what's left is exact.
-simd fn peel(edit rest: Leaf, step: F64) -> ByteCodes {
+simd fn peel<T: Float + Ordered>(edit rest: Leaf<T>, step: T) -> ByteCodes {
   per_step = 1.0 / step
-  var steps = [[0.0; leaf_size]; leaf_size]
+  var steps = [[T(0); leaf_size]; leaf_size]
   for i in 0..leaf_size {
     for k in 0..leaf_size { steps[i][k] = (rest[i][k] * per_step).floor() }
     for k in 0..leaf_size { rest[i][k] -= steps[i][k] * step }
@@ -101,7 +104,7 @@ simd fn peel(edit rest: Leaf, step: F64) -> ByteCodes {
 }
 
 // Every number is already from 0 to 255, so nothing is clamped.
-inline fn as_bytes(steps: Leaf) -> ByteCodes {
+inline fn as_bytes<T: Float + Ordered>(steps: Leaf<T>) -> ByteCodes {
   var codes = [[u8(0); 64]; 4]
   for q in 0..4 {
     var fours = [u32(0); leaf_size]

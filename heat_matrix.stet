@@ -11,8 +11,8 @@ import parallel
 import ./allowance
 import ./breakdown
 import ./digits { Level, Levels }
-import ./format { Table, max_leaves }
-import ./grouping { leaf_size }
+import ./format { Table, Tile, max_leaves }
+import ./grouping { Grouping, leaf_size }
 import ./packing
 import ./position { Bounds }
 import ./product { Plan }
@@ -95,12 +95,11 @@ fn compress_in_tiles(
   })
 
   tiles = parallel.map(corners, ((row, column)) => {
-    (rows, columns) = (groups.patch(row), groups.patch(column))
-    sheet = Sheet.read(rows, columns, row == column, max_exchange, exchange) catch bad {
-      fail TableError.bad_exchange(bad.a, bad.b)
+    if allowed.suits_f32() {
+      pack_tile<F32>(groups, boxes, row, column, allowed, exchange)
+    } else {
+      pack_tile<F64>(groups, boxes, row, column, allowed, exchange)
     }
-
-    packing.pack(sheet, boxes[row], boxes[column], allowed)
   })
 
   table = Table { starts, tiles }
@@ -115,6 +114,24 @@ fn compress_in_tiles(
   }
 
   Operator { slots, table, plan, totals }
+}
+
+// Asks for the exchanges between two patches, and packs them. `boxes` is around each of their
+// leaves.
+fn pack_tile<T: Float + Ordered>(
+  groups: Grouping,
+  boxes: [List<Bounds>],
+  row: Size,
+  column: Size,
+  allowed: Allowance,
+  exchange: pure fn(Int, Int) -> F64,
+) -> Tile fails TableError {
+  (rows, columns) = (groups.patch(row), groups.patch(column))
+  sheet = Sheet<T>.read(rows, columns, row == column, max_exchange, exchange) catch bad {
+    fail :bad_exchange(bad.a, bad.b)
+  }
+
+  packing.pack(sheet, boxes[row], boxes[column], allowed)
 }
 
 // Puts each surface's level in its slot, and zero in the padding.

@@ -49,6 +49,21 @@ test "every exchange of an awkward table is within any allowance" (texture: Text
   expect_within(packed(model, allowed), model, allowed)
 }
 
+test "entries that F32 can't hold are within the tightest allowance that's checked in it" (
+  seed: u32,
+) {
+  set_time_limit(120s)
+  var rng = random.new(seed)
+  (plain, scale) = (boom(150, seed), F64(1).ldexp(rng.between(-60, 15)))
+  model = Model.of(plain.positions, (a, b) => {
+    if rng.chance(0.0005) { 5e-324.ldexp(rng.below(1000)) } else { scale * plain.area(a, b) }
+  })
+
+  allowed = Allowance { relative: 0.001, absolute: max(scale * 1e-5.ldexp(-rng.below(30)), 1e-21) }
+  expect allowed.suits_f32()
+  expect_within(packed(model, allowed, 256), model, allowed)
+}
+
 test "surfaces may all be in one place" {
   model = Model.of(List.filled(70, origin), (a, b) => F64(a + b))
   expect_within(packed(model, one_percent), model, one_percent)

@@ -1,6 +1,6 @@
 // Decides how each part of a tile is stored.
 
-import ./allowance { Allowance }
+import ./allowance { Allowance, Check }
 import ./cover { Marks, Region }
 import ./entries
 import ./format { LeafNumber, Tile, max_leaves, members, only }
@@ -10,9 +10,9 @@ import ./position { Bounds }
 import ./product
 import ./sheet { Sheet }
 
-type Packer {
-  sheet: read Sheet,
-  allowance: Allowance,
+type Packer<T: Float + Ordered> {
+  sheet: read Sheet<T>,
+  check: Check<T>,
   ladder: Ladder,
   entry_bytes: Size,  // What an entry is likely to take, if it's rounded by itself.
   tile: Tile = Tile {},
@@ -20,13 +20,23 @@ type Packer {
 }
 
 // `rows` and `columns` have the box around each of the sheet's leaves.
-pub fn pack(sheet: Sheet, rows: [Bounds], columns: [Bounds], allowance: Allowance) -> Tile {
+pub fn pack<T: Float + Ordered>(
+  sheet: Sheet<T>,
+  rows: [Bounds],
+  columns: [Bounds],
+  allowance: Allowance,
+) -> Tile {
   require allowance.is_valid(), rows.size == sheet.rows, columns.size == sheet.columns
 
   peak = sheet.peak()
   if allowance.accepts(peak, 0.0) { return Tile {} }
   (_, bits) = (peak / allowance.for_entry(peak)).frexp()
-  var packer = Packer { sheet, allowance, ladder: Ladder(peak), entry_bytes: bits.ceil_div(8) }
+  var packer = Packer {
+    sheet,
+    check: Check<T>.new(allowance),
+    ladder: Ladder(peak),
+    entry_bytes: bits.ceil_div(8),
+  }
 
   // Patterns can't keep a zero exactly zero, so they only take leaves that have none.
   var smooth: Marks = [0; max_leaves]
@@ -62,7 +72,7 @@ pub fn pack(sheet: Sheet, rows: [Bounds], columns: [Bounds], allowance: Allowanc
 fn Packer.add_patterns(edit self, region: Region) {
   budget = region.budget(@entry_bytes)
   if budget == 0 { return }
-  if patterns.try_add_patterns(edit @tile, @ladder, @sheet, region, @allowance, budget) {
+  if patterns.try_add_patterns(edit @tile, @ladder, @sheet, region, @check, budget) {
     cover.unmark(edit @unpacked, region)
   } else if region.rows.count_ones() * region.columns.count_ones() > 1 {
     for half in region.halves() { @add_patterns(half) }
@@ -73,7 +83,7 @@ fn Packer.add_entries(edit self) {
   for number in 0..@sheet.rows {
     row = LeafNumber(number)
     for column in members(@unpacked[row]) {
-      entries.add_entries(edit @tile, @ladder, row, column, @sheet.leaf(row, column), @allowance)
+      entries.add_entries(edit @tile, @ladder, row, column, @sheet.leaf(row, column), @check)
     }
   }
 }

@@ -5,7 +5,7 @@ import ./position { Position }
 // blocks of entries and of patterns.
 fn packed(apart: F64, area: pure fn(Int, Int) -> F64) -> (Size, Size) {
   (rows, columns) = (List<Size>.filled_by(96, i => i), List<Size>.filled_by(64, j => 96 + j))
-  sheet = Sheet.read(rows, columns, false, 1e7, (a, b) => area(a, b - 96))
+  sheet = Sheet<F32>.read(rows, columns, false, 1e7, (a, b) => area(a, b - 96))
   tile = pack(sheet, List.filled(6, box_at(0.0)), List.filled(4, box_at(apart)), Allowance {
     relative: 0.01,
     absolute: 1e-21,

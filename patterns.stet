@@ -4,12 +4,12 @@
 // Where an entry misses, the error along a row and a column near it becomes the next pattern. It
 // ends once every leaf has passed since the last change, so the search is also the error check.
 
-import ./allowance { Allowance }
+import ./allowance { Check }
 import ./cover { Region }
 import ./format { Block, Layer, LeafNumber, Quad, QuadCount, Tile, max_units, members, unit_of }
 import ./grouping { leaf_size }
 import ./ladder { Ladder }
-import ./sheet { Extent, Leaf, Line, Sheet, largest, smallest }
+import ./sheet { Extent, Line, Sheet, largest, smallest }
 
 // A region's tightest allowance is at least this many units, so that small patterns have some bits.
 const units_in_allowance = 128.0
@@ -34,26 +34,26 @@ fn max_code(width: Width) -> F64 {
 // `size` is the most that the pattern adds to any entry, in square meters.
 type Pattern { width: Width, weight: u32, size: F64 }
 
-type Fit {
-  sheet: read Sheet,
+type Fit<T: Float + Ordered> {
+  sheet: read Sheet<T>,
   rows: List<LeafNumber>,
   columns: List<LeafNumber>,
-  allowance: Allowance,
+  check: Check<T>,
   unit: F64,
   tightest: F64,  // The smallest allowance of any entry.
   patterns: List<Pattern> = [],
-  row_parts: List<Line> = [],     // Each pattern's row codes, times its weight in square meters.
-  column_codes: List<Line> = [],  // Each pattern's column codes.
+  row_parts: List<Line<T>> = [],     // Each pattern's row codes, times its weight in square meters.
+  column_codes: List<Line<T>> = [],  // Each pattern's column codes.
 }
 
 // Stores a region that has no zeros as patterns of at most `budget` quads. Returns false, and
 // stores nothing, if they don't pass the check.
-pub fn try_add_patterns(
+pub fn try_add_patterns<T: Float + Ordered>(
   edit tile: Tile,
   ladder: Ladder,
-  sheet: Sheet,
+  sheet: Sheet<T>,
   region: Region,
-  allowance: Allowance,
+  check: Check<T>,
   budget: Size,
 ) -> Bool {
   (rows, columns) = (members(region.rows).list(), members(region.columns).list())
@@ -62,12 +62,12 @@ pub fn try_add_patterns(
     for column in columns { extent = extent.join(sheet.extent(row, column)) }
   }
 
-  tightest = allowance.for_entry(extent.low)
+  tightest = F64(check.for_entry(T(extent.low)))
   shift = ladder.shift_for(tightest / units_in_allowance)
   unit = unit_of(shift)
-  if extent.high + allowance.for_entry(extent.high) >= F64(max_units) * unit { return false }
+  if extent.high + F64(check.for_entry(T(extent.high))) >= F64(max_units) * unit { return false }
 
-  var fit = Fit { sheet, rows, columns, allowance, unit, tightest }
+  var fit = Fit { sheet, rows, columns, check, unit, tightest }
   if not fit.search(4 * budget) { return false }
   fit.write(edit tile.layer(shift), region)
   true
@@ -75,8 +75,8 @@ pub fn try_add_patterns(
 
 // Adds patterns until every entry passes. Returns false if that would take too many planes.
 fn Fit.search(edit self, max_planes: Size) -> Bool {
-  var along_row = List.filled(@columns.size, [0.0; leaf_size])
-  var along_column = List.filled(@rows.size, [0.0; leaf_size])
+  var along_row = List.filled(@columns.size, [T(0); leaf_size])
+  var along_column = List.filled(@rows.size, [T(0); leaf_size])
   var start = 0
   while @next_miss(start) is some((leaf, missed_row)) {
     // Climbs toward the largest error, since dividing by a small one would magnify the others.
@@ -103,8 +103,8 @@ fn Fit.is_stuck(self) -> Bool {
 }
 
 // The check adds up the patterns as floats. This is more than that can differ from their exact sum.
-fn Fit.margin(self) -> F64 {
-  F64(@patterns.size + 4) * F64.epsilon() * @patterns.sum(pattern => pattern.size)
+fn Fit.margin(self) -> T {
+  T(@patterns.size + 4) * T.epsilon() / 2.0 * T(@patterns.sum(pattern => pattern.size))
 }
 
 // Returns the next leaf from `start` that fails the check, and the region's row that's worst in it.
@@ -119,7 +119,7 @@ simd fn Fit.next_miss(self, start: Size) -> (Size, Size)? {
     if next_i >= height { next_i -= height }
     @sheet.prefetch(@rows[next_i], @columns[next_j])
 
-    var packed = [[0.0; leaf_size]; leaf_size]
+    var packed = [[T(0); leaf_size]; leaf_size]
     for p in 0..@patterns.size {
       (parts, codes) = (p * height + i, @column_codes[p * width + j])
       for r in 0..leaf_size {
@@ -129,10 +129,10 @@ simd fn Fit.next_miss(self, start: Size) -> (Size, Size)? {
     }
 
     exact = @sheet.leaf(@rows[i], @columns[j])
-    var least = [F64.infinity(); leaf_size]
+    var least = [T.infinity(); leaf_size]
     for r in 0..leaf_size {
       for k in 0..leaf_size {
-        room = @allowance.room(exact[r][k], packed[r][k])
+        room = @check.room(exact[r][k], packed[r][k])
         least[k] = if room < least[k] { room } else { least[k] }
       }
     }
@@ -148,11 +148,11 @@ simd fn Fit.next_miss(self, start: Size) -> (Size, Size)? {
 
 // Returns the region's row that has the least room in one leaf.
 inline fn Fit.worst_row(self, i: Size, j: Size) -> Size {
-  var worst = 0, least = F64.infinity()
+  var worst = 0, least = T.infinity()
   for r in 0..leaf_size {
     (exact, packed) = (@sheet.leaf(@rows[i], @columns[j])[r], @packed_line(i * leaf_size + r, j))
-    var rooms = [0.0; leaf_size]
-    for k in 0..leaf_size { rooms[k] = @allowance.room(exact[k], packed[k]) }
+    var rooms = [T(0); leaf_size]
+    for k in 0..leaf_size { rooms[k] = @check.room(exact[k], packed[k]) }
     room = smallest(rooms)
     if room < least { (worst, least) = (r, room) }
   }
@@ -160,8 +160,8 @@ inline fn Fit.worst_row(self, i: Size, j: Size) -> Size {
   i * leaf_size + worst
 }
 
-inline fn Fit.packed_line(self, row: Size, j: Size) -> Line {
-  var packed = [0.0; leaf_size]
+inline fn Fit.packed_line(self, row: Size, j: Size) -> Line<T> {
+  var packed = [T(0); leaf_size]
   for p in 0..@patterns.size {
     part = @row_parts[p * @rows.size + row / leaf_size][row % leaf_size]
     codes = @column_codes[p * @columns.size + j]
@@ -171,7 +171,7 @@ inline fn Fit.packed_line(self, row: Size, j: Size) -> Line {
   packed
 }
 
-simd fn Fit.row_errors(self, row: Size, edit errors: [Line]) {
+simd fn Fit.row_errors(self, row: Size, edit errors: [Line<T>]) {
   for j, edit line in errors {
     exact = @sheet.leaf(@rows[row / leaf_size], @columns[j])[row % leaf_size]
     packed = @packed_line(row, j)
@@ -179,7 +179,7 @@ simd fn Fit.row_errors(self, row: Size, edit errors: [Line]) {
   }
 }
 
-simd fn Fit.column_errors(self, column: Size, edit errors: [Line]) {
+simd fn Fit.column_errors(self, column: Size, edit errors: [Line<T>]) {
   (j, lane) = (column / leaf_size, column % leaf_size)
   for i, edit line in errors {
     leaf = @sheet.leaf(@rows[i], @columns[j])
@@ -195,10 +195,12 @@ simd fn Fit.column_errors(self, column: Size, edit errors: [Line]) {
   }
 }
 
-fn item(lines: [Line], at: Size) -> F64 { lines[at / leaf_size][at % leaf_size] }
+fn item<T: Float + Ordered>(lines: [Line<T>], at: Size) -> F64 {
+  F64(lines[at / leaf_size][at % leaf_size])
+}
 
-inline fn peak_of(errors: [Line]) -> F64 {
-  var peaks = [0.0; leaf_size]
+inline fn peak_of<T: Float + Ordered>(errors: [Line<T>]) -> T {
+  var peaks = [T(0); leaf_size]
   for line in errors {
     for k in 0..leaf_size {
       peaks[k] = if line[k].abs() > peaks[k] { line[k].abs() } else { peaks[k] }
@@ -208,7 +210,7 @@ inline fn peak_of(errors: [Line]) -> F64 {
   largest(peaks)
 }
 
-simd fn largest_at(errors: [Line]) -> Size {
+simd fn largest_at<T: Float + Ordered>(errors: [Line<T>]) -> Size {
   peak = peak_of(errors)
   for at, line in errors {
     var found: u32 = 0
@@ -224,27 +226,38 @@ simd fn largest_at(errors: [Line]) -> Size {
 
 // Adds the pattern that cancels the errors along a row and a column, which meet at `pivot`. Returns
 // false if it's too large or too small for its codes.
-simd fn Fit.add_pattern(edit self, along_row: [Line], along_column: [Line], pivot: F64) -> Bool {
-  (row_peak, column_peak) = (peak_of(along_row), peak_of(along_column))
+simd fn Fit.add_pattern(
+  edit self,
+  along_row: [Line<T>],
+  along_column: [Line<T>],
+  pivot: F64,
+) -> Bool {
+  (row_peak, column_peak) = (F64(peak_of(along_row)), F64(peak_of(along_column)))
   size = row_peak * (column_peak / pivot.abs())
-  if not (size >= @unit) { return false }
+  if not (pivot.abs() >= @unit and column_peak >= @unit and size >= @unit) { return false }
 
   width: Width = if size / (2.0 * max_code(1)) <= rounding_share * @tightest { 1 } else { 2 }
   units = size / @unit
   weight = (units / (max_code(width) * max_code(width))).ceil().to_int(1, Int(u32.max_value()))
     else return false
   top_code = (units / F64(weight)).sqrt()
-  add_scaled(edit @row_parts, along_column, top_code / column_peak, F64(weight) * @unit)
+  step = F64(weight) * @unit
+  add_scaled(edit @row_parts, along_column, top_code / column_peak, step)
   add_scaled(edit @column_codes, along_row, (top_code / row_peak).copysign(pivot), 1.0)
-  @patterns.push(Pattern { width, weight: u32(weight), size: 2.0 * size })
+  @patterns.push(Pattern { width, weight: u32(weight), size: top_code.ceil().powi(2) * step })
   true
 }
 
 // Rounds each of `values` times `scale` to a code, and adds that times `step` to a list.
-inline fn add_scaled(edit lines: List<Line>, values: [Line], scale: F64, step: F64) {
+inline fn add_scaled<T: Float + Ordered>(
+  edit lines: List<Line<T>>,
+  values: [Line<T>],
+  scale: F64,
+  step: F64,
+) {
   for line in values {
-    var scaled = [0.0; leaf_size]
-    for k in 0..leaf_size { scaled[k] = (line[k] * scale).round_half_even() * step }
+    var scaled = [T(0); leaf_size]
+    for k in 0..leaf_size { scaled[k] = (line[k] * T(scale)).round_half_even() * T(step) }
     lines.push(scaled)
   }
 }
@@ -283,8 +296,14 @@ fn Fit.write(self, edit layer: Layer, region: Region) {
 
 // Writes one side of a pattern, given its codes times `step`. They were scaled to fit, so nothing
 // is clamped.
-simd fn write_codes(edit quads: [Quad], plane: Size, width: Width, lines: [Line], step: F64) {
-  (count, per_step) = (quads.size / lines.size, 1.0 / step)
+simd fn write_codes<T: Float + Ordered>(
+  edit quads: [Quad],
+  plane: Size,
+  width: Width,
+  lines: [Line<T>],
+  step: F64,
+) {
+  (count, per_step) = (quads.size / lines.size, T(1.0 / step))
   for leaf, line in lines {
     var words = [u32(0); leaf_size]
     for k in 0..leaf_size {

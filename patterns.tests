@@ -1,4 +1,5 @@
 import random
+import ./allowance { Allowance }
 import ./format { square_meters }
 
 // Fits 96 rows and 64 columns, and checks each entry. If there's a block, it returns its numbers of
@@ -6,10 +7,17 @@ import ./format { square_meters }
 fn fitted(allowance: Allowance, area: fn(Int, Int) -> F64) -> (Int, Int)? {
   (rows, columns) = (List<Size>.filled_by(96, i => i), List<Size>.filled_by(64, j => 96 + j))
   areas = List.filled_by(96 * 64, at => area(at / 64, at % 64))
-  sheet = Sheet.read(rows, columns, false, 1e7, (a, b) => areas[64 * a + b - 96])
+  sheet = Sheet<F64>.read(rows, columns, false, 1e7, (a, b) => areas[64 * a + b - 96])
   whole = Region { rows: 0b11_1111, columns: 0b1111 }
   var tile = Tile {}
-  if not try_add_patterns(edit tile, Ladder(sheet.peak()), sheet, whole, allowance, 3) {
+  if not try_add_patterns(
+    edit tile,
+    Ladder(sheet.peak()),
+    sheet,
+    whole,
+    Check<F64>.new(allowance),
+    3,
+  ) {
     expect tile.layers.is_empty()
     return none
   }

@@ -6,10 +6,10 @@
 import ./format { LeafNumber, max_leaves }
 import ./grouping { leaf_size }
 
-pub type Line = [F64; leaf_size]
+pub type Line<T> = [T; leaf_size]
 
 // The entries of one leaf against another, row by row.
-pub type Leaf = [Line; leaf_size]
+pub type Leaf<T> = [Line<T>; leaf_size]
 
 // The smallest and the largest of some entries.
 pub data Extent { low: F64, high: F64 }
@@ -20,18 +20,19 @@ pub fn Extent.join(self, other: Extent) -> Extent {
 
 type Spot { extent: Extent = Extent { low: 0.0, high: 0.0 }, at: Size = 0 }
 
-pub type Sheet {
+// The entries are rounded to T, but their extents are exact.
+pub type Sheet<T: Float + Ordered> {
   pub readonly rows: Size,  // In leaves.
   pub readonly columns: Size,
-  spots: List<Spot>,   // One for each leaf against each other, row by row.
-  leaves: List<Leaf>,  // A leaf of zeros, and then all the others.
+  spots: List<Spot>,      // One for each leaf against each other, row by row.
+  leaves: List<Leaf<T>>,  // A leaf of zeros, and then all the others.
 }
 
 pub inline fn Sheet.extent(self, row: LeafNumber, column: LeafNumber) -> Extent {
   @spots[row * @columns + column].extent
 }
 
-pub inline fn Sheet.leaf(self, row: LeafNumber, column: LeafNumber) -> read Leaf {
+pub inline fn Sheet.leaf(self, row: LeafNumber, column: LeafNumber) -> read Leaf<T> {
   @leaves[@spots[row * @columns + column].at]
 }
 
@@ -61,11 +62,11 @@ pub fn Sheet.read(
   is_on_diagonal: Bool,
   limit: F64,
   exchange: pure fn(Int, Int) -> F64,
-) -> Sheet fails BadEntry {
+) -> Sheet<T> fails BadEntry {
   require 0 < rows.size <= max_leaves * leaf_size, 0 < columns.size <= max_leaves * leaf_size
 
   (height, width) = (rows.size.ceil_div(leaf_size), columns.size.ceil_div(leaf_size))
-  var sheet = Sheet {
+  var sheet = Sheet<T> {
     rows: height,
     columns: width,
     spots: List.filled(height * width, Spot {}),
@@ -73,7 +74,7 @@ pub fn Sheet.read(
   }
 
   sheet.leaves.reserve_exact(height * width + 1)
-  sheet.leaves.push([[0.0; leaf_size]; leaf_size])
+  sheet.leaves.push([[T(0); leaf_size]; leaf_size])
 
   var strip = [[0.0; span]; leaf_size]
   for left in 0..columns.size by span {
@@ -202,9 +203,9 @@ simd fn Sheet.keep(edit self, strip: Strip, first: Size, count: Size, limit: F64
 
     high = largest(highs)
     if high == 0.0 { continue }
-    var leaf = [[0.0; leaf_size]; leaf_size]
+    var leaf = [[T(0); leaf_size]; leaf_size]
     for i in 0..leaf_size {
-      for k in 0..leaf_size { leaf[i][k] = strip[i][left + k] }
+      for k in 0..leaf_size { leaf[i][k] = T(strip[i][left + k]) }
     }
 
     @spots[first + number] = Spot { extent: Extent { low: smallest(lows), high }, at: @leaves.size }
@@ -226,10 +227,10 @@ fn first_bad(strip: Strip, down: [Size], across: [Size], limit: F64) -> BadEntry
   panic("the padding only copies entries")
 }
 
-pub inline fn largest(line: Line) -> F64 {
+pub inline fn largest<T: Float + Ordered>(line: Line<T>) -> T {
   var peaks = line
   for round in 0..4 {
-    var others = [0.0; leaf_size]
+    var others = [T(0); leaf_size]
     for k in 0..leaf_size { others[k] = peaks[k ^ (8 >> round)] }
     for k in 0..leaf_size {
       peaks[k] = if others[k] > peaks[k] { others[k] } else { peaks[k] }
@@ -239,8 +240,8 @@ pub inline fn largest(line: Line) -> F64 {
   peaks[0]
 }
 
-pub inline fn smallest(line: Line) -> F64 {
-  var negated = [0.0; leaf_size]
+pub inline fn smallest<T: Float + Ordered>(line: Line<T>) -> T {
+  var negated = [T(0); leaf_size]
   for k in 0..leaf_size { negated[k] = -line[k] }
   -largest(negated)
 }

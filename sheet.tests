@@ -1,6 +1,6 @@
 // The entry of surfaces a and b is 1000 * a + b, apart from the zeros that `is_seen` leaves.
-fn numbered(rows: [Size], columns: [Size], is_seen: pure fn(Int, Int) -> Bool) -> Sheet {
-  Sheet.read(rows, columns, rows == columns, 1e7, (a, b) => {
+fn numbered(rows: [Size], columns: [Size], is_seen: pure fn(Int, Int) -> Bool) -> Sheet<F64> {
+  Sheet<F64>.read(rows, columns, rows == columns, 1e7, (a, b) => {
     if a >= b { panic("only pairs with a < b are asked for") }
     if is_seen(a, b) { F64(1000 * a + b) } else { 0.0 }
   })
@@ -45,7 +45,7 @@ test "a leaf's extent is its own" {
 
 test "a bad entry is found wherever it is" {
   (bad, row, column) = (each(-5e-324, F64.nan(), 1.0000001), each(0, 15, 19), each(20, 35, 159))
-  _ = Sheet.read(numbers(0, 20), numbers(20, 140), false, 1.0, (a, b) => {
+  _ = Sheet<F64>.read(numbers(0, 20), numbers(20, 140), false, 1.0, (a, b) => {
     if a == row and b == column { bad } else { -0.0 }
   }) catch found {
     expect found == BadEntry { a: row, b: column }
