@@ -33,7 +33,7 @@ internal fn Allowance.suits_f32(self) -> Bool { @relative >= 0.001 }
 
 // A check in floats keeps back this share of the allowance. That's more than the rounding of an
 // entry to a type that the allowance suits, and of the check's own arithmetic.
-const held_back = 1.0 / 4096.0
+const held_back = 1.0 / 1024.0
 
 // An allowance, for checking entries of type T.
 pub type Check<T: Float + Ordered> { relative: T, absolute: T }

@@ -5,9 +5,10 @@ import ./product { Plan }
 
 // The sizes of the packed form's parts.
 const tile_size = 24
-const layer_size = 152
+const layer_size = 200
 const place_size = 4
 const byte_codes_size = 256
+const shaded_codes_size = 96
 const block_size = 24
 const weight_size = 4
 const quad_size = 64
@@ -47,12 +48,13 @@ pub fn count(table: Table, plan: Plan, surface_bytes: Size) -> Breakdown {
   for tile in table.tiles {
     for layer in tile.layers {
       found.header_bytes += layer_size
-        + place_size * layer.byte_places.size
+        + place_size * (layer.byte_places.size + layer.shaded_places.size)
         + block_size * layer.blocks.size
       found.entry_bytes += byte_codes_size * layer.byte_codes.size
       found.entry_blocks += layer.byte_codes.size
       found.pattern_bytes += weight_size * layer.weights.size + quad_size * layer.quads.size
-      found.pattern_blocks += layer.blocks.size
+      found.pattern_bytes += shaded_codes_size * layer.shaded_codes.size
+      found.pattern_blocks += layer.blocks.size + layer.shaded_codes.size
     }
   }
 

@@ -4,6 +4,7 @@ import ./allowance { Check }
 import ./format { ByteCodes, LeafNumber, Place, Shift, Tile, max_weight, unit_of }
 import ./grouping { leaf_size }
 import ./ladder { Ladder }
+import ./shading
 import ./sheet { Leaf, largest }
 
 // A step is at least this many units, so that little is lost in rounding it up to a whole number.
@@ -11,6 +12,25 @@ const min_weight = 16.0
 
 // The largest exchange takes this many bytes as a number of quanta.
 const max_blocks = 12
+
+// Stores a leaf as a shaded one. Returns false, and stores nothing, if that fails the check.
+pub fn try_add_shaded<T: Float + Ordered>(
+  edit tile: Tile,
+  ladder: Ladder,
+  row: LeafNumber,
+  column: LeafNumber,
+  exact: Leaf<T>,
+  check: Check<T>,
+) -> Bool {
+  highest = peak(exact)
+  step = Step.at_least(highest / 254.0, ladder)
+
+  // A much finer allowance could only be met by luck, and is too fine for the search's arithmetic.
+  if F64(check.for_entry(T(highest))) < step.size() / 4.0 { return false }
+  codes = shading.fit(exact, T(step.size()), check) else return false
+  tile.layer(step.shift).add_shaded(Place { row, column, weight: step.weight }, codes)
+  true
+}
 
 // Stores a leaf with the fewest bytes for each entry that pass the check. If one isn't enough, it
 // stores the entries' top bits, and goes on with what's left of them.

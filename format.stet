@@ -56,6 +56,23 @@ pub inline fn byte_code(codes: ByteCodes, row: Int, column: Int) -> u8 {
   codes[row / 4][4 * column + row % 4]
 }
 
+// A byte for each surface of a leaf, four to a word.
+pub type Parts = [u32; 4]
+
+pub inline fn part_of(parts: Parts, surface: Int) -> u8 {
+  u8.wrap(parts[surface / 4] >> (8 * (surface % 4)))
+}
+
+// A leaf whose codes are each a part for their row plus a part for their column, modulo 256, or
+// else zero. It has a bit for each code that isn't zero, and those again with rows and columns
+// swapped.
+pub data ShadedCodes { masks: [u64; 4], turned_masks: [u64; 4], rows: Parts, columns: Parts }
+
+fn ShadedCodes.code(self, row: Size, column: Size) -> u8 {
+  if (@masks[row / 4] >> (4 * column + row % 4)) & 1 == 0 { return 0 }
+  part_of(@rows, row) +% part_of(@columns, column)
+}
+
 // Patterns that cover some row leaves against some column leaves. A pattern is a weight, a code for
 // each row and a code for each column, and adds the product of those three to each entry.
 //
@@ -86,6 +103,8 @@ pub data Layer {
   passes: Passes = 2,
   byte_places: List<Place> = [],
   byte_codes: List<ByteCodes> = [],
+  shaded_places: List<Place> = [],
+  shaded_codes: List<ShadedCodes> = [],
   blocks: List<Block> = [],
   weights: List<u32> = [],  // One for each plane of each block.
   quads: List<Quad> = [],
@@ -102,6 +121,12 @@ pub fn Layer.add_bytes(edit self, place: Place, codes: ByteCodes) {
   @byte_codes.push(codes)
 }
 
+pub fn Layer.add_shaded(edit self, place: Place, codes: ShadedCodes) {
+  @cover(only(place.row), only(place.column))
+  @shaded_places.push(place)
+  @shaded_codes.push(codes)
+}
+
 pub fn Layer.add_patterns(edit self, block: Block, weights: [u32], quads: [Quad]) {
   require weights.size == 4 * Int(block.quads), quads.size == block.size()
 
@@ -115,6 +140,8 @@ pub fn Layer.add_patterns(edit self, block: Block, weights: [u32], quads: [Quad]
 pub fn Layer.finish(edit self) {
   @byte_places.shrink_to_fit()
   @byte_codes.shrink_to_fit()
+  @shaded_places.shrink_to_fit()
+  @shaded_codes.shrink_to_fit()
   @blocks.shrink_to_fit()
   @weights.shrink_to_fit()
   @quads.shrink_to_fit()
@@ -128,6 +155,12 @@ fn Layer.units_at(self, row: Size, column: Size) -> i128 {
   for at, place in @byte_places {
     if place.row == row_leaf and place.column == column_leaf {
       units += i128(place.weight) * byte_code(@byte_codes[at], i, j)
+    }
+  }
+
+  for at, place in @shaded_places {
+    if place.row == row_leaf and place.column == column_leaf {
+      units += i128(place.weight) * @shaded_codes[at].code(i, j)
     }
   }
 

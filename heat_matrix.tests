@@ -156,15 +156,15 @@ test "the largest table works, and a larger one is refused" {
   expect compress([origin, origin, origin], one_percent, (_, _) => 4e6) fails :too_much_exchange
 }
 
-test "two distant clumps take patterns between them, and entries within each" {
+test "two distant clumps take a block of patterns between them, and entries for nearby leaves" {
   positions = List.filled_by(128, i => Position { ..origin, x: F64(i % 2) * 100.0 + F64(i) / 64.0 })
   bytes = compress(positions, one_percent, (_, _) => 0.75).breakdown()
   expect "{bytes}" == """
-    entries           5,120 bytes in 20 blocks
-    patterns            528 bytes in 1 block
-    headers             328 bytes
+    entries           3,584 bytes in 14 blocks
+    patterns          1,104 bytes in 7 blocks
+    headers             376 bytes
     surfaces          3,072 bytes
-    total             9,048 bytes
+    total             8,136 bytes
     """
 }
 

@@ -5,7 +5,10 @@
 // only lets the compiler use a dot product.
 
 import ./digits { Digits, word_of }
-import ./format { Block, ByteCodes, Layer, Leaves, Place, Quad, max_leaves, max_quads, members }
+import ./format {
+  Block, ByteCodes, Layer, Leaves, Parts, Place, Quad, ShadedCodes, max_leaves, max_quads, members,
+  part_of,
+}
 import ./grouping { leaf_size }
 
 // A sum for each surface of a leaf: first the even ones, and then the odd.
@@ -29,6 +32,15 @@ pub fn add_layer(
   edit to_columns: PatchSums,
 ) {
   add_bytes(layer.byte_places, layer.byte_codes, rows, columns, edit to_rows, edit to_columns)
+  add_shaded(
+    layer.shaded_places,
+    layer.shaded_codes,
+    layer.shaded_codes,
+    rows,
+    columns,
+    edit to_rows,
+    edit to_columns,
+  )
   add_patterns(layer, rows, columns, edit to_rows, edit to_columns)
 }
 
@@ -44,49 +56,77 @@ simd fn add_bytes(
 
   for at, place in places {
     blocks.prefetch(at + blocks_ahead)
-    add_leaf(
-      blocks[at],
-      i32(place.weight),
-      rows[place.row],
-      columns[place.column],
-      edit to_rows[place.row],
-      edit to_columns[place.column],
-    )
+    codes = blocks[at]
+    var turned = [[u8(0); 64]; 4]
+    for q in 0..4 {
+      for k in 0..64 { turned[q][k] = codes[k / 16][16 * q + k % 4 * 4 + k / 4 % 4] }
+    }
+
+    from_rows = dot_leaf(codes, rows[place.row])
+    from_columns = dot_leaf(turned, columns[place.column])
+    add_digits(edit to_columns[place.column], from_rows, i32(place.weight))
+    add_digits(edit to_rows[place.row], from_columns, i32(place.weight))
   }
 }
 
-inline fn add_leaf(
-  codes: ByteCodes,
-  weight: i32,
-  row: Digits,
-  column: Digits,
-  edit to_row: LeafSums,
-  edit to_column: LeafSums,
+// Parts are read both as vectors and word by word. If both came from one list, the compiler would
+// pick the words out of the vectors, which is slower than loading them again.
+simd fn add_shaded(
+  places: [Place],
+  blocks: [ShadedCodes],
+  same_blocks: [ShadedCodes],
+  rows: [Digits],
+  columns: [Digits],
+  edit to_rows: PatchSums,
+  edit to_columns: PatchSums,
 ) {
-  var turned = [[u8(0); 64]; 4]
+  require places.size == blocks.size, places.size == same_blocks.size
+
+  for at, place in places {
+    blocks.prefetch(at + 2 * blocks_ahead)
+    (block, same) = (blocks[at], same_blocks[at])
+    from_rows = dot_leaf(shade(block.masks, block.rows, same.columns), rows[place.row])
+    from_columns =
+      dot_leaf(shade(block.turned_masks, block.columns, same.rows), columns[place.column])
+    add_digits(edit to_columns[place.column], from_rows, i32(place.weight))
+    add_digits(edit to_rows[place.row], from_columns, i32(place.weight))
+  }
+}
+
+inline fn shade(masks: [u64; 4], lines: Parts, lanes: Parts) -> ByteCodes {
+  var bytes = [u8(0); leaf_size], across = [u8(0); 64], codes = [[u8(0); 64]; 4]
+  for k in 0..leaf_size { bytes[k] = part_of(lanes, k) }
+  for k in 0..64 { across[k] = bytes[k / 4] }
   for q in 0..4 {
-    for k in 0..64 { turned[q][k] = codes[k / 16][16 * q + k % 4 * 4 + k / 4 % 4] }
+    words = [lines[q]; leaf_size]
+    var down = [u8(0); 64]
+    for k in 0..64 { down[k] = u8.wrap(words[k / 4] >> (8 * (k % 4))) }
+    mask = masks[q]
+    for k in 0..64 {
+      codes[q][k] = if (mask >> k) & 1 != 0 { down[k] +% across[k] } else { 0 }
+    }
   }
 
-  // Each direction has a sum for the levels' low 16 bits and one for the rest. The four take turns,
-  // so that none waits for its last product.
+  codes
+}
+
+// Returns the sums of a leaf's columns, for each digit of its rows' levels.
+inline fn dot_leaf(codes: ByteCodes, levels: Digits) -> [Lanes; 4] {
   var sums = [[i32(0); leaf_size]; 4]
-  for digit in reverse 0..2 {
-    for s in 0..4 {
-      for k in 0..leaf_size { sums[s][k] = sums[s][k] <<% 8 }
-    }
-
-    for q in 0..4 {
-      for half in 0..2 {
-        at = 4 * q + 2 * half + digit
-        sums[half] = dot_entries(sums[half], codes[q], row.signed[at])
-        sums[2 + half] = dot_entries(sums[2 + half], turned[q], column.signed[at])
-      }
+  for q in 0..4 {
+    for digit in 0..4 {
+      sums[digit] = dot_entries(sums[digit], codes[q], levels.signed[4 * q + digit])
     }
   }
 
-  add_halves(edit to_column, sums[0], sums[1], weight)
-  add_halves(edit to_row, sums[2], sums[3], weight)
+  sums
+}
+
+inline fn add_digits(edit sums: LeafSums, by_digit: [Lanes; 4], weight: i32) {
+  var low = [i32(0); leaf_size], high = [i32(0); leaf_size]
+  for k in 0..leaf_size { low[k] = by_digit[0][k] +% (by_digit[1][k] <<% 8) }
+  for k in 0..leaf_size { high[k] = by_digit[2][k] +% (by_digit[3][k] <<% 8) }
+  add_halves(edit sums, low, high, weight)
 }
 
 // Adds, to each lane, its four codes times four digits.

@@ -17,6 +17,7 @@ type Packer<T: Float + Ordered> {
   entry_bytes: Size,  // What an entry is likely to take, if it's rounded by itself.
   tile: Tile = Tile {},
   unpacked: Marks = [0; max_leaves],
+  distant: Marks = [0; max_leaves],
 }
 
 // `rows` and `columns` have the box around each of the sheet's leaves.
@@ -38,16 +39,16 @@ pub fn pack<T: Float + Ordered>(
     entry_bytes: bits.ceil_div(8),
   }
 
-  // Patterns can't keep a zero exactly zero, so they only take leaves that have none.
+  // A block of patterns can't keep a zero exactly zero, so it only takes leaves that have none.
   var smooth: Marks = [0; max_leaves]
   for row in 0..sheet.rows {
     for column in 0..sheet.columns {
       extent = sheet.extent(LeafNumber(row), LeafNumber(column))
       if allowance.accepts(extent.high, 0.0) { continue }
       packer.unpacked[row] |= only(LeafNumber(column))
-      if extent.low > 0.0 and rows[row].is_distant(columns[column]) {
-        smooth[row] |= only(LeafNumber(column))
-      }
+      if not rows[row].is_distant(columns[column]) { continue }
+      packer.distant[row] |= only(LeafNumber(column))
+      if extent.low > 0.0 { smooth[row] |= only(LeafNumber(column)) }
     }
   }
 
@@ -56,7 +57,7 @@ pub fn pack<T: Float + Ordered>(
     packer.add_patterns(region)
   }
 
-  packer.add_entries()
+  packer.add_leaves()
   var tile = take packer.tile
   tile.layers.shrink_to_fit()
   for edit layer in tile.layers {
@@ -79,11 +80,17 @@ fn Packer.add_patterns(edit self, region: Region) {
   }
 }
 
-fn Packer.add_entries(edit self) {
+fn Packer.add_leaves(edit self) {
   for number in 0..@sheet.rows {
     row = LeafNumber(number)
     for column in members(@unpacked[row]) {
-      entries.add_entries(edit @tile, @ladder, row, column, @sheet.leaf(row, column), @check)
+      leaf = @sheet.leaf(row, column)
+      is_distant = @distant[row] & only(column) != 0
+      if is_distant and entries.try_add_shaded(edit @tile, @ladder, row, column, leaf, @check) {
+        continue
+      }
+
+      entries.add_entries(edit @tile, @ladder, row, column, leaf, @check)
     }
   }
 }

@@ -2,7 +2,7 @@ import ./format { square_meters }
 import ./position { Position }
 
 // Packs 96 rows against 64 columns that are `apart`, and checks each entry. Returns the numbers of
-// blocks of entries and of patterns.
+// leaves that are stored by themselves, and of blocks of patterns.
 fn packed(apart: F64, area: pure fn(Int, Int) -> F64) -> (Size, Size) {
   (rows, columns) = (List<Size>.filled_by(96, i => i), List<Size>.filled_by(64, j => 96 + j))
   sheet = Sheet<F32>.read(rows, columns, false, 1e7, (a, b) => area(a, b - 96))
@@ -17,7 +17,10 @@ fn packed(apart: F64, area: pure fn(Int, Int) -> F64) -> (Size, Size) {
     }
   }
 
-  (tile.layers.sum(layer => layer.byte_codes.size), tile.layers.sum(layer => layer.blocks.size))
+  (
+    tile.layers.sum(layer => layer.byte_codes.size + layer.shaded_codes.size),
+    tile.layers.sum(layer => layer.blocks.size),
+  )
 }
 
 fn box_at(x: F64) -> Bounds {
@@ -31,7 +34,7 @@ test "a smooth tile is one block of patterns, unless its groups are nearby" {
   expect packed(1.0, falling) == (24, 0)
 }
 
-test "only the leaves that a shadow's edge crosses keep their entries" {
+test "only the leaves that a shadow's edge crosses are stored by themselves" {
   expect packed(5.0, (i, j) => if 40 <= i < 64 { 0.0 } else { falling(i, j) }) == (4, 1)
 }
 

@@ -43,9 +43,9 @@ pub fn Plan.new(table: Table) -> Plan {
   Plan { edges, jobs: jobs.map(((_, job)) => job) }
 }
 
-// A block of entries takes about as long as three quads.
+// Roughly how long a layer takes, in quads.
 fn cost_of(layer: Layer) -> Int {
-  layer.passes * (3 * layer.byte_places.size + layer.quads.size)
+  layer.passes * (3 * layer.byte_places.size + 2 * layer.shaded_places.size + layer.quads.size)
 }
 
 pub fn Plan.bytes(self) -> Size { 8 * @edges.size + 16 * @jobs.size }

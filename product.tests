@@ -1,5 +1,7 @@
 import random
-import ./format { Block, LeafNumber, Place, Quad, QuadCount, Tile, max_quads, max_weight, only }
+import ./format {
+  Block, LeafNumber, Place, Quad, QuadCount, ShadedCodes, Tile, max_quads, max_weight, only,
+}
 
 // Unpacks every entry, and multiplies in the obvious way.
 fn plain_multiply(table: Table, levels: [Levels]) -> List<i128> {
@@ -39,7 +41,29 @@ fn add_any_entries(edit layer: Layer, edit rng: random.Rng) {
   var codes = [[u8(0); 64]; 4]
   for edit four in codes { four.copy_from(rng.bytes(64)) }
   (row, column) = (LeafNumber(rng.below(3)), LeafNumber(rng.below(3)))
-  layer.add_bytes(Place { row, column, weight: u16(rng.between(1, max_weight)) }, codes)
+  place = Place { row, column, weight: u16(rng.between(1, max_weight)) }
+  if rng.chance(0.5) {
+    layer.add_bytes(place, codes)
+  } else {
+    layer.add_shaded(place, any_shaded(edit rng))
+  }
+}
+
+fn any_shaded(edit rng: random.Rng) -> ShadedCodes {
+  var codes = ShadedCodes { masks: [0; 4], turned_masks: [0; 4], rows: [0; 4], columns: [0; 4] }
+  for i in 0..leaf_size {
+    for j in 0..leaf_size {
+      bit = u64(rng.below(2))
+      codes.masks[i / 4] |= bit << (4 * j + i % 4)
+      codes.turned_masks[j / 4] |= bit << (4 * i + j % 4)
+    }
+  }
+
+  for q in 0..4 {
+    (codes.rows[q], codes.columns[q]) = (u32.wrap(rng.next()), u32.wrap(rng.next()))
+  }
+
+  codes
 }
 
 // The first pattern is wide and positive, and outweighs the others, so no entry is negative.
