@@ -7,7 +7,7 @@ fn bytes_per_entry(relative: F64, absolute: F64, values: [F64]) -> Int {
   var leaf = [[0.0; leaf_size]; leaf_size], tile = Tile {}
   for at, value in values { leaf[at / leaf_size][at % leaf_size] = value }
   check = Check<F64>.new(Allowance { relative, absolute })
-  add_entries(edit tile, Ladder(values.max() else 0.0), 0, 0, leaf, check)
+  add_entries(edit tile, Ladder.for_entries(values.max() else 0.0), 0, 0, leaf, check)
   for at in 0..leaf_size * leaf_size {
     (packed, value) =
       (square_meters(tile.quanta_at(at / leaf_size, at % leaf_size)), values.get(at) else 0.0)

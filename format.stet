@@ -93,14 +93,19 @@ pub fn Block.size(self) -> Size { (@rows.count_ones() + @columns.count_ones()) *
 // No block's entries may reach this many units, so that a layer's sums fit in 64 bits.
 pub const max_units = 1 << 38
 
-// A product takes the levels in two halves if a layer's sums could otherwise pass 64 bits.
-pub type Passes = Int where 1 <= it <= 2
+// How a product finishes with a layer's sums.
+pub type Ending =
+  | once
+  // It takes the levels in two halves, since the sums could otherwise pass 64 bits.
+  | in_halves
+  // It carries the sums on into the next layer, whose unit is finer by so many bits.
+  | carried(u32)
 
 pub data Layer {
   shift: Shift,
-  rows: Leaves = 0,  // The leaves that any block covers.
+  rows: Leaves = 0,  // The leaves that have sums, including any that are carried in.
   columns: Leaves = 0,
-  passes: Passes = 2,
+  ending: Ending = :in_halves,
   byte_places: List<Place> = [],
   byte_codes: List<ByteCodes> = [],
   shaded_places: List<Place> = [],

@@ -9,11 +9,21 @@ pub const rung_bits = 10
 // weight.
 const peak_bits = 22
 
+// A sum of levels times this many bits of units fits in 64 bits.
+const total_bits = 34
+
 pub type Ladder { top: Shift }
 
-pub fn Ladder.new(peak: F64) -> Ladder {
-  (_, exponent) = peak.frexp()
-  Ladder { top: max(exponent - quantum_exponent - peak_bits, 0) }
+// The ladder for blocks of entries, given the largest.
+pub fn Ladder.for_entries(peak: F64) -> Ladder { Ladder.below(peak, peak_bits) }
+
+// The ladder for patterns, which want the finest unit that one pass of a product allows. It's given
+// the most that any surface's exchanges in the tile add up to.
+pub fn Ladder.for_patterns(total: F64) -> Ladder { Ladder.below(total, total_bits) }
+
+fn Ladder.below(size: F64, bits: Int) -> Ladder {
+  (_, exponent) = size.frexp()
+  Ladder { top: max(exponent - quantum_exponent - bits, 0) }
 }
 
 // Returns the highest rung whose unit is at most so many square meters, or else a single quantum.

@@ -4,6 +4,7 @@ import ./allowance { Allowance, Check }
 import ./cover { Marks, Region }
 import ./entries
 import ./format { LeafNumber, Tile, max_leaves, members, only }
+import ./grouping { leaf_size }
 import ./ladder { Ladder }
 import ./patterns
 import ./position { Bounds }
@@ -14,10 +15,11 @@ type Packer<T: Float + Ordered> {
   sheet: read Sheet<T>,
   check: Check<T>,
   ladder: Ladder,
+  pattern_ladder: Ladder,
   entry_bytes: Size,  // What an entry is likely to take, if it's rounded by itself.
   tile: Tile = Tile {},
-  unpacked: Marks = [0; max_leaves],
-  distant: Marks = [0; max_leaves],
+  unpacked: Marks,
+  distant: Marks,
 }
 
 // `rows` and `columns` have the box around each of the sheet's leaves.
@@ -31,25 +33,31 @@ pub fn pack<T: Float + Ordered>(
 
   peak = sheet.peak()
   if allowance.accepts(peak, 0.0) { return Tile {} }
+
+  // A block of patterns can't keep a zero exactly zero, so it only takes leaves that have none.
+  var unpacked: Marks = [0; max_leaves]
+  var distant: Marks = [0; max_leaves]
+  var smooth: Marks = [0; max_leaves]
+  for row in 0..sheet.rows {
+    for column in 0..sheet.columns {
+      (extent, mark) = (sheet.extent(LeafNumber(row), LeafNumber(column)), only(LeafNumber(column)))
+      if allowance.accepts(extent.high, 0.0) { continue }
+      unpacked[row] |= mark
+      if not rows[row].is_distant(columns[column]) { continue }
+      distant[row] |= mark
+      if extent.low > 0.0 { smooth[row] |= mark }
+    }
+  }
+
   (_, bits) = (peak / allowance.for_entry(peak)).frexp()
   var packer = Packer {
     sheet,
     check: Check<T>.new(allowance),
-    ladder: Ladder(peak),
+    ladder: Ladder.for_entries(peak),
+    pattern_ladder: Ladder.for_patterns(largest_total(sheet, distant) * (1.0 + allowance.relative)),
     entry_bytes: bits.ceil_div(8),
-  }
-
-  // A block of patterns can't keep a zero exactly zero, so it only takes leaves that have none.
-  var smooth: Marks = [0; max_leaves]
-  for row in 0..sheet.rows {
-    for column in 0..sheet.columns {
-      extent = sheet.extent(LeafNumber(row), LeafNumber(column))
-      if allowance.accepts(extent.high, 0.0) { continue }
-      packer.unpacked[row] |= only(LeafNumber(column))
-      if not rows[row].is_distant(columns[column]) { continue }
-      packer.distant[row] |= only(LeafNumber(column))
-      if extent.low > 0.0 { smooth[row] |= only(LeafNumber(column)) }
-    }
+    unpacked,
+    distant,
   }
 
   while cover.best_region(smooth, packer.entry_bytes) is some(region) {
@@ -60,12 +68,23 @@ pub fn pack<T: Float + Ordered>(
   packer.add_leaves()
   var tile = take packer.tile
   tile.layers.shrink_to_fit()
-  for edit layer in tile.layers {
-    layer.finish()
-    layer.passes = product.passes_for(layer)
+  for edit layer in tile.layers { layer.finish() }
+  product.prepare(edit tile)
+  tile
+}
+
+// Returns a number that no row or column of the marked leaves adds up to more than.
+fn largest_total<T: Float + Ordered>(sheet: Sheet<T>, marks: Marks) -> F64 {
+  var by_row = [0.0; max_leaves], by_column = [0.0; max_leaves]
+  for row in 0..sheet.rows {
+    for column in members(marks[row]) {
+      high = sheet.extent(LeafNumber(row), column).high
+      by_row[row] += high
+      by_column[column] += high
+    }
   }
 
-  tile
+  F64(leaf_size) * max(by_row.max() else 0.0, by_column.max() else 0.0)
 }
 
 // Stores a region as patterns, and splits it if they fail their check. What's too small to be
@@ -73,7 +92,7 @@ pub fn pack<T: Float + Ordered>(
 fn Packer.add_patterns(edit self, region: Region) {
   budget = region.budget(@entry_bytes)
   if budget == 0 { return }
-  if patterns.try_add_patterns(edit @tile, @ladder, @sheet, region, @check, budget) {
+  if patterns.try_add_patterns(edit @tile, @pattern_ladder, @sheet, region, @check, budget) {
     cover.unmark(edit @unpacked, region)
   } else if region.rows.count_ones() * region.columns.count_ones() > 1 {
     for half in region.halves() { @add_patterns(half) }

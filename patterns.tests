@@ -12,7 +12,7 @@ fn fitted(allowance: Allowance, area: fn(Int, Int) -> F64) -> (Int, Int)? {
   var tile = Tile {}
   if not try_add_patterns(
     edit tile,
-    Ladder(sheet.peak()),
+    Ladder.for_patterns(96.0 * sheet.peak()),
     sheet,
     whole,
     Check<F64>.new(allowance),
@@ -40,11 +40,7 @@ fn falling(row: Int, column: Int) -> F64 { 1e-3 / F64(100 + row + column).powi(2
 
 test "a product of a row and a column is one pattern, whose codes are as wide as they need to be" {
   expect fitted(within(0.1), (i, j) => F64((100 + i) * (100 + j)) * 1e-12) == (0, 1)
-  expect fitted(within(0.004), (i, j) => F64((100 + i) * (100 + j)) * 1e-12) == (1, 0)
-}
-
-test "a wide pattern whose codes are too coarse in its layer is corrected by a narrow one" {
-  expect fitted(within(0.001), (i, j) => F64((100 + i) * (100 + j)) * 1e-12) == (1, 1)
+  expect fitted(within(0.001), (i, j) => F64((100 + i) * (100 + j)) * 1e-12) == (1, 0)
 }
 
 test "a smooth region takes only a few patterns" {

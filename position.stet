@@ -1,7 +1,7 @@
 // Points in space, and the boxes around them.
 
-// Groups are distant if the gap between them is more than this share of the smaller one's diagonal.
-const min_gap = 0.1
+// Groups are distant if the gap between them is more than this many of the smaller one's diagonals.
+const min_gap = 1.0
 
 // The center of a surface. Any unit of length will do.
 pub data Position { x: F64, y: F64, z: F64 }

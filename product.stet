@@ -2,7 +2,7 @@
 
 import parallel
 import ./digits { Digits, Level, Levels, max_level }
-import ./format { Layer, Leaves, Passes, Table, max_leaves, members }
+import ./format { Layer, Leaves, Table, Tile, max_leaves, members }
 import ./grouping { leaf_size }
 import ./kernels { PatchSums }
 import ./sums { Sums }
@@ -10,7 +10,7 @@ import ./sums { Sums }
 // The patches are dealt into at most this many bands. Each pair of bands is a job for one core.
 const max_bands = 8
 
-// A layer with two passes takes this many of the levels' low bits, and then the rest.
+// A layer that's multiplied in halves takes this many of the levels' low bits, and then the rest.
 const half_bits = 15
 
 // The tiles between two bands of patches.
@@ -45,7 +45,11 @@ pub fn Plan.new(table: Table) -> Plan {
 
 // Roughly how long a layer takes, in quads.
 fn cost_of(layer: Layer) -> Int {
-  layer.passes * (3 * layer.byte_places.size + 2 * layer.shaded_places.size + layer.quads.size)
+  passes(layer) * (3 * layer.byte_places.size + 2 * layer.shaded_places.size + layer.quads.size)
+}
+
+fn passes(layer: Layer) -> Int {
+  if layer.ending is :in_halves { 2 } else { 1 }
 }
 
 pub fn Plan.bytes(self) -> Size { 8 * @edges.size + 16 * @jobs.size }
@@ -96,8 +100,8 @@ fn run_job(table: Table, edges: [Size], job: Job, levels: [Levels], digits: [Dig
         edit column_sums = found.columns[across - left]
         row_sums.grow_to(row_end - row, Sums.zeros())
         column_sums.grow_to(column_end - column, Sums.zeros())
-        for half in 0..layer.passes {
-          if layer.passes == 2 {
+        for half in 0..passes(layer) {
+          if layer.ending is :in_halves {
             row_digits = cut_half(levels[row..row_end], half)
             column_digits = cut_half(levels[column..column_end], half)
             kernels.add_layer(layer, row_digits, column_digits, edit to_rows, edit to_columns)
@@ -105,8 +109,13 @@ fn run_job(table: Table, edges: [Size], job: Job, levels: [Levels], digits: [Dig
             kernels.add_layer(layer, digits[row..], digits[column..], edit to_rows, edit to_columns)
           }
 
-          drain(edit to_rows, layer.rows, layer.shift + half * half_bits, edit row_sums)
-          drain(edit to_columns, layer.columns, layer.shift + half * half_bits, edit column_sums)
+          if layer.ending is :carried(bits) {
+            raise(edit to_rows, layer.rows, bits)
+            raise(edit to_columns, layer.columns, bits)
+          } else {
+            drain(edit to_rows, layer.rows, layer.shift + half * half_bits, edit row_sums)
+            drain(edit to_columns, layer.columns, layer.shift + half * half_bits, edit column_sums)
+          }
         }
       }
     }
@@ -138,12 +147,48 @@ simd fn drain(edit from: PatchSums, leaves: Leaves, shift: Int, edit to: [Sums])
   }
 }
 
-// Returns 2 if any surface's sum in a layer could pass 64 bits, and otherwise 1.
-pub fn passes_for(layer: Layer) -> Passes {
+simd fn raise(edit sums: PatchSums, leaves: Leaves, bits: Int) {
+  require 0 <= bits < 64
+
+  for leaf in members(leaves) {
+    for k in 0..leaf_size { sums[leaf][k] = sums[leaf][k] <<% bits }
+  }
+}
+
+// The most units that a surface's exchanges can add up to, if their product is to fit in 64 bits.
+const max_total = Int(u64.max_value() / max_level)
+
+// Puts a tile's layers in order, and chooses the quickest ending for each that keeps its sums
+// exact.
+pub fn prepare(edit tile: Tile) {
+  tile.layers.sort_by(layer => -layer.shift)
+  var total = 0
+  for at in 0..tile.layers.size {
+    own = largest_total(tile.layers[at])
+    tile.layers[at].ending = if own <= max_total { :once } else { :in_halves }
+    bits = if at > 0 { tile.layers[at - 1].shift - tile.layers[at].shift } else { 64 }
+    if bits < 64 and own <= max_total and total <= (max_total - own) >> bits {
+      tile.layers[at - 1].ending = :carried(u32(bits))
+      tile.layers[at].rows |= tile.layers[at - 1].rows
+      tile.layers[at].columns |= tile.layers[at - 1].columns
+      total = (total << bits) + own
+    } else {
+      total = own
+    }
+  }
+}
+
+// Returns the most units that any surface's exchanges in a layer add up to.
+fn largest_total(layer: Layer) -> Int {
   ones = [Digits.of([1; leaf_size]); max_leaves]
   var to_rows = [[0; leaf_size]; max_leaves], to_columns = [[0; leaf_size]; max_leaves]
   kernels.add_layer(layer, ones, ones, edit to_rows, edit to_columns)
-  limit = Int(u64.max_value() / max_level)
-  is_heavy = [to_rows, to_columns].any(sums => sums.any(leaf => leaf.any(sum => sum > limit)))
-  if is_heavy { 2 } else { 1 }
+  var largest = 0
+  for leaf in 0..max_leaves {
+    for k in 0..leaf_size {
+      largest = max(largest, max(to_rows[leaf][k], to_columns[leaf][k]))
+    }
+  }
+
+  largest
 }

@@ -1,6 +1,6 @@
 import random
 import ./format {
-  Block, LeafNumber, Place, Quad, QuadCount, ShadedCodes, Tile, max_quads, max_weight, only,
+  Block, Ending, LeafNumber, Place, Quad, QuadCount, ShadedCodes, Tile, max_quads, max_weight, only,
 }
 
 // Unpacks every entry, and multiplies in the obvious way.
@@ -30,10 +30,7 @@ fn fast_multiply(table: Table, levels: [Levels]) -> List<i128> {
 // A table whose patches all have the same number of leaves.
 fn table_of(patches: Size, leaves: Size, tile: fn(Int) -> Tile) -> Table {
   var tiles = List.filled_by(patches * (patches + 1) / 2, tile)
-  for edit each_tile in tiles {
-    for edit layer in each_tile.layers { layer.passes = passes_for(layer) }
-  }
-
+  for edit each_tile in tiles { prepare(edit each_tile) }
   Table { starts: List<Size>.filled_by(patches + 1, patch => patch * leaves), tiles }
 }
 
@@ -104,7 +101,7 @@ test "random blocks multiply as their entries do" (seed: u32) {
   table = table_of(2, 3, _ => {
     var tile = Tile {}
     for _ in 0..rng.below(5) {
-      edit layer = tile.layer(rng.below(3) * 23)
+      edit layer = tile.layer([0, 2, 23, 46][rng.below(4)])
       if rng.chance(0.5) {
         add_any_entries(edit layer, edit rng)
       } else {
@@ -160,13 +157,29 @@ test "the most patterns, with the largest codes and levels, don't overflow, howe
   expect sums.all(sum => sum == units * max_leaves * leaf_size * levels[0][0])
 }
 
-test "a layer takes two passes just when a sum of the largest levels would pass 64 bits" {
+test "a layer is taken in halves just when a sum of the largest levels would pass 64 bits" {
   weight = each((1 << 30) - 1, 1 << 30)
   var tile = Tile {}
   block = Block { rows: only(0), columns: only(0), quads: 1, wide: 0 }
   tile.layer(0).add_patterns(block, [u32(weight), 0, 0, 0], List<Quad>.filled(2, [1; 64]))
   table = table_of(2, 1, _ => tile)
-  expect table.tiles[0].layers[0].passes == if weight == 1 << 30 { 2 } else { 1 }
+  expect table.tiles[0].layers[0].ending == if weight == 1 << 30 { Ending.in_halves } else { :once }
   levels = extreme_levels(2)
+  expect fast_multiply(table, levels) == plain_multiply(table, levels)
+}
+
+test "sums are carried into the next layer just when they'd still fit" {
+  weight = each((1 << 29) - 1, 1 << 29)
+  var tile = Tile {}
+  for (shift, leaf, units) in [(5, 0, weight), (8, 1, 1 << 25)] {
+    block = Block { rows: only(0) | only(LeafNumber(leaf)), columns: only(0), quads: 1, wide: 0 }
+    quads = List<Quad>.filled(block.size(), [1; 64])
+    tile.layer(shift).add_patterns(block, [u32(units), 0, 0, 0], quads)
+  }
+
+  table = table_of(2, 2, _ => tile)
+  expect table.tiles[0].layers[0].ending
+    == if weight == 1 << 29 { Ending.once } else { :carried(3) }
+  levels = extreme_levels(4)
   expect fast_multiply(table, levels) == plain_multiply(table, levels)
 }
