@@ -5,9 +5,10 @@ import ./product { Plan }
 
 // The sizes of the packed form's parts.
 const tile_size = 24
-const layer_size = 200
+const layer_size = 248
 const place_size = 4
 const byte_codes_size = 256
+const word_codes_size = 384
 const shaded_codes_size = 96
 const block_size = 24
 const weight_size = 4
@@ -47,11 +48,13 @@ pub fn count(table: Table, plan: Plan, surface_bytes: Size) -> Breakdown {
   found.header_bytes = plan.bytes() + 8 * table.starts.size + tile_size * table.tiles.size
   for tile in table.tiles {
     for layer in tile.layers {
+      entry_blocks = layer.byte_codes.size + layer.word_codes.size
       found.header_bytes += layer_size
-        + place_size * (layer.byte_places.size + layer.shaded_places.size)
+        + place_size * (entry_blocks + layer.shaded_codes.size)
         + block_size * layer.blocks.size
       found.entry_bytes += byte_codes_size * layer.byte_codes.size
-      found.entry_blocks += layer.byte_codes.size
+        + word_codes_size * layer.word_codes.size
+      found.entry_blocks += entry_blocks
       found.pattern_bytes += weight_size * layer.weights.size + quad_size * layer.quads.size
       found.pattern_bytes += shaded_codes_size * layer.shaded_codes.size
       found.pattern_blocks += layer.blocks.size + layer.shaded_codes.size

@@ -7,10 +7,15 @@ pub const max_level = 1 << 30
 pub type Level = i32 where 0 <= it <= max_level
 pub type Levels = [Level; leaf_size]
 
-// A dot product of bytes needs one signed side and one unsigned, so the levels are kept both ways.
-// Each array has, for each four surfaces, their lowest digits, then their next, and so on. The
-// signed ones are packed four to a word.
-pub data Digits { signed: [u32; leaf_size], unsigned: [u8; 64] }
+// A leaf's levels, in each of the ways that a kind of block needs. A dot product of bytes has one
+// signed side and one unsigned.
+pub data Digits {
+  // For each four surfaces, a word of their lowest bytes, then of their next, and so on.
+  signed: [u32; leaf_size],
+  unsigned: [u8; 64],  // In the same order.
+  // For each two surfaces, a word of their signed low halves, and then of their high halves.
+  halves: [u32; leaf_size],
+}
 
 // Adding this, and then taking 128 from each byte, gives digits from -128 to 127.
 const byte_bias: u32 = 0x8080_8080
@@ -26,7 +31,16 @@ pub inline fn Digits.of(levels: Levels) -> Digits {
   for k in 0..64 { unsigned[k] = plain[k / 16 * 16 + k % 4 * 4 + k / 4 % 4] }
   for k in 0..64 { turned[k] = biased[k / 16 * 16 + k % 4 * 4 + k / 4 % 4] }
   for k in 0..leaf_size { signed[k] = word_of(turned, k) ^ byte_bias }
-  Digits { signed, unsigned }
+
+  // Adding 2^15, and then taking it from the low half, makes that half signed.
+  var words = [u32(0); leaf_size], halves = [u32(0); leaf_size]
+  for k in 0..leaf_size { words[k] = (u32(levels[k]) + 0x8000) ^ 0x8000 }
+  for k in 0..leaf_size {
+    (first, second) = (words[k / 2 * 2] >> (16 * (k % 2)), words[k / 2 * 2 + 1] >> (16 * (k % 2)))
+    halves[k] = (first & 0xffff) | (second <<% 16)
+  }
+
+  Digits { signed, unsigned, halves }
 }
 
 pub inline fn word_of<n>(bytes: [u8; n], k: Int) -> u32 {

@@ -1,7 +1,9 @@
 // Packs one leaf against another as individually rounded entries.
 
 import ./allowance { Check }
-import ./format { ByteCodes, LeafNumber, Place, Shift, Tile, max_weight, unit_of }
+import ./format {
+  ByteCodes, LeafNumber, Place, Shift, Tile, WordCodes, max_weight, max_word, word_bits, unit_of,
+}
 import ./grouping { leaf_size }
 import ./ladder { Ladder }
 import ./shading
@@ -32,8 +34,8 @@ pub fn try_add_shaded<T: Float + Ordered>(
   true
 }
 
-// Stores a leaf with the fewest bytes for each entry that pass the check. If one isn't enough, it
-// stores the entries' top bits, and goes on with what's left of them.
+// Stores a leaf with the fewest bytes for each entry that pass the check. If a word isn't enough,
+// it stores the entries' top bytes, and goes on with what's left of them.
 pub fn add_entries<T: Float + Ordered>(
   edit tile: Tile,
   ladder: Ladder,
@@ -42,23 +44,33 @@ pub fn add_entries<T: Float + Ordered>(
   exact: Leaf<T>,
   check: Check<T>,
 ) {
-  var rest = exact
+  var rest = exact, steps = [[T(0); leaf_size]; leaf_size]
   for _ in 0..=max_blocks {
     highest = peak(rest)
     if highest == 0.0 { return }
 
     // A power of two keeps round numbers exact, but the finest step passes more often.
     (_, exponent) = highest.frexp()
-    binary = Step.at_least(F64(1).ldexp(exponent - 8), ladder)
-    for step in [binary, Step.at_least(highest / 255.0, ladder)] {
-      if rounded(rest, T(step.size()), exact, check) is some(codes) {
-        tile.layer(step.shift).add_bytes(Place { row, column, weight: step.weight }, codes)
+    for bits in [8, word_bits] {
+      most = F64((1 << bits) - 1)
+      for size in [F64(1).ldexp(exponent - bits), highest / most] {
+        step = Step.at_least(size, ladder)
+        if not round(rest, T(step.size()), T(most), exact, check, edit steps) { continue }
+        place = Place { row, column, weight: step.weight }
+        edit layer = tile.layer(step.shift)
+        if bits == 8 {
+          layer.add_bytes(place, as_bytes(steps))
+        } else {
+          layer.add_words(place, as_words(steps))
+        }
+
         return
       }
     }
 
-    codes = peel(edit rest, T(binary.size()))
-    tile.layer(binary.shift).add_bytes(Place { row, column, weight: binary.weight }, codes)
+    step = Step.at_least(F64(1).ldexp(exponent - 8), ladder)
+    peel(edit rest, T(step.size()), edit steps)
+    tile.layer(step.shift).add_bytes(Place { row, column, weight: step.weight }, as_bytes(steps))
   }
 
   panic("rounding to quanta meets every valid allowance")
@@ -87,44 +99,47 @@ simd fn peak<T: Float + Ordered>(values: Leaf<T>) -> F64 {
   F64(largest(peaks))
 }
 
-// Rounds what's left of each entry to whole steps, if that's close enough for all of them.
-simd fn rounded<T: Float + Ordered>(
+// Rounds what's left of each entry to at most `most` steps, and says whether that's close enough
+// for all of them.
+simd fn round<T: Float + Ordered>(
   rest: Leaf<T>,
   step: T,
+  most: T,
   exact: Leaf<T>,
   check: Check<T>,
-) -> ByteCodes? {
+  edit steps: Leaf<T>,
+) -> Bool {
   per_step = 1.0 / step
-  var steps = [[T(0); leaf_size]; leaf_size], misses = 0
   for i in 0..leaf_size {
+    var line = [T(0); leaf_size], misses = 0
     for k in 0..leaf_size {
       nearest = (rest[i][k] * per_step).round_half_even()
-      steps[i][k] = if nearest < 255.0 { nearest } else { 255.0 }
+      line[k] = if nearest < most { nearest } else { most }
     }
 
     for k in 0..leaf_size {
-      misses += Int(steps[i][k].mul_add(-step, rest[i][k]).abs() > check.for_entry(exact[i][k]))
+      misses += Int(line[k].mul_add(-step, rest[i][k]).abs() > check.for_entry(exact[i][k]))
     }
+
+    if misses > 0 { return false }
+    steps[i] = line
   }
 
-  if misses == 0 { as_bytes(steps) } else { none }
+  true
 }
 
-// Takes as many whole steps as it can from each entry, and returns their numbers. The step is a
-// power of two, so what's left is exact.
-simd fn peel<T: Float + Ordered>(edit rest: Leaf<T>, step: T) -> ByteCodes {
+// Takes as many whole steps as it can from each entry. The step is a power of two, so what's left
+// is exact.
+simd fn peel<T: Float + Ordered>(edit rest: Leaf<T>, step: T, edit steps: Leaf<T>) {
   per_step = 1.0 / step
-  var steps = [[T(0); leaf_size]; leaf_size]
   for i in 0..leaf_size {
     for k in 0..leaf_size { steps[i][k] = (rest[i][k] * per_step).floor() }
     for k in 0..leaf_size { rest[i][k] -= steps[i][k] * step }
   }
-
-  as_bytes(steps)
 }
 
-// Every number is already from 0 to 255, so nothing is clamped.
-inline fn as_bytes<T: Float + Ordered>(steps: Leaf<T>) -> ByteCodes {
+// Here and in `as_words`, every number is already in range, so nothing is clamped.
+simd fn as_bytes<T: Float + Ordered>(steps: Leaf<T>) -> ByteCodes {
   var codes = [[u8(0); 64]; 4]
   for q in 0..4 {
     var fours = [u32(0); leaf_size]
@@ -138,4 +153,20 @@ inline fn as_bytes<T: Float + Ordered>(steps: Leaf<T>) -> ByteCodes {
   }
 
   codes
+}
+
+simd fn as_words<T: Float + Ordered>(steps: Leaf<T>) -> WordCodes {
+  var codes = [[u16(0); 32]; 8]
+  for pair in 0..8 {
+    var twos = [u32(0); leaf_size]
+    for i in 0..2 {
+      for k in 0..leaf_size {
+        twos[k] |= u32(steps[2 * pair + i][k].to_int_clamped(0, max_word)) << (16 * i)
+      }
+    }
+
+    for k in 0..32 { codes[pair][k] = u16.wrap(twos[k / 2] >> (16 * (k % 2))) }
+  }
+
+  format.pack_words(codes)
 }

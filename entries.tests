@@ -2,7 +2,7 @@ import random
 import ./allowance { Allowance }
 import ./format { square_meters }
 
-// Packs a leaf, checks each entry, and returns the bytes that an entry took.
+// Packs a leaf, checks each entry, and returns the bytes that an entry took, rounded up.
 fn bytes_per_entry(relative: F64, absolute: F64, values: [F64]) -> Int {
   var leaf = [[0.0; leaf_size]; leaf_size], tile = Tile {}
   for at, value in values { leaf[at / leaf_size][at % leaf_size] = value }
@@ -15,7 +15,7 @@ fn bytes_per_entry(relative: F64, absolute: F64, values: [F64]) -> Int {
     expect packed >= 0.0 and (packed - value).abs() <= max(absolute, relative * value)
   }
 
-  tile.layers.sum(layer => layer.byte_codes.size)
+  tile.layers.sum(layer => layer.byte_codes.size + 2 * layer.word_codes.size)
 }
 
 test "a block that fails its check is stored more precisely" {

@@ -52,8 +52,40 @@ pub data Place { row: LeafNumber, column: LeafNumber, weight: u16 where it <= ma
 // A code for each entry of one leaf against another.
 pub type ByteCodes = [[u8; 64]; 4]
 
-pub inline fn byte_code(codes: ByteCodes, row: Int, column: Int) -> u8 {
-  codes[row / 4][4 * column + row % 4]
+// The same with codes of 12 bits, which are laid out in twos. A leaf's products with half a level
+// then add up within 32 bits.
+pub type Words = [[u16; 32]; 8]
+pub const word_bits = 12
+pub const max_word = (1 << word_bits) - 1
+
+// The last two rows of the words are kept in the spare top bits of the other six.
+pub type WordCodes = [[u16; 32]; 6]
+
+pub inline fn pack_words(words: Words) -> WordCodes {
+  var codes = [[u16(0); 32]; 6]
+  for at in 0..6 {
+    for k in 0..32 {
+      codes[at][k] = words[at][k] | (words[6 + at / 3][k] >> (4 * (at % 3)) <<% 12)
+    }
+  }
+
+  codes
+}
+
+pub inline fn unpack_words(codes: WordCodes) -> Words {
+  var words = [[u16(0); 32]; 8]
+  for at in 0..6 {
+    for k in 0..32 { words[at][k] = codes[at][k] & max_word }
+  }
+
+  for last in 0..2 {
+    for k in 0..32 {
+      (low, middle, high) = (codes[3 * last][k], codes[3 * last + 1][k], codes[3 * last + 2][k])
+      words[6 + last][k] = (low >> 12) | ((middle >> 8) & 0xf0) | ((high >> 4) & 0xf00)
+    }
+  }
+
+  words
 }
 
 // A byte for each surface of a leaf, four to a word.
@@ -108,6 +140,8 @@ pub data Layer {
   ending: Ending = :in_halves,
   byte_places: List<Place> = [],
   byte_codes: List<ByteCodes> = [],
+  word_places: List<Place> = [],
+  word_codes: List<WordCodes> = [],
   shaded_places: List<Place> = [],
   shaded_codes: List<ShadedCodes> = [],
   blocks: List<Block> = [],
@@ -124,6 +158,12 @@ pub fn Layer.add_bytes(edit self, place: Place, codes: ByteCodes) {
   @cover(only(place.row), only(place.column))
   @byte_places.push(place)
   @byte_codes.push(codes)
+}
+
+pub fn Layer.add_words(edit self, place: Place, codes: WordCodes) {
+  @cover(only(place.row), only(place.column))
+  @word_places.push(place)
+  @word_codes.push(codes)
 }
 
 pub fn Layer.add_shaded(edit self, place: Place, codes: ShadedCodes) {
@@ -145,6 +185,8 @@ pub fn Layer.add_patterns(edit self, block: Block, weights: [u32], quads: [Quad]
 pub fn Layer.finish(edit self) {
   @byte_places.shrink_to_fit()
   @byte_codes.shrink_to_fit()
+  @word_places.shrink_to_fit()
+  @word_codes.shrink_to_fit()
   @shaded_places.shrink_to_fit()
   @shaded_codes.shrink_to_fit()
   @blocks.shrink_to_fit()
@@ -159,7 +201,13 @@ fn Layer.units_at(self, row: Size, column: Size) -> i128 {
   var units: i128 = 0, weights = @weights[..], quads = @quads[..]
   for at, place in @byte_places {
     if place.row == row_leaf and place.column == column_leaf {
-      units += i128(place.weight) * byte_code(@byte_codes[at], i, j)
+      units += i128(place.weight) * @byte_codes[at][i / 4][4 * j + i % 4]
+    }
+  }
+
+  for at, place in @word_places {
+    if place.row == row_leaf and place.column == column_leaf {
+      units += i128(place.weight) * unpack_words(@word_codes[at])[i / 2][2 * j + i % 2]
     }
   }
 

@@ -25,3 +25,8 @@ test "an entry of a block of patterns is the sum of their products" {
   expect tile.quanta_at(40, 71) == 2 * (3 * 1000 * 2000 - 500 * 4 * 9)
   expect tile.quanta_at(41, 71) == 0 and tile.quanta_at(24, 71) == 0
 }
+
+test "words unpack as they were packed" (codes: WordCodes) {
+  words = unpack_words(codes)
+  expect words.all(line => line.all(word => word <= max_word)) and pack_words(words) == codes
+}

@@ -6,8 +6,8 @@
 
 import ./digits { Digits, word_of }
 import ./format {
-  Block, ByteCodes, Layer, Leaves, Parts, Place, Quad, ShadedCodes, max_leaves, max_quads, members,
-  part_of,
+  Block, ByteCodes, Layer, Leaves, Parts, Place, Quad, ShadedCodes, WordCodes, Words, max_leaves,
+  max_quads, members, part_of,
 }
 import ./grouping { leaf_size }
 
@@ -32,6 +32,7 @@ pub fn add_layer(
   edit to_columns: PatchSums,
 ) {
   add_bytes(layer.byte_places, layer.byte_codes, rows, columns, edit to_rows, edit to_columns)
+  add_words(layer.word_places, layer.word_codes, rows, columns, edit to_rows, edit to_columns)
   add_shaded(
     layer.shaded_places,
     layer.shaded_codes,
@@ -67,6 +68,50 @@ simd fn add_bytes(
     add_digits(edit to_columns[place.column], from_rows, i32(place.weight))
     add_digits(edit to_rows[place.row], from_columns, i32(place.weight))
   }
+}
+
+simd fn add_words(
+  places: [Place],
+  blocks: [WordCodes],
+  rows: [Digits],
+  columns: [Digits],
+  edit to_rows: PatchSums,
+  edit to_columns: PatchSums,
+) {
+  require places.size == blocks.size
+
+  for at, place in places {
+    blocks.prefetch(at + blocks_ahead / 2)
+    codes = format.unpack_words(blocks[at])
+    var turned = [[u16(0); 32]; 8]
+    for pair in 0..8 {
+      for k in 0..32 {
+        turned[pair][k] = codes[k / 4][4 * pair + k % 2 * 2 + k / 2 % 2]
+      }
+    }
+
+    (from_rows, from_columns) =
+      (dot_words(codes, rows[place.row]), dot_words(turned, columns[place.column]))
+    add_halves(edit to_columns[place.column], from_rows[0], from_rows[1], i32(place.weight))
+    add_halves(edit to_rows[place.row], from_columns[0], from_columns[1], i32(place.weight))
+  }
+}
+
+// Returns the sums of a leaf's columns, for each half of its rows' levels.
+inline fn dot_words(codes: Words, levels: Digits) -> [Lanes; 2] {
+  var sums = [[i32(0); leaf_size]; 2]
+  for pair in 0..8 {
+    for half in 0..2 {
+      word = levels.halves[2 * pair + half]
+      (a, b) = (i32(i16.wrap(word)), i32(i16.wrap(word >> 16)))
+      for k in 0..leaf_size {
+        sums[half][k] = sums[half][k]
+          +% (i32(i16.wrap(codes[pair][2 * k])) * a +% i32(i16.wrap(codes[pair][2 * k + 1])) * b)
+      }
+    }
+  }
+
+  sums
 }
 
 // Parts are read both as vectors and word by word. If both came from one list, the compiler would
@@ -277,12 +322,12 @@ inline fn spread(leaves: Leaves, quads: [Quad], strengths: [Strengths], edit sum
       bottom[k] = u32.wrap(low[k] & 0xffff) | u32.wrap(middle[k] <<% 16)
     }
 
-    add_words(edit sums[leaf], bottom, top)
+    add_joined(edit sums[leaf], bottom, top)
   }
 }
 
 // Adds `bottom + top * 2^32`.
-inline fn add_words(edit sums: LeafSums, bottom: [u32; leaf_size], top: Lanes) {
+inline fn add_joined(edit sums: LeafSums, bottom: [u32; leaf_size], top: Lanes) {
   var bottoms = [u64(0); 8], tops = [u64(0); 8]
   for k in 0..8 {
     bottoms[k] = u64(bottom[2 * k]) | (u64(bottom[2 * k + 1]) << 32)

@@ -18,7 +18,9 @@ fn packed(apart: F64, area: pure fn(Int, Int) -> F64) -> (Size, Size) {
   }
 
   (
-    tile.layers.sum(layer => layer.byte_codes.size + layer.shaded_codes.size),
+    tile.layers.sum(
+      layer => layer.byte_codes.size + layer.word_codes.size + layer.shaded_codes.size
+    ),
     tile.layers.sum(layer => layer.blocks.size),
   )
 }

@@ -45,7 +45,8 @@ pub fn Plan.new(table: Table) -> Plan {
 
 // Roughly how long a layer takes, in quads.
 fn cost_of(layer: Layer) -> Int {
-  passes(layer) * (3 * layer.byte_places.size + 2 * layer.shaded_places.size + layer.quads.size)
+  leaves = 3 * layer.byte_codes.size + 4 * layer.word_codes.size + 2 * layer.shaded_codes.size
+  passes(layer) * (leaves + layer.quads.size)
 }
 
 fn passes(layer: Layer) -> Int {

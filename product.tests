@@ -39,10 +39,15 @@ fn add_any_entries(edit layer: Layer, edit rng: random.Rng) {
   for edit four in codes { four.copy_from(rng.bytes(64)) }
   (row, column) = (LeafNumber(rng.below(3)), LeafNumber(rng.below(3)))
   place = Place { row, column, weight: u16(rng.between(1, max_weight)) }
-  if rng.chance(0.5) {
-    layer.add_bytes(place, codes)
-  } else {
-    layer.add_shaded(place, any_shaded(edit rng))
+  var words = [[u16(0); 32]; 6]
+  for edit line in words {
+    line.copy_from(List.filled_by(32, _ => u16.wrap(rng.next())))
+  }
+
+  match rng.below(3) {
+    0 => layer.add_bytes(place, codes)
+    1 => layer.add_words(place, words)
+    else => layer.add_shaded(place, any_shaded(edit rng))
   }
 }
 
@@ -122,13 +127,14 @@ test "random blocks multiply as their entries do" (seed: u32) {
 
 // Between them, these have the largest and the smallest of each digit.
 fn extreme_levels(leaves: Size) -> List<Levels> {
-  level = each(max_level, max_level - 1, 0x3f7f_7f7f, 0x3f7f_7f80)
+  level = each(max_level, max_level - 1, 0x3f7f_7f7f, 0x3f7f_7f80, 0x3fff_7fff, 0x3fff_8000)
   List<Levels>.filled(leaves, [Level(level); leaf_size])
 }
 
 test "the largest entries and levels don't overflow, in more patches than there are bands" {
   var tile = Tile {}
   tile.layer(63).add_bytes(Place { row: 0, column: 0, weight: max_weight }, [[255; 64]; 4])
+  tile.layer(60).add_words(Place { row: 0, column: 0, weight: max_weight }, [[65_535; 32]; 6])
   table = table_of(max_bands + 3, 1, _ => tile)
   levels = extreme_levels(max_bands + 3)
   expect fast_multiply(table, levels) == plain_multiply(table, levels)
