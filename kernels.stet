@@ -6,7 +6,7 @@
 
 import ./digits { Digits, word_of }
 import ./format {
-  Block, ByteCodes, Layer, Leaves, Parts, Place, Quad, ShadedCodes, WordCodes, Words, max_leaves,
+  Block, ByteCodes, Layer, Leaves, Parts, Place, Quad, ShadedCodes, WordCodes, max_leaves,
   max_quads, members, part_of,
 }
 import ./grouping { leaf_size }
@@ -20,12 +20,17 @@ pub type PatchSums = [LeafSums; max_leaves]
 
 type Lanes = [i32; leaf_size]
 
-// How far ahead to ask memory for blocks of entries, and for quads.
-const blocks_ahead = 8
-const quads_ahead = 48
+// How many bytes ahead of a kernel to ask memory for its codes.
+const lead = 2048
+const bytes_ahead = lead / 256
+const words_ahead = lead / 384
+const shaded_ahead = lead / 96
+const quads_ahead = lead / 64
 
+// `upcoming` has the quads of the next layer that has any, to ask memory for meanwhile.
 pub fn add_layer(
   layer: Layer,
+  upcoming: [Quad],
   rows: [Digits],
   columns: [Digits],
   edit to_rows: PatchSums,
@@ -42,7 +47,7 @@ pub fn add_layer(
     edit to_rows,
     edit to_columns,
   )
-  add_patterns(layer, rows, columns, edit to_rows, edit to_columns)
+  add_patterns(layer, upcoming, rows, columns, edit to_rows, edit to_columns)
 }
 
 simd fn add_bytes(
@@ -56,7 +61,7 @@ simd fn add_bytes(
   require places.size == blocks.size
 
   for at, place in places {
-    blocks.prefetch(at + blocks_ahead)
+    blocks.prefetch(at + bytes_ahead)
     codes = blocks[at]
     var turned = [[u8(0); 64]; 4]
     for q in 0..4 {
@@ -81,7 +86,7 @@ simd fn add_words(
   require places.size == blocks.size
 
   for at, place in places {
-    blocks.prefetch(at + blocks_ahead / 2)
+    blocks.prefetch(at + words_ahead)
     codes = format.unpack_words(blocks[at])
     var turned = [[u16(0); 32]; 8]
     for pair in 0..8 {
@@ -90,28 +95,30 @@ simd fn add_words(
       }
     }
 
-    (from_rows, from_columns) =
-      (dot_words(codes, rows[place.row]), dot_words(turned, columns[place.column]))
-    add_halves(edit to_columns[place.column], from_rows[0], from_rows[1], i32(place.weight))
-    add_halves(edit to_rows[place.row], from_columns[0], from_columns[1], i32(place.weight))
+    // The two directions take turns, so that no sum waits for its last product.
+    var sums = [[i32(0); leaf_size]; 4]
+    (row, column) = (rows[place.row], columns[place.column])
+    for pair in 0..8 {
+      for half in 0..2 {
+        sums[half] = dot_words(sums[half], codes[pair], row.halves[2 * pair + half])
+        sums[2 + half] = dot_words(sums[2 + half], turned[pair], column.halves[2 * pair + half])
+      }
+    }
+
+    add_halves(edit to_columns[place.column], sums[0], sums[1], i32(place.weight))
+    add_halves(edit to_rows[place.row], sums[2], sums[3], i32(place.weight))
   }
 }
 
-// Returns the sums of a leaf's columns, for each half of its rows' levels.
-inline fn dot_words(codes: Words, levels: Digits) -> [Lanes; 2] {
-  var sums = [[i32(0); leaf_size]; 2]
-  for pair in 0..8 {
-    for half in 0..2 {
-      word = levels.halves[2 * pair + half]
-      (a, b) = (i32(i16.wrap(word)), i32(i16.wrap(word >> 16)))
-      for k in 0..leaf_size {
-        sums[half][k] = sums[half][k]
-          +% (i32(i16.wrap(codes[pair][2 * k])) * a +% i32(i16.wrap(codes[pair][2 * k + 1])) * b)
-      }
-    }
+// Adds, to each lane, its two codes times two halves.
+inline fn dot_words(sums: Lanes, codes: [u16; 32], halves: u32) -> Lanes {
+  (a, b) = (i32(i16.wrap(halves)), i32(i16.wrap(halves >> 16)))
+  var next = [i32(0); leaf_size]
+  for k in 0..leaf_size {
+    next[k] = sums[k] +% (i32(i16.wrap(codes[2 * k])) * a +% i32(i16.wrap(codes[2 * k + 1])) * b)
   }
 
-  sums
+  next
 }
 
 // Parts are read both as vectors and word by word. If both came from one list, the compiler would
@@ -128,7 +135,7 @@ simd fn add_shaded(
   require places.size == blocks.size, places.size == same_blocks.size
 
   for at, place in places {
-    blocks.prefetch(at + 2 * blocks_ahead)
+    blocks.prefetch(at + shaded_ahead)
     (block, same) = (blocks[at], same_blocks[at])
     from_rows = dot_leaf(shade(block.masks, block.rows, same.columns), rows[place.row])
     from_columns =
@@ -207,6 +214,7 @@ type Strengths = [u32; 8]
 
 simd fn add_patterns(
   layer: Layer,
+  upcoming: [Quad],
   rows: [Digits],
   columns: [Digits],
   edit to_rows: PatchSums,
@@ -219,8 +227,16 @@ simd fn add_patterns(
     split = block.rows.count_ones() * count
     measure(block, block.rows, weights, quads, rows, edit on_columns)
     measure(block, block.columns, weights, quads[split..], columns, edit on_rows)
-    spread(block.rows, quads, on_rows[..count], edit to_rows)
-    spread(block.columns, quads[split..], on_columns[..count], edit to_columns)
+    first = layer.quads.size - quads.size
+    spread(block.rows, quads, upcoming, first, on_rows[..count], edit to_rows)
+    spread(
+      block.columns,
+      quads[split..],
+      upcoming,
+      first + split,
+      on_columns[..count],
+      edit to_columns,
+    )
     weights = weights[4 * count..]
     quads = quads[block.size()..]
   }
@@ -289,11 +305,19 @@ inline fn measure(
 }
 
 // Adds what the other side of a block sends to each surface of this one.
-inline fn spread(leaves: Leaves, quads: [Quad], strengths: [Strengths], edit sums: PatchSums) {
+inline fn spread(
+  leaves: Leaves,
+  quads: [Quad],
+  upcoming: [Quad],
+  first: Size,
+  strengths: [Strengths],
+  edit sums: PatchSums,
+) {
   var at = 0
   for leaf in members(leaves) {
     var by_digit = [[i32(0); leaf_size]; 8]
     for digits in strengths {
+      upcoming.prefetch(first + at)
       codes = quads[at]
       for digit in 0..8 {
         by_digit[digit] = dot_planes(by_digit[digit], codes, digits[digit])

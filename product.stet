@@ -7,8 +7,9 @@ import ./grouping { leaf_size }
 import ./kernels { PatchSums }
 import ./sums { Sums }
 
-// The patches are dealt into at most this many bands. Each pair of bands is a job for one core.
-const max_bands = 8
+// The patches are dealt into at most this many bands. Each pair of bands is a job for one core, and
+// each job has sums of its own to clear and to merge.
+const max_bands = 5
 
 // A layer that's multiplied in halves takes this many of the levels' low bits, and then the rest.
 const half_bits = 15
@@ -28,13 +29,7 @@ pub fn Plan.new(table: Table) -> Plan {
   var jobs = List<(Int, Job)>()
   for across in 0..bands {
     for down in 0..=across {
-      var cost = 0
-      for column in edges[across]..edges[across + 1] {
-        for row in edges[down]..min(edges[down + 1], column + 1) {
-          cost += table.tile(row, column).layers.sum(cost_of)
-        }
-      }
-
+      cost = Job { down, across }.steps(table, edges).sum(step => cost_of(step.layer))
       if cost > 0 { jobs.push((cost, Job { down, across })) }
     }
   }
@@ -87,37 +82,61 @@ simd fn cut(levels: [Levels]) -> List<Digits> {
   digits
 }
 
-fn run_job(table: Table, edges: [Size], job: Job, levels: [Levels], digits: [Digits]) -> Found {
-  (top, bottom) = (edges[job.down], edges[job.down + 1])
-  (left, right) = (edges[job.across], edges[job.across + 1])
-  var found = Found { rows: List.filled(bottom - top, []), columns: List.filled(right - left, []) }
-  var to_rows = [[0; leaf_size]; max_leaves], to_columns = [[0; leaf_size]; max_leaves]
-  for across in left..right {
-    for down in top..min(bottom, across + 1) {
-      (row, row_end) = (table.starts[down], table.starts[down + 1])
-      (column, column_end) = (table.starts[across], table.starts[across + 1])
-      for layer in table.tile(down, across).layers {
-        edit row_sums = found.rows[down - top]
-        edit column_sums = found.columns[across - left]
-        row_sums.grow_to(row_end - row, Sums.zeros())
-        column_sums.grow_to(column_end - column, Sums.zeros())
-        for half in 0..passes(layer) {
-          if layer.ending is :in_halves {
-            row_digits = cut_half(levels[row..row_end], half)
-            column_digits = cut_half(levels[column..column_end], half)
-            kernels.add_layer(layer, row_digits, column_digits, edit to_rows, edit to_columns)
-          } else {
-            kernels.add_layer(layer, digits[row..], digits[column..], edit to_rows, edit to_columns)
-          }
+// A layer, and the patches of its tile.
+type Step { layer: read Layer, down: Size, across: Size }
 
-          if layer.ending is :carried(bits) {
-            raise(edit to_rows, layer.rows, bits)
-            raise(edit to_columns, layer.columns, bits)
-          } else {
-            drain(edit to_rows, layer.rows, layer.shift + half * half_bits, edit row_sums)
-            drain(edit to_columns, layer.columns, layer.shift + half * half_bits, edit column_sums)
-          }
-        }
+fn Job.steps(self, table: Table, edges: [Size]) -> List<Step> {
+  var steps = List<Step>()
+  for across in edges[@across]..edges[@across + 1] {
+    for down in edges[@down]..min(edges[@down + 1], across + 1) {
+      for layer in table.tile(down, across).layers { steps.push(Step { layer, down, across }) }
+    }
+  }
+
+  steps
+}
+
+fn run_job(table: Table, edges: [Size], job: Job, levels: [Levels], digits: [Digits]) -> Found {
+  (top, left) = (edges[job.down], edges[job.across])
+  var found = Found {
+    rows: List.filled(edges[job.down + 1] - top, []),
+    columns: List.filled(edges[job.across + 1] - left, []),
+  }
+
+  var to_rows = [[0; leaf_size]; max_leaves], to_columns = [[0; leaf_size]; max_leaves]
+  steps = job.steps(table, edges)
+  for at, step in steps {
+    layer = step.layer
+    later = steps[at + 1..].first_where(other => not other.layer.quads.is_empty())
+    upcoming = if later is some(other) { other.layer.quads[..] } else { layer.quads[..0] }
+    (row, row_end) = (table.starts[step.down], table.starts[step.down + 1])
+    (column, column_end) = (table.starts[step.across], table.starts[step.across + 1])
+    edit row_sums = found.rows[step.down - top]
+    edit column_sums = found.columns[step.across - left]
+    row_sums.grow_to(row_end - row, Sums.zeros())
+    column_sums.grow_to(column_end - column, Sums.zeros())
+    for half in 0..passes(layer) {
+      if layer.ending is :in_halves {
+        row_digits = cut_half(levels[row..row_end], half)
+        column_digits = cut_half(levels[column..column_end], half)
+        kernels.add_layer(layer, upcoming, row_digits, column_digits, edit to_rows, edit to_columns)
+      } else {
+        kernels.add_layer(
+          layer,
+          upcoming,
+          digits[row..],
+          digits[column..],
+          edit to_rows,
+          edit to_columns,
+        )
+      }
+
+      if layer.ending is :carried(bits) {
+        raise(edit to_rows, layer.rows, bits)
+        raise(edit to_columns, layer.columns, bits)
+      } else {
+        drain(edit to_rows, layer.rows, layer.shift + half * half_bits, edit row_sums)
+        drain(edit to_columns, layer.columns, layer.shift + half * half_bits, edit column_sums)
       }
     }
   }
@@ -183,7 +202,7 @@ pub fn prepare(edit tile: Tile) {
 fn largest_total(layer: Layer) -> Int {
   ones = [Digits.of([1; leaf_size]); max_leaves]
   var to_rows = [[0; leaf_size]; max_leaves], to_columns = [[0; leaf_size]; max_leaves]
-  kernels.add_layer(layer, ones, ones, edit to_rows, edit to_columns)
+  kernels.add_layer(layer, [], ones, ones, edit to_rows, edit to_columns)
   var largest = 0
   for leaf in 0..max_leaves {
     for k in 0..leaf_size {
