@@ -352,21 +352,16 @@ inline fn spread(
 
 // Adds `bottom + top * 2^32`.
 inline fn add_joined(edit sums: LeafSums, bottom: [u32; leaf_size], top: Lanes) {
-  var bottoms = [u64(0); 8], tops = [u64(0); 8]
-  for k in 0..8 {
-    bottoms[k] = u64(bottom[2 * k]) | (u64(bottom[2 * k + 1]) << 32)
-  }
+  for odd in 0..2 {
+    var words = [u32(0); leaf_size], bytes = [u8(0); 64]
+    for k in 0..leaf_size {
+      words[k] = if k % 2 == 0 { bottom[k / 2 * 2 + odd] } else { u32.wrap(top[k / 2 * 2 + odd]) }
+    }
 
-  for k in 0..8 {
-    tops[k] = u64(u32.wrap(top[2 * k])) | (u64(u32.wrap(top[2 * k + 1])) << 32)
-  }
-
-  for k in 0..8 {
-    sums[k] = sums[k] +% Int.wrap((bottoms[k] & 0xffff_ffff) | (tops[k] <<% 32))
-  }
-
-  for k in 0..8 {
-    sums[8 + k] = sums[8 + k] +% Int.wrap((bottoms[k] >> 32) | (tops[k] & 0xffff_ffff_0000_0000))
+    for k in 0..64 { bytes[k] = u8.wrap(words[k / 4] >> (8 * (k % 4))) }
+    for k in 0..8 {
+      sums[8 * odd + k] = sums[8 * odd + k] +% Int.wrap(bytes.load_le64(8 * k))
+    }
   }
 }
 
