@@ -48,8 +48,10 @@ pub inline fn Check.for_entry(self, exact: T) -> T {
   if share > @absolute { share } else { @absolute }
 }
 
-// Returns how far a packed exchange could move and still be accepted, if the true one isn't zero.
+// Returns how far a packed exchange could move and still be accepted. It's left to the caller to
+// keep a zero exactly zero, so that has no limit.
 pub inline fn Check.room(self, exact: T, packed: T) -> T {
   spare = @for_entry(exact) - (packed - exact).abs()
-  if packed < spare { packed } else { spare }
+  room = if packed < spare { packed } else { spare }
+  if exact == 0.0 { T.infinity() } else { room }
 }

@@ -36,7 +36,7 @@ pub fn boom(count: Size, seed: Int = 1) -> Model {
   })
 }
 
-pub type Texture = smooth | noisy | shadowed | spiked | uneven | sparse
+pub type Texture = smooth | noisy | shadowed | two_sided | spiked | uneven | sparse
 
 // A boom whose table is roughened in one of the ways that real ones are, and scaled.
 pub fn rough_boom(count: Size, texture: Texture, scale: F64, seed: Int) -> Model {
@@ -48,6 +48,7 @@ pub fn rough_boom(count: Size, texture: Texture, scale: F64, seed: Int) -> Model
       :smooth => 1.0
       :noisy => rng.float()
       :shadowed => if plain.positions[a].y + plain.positions[b].y > 0.25 { 0.0 } else { 1.0 }
+      :two_sided => if a % 2 == b % 2 { 0.0 } else { 1.0 }
       :spiked => if rng.chance(0.001) { 100.0 } else { 1.0 }
       :uneven => sizes[a] * sizes[b]
       :sparse => if rng.chance(0.01) { 1.0 } else { 0.0 }

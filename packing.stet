@@ -10,6 +10,7 @@ import ./patterns
 import ./position { Bounds }
 import ./product
 import ./sheet { Sheet }
+import ./zeros
 
 type Packer<T: Float + Ordered> {
   sheet: read Sheet<T>,
@@ -34,10 +35,10 @@ pub fn pack<T: Float + Ordered>(
   peak = sheet.peak()
   if allowance.accepts(peak, 0.0) { return Tile {} }
 
-  // A block of patterns can't keep a zero exactly zero, so it only takes leaves that have none.
   var unpacked: Marks = [0; max_leaves]
   var distant: Marks = [0; max_leaves]
   var smooth: Marks = [0; max_leaves]
+  var regular: Marks = [0; max_leaves]
   for row in 0..sheet.rows {
     for column in 0..sheet.columns {
       (extent, mark) = (sheet.extent(LeafNumber(row), LeafNumber(column)), only(LeafNumber(column)))
@@ -45,7 +46,11 @@ pub fn pack<T: Float + Ordered>(
       unpacked[row] |= mark
       if not rows[row].is_distant(columns[column]) { continue }
       distant[row] |= mark
-      if extent.low > 0.0 { smooth[row] |= mark }
+      if extent.low > 0.0 {
+        smooth[row] |= mark
+      } else if zeros.are_regular(zeros.in_leaf(sheet.leaf(LeafNumber(row), LeafNumber(column)))) {
+        regular[row] |= mark
+      }
     }
   }
 
@@ -60,11 +65,9 @@ pub fn pack<T: Float + Ordered>(
     distant,
   }
 
-  while cover.best_region(smooth, packer.entry_bytes) is some(region) {
-    cover.unmark(edit smooth, region)
-    packer.add_patterns(region)
-  }
-
+  // Zeros cost patterns, so the leaves that have any are kept out of the smooth leaves' blocks.
+  packer.cover(smooth)
+  packer.cover(regular)
   packer.add_leaves()
   var tile = take packer.tile
   tile.layers.shrink_to_fit()
@@ -85,6 +88,15 @@ fn largest_total<T: Float + Ordered>(sheet: Sheet<T>, marks: Marks) -> F64 {
   }
 
   F64(leaf_size) * max(by_row.max() else 0.0, by_column.max() else 0.0)
+}
+
+// Stores as many of the marked leaves as it can in blocks of patterns.
+fn Packer.cover(edit self, marks: Marks) {
+  var rest = marks
+  while cover.best_region(rest, @entry_bytes) is some(region) {
+    cover.unmark(edit rest, region)
+    @add_patterns(region)
+  }
 }
 
 // Stores a region as patterns, and splits it if they fail their check. What's too small to be

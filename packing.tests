@@ -37,13 +37,17 @@ test "a smooth tile is one block of patterns, unless its groups are nearby" {
 }
 
 test "only the leaves that a shadow's edge crosses are stored by themselves" {
-  expect packed(5.0, (i, j) => if 40 <= i < 64 { 0.0 } else { falling(i, j) }) == (4, 1)
+  expect packed(5.0, (i, j) => if 32 + j / 4 <= i < 64 { 0.0 } else { falling(i, j) }) == (4, 1)
 }
 
-test "rows and columns of zeros stay zero" {
-  _ = packed(5.0, (i, j) => if i % 5 == 0 or j > 50 { 0.0 } else { falling(i, j) })
+test "rows and columns of zeros stay zero, in blocks of patterns" {
+  expect packed(5.0, (i, j) => if i % 5 == 0 or j > 50 { 0.0 } else { falling(i, j) }) == (0, 1)
 }
 
 test "a corner of zeros stays zero, as where two groups share a flat panel" {
-  _ = packed(5.0, (i, j) => if i % 3 == 0 and j > 40 { 0.0 } else { falling(i, j) })
+  expect packed(5.0, (i, j) => if i % 3 == 0 and j > 40 { 0.0 } else { falling(i, j) }) == (0, 2)
+}
+
+test "panels whose two faces are mixed together are one block of patterns" {
+  expect packed(5.0, (i, j) => if i % 2 == j % 2 { 0.0 } else { falling(i, j) }) == (0, 1)
 }

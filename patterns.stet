@@ -3,13 +3,15 @@
 // The search goes round the region's leaves, and checks each against the rounded patterns so far.
 // Where an entry misses, the error along a row and a column near it becomes the next pattern. It
 // ends once every leaf has passed since the last change, so the search is also the error check.
+// Zeros need no check, since no pattern is allowed to touch one.
 
 import ./allowance { Check }
 import ./cover { Region }
 import ./format { Block, Layer, LeafNumber, Quad, QuadCount, Tile, max_units, members, unit_of }
 import ./grouping { leaf_size }
 import ./ladder { Ladder }
-import ./sheet { Extent, Line, Sheet, largest, smallest }
+import ./sheet { Line, Sheet, largest, smallest }
+import ./zeros { Zeros }
 
 // A region's tightest allowance is at least this many units, so that small patterns have some bits.
 const units_in_allowance = 128.0
@@ -34,10 +36,14 @@ fn max_code(width: Width) -> F64 {
 // `size` is the most that the pattern adds to any entry, in square meters.
 type Pattern { width: Width, weight: u32, size: F64 }
 
+// A leaf that has zeros, and its row and column among the region's leaves.
+type Gap { i: Size, j: Size, zeros: Zeros }
+
 type Fit<T: Float + Ordered> {
   sheet: read Sheet<T>,
   rows: List<LeafNumber>,
   columns: List<LeafNumber>,
+  gaps: List<Gap>,
   check: Check<T>,
   unit: F64,
   tightest: F64,  // The smallest allowance of any entry.
@@ -46,7 +52,7 @@ type Fit<T: Float + Ordered> {
   column_codes: List<Line<T>> = [],  // Each pattern's column codes.
 }
 
-// Stores a region that has no zeros as patterns of at most `budget` quads. Returns false, and
+// Stores a region as patterns of at most `budget` quads. Returns false, and
 // stores nothing, if they don't pass the check.
 pub fn try_add_patterns<T: Float + Ordered>(
   edit tile: Tile,
@@ -57,17 +63,27 @@ pub fn try_add_patterns<T: Float + Ordered>(
   budget: Size,
 ) -> Bool {
   (rows, columns) = (members(region.rows).list(), members(region.columns).list())
-  var extent = Extent { low: F64.infinity(), high: 0.0 }
-  for row in rows {
-    for column in columns { extent = extent.join(sheet.extent(row, column)) }
+  var low = F64.infinity(), high = 0.0, gaps = List<Gap>()
+  for i, row in rows {
+    for j, column in columns {
+      extent = sheet.extent(row, column)
+      high = max(high, extent.high)
+      if T(extent.low) > 0.0 {
+        low = min(low, extent.low)
+      } else {
+        leaf = sheet.leaf(row, column)
+        low = min(low, zeros.smallest_other(leaf))
+        gaps.push(Gap { i, j, zeros: zeros.in_leaf(leaf) })
+      }
+    }
   }
 
-  tightest = F64(check.for_entry(T(extent.low)))
+  tightest = F64(check.for_entry(T(min(low, high))))
   shift = ladder.shift_for(tightest / units_in_allowance)
   unit = unit_of(shift)
-  if extent.high + F64(check.for_entry(T(extent.high))) >= F64(max_units) * unit { return false }
+  if high + F64(check.for_entry(T(high))) >= F64(max_units) * unit { return false }
 
-  var fit = Fit { sheet, rows, columns, check, unit, tightest }
+  var fit = Fit { sheet, rows, columns, gaps, check, unit, tightest }
   if not fit.search(4 * budget) { return false }
   fit.write(edit tile.layer(shift), region)
   true
@@ -88,6 +104,7 @@ fn Fit.search(edit self, max_planes: Size) -> Bool {
 
     if not @add_pattern(along_row, along_column, item(along_row, column)) { return false }
     if @planes() > max_planes or @is_stuck() { return false }
+    if not @gaps.is_empty() { @keep_zeros() }
     start = leaf
   }
 
@@ -246,6 +263,19 @@ simd fn Fit.add_pattern(
   add_scaled(edit @column_codes, along_row, (top_code / row_peak).copysign(pivot), 1.0)
   @patterns.push(Pattern { width, weight: u32(weight), size: top_code.ceil().powi(2) * step })
   true
+}
+
+// Takes the last pattern out of each row where it would disturb a zero. Other patterns could hardly
+// cancel it there exactly, so that row is left for a pattern with the same zeros.
+simd fn Fit.keep_zeros(edit self) {
+  last = @patterns.size - 1
+  touched = @column_codes.chunk(last, @columns.size).map(codes => ~zeros.in_line(codes))
+  for gap in @gaps {
+    edit parts = @row_parts[last * @rows.size + gap.i]
+    for r in 0..leaf_size {
+      parts[r] = if gap.zeros[r] & touched[gap.j] != 0 { 0.0 } else { parts[r] }
+    }
+  }
 }
 
 // Rounds each of `values` times `scale` to a code, and adds that times `step` to a list.

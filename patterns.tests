@@ -26,6 +26,7 @@ fn fitted(allowance: Allowance, area: fn(Int, Int) -> F64) -> (Int, Int)? {
   expect layer.blocks[0].quads <= 3
   for at, exact in areas {
     packed = square_meters(tile.quanta_at(at / 64, at % 64))
+    expect exact > 0.0 or packed == 0.0
     expect packed >= 0.0
       and (packed - exact).abs() <= max(allowance.absolute, allowance.relative * exact)
   }
@@ -51,6 +52,12 @@ test "the check finds one odd entry, wherever it is" {
   odd = (each(0, 1, 31, 32, 77, 95), each(0, 33, 63))
   expect fitted(within(0.01), (i, j) => falling(i, j) * if (i, j) == odd { 1.05 } else { 1.0 })
     is not none
+}
+
+test "one zero stays exactly zero, wherever it is" {
+  odd = (each(0, 1, 31, 32, 77, 95), each(0, 33, 63))
+  allowance = Allowance { relative: 0.01, absolute: 1e-10 }
+  expect fitted(allowance, (i, j) => if (i, j) == odd { 0.0 } else { falling(i, j) }) is not none
 }
 
 test "noise, and an allowance finer than the codes, are refused" {

@@ -14,10 +14,6 @@ pub type Leaf<T> = [Line<T>; leaf_size]
 // The smallest and the largest of some entries.
 pub data Extent { low: F64, high: F64 }
 
-pub fn Extent.join(self, other: Extent) -> Extent {
-  Extent { low: min(@low, other.low), high: max(@high, other.high) }
-}
-
 type Spot { extent: Extent = Extent { low: 0.0, high: 0.0 }, at: Size = 0 }
 
 // The entries are rounded to T, but their extents are exact.
