@@ -22,7 +22,7 @@ pub fn Grouping.patch(self, number: Size) -> [Size] { @order[@bounds[number]..@b
 pub fn group(positions: [Position], patch_size: Size) -> Grouping {
   require patch_size >= leaf_size, patch_size % leaf_size == 0
 
-  tested claim result.order.size == positions.size
+  claim result.order.size == positions.size
   tested claim every surface in 0..positions.size { result.order.has(surface) }
 
   labels = panels.labels(positions)
@@ -68,6 +68,7 @@ fn arrange(edit group: [Size], positions: [Position], part_size: Size) -> List<S
   first_parts = (parts * (strips / 2) + strips / 2) / strips
   cut = (group.size.ceil_div(leaf_size) * first_parts).ceil_div(parts) * leaf_size
 
+  // allow(may-not-terminate): each side of the cut has some of the parts, and about half of them
   first = arrange(edit group[..cut], positions, part_size)
   first + arrange(edit group[cut..], positions, part_size)
 }

@@ -167,7 +167,7 @@ fn Operator.quanta_at(self, row: Size, column: Size) -> i128 {
 // Returns the heat that each surface gains, in nanowatts, given each one's temperature in kelvins.
 // For surface a, that's the sum over b of `exchange(a, b) * σ * (kelvins[b]^4 - kelvins[a]^4)`.
 pub fn Operator.net_flows(self, kelvins: [F64]) -> List<Int> fails FlowError {
-  tested claim if succeeds { result.size == @surface_count() and result.sum() == 0 }
+  claim if succeeds { result.size == @surface_count() and result.sum() == 0 }
   claim if kelvins.size == @surface_count() and thermal.is_uniform(kelvins) {
     succeeds and result.all(flow => flow == 0)
   }

@@ -107,6 +107,7 @@ fn Packer.add_patterns(edit self, region: Region) {
   if patterns.try_add_patterns(edit @tile, @pattern_ladder, @sheet, region, @check, budget) {
     cover.unmark(edit @unpacked, region)
   } else if region.rows.count_ones() * region.columns.count_ones() > 1 {
+    // allow(may-not-terminate): each half has fewer leaves, and a single leaf isn't split
     for half in region.halves() { @add_patterns(half) }
   }
 }

@@ -85,7 +85,7 @@ pub fn Scale.unit_in_nanowatts(self) -> F64 {
 // starts and ends at zero, and returns its steps.
 pub fn to_nanowatts(count: Size, unit: F64, exact: pure fn(Size) -> i128) -> List<Int>
     fails FlowError {
-  tested claim if succeeds { result.size == count and result.sum() == 0 }
+  claim if succeeds { result.size == count and result.sum() == 0 }
 
   // Each chunk has its own running totals, which start from the sum of the chunks before it.
   chunks = parallel.filled_by(count.ceil_div(chunk_size), number => {
@@ -111,6 +111,7 @@ pub fn to_nanowatts(count: Size, unit: F64, exact: pure fn(Size) -> i128) -> Lis
     }
   })
 
+  if flows.sum() != 0 { panic("each chunk starts from where the last one ended") }
   flows
 }
 
