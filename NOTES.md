@@ -10,6 +10,8 @@ SPEC.md is a short brief, so these were decided here.
   integer flows in nanowatts. A positive flow heats its surface.
 - **What if the engineer's table isn't symmetric?** Each pair is asked for once, with the lower
   number first, so the other half is never seen. Averaging the halves is left to the caller.
+- **May a faster version round an exchange differently?** Yes, since only the allowance is promised.
+  So flows can differ between versions, within the limit that follows from it.
 - **Should an operator be saved to a file?** The brief doesn't ask for it, so it lives in memory.
 
 ## Rules that must always hold
@@ -28,3 +30,5 @@ SPEC.md is a short brief, so these were decided here.
   other exchange nothing.
 - An operator doesn't depend on the number of cores, and nor do its flows.
 - Renumbering the surfaces can change the rounding, within the allowance.
+- If several exchanges are bad, the error names one of them, which may not be the lowest pair.
+- The breakdown counts a leaf that's stored as a shadow's mask as a block of patterns.

@@ -2,7 +2,7 @@
 
 A Stet package that compresses a table of radiant heat exchange, and calculates net heat flows
 directly from the packed form. A satellite of 100,000 surfaces has a table of 81 GB. Within 1%, it
-packs into 94 to 426 MB, and a set of flows takes 16 to 59 ms.
+packs into 92 to 260 MB, and a set of flows takes 8 to 17 ms.
 
 ## Using it
 Add it to your project with `stet add PATH_TO_THIS_FOLDER thermal/heat_matrix`.
@@ -27,7 +27,7 @@ fn main() {
 
 | Call | What it does |
 |-|-|
-| `compress(positions, allowance, exchange)` | Packs the table, on all cores. It calls `exchange(a, b)` once for each pair with `a < b`, for their exchange area in m² (for black surfaces, a's area times its view factor to b). The table can be calculated on demand, since each core only holds 8 MB of it at a time. |
+| `compress(positions, allowance, exchange)` | Packs the table, on all cores. It calls `exchange(a, b)` once for each pair with `a < b`, for their exchange area in m² (for black surfaces, a's area times its view factor to b). The table can be calculated on demand, since each core only holds 4 MB of it at a time, or 8 MB if `relative` is under 0.1%. |
 | `operator.net_flows(kelvins)` | Returns the whole nanowatts that each surface gains. For surface a, that's the sum over b of `exchange(a, b) × σ × (Tb⁴ − Ta⁴)`. |
 | `operator.exchange(a, b)` | Unpacks one exchange area. It's for inspection, and is slow beside `net_flows`. |
 | `operator.breakdown()` | Counts the bytes of entries, patterns, headers and data for each surface. |
@@ -40,6 +40,9 @@ tenth of `relative` times an average entry is a good start for `absolute`. Excha
 be dropped, so keep it well under any that matter. A surface's flow is then off by at most the sum,
 over the other surfaces, of that pair's allowance times `σ × |Tb⁴ − Ta⁴|`, plus the rounding below.
 
+**Making it fast.** Most of `compress`'s time is spent in `exchange`, so keep that short. It does
+best as plain arithmetic on two items of a list, which the compiler can turn into vector code.
+
 **Rounding and limits.** `net_flows` rounds the fourth powers to 2³⁰ levels between the coldest
 surface and the hottest. From 0 to 400 K, a level is 1.4 µW for each m² of exchange. With the Sun as
 a surface it's 60 mW, so add sunlight separately. Each flow is then rounded to within about a
@@ -47,51 +50,64 @@ nanowatt. The packed exchanges can add up to 10 km², and the flows to about 4.6
 
 ## The demo
 demo/main.stet packs the inside of a satellite, which is a box around a fuel tank, and prints where
-its heat goes. demo/benchmark.stet times the same model at any size.
+its heat goes. demo/benchmark.stet times the same model at any size. demo/transient.stet packs a
+box with two tanks and one finely meshed wall, and steps its temperatures on 500 times, in 5.9 s.
 
     stet build demo/main.stet -o tmp/demo && tmp/demo
     stet build demo/benchmark.stet -o tmp/benchmark && tmp/benchmark 30000 0.01 tank
+    stet build demo/transient.stet -o tmp/transient && tmp/transient
 
 These were measured on four cores with AVX-512. The full table has 8 bytes for each entry, in both
-halves. The edges of the tank's shadows aren't smooth, so they take most of the space.
+halves. The edges of a tank's shadows aren't smooth, so they take most of the space.
 
 | Surfaces | Model | Allowance | Full table | Packed | Peak memory | `compress` | `net_flows` |
 |-:|-|-:|-:|-:|-:|-:|-:|
-| 30,335 | tank | 1% | 7.4 GB | 84 MB | 142 MB | 1.9 s | 11 ms |
-| 100,567 | tank | 1% | 81 GB | 426 MB | 528 MB | 18 s | 59 ms |
-| 100,454 | empty | 1% | 81 GB | 94 MB | 165 MB | 11 s | 16 ms |
-| 100,454 | empty | 0.01% | 81 GB | 285 MB | 383 MB | 14 s | 36 ms |
-| 200,686 | empty | 1% | 322 GB | 255 MB | 387 MB | 43 s | 44 ms |
+| 30,335 | tank | 1% | 7.4 GB | 50 MB | 84 MB | 0.6 s | 3 ms |
+| 50,507 | two tanks | 1% | 20 GB | 120 MB | 170 MB | 1.9 s | 8 ms |
+| 100,567 | tank | 1% | 81 GB | 260 MB | 325 MB | 5.8 s | 17 ms |
+| 100,454 | empty | 1% | 81 GB | 92 MB | 134 MB | 6.1 s | 8 ms |
+| 100,454 | empty | 0.01% | 81 GB | 273 MB | 365 MB | 8.2 s | 21 ms |
+| 200,686 | empty | 1% | 322 GB | 244 MB | 329 MB | 23 s | 24 ms |
 
-`compress` checks every entry, so its time grows with the square of the number of surfaces.
+`compress` checks every entry, so its time grows with the square of the number of surfaces. With
+AVX-512 turned off, `net_flows` takes about half as long again.
 
 ## How it works
-1. Surfaces are sorted into nested groups by position, down to leaves of 32 (grouping.stet).
-2. Only one half of the table is stored, in tiles of up to 1,024 by 1,024 (format.stet).
-3. A block between distant groups is tried as a few rounded row and column patterns
-   (patterns.stet). If that fails its error check, it's split in four (packing.stet).
-4. A leaf's block that's nearby or still fails keeps individually rounded entries, with as many
-   bytes as it takes to pass (entries.stet).
-5. The product with the packed table is exact integer arithmetic (product.stet), and its running
-   total is rounded, so that no heat is made or lost (thermal.stet).
+1. Surfaces are sorted by the flat panel that they lie on (panels.stet), and then by position, into
+   patches of up to 1,024 and leaves of 16 (grouping.stet).
+2. Only one half of the table is stored, as a tile for each pair of patches (format.stet). A core
+   asks for one tile at a time (sheet.stet), and decides how to store it (packing.stet).
+3. Distant leaves in full view of each other are gathered into large blocks (cover.stet), and so are
+   those whose zeros are regular, as on a panel with two faces (zeros.stet). A block is tried as a
+   few rounded row and column patterns (patterns.stet), and is split if that fails its error check.
+4. A distant leaf that's left over, as on a shadow's edge, is tried as a mask over one row pattern
+   and one column pattern (shading.stet).
+5. A leaf that's nearby or still fails keeps individually rounded entries, with as many bits as it
+   takes to pass (entries.stet).
+6. The product with the packed table is exact integer arithmetic, shared among the cores
+   (product.stet) and done with dot products of bytes (kernels.stet). Its running total is rounded,
+   so that no heat is made or lost (thermal.stet).
 
 ## What's proved, and what isn't
 **Proved,** for calls that return:
 - `exchange(a, b)` is exactly `exchange(b, a)`.
 - Equal temperatures, from 0 to 10¹² K, are accepted and produce no flow.
-- Rounding flows that balance to nanowatts gives flows that balance, and leaves a zero as zero.
-- Grouping gives every surface exactly one place in the order.
+- There's one flow for each surface.
 
 **Checked on every call:**
-- The flows sum to exactly zero. `net_flows` would panic if the exact flows didn't balance before
-  rounding, and it's proved that it never returns flows with another sum.
-- Every entry is within the allowance, isn't negative, and is zero if the true one is. `compress`
-  checks the rounded values before it writes their bytes.
+- The flows sum to exactly zero. `net_flows` would panic if they didn't balance, before rounding or
+  after it, and it's proved that it never returns flows with another sum.
+- Every entry that isn't zero is within the allowance, and isn't negative. `compress` checks the
+  rounded values before it writes their bytes. It does that in floats, and keeps back a little of
+  the allowance for their rounding.
 
 **Only tested:**
-- That those bytes read back within the allowance, on smooth, noisy, shadowed and spiked tables.
+- That those bytes read back within the allowance, and that zeros stay zero, on the satellite and on
+  smooth, noisy, shadowed, two-sided and spiked tables.
+- That grouping gives every surface exactly one place in the order.
 - That the flows are those of the packed table, against a plain sum over its entries.
-- That the hottest surface never gains heat, and the coldest never loses any.
+- That the hottest surface never gains heat, the coldest never loses any, and rounding leaves a flow
+  of zero as zero.
 - The breakdown, which leaves out the Operator's own record and the allocator's overhead.
 - That nothing overflows or panics, and how well tables compress.
 

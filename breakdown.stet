@@ -16,7 +16,7 @@ const quad_size = 64
 
 pub data Breakdown {
   entry_bytes: Size = 0,    // Individually rounded entries.
-  pattern_bytes: Size = 0,  // Row and column patterns, with their weights.
+  pattern_bytes: Size = 0,  // Row and column patterns, with their weights or their shadows' masks.
   header_bytes: Size = 0,   // Where each tile and block is, and how it's stored.
   surface_bytes: Size = 0,  // Each surface's place in the order, and its total exchange.
   entry_blocks: Size = 0,

@@ -3,7 +3,7 @@
 import ./format { Shift, quantum_exponent }
 
 // Each rung's unit is this many bits finer than the one above.
-pub const rung_bits = 10
+const rung_bits = 10
 
 // A tile's largest exchange is below 2^22 units of its top rung, so a byte's share of it is a
 // weight.
