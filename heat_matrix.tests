@@ -64,6 +64,33 @@ test "entries that F32 can't hold are within the tightest allowance that's check
   expect_within(packed(model, allowed, 256), model, allowed)
 }
 
+// A closure that's pure can't count its own calls, but a test records those of a port.
+port Exchanges {
+  area(a: Int, b: Int) pure -> F64
+}
+
+type SameAreas {}
+
+SameAreas is Exchanges {
+  fn area(self, _a: Int, _b: Int) -> F64 { 0.5 }
+}
+
+test "each pair is asked for exactly once, with the lower number first"
+    with Exchanges = SameAreas {} {
+  // The largest count takes two strips of one tile, and a line is asked for four rows at a time.
+  (count, tile_size, is_line) = (each(0, 1, 2, 17, 65, 150), each(32, 256), each(false, true))
+  line = List.filled_by(count, i => Position { ..origin, x: F64(count - i) })
+  positions = if is_line { line } else { boom(count).positions }
+  _ = compress_in_tiles(positions, one_percent, tile_size, (a, b) => Exchanges.area(a, b))
+
+  var pairs = List<(Int, Int)>()
+  for a in 0..count {
+    for b in a + 1..count { pairs.push((a, b)) }
+  }
+
+  expect Exchanges.area.calls.map(call => (call.args.a, call.args.b)).sorted() == pairs
+}
+
 test "surfaces may all be in one place" {
   model = Model.of(List.filled(70, origin), (a, b) => F64(a + b))
   expect_within(packed(model, one_percent), model, one_percent)
