@@ -35,8 +35,17 @@ pub fn Region.budget(self, entry_bytes: Size) -> Size {
   quads
 }
 
+pub fn Region.can_split(self) -> Bool { @rows.count_ones() > 1 or @columns.count_ones() > 1 }
+
+// The number of leaves along a region's two sides.
+pub spec fn Region.girth(self) -> Int { @rows.count_ones() + @columns.count_ones() }
+
 // Cuts a region's longer side in two. Leaves are in order of position, so each half is compact.
 pub fn Region.halves(self) -> [Region; 2] {
+  claim if @can_split() {
+    result[0].girth() < @girth() and result[1].girth() < @girth()
+  }
+
   if @rows.count_ones() >= @columns.count_ones() {
     upper = upper_half(@rows)
     [Region { ..self, rows: @rows ^ upper }, Region { ..self, rows: upper }]
@@ -47,8 +56,18 @@ pub fn Region.halves(self) -> [Region; 2] {
 }
 
 fn upper_half(leaves: Leaves) -> Leaves {
+  claim (leaves ^ result).count_ones() == leaves.count_ones() / 2
+  claim result.count_ones() == leaves.count_ones() - leaves.count_ones() / 2
+
   var rest = leaves
-  for _ in 0..leaves.count_ones() / 2 { rest &= rest - 1 }
+  for done in 0..leaves.count_ones() / 2 {
+    invariant rest.count_ones() == leaves.count_ones() - done and rest & ~leaves == 0
+
+    prove (rest & (rest - 1)).count_ones() == rest.count_ones() - 1 by bits
+    rest &= rest - 1
+  }
+
+  prove (leaves ^ rest).count_ones() == leaves.count_ones() - rest.count_ones() by bits
   rest
 }
 
@@ -61,7 +80,7 @@ pub fn unmark(edit marks: Marks, region: Region) {
 pub fn best_region(marks: Marks, entry_bytes: Size) -> Region? {
   var best: Region? = none, best_saving = 0
   var region = Region { rows: 0, columns: u64.max_value() }, candidates = u64.max_value()
-  loop {
+  for _ in 0..max_leaves {
     var next: LeafNumber = 0, width = 0
     for row in members(candidates) {
       shared = (marks[row] & region.columns).count_ones()
@@ -69,7 +88,7 @@ pub fn best_region(marks: Marks, entry_bytes: Size) -> Region? {
       if shared > width { (next, width) = (row, shared) }
     }
 
-    if width == 0 { return best }
+    if width == 0 { break }
     region.columns &= marks[next]
     for row in members(candidates) {
       if marks[row] & region.columns == region.columns { region.rows |= only(row) }
@@ -79,4 +98,6 @@ pub fn best_region(marks: Marks, entry_bytes: Size) -> Region? {
     found = saving(region.rows.count_ones(), width, usual_quads, entry_bytes)
     if found > best_saving { (best, best_saving) = (region, found) }
   }
+
+  best
 }

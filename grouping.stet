@@ -9,9 +9,22 @@ import ./position { Bounds, Position }
 
 pub const leaf_size = 16
 
-pub data Grouping {
-  order: List<Size>,   // The surfaces' numbers.
-  bounds: List<Size>,  // Where each patch starts in the order, and then where the last one ends.
+pub type Grouping {
+  pub readonly order: List<Size>,  // The surfaces' numbers.
+  // Where each patch starts in the order, and then where the last one ends.
+  pub readonly bounds: List<Size>,
+}
+  // Every surface has exactly one place in the order, and every place is in exactly one patch.
+  claim is_permutation(@order, List<Size>.filled_by(@order.size, surface => surface))
+  claim are_cuts(@bounds, @order.size, @order.size)
+
+// They rise from zero to `size`, by at most `most` at a time.
+spec fn are_cuts(bounds: [Size], size: Int, most: Int) -> Bool {
+  bounds.size > 0
+    and bounds[0] == 0
+    and bounds[bounds.size - 1] == size
+    and (every k in 1..bounds.size { 0 < bounds[k] - bounds[k - 1] <= most })
+    and every bound in bounds { bound <= size }
 }
 
 pub fn Grouping.patch_count(self) -> Size { @bounds.size - 1 }
@@ -23,52 +36,111 @@ pub fn group(positions: [Position], patch_size: Size) -> Grouping {
   require patch_size >= leaf_size, patch_size % leaf_size == 0
 
   claim result.order.size == positions.size
-  tested claim every surface in 0..positions.size { result.order.has(surface) }
+  claim every surface in 0..positions.size { result.order.has(surface) }
+  claim every k in 1..result.bounds.size { result.bounds[k] - result.bounds[k - 1] <= patch_size }
 
   labels = panels.labels(positions)
   var order = List<Size>.filled_by(positions.size, surface => surface)
+  spec all = order
 
   // The panels go from last to first, so that a tile's columns usually have the lower numbers.
   // Closures tend to do more work on the first of a pair, and `sheet` shares the work on a column.
   order.sort_by_int(surface => -labels[surface])
 
   var panel_bounds: List<Size> = [0]
-  for at in 1..=order.size {
-    if at == order.size or labels[order[at]] != labels[order[at - 1]] { panel_bounds.push(at) }
+  for at in 1..order.size {
+    invariant are_cuts(panel_bounds, panel_bounds[panel_bounds.size - 1], at)
+      and panel_bounds[panel_bounds.size - 1] < at
+
+    if labels[order[at]] != labels[order[at - 1]] { panel_bounds.push(at) }
   }
 
-  sizes = parallel.map_parts(
-    edit order,
-    panel_bounds,
-    (_, edit panel) => arrange(edit panel, positions, patch_size),
-  )
+  if order.size > 0 { panel_bounds.push(order.size) }
+  prove are_cuts(panel_bounds, order.size, order.size)
 
-  var bounds: List<Size> = [0]
-  for size in sizes.flatten() { bounds.push(bounds[bounds.size - 1] + size) }
+  sizes = parallel.map_parts(edit order, panel_bounds, (_, edit panel) => {
+    invariant is_permutation(order, all)
+
+    arrange(edit panel, positions, patch_size)
+  })
+
+  prove every k, parts in sizes {
+    parts.sum() == panel_bounds[k + 1] - panel_bounds[k]
+      and parts.all(size => 0 < size <= patch_size)
+  }
+
+  bounds = cuts_of(sizes, patch_size)
+  prove every k in 0..sizes.size + 1 { sizes[..k].sum(parts => parts.sum()) == panel_bounds[k] }
   parallel.parts(edit order, bounds, (_, edit patch) => {
+    invariant is_permutation(order, all)
+
     _ = arrange(edit patch, positions, leaf_size)
   })
 
   Grouping { order, bounds }
 }
 
+// Returns where each part starts, and then where the last one ends.
+fn cuts_of(sizes: [List<Size>], most: Size) -> List<Size> {
+  proved require every parts in sizes { parts.all(size => 0 < size <= most) }
+
+  claim are_cuts(result, sizes.sum(parts => parts.sum()), most)
+
+  var bounds: List<Size> = [0]
+  for k, parts in sizes {
+    spec before = sizes[..k].sum(each_parts => each_parts.sum())
+
+    invariant are_cuts(bounds, before, most)
+
+    for at, size in parts {
+      invariant are_cuts(bounds, before + parts[..at].sum(), most)
+
+      bounds.push(bounds[bounds.size - 1] + size)
+    }
+  }
+
+  bounds
+}
+
 // Sorts a group into as few compact parts of at most `part_size` as it can, and returns their
 // sizes.
 fn arrange(edit group: [Size], positions: [Position], part_size: Size) -> List<Size> {
+  require part_size >= leaf_size, group.size > 0
+  decreases group.size
+
+  claim terminates
+  claim is_permutation(group, old group)
+  claim result.sum() == group.size and result.all(size => 0 < size <= part_size)
+
   if group.size <= part_size { return [group.size] }
 
   bounds = Bounds.around(group.map(surface => positions[surface]))
   axis = bounds.longest_axis()
   group.sort_by(surface => positions[surface].along(axis))
 
+  cut = cut_for(group.size, part_size, bounds.extent(axis) / bounds.breadth(axis))
+
+  // allow(deep-input): each side of the cut has about a third of the parts or more
+  first = arrange(edit group[..cut], positions, part_size)
+
+  // allow(deep-input): as above
+  first + arrange(edit group[cut..], positions, part_size)
+}
+
+// Returns where to cut a group that's too large for one part, and is `aspect` times as long as it's
+// broad.
+fn cut_for(size: Size, part_size: Size, aspect: F64) -> Size {
+  require leaf_size <= part_size < size
+
+  claim 0 < result < size
+
   // Square parts would lie in this many strips across the longest side. The cut goes between two.
-  parts = group.size.ceil_div(part_size)
-  aspect = bounds.extent(axis) / bounds.breadth(axis)
+  (parts, leaves) = (size.ceil_div(part_size), size.ceil_div(leaf_size))
+  prove 2 <= parts <= leaves
   strips = (F64(parts) * aspect).sqrt().round().to_int_clamped(2, parts)
   first_parts = (parts * (strips / 2) + strips / 2) / strips
-  cut = (group.size.ceil_div(leaf_size) * first_parts).ceil_div(parts) * leaf_size
-
-  // allow(may-not-terminate): each side of the cut has some of the parts, and about half of them
-  first = arrange(edit group[..cut], positions, part_size)
-  first + arrange(edit group[cut..], positions, part_size)
+  prove 0 < first_parts < parts
+  first_leaves = (leaves * first_parts).ceil_div(parts)
+  prove 0 < first_leaves < leaves
+  first_leaves * leaf_size
 }

@@ -177,10 +177,13 @@ pub fn Operator.net_flows(self, kelvins: [F64]) -> List<Int> fails FlowError {
 
   levels = scale.levels(kelvins)
   received = product.multiply(@table, @plan, spread_out(@table, @slots, levels))
-  thermal.to_nanowatts(@slots.size, scale.unit_in_nanowatts(), surface => {
+  exact = parallel.filled_by(@slots.size, surface => {
     slot = @slots[surface]
     received[slot / leaf_size].at(slot % leaf_size) - @totals[surface] * levels[surface]
   })
+
+  if exact.sum() != 0 { panic("the flows through a symmetric table balance") }
+  thermal.to_nanowatts(exact, scale.unit_in_nanowatts())
 }
 
 // Says how many bytes of data the operator holds, and what for.

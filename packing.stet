@@ -32,6 +32,8 @@ pub fn pack<T: Float + Ordered>(
 ) -> Tile {
   require allowance.is_valid(), rows.size == sheet.rows, columns.size == sheet.columns
 
+  claim terminates
+
   peak = sheet.peak()
   if allowance.accepts(peak, 0.0) { return Tile {} }
 
@@ -92,8 +94,10 @@ fn largest_total<T: Float + Ordered>(sheet: Sheet<T>, marks: Marks) -> F64 {
 
 // Stores as many of the marked leaves as it can in blocks of patterns.
 fn Packer.cover(edit self, marks: Marks) {
+  // Each region takes at least one leaf.
   var rest = marks
-  while cover.best_region(rest, @entry_bytes) is some(region) {
+  for _ in 0..max_leaves * max_leaves {
+    region = cover.best_region(rest, @entry_bytes) else return
     cover.unmark(edit rest, region)
     @add_patterns(region)
   }
@@ -102,12 +106,16 @@ fn Packer.cover(edit self, marks: Marks) {
 // Stores a region as patterns, and splits it if they fail their check. What's too small to be
 // worth that stays unpacked.
 fn Packer.add_patterns(edit self, region: Region) {
+  decreases region.girth()
+
+  claim terminates
+
   budget = region.budget(@entry_bytes)
   if budget == 0 { return }
   if patterns.try_add_patterns(edit @tile, @pattern_ladder, @sheet, region, @check, budget) {
     cover.unmark(edit @unpacked, region)
-  } else if region.rows.count_ones() * region.columns.count_ones() > 1 {
-    // allow(may-not-terminate): each half has fewer leaves, and a single leaf isn't split
+  } else if region.can_split() {
+    // allow(deep-input): a side of 64 leaves can only be halved six times
     for half in region.halves() { @add_patterns(half) }
   }
 }

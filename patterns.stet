@@ -94,7 +94,9 @@ fn Fit.search(edit self, max_planes: Size) -> Bool {
   var along_row = List.filled(@columns.size, [T(0); leaf_size])
   var along_column = List.filled(@rows.size, [T(0); leaf_size])
   var start = 0
-  while @next_miss(start) is some((leaf, missed_row)) {
+  for _ in 0..=max_planes {
+    (leaf, missed_row) = @next_miss(start) else return true
+
     // Climbs toward the largest error, since dividing by a small one would magnify the others.
     @row_errors(missed_row, edit along_row)
     column = largest_at(along_row)
@@ -108,7 +110,7 @@ fn Fit.search(edit self, max_planes: Size) -> Bool {
     start = leaf
   }
 
-  true
+  false
 }
 
 fn Fit.planes(self) -> Size { @patterns.sum(pattern => pattern.width) }

@@ -79,39 +79,106 @@ pub fn Scale.unit_in_nanowatts(self) -> F64 {
   @spread / F64(max_level) * format.square_meters(1) * stefan_boltzmann
 }
 
-// Rounds `count` exact flows that balance to whole nanowatts that balance too.
+// Rounds exact flows to whole nanowatts, which balance if they do.
 //
 // Rounding each by itself would make or lose heat. So this rounds their running total, which
 // starts and ends at zero, and returns its steps.
-pub fn to_nanowatts(count: Size, unit: F64, exact: pure fn(Size) -> i128) -> List<Int>
-    fails FlowError {
-  claim if succeeds { result.size == count and result.sum() == 0 }
+pub fn to_nanowatts(exact: [i128], unit: F64) -> List<Int> fails FlowError {
+  claim if succeeds { are_steps(result, 0, exact, unit) }
+  claim if succeeds and exact.sum() == 0 { result.sum() == 0 }
+  claim if succeeds {
+    every at, flow in exact { flow != 0 or result[at] == 0 }
+  }
 
-  // Each chunk has its own running totals, which start from the sum of the chunks before it.
-  chunks = parallel.filled_by(count.ceil_div(chunk_size), number => {
-    var total: i128 = 0
-    List.filled_by(min(chunk_size, count - number * chunk_size), at => {
-      total += exact(number * chunk_size + at)
-      total
-    })
-  })
+  // Each chunk's running total starts from the sum of the chunks before it.
+  count = exact.size.ceil_div(chunk_size)
+  sums = parallel.filled_by(count, number => chunk_of(exact, number).sum())
+  var starts = List<i128>(), total: i128 = 0
+  for number, sum in sums {
+    invariant starts.size == number and total == exact[..min(number * chunk_size, exact.size)].sum()
+    invariant every k, start in starts { start == exact[..k * chunk_size].sum() }
 
-  var starts: List<i128> = [0]
-  for number, totals in chunks { starts.push(starts[number] + totals[totals.size - 1]) }
-  if starts[chunks.size] != 0 { panic("the flows through a symmetric table balance") }
+    starts.push(total)
+    total += sum
+  }
 
-  var flows = List.filled(count, 0)
-  flows.parallel_chunks(chunk_size, (first, edit chunk) => {
-    (start, totals) = (starts[first / chunk_size], chunks[first / chunk_size])
-    var rounded = nearest_nanowatt(start, unit)
-    for at, edit flow in chunk {
-      next = nearest_nanowatt(start + totals[at], unit)
-      flow = next - rounded
-      rounded = next
-    }
-  })
+  chunks = parallel.filled_by(count, number => steps(starts[number], chunk_of(exact, number), unit))
+  prove every number in 0..count {
+    are_steps(chunks[number], starts[number], chunk_of(exact, number), unit)
+  }
 
-  if flows.sum() != 0 { panic("each chunk starts from where the last one ended") }
+  var flows = List<Int>()
+  flows.reserve_exact(exact.size)
+  for number, chunk in chunks {
+    spec done = exact[..min(number * chunk_size, exact.size)]
+
+    invariant are_steps(flows, 0, done, unit)
+
+    prove starts[number] == done.sum()
+    proof steps_join(flows, chunk, done, chunk_of(exact, number), unit)
+    prove done + chunk_of(exact, number) == exact[..min((number + 1) * chunk_size, exact.size)]
+    flows.extend(chunk)
+  }
+
+  proof steps_add_up(flows, exact, unit)
+  flows
+}
+
+inline fn chunk_of(exact: [i128], number: Size) -> [i128] {
+  exact[number * chunk_size..min((number + 1) * chunk_size, exact.size)]
+}
+
+// Each flow is the step that the exact ones' running total takes from `start`, once it's rounded.
+pub spec fn are_steps(flows: [Int], start: Int, exact: [i128], unit: F64) -> Bool {
+  opaque
+
+  flows.size == exact.size and every at in 0..flows.size {
+    flows[at]
+      == rounded(start + exact[..at + 1].sum(), unit) - rounded(start + exact[..at].sum(), unit)
+  }
+}
+
+spec fn rounded(amount: Int, unit: F64) -> Int {
+  opaque
+
+  claim amount != 0 or result == 0
+
+  if not (i128.min_value() <= amount <= i128.max_value()) { return 0 }
+  nearest_nanowatt(i128(amount), unit) catch _ { 0 }
+}
+
+proof fn steps_join(flows: [Int], more: [Int], exact: [i128], rest: [i128], unit: F64) {
+  require are_steps(flows, 0, exact, unit), are_steps(more, exact.sum(), rest, unit)
+  claim are_steps(flows + more, 0, exact + rest, unit)
+
+  prove every at in 0..exact.size + 1 { (exact + rest)[..at] == exact[..at] }
+  prove every at in exact.size..exact.size + rest.size + 1 {
+    (exact + rest)[..at].sum() == exact.sum() + rest[..at - exact.size].sum()
+  }
+}
+
+proof fn steps_add_up(flows: [Int], exact: [i128], unit: F64) {
+  require are_steps(flows, 0, exact, unit)
+  claim flows.sum() == rounded(exact.sum(), unit)
+
+  prove every at in 0..flows.size + 1 { flows[..at].sum() == rounded(exact[..at].sum(), unit) }
+}
+
+fn steps(start: i128, exact: [i128], unit: F64) -> List<Int> fails FlowError {
+  claim if succeeds { are_steps(result, start, exact, unit) }
+
+  var flows = List<Int>(), total = start, before = nearest_nanowatt(start, unit)
+  flows.reserve_exact(exact.size)
+  for at, flow in exact {
+    invariant total == start + exact[..at].sum() and before == rounded(total, unit)
+    invariant are_steps(flows, start, exact[..at], unit)
+
+    total += flow
+    after = nearest_nanowatt(total, unit)
+    flows.push(after - before)
+    before = after
+  }
+
   flows
 }
 

@@ -5,10 +5,6 @@ test "levels run from the coldest to the hottest, by fourth powers" {
   expect scale.levels([0.0, 100.0, 200.0]) == [0, 1 << 26, 1 << 30]
 }
 
-fn rounded(exact: [i128], unit: F64) -> List<Int> {
-  to_nanowatts(exact.size, unit, at => exact[at])
-}
-
 // Rounds the running total in one pass.
 fn plain_rounded(exact: [i128], unit: F64) -> List<Int> {
   var flows = List<Int>(), total: i128 = 0, before = 0
@@ -23,16 +19,16 @@ fn plain_rounded(exact: [i128], unit: F64) -> List<Int> {
 }
 
 // Rounding each of these alone would give 0, 0, 0 and -1.
-expect rounded([4, 4, 4, -12], 0.1) == [0, 1, 0, -1]
+expect to_nanowatts([4, 4, 4, -12], 0.1) == [0, 1, 0, -1]
 
-expect rounded([1 << 62, -(1 << 62)], 1.0) fails :too_much_heat
+expect to_nanowatts([1 << 62, -(1 << 62)], 1.0) fails :too_much_heat
 
 test "rounding in chunks gives what one pass does" {
   var rng = random.new(1)
   (count, bits) = (each(chunk_size - 1, chunk_size, 2 * chunk_size + 5), each(0, 30, 70))
   var exact = List.filled_by(count, _ => i128(rng.between(-1 << 40, 1 << 40)) * (i128(1) << bits))
   exact.push(-exact.sum())
-  expect rounded(exact, 0.3.ldexp(-bits)) == plain_rounded(exact, 0.3.ldexp(-bits))
+  expect to_nanowatts(exact, 0.3.ldexp(-bits)) == plain_rounded(exact, 0.3.ldexp(-bits))
 }
 
 test "rounded flows balance, keep their signs, and are each within a nanowatt" (
@@ -41,7 +37,7 @@ test "rounded flows balance, keep their signs, and are each within a nanowatt" (
 ) {
   exact = some_flows.map(flow => i128(flow)) + [-i128(some_flows.sum(flow => Int(flow)))]
   unit = F64(sixteenths) / 16.0
-  flows = rounded(exact, unit)
+  flows = to_nanowatts(exact, unit)
   expect flows.size == exact.size and flows.sum() == 0
   for at, flow in flows {
     expect flow == 0 or i128(flow).sign() == exact[at].sign()
