@@ -4,13 +4,13 @@ import ./format { Table }
 import ./product { Plan }
 
 // The sizes of the packed form's parts.
-const tile_size = 24
-const layer_size = 248
+const tile_size = 48
+const layer_size = 248  // With its ending.
 const place_size = 4
 const byte_codes_size = 256
 const word_codes_size = 384
 const shaded_codes_size = 96
-const block_size = 24
+const block_size = 32
 const weight_size = 4
 const quad_size = 64
 

@@ -10,6 +10,8 @@
 
 import ./grouping { leaf_size }
 
+part proofs/format
+
 // One quantum is 2^-72 square meters.
 pub const quantum_exponent = -72
 
@@ -23,7 +25,23 @@ pub type Leaves = u64
 
 pub fn only(leaf: LeafNumber) -> Leaves { u64(1) << leaf }
 
-pub type Members { rest: Leaves }
+pub inline fn has(leaves: Leaves, leaf: LeafNumber) -> Bool {
+  claim result == has_bit(leaves, leaf)
+
+  leaves & only(leaf) != 0
+}
+
+// Returns how many of some leaves come before one.
+pub fn rank(leaves: Leaves, leaf: LeafNumber) -> Size {
+  claim if has_bit(leaves, leaf) { result < leaves.count_ones() }
+
+  (leaves & (only(leaf) - 1)).count_ones()
+}
+
+// A surface's place in its leaf.
+pub type Lane = Int where 0 <= it < leaf_size
+
+pub type Members { pub readonly rest: Leaves }
 
 pub Members is Iterator {
   inline fn next(edit self) -> LeafNumber? {
@@ -100,7 +118,7 @@ pub inline fn part_of(parts: Parts, surface: Int) -> u8 {
 // swapped.
 pub data ShadedCodes { masks: [u64; 4], turned_masks: [u64; 4], rows: Parts, columns: Parts }
 
-fn ShadedCodes.code(self, row: Size, column: Size) -> u8 {
+pub inline fn ShadedCodes.code(self, row: Lane, column: Lane) -> u8 {
   if (@masks[row / 4] >> (4 * column + row % 4)) & 1 == 0 { return 0 }
   part_of(@rows, row) +% part_of(@columns, column)
 }
@@ -110,7 +128,14 @@ fn ShadedCodes.code(self, row: Size, column: Size) -> u8 {
 //
 // Codes are kept in *planes* of signed bytes. The first `wide` patterns have two planes each, of
 // which the first counts 256 times the second, and the rest have one. Four planes are a *quad*.
-pub data Block { rows: Leaves, columns: Leaves, quads: QuadCount, wide: u32 }
+pub data Block {
+  rows: Leaves,
+  columns: Leaves,
+  quads: QuadCount,
+  wide: u32,
+  first_weight: u32 = 0,  // Where its weights and its quads start, once it's in a layer.
+  first_quad: u32 = 0,
+}
 
 // A block that needs more planes than this usually packs smaller once it is split.
 pub const max_quads = 8
@@ -121,6 +146,21 @@ pub type Quad = [i8; 64]
 
 // A block has the quads of each of its row leaves in turn, and then those of its column leaves.
 pub fn Block.size(self) -> Size { (@rows.count_ones() + @columns.count_ones()) * Int(@quads) }
+
+// A tile's rows, or its columns.
+pub type Side = rows | columns
+
+pub inline fn Block.leaves(self, side: Side) -> Leaves {
+  if side is :rows { @rows } else { @columns }
+}
+
+// Returns where the quads of one of a block's leaves start in its layer.
+pub inline fn Block.start(self, side: Side, leaf: LeafNumber) -> Int {
+  claim if has_bit(@leaves(side), leaf) { 0 <= result <= @first_quad + @size() - @quads }
+
+  before = if side is :rows { rank(@rows, leaf) } else { @rows.count_ones() + rank(@columns, leaf) }
+  Int(@first_quad) + before * Int(@quads)
+}
 
 // No block's entries may reach this many units, so that a layer's sums fit in 64 bits.
 pub const max_units = 1 << 38
@@ -133,23 +173,40 @@ pub type Ending =
   // It carries the sums on into the next layer, whose unit is finer by so many bits.
   | carried(u32)
 
-pub data Layer {
-  shift: Shift,
-  rows: Leaves = 0,  // The leaves that have sums, including any that are carried in.
-  columns: Leaves = 0,
-  ending: Ending = :in_halves,
-  byte_places: List<Place> = [],
-  byte_codes: List<ByteCodes> = [],
-  word_places: List<Place> = [],
-  word_codes: List<WordCodes> = [],
-  shaded_places: List<Place> = [],
-  shaded_codes: List<ShadedCodes> = [],
-  blocks: List<Block> = [],
-  weights: List<u32> = [],  // One for each plane of each block.
-  quads: List<Quad> = [],
+pub type Layer {
+  pub readonly shift: Shift,
+  pub readonly rows: Leaves = 0,  // The leaves that its blocks cover.
+  pub readonly columns: Leaves = 0,
+  pub readonly byte_places: List<Place> = [],
+  pub readonly byte_codes: List<ByteCodes> = [],
+  pub readonly word_places: List<Place> = [],
+  pub readonly word_codes: List<WordCodes> = [],
+  pub readonly shaded_places: List<Place> = [],
+  pub readonly shaded_codes: List<ShadedCodes> = [],
+  pub readonly blocks: List<Block> = [],
+  pub readonly weights: List<u32> = [],  // One for each plane of each block.
+  pub readonly quads: List<Quad> = [],
+}
+  claim @byte_places.size == @byte_codes.size
+  claim @word_places.size == @word_codes.size
+  claim @shaded_places.size == @shaded_codes.size
+  claim @byte_places.all(place => place.is_in(@rows, @columns))
+  claim @word_places.all(place => place.is_in(@rows, @columns))
+  claim @shaded_places.all(place => place.is_in(@rows, @columns))
+  claim @blocks.all(block => block.rows & ~@rows == 0 and block.columns & ~@columns == 0)
+  claim @blocks.all(block => block.first_weight + 4 * block.quads <= @weights.size)
+  claim @blocks.all(block => block.first_quad + block.size() <= @quads.size)
+
+pub spec fn Place.is_in(self, rows: Leaves, columns: Leaves) -> Bool {
+  has_bit(rows, @row) and has_bit(columns, @column)
 }
 
 fn Layer.cover(edit self, rows: Leaves, columns: Leaves) {
+  claim identical(self, Layer { ..old self, rows: @rows, columns: @columns })
+  claim rows & ~@rows == 0 and columns & ~@columns == 0
+
+  proof union_has_both(@rows, rows)
+  proof union_has_both(@columns, columns)
   @rows |= rows
   @columns |= columns
 }
@@ -176,7 +233,7 @@ pub fn Layer.add_patterns(edit self, block: Block, weights: [u32], quads: [Quad]
   require weights.size == 4 * Int(block.quads), quads.size == block.size()
 
   @cover(block.rows, block.columns)
-  @blocks.push(block)
+  @blocks.push(Block { ..block, first_weight: u32(@weights.size), first_quad: u32(@quads.size) })
   @weights.extend(weights)
   @quads.extend(quads)
 }
@@ -194,58 +251,185 @@ pub fn Layer.finish(edit self) {
   @quads.shrink_to_fit()
 }
 
-// Unpacks one entry, given its place in the tile.
-fn Layer.units_at(self, row: Size, column: Size) -> i128 {
-  (row_leaf, column_leaf) = (LeafNumber(row / leaf_size), LeafNumber(column / leaf_size))
-  (i, j) = (row % leaf_size, column % leaf_size)
-  var units: i128 = 0, weights = @weights[..], quads = @quads[..]
+// An entry of a tile, by the leaves of its row and its column and its places in those.
+pub spec data Cell { row: Int, i: Int, column: Int, j: Int }
+
+pub type Kind = bytes | words | shaded | patterns
+
+pub inline fn Layer.count(self, kind: Kind) -> Size {
+  match kind {
+    :bytes => @byte_places.size
+    :words => @word_places.size
+    :shaded => @shaded_places.size
+    :patterns => @blocks.size
+  }
+}
+
+// What the packed form means. The claims on `exchange`, on the check of a packed tile and on the
+// product are all in these terms.
+pub spec fn Tile.quanta(self, cell: Cell) -> Int {
+  opaque
+
+  @layers.sum(layer => layer.units(cell) * (1 << layer.shift))
+}
+
+pub spec fn Layer.units(self, cell: Cell) -> Int {
+  opaque
+
+  @units_before(:bytes, @count(:bytes), cell)
+    + @units_before(:words, @count(:words), cell)
+    + @units_before(:shaded, @count(:shaded), cell)
+    + @units_before(:patterns, @count(:patterns), cell)
+}
+
+// What the first `count` blocks of one kind add to an entry.
+pub spec fn Layer.units_before(self, kind: Kind, count: Int, cell: Cell) -> Int {
+  if count <= 0 { return 0 }
+  @units_before(kind, count - 1, cell) + @block_units(kind, count - 1, cell)
+}
+
+pub spec fn Layer.block_units(self, kind: Kind, at: Int, cell: Cell) -> Int {
+  opaque
+
+  if not (0 <= at < @count(kind) and 0 <= cell.i < leaf_size and 0 <= cell.j < leaf_size) {
+    return 0
+  }
+
+  if not @covers(kind, at, cell.row, cell.column) { return 0 }
+  (i, j) = (cell.i, cell.j)
+  match kind {
+    :bytes => @byte_places[at].weight * byte_code(@byte_codes[at], i, j)
+    :words => @word_places[at].weight * word_code(@word_codes[at], i, j)
+    :shaded => @shaded_places[at].weight * @shaded_codes[at].code(i, j)
+    :patterns => @pattern_units(@blocks[at], 4 * @blocks[at].quads, cell)
+  }
+}
+
+pub spec fn Layer.covers(self, kind: Kind, at: Int, row: Int, column: Int) -> Bool {
+  require 0 <= at < @count(kind)
+
+  match kind {
+    :bytes => @byte_places[at].row == row and @byte_places[at].column == column
+    :words => @word_places[at].row == row and @word_places[at].column == column
+    :shaded => @shaded_places[at].row == row and @shaded_places[at].column == column
+    :patterns => has_bit(@blocks[at].rows, row) and has_bit(@blocks[at].columns, column)
+  }
+}
+
+// What the patterns that start in a block's first `planes` add to an entry that it covers.
+pub spec fn Layer.pattern_units(self, block: Block, planes: Int, cell: Cell) -> Int {
+  if planes <= 0 { return 0 }
+  plane = planes - 1
+  @pattern_units(block, plane, cell)
+    + @weight(block, plane) * @code(block, :rows, plane, cell.row, cell.i)
+      * @code(block, :columns, plane, cell.column, cell.j)
+}
+
+pub spec fn Layer.weight(self, block: Block, plane: Int) -> Int {
+  claim 0 <= result <= u32.max_value()
+
+  at = block.first_weight + plane
+  if 0 <= at < @weights.size { @weights[at] } else { 0 }
+}
+
+// A surface's code in the pattern that starts at a plane, or 0 if none starts there.
+pub spec fn Layer.code(self, block: Block, side: Side, plane: Int, leaf: Int, k: Int) -> Int {
+  first = @plane_byte(block, side, plane, leaf, k)
+  if plane >= 2 * block.wide { return first }
+  if plane % 2 == 0 { 256 * first + @plane_byte(block, side, plane + 1, leaf, k) } else { 0 }
+}
+
+pub spec fn Layer.plane_byte(self, block: Block, side: Side, plane: Int, leaf: Int, k: Int) -> Int {
+  opaque
+
+  claim -128 <= result <= 127
+
+  if not (has_bit(block.leaves(side), leaf) and 0 <= k < leaf_size and 0 <= plane) { return 0 }
+  at = block.start(side, LeafNumber(leaf)) + plane / 4
+  if at < @quads.size { @quads[at][4 * k + plane % 4] } else { 0 }
+}
+
+pub inline fn byte_code(codes: ByteCodes, i: Lane, j: Lane) -> u8 { codes[i / 4][4 * j + i % 4] }
+
+pub fn word_code(codes: WordCodes, i: Lane, j: Lane) -> u16 {
+  (pair, k) = (i / 2, 2 * j + i % 2)
+  if pair < 6 { return codes[pair][k] & max_word }
+  first = 3 * (pair - 6)
+  (codes[first][k] >> 12)
+    | ((codes[first + 1][k] >> 8) & 0xf0)
+    | ((codes[first + 2][k] >> 4) & 0xf00)
+}
+
+// Unpacks one entry.
+fn Layer.units_at(self, row: LeafNumber, i: Lane, column: LeafNumber, j: Lane) -> i128 {
+  spec cell = Cell { row, i, column, j }
+
+  claim result == @units(cell)
+
+  var units: i128 = 0
   for at, place in @byte_places {
-    if place.row == row_leaf and place.column == column_leaf {
-      units += i128(place.weight) * @byte_codes[at][i / 4][4 * j + i % 4]
+    invariant units == @units_before(:bytes, at, cell)
+
+    if place.row == row and place.column == column {
+      units += i128(place.weight) * byte_code(@byte_codes[at], i, j)
     }
   }
 
+  spec bytes = units
   for at, place in @word_places {
-    if place.row == row_leaf and place.column == column_leaf {
-      units += i128(place.weight) * unpack_words(@word_codes[at])[i / 2][2 * j + i % 2]
+    invariant units == bytes + @units_before(:words, at, cell)
+
+    if place.row == row and place.column == column {
+      units += i128(place.weight) * word_code(@word_codes[at], i, j)
     }
   }
 
+  spec words = units
   for at, place in @shaded_places {
-    if place.row == row_leaf and place.column == column_leaf {
+    invariant units == words + @units_before(:shaded, at, cell)
+
+    if place.row == row and place.column == column {
       units += i128(place.weight) * @shaded_codes[at].code(i, j)
     }
   }
 
-  for block in @blocks {
-    count = Int(block.quads)
-    if block.rows & only(row_leaf) != 0 and block.columns & only(column_leaf) != 0 {
-      row_quads = quads[count * rank(block.rows, row_leaf)..]
-      column_quads = quads[count * (block.rows.count_ones() + rank(block.columns, column_leaf))..]
-      for plane in 0..4 * count {
-        units += i128(weights[plane]) * block.code(row_quads, plane, i)
-          * block.code(column_quads, plane, j)
-      }
-    }
+  spec entries = units
+  for at, block in @blocks {
+    invariant units == entries + @units_before(:patterns, at, cell)
 
-    weights = weights[4 * count..]
-    quads = quads[block.size()..]
+    if not (has(block.rows, row) and has(block.columns, column)) { continue }
+    spec before = units
+    for plane in 0..4 * Int(block.quads) {
+      invariant units == before + @pattern_units(block, plane, cell)
+
+      units += i128(@weights[Int(block.first_weight) + plane])
+        * @code_at(block, :rows, plane, row, i) * @code_at(block, :columns, plane, column, j)
+    }
   }
 
   units
 }
 
-// Returns how many of some leaves come before one.
-fn rank(leaves: Leaves, leaf: LeafNumber) -> Size { (leaves & (only(leaf) - 1)).count_ones() }
+pub inline fn Layer.code_at(
+  self,
+  block: Block,
+  side: Side,
+  plane: Size,
+  leaf: LeafNumber,
+  k: Lane,
+) -> i32 {
+  proved require has_bit(block.leaves(side), leaf)
 
-// Returns a surface's code in the pattern that starts at a plane, or 0 if none starts there.
-fn Block.code(self, quads: [Quad], plane: Size, surface: Size) -> Int {
-  first = Int(quads[plane / 4][4 * surface + plane % 4])
-  if plane >= 2 * Int(@wide) { return first }
-  if plane % 2 == 0 { 256 * first + quads[plane / 4][4 * surface + plane % 4 + 1] } else { 0 }
+  claim result == @code(block, side, plane, leaf, k)
+
+  quad = @quads[block.start(side, leaf) + plane / 4]
+  first = i32(quad[4 * k + plane % 4])
+  if plane >= 2 * Int(block.wide) { return first }
+  if plane % 2 == 0 { 256 * first + quad[4 * k + plane % 4 + 1] } else { 0 }
 }
 
-pub data Tile { layers: List<Layer> = [] }
+// `endings` has one for each layer, once the tile is ready for a product.
+pub data Tile { layers: List<Layer> = [], endings: List<Ending> = [] }
 
 // Returns the layer that has a shift, and adds it if it's new.
 pub fn Tile.layer(edit self, shift: Shift) -> edit Layer {
@@ -255,7 +439,27 @@ pub fn Tile.layer(edit self, shift: Shift) -> edit Layer {
 }
 
 pub fn Tile.quanta_at(self, row: Size, column: Size) -> i128 {
-  @layers.sum(layer => layer.units_at(row, column) * (i128(1) << layer.shift))
+  require row < max_leaves * leaf_size, column < max_leaves * leaf_size
+
+  spec cell = Cell {
+    row: row / leaf_size,
+    i: row % leaf_size,
+    column: column / leaf_size,
+    j: column % leaf_size,
+  }
+
+  claim result == @quanta(cell)
+
+  (row_leaf, column_leaf) = (LeafNumber(row / leaf_size), LeafNumber(column / leaf_size))
+  var quanta: i128 = 0
+  for at, layer in @layers {
+    invariant quanta == @layers[..at].sum(done => done.units(cell) * (1 << done.shift))
+
+    units = layer.units_at(row_leaf, row % leaf_size, column_leaf, column % leaf_size)
+    quanta += units * (i128(1) << layer.shift)
+  }
+
+  quanta
 }
 
 // A packed table. A surface's *slot* is its leaf's number times `leaf_size`, plus its place there.

@@ -189,9 +189,9 @@ test "two distant clumps take a block of patterns between them, and entries for 
   expect "{bytes}" == """
     entries           3,584 bytes in 14 blocks
     patterns          1,104 bytes in 7 blocks
-    headers             672 bytes
+    headers             704 bytes
     surfaces          3,072 bytes
-    total             8,432 bytes
+    total             8,464 bytes
     """
 }
 

@@ -2,7 +2,7 @@
 
 import parallel
 import ./digits { Digits, Level, Levels, max_level }
-import ./format { Layer, Leaves, Table, Tile, max_leaves, members }
+import ./format { Ending, Layer, Leaves, Table, Tile, max_leaves, members }
 import ./grouping { leaf_size }
 import ./kernels { PatchSums }
 import ./sums { Sums }
@@ -29,7 +29,7 @@ pub fn Plan.new(table: Table) -> Plan {
   var jobs = List<(Int, Job)>()
   for across in 0..bands {
     for down in 0..=across {
-      cost = Job { down, across }.steps(table, edges).sum(step => cost_of(step.layer))
+      cost = Job { down, across }.steps(table, edges).sum(step => cost_of(step.layer, step.ending))
       if cost > 0 { jobs.push((cost, Job { down, across })) }
     }
   }
@@ -39,13 +39,13 @@ pub fn Plan.new(table: Table) -> Plan {
 }
 
 // Roughly how long a layer takes, in quads.
-fn cost_of(layer: Layer) -> Int {
+fn cost_of(layer: Layer, ending: Ending) -> Int {
   leaves = 3 * layer.byte_codes.size + 4 * layer.word_codes.size + 2 * layer.shaded_codes.size
-  passes(layer) * (leaves + layer.quads.size)
+  passes(ending) * (leaves + layer.quads.size)
 }
 
-fn passes(layer: Layer) -> Int {
-  if layer.ending is :in_halves { 2 } else { 1 }
+fn passes(ending: Ending) -> Int {
+  if ending is :in_halves { 2 } else { 1 }
 }
 
 pub fn Plan.bytes(self) -> Size { 8 * @edges.size + 16 * @jobs.size }
@@ -83,13 +83,16 @@ simd fn cut(levels: [Levels]) -> List<Digits> {
 }
 
 // A layer, and the patches of its tile.
-type Step { layer: read Layer, down: Size, across: Size }
+type Step { layer: read Layer, ending: Ending, down: Size, across: Size }
 
 fn Job.steps(self, table: Table, edges: [Size]) -> List<Step> {
   var steps = List<Step>()
   for across in edges[@across]..edges[@across + 1] {
     for down in edges[@down]..min(edges[@down + 1], across + 1) {
-      for layer in table.tile(down, across).layers { steps.push(Step { layer, down, across }) }
+      tile = table.tile(down, across)
+      for at, layer in tile.layers {
+        steps.push(Step { layer, ending: tile.endings[at], down, across })
+      }
     }
   }
 
@@ -105,8 +108,10 @@ fn run_job(table: Table, edges: [Size], job: Job, levels: [Levels], digits: [Dig
 
   var to_rows = [[0; leaf_size]; max_leaves], to_columns = [[0; leaf_size]; max_leaves]
   steps = job.steps(table, edges)
+  var rows: Leaves = 0, columns: Leaves = 0
   for at, step in steps {
     layer = step.layer
+    (rows, columns) = (rows | layer.rows, columns | layer.columns)
     later = steps[at + 1..].first_where(other => not other.layer.quads.is_empty())
     upcoming = if later is some(other) { other.layer.quads[..] } else { layer.quads[..0] }
     (row, row_end) = (table.starts[step.down], table.starts[step.down + 1])
@@ -115,8 +120,8 @@ fn run_job(table: Table, edges: [Size], job: Job, levels: [Levels], digits: [Dig
     edit column_sums = found.columns[step.across - left]
     row_sums.grow_to(row_end - row, Sums.zeros())
     column_sums.grow_to(column_end - column, Sums.zeros())
-    for half in 0..passes(layer) {
-      if layer.ending is :in_halves {
+    for half in 0..passes(step.ending) {
+      if step.ending is :in_halves {
         row_digits = cut_half(levels[row..row_end], half)
         column_digits = cut_half(levels[column..column_end], half)
         kernels.add_layer(layer, upcoming, row_digits, column_digits, edit to_rows, edit to_columns)
@@ -131,14 +136,16 @@ fn run_job(table: Table, edges: [Size], job: Job, levels: [Levels], digits: [Dig
         )
       }
 
-      if layer.ending is :carried(bits) {
-        raise(edit to_rows, layer.rows, bits)
-        raise(edit to_columns, layer.columns, bits)
+      if step.ending is :carried(bits) {
+        raise(edit to_rows, rows, bits)
+        raise(edit to_columns, columns, bits)
       } else {
-        drain(edit to_rows, layer.rows, layer.shift + half * half_bits, edit row_sums)
-        drain(edit to_columns, layer.columns, layer.shift + half * half_bits, edit column_sums)
+        drain(edit to_rows, rows, layer.shift + half * half_bits, edit row_sums)
+        drain(edit to_columns, columns, layer.shift + half * half_bits, edit column_sums)
       }
     }
+
+    if step.ending is not :carried(_) { (rows, columns) = (0, 0) }
   }
 
   found
@@ -182,15 +189,14 @@ const max_total = Int(u64.max_value() / max_level)
 // exact.
 pub fn prepare(edit tile: Tile) {
   tile.layers.sort_by(layer => -layer.shift)
+  tile.endings = List.filled(tile.layers.size, Ending.once)
   var total = 0
   for at in 0..tile.layers.size {
     own = largest_total(tile.layers[at])
-    tile.layers[at].ending = if own <= max_total { :once } else { :in_halves }
+    tile.endings[at] = if own <= max_total { :once } else { :in_halves }
     bits = if at > 0 { tile.layers[at - 1].shift - tile.layers[at].shift } else { 64 }
     if bits < 64 and own <= max_total and total <= (max_total - own) >> bits {
-      tile.layers[at - 1].ending = :carried(u32(bits))
-      tile.layers[at].rows |= tile.layers[at - 1].rows
-      tile.layers[at].columns |= tile.layers[at - 1].columns
+      tile.endings[at - 1] = :carried(u32(bits))
       total = (total << bits) + own
     } else {
       total = own

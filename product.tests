@@ -1,6 +1,6 @@
 import random
 import ./format {
-  Block, Ending, LeafNumber, Place, Quad, QuadCount, ShadedCodes, Tile, max_quads, max_weight, only,
+  Block, LeafNumber, Place, Quad, QuadCount, ShadedCodes, Tile, max_quads, max_weight, only,
 }
 
 // Unpacks every entry, and multiplies in the obvious way.
@@ -169,7 +169,7 @@ test "a layer is taken in halves just when a sum of the largest levels would pas
   block = Block { rows: only(0), columns: only(0), quads: 1, wide: 0 }
   tile.layer(0).add_patterns(block, [u32(weight), 0, 0, 0], List<Quad>.filled(2, [1; 64]))
   table = table_of(2, 1, _ => tile)
-  expect table.tiles[0].layers[0].ending == if weight == 1 << 30 { Ending.in_halves } else { :once }
+  expect table.tiles[0].endings[0] == if weight == 1 << 30 { Ending.in_halves } else { :once }
   levels = extreme_levels(2)
   expect fast_multiply(table, levels) == plain_multiply(table, levels)
 }
@@ -184,8 +184,7 @@ test "sums are carried into the next layer just when they'd still fit" {
   }
 
   table = table_of(2, 2, _ => tile)
-  expect table.tiles[0].layers[0].ending
-    == if weight == 1 << 29 { Ending.once } else { :carried(3) }
+  expect table.tiles[0].endings[0] == if weight == 1 << 29 { Ending.once } else { :carried(3) }
   levels = extreme_levels(4)
   expect fast_multiply(table, levels) == plain_multiply(table, levels)
 }
