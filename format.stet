@@ -254,6 +254,15 @@ pub fn Layer.finish(edit self) {
 // An entry of a tile, by the leaves of its row and its column and its places in those.
 pub spec data Cell { row: Int, i: Int, column: Int, j: Int }
 
+pub spec fn cell_at(row: Int, column: Int) -> Cell {
+  Cell {
+    row: row / leaf_size,
+    i: row % leaf_size,
+    column: column / leaf_size,
+    j: column % leaf_size,
+  }
+}
+
 pub type Kind = bytes | words | shaded | patterns
 
 pub inline fn Layer.count(self, kind: Kind) -> Size {
@@ -441,12 +450,7 @@ pub fn Tile.layer(edit self, shift: Shift) -> edit Layer {
 pub fn Tile.quanta_at(self, row: Size, column: Size) -> i128 {
   require row < max_leaves * leaf_size, column < max_leaves * leaf_size
 
-  spec cell = Cell {
-    row: row / leaf_size,
-    i: row % leaf_size,
-    column: column / leaf_size,
-    j: column % leaf_size,
-  }
+  spec cell = cell_at(row, column)
 
   claim result == @quanta(cell)
 
@@ -463,23 +467,113 @@ pub fn Tile.quanta_at(self, row: Size, column: Size) -> i128 {
 }
 
 // A packed table. A surface's *slot* is its leaf's number times `leaf_size`, plus its place there.
-pub data Table {
-  starts: List<Size>,  // The number of each patch's first leaf, and then the number of leaves.
-  tiles: List<Tile>,   // Those on and above the diagonal, column by column.
+pub type Table {
+  // The number of each patch's first leaf, and then the number of leaves.
+  pub readonly starts: List<Size>,
+  pub readonly tiles: List<Tile>,  // Those on and above the diagonal, column by column.
+}
+  claim @starts.size > 0 and are_starts(@starts)
+  claim @tiles.size == triangle(@starts.size - 1)
+
+// They rise from zero, by at most a patch's leaves at a time.
+pub spec fn are_starts(starts: [Size]) -> Bool {
+  starts.size > 0
+    and starts[0] == 0
+    and (every k in 1..starts.size { starts[k] - starts[k - 1] <= max_leaves })
+    and every k in 0..starts.size {
+      every earlier in 0..k { starts[earlier] < starts[k] }
+    }
+}
+
+// The number of tiles between so many patches.
+pub spec fn triangle(patches: Int) -> Int {
+  claim result >= 0
+
+  if patches <= 0 { 0 } else { triangle(patches - 1) + patches }
+}
+
+pub fn Table.new(take starts: List<Size>, take tiles: List<Tile>) -> Table {
+  proved require are_starts(starts), tiles.size == triangle(starts.size - 1)
+
+  claim identical(result.starts, starts) and identical(result.tiles, tiles)
+
+  Table { starts, tiles }
 }
 
 pub fn Table.patch_count(self) -> Size { @starts.size - 1 }
 
+pub fn Table.leaf_count(self) -> Size { @starts[@starts.size - 1] }
+
 pub fn Table.tile(self, row: Size, column: Size) -> read Tile {
+  require row <= column < @patch_count()
+
+  claim identical(result, @tile_at(row, column))
+
+  proof tile_is_listed(row, column, @patch_count())
   @tiles[column * (column + 1) / 2 + row]
 }
 
-// Unpacks the entry of two slots.
-pub fn Table.quanta_at(self, row: Size, column: Size) -> i128 {
-  require row < column
+// There's nothing below the diagonal.
+pub spec fn Table.tile_at(self, row: Int, column: Int) -> Tile {
+  at = triangle(column) + row
+  if 0 <= row <= column and at < @tiles.size { @tiles[at] } else { Tile {} }
+}
 
-  down = @starts.partition_point(start => start <= row / leaf_size) - 1
-  across = @starts.partition_point(start => start <= column / leaf_size) - 1
+// The number of the patch that has a leaf.
+pub spec fn patch_of(starts: [Size], leaf: Int) -> Int {
+  opaque
+
+  claim if are_starts(starts) and 0 <= leaf < starts[starts.size - 1] {
+    0 <= result < starts.size - 1 and starts[result] <= leaf < starts[result + 1]
+  }
+
+  if starts.size <= 1 { return -1 }
+  if starts[starts.size - 2] <= leaf {
+    starts.size - 2
+  } else {
+    patch_of(starts[..starts.size - 1], leaf)
+  }
+}
+
+// The exchange between two slots, in quanta. Each pair is stored once, and counts both ways.
+pub spec fn Table.quanta(self, a: Int, b: Int) -> Int { @stored(a, b) + @stored(b, a) }
+
+pub spec fn Table.stored(self, row: Int, column: Int) -> Int {
+  opaque
+
+  (down, across) = (patch_of(@starts, row / leaf_size), patch_of(@starts, column / leaf_size))
+  if not (0 <= down <= across < @starts.size - 1) { return 0 }
+  @tile_at(down, across)
+    .quanta(cell_at(row - @starts[down] * leaf_size, column - @starts[across] * leaf_size))
+}
+
+// Unpacks the exchange between two slots.
+pub fn Table.quanta_at(self, a: Size, b: Size) -> i128 {
+  require a < @leaf_count() * leaf_size, b < @leaf_count() * leaf_size
+
+  claim result == @quanta(a, b)
+
+  @stored_at(a, b) + @stored_at(b, a)
+}
+
+fn Table.stored_at(self, row: Size, column: Size) -> i128 {
+  require row < @leaf_count() * leaf_size, column < @leaf_count() * leaf_size
+
+  claim result == @stored(row, column)
+
+  (down, across) = (@patch_with(row / leaf_size), @patch_with(column / leaf_size))
+  if down > across { return 0 }
   @tile(down, across)
     .quanta_at(row - @starts[down] * leaf_size, column - @starts[across] * leaf_size)
+}
+
+fn Table.patch_with(self, leaf: Size) -> Size {
+  require leaf < @leaf_count()
+
+  claim result < @patch_count() and @starts[result] <= leaf < @starts[result + 1]
+  claim result == patch_of(@starts, leaf)
+
+  patch = @starts.partition_point(start => start <= leaf) - 1
+  proof leaf_is_in(@starts, patch, leaf)
+  patch
 }

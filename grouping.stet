@@ -16,6 +16,8 @@ pub type Grouping {
 }
   // Every surface has exactly one place in the order, and every place is in exactly one patch.
   claim is_permutation(@order, List<Size>.filled_by(@order.size, surface => surface))
+  claim every surface in 0..@order.size { @order.has(surface) }
+  claim @order.all(surface => surface < @order.size)
   claim are_cuts(@bounds, @order.size, @order.size)
 
 // They rise from zero to `size`, by at most `most` at a time.
@@ -31,13 +33,19 @@ pub fn Grouping.patch_count(self) -> Size { @bounds.size - 1 }
 
 pub fn Grouping.patch(self, number: Size) -> [Size] { @order[@bounds[number]..@bounds[number + 1]] }
 
+pub spec fn Grouping.patch_size(self, number: Int) -> Int {
+  if 0 <= number < @bounds.size - 1 { @bounds[number + 1] - @bounds[number] } else { 0 }
+}
+
+pub spec fn Grouping.fits(self, most: Int) -> Bool {
+  every number in 0..@bounds.size - 1 { @patch_size(number) <= most }
+}
+
 // Groups surfaces into patches of at most `patch_size`.
 pub fn group(positions: [Position], patch_size: Size) -> Grouping {
   require patch_size >= leaf_size, patch_size % leaf_size == 0
 
-  claim result.order.size == positions.size
-  claim every surface in 0..positions.size { result.order.has(surface) }
-  claim every k in 1..result.bounds.size { result.bounds[k] - result.bounds[k - 1] <= patch_size }
+  claim result.order.size == positions.size and result.fits(patch_size)
 
   labels = panels.labels(positions)
   var order = List<Size>.filled_by(positions.size, surface => surface)

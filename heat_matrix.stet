@@ -11,12 +11,13 @@ import parallel
 import ./allowance
 import ./breakdown
 import ./digits { Level, Levels }
-import ./format { Table, Tile, max_leaves }
+import ./format { Table, Tile, max_leaves, triangle }
 import ./grouping { Grouping, leaf_size }
 import ./packing
 import ./position { Bounds }
 import ./product { Plan }
 import ./sheet { Sheet }
+import ./slots
 import ./thermal { Scale }
 
 pub type Allowance = allowance.Allowance
@@ -55,6 +56,15 @@ pub type Operator {
   plan: Plan,
   totals: List<i128>,  // Each surface's exchange with all the others, in quanta.
 }
+  claim @slots.size == @totals.size
+  claim @slots.all(slot => slot < @table.leaf_count() * leaf_size)
+  claim are_distinct(@slots)
+
+spec fn are_distinct(homes: [Size]) -> Bool {
+  every b in 0..homes.size {
+    every a in 0..b { homes[a] != homes[b] }
+  }
+}
 
 // Packs the table whose entries `exchange` gives, as exchange areas in square meters.
 //
@@ -80,21 +90,14 @@ fn compress_in_tiles(
   if positions.find_where(at => not at.is_finite()) is some(surface) { fail :bad_position(surface) }
 
   groups = grouping.group(positions, tile_size)
-  var slots = List<Size>.filled(positions.size, 0), corners = List<(Size, Size)>()
-  var starts: List<Size> = [0]
-  for column in 0..groups.patch_count() {
-    patch = groups.patch(column)
-    for at, surface in patch { slots[surface] = starts[column] * leaf_size + at }
-    starts.push(starts[column] + patch.size.ceil_div(leaf_size))
-    for row in 0..=column { corners.push((row, column)) }
-  }
-
+  starts = slots.starts_of(groups)
+  homes = slots.assign(groups, starts)
   boxes = List.filled_by(groups.patch_count(), number => {
     leaves = groups.patch(number).chunks(leaf_size)
     leaves.map(leaf => Bounds.around(leaf.map(surface => positions[surface])))
   })
 
-  tiles = parallel.map(corners, ((row, column)) => {
+  tiles = parallel.map(corners(groups.patch_count()), ((row, column)) => {
     if allowed.suits_f32() {
       pack_tile<F32>(groups, boxes, row, column, allowed, exchange)
     } else {
@@ -102,18 +105,55 @@ fn compress_in_tiles(
     }
   })
 
-  table = Table { starts, tiles }
+  table = Table(starts, tiles)
   plan = Plan(table)
   received =
-    product.multiply(table, plan, spread_out(table, slots, List<Level>.filled(slots.size, 1)))
-  totals = slots.map(slot => received[slot / leaf_size].at(slot % leaf_size))
+    product.multiply(table, plan, spread_out(table, homes, List<Level>.filled(homes.size, 1)))
+  totals = homes.map(slot => received[slot / leaf_size].at(slot % leaf_size))
 
   // Each pair is in the totals of both its surfaces.
   if totals.sum(total => format.square_meters(total)) > 2.0 * max_exchange {
     fail :too_much_exchange
   }
 
-  Operator { slots, table, plan, totals }
+  proof homes_differ(homes, table, groups)
+  Operator { slots: homes, table, plan, totals }
+}
+
+// Returns the row and the column of each tile between so many patches.
+fn corners(patches: Size) -> List<(Size, Size)> {
+  claim result.size == triangle(patches)
+  claim result.all(((row, column)) => row <= column < patches)
+  claim every column in 0..patches { has_column(result, column, column + 1) }
+
+  var found = List<(Size, Size)>()
+  for column in 0..patches {
+    invariant found.size == triangle(column)
+    invariant every done in 0..column { has_column(found, done, done + 1) }
+
+    for row in 0..column + 1 {
+      invariant found.size == triangle(column) + row and has_column(found, column, row)
+      invariant every done in 0..column { has_column(found, done, done + 1) }
+
+      found.push((row, column))
+    }
+  }
+
+  found
+}
+
+spec fn has_column(corners: [(Size, Size)], column: Int, rows: Int) -> Bool {
+  triangle(column) + rows <= corners.size and every row in 0..rows {
+    corners[triangle(column) + row].0 == row and corners[triangle(column) + row].1 == column
+  }
+}
+
+proof fn homes_differ(homes: [Size], table: Table, groups: Grouping) {
+  require slots.suits(table.starts, groups)
+  require every surface, slot in homes { slots.is_home(slot, surface, table.starts, groups) }
+
+  claim homes.all(slot => slot < table.leaf_count() * leaf_size)
+  claim are_distinct(homes)
 }
 
 // Asks for the exchanges between two patches, and packs them. `boxes` is around each of their
@@ -135,9 +175,9 @@ fn pack_tile<T: Float + Ordered>(
 }
 
 // Puts each surface's level in its slot, and zero in the padding.
-fn spread_out(table: Table, slots: [Size], by_surface: [Level]) -> List<Levels> {
-  var levels = List<Levels>.filled(table.starts[table.patch_count()], [0; leaf_size])
-  for surface, slot in slots {
+fn spread_out(table: Table, homes: [Size], by_surface: [Level]) -> List<Levels> {
+  var levels = List<Levels>.filled(table.leaf_count(), [0; leaf_size])
+  for surface, slot in homes {
     levels[slot / leaf_size][slot % leaf_size] = by_surface[surface]
   }
 
@@ -151,17 +191,13 @@ pub fn Operator.surface_count(self) -> Size { @slots.size }
 pub fn Operator.exchange(self, a: Size, b: Size) -> F64 {
   require a < @surface_count(), b < @surface_count()
 
-  format.square_meters(@quanta_at(min(@slots[a], @slots[b]), max(@slots[a], @slots[b])))
+  format.square_meters(@table.quanta_at(@slots[a], @slots[b]))
 }
 
 pub proof fn exchange_is_symmetric(operator: Operator, a: Size, b: Size) {
   require a < operator.surface_count(), b < operator.surface_count()
 
   claim identical(operator.exchange(a, b), operator.exchange(b, a))
-}
-
-fn Operator.quanta_at(self, row: Size, column: Size) -> i128 {
-  if row < column { @table.quanta_at(row, column) } else { 0 }
 }
 
 // Returns the heat that each surface gains, in nanowatts, given each one's temperature in kelvins.

@@ -31,7 +31,7 @@ fn fast_multiply(table: Table, levels: [Levels]) -> List<i128> {
 fn table_of(patches: Size, leaves: Size, tile: fn(Int) -> Tile) -> Table {
   var tiles = List.filled_by(patches * (patches + 1) / 2, tile)
   for edit each_tile in tiles { prepare(edit each_tile) }
-  Table { starts: List<Size>.filled_by(patches + 1, patch => patch * leaves), tiles }
+  Table(List<Size>.filled_by(patches + 1, patch => patch * leaves), tiles)
 }
 
 fn add_any_entries(edit layer: Layer, edit rng: random.Rng) {

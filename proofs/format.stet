@@ -11,3 +11,21 @@ proof fn union_has_both(a: Leaves, b: Leaves) {
 
   claim b & ~(a | b) == 0
 }
+
+pub proof fn tile_is_listed(row: Int, column: Int, patches: Int) {
+  require 0 <= row <= column < patches
+
+  claim triangle(column) == column * (column + 1) / 2
+  claim triangle(column) + row < triangle(patches)
+
+  prove every n in 0..column + 1 { 2 * triangle(n) == n * (n + 1) }
+  prove every n in column + 1..patches + 1 { triangle(column) + column < triangle(n) }
+}
+
+pub proof fn leaf_is_in(starts: [Size], patch: Int, leaf: Int) {
+  require are_starts(starts),
+    0 <= patch < starts.size - 1,
+    starts[patch] <= leaf < starts[patch + 1]
+
+  claim patch_of(starts, leaf) == patch and leaf < starts[starts.size - 1]
+}
