@@ -16,30 +16,104 @@ pub data Extent { low: F64, high: F64 }
 
 type Spot { extent: Extent = Extent { low: 0.0, high: 0.0 }, at: Size = 0 }
 
+pub type LeafCount = Int where 0 < it <= max_leaves
+
 // The entries are rounded to T, but their extents are exact.
 pub type Sheet<T: Float + Ordered> {
-  pub readonly rows: Size,  // In leaves.
-  pub readonly columns: Size,
-  spots: List<Spot>,      // One for each leaf against each other, row by row.
-  leaves: List<Leaf<T>>,  // A leaf of zeros, and then all the others.
+  pub readonly rows: LeafCount,
+  pub readonly columns: LeafCount,
+  spots: List<[Spot; max_leaves]>,  // One for each leaf against each other, row by row.
+  leaves: List<Leaf<T>>,            // A leaf of zeros, and then all the others.
+}
+  claim @spots.size == @rows and @leaves.size > 0 and is_zero(@leaves[0])
+  claim every row in 0..@rows {
+    every column in 0..max_leaves { @spots[row][column].at < @leaves.size }
+  }
+
+pub spec fn is_zero<T: Float + Ordered>(leaf: Leaf<T>) -> Bool {
+  every i in 0..leaf_size {
+    every j in 0..leaf_size { F64(leaf[i][j]) == 0.0 }
+  }
 }
 
 pub inline fn Sheet.extent(self, row: LeafNumber, column: LeafNumber) -> Extent {
-  @spots[row * @columns + column].extent
+  @spots[row][column].extent
 }
 
 pub inline fn Sheet.leaf(self, row: LeafNumber, column: LeafNumber) -> read Leaf<T> {
-  @leaves[@spots[row * @columns + column].at]
+  @leaves[@spots[row][column].at]
+}
+
+pub spec fn Sheet.leaf_at(self, row: Int, column: Int) -> Leaf<T> {
+  @leaves[if 0 <= row < @rows and 0 <= column < max_leaves { @spots[row][column].at } else { 0 }]
+}
+
+pub inline fn Sheet.is_blank(self, row: LeafNumber, column: LeafNumber) -> Bool {
+  claim if result { is_zero(@leaf_at(row, column)) }
+
+  @spots[row][column].at == 0
 }
 
 pub inline fn Sheet.prefetch(self, row: LeafNumber, column: LeafNumber) {
-  @leaves.prefetch(@spots[row * @columns + column].at)
+  @leaves.prefetch(@spots[row][column].at)
 }
 
 pub fn Sheet.peak(self) -> F64 {
   var peak = 0.0
-  for spot in @spots { peak = max(peak, spot.extent.high) }
+  for line in @spots {
+    for spot in line[..@columns] { peak = max(peak, spot.extent.high) }
+  }
+
   peak
+}
+
+// The exchange between two surfaces, which is asked for with the lower number first.
+pub spec fn between(a: Int, b: Int, exchange: pure fn(Int, Int) -> F64) -> F64 {
+  answer(min(a, b), max(a, b), exchange)
+}
+
+// What a closure returns, or NaN if it doesn't return.
+pub spec fn answer(a: Int, b: Int, exchange: pure fn(Int, Int) -> F64) -> F64 {
+  opaque
+
+  if not (0 <= a <= 1 << 56 and 0 <= b <= 1 << 56) { return F64.nan() }
+  call(a, b, exchange) else F64.nan()
+}
+
+// To a proof, an optional result is none if the call doesn't return.
+fn call(a: Int, b: Int, exchange: pure fn(Int, Int) -> F64) -> F64? { exchange(a, b) }
+
+// What a sheet is read from.
+pub spec data Source { rows: [Size], columns: [Size], is_on_diagonal: Bool, limit: F64 }
+
+// The true table's entry at a row and a column of the sheet.
+pub spec fn Source.entry(self, row: Int, column: Int, exchange: pure fn(Int, Int) -> F64) -> F64 {
+  if not (0 <= row < @rows.size and 0 <= column < @columns.size) { return 0.0 }
+  if @is_on_diagonal and row >= column { return 0.0 }
+  between(@rows[row], @columns[column], exchange)
+}
+
+// An exchange is from 0 to the limit, and `held` is it rounded to T.
+pub spec fn holds<T: Float + Ordered>(held: T, exact: F64, limit: F64) -> Bool {
+  0.0 <= exact <= limit and F64(held) == F64(T(exact))
+}
+
+// A leaf holds the true table's entries, apart from its padding.
+pub spec fn Source.is_in<T: Float + Ordered>(
+  self,
+  leaf: Leaf<T>,
+  row: Int,
+  column: Int,
+  exchange: pure fn(Int, Int) -> F64,
+) -> Bool {
+  opaque
+
+  (top, left) = (row * leaf_size, column * leaf_size)
+  every i in 0..min(leaf_size, @rows.size - top) {
+    every j in 0..min(leaf_size, @columns.size - left) {
+      holds(leaf[i][j], @entry(top + i, left + j, exchange), @limit)
+    }
+  }
 }
 
 // An exchange that isn't from 0 to the limit, between surfaces `a < b`.
@@ -47,7 +121,8 @@ pub data BadEntry { a: Size, b: Size }
 
 // A leaf of rows is read against this many columns at a time, which keeps their entries and the
 // caller's data for them in the fastest cache.
-const span = 8 * leaf_size
+const strip_leaves = 8
+const span = strip_leaves * leaf_size
 type Strip = [[F64; span]; leaf_size]
 
 // Asks for the exchanges between two patches. In a patch against itself, everything on or below
@@ -60,39 +135,118 @@ pub fn Sheet.read(
   exchange: pure fn(Int, Int) -> F64,
 ) -> Sheet<T> fails BadEntry {
   require 0 < rows.size <= max_leaves * leaf_size, 0 < columns.size <= max_leaves * leaf_size
+  require limit >= 0.0, not is_on_diagonal or rows.size == columns.size
 
-  (height, width) = (rows.size.ceil_div(leaf_size), columns.size.ceil_div(leaf_size))
-  var sheet = Sheet<T> {
-    rows: height,
-    columns: width,
-    spots: List.filled(height * width, Spot {}),
-    leaves: [],
+  spec source = Source { rows, columns, is_on_diagonal, limit }
+
+  claim if succeeds {
+    result.rows == rows.size.ceil_div(leaf_size)
+      and result.columns == columns.size.ceil_div(leaf_size)
   }
 
-  sheet.leaves.reserve_exact(height * width + 1)
-  sheet.leaves.push([[T(0); leaf_size]; leaf_size])
+  claim if succeeds { result.is_read(source, result.columns, 0, exchange) }
 
-  var strip = [[0.0; span]; leaf_size]
-  for left in 0..columns.size by span {
+  (height, width) = (rows.size.ceil_div(leaf_size), columns.size.ceil_div(leaf_size))
+  var sheet = Sheet<T>.blank(height, width), strip = [[0.0; span]; leaf_size]
+  prove sheet.is_read(source, 0, 0, exchange)
+  for band in 0..width.ceil_div(strip_leaves) {
+    invariant sheet.rows == height and sheet.columns == width
+    invariant sheet.is_read(source, band * strip_leaves, 0, exchange)
+
+    (first, left) = (band * strip_leaves, band * span)
     across = columns[left..].first_items(span)
-    (lowest, highest) = (across.min() else 0, across.max() else 0)
-    for top in 0..if is_on_diagonal { left + across.size } else { rows.size } by leaf_size {
+    (count, range) = (across.size.ceil_div(leaf_size), range_of(across))
+    for row in 0..if is_on_diagonal { first + count } else { height } {
+      invariant sheet.rows == height and sheet.columns == width
+      invariant sheet.is_read(source, first, row, exchange)
+
+      top = row * leaf_size
       down = rows[top..].first_items(leaf_size)
       if is_on_diagonal and top >= left {
         ask_above_diagonal(down, across, top - left, edit strip, exchange)
+        prove source.is_asked(strip, top, left, exchange)
       } else {
-        ask(down, across, lowest, highest, edit strip, exchange)
+        ask(down, across, range.0, range.1, edit strip, exchange)
+        prove source.is_asked(strip, top, left, exchange)
       }
 
       pad(edit strip, down.size, across.size)
-      first = top / leaf_size * width + left / leaf_size
-      if not sheet.keep(strip, first, across.size.ceil_div(leaf_size), limit) {
+      prove source.is_asked(strip, top, left, exchange)
+      if not sheet.keep(strip, LeafNumber(row), first, count, limit) {
         fail first_bad(strip, down, across, limit)
+      }
+
+      prove every column in first..first + count {
+        source.is_in(sheet.leaf_at(row, column), row, column, exchange)
       }
     }
   }
 
   sheet
+}
+
+// The sheet has its entries in the columns of leaves before `first`, in so many rows of the strip
+// that starts there, and below any diagonal.
+pub spec fn Sheet.is_read(
+  self,
+  source: Source,
+  first: Int,
+  rows: Int,
+  exchange: pure fn(Int, Int) -> F64,
+) -> Bool {
+  every row in 0..@rows {
+    every column in 0..@columns {
+      if column < first
+          or (column < first + strip_leaves and row < rows)
+          or (source.is_on_diagonal and column < row) {
+        source.is_in(@leaf_at(row, column), row, column, exchange)
+      }
+    }
+  }
+}
+
+// A strip has the true table's entries from a row and a column on.
+spec fn Source.is_asked(
+  self,
+  strip: Strip,
+  top: Int,
+  left: Int,
+  exchange: pure fn(Int, Int) -> F64,
+) -> Bool {
+  every i in 0..min(leaf_size, @rows.size - top) {
+    every k in 0..min(span, @columns.size - left) {
+      identical(strip[i][k], @entry(top + i, left + k, exchange))
+    }
+  }
+}
+
+fn range_of(surfaces: [Size]) -> (Size, Size) {
+  claim surfaces.all(surface => result.0 <= surface <= result.1)
+
+  (surfaces.min() else 0, surfaces.max() else 0)
+}
+
+fn Sheet.blank(rows: LeafCount, columns: LeafCount) -> Sheet<T> {
+  claim result.rows == rows and result.columns == columns
+  claim every row in 0..rows {
+    every column in 0..columns { is_zero(result.leaf_at(row, column)) }
+  }
+
+  var leaves = List<Leaf<T>>()
+  leaves.reserve_exact(rows * columns + 1)
+  leaves.push([[T(0); leaf_size]; leaf_size])
+  Sheet { rows, columns, spots: List.filled(rows, [Spot {}; max_leaves]), leaves }
+}
+
+// A line starts with the exchanges between one surface and some others.
+spec fn has_answers(
+  line: [F64],
+  from: Size,
+  others: [Size],
+  exchange: pure fn(Int, Int) -> F64,
+) -> Bool {
+  others.size <= line.size
+    and every k, other in others { identical(line[k], between(from, other, exchange)) }
 }
 
 // Most of a table's time is spent here, in the caller's closure. The compiler can often turn a loop
@@ -107,16 +261,26 @@ fn ask(
   exchange: pure fn(Int, Int) -> F64,
 ) {
   require down.size <= leaf_size, across.size <= span
+  proved require across.all(other => lowest <= other <= highest)
 
-  for top in 0..down.size by 4 {
+  claim every i, from in down { has_answers(strip[i], from, across, exchange) }
+
+  for group in 0..down.size.ceil_div(4) {
+    invariant every i in 0..min(4 * group, down.size) {
+      has_answers(strip[i], down[i], across, exchange)
+    }
+
+    top = 4 * group
     four = down[top..].first_items(4)
     edit lines = strip[top..top + 4]
     if four.size == 4 and four.all(from => from > highest) {
-      ask_four(four, across, edit lines, (from, other) => exchange(other, from))
+      ask_four(four, across, true, edit lines, exchange)
     } else if four.size == 4 and four.all(from => from < lowest) {
-      ask_four(four, across, edit lines, (from, other) => exchange(from, other))
+      ask_four(four, across, false, edit lines, exchange)
     } else {
       for i, from in four {
+        invariant every done in 0..i { has_answers(lines[done], four[done], across, exchange) }
+
         ask_one(from, across, edit lines[i][..across.size], exchange)
       }
     }
@@ -128,22 +292,34 @@ fn ask(
 inline fn ask_four(
   four: [Size],
   others: [Size],
+  is_turned: Bool,
   edit lines: [[F64; span]],
   exchange: pure fn(Int, Int) -> F64,
 ) {
   require four.size == 4, lines.size == 4, others.size <= span
 
+  claim every i in 0..4 {
+    every k, other in others {
+      identical(
+        lines[i][k],
+        if is_turned { answer(other, four[i], exchange) } else { answer(four[i], other, exchange) },
+      )
+    }
+  }
+
   (first, second, third, fourth) = (four[0], four[1], four[2], four[3])
   for k, other in others {
-    lines[0][k] = exchange(first, other)
-    lines[1][k] = exchange(second, other)
-    lines[2][k] = exchange(third, other)
-    lines[3][k] = exchange(fourth, other)
+    lines[0][k] = if is_turned { exchange(other, first) } else { exchange(first, other) }
+    lines[1][k] = if is_turned { exchange(other, second) } else { exchange(second, other) }
+    lines[2][k] = if is_turned { exchange(other, third) } else { exchange(third, other) }
+    lines[3][k] = if is_turned { exchange(other, fourth) } else { exchange(fourth, other) }
   }
 }
 
 fn ask_one(from: Size, others: [Size], edit line: [F64], exchange: pure fn(Int, Int) -> F64) {
   require line.size == others.size
+
+  claim has_answers(line, from, others, exchange)
 
   for k, other in others { line[k] = exchange(min(from, other), max(from, other)) }
 }
@@ -156,7 +332,27 @@ fn ask_above_diagonal(
   edit strip: Strip,
   exchange: pure fn(Int, Int) -> F64,
 ) {
+  require down.size <= leaf_size, offset + down.size <= across.size <= span
+
+  claim every i in 0..down.size {
+    every k in 0..across.size {
+      identical(
+        strip[i][k],
+        if k <= offset + i { 0.0 } else { between(down[i], across[k], exchange) },
+      )
+    }
+  }
+
   for i, from in down {
+    invariant every done in 0..i {
+      every k in 0..across.size {
+        identical(
+          strip[done][k],
+          if k <= offset + done { 0.0 } else { between(down[done], across[k], exchange) },
+        )
+      }
+    }
+
     skipped = offset + i + 1
     strip[i][..skipped].fill(0.0)
     ask_one(from, across[skipped..], edit strip[i][skipped..across.size], exchange)
@@ -164,51 +360,136 @@ fn ask_above_diagonal(
 }
 
 fn pad(edit strip: Strip, rows: Size, columns: Size) {
+  require 0 < rows <= leaf_size, 0 < columns <= span
+
+  claim every i in 0..rows {
+    every k in 0..columns { identical(strip[i][k], (old strip)[i][k]) }
+  }
+
   if columns % leaf_size != 0 {
-    for edit line in strip {
-      line[columns..columns.round_up(leaf_size)].fill(line[columns - 1])
+    for row in 0..rows {
+      invariant every i in 0..rows {
+        every k in 0..columns { identical(strip[i][k], (old strip)[i][k]) }
+      }
+
+      last = strip[row][columns - 1]
+      strip[row][columns..columns.round_up(leaf_size)].fill(last)
     }
   }
 
   for row in rows..leaf_size { strip[row] = strip[rows - 1] }
 }
 
-// Stores a strip's first leaves, in the spots from `first` on. Returns false at a bad entry.
-simd fn Sheet.keep(edit self, strip: Strip, first: Size, count: Size, limit: F64) -> Bool {
-  require count <= span / leaf_size
+// A leaf holds one of a strip's, which starts at `left`.
+spec fn is_kept<T: Float + Ordered>(leaf: Leaf<T>, strip: Strip, left: Int, limit: F64) -> Bool {
+  0 <= left <= span - leaf_size and every i in 0..leaf_size {
+    every k in 0..leaf_size { holds(leaf[i][k], strip[i][left + k], limit) }
+  }
+}
+
+// Stores a strip's first leaves, in a row's spots from `first` on. Returns false at a bad entry.
+simd fn Sheet.keep(
+  edit self,
+  strip: Strip,
+  row: LeafNumber,
+  first: Size,
+  count: Size,
+  limit: F64,
+) -> Bool {
+  require row < @rows, count <= strip_leaves, first + count <= max_leaves
+  proved require limit >= 0.0
+
+  claim @rows == old @rows and @columns == old @columns
+  claim if result {
+    every column in first..first + count {
+      is_kept(@leaf_at(row, column), strip, (column - first) * leaf_size, limit)
+    }
+  }
+
+  claim every other in 0..@rows {
+    every column in 0..max_leaves {
+      (other == row and first <= column < first + count)
+        or identical(@leaf_at(other, column), (old self).leaf_at(other, column))
+    }
+  }
 
   for number in 0..count {
-    left = number * leaf_size
-    var lows = [F64.infinity(); leaf_size], highs = [0.0; leaf_size], sums = [0.0; leaf_size]
-    for i in 0..leaf_size {
-      for k in 0..leaf_size {
-        value = strip[i][left + k]
-        lows[k] = if value < lows[k] { value } else { lows[k] }
-        highs[k] = if value > highs[k] { value } else { highs[k] }
-        sums[k] += value
+    invariant every column in first..first + number {
+      is_kept(@leaf_at(row, column), strip, (column - first) * leaf_size, limit)
+    }
+
+    invariant every other in 0..@rows {
+      every column in 0..max_leaves {
+        (other == row and first <= column < first + count)
+          or identical(@leaf_at(other, column), (old self).leaf_at(other, column))
       }
     }
 
-    // Only the sums notice an entry that isn't a number.
-    var bad = 0
-    for k in 0..leaf_size {
-      bad += Int((lows[k] < 0.0) | (highs[k] > limit) | (sums[k] != sums[k]))
+    left = number * leaf_size
+    extent = extent_of(strip, left, limit) else return false
+    if extent.high == 0.0 {
+      @spots[row][first + number] = Spot {}
+      continue
     }
 
-    if bad > 0 { return false }
-
-    high = largest(highs)
-    if high == 0.0 { continue }
     var leaf = [[T(0); leaf_size]; leaf_size]
     for i in 0..leaf_size {
       for k in 0..leaf_size { leaf[i][k] = T(strip[i][left + k]) }
     }
 
-    @spots[first + number] = Spot { extent: Extent { low: smallest(lows), high }, at: @leaves.size }
+    prove is_kept(leaf, strip, left, limit)
+    @spots[row][first + number] = Spot { extent, at: @leaves.size }
     @leaves.push(leaf)
   }
 
   true
+}
+
+// Returns the extent of one of a strip's leaves, or none if it has a bad entry.
+inline fn extent_of(strip: Strip, left: Size, limit: F64) -> Extent? {
+  require left <= span - leaf_size
+  proved require limit >= 0.0
+
+  claim if result is some(extent) {
+    every i in 0..leaf_size {
+      every k in 0..leaf_size {
+        0.0 <= strip[i][left + k] <= limit and strip[i][left + k] <= extent.high
+      }
+    }
+  }
+
+  var lows = [F64.infinity(); leaf_size], highs = [0.0; leaf_size], sums = [0.0; leaf_size]
+  for i in 0..leaf_size {
+    invariant every k in 0..leaf_size { not lows[k].is_nan() and not highs[k].is_nan() }
+    invariant every done in 0..i {
+      every k in 0..leaf_size {
+        sums[k].is_nan() or lows[k] <= strip[done][left + k] <= highs[k]
+      }
+    }
+
+    for k in 0..leaf_size {
+      value = strip[i][left + k]
+      lows[k] = if value < lows[k] { value } else { lows[k] }
+      highs[k] = if value > highs[k] { value } else { highs[k] }
+      sums[k] += value
+    }
+  }
+
+  // Only the sums notice an entry that isn't a number.
+  var bad = 0
+  for k in 0..leaf_size {
+    invariant bad >= 0
+    invariant if bad == 0 {
+      every done in 0..k {
+        lows[done] >= 0.0 and highs[done] <= limit and not sums[done].is_nan()
+      }
+    }
+
+    bad += Int((lows[k] < 0.0) | (highs[k] > limit) | (sums[k] != sums[k]))
+  }
+
+  if bad > 0 { return none }
+  Extent { low: smallest(lows), high: largest(highs) }
 }
 
 fn first_bad(strip: Strip, down: [Size], across: [Size], limit: F64) -> BadEntry {
@@ -224,6 +505,8 @@ fn first_bad(strip: Strip, down: [Size], across: [Size], limit: F64) -> BadEntry
 }
 
 pub inline fn largest<T: Float + Ordered>(line: Line<T>) -> T {
+  claim if line.all(item => item == item) { line.all(item => item <= result) }
+
   var peaks = line
   for round in 0..4 {
     var others = [T(0); leaf_size]
