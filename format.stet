@@ -60,12 +60,36 @@ pub type Shift = Int where 0 <= it < 96
 // Returns the size of a unit in square meters.
 pub fn unit_of(shift: Shift) -> F64 { F64(1).ldexp(shift + quantum_exponent) }
 
-pub fn square_meters(quanta: i128) -> F64 { F64(quanta) * unit_of(0) }
+// Every packed entry is less than this, which is about 33 km².
+pub const max_quanta: i128 = 1 << 97
+
+// Quanta are converted in two parts, which floats hold exactly, so only their sum is rounded.
+pub const low_bits = 48
+const low_unit = 1.0 / 4722366482869645213696.0
+const high_unit = 1.0 / 16777216.0
+
+pub fn square_meters(quanta: i128) -> F64 {
+  require 0 <= quanta <= 2 * max_quanta
+
+  joined(Int(quanta >> low_bits), Int(quanta & ((1 << low_bits) - 1)))
+}
+
+pub inline fn joined(high: Int, low: Int) -> F64 {
+  F64(high).mul_add(high_unit, F64(low) * low_unit)
+}
 
 pub const max_weight = 32_767
 
 // Which leaf against which a block of entries covers, and how many units each of its codes counts.
 pub data Place { row: LeafNumber, column: LeafNumber, weight: u16 where it <= max_weight }
+
+pub inline fn Place.columns_in(self, row: LeafNumber) -> Leaves {
+  claim every column in 0..max_leaves {
+    has_bit(result, column) == (@row == row and @column == column)
+  }
+
+  if @row == row { only(@column) } else { 0 }
+}
 
 // A code for each entry of one leaf against another.
 pub type ByteCodes = [[u8; 64]; 4]
@@ -91,6 +115,10 @@ pub inline fn pack_words(words: Words) -> WordCodes {
 }
 
 pub inline fn unpack_words(codes: WordCodes) -> Words {
+  claim every i in 0..leaf_size {
+    every j in 0..leaf_size { result[i / 2][2 * j + i % 2] == word_code(codes, i, j) }
+  }
+
   var words = [[u16(0); 32]; 8]
   for at in 0..6 {
     for k in 0..32 { words[at][k] = codes[at][k] & max_word }
@@ -119,8 +147,36 @@ pub inline fn part_of(parts: Parts, surface: Int) -> u8 {
 pub data ShadedCodes { masks: [u64; 4], turned_masks: [u64; 4], rows: Parts, columns: Parts }
 
 pub inline fn ShadedCodes.code(self, row: Lane, column: Lane) -> u8 {
-  if (@masks[row / 4] >> (4 * column + row % 4)) & 1 == 0 { return 0 }
-  part_of(@rows, row) +% part_of(@columns, column)
+  shaded_code(@masks, @rows, @columns, row, column)
+}
+
+pub inline fn shaded_code(masks: [u64; 4], lines: Parts, lanes: Parts, i: Lane, j: Lane) -> u8 {
+  if (masks[i / 4] >> (4 * j + i % 4)) & 1 == 0 { return 0 }
+  part_of(lines, i) +% part_of(lanes, j)
+}
+
+// Unpacks all of a shaded leaf's codes.
+pub inline fn shade(masks: [u64; 4], lines: Parts, lanes: Parts) -> ByteCodes {
+  claim every i in 0..leaf_size {
+    every j in 0..leaf_size {
+      byte_code(result, i, j) == shaded_code(masks, lines, lanes, i, j)
+    }
+  }
+
+  var bytes = [u8(0); leaf_size], across = [u8(0); 64], codes = [[u8(0); 64]; 4]
+  for k in 0..leaf_size { bytes[k] = part_of(lanes, k) }
+  for k in 0..64 { across[k] = bytes[k / 4] }
+  for q in 0..4 {
+    words = [lines[q]; leaf_size]
+    var down = [u8(0); 64]
+    for k in 0..64 { down[k] = u8.wrap(words[k / 4] >> (8 * (k % 4))) }
+    mask = masks[q]
+    for k in 0..64 {
+      codes[q][k] = if (mask >> k) & 1 != 0 { down[k] +% across[k] } else { 0 }
+    }
+  }
+
+  codes
 }
 
 // Patterns that cover some row leaves against some column leaves. A pattern is a weight, a code for
@@ -140,6 +196,11 @@ pub data Block {
 // A block that needs more planes than this usually packs smaller once it is split.
 pub const max_quads = 8
 pub type QuadCount = u32 where it <= max_quads
+
+// A pattern's weight times any of its codes fits in an i32.
+pub inline fn max_pattern_weight(is_wide: Bool) -> u32 {
+  if is_wide { 65_000 } else { 16_000_000 }
+}
 
 // The codes of one leaf in one quad: four for its first surface, then four for the next, and so on.
 pub type Quad = [i8; 64]
@@ -196,6 +257,16 @@ pub type Layer {
   claim @blocks.all(block => block.rows & ~@rows == 0 and block.columns & ~@columns == 0)
   claim @blocks.all(block => block.first_weight + 4 * block.quads <= @weights.size)
   claim @blocks.all(block => block.first_quad + block.size() <= @quads.size)
+
+pub spec fn Layer.has_room_for(self, block: Block) -> Bool {
+  block.first_weight + 4 * block.quads <= @weights.size
+    and block.first_quad + block.size() <= @quads.size
+}
+
+// Says whether the layer's blocks are all inside a tile of so many leaves.
+pub fn Layer.fits(self, rows: Size, columns: Size) -> Bool {
+  max_leaves - @rows.leading_zeros() <= rows and max_leaves - @columns.leading_zeros() <= columns
+}
 
 pub spec fn Place.is_in(self, rows: Leaves, columns: Leaves) -> Bool {
   has_bit(rows, @row) and has_bit(columns, @column)
@@ -276,10 +347,12 @@ pub inline fn Layer.count(self, kind: Kind) -> Size {
 
 // What the packed form means. The claims on `exchange`, on the check of a packed tile and on the
 // product are all in these terms.
-pub spec fn Tile.quanta(self, cell: Cell) -> Int {
+pub spec fn Tile.quanta(self, cell: Cell) -> Int { quanta_of(@layers, cell) }
+
+pub spec fn quanta_of(layers: [Layer], cell: Cell) -> Int {
   opaque
 
-  @layers.sum(layer => layer.units(cell) * (1 << layer.shift))
+  layers.sum(layer => layer.units(cell) * (1 << layer.shift))
 }
 
 pub spec fn Layer.units(self, cell: Cell) -> Int {

@@ -112,7 +112,7 @@ fn compress_in_tiles(
   totals = homes.map(slot => received[slot / leaf_size].at(slot % leaf_size))
 
   // Each pair is in the totals of both its surfaces.
-  if totals.sum(total => format.square_meters(total)) > 2.0 * max_exchange {
+  if totals.sum(total => F64(total)) * format.square_meters(1) > 2.0 * max_exchange {
     fail :too_much_exchange
   }
 

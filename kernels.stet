@@ -6,8 +6,8 @@
 
 import ./digits { Digits, word_of }
 import ./format {
-  Block, ByteCodes, Layer, Leaves, Parts, Place, Quad, ShadedCodes, WordCodes, max_leaves,
-  max_quads, members, part_of,
+  Block, ByteCodes, Layer, Leaves, Place, Quad, ShadedCodes, WordCodes, max_leaves, max_quads,
+  members, shade,
 }
 import ./grouping { leaf_size }
 
@@ -143,23 +143,6 @@ simd fn add_shaded(
     add_digits(edit to_columns[place.column], from_rows, i32(place.weight))
     add_digits(edit to_rows[place.row], from_columns, i32(place.weight))
   }
-}
-
-inline fn shade(masks: [u64; 4], lines: Parts, lanes: Parts) -> ByteCodes {
-  var bytes = [u8(0); leaf_size], across = [u8(0); 64], codes = [[u8(0); 64]; 4]
-  for k in 0..leaf_size { bytes[k] = part_of(lanes, k) }
-  for k in 0..64 { across[k] = bytes[k / 4] }
-  for q in 0..4 {
-    words = [lines[q]; leaf_size]
-    var down = [u8(0); 64]
-    for k in 0..64 { down[k] = u8.wrap(words[k / 4] >> (8 * (k % 4))) }
-    mask = masks[q]
-    for k in 0..64 {
-      codes[q][k] = if (mask >> k) & 1 != 0 { down[k] +% across[k] } else { 0 }
-    }
-  }
-
-  codes
 }
 
 // Returns the sums of a leaf's columns, for each digit of its rows' levels.

@@ -1,9 +1,10 @@
 // Decides how each part of a tile is stored.
 
 import ./allowance { Allowance, Check }
+import ./audit
 import ./cover { Marks, Region }
 import ./entries
-import ./format { LeafNumber, Tile, max_leaves, members, only }
+import ./format { Layer, LeafNumber, Tile, max_leaves, members, only }
 import ./grouping { leaf_size }
 import ./ladder { Ladder }
 import ./patterns
@@ -33,9 +34,39 @@ pub fn pack<T: Float + Ordered>(
   require allowance.is_valid(), rows.size == sheet.rows, columns.size == sheet.columns
 
   claim terminates
+  claim result.layers.all(layer => layer.fits(sheet.rows, sheet.columns))
+  claim every row in 0..sheet.rows {
+    every column in 0..sheet.columns {
+      audit.is_good(
+        result.layers,
+        row,
+        column,
+        sheet.leaf_at(row, column),
+        allowance.for_copies<T>(),
+      )
+    }
+  }
+
+  var layers = propose(sheet, rows, columns, allowance)
+  layers.sort_by(layer => -layer.shift)
+  if not audit.passes(layers, sheet, allowance.for_copies<T>()) {
+    panic("what passed its check reads back within the allowance")
+  }
+
+  endings = product.endings_for(layers)
+  Tile { layers, endings }
+}
+
+fn propose<T: Float + Ordered>(
+  sheet: Sheet<T>,
+  rows: [Bounds],
+  columns: [Bounds],
+  allowance: Allowance,
+) -> List<Layer> {
+  require rows.size == sheet.rows, columns.size == sheet.columns
 
   peak = sheet.peak()
-  if allowance.accepts(peak, 0.0) { return Tile {} }
+  if allowance.accepts(peak, 0.0) { return [] }
 
   var unpacked: Marks = [0; max_leaves]
   var distant: Marks = [0; max_leaves]
@@ -71,11 +102,10 @@ pub fn pack<T: Float + Ordered>(
   packer.cover(smooth)
   packer.cover(regular)
   packer.add_leaves()
-  var tile = take packer.tile
-  tile.layers.shrink_to_fit()
-  for edit layer in tile.layers { layer.finish() }
-  product.prepare(edit tile)
-  tile
+  var layers = take packer.tile.layers
+  layers.shrink_to_fit()
+  for edit layer in layers { layer.finish() }
+  layers
 }
 
 // Returns a number that no row or column of the marked leaves adds up to more than.

@@ -257,7 +257,8 @@ simd fn Fit.add_pattern(
 
   width: Width = if size / (2.0 * max_code(1)) <= rounding_share * @tightest { 1 } else { 2 }
   units = size / @unit
-  weight = (units / (max_code(width) * max_code(width))).ceil().to_int(1, Int(u32.max_value()))
+  weight = (units / (max_code(width) * max_code(width))).ceil()
+      .to_int(1, Int(format.max_pattern_weight(width == 2)))
     else return false
   top_code = (units / F64(weight)).sqrt()
   step = F64(weight) * @unit

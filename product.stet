@@ -2,7 +2,7 @@
 
 import parallel
 import ./digits { Digits, Level, Levels, max_level }
-import ./format { Ending, Layer, Leaves, Table, Tile, max_leaves, members }
+import ./format { Ending, Layer, Leaves, Table, max_leaves, members }
 import ./grouping { leaf_size }
 import ./kernels { PatchSums }
 import ./sums { Sums }
@@ -185,23 +185,23 @@ simd fn raise(edit sums: PatchSums, leaves: Leaves, bits: Int) {
 // The most units that a surface's exchanges can add up to, if their product is to fit in 64 bits.
 const max_total = Int(u64.max_value() / max_level)
 
-// Puts a tile's layers in order, and chooses the quickest ending for each that keeps its sums
-// exact.
-pub fn prepare(edit tile: Tile) {
-  tile.layers.sort_by(layer => -layer.shift)
-  tile.endings = List.filled(tile.layers.size, Ending.once)
-  var total = 0
-  for at in 0..tile.layers.size {
-    own = largest_total(tile.layers[at])
-    tile.endings[at] = if own <= max_total { :once } else { :in_halves }
-    bits = if at > 0 { tile.layers[at - 1].shift - tile.layers[at].shift } else { 64 }
-    if bits < 64 and own <= max_total and total <= (max_total - own) >> bits {
-      tile.endings[at - 1] = :carried(u32(bits))
+// Chooses the quickest ending for each of a tile's layers that keeps its sums exact. Sums can only
+// be carried into a finer unit, so it's best if the coarsest layer comes first.
+pub fn endings_for(layers: [Layer]) -> List<Ending> {
+  var endings = List.filled(layers.size, Ending.once), total = 0
+  for at, layer in layers {
+    own = largest_total(layer)
+    endings[at] = if own <= max_total { :once } else { :in_halves }
+    bits = if at > 0 { layers[at - 1].shift - layer.shift } else { 64 }
+    if 0 <= bits < 64 and own <= max_total and total <= (max_total - own) >> bits {
+      endings[at - 1] = :carried(u32(bits))
       total = (total << bits) + own
     } else {
       total = own
     }
   }
+
+  endings
 }
 
 // Returns the most units that any surface's exchanges in a layer add up to.

@@ -30,7 +30,11 @@ fn fast_multiply(table: Table, levels: [Levels]) -> List<i128> {
 // A table whose patches all have the same number of leaves.
 fn table_of(patches: Size, leaves: Size, tile: fn(Int) -> Tile) -> Table {
   var tiles = List.filled_by(patches * (patches + 1) / 2, tile)
-  for edit each_tile in tiles { prepare(edit each_tile) }
+  for edit each_tile in tiles {
+    each_tile.layers.sort_by(layer => -layer.shift)
+    each_tile.endings = endings_for(each_tile.layers)
+  }
+
   Table(List<Size>.filled_by(patches + 1, patch => patch * leaves), tiles)
 }
 

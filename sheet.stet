@@ -26,6 +26,7 @@ pub type Sheet<T: Float + Ordered> {
   leaves: List<Leaf<T>>,            // A leaf of zeros, and then all the others.
 }
   claim @spots.size == @rows and @leaves.size > 0 and is_zero(@leaves[0])
+  claim @leaves.all(leaf => is_in_range(leaf))
   claim every row in 0..@rows {
     every column in 0..max_leaves { @spots[row][column].at < @leaves.size }
   }
@@ -33,6 +34,14 @@ pub type Sheet<T: Float + Ordered> {
 pub spec fn is_zero<T: Float + Ordered>(leaf: Leaf<T>) -> Bool {
   every i in 0..leaf_size {
     every j in 0..leaf_size { F64(leaf[i][j]) == 0.0 }
+  }
+}
+
+pub spec fn is_in_range<T: Float + Ordered>(leaf: Leaf<T>) -> Bool {
+  opaque
+
+  every i in 0..leaf_size {
+    every j in 0..leaf_size { 0.0 <= F64(leaf[i][j]) <= 1e8 }
   }
 }
 
@@ -135,7 +144,7 @@ pub fn Sheet.read(
   exchange: pure fn(Int, Int) -> F64,
 ) -> Sheet<T> fails BadEntry {
   require 0 < rows.size <= max_leaves * leaf_size, 0 < columns.size <= max_leaves * leaf_size
-  require limit >= 0.0, not is_on_diagonal or rows.size == columns.size
+  require 0.0 <= limit <= 1e7, not is_on_diagonal or rows.size == columns.size
 
   spec source = Source { rows, columns, is_on_diagonal, limit }
 
@@ -397,7 +406,7 @@ simd fn Sheet.keep(
   limit: F64,
 ) -> Bool {
   require row < @rows, count <= strip_leaves, first + count <= max_leaves
-  proved require limit >= 0.0
+  proved require 0.0 <= limit <= 1e7
 
   claim @rows == old @rows and @columns == old @columns
   claim if result {
@@ -438,6 +447,7 @@ simd fn Sheet.keep(
     }
 
     prove is_kept(leaf, strip, left, limit)
+    prove is_in_range(leaf)
     @spots[row][first + number] = Spot { extent, at: @leaves.size }
     @leaves.push(leaf)
   }

@@ -29,3 +29,23 @@ pub proof fn leaf_is_in(starts: [Size], patch: Int, leaf: Int) {
 
   claim patch_of(starts, leaf) == patch and leaf < starts[starts.size - 1]
 }
+
+pub proof fn size_in_square_meters(quanta: i128) {
+  require 0 <= quanta <= 2 * max_quanta
+
+  claim if quanta == 0 {
+    square_meters(quanta) == 0.0
+  } else {
+    2e-22 <= square_meters(quanta) <= 7e7
+  }
+}
+
+pub proof fn units_in_square_meters(units: Int, shift: Shift) {
+  require 0 <= units < max_units, units * (1 << shift) < max_quanta
+
+  spec whole = square_meters(i128(units * (1 << shift)))
+
+  claim (whole - F64(units) * square_meters(i128(1) << shift)).abs() <= 1e-13 * whole by {
+    cases units == 0, shift
+  }
+}
