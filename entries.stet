@@ -117,8 +117,12 @@ simd fn round<T: Float + Ordered>(
       line[k] = if nearest < most { nearest } else { most }
     }
 
+    // An entry of several blocks can have more bits than an F64, so unless it's exact, it needs
+    // room to be rounded once more when it's read.
     for k in 0..leaf_size {
-      misses += Int(line[k].mul_add(-step, rest[i][k]).abs() > check.for_entry(exact[i][k]))
+      error = line[k].mul_add(-step, rest[i][k]).abs()
+      room = exact[i][k].mul_add(T(-F64.epsilon()), check.for_entry(exact[i][k]))
+      misses += Int((error > room) & (error > 0.0))
     }
 
     if misses > 0 { return false }

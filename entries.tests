@@ -40,3 +40,19 @@ test "entries of any size are within any allowance" (seed: u32) {
   values = List.filled_by(64, _ => rng.float().ldexp(top - rng.below(40)))
   _ = bytes_per_entry(rng.float().ldexp(-rng.below(60)), F64(1).ldexp(-rng.below(70)), values)
 }
+
+// The allowance is absolute, and is about the spacing of the floats near the entries.
+fn pack_within_a_spacing(seed: Int, count: Size) {
+  var rng = random.new(seed)
+  top = rng.between(-10, 23)
+  values = List.filled_by(count, _ => (1.0 + rng.float()).ldexp(top - 1 - rng.below(3)))
+  _ = bytes_per_entry(0.0, (0.5 + 2.0 * rng.float()).ldexp(top - 54), values)
+}
+
+test "an allowance of one float's spacing holds once the entries are floats again" (seed: u32) {
+  pack_within_a_spacing(seed, each(2, 16))
+}
+
+test "an entry that would be rounded out of its allowance as it's read is stored more precisely" {
+  pack_within_a_spacing(8, 16)
+}
