@@ -4,7 +4,10 @@
 // as whole quanta, and judges the very numbers that `exchange` will return.
 
 import ./allowance { Allowance, gauge_is_safe, least_relative }
-import ./format { Cell, Layer, LeafNumber, Shift, low_bits, max_quanta, max_units, quanta_of }
+import ./format {
+  Cell, Layer, LeafNumber, Shift, are_in_range, are_sound, end_of, low_bits, max_quanta, max_units,
+  quanta_of,
+}
 import ./grouping { leaf_size }
 import ./sheet { Leaf, Sheet }
 import ./unpacking { Grid, Piece }
@@ -14,7 +17,7 @@ import ./unpacking { Grid, Piece }
 pub fn passes<T: Float + Ordered>(layers: [Layer], sheet: Sheet<T>, allowance: Allowance) -> Bool {
   proved require allowance.is_usable()
 
-  claim if result { layers.all(layer => layer.fits(sheet.rows, sheet.columns)) }
+  claim if result { are_sound(layers, sheet.rows, sheet.columns) }
   claim if result {
     every row in 0..sheet.rows {
       every column in 0..sheet.columns {
@@ -23,7 +26,11 @@ pub fn passes<T: Float + Ordered>(layers: [Layer], sheet: Sheet<T>, allowance: A
     }
   }
 
-  if not layers.all(layer => layer.fits(sheet.rows, sheet.columns)) { return false }
+  if layers.any(layer => end_of(layer.rows) > sheet.rows or end_of(layer.columns) > sheet.columns) {
+    return false
+  }
+
+  prove layers.all(layer => layer.fits(sheet.rows, sheet.columns))
   var scratch = Scratch {}
   for row in 0..sheet.rows {
     invariant every done in 0..row {
@@ -33,6 +40,20 @@ pub fn passes<T: Float + Ordered>(layers: [Layer], sheet: Sheet<T>, allowance: A
     }
 
     if not row_passes(layers, sheet, LeafNumber(row), allowance, edit scratch) { return false }
+  }
+
+  prove every cell: Cell {
+    are_in_range(layers, layers.size, cell) and 0 <= quanta_of(layers, cell) < max_quanta
+  } by {
+    if 0 <= cell.row < sheet.rows
+        and 0 <= cell.column < sheet.columns
+        and 0 <= cell.i < leaf_size
+        and 0 <= cell.j < leaf_size {
+      unfold is_good(layers, cell.row, cell.column, sheet.leaf_at(cell.row, cell.column), allowance)
+      prove cell == Cell { row: cell.row, i: cell.i, column: cell.column, j: cell.j }
+    } else {
+      format.nothing_beyond(layers, sheet.rows, sheet.columns, cell)
+    }
   }
 
   true
@@ -55,11 +76,6 @@ pub spec fn is_good<T: Float + Ordered>(
         and allowance.accepts_quanta(F64(exact[i][j]), quanta_of(layers, cell))
     }
   }
-}
-
-// In each of the first so many layers, an entry isn't negative and isn't too large for a product.
-pub spec fn are_in_range(layers: [Layer], count: Int, cell: Cell) -> Bool {
-  every at in 0..min(count, layers.size) { 0 <= layers[at].units(cell) < max_units }
 }
 
 // A leaf's entries so far, as the low bits of their quanta and the rest. None is over `ceiling`, so

@@ -263,9 +263,20 @@ pub spec fn Layer.has_room_for(self, block: Block) -> Bool {
     and block.first_quad + block.size() <= @quads.size
 }
 
-// Says whether the layer's blocks are all inside a tile of so many leaves.
-pub fn Layer.fits(self, rows: Size, columns: Size) -> Bool {
-  max_leaves - @rows.leading_zeros() <= rows and max_leaves - @columns.leading_zeros() <= columns
+// The layer's blocks are all inside a tile of so many leaves.
+pub spec fn Layer.fits(self, rows: Int, columns: Int) -> Bool {
+  are_below(@rows, rows) and are_below(@columns, columns)
+}
+
+pub spec fn are_below(leaves: Leaves, count: Int) -> Bool {
+  every leaf in count..max_leaves { not has_bit(leaves, leaf) }
+}
+
+// Returns the number of the last of some leaves, plus one.
+pub fn end_of(leaves: Leaves) -> Size {
+  claim are_below(leaves, result)
+
+  max_leaves - leaves.leading_zeros()
 }
 
 pub spec fn Place.is_in(self, rows: Leaves, columns: Leaves) -> Bool {
@@ -510,6 +521,23 @@ pub inline fn Layer.code_at(
   if plane % 2 == 0 { 256 * first + quad[4 * k + plane % 4 + 1] } else { 0 }
 }
 
+// In each of the first so many layers, an entry isn't negative and isn't too large for a product.
+pub spec fn are_in_range(layers: [Layer], count: Int, cell: Cell) -> Bool {
+  every at in 0..min(count, layers.size) { 0 <= layers[at].units(cell) < max_units }
+}
+
+// The layers are inside a tile of so many leaves, and no entry is negative or too large.
+pub spec fn are_sound(layers: [Layer], rows: Int, columns: Int) -> Bool {
+  opaque
+
+  0 <= rows <= max_leaves
+    and 0 <= columns <= max_leaves
+    and layers.all(layer => layer.fits(rows, columns))
+    and every cell: Cell {
+      are_in_range(layers, layers.size, cell) and 0 <= quanta_of(layers, cell) < max_quanta
+    }
+}
+
 // `endings` has one for each layer, once the tile is ready for a product.
 pub data Tile { layers: List<Layer> = [], endings: List<Ending> = [] }
 
@@ -547,6 +575,21 @@ pub type Table {
 }
   claim @starts.size > 0 and are_starts(@starts)
   claim @tiles.size == triangle(@starts.size - 1)
+  claim are_tiles(@tiles, @starts)
+
+// Each tile is sound, for the leaves of its two patches.
+pub spec fn are_tiles(tiles: [Tile], starts: [Size]) -> Bool {
+  every across in 0..starts.size - 1 {
+    every down in 0..across + 1 {
+      tile_in(tiles, down, across)
+        .is_ready(starts[down + 1] - starts[down], starts[across + 1] - starts[across])
+    }
+  }
+}
+
+pub spec fn Tile.is_ready(self, rows: Int, columns: Int) -> Bool {
+  are_sound(@layers, rows, columns)
+}
 
 // They rise from zero, by at most a patch's leaves at a time.
 pub spec fn are_starts(starts: [Size]) -> Bool {
@@ -566,7 +609,9 @@ pub spec fn triangle(patches: Int) -> Int {
 }
 
 pub fn Table.new(take starts: List<Size>, take tiles: List<Tile>) -> Table {
-  proved require are_starts(starts), tiles.size == triangle(starts.size - 1)
+  proved require are_starts(starts),
+    tiles.size == triangle(starts.size - 1),
+    are_tiles(tiles, starts)
 
   claim identical(result.starts, starts) and identical(result.tiles, tiles)
 
@@ -586,10 +631,12 @@ pub fn Table.tile(self, row: Size, column: Size) -> read Tile {
   @tiles[column * (column + 1) / 2 + row]
 }
 
+pub spec fn Table.tile_at(self, row: Int, column: Int) -> Tile { tile_in(@tiles, row, column) }
+
 // There's nothing below the diagonal.
-pub spec fn Table.tile_at(self, row: Int, column: Int) -> Tile {
+pub spec fn tile_in(tiles: [Tile], row: Int, column: Int) -> Tile {
   at = triangle(column) + row
-  if 0 <= row <= column and at < @tiles.size { @tiles[at] } else { Tile {} }
+  if 0 <= row <= column and at < tiles.size { tiles[at] } else { Tile {} }
 }
 
 // The number of the patch that has a leaf.
@@ -613,6 +660,8 @@ pub spec fn Table.quanta(self, a: Int, b: Int) -> Int { @stored(a, b) + @stored(
 
 pub spec fn Table.stored(self, row: Int, column: Int) -> Int {
   opaque
+
+  claim 0 <= result < max_quanta
 
   (down, across) = (patch_of(@starts, row / leaf_size), patch_of(@starts, column / leaf_size))
   if not (0 <= down <= across < @starts.size - 1) { return 0 }

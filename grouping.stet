@@ -37,6 +37,12 @@ pub spec fn Grouping.patch_size(self, number: Int) -> Int {
   if 0 <= number < @bounds.size - 1 { @bounds[number + 1] - @bounds[number] } else { 0 }
 }
 
+pub spec fn Grouping.members(self, number: Int) -> [Size] {
+  claim result.size == @patch_size(number)
+
+  if 0 <= number < @bounds.size - 1 { @order[@bounds[number]..@bounds[number + 1]] } else { [] }
+}
+
 pub spec fn Grouping.fits(self, most: Int) -> Bool {
   every number in 0..@bounds.size - 1 { @patch_size(number) <= most }
 }

@@ -9,6 +9,7 @@ pub module
 
 import parallel
 import ./allowance
+import ./audit
 import ./breakdown
 import ./digits { Level, Levels }
 import ./format { Table, Tile, max_leaves, triangle }
@@ -16,9 +17,11 @@ import ./grouping { Grouping, leaf_size }
 import ./packing
 import ./position { Bounds }
 import ./product { Plan }
-import ./sheet { Sheet }
+import ./sheet { BadEntry, Sheet, Source, Truth, truth_of }
 import ./slots
 import ./thermal { Scale }
+
+part proofs/heat_matrix
 
 pub type Allowance = allowance.Allowance
 pub type Breakdown = breakdown.Breakdown
@@ -75,7 +78,39 @@ pub fn compress(
   allowed: Allowance,
   exchange: pure fn(Int, Int) -> F64,
 ) -> Operator fails TableError {
+  claim if succeeds {
+    result.surface_count() == positions.size and result.is_within(allowed, truth_of(exchange))
+  }
+
   compress_in_tiles(positions, allowed, max_tile_size, exchange)
+}
+
+// Every packed exchange is within the allowance of the true one. None is negative, a zero stays
+// zero, and a surface has no exchange with itself.
+spec fn Operator.is_within(self, allowed: Allowance, truth: Truth) -> Bool {
+  every b in 0..@slots.size {
+    @area(b, b) == 0.0 and every a in 0..b { is_faithful(@area(a, b), truth.at(a, b), allowed) }
+  }
+}
+
+spec fn is_faithful(packed: F64, exact: F64, allowed: Allowance) -> Bool {
+  opaque
+
+  error = (packed - exact).abs()
+  packed >= 0.0
+    and (exact > 0.0 or packed == 0.0)
+    and (error <= allowed.absolute or error <= allowed.relative * exact)
+}
+
+// The packed exchange between two surfaces, in square meters and in quanta.
+pub spec fn Operator.area(self, a: Int, b: Int) -> F64 { format.square_meters(i128(@quanta(a, b))) }
+
+pub spec fn Operator.quanta(self, a: Int, b: Int) -> Int {
+  if 0 <= a < @slots.size and 0 <= b < @slots.size {
+    @table.quanta(@slots[a], @slots[b])
+  } else {
+    0
+  }
 }
 
 fn compress_in_tiles(
@@ -86,25 +121,17 @@ fn compress_in_tiles(
 ) -> Operator fails TableError {
   require tile_size.is_power_of_two()
 
+  claim if succeeds {
+    result.surface_count() == positions.size and result.is_within(allowed, truth_of(exchange))
+  }
+
   if not allowed.is_valid() { fail :bad_allowance }
   if positions.find_where(at => not at.is_finite()) is some(surface) { fail :bad_position(surface) }
 
   groups = grouping.group(positions, tile_size)
   starts = slots.starts_of(groups)
   homes = slots.assign(groups, starts)
-  boxes = List.filled_by(groups.patch_count(), number => {
-    leaves = groups.patch(number).chunks(leaf_size)
-    leaves.map(leaf => Bounds.around(leaf.map(surface => positions[surface])))
-  })
-
-  tiles = parallel.map(corners(groups.patch_count()), ((row, column)) => {
-    if allowed.suits_f32() {
-      pack_tile<F32>(groups, boxes, row, column, allowed, exchange)
-    } else {
-      pack_tile<F64>(groups, boxes, row, column, allowed, exchange)
-    }
-  })
-
+  tiles = pack_tiles(positions, groups, starts, allowed, exchange)
   table = Table(starts, tiles)
   plan = Plan(table)
   received =
@@ -117,7 +144,56 @@ fn compress_in_tiles(
   }
 
   proof homes_differ(homes, table, groups)
-  Operator { slots: homes, table, plan, totals }
+  operator = Operator { slots: homes, table, plan, totals }
+  proof tiles_make_operator(operator, groups, allowed, truth_of(exchange))
+  operator
+}
+
+fn pack_tiles(
+  positions: [Position],
+  groups: Grouping,
+  starts: [Size],
+  allowed: Allowance,
+  exchange: pure fn(Int, Int) -> F64,
+) -> List<Tile> fails TableError {
+  proved require allowed.is_valid(),
+    slots.suits(starts, groups),
+    positions.size == groups.order.size
+
+  claim if succeeds {
+    result.size == triangle(starts.size - 1) and format.are_tiles(result, starts)
+  }
+
+  claim if succeeds { are_packed(result, groups, allowed, truth_of(exchange)) }
+
+  boxes = List.filled_by(groups.patch_count(), number => {
+    leaves = groups.patch(number).chunks(leaf_size)
+    leaves.map(leaf => Bounds.around(leaf.map(surface => positions[surface])))
+  })
+
+  pairs = corners(groups.patch_count())
+  outcomes =
+    parallel.map(pairs, ((row, column)) => pack_pair(groups, boxes, row, column, allowed, exchange))
+  prove every at, pair in pairs {
+    outcomes[at].is_for(groups, pair.0, pair.1, allowed, truth_of(exchange))
+  }
+
+  var tiles = List<Tile>()
+  tiles.reserve_exact(outcomes.size)
+  for at, outcome in take outcomes {
+    invariant tiles.size == at
+    invariant every done in 0..at {
+      is_packed(tiles[done], groups, pairs[done].0, pairs[done].1, allowed, truth_of(exchange))
+    }
+
+    match take outcome {
+      :packed(tile) => tiles.push(tile)
+      :refused(bad) => fail :bad_exchange(bad.a, bad.b)
+    }
+  }
+
+  proof corners_make_table(tiles, pairs, starts, groups, allowed, truth_of(exchange))
+  tiles
 }
 
 // Returns the row and the column of each tile between so many patches.
@@ -142,18 +218,37 @@ fn corners(patches: Size) -> List<(Size, Size)> {
   found
 }
 
-spec fn has_column(corners: [(Size, Size)], column: Int, rows: Int) -> Bool {
-  triangle(column) + rows <= corners.size and every row in 0..rows {
-    corners[triangle(column) + row].0 == row and corners[triangle(column) + row].1 == column
-  }
+// A proof can follow a parallel loop that returns this, where it can't follow one that fails.
+type Outcome = packed(Tile) | refused(BadEntry)
+
+spec fn Outcome.is_for(
+  self,
+  groups: Grouping,
+  row: Int,
+  column: Int,
+  allowed: Allowance,
+  truth: Truth,
+) -> Bool {
+  if self is :packed(tile) { is_packed(tile, groups, row, column, allowed, truth) } else { true }
 }
 
-proof fn homes_differ(homes: [Size], table: Table, groups: Grouping) {
-  require slots.suits(table.starts, groups)
-  require every surface, slot in homes { slots.is_home(slot, surface, table.starts, groups) }
+fn pack_pair(
+  groups: Grouping,
+  boxes: [List<Bounds>],
+  row: Size,
+  column: Size,
+  allowed: Allowance,
+  exchange: pure fn(Int, Int) -> F64,
+) -> Outcome {
+  proved require allowed.is_valid()
 
-  claim homes.all(slot => slot < table.leaf_count() * leaf_size)
-  claim are_distinct(homes)
+  claim result.is_for(groups, row, column, allowed, truth_of(exchange))
+
+  if allowed.suits_f32() {
+    pack_tile<F32>(groups, boxes, row, column, allowed, exchange)
+  } else {
+    pack_tile<F64>(groups, boxes, row, column, allowed, exchange)
+  }
 }
 
 // Asks for the exchanges between two patches, and packs them. `boxes` is around each of their
@@ -165,13 +260,19 @@ fn pack_tile<T: Float + Ordered>(
   column: Size,
   allowed: Allowance,
   exchange: pure fn(Int, Int) -> F64,
-) -> Tile fails TableError {
+) -> Outcome {
+  proved require allowed.is_valid(), allowed.suits<T>()
+
+  claim result.is_for(groups, row, column, allowed, truth_of(exchange))
+
   (rows, columns) = (groups.patch(row), groups.patch(column))
   sheet = Sheet<T>.read(rows, columns, row == column, max_exchange, exchange) catch bad {
-    fail :bad_exchange(bad.a, bad.b)
+    return :refused(bad)
   }
 
-  packing.pack(sheet, boxes[row], boxes[column], allowed)
+  tile = packing.pack(sheet, boxes[row], boxes[column], allowed)
+  proof good_leaves_are_packed(tile, sheet, groups, row, column, allowed, truth_of(exchange))
+  :packed(tile)
 }
 
 // Puts each surface's level in its slot, and zero in the padding.
@@ -191,13 +292,14 @@ pub fn Operator.surface_count(self) -> Size { @slots.size }
 pub fn Operator.exchange(self, a: Size, b: Size) -> F64 {
   require a < @surface_count(), b < @surface_count()
 
+  claim identical(result, @area(a, b))
+
   format.square_meters(@table.quanta_at(@slots[a], @slots[b]))
 }
 
-pub proof fn exchange_is_symmetric(operator: Operator, a: Size, b: Size) {
-  require a < operator.surface_count(), b < operator.surface_count()
-
-  claim identical(operator.exchange(a, b), operator.exchange(b, a))
+pub proof fn exchange_is_symmetric(operator: Operator, a: Int, b: Int) {
+  claim operator.quanta(a, b) == operator.quanta(b, a) >= 0
+  claim identical(operator.area(a, b), operator.area(b, a))
 }
 
 // Returns the heat that each surface gains, in nanowatts, given each one's temperature in kelvins.

@@ -34,7 +34,7 @@ pub fn pack<T: Float + Ordered>(
   require allowance.is_valid(), rows.size == sheet.rows, columns.size == sheet.columns
 
   claim terminates
-  claim result.layers.all(layer => layer.fits(sheet.rows, sheet.columns))
+  claim result.is_ready(sheet.rows, sheet.columns)
   claim every row in 0..sheet.rows {
     every column in 0..sheet.columns {
       audit.is_good(

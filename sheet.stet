@@ -76,9 +76,27 @@ pub fn Sheet.peak(self) -> F64 {
   peak
 }
 
+// The true table, as the proofs see it. Most of them then needn't know the caller's closure.
+pub spec data Truth { areas: [[F64]] }
+
+pub spec fn Truth.at(self, a: Int, b: Int) -> F64 {
+  opaque
+
+  if 0 <= a < @areas.size and 0 <= b < @areas[a].size { @areas[a][b] } else { F64.nan() }
+}
+
 // The exchange between two surfaces, which is asked for with the lower number first.
-pub spec fn between(a: Int, b: Int, exchange: pure fn(Int, Int) -> F64) -> F64 {
-  answer(min(a, b), max(a, b), exchange)
+pub spec fn Truth.between(self, a: Int, b: Int) -> F64 { @at(min(a, b), max(a, b)) }
+
+pub spec fn truth_of(exchange: pure fn(Int, Int) -> F64) -> Truth {
+  opaque
+
+  claim every a: Size {
+    every b: Size { identical(result.at(a, b), answer(a, b, exchange)) }
+  }
+
+  numbers = range_list(0, (1 << 56) + 1)
+  Truth { areas: numbers.map(a => numbers.map(b => answer(a, b, exchange))) }
 }
 
 // What a closure returns, or NaN if it doesn't return.
@@ -86,20 +104,27 @@ pub spec fn answer(a: Int, b: Int, exchange: pure fn(Int, Int) -> F64) -> F64 {
   opaque
 
   if not (0 <= a <= 1 << 56 and 0 <= b <= 1 << 56) { return F64.nan() }
-  call(a, b, exchange) else F64.nan()
+  does_return = call(a, b, exchange) returns _
+  if does_return { call(a, b, exchange) } else { F64.nan() }
 }
 
-// To a proof, an optional result is none if the call doesn't return.
-fn call(a: Int, b: Int, exchange: pure fn(Int, Int) -> F64) -> F64? { exchange(a, b) }
+// A proof can only ask whether a named function returns.
+fn call(a: Int, b: Int, exchange: pure fn(Int, Int) -> F64) -> F64 { exchange(a, b) }
 
 // What a sheet is read from.
-pub spec data Source { rows: [Size], columns: [Size], is_on_diagonal: Bool, limit: F64 }
+pub spec data Source {
+  rows: [Size],
+  columns: [Size],
+  is_on_diagonal: Bool,
+  limit: F64,
+  truth: Truth,
+}
 
 // The true table's entry at a row and a column of the sheet.
-pub spec fn Source.entry(self, row: Int, column: Int, exchange: pure fn(Int, Int) -> F64) -> F64 {
+pub spec fn Source.entry(self, row: Int, column: Int) -> F64 {
   if not (0 <= row < @rows.size and 0 <= column < @columns.size) { return 0.0 }
   if @is_on_diagonal and row >= column { return 0.0 }
-  between(@rows[row], @columns[column], exchange)
+  @truth.between(@rows[row], @columns[column])
 }
 
 // An exchange is from 0 to the limit, and `held` is it rounded to T.
@@ -108,19 +133,13 @@ pub spec fn holds<T: Float + Ordered>(held: T, exact: F64, limit: F64) -> Bool {
 }
 
 // A leaf holds the true table's entries, apart from its padding.
-pub spec fn Source.is_in<T: Float + Ordered>(
-  self,
-  leaf: Leaf<T>,
-  row: Int,
-  column: Int,
-  exchange: pure fn(Int, Int) -> F64,
-) -> Bool {
+pub spec fn Source.is_in<T: Float + Ordered>(self, leaf: Leaf<T>, row: Int, column: Int) -> Bool {
   opaque
 
   (top, left) = (row * leaf_size, column * leaf_size)
   every i in 0..min(leaf_size, @rows.size - top) {
     every j in 0..min(leaf_size, @columns.size - left) {
-      holds(leaf[i][j], @entry(top + i, left + j, exchange), @limit)
+      holds(leaf[i][j], @entry(top + i, left + j), @limit)
     }
   }
 }
@@ -146,47 +165,47 @@ pub fn Sheet.read(
   require 0 < rows.size <= max_leaves * leaf_size, 0 < columns.size <= max_leaves * leaf_size
   require 0.0 <= limit <= 1e7, not is_on_diagonal or rows.size == columns.size
 
-  spec source = Source { rows, columns, is_on_diagonal, limit }
+  spec source = Source { rows, columns, is_on_diagonal, limit, truth: truth_of(exchange) }
 
   claim if succeeds {
     result.rows == rows.size.ceil_div(leaf_size)
       and result.columns == columns.size.ceil_div(leaf_size)
   }
 
-  claim if succeeds { result.is_read(source, result.columns, 0, exchange) }
+  claim if succeeds { result.is_read(source, result.columns, 0) }
 
   (height, width) = (rows.size.ceil_div(leaf_size), columns.size.ceil_div(leaf_size))
   var sheet = Sheet<T>.blank(height, width), strip = [[0.0; span]; leaf_size]
-  prove sheet.is_read(source, 0, 0, exchange)
+  prove sheet.is_read(source, 0, 0)
   for band in 0..width.ceil_div(strip_leaves) {
     invariant sheet.rows == height and sheet.columns == width
-    invariant sheet.is_read(source, band * strip_leaves, 0, exchange)
+    invariant sheet.is_read(source, band * strip_leaves, 0)
 
     (first, left) = (band * strip_leaves, band * span)
     across = columns[left..].first_items(span)
     (count, range) = (across.size.ceil_div(leaf_size), range_of(across))
     for row in 0..if is_on_diagonal { first + count } else { height } {
       invariant sheet.rows == height and sheet.columns == width
-      invariant sheet.is_read(source, first, row, exchange)
+      invariant sheet.is_read(source, first, row)
 
       top = row * leaf_size
       down = rows[top..].first_items(leaf_size)
       if is_on_diagonal and top >= left {
         ask_above_diagonal(down, across, top - left, edit strip, exchange)
-        prove source.is_asked(strip, top, left, exchange)
+        prove source.is_asked(strip, top, left)
       } else {
         ask(down, across, range.0, range.1, edit strip, exchange)
-        prove source.is_asked(strip, top, left, exchange)
+        prove source.is_asked(strip, top, left)
       }
 
       pad(edit strip, down.size, across.size)
-      prove source.is_asked(strip, top, left, exchange)
+      prove source.is_asked(strip, top, left)
       if not sheet.keep(strip, LeafNumber(row), first, count, limit) {
         fail first_bad(strip, down, across, limit)
       }
 
       prove every column in first..first + count {
-        source.is_in(sheet.leaf_at(row, column), row, column, exchange)
+        source.is_in(sheet.leaf_at(row, column), row, column)
       }
     }
   }
@@ -196,35 +215,23 @@ pub fn Sheet.read(
 
 // The sheet has its entries in the columns of leaves before `first`, in so many rows of the strip
 // that starts there, and below any diagonal.
-pub spec fn Sheet.is_read(
-  self,
-  source: Source,
-  first: Int,
-  rows: Int,
-  exchange: pure fn(Int, Int) -> F64,
-) -> Bool {
+pub spec fn Sheet.is_read(self, source: Source, first: Int, rows: Int) -> Bool {
   every row in 0..@rows {
     every column in 0..@columns {
       if column < first
           or (column < first + strip_leaves and row < rows)
           or (source.is_on_diagonal and column < row) {
-        source.is_in(@leaf_at(row, column), row, column, exchange)
+        source.is_in(@leaf_at(row, column), row, column)
       }
     }
   }
 }
 
 // A strip has the true table's entries from a row and a column on.
-spec fn Source.is_asked(
-  self,
-  strip: Strip,
-  top: Int,
-  left: Int,
-  exchange: pure fn(Int, Int) -> F64,
-) -> Bool {
+spec fn Source.is_asked(self, strip: Strip, top: Int, left: Int) -> Bool {
   every i in 0..min(leaf_size, @rows.size - top) {
     every k in 0..min(span, @columns.size - left) {
-      identical(strip[i][k], @entry(top + i, left + k, exchange))
+      identical(strip[i][k], @entry(top + i, left + k))
     }
   }
 }
@@ -248,14 +255,9 @@ fn Sheet.blank(rows: LeafCount, columns: LeafCount) -> Sheet<T> {
 }
 
 // A line starts with the exchanges between one surface and some others.
-spec fn has_answers(
-  line: [F64],
-  from: Size,
-  others: [Size],
-  exchange: pure fn(Int, Int) -> F64,
-) -> Bool {
+spec fn has_answers(line: [F64], from: Size, others: [Size], truth: Truth) -> Bool {
   others.size <= line.size
-    and every k, other in others { identical(line[k], between(from, other, exchange)) }
+    and every k, other in others { identical(line[k], truth.between(from, other)) }
 }
 
 // Most of a table's time is spent here, in the caller's closure. The compiler can often turn a loop
@@ -272,11 +274,11 @@ fn ask(
   require down.size <= leaf_size, across.size <= span
   proved require across.all(other => lowest <= other <= highest)
 
-  claim every i, from in down { has_answers(strip[i], from, across, exchange) }
+  claim every i, from in down { has_answers(strip[i], from, across, truth_of(exchange)) }
 
   for group in 0..down.size.ceil_div(4) {
     invariant every i in 0..min(4 * group, down.size) {
-      has_answers(strip[i], down[i], across, exchange)
+      has_answers(strip[i], down[i], across, truth_of(exchange))
     }
 
     top = 4 * group
@@ -288,7 +290,9 @@ fn ask(
       ask_four(four, across, false, edit lines, exchange)
     } else {
       for i, from in four {
-        invariant every done in 0..i { has_answers(lines[done], four[done], across, exchange) }
+        invariant every done in 0..i {
+          has_answers(lines[done], four[done], across, truth_of(exchange))
+        }
 
         ask_one(from, across, edit lines[i][..across.size], exchange)
       }
@@ -328,7 +332,7 @@ inline fn ask_four(
 fn ask_one(from: Size, others: [Size], edit line: [F64], exchange: pure fn(Int, Int) -> F64) {
   require line.size == others.size
 
-  claim has_answers(line, from, others, exchange)
+  claim has_answers(line, from, others, truth_of(exchange))
 
   for k, other in others { line[k] = exchange(min(from, other), max(from, other)) }
 }
@@ -347,7 +351,7 @@ fn ask_above_diagonal(
     every k in 0..across.size {
       identical(
         strip[i][k],
-        if k <= offset + i { 0.0 } else { between(down[i], across[k], exchange) },
+        if k <= offset + i { 0.0 } else { truth_of(exchange).between(down[i], across[k]) },
       )
     }
   }
@@ -357,7 +361,7 @@ fn ask_above_diagonal(
       every k in 0..across.size {
         identical(
           strip[done][k],
-          if k <= offset + done { 0.0 } else { between(down[done], across[k], exchange) },
+          if k <= offset + done { 0.0 } else { truth_of(exchange).between(down[done], across[k]) },
         )
       }
     }

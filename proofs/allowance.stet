@@ -93,14 +93,82 @@ proof fn room_is_enough<T: Float + Ordered>(packed: F64, exact: F64, error: F64,
 }
 
 // What's accepted for an entry's copy is accepted for the entry.
-pub proof fn copies_are_safe<T: Float + Ordered>(allowance: Allowance, exact: F64, quanta: Int) {
-  require allowance.is_valid(), allowance.suits<T>(), 0.0 <= exact <= 1e7
-  require allowance.for_copies<T>().accepts_quanta(F64(T(exact)), quanta)
+pub proof fn copies_are_safe<T: Float + Ordered>(
+  allowance: Allowance,
+  exact: F64,
+  held: F64,
+  quanta: Int,
+) {
+  require allowance.is_valid(), allowance.suits<T>(), 0.0 <= exact <= 1e7, held == F64(T(exact))
+  require allowance.for_copies<T>().accepts_quanta(held, quanta)
 
   claim allowance.accepts_quanta(exact, quanta)
 
   format.size_in_square_meters(i128(quanta))
-  (held, packed) = (F64(T(exact)), square_meters(i128(quanta)))
-  prove (held - exact).abs() <= 1e-7 * exact + 1e-40 and (exact > 0.0 or held == 0.0)
-  prove (packed - exact).abs() <= allowance.for_entry(exact) by { cases allowance.absolute > 1e8 }
+  packed = square_meters(i128(quanta))
+  if is_f64<T>() {
+    prove held == exact
+    same_is_safe(allowance, allowance.for_copies<T>(), exact, held, packed)
+  } else {
+    prove (held - exact).abs() <= 1e-7 * exact + 1e-40
+      and (exact > 0.0 or held == 0.0)
+      and 0.0 <= held <= 2e7
+    rounded_is_safe(allowance, allowance.for_copies<T>(), exact, held, packed)
+  }
+}
+
+proof fn same_is_safe(allowance: Allowance, strict: Allowance, exact: F64, held: F64, packed: F64) {
+  require allowance.is_valid(), 0.0 <= exact <= 1e7, held == exact, 0.0 <= packed <= 7e7
+  require identical(strict.relative, allowance.relative),
+    0.0 < strict.absolute <= allowance.absolute
+  require strict.accepts(held, packed)
+
+  claim allowance.accepts(exact, packed)
+
+  cases exact == 0.0
+}
+
+proof fn rounded_is_safe(
+  allowance: Allowance,
+  strict: Allowance,
+  exact: F64,
+  held: F64,
+  packed: F64,
+) {
+  require allowance.is_valid(),
+    allowance.suits_f32(),
+    0.0 <= exact <= 1e7,
+    0.0 <= held <= 2e7,
+    0.0 <= packed <= 7e7
+  require (held - exact).abs() <= 1e-7 * exact + 1e-40, exact > 0.0 or held == 0.0
+  require identical(strict.relative, 0.9998 * allowance.relative)
+  require allowance.absolute >= max_absolute
+    or identical(strict.absolute, 0.9998 * allowance.absolute)
+  require strict.accepts(held, packed)
+
+  claim allowance.accepts(exact, packed)
+
+  if allowance.absolute >= max_absolute {
+    prove (packed - exact).abs() <= max_absolute
+  } else {
+    allowed = allowance.for_entry(exact)
+    prove 0.00099 * exact <= allowed and 1e-21 <= allowed <= 1e8
+    prove held <= 1.0000002 * exact + 1e-39
+    prove strict.relative * held <= 0.99981 * (allowance.relative * exact) + 1e-35
+    prove (packed - held).abs() <= 0.99982 * allowed
+    two_errors_add(packed, held, exact, allowed)
+  }
+}
+
+proof fn two_errors_add(packed: F64, held: F64, exact: F64, allowed: F64) {
+  require 0.0 <= exact <= 1e7,
+    0.0 <= held <= 2e7,
+    0.0 <= packed <= 7e7,
+    1e-21 <= allowed <= 1e8,
+    0.00099 * exact <= allowed
+  require (held - exact).abs() <= 1e-7 * exact + 1e-40, (packed - held).abs() <= 0.99982 * allowed
+
+  claim (packed - exact).abs() <= allowed
+
+  cases packed - exact >= 0.0, packed - held >= 0.0, held - exact >= 0.0
 }

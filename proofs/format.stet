@@ -49,3 +49,58 @@ pub proof fn units_in_square_meters(units: Int, shift: Shift) {
     cases units == 0, shift
   }
 }
+
+// A layer has nothing outside its leaves.
+pub proof fn nothing_outside(layer: Layer, cell: Cell) {
+  require not (has_bit(layer.rows, cell.row)
+    and has_bit(layer.columns, cell.column)
+    and 0 <= cell.i < leaf_size
+    and 0 <= cell.j < leaf_size)
+
+  claim layer.units(cell) == 0
+
+  no_block_outside(layer, :bytes, layer.count(:bytes), cell)
+  no_block_outside(layer, :words, layer.count(:words), cell)
+  no_block_outside(layer, :shaded, layer.count(:shaded), cell)
+  no_block_outside(layer, :patterns, layer.count(:patterns), cell)
+}
+
+proof fn no_block_outside(layer: Layer, kind: Kind, count: Int, cell: Cell) {
+  require not (has_bit(layer.rows, cell.row)
+    and has_bit(layer.columns, cell.column)
+    and 0 <= cell.i < leaf_size
+    and 0 <= cell.j < leaf_size)
+  require count <= layer.count(kind)
+  decreases count
+
+  claim layer.units_before(kind, count, cell) == 0
+
+  if count > 0 {
+    no_block_outside(layer, kind, count - 1, cell)
+    if kind is :patterns {
+      subset_has_less(layer.blocks[count - 1].rows, layer.rows, cell.row)
+      subset_has_less(layer.blocks[count - 1].columns, layer.columns, cell.column)
+    }
+  }
+}
+
+pub proof fn subset_has_less(some_leaves: Leaves, leaves: Leaves, leaf: Int) {
+  require some_leaves & ~leaves == 0
+
+  claim not has_bit(some_leaves, leaf) or has_bit(leaves, leaf)
+}
+
+// Layers have nothing outside a tile that they fit.
+pub proof fn nothing_beyond(layers: [Layer], rows: Int, columns: Int, cell: Cell) {
+  require 0 <= rows <= max_leaves,
+    0 <= columns <= max_leaves,
+    layers.all(layer => layer.fits(rows, columns))
+  require not (0 <= cell.row < rows
+    and 0 <= cell.column < columns
+    and 0 <= cell.i < leaf_size
+    and 0 <= cell.j < leaf_size)
+
+  claim layers.all(layer => layer.units(cell) == 0) and quanta_of(layers, cell) == 0
+
+  prove every layer in layers { layer.units(cell) == 0 } by { nothing_outside(layer, cell) }
+}

@@ -1,0 +1,235 @@
+part of heat_matrix
+
+spec fn has_column(corners: [(Size, Size)], column: Int, rows: Int) -> Bool {
+  triangle(column) + rows <= corners.size and every row in 0..rows {
+    corners[triangle(column) + row].0 == row and corners[triangle(column) + row].1 == column
+  }
+}
+
+// What the tile between two patches is read from.
+spec fn source_of(groups: Grouping, row: Int, column: Int, truth: Truth) -> Source {
+  Source {
+    rows: groups.members(row),
+    columns: groups.members(column),
+    is_on_diagonal: row == column,
+    limit: max_exchange,
+    truth,
+  }
+}
+
+// A tile is ready for a product, and its entries are within the allowance.
+spec fn is_packed(
+  tile: Tile,
+  groups: Grouping,
+  row: Int,
+  column: Int,
+  allowed: Allowance,
+  truth: Truth,
+) -> Bool {
+  opaque
+
+  (height, width) = (groups.patch_size(row), groups.patch_size(column))
+  tile.is_ready(height.ceil_div(leaf_size), width.ceil_div(leaf_size)) and every i in 0..height {
+    every j in 0..width {
+      is_kept(
+        allowed,
+        source_of(groups, row, column, truth).entry(i, j),
+        tile.quanta(format.cell_at(i, j)),
+      )
+    }
+  }
+}
+
+spec fn is_kept(allowed: Allowance, exact: F64, quanta: Int) -> Bool {
+  opaque
+
+  allowed.accepts_quanta(exact, quanta)
+}
+
+spec fn are_packed(tiles: [Tile], groups: Grouping, allowed: Allowance, truth: Truth) -> Bool {
+  every column in 0..groups.bounds.size - 1 {
+    every row in 0..column + 1 {
+      is_packed(format.tile_in(tiles, row, column), groups, row, column, allowed, truth)
+    }
+  }
+}
+
+proof fn good_leaves_are_packed<T: Float + Ordered>(
+  tile: Tile,
+  sheet: Sheet<T>,
+  groups: Grouping,
+  row: Int,
+  column: Int,
+  allowed: Allowance,
+  truth: Truth,
+) {
+  require allowed.is_valid(), allowed.suits<T>(), tile.is_ready(sheet.rows, sheet.columns)
+  require sheet.rows == groups.patch_size(row).ceil_div(leaf_size),
+    sheet.columns == groups.patch_size(column).ceil_div(leaf_size)
+  require sheet.is_read(source_of(groups, row, column, truth), sheet.columns, 0)
+  require every down in 0..sheet.rows {
+    every across in 0..sheet.columns {
+      audit.is_good(tile.layers, down, across, sheet.leaf_at(down, across), allowed.for_copies<T>())
+    }
+  }
+
+  claim is_packed(tile, groups, row, column, allowed, truth)
+
+  source = source_of(groups, row, column, truth)
+  prove every i in 0..groups.patch_size(row) {
+    every j in 0..groups.patch_size(column) {
+      is_kept(allowed, source.entry(i, j), tile.quanta(format.cell_at(i, j)))
+    }
+  } by {
+    cell = format.cell_at(i, j)
+    leaf = sheet.leaf_at(cell.row, cell.column)
+    source_has_entry(source, leaf, cell)
+    good_entry_is_kept(tile, leaf, cell, source.entry(i, j), allowed)
+  }
+}
+
+proof fn source_has_entry<T: Float + Ordered>(
+  source: Source,
+  leaf: sheet.Leaf<T>,
+  cell: format.Cell,
+) {
+  spec row = cell.row * leaf_size + cell.i
+  spec column = cell.column * leaf_size + cell.j
+
+  require source.is_in(leaf, cell.row, cell.column)
+  require 0 <= cell.i < leaf_size,
+    0 <= cell.j < leaf_size,
+    row < source.rows.size,
+    column < source.columns.size
+
+  claim sheet.holds(leaf[cell.i][cell.j], source.entry(row, column), source.limit)
+}
+
+proof fn good_entry_is_kept<T: Float + Ordered>(
+  tile: Tile,
+  leaf: sheet.Leaf<T>,
+  cell: format.Cell,
+  exact: F64,
+  allowed: Allowance,
+) {
+  require allowed.is_valid(), allowed.suits<T>(), 0 <= cell.i < leaf_size, 0 <= cell.j < leaf_size
+  require audit.is_good(tile.layers, cell.row, cell.column, leaf, allowed.for_copies<T>())
+  require sheet.holds(leaf[cell.i][cell.j], exact, max_exchange)
+
+  claim is_kept(allowed, exact, tile.quanta(cell))
+
+  prove cell == format.Cell { row: cell.row, i: cell.i, column: cell.column, j: cell.j }
+  prove allowed.for_copies<T>().accepts_quanta(F64(leaf[cell.i][cell.j]), tile.quanta(cell))
+
+  allowance.copies_are_safe<T>(allowed, exact, F64(leaf[cell.i][cell.j]), tile.quanta(cell))
+}
+
+proof fn corners_make_table(
+  tiles: [Tile],
+  pairs: [(Size, Size)],
+  starts: [Size],
+  groups: Grouping,
+  allowed: Allowance,
+  truth: Truth,
+) {
+  require slots.suits(starts, groups), tiles.size == pairs.size
+  require every column in 0..starts.size - 1 { has_column(pairs, column, column + 1) }
+  require every at, pair in pairs { is_packed(tiles[at], groups, pair.0, pair.1, allowed, truth) }
+
+  claim are_packed(tiles, groups, allowed, truth)
+  claim format.are_tiles(tiles, starts)
+
+  prove are_packed(tiles, groups, allowed, truth)
+}
+
+proof fn homes_differ(homes: [Size], table: Table, groups: Grouping) {
+  require slots.suits(table.starts, groups)
+  require every surface, slot in homes { slots.is_home(slot, surface, table.starts, groups) }
+
+  claim homes.all(slot => slot < table.leaf_count() * leaf_size)
+  claim are_distinct(homes)
+}
+
+proof fn tiles_make_operator(
+  operator: Operator,
+  groups: Grouping,
+  allowed: Allowance,
+  truth: Truth,
+) {
+  spec table = operator.table
+
+  require slots.suits(table.starts, groups), are_packed(table.tiles, groups, allowed, truth)
+  require every surface, slot in operator.slots {
+    slots.is_home(slot, surface, table.starts, groups)
+  }
+
+  claim operator.is_within(allowed, truth)
+
+  prove every b in 0..operator.slots.size { operator.area(b, b) == 0.0 } by {
+    stored_is_kept(table, operator.slots[b], operator.slots[b], b, b, groups, allowed, truth)
+  }
+
+  prove every b in 0..operator.slots.size {
+    every a in 0..b { is_faithful(operator.area(a, b), truth.at(a, b), allowed) }
+  } by {
+    stored_is_kept(table, operator.slots[a], operator.slots[b], a, b, groups, allowed, truth)
+    stored_is_kept(table, operator.slots[b], operator.slots[a], b, a, groups, allowed, truth)
+    kept_is_faithful(allowed, truth.at(a, b), operator.quanta(a, b))
+  }
+}
+
+// A pair is stored with the lower slot as its row, and nothing is stored the other way.
+proof fn stored_is_kept(
+  table: Table,
+  row: Int,
+  column: Int,
+  a: Int,
+  b: Int,
+  groups: Grouping,
+  allowed: Allowance,
+  truth: Truth,
+) {
+  require slots.suits(table.starts, groups), are_packed(table.tiles, groups, allowed, truth)
+  require slots.is_home(row, a, table.starts, groups),
+    slots.is_home(column, b, table.starts, groups)
+
+  claim if row < column {
+    is_kept(allowed, truth.between(a, b), table.stored(row, column))
+  } else {
+    table.stored(row, column) == 0
+  }
+
+  unfold slots.is_home(row, a, table.starts, groups)
+  unfold slots.is_home(column, b, table.starts, groups)
+  unfold table.stored(row, column)
+  (down, across) = (
+    format.patch_of(table.starts, row / leaf_size),
+    format.patch_of(table.starts, column / leaf_size),
+  )
+  (i, j) = (row - table.starts[down] * leaf_size, column - table.starts[across] * leaf_size)
+  prove (row < column) == (down < across or (down == across and i < j))
+  if down <= across {
+    unfold is_packed(table.tile_at(down, across), groups, down, across, allowed, truth)
+    prove is_kept(
+      allowed,
+      source_of(groups, down, across, truth).entry(i, j),
+      table.stored(row, column),
+    )
+    if row >= column { zero_is_kept(allowed, table.stored(row, column)) }
+  }
+}
+
+proof fn zero_is_kept(allowed: Allowance, quanta: Int) {
+  require is_kept(allowed, 0.0, quanta)
+
+  claim quanta == 0
+
+  format.size_in_square_meters(i128(quanta))
+}
+
+proof fn kept_is_faithful(allowed: Allowance, exact: F64, quanta: Int) {
+  require is_kept(allowed, exact, quanta)
+
+  claim 0 <= quanta < format.max_quanta
+    and is_faithful(format.square_meters(i128(quanta)), exact, allowed)
+}
