@@ -83,6 +83,10 @@ pub const max_weight = 32_767
 // Which leaf against which a block of entries covers, and how many units each of its codes counts.
 pub data Place { row: LeafNumber, column: LeafNumber, weight: u16 where it <= max_weight }
 
+pub spec fn Place.leaf(self, side: Side) -> Int {
+  if side is :rows { @row } else { @column }
+}
+
 pub inline fn Place.columns_in(self, row: LeafNumber) -> Leaves {
   claim every column in 0..max_leaves {
     has_bit(result, column) == (@row == row and @column == column)
@@ -115,6 +119,10 @@ pub inline fn pack_words(words: Words) -> WordCodes {
 }
 
 pub inline fn unpack_words(codes: WordCodes) -> Words {
+  claim every pair in 0..8 {
+    every k in 0..32 { result[pair][k] <= max_word }
+  }
+
   claim every i in 0..leaf_size {
     every j in 0..leaf_size { result[i / 2][2 * j + i % 2] == word_code(codes, i, j) }
   }
@@ -144,19 +152,50 @@ pub inline fn part_of(parts: Parts, surface: Int) -> u8 {
 // A leaf whose codes are each a part for their row plus a part for their column, modulo 256, or
 // else zero. It has a bit for each code that isn't zero, and those again with rows and columns
 // swapped.
-pub data ShadedCodes { masks: [u64; 4], turned_masks: [u64; 4], rows: Parts, columns: Parts }
+pub type ShadedCodes {
+  pub readonly masks: Masks,
+  pub readonly turned_masks: Masks,
+  pub readonly rows: Parts,
+  pub readonly columns: Parts,
+}
+  claim are_turned(@masks, @turned_masks)
+
+pub type Masks = [u64; 4]
+
+pub inline fn is_lit(masks: Masks, i: Lane, j: Lane) -> Bool {
+  (masks[i / 4] >> (4 * j + i % 4)) & 1 != 0
+}
+
+pub spec fn are_turned(masks: Masks, turned: Masks) -> Bool {
+  opaque
+
+  every i in 0..leaf_size {
+    every j in 0..leaf_size { is_lit(masks, i, j) == is_lit(turned, j, i) }
+  }
+}
+
+pub inline fn ShadedCodes.new(
+  masks: Masks,
+  turned_masks: Masks,
+  rows: Parts,
+  columns: Parts,
+) -> ShadedCodes {
+  proved require are_turned(masks, turned_masks)
+
+  ShadedCodes { masks, turned_masks, rows, columns }
+}
 
 pub inline fn ShadedCodes.code(self, row: Lane, column: Lane) -> u8 {
   shaded_code(@masks, @rows, @columns, row, column)
 }
 
-pub inline fn shaded_code(masks: [u64; 4], lines: Parts, lanes: Parts, i: Lane, j: Lane) -> u8 {
-  if (masks[i / 4] >> (4 * j + i % 4)) & 1 == 0 { return 0 }
+pub inline fn shaded_code(masks: Masks, lines: Parts, lanes: Parts, i: Lane, j: Lane) -> u8 {
+  if not is_lit(masks, i, j) { return 0 }
   part_of(lines, i) +% part_of(lanes, j)
 }
 
 // Unpacks all of a shaded leaf's codes.
-pub inline fn shade(masks: [u64; 4], lines: Parts, lanes: Parts) -> ByteCodes {
+pub inline fn shade(masks: Masks, lines: Parts, lanes: Parts) -> ByteCodes {
   claim every i in 0..leaf_size {
     every j in 0..leaf_size {
       byte_code(result, i, j) == shaded_code(masks, lines, lanes, i, j)
@@ -396,6 +435,18 @@ pub spec fn Layer.block_units(self, kind: Kind, at: Int, cell: Cell) -> Int {
     :shaded => @shaded_places[at].weight * @shaded_codes[at].code(i, j)
     :patterns => @pattern_units(@blocks[at], 4 * @blocks[at].quads, cell)
   }
+}
+
+pub spec fn Layer.place(self, kind: Kind, at: Int) -> Place {
+  places = if kind is :bytes {
+    @byte_places
+  } else if kind is :words {
+    @word_places
+  } else {
+    @shaded_places
+  }
+
+  places.get(at) else Place { row: 0, column: 0, weight: 0 }
 }
 
 pub spec fn Layer.covers(self, kind: Kind, at: Int, row: Int, column: Int) -> Bool {

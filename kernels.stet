@@ -4,12 +4,15 @@
 // whatever they passed through. No 32-bit lane overflows unless a comment says so, and there `+%`
 // only lets the compiler use a dot product.
 
-import ./digits { Digits, word_of }
+import ./digits { Digits, Levels, four, in_bytes, levels_of, signed_byte, signed_half, word_of }
 import ./format {
-  Block, ByteCodes, Layer, Leaves, Place, Quad, ShadedCodes, WordCodes, max_leaves, max_quads,
-  members, shade,
+  Block, ByteCodes, Kind, Layer, Leaves, Quad, ShadedCodes, Side, Words, max_leaves, max_quads,
+  max_weight, max_word, members, shade,
 }
+import ./gains { Target }
 import ./grouping { leaf_size }
+
+part proofs/kernels
 
 // A sum for each surface of a leaf: first the even ones, and then the odd.
 pub type LeafSums = [Int; leaf_size]
@@ -36,83 +39,206 @@ pub fn add_layer(
   edit to_rows: PatchSums,
   edit to_columns: PatchSums,
 ) {
-  add_bytes(layer.byte_places, layer.byte_codes, rows, columns, edit to_rows, edit to_columns)
-  add_words(layer.word_places, layer.word_codes, rows, columns, edit to_rows, edit to_columns)
-  add_shaded(
-    layer.shaded_places,
-    layer.shaded_codes,
-    layer.shaded_codes,
-    rows,
-    columns,
-    edit to_rows,
-    edit to_columns,
-  )
+  add_bytes(layer, rows, columns, edit to_rows, edit to_columns)
+  add_words(layer, rows, columns, edit to_rows, edit to_columns)
+  add_shaded(layer, layer.shaded_codes, rows, columns, edit to_rows, edit to_columns)
   add_patterns(layer, upcoming, rows, columns, edit to_rows, edit to_columns)
 }
 
 simd fn add_bytes(
-  places: [Place],
-  blocks: [ByteCodes],
+  layer: Layer,
   rows: [Digits],
   columns: [Digits],
   edit to_rows: PatchSums,
   edit to_columns: PatchSums,
 ) {
-  require places.size == blocks.size
+  claim has_gained(to_rows, old to_rows, layer, :bytes, layer.count(:bytes), :rows, columns)
+  claim has_gained(to_columns, old to_columns, layer, :bytes, layer.count(:bytes), :columns, rows)
 
-  for at, place in places {
-    blocks.prefetch(at + bytes_ahead)
-    codes = blocks[at]
-    var turned = [[u8(0); 64]; 4]
-    for q in 0..4 {
-      for k in 0..64 { turned[q][k] = codes[k / 16][16 * q + k % 4 * 4 + k / 4 % 4] }
-    }
+  for at, place in layer.byte_places {
+    invariant has_gained(to_rows, old to_rows, layer, :bytes, at, :rows, columns)
+    invariant has_gained(to_columns, old to_columns, layer, :bytes, at, :columns, rows)
 
+    spec last_rows = to_rows
+    spec last_columns = to_columns
+    layer.byte_codes.prefetch(at + bytes_ahead)
+    codes = layer.byte_codes[at]
+    turned = turn_bytes(codes)
     from_rows = dot_leaf(codes, rows[place.row])
     from_columns = dot_leaf(turned, columns[place.column])
-    add_digits(edit to_columns[place.column], from_rows, i32(place.weight))
-    add_digits(edit to_rows[place.row], from_columns, i32(place.weight))
+    add_halves(edit to_columns[place.column], from_rows, i32(place.weight))
+    add_halves(edit to_rows[place.row], from_columns, i32(place.weight))
+    proof entries_are_added(
+      to_columns,
+      last_columns,
+      old to_columns,
+      byte_rows(codes),
+      layer,
+      :bytes,
+      at,
+      :columns,
+      rows,
+    )
+    proof entries_are_added(
+      to_rows,
+      last_rows,
+      old to_rows,
+      byte_rows(turned),
+      layer,
+      :bytes,
+      at,
+      :rows,
+      columns,
+    )
   }
 }
 
+inline fn turn_bytes(codes: ByteCodes) -> ByteCodes {
+  claim every m in 0..leaf_size {
+    every k in 0..leaf_size { result[m / 4][4 * k + m % 4] == codes[k / 4][4 * m + k % 4] }
+  }
+
+  var turned = [[u8(0); 64]; 4]
+  for q in 0..4 {
+    for k in 0..64 { turned[q][k] = codes[k / 16][16 * q + k % 4 * 4 + k / 4 % 4] }
+  }
+
+  turned
+}
+
 simd fn add_words(
-  places: [Place],
-  blocks: [WordCodes],
+  layer: Layer,
   rows: [Digits],
   columns: [Digits],
   edit to_rows: PatchSums,
   edit to_columns: PatchSums,
 ) {
-  require places.size == blocks.size
+  claim has_gained(to_rows, old to_rows, layer, :words, layer.count(:words), :rows, columns)
+  claim has_gained(to_columns, old to_columns, layer, :words, layer.count(:words), :columns, rows)
 
-  for at, place in places {
-    blocks.prefetch(at + words_ahead)
-    codes = format.unpack_words(blocks[at])
-    var turned = [[u16(0); 32]; 8]
-    for pair in 0..8 {
-      for k in 0..32 {
-        turned[pair][k] = codes[k / 4][4 * pair + k % 2 * 2 + k / 2 % 2]
-      }
+  for at, place in layer.word_places {
+    invariant has_gained(to_rows, old to_rows, layer, :words, at, :rows, columns)
+    invariant has_gained(to_columns, old to_columns, layer, :words, at, :columns, rows)
+
+    spec last_rows = to_rows
+    spec last_columns = to_columns
+    layer.word_codes.prefetch(at + words_ahead)
+    codes = format.unpack_words(layer.word_codes[at])
+    turned = turn_words(codes)
+    (from_rows, from_columns) = dot_both(codes, rows[place.row], turned, columns[place.column])
+    add_halves(edit to_columns[place.column], from_rows, i32(place.weight))
+    add_halves(edit to_rows[place.row], from_columns, i32(place.weight))
+    proof entries_are_added(
+      to_columns,
+      last_columns,
+      old to_columns,
+      word_rows(codes),
+      layer,
+      :words,
+      at,
+      :columns,
+      rows,
+    )
+    proof entries_are_added(
+      to_rows,
+      last_rows,
+      old to_rows,
+      word_rows(turned),
+      layer,
+      :words,
+      at,
+      :rows,
+      columns,
+    )
+  }
+}
+
+inline fn turn_words(codes: Words) -> Words {
+  claim every m in 0..leaf_size {
+    every k in 0..leaf_size { result[m / 2][2 * k + m % 2] == codes[k / 2][2 * m + k % 2] }
+  }
+
+  claim if are_words(codes) { are_words(result) }
+
+  var turned = [[u16(0); 32]; 8]
+  for pair in 0..8 {
+    for k in 0..32 {
+      turned[pair][k] = codes[k / 4][4 * pair + k % 2 * 2 + k / 2 % 2]
+    }
+  }
+
+  turned
+}
+
+// A number for each lane, which is `low + high * 2^16`.
+type Halves { low: Lanes, high: Lanes }
+
+spec fn Halves.totals(self) -> [Int] {
+  claim result.size == leaf_size
+    and every k in 0..leaf_size { result[k] == @low[k] + 65_536 * @high[k] }
+
+  range_list(0, leaf_size).map(k => @low[k] + 65_536 * @high[k])
+}
+
+// Returns the sums of two leaves' columns, times their rows' levels. The two take turns, so that no
+// sum waits for its last product.
+inline fn dot_both(codes: Words, row: Digits, turned: Words, column: Digits) -> (Halves, Halves) {
+  proved require are_words(codes), are_words(turned)
+
+  claim result.0.totals() == column_totals(word_rows(codes), row.levels)
+  claim result.1.totals() == column_totals(word_rows(turned), column.levels)
+
+  var a = [i32(0); leaf_size], b = a, c = a, d = a
+  for pair in 0..8 {
+    invariant are_small(a, pair)
+      and are_small(b, pair)
+      and are_small(c, pair)
+      and are_small(d, pair)
+    invariant every k in 0..leaf_size {
+      a[k] == half_total(codes, row, pair, 0, k) and b[k] == half_total(codes, row, pair, 1, k)
     }
 
-    // The two directions take turns, so that no sum waits for its last product.
-    var sums = [[i32(0); leaf_size]; 4]
-    (row, column) = (rows[place.row], columns[place.column])
-    for pair in 0..8 {
-      for half in 0..2 {
-        sums[half] = dot_words(sums[half], codes[pair], row.halves[2 * pair + half])
-        sums[2 + half] = dot_words(sums[2 + half], turned[pair], column.halves[2 * pair + half])
-      }
+    invariant every k in 0..leaf_size {
+      c[k] == half_total(turned, column, pair, 0, k)
+        and d[k] == half_total(turned, column, pair, 1, k)
     }
 
-    add_halves(edit to_columns[place.column], sums[0], sums[1], i32(place.weight))
-    add_halves(edit to_rows[place.row], sums[2], sums[3], i32(place.weight))
+    a = dot_words(a, codes[pair], row.halves[2 * pair], proof_only(pair))
+    c = dot_words(c, turned[pair], column.halves[2 * pair], proof_only(pair))
+    b = dot_words(b, codes[pair], row.halves[2 * pair + 1], proof_only(pair))
+    d = dot_words(d, turned[pair], column.halves[2 * pair + 1], proof_only(pair))
+  }
+
+  prove every k in 0..leaf_size {
+    a[k] + 65_536 * b[k] == column_total(word_rows(codes), row.levels, k)
+  } by {
+    halves_add_up(codes, row, k)
+  }
+
+  prove every k in 0..leaf_size {
+    c[k] + 65_536 * d[k] == column_total(word_rows(turned), column.levels, k)
+  } by {
+    halves_add_up(turned, column, k)
+  }
+
+  (Halves { low: a, high: b }, Halves { low: c, high: d })
+}
+
+// No lane is further from zero than so many pairs of words can take it. Eight of those fit.
+spec fn are_small(sums: Lanes, pairs: Int) -> Bool {
+  every k in 0..leaf_size {
+    -pairs * 2 * max_word * 32_768 <= sums[k] <= pairs * 2 * max_word * 32_768
   }
 }
 
 // Adds, to each lane, its two codes times two halves.
-inline fn dot_words(sums: Lanes, codes: [u16; 32], halves: u32) -> Lanes {
-  (a, b) = (i32(i16.wrap(halves)), i32(i16.wrap(halves >> 16)))
+inline fn dot_words(sums: Lanes, codes: [u16; 32], halves: u32, done: ProofOnly<Int>) -> Lanes {
+  proved require 0 <= done < 8, are_small(sums, done), every k in 0..32 { codes[k] <= max_word }
+
+  claim are_small(result, done + 1)
+  claim every k in 0..leaf_size { result[k] == sums[k] + two_products(codes, halves, k) }
+
+  (a, b) = (signed_half(halves, 0), signed_half(halves, 1))
   var next = [i32(0); leaf_size]
   for k in 0..leaf_size {
     next[k] = sums[k] +% (i32(i16.wrap(codes[2 * k])) * a +% i32(i16.wrap(codes[2 * k + 1])) * b)
@@ -124,70 +250,147 @@ inline fn dot_words(sums: Lanes, codes: [u16; 32], halves: u32) -> Lanes {
 // Parts are read both as vectors and word by word. If both came from one list, the compiler would
 // pick the words out of the vectors, which is slower than loading them again.
 simd fn add_shaded(
-  places: [Place],
-  blocks: [ShadedCodes],
+  layer: Layer,
   same_blocks: [ShadedCodes],
   rows: [Digits],
   columns: [Digits],
   edit to_rows: PatchSums,
   edit to_columns: PatchSums,
 ) {
-  require places.size == blocks.size, places.size == same_blocks.size
+  require same_blocks.size == layer.shaded_codes.size
+  proved require identical(same_blocks, layer.shaded_codes[..])
 
-  for at, place in places {
-    blocks.prefetch(at + shaded_ahead)
-    (block, same) = (blocks[at], same_blocks[at])
-    from_rows = dot_leaf(shade(block.masks, block.rows, same.columns), rows[place.row])
-    from_columns =
-      dot_leaf(shade(block.turned_masks, block.columns, same.rows), columns[place.column])
-    add_digits(edit to_columns[place.column], from_rows, i32(place.weight))
-    add_digits(edit to_rows[place.row], from_columns, i32(place.weight))
+  claim has_gained(to_rows, old to_rows, layer, :shaded, layer.count(:shaded), :rows, columns)
+  claim has_gained(to_columns, old to_columns, layer, :shaded, layer.count(:shaded), :columns, rows)
+
+  for at, place in layer.shaded_places {
+    invariant has_gained(to_rows, old to_rows, layer, :shaded, at, :rows, columns)
+    invariant has_gained(to_columns, old to_columns, layer, :shaded, at, :columns, rows)
+
+    spec last_rows = to_rows
+    spec last_columns = to_columns
+    layer.shaded_codes.prefetch(at + shaded_ahead)
+    (block, same) = (layer.shaded_codes[at], same_blocks[at])
+    codes = shade(block.masks, block.rows, same.columns)
+    from_rows = dot_leaf(codes, rows[place.row])
+    turned = shade(block.turned_masks, block.columns, same.rows)
+    from_columns = dot_leaf(turned, columns[place.column])
+    add_halves(edit to_columns[place.column], from_rows, i32(place.weight))
+    add_halves(edit to_rows[place.row], from_columns, i32(place.weight))
+    proof unfold format.are_turned(block.masks, block.turned_masks)
+    proof entries_are_added(
+      to_columns,
+      last_columns,
+      old to_columns,
+      byte_rows(codes),
+      layer,
+      :shaded,
+      at,
+      :columns,
+      rows,
+    )
+    proof entries_are_added(
+      to_rows,
+      last_rows,
+      old to_rows,
+      byte_rows(turned),
+      layer,
+      :shaded,
+      at,
+      :rows,
+      columns,
+    )
   }
 }
 
-// Returns the sums of a leaf's columns, for each digit of its rows' levels.
-inline fn dot_leaf(codes: ByteCodes, levels: Digits) -> [Lanes; 4] {
+// Returns the sums of a leaf's columns, times its rows' levels.
+inline fn dot_leaf(codes: ByteCodes, levels: Digits) -> Halves {
+  claim result.totals() == column_totals(byte_rows(codes), levels.levels)
+
   var sums = [[i32(0); leaf_size]; 4]
   for q in 0..4 {
+    invariant every digit in 0..4 {
+      every k in 0..leaf_size {
+        sums[digit][k] == digit_total(codes, levels, q, digit, k)
+          and -q * 131_072 <= sums[digit][k] <= q * 131_072
+      }
+    }
+
     for digit in 0..4 {
       sums[digit] = dot_entries(sums[digit], codes[q], levels.signed[4 * q + digit])
     }
   }
 
-  sums
+  halves = as_halves(sums)
+  prove every k in 0..leaf_size {
+    halves.totals()[k] == column_total(byte_rows(codes), levels.levels, k)
+  } by {
+    digits_add_up(codes, levels, k)
+  }
+
+  halves
 }
 
-inline fn add_digits(edit sums: LeafSums, by_digit: [Lanes; 4], weight: i32) {
+inline fn as_halves(by_digit: [Lanes; 4]) -> Halves {
+  proved require every digit in 0..4 {
+    every k in 0..leaf_size { -(1 << 20) <= by_digit[digit][k] <= 1 << 20 }
+  }
+
+  claim every k in 0..leaf_size {
+    result.low[k] == by_digit[0][k] + 256 * by_digit[1][k]
+      and result.high[k] == by_digit[2][k] + 256 * by_digit[3][k]
+  }
+
   var low = [i32(0); leaf_size], high = [i32(0); leaf_size]
   for k in 0..leaf_size { low[k] = by_digit[0][k] +% (by_digit[1][k] <<% 8) }
   for k in 0..leaf_size { high[k] = by_digit[2][k] +% (by_digit[3][k] <<% 8) }
-  add_halves(edit sums, low, high, weight)
+  Halves { low, high }
 }
 
 // Adds, to each lane, its four codes times four digits.
 inline fn dot_entries(sums: Lanes, codes: [u8; 64], digits: u32) -> Lanes {
+  proved require every k in 0..leaf_size { -(1 << 30) <= sums[k] <= 1 << 30 }
+
+  claim every k in 0..leaf_size { result[k] == sums[k] + four_products(codes, digits, k) }
+
   (a, b, c, d) =
-    (i8.wrap(digits), i8.wrap(digits >> 8), i8.wrap(digits >> 16), i8.wrap(digits >> 24))
+    (signed_byte(digits, 0), signed_byte(digits, 1), signed_byte(digits, 2), signed_byte(digits, 3))
   var next = [i32(0); leaf_size]
   for k in 0..leaf_size {
     next[k] = sums[k] +% (
-      i32(codes[4 * k]) * i32(a) + i32(codes[4 * k + 1]) * i32(b) + i32(codes[4 * k + 2]) * i32(c)
-        + i32(codes[4 * k + 3]) * i32(d)
+      i32(codes[4 * k]) * a + i32(codes[4 * k + 1]) * b + i32(codes[4 * k + 2]) * c
+        + i32(codes[4 * k + 3]) * d
     )
   }
 
   next
 }
 
-// Adds `weight * (low + high * 2^16)`.
-inline fn add_halves(edit sums: LeafSums, low: Lanes, high: Lanes, weight: i32) {
+inline fn add_halves(edit sums: LeafSums, halves: Halves, weight: i32) {
+  require 0 <= weight <= max_weight
+
+  claim has_added(sums, old sums, weight, halves.totals())
+
   upper = weight << 16
   for odd in 0..2 {
     for k in 0..8 {
       sums[8 * odd + k] = sums[8 * odd + k]
-        +% Int(low[2 * k + odd]) * Int(weight)
-        +% Int(high[2 * k + odd]) * Int(upper)
+        +% Int(halves.low[2 * k + odd]) * Int(weight)
+        +% Int(halves.high[2 * k + odd]) * Int(upper)
     }
+  }
+
+  prove every k in 0..leaf_size {
+    agree(sums[lane_of(k)], (old sums)[lane_of(k)] + weight * halves.totals()[k])
+  } by {
+    prove sums[lane_of(k)]
+        == (old sums)[lane_of(k)]
+          +% Int(halves.low[k]) * Int(weight)
+          +% Int(halves.high[k]) * Int(upper) by {
+      cases k
+    }
+
+    halves_are_weighed((old sums)[lane_of(k)], halves.low[k], halves.high[k], weight)
   }
 }
 

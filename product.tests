@@ -56,20 +56,20 @@ fn add_any_entries(edit layer: Layer, edit rng: random.Rng) {
 }
 
 fn any_shaded(edit rng: random.Rng) -> ShadedCodes {
-  var codes = ShadedCodes { masks: [0; 4], turned_masks: [0; 4], rows: [0; 4], columns: [0; 4] }
+  var masks = [u64(0); 4], turned_masks = [u64(0); 4], rows = [u32(0); 4], columns = [u32(0); 4]
   for i in 0..leaf_size {
     for j in 0..leaf_size {
       bit = u64(rng.below(2))
-      codes.masks[i / 4] |= bit << (4 * j + i % 4)
-      codes.turned_masks[j / 4] |= bit << (4 * i + j % 4)
+      masks[i / 4] |= bit << (4 * j + i % 4)
+      turned_masks[j / 4] |= bit << (4 * i + j % 4)
     }
   }
 
   for q in 0..4 {
-    (codes.rows[q], codes.columns[q]) = (u32.wrap(rng.next()), u32.wrap(rng.next()))
+    (rows[q], columns[q]) = (u32.wrap(rng.next()), u32.wrap(rng.next()))
   }
 
-  codes
+  ShadedCodes(masks, turned_masks, rows, columns)
 }
 
 // The first pattern is wide and positive, and outweighs the others, so no entry is negative.

@@ -4,7 +4,7 @@
 // what all its entries allow, then each row's, and so on until no entry is out of its range.
 
 import ./allowance { Check }
-import ./format { Parts, ShadedCodes }
+import ./format { Masks, Parts, ShadedCodes, is_lit }
 import ./grouping { leaf_size }
 import ./sheet { Leaf, Line, smallest }
 
@@ -26,18 +26,20 @@ pub simd fn fit<T: Float + Ordered>(exact: Leaf<T>, step: T, check: Check<T>) ->
   }
 
   (by_row, by_column) = (Ranges.of(exact, step, check), Ranges.of(turned, step, check))
+  prove every i in 0..leaf_size {
+    every k in 0..leaf_size {
+      has_bit(by_row.masks[i], k) == has_bit(by_column.masks[k], i)
+    }
+  }
+
   var rows = [T(0); leaf_size]
   for round in 0..max_rounds {
     (columns, _) = by_row.middles(rows)
     (next_rows, room) = by_column.middles(columns)
     rows = next_rows
     if room >= 0.0 {
-      return ShadedCodes {
-        masks: in_fours(by_row.masks),
-        turned_masks: in_fours(by_column.masks),
-        rows: as_parts(rows),
-        columns: as_parts(columns),
-      }
+      (masks, turned_masks) = (in_fours(by_row.masks), in_fours(by_column.masks))
+      return ShadedCodes(masks, turned_masks, as_parts(rows), as_parts(columns))
     }
 
     if round > 0 and room < -hopeless_miss { return none }
@@ -47,14 +49,29 @@ pub simd fn fit<T: Float + Ordered>(exact: Leaf<T>, step: T, check: Check<T>) ->
 }
 
 inline fn Ranges.of(exact: Leaf<T>, step: T, check: Check<T>) -> Ranges<T> {
+  claim every i in 0..leaf_size {
+    every k in 0..leaf_size {
+      has_bit(result.masks[i], k) == (lowest_code(exact[i][k], 1.0 / step, check) > 0.0)
+    }
+  }
+
   per_step = 1.0 / step
   var lows = [[T(0); leaf_size]; leaf_size], highs = [[T(0); leaf_size]; leaf_size]
   var masks = [u16(0); leaf_size]
   for i in 0..leaf_size {
-    var mask: u16 = 0
+    invariant every done in 0..i {
+      every k in 0..leaf_size {
+        has_bit(masks[done], k) == (lowest_code(exact[done][k], per_step, check) > 0.0)
+      }
+    }
+
     for k in 0..leaf_size {
+      invariant every done in 0..k {
+        (lows[i][done] > 0.0) == (lowest_code(exact[i][done], per_step, check) > 0.0)
+      }
+
       allowed = check.for_entry(exact[i][k])
-      low = ((exact[i][k] - allowed) * per_step).ceil()
+      low = lowest_code(exact[i][k], per_step, check)
       high = ((exact[i][k] + allowed) * per_step).floor()
       lows[i][k] = if low > 0.0 { low } else { -unbounded }
       highs[i][k] = if low > 0.0 {
@@ -64,14 +81,25 @@ inline fn Ranges.of(exact: Leaf<T>, step: T, check: Check<T>) -> Ranges<T> {
       }
     }
 
-    for k in 0..leaf_size {
-      mask |= if lows[i][k] > 0.0 { u16(1) << k } else { 0 }
-    }
-
-    masks[i] = mask
+    masks[i] = above_zero(lows[i])
   }
 
   Ranges { lows, highs, masks }
+}
+
+inline fn lowest_code<T: Float + Ordered>(exact: T, per_step: T, check: Check<T>) -> T {
+  ((exact - check.for_entry(exact)) * per_step).ceil()
+}
+
+inline fn above_zero<T: Float + Ordered>(line: Line<T>) -> u16 {
+  claim every k in 0..leaf_size { has_bit(result, k) == (line[k] > 0.0) }
+
+  var mask: u16 = 0
+  for k in 0..leaf_size {
+    mask |= if line[k] > 0.0 { u16(1) << k } else { 0 }
+  }
+
+  mask
 }
 
 // Given a part for each line, returns the best part for each lane. It also returns the width of the
@@ -93,7 +121,11 @@ inline fn Ranges.middles(self, parts: Line<T>) -> (Line<T>, T) {
 }
 
 // Interleaves the masks of each four lines, as their codes are.
-inline fn in_fours(masks: [u16; leaf_size]) -> [u64; 4] {
+inline fn in_fours(masks: [u16; leaf_size]) -> Masks {
+  claim every i in 0..leaf_size {
+    every k in 0..leaf_size { is_lit(result, i, k) == has_bit(masks[i], k) }
+  }
+
   var spread = [u64(0); leaf_size], fours = [u64(0); 4]
   for k in 0..leaf_size {
     by_bytes = (u64(masks[k]) | (u64(masks[k]) << 24)) & 0x0000_00ff_0000_00ff
