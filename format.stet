@@ -41,18 +41,48 @@ pub fn rank(leaves: Leaves, leaf: LeafNumber) -> Size {
 // A surface's place in its leaf.
 pub type Lane = Int where 0 <= it < leaf_size
 
-pub type Members { pub readonly rest: Leaves }
+pub type Members { pub readonly rest: Leaves, pub readonly all: ProofOnly<Leaves> }
+  claim is_tail(@rest, @all)
+
+// What's left of some leaves once the first few are taken.
+spec fn is_tail(rest: Leaves, all: Leaves) -> Bool {
+  opaque
+
+  rest == all & ~(~rest & (rest -% 1))
+}
+
+// How many leaves have been taken.
+pub spec fn Members.done(self) -> Int { @all.count_ones() - @rest.count_ones() }
 
 pub Members is Iterator {
   inline fn next(edit self) -> LeafNumber? {
+    claim @all == old @all and (result is none) == (old @rest == 0)
+    claim if result is some(leaf) {
+      has_bit(@all, leaf)
+        and has_bit(old @rest, leaf)
+        and rank(@all, leaf) == (old self).done()
+        and @done() == (old self).done() + 1
+        and @rest == old @rest & (old @rest - 1)
+        and every other in 0..max_leaves {
+          has_bit(@rest, other) == (has_bit(old @rest, other) and other != leaf)
+        }
+    } else {
+      @rest == 0
+    }
+
     if @rest == 0 { return none }
     leaf = LeafNumber(@rest.trailing_zeros())
+    proof first_of_tail(@rest, @all, leaf)
     @rest &= @rest - 1
     leaf
   }
 }
 
-pub fn members(leaves: Leaves) -> Members { Members { rest: leaves } }
+pub inline fn members(leaves: Leaves) -> Members {
+  claim result.rest == leaves and result.all == leaves
+
+  Members { rest: leaves, all: proof_only(leaves) }
+}
 
 // A layer's unit is 2^shift quanta.
 pub type Shift = Int where 0 <= it < 96
@@ -254,12 +284,16 @@ pub inline fn Block.leaves(self, side: Side) -> Leaves {
   if side is :rows { @rows } else { @columns }
 }
 
-// Returns where the quads of one of a block's leaves start in its layer.
+// Returns where the quads of one side of a block start in its layer.
+pub inline fn Block.first(self, side: Side) -> Int {
+  Int(@first_quad) + if side is :rows { 0 } else { @rows.count_ones() * Int(@quads) }
+}
+
+// The same for one of its leaves.
 pub inline fn Block.start(self, side: Side, leaf: LeafNumber) -> Int {
   claim if has_bit(@leaves(side), leaf) { 0 <= result <= @first_quad + @size() - @quads }
 
-  before = if side is :rows { rank(@rows, leaf) } else { @rows.count_ones() + rank(@columns, leaf) }
-  Int(@first_quad) + before * Int(@quads)
+  @first(side) + rank(@leaves(side), leaf) * Int(@quads)
 }
 
 // No block's entries may reach this many units, so that a layer's sums fit in 64 bits.

@@ -6,13 +6,13 @@
 
 import ./digits { Digits, Levels, four, in_bytes, levels_of, signed_byte, signed_half, word_of }
 import ./format {
-  Block, ByteCodes, Kind, Layer, Leaves, Quad, ShadedCodes, Side, Words, max_leaves, max_quads,
-  max_weight, max_word, members, shade,
+  Block, ByteCodes, Kind, Layer, LeafNumber, Leaves, Quad, ShadedCodes, Side, Words, max_leaves,
+  max_quads, max_weight, max_word, members, shade,
 }
 import ./gains { Target }
 import ./grouping { leaf_size }
 
-part proofs/kernels
+part proofs/kernels, proofs/pattern_kernel
 
 // A sum for each surface of a leaf: first the even ones, and then the odd.
 pub type LeafSums = [Int; leaf_size]
@@ -39,10 +39,47 @@ pub fn add_layer(
   edit to_rows: PatchSums,
   edit to_columns: PatchSums,
 ) {
+  claim has_layer(to_rows, old to_rows, layer, :rows, levels_of(columns))
+  claim has_layer(to_columns, old to_columns, layer, :columns, levels_of(rows))
+
   add_bytes(layer, rows, columns, edit to_rows, edit to_columns)
+  spec (rows_1, columns_1) = (to_rows, to_columns)
   add_words(layer, rows, columns, edit to_rows, edit to_columns)
+  spec (rows_2, columns_2) = (to_rows, to_columns)
   add_shaded(layer, layer.shaded_codes, rows, columns, edit to_rows, edit to_columns)
+  spec (rows_3, columns_3) = (to_rows, to_columns)
   add_patterns(layer, upcoming, rows, columns, edit to_rows, edit to_columns)
+  proof kinds_make_layer(old to_rows, rows_1, rows_2, rows_3, to_rows, layer, :rows, columns)
+  proof kinds_make_layer(
+    old to_columns,
+    columns_1,
+    columns_2,
+    columns_3,
+    to_columns,
+    layer,
+    :columns,
+    rows,
+  )
+}
+
+// Each of one side's sums has gained its entries in the layer times the other side's levels.
+pub spec fn has_layer(
+  sums: PatchSums,
+  before: PatchSums,
+  layer: Layer,
+  side: Side,
+  levels: [Levels],
+) -> Bool {
+  opaque
+
+  every leaf in 0..max_leaves {
+    every k in 0..leaf_size {
+      agree(
+        sum_at(sums, leaf, k),
+        sum_at(before, leaf, k) + gains.gain(layer, Target { side, leaf, k }, levels),
+      )
+    }
+  }
 }
 
 simd fn add_bytes(
@@ -406,138 +443,359 @@ simd fn add_patterns(
   edit to_rows: PatchSums,
   edit to_columns: PatchSums,
 ) {
-  var weights = layer.weights[..], quads = layer.quads[..]
+  claim has_gained(to_rows, old to_rows, layer, :patterns, layer.count(:patterns), :rows, columns)
+  claim has_gained(
+    to_columns,
+    old to_columns,
+    layer,
+    :patterns,
+    layer.count(:patterns),
+    :columns,
+    rows,
+  )
+
   var on_rows = [[u32(0); 8]; max_quads], on_columns = [[u32(0); 8]; max_quads]
-  for block in layer.blocks {
-    count = Int(block.quads)
-    split = block.rows.count_ones() * count
-    measure(block, block.rows, weights, quads, rows, edit on_columns)
-    measure(block, block.columns, weights, quads[split..], columns, edit on_rows)
-    first = layer.quads.size - quads.size
-    spread(block.rows, quads, upcoming, first, on_rows[..count], edit to_rows)
-    spread(
-      block.columns,
-      quads[split..],
-      upcoming,
-      first + split,
-      on_columns[..count],
-      edit to_columns,
+  for at, block in layer.blocks {
+    invariant has_gained(to_rows, old to_rows, layer, :patterns, at, :rows, columns)
+    invariant has_gained(to_columns, old to_columns, layer, :patterns, at, :columns, rows)
+
+    spec (last_rows, last_columns) = (to_rows, to_columns)
+    measure(layer, block, :rows, rows, edit on_columns)
+    measure(layer, block, :columns, columns, edit on_rows)
+    spread(layer, block, :rows, upcoming, on_rows, edit to_rows)
+    spread(layer, block, :columns, upcoming, on_columns, edit to_columns)
+    proof patterns_are_added(to_rows, last_rows, old to_rows, on_rows, layer, at, :rows, columns)
+    proof patterns_are_added(
+      to_columns,
+      last_columns,
+      old to_columns,
+      on_columns,
+      layer,
+      at,
+      :columns,
+      rows,
     )
-    weights = weights[4 * count..]
-    quads = quads[block.size()..]
   }
 }
 
 // Works out how strongly one side of a block drives the other.
 inline fn measure(
+  layer: Layer,
   block: Block,
-  leaves: Leaves,
-  weights: [u32],
-  quads: [Quad],
+  side: Side,
   levels: [Digits],
   edit strengths: [Strengths; max_quads],
 ) {
+  proved require layer.has_room_for(block)
+
+  claim are_driven(strengths, block.quads, layer, block, side, levels_of(levels))
+
   for q in 0..Int(block.quads) {
-    // Each plane has a lane for each digit of each four surfaces.
-    var sums = [[i32(0); leaf_size]; 4], at = q
-    for leaf in members(leaves) {
-      quads.prefetch(at + quads_ahead)
-      (codes, digits) = (quads[at], levels[leaf].unsigned)
-      for plane in 0..4 {
-        var spread_out = [i8(0); 64]
-        for k in 0..64 { spread_out[k] = codes[k / 16 * 16 + k % 4 * 4 + plane] }
-        for k in 0..leaf_size {
-          sums[plane][k] = sums[plane][k] +% (
-            i32(digits[4 * k]) * i32(spread_out[4 * k])
-              + i32(digits[4 * k + 1]) * i32(spread_out[4 * k + 1])
-              + i32(digits[4 * k + 2]) * i32(spread_out[4 * k + 2])
-              + i32(digits[4 * k + 3]) * i32(spread_out[4 * k + 3])
-          )
-        }
-      }
+    invariant are_driven(strengths, q, layer, block, side, levels_of(levels))
 
-      at += Int(block.quads)
+    totals = plane_totals(layer, block, side, q, levels)
+    first = Int(block.first_weight) + 4 * q
+    driven = weighed(totals, layer.weights[first..first + 4], 2 * Int(block.wide) - 4 * q)
+    prove every k in 0..4 {
+      agree(driven[k], drive(layer, block, side, 4 * q + k, levels_of(levels)))
+    } by {
+      cases k
     }
 
-    var by_digit = [i32(0); leaf_size]
-    for four in 0..4 {
-      for k in 0..leaf_size { by_digit[k] = by_digit[k] +% sums[k / 4][4 * four + k % 4] }
-    }
-
-    var totals = [0; 4]
-    for digit in 0..4 {
-      for k in 0..4 {
-        totals[k] = totals[k] +% (Int(by_digit[4 * k + digit]) <<% (8 * digit))
-      }
-    }
-
-    // The two planes of a wide pattern share one total.
-    wide_planes = 2 * Int(block.wide) - 4 * q
-    plane_weights = weights[4 * q..4 * q + 4]
-    var driven = [0; 4]
-    for k in 0..4 {
-      whole = (totals[k / 2 * 2] <<% 8) +% totals[k / 2 * 2 + 1]
-      total = if k < wide_planes { whole <<% (8 - k % 2 * 8) } else { totals[k] }
-      driven[k] = total *% Int(plane_weights[k])
-    }
-
-    var bytes = [u8(0); 32]
-    for k in 0..32 { bytes[k] = u8.wrap(driven[k / 8] >> (8 * (k % 8))) }
-    var turned = [u8(0); 32], words = [u32(0); 8]
-    for k in 0..32 { turned[k] = bytes[k % 4 * 8 + k / 4] }
-    for k in 0..8 { words[k] = word_of(turned, k) }
-    strengths[q] = words
+    strengths[q] = as_strengths(driven)
   }
+}
+
+// Returns, for each plane of a quad, the sum of one side's bytes times their levels.
+inline fn plane_totals(
+  layer: Layer,
+  block: Block,
+  side: Side,
+  q: Size,
+  levels: [Digits],
+) -> [Int; 4] {
+  proved require layer.has_room_for(block), q < block.quads
+
+  claim every k in 0..4 {
+    result[k] == plane_total(layer, block, side, 4 * q + k, levels_of(levels))
+  }
+
+  // Each plane has a lane for each digit of each four surfaces.
+  var sums = [[i32(0); leaf_size]; 4], at = block.first(side) + q
+  spec var left = block.leaves(side)
+  proof total_is_of_members(layer, block, side, levels_of(levels))
+  for leaf in members(block.leaves(side)) {
+    invariant _rest.rest == left
+    invariant _rest.all == block.leaves(side)
+      and 0 <= _rest.done()
+      and at == block.first(side) + q + _rest.done() * block.quads
+    invariant every k in 0..4 {
+      are_within(sums[k], _rest.done() << 17)
+        and lanes_total(sums[k])
+            + total_among(_rest.rest, layer, block, side, 4 * q + k, levels_of(levels))
+          == plane_total(layer, block, side, 4 * q + k, levels_of(levels))
+    }
+
+    layer.quads.prefetch(at + quads_ahead)
+    (codes, digits) = (layer.quads[at], levels[leaf])
+    prove at == block.start(side, leaf) + q
+    proof one_member_less(layer, block, side, q, leaf, left, left & (left - 1), levels_of(levels))
+    spec left = left & (left - 1)
+    sums = dot_quad(sums, codes, digits)
+    at += Int(block.quads)
+  }
+
+  proof no_members(layer, block, side, levels_of(levels))
+  add_lanes(sums)
+}
+
+inline fn dot_quad(sums: [Lanes; 4], codes: Quad, levels: Digits) -> [Lanes; 4] {
+  proved require every plane in 0..4 { are_within(sums[plane], 1 << 30) }
+
+  claim every plane in 0..4 {
+    lanes_total(result[plane]) == lanes_total(sums[plane]) + quad_total(codes, plane, levels.levels)
+      and every k in 0..leaf_size { -(1 << 17) <= result[plane][k] - sums[plane][k] <= 1 << 17 }
+  }
+
+  var next = [[i32(0); leaf_size]; 4]
+  for plane in 0..4 {
+    invariant every done in 0..plane {
+      every k in 0..leaf_size {
+        next[done][k] == sums[done][k] + four_surfaces(codes, done, levels.unsigned, k)
+      }
+    }
+
+    next[plane] = dot_plane(sums[plane], codes, plane, levels.unsigned)
+  }
+
+  prove every plane in 0..4 {
+    lanes_total(next[plane]) == lanes_total(sums[plane]) + quad_total(codes, plane, levels.levels)
+  } by {
+    lanes_add_up(next[plane], sums[plane], codes, plane, levels)
+  }
+
+  next
+}
+
+// Adds, to each lane, one digit of four surfaces' levels times their codes in a plane.
+inline fn dot_plane(sums: Lanes, codes: Quad, plane: Int, digits: [u8; 64]) -> Lanes {
+  require 0 <= plane < 4
+  proved require are_within(sums, 1 << 30)
+
+  claim every k in 0..leaf_size {
+    result[k] == sums[k] + four_surfaces(codes, plane, digits, k)
+  }
+
+  var spread_out = [i8(0); 64], next = [i32(0); leaf_size]
+  for k in 0..64 { spread_out[k] = codes[k / 16 * 16 + k % 4 * 4 + plane] }
+  for k in 0..leaf_size {
+    next[k] = sums[k] +% (
+      i32(digits[4 * k]) * i32(spread_out[4 * k])
+        + i32(digits[4 * k + 1]) * i32(spread_out[4 * k + 1])
+        + i32(digits[4 * k + 2]) * i32(spread_out[4 * k + 2])
+        + i32(digits[4 * k + 3]) * i32(spread_out[4 * k + 3])
+    )
+  }
+
+  next
+}
+
+inline fn add_lanes(sums: [Lanes; 4]) -> [Int; 4] {
+  proved require every plane in 0..4 { are_within(sums[plane], 1 << 23) }
+
+  claim every plane in 0..4 { result[plane] == lanes_total(sums[plane]) }
+
+  var by_digit = [i32(0); leaf_size]
+  for part in 0..4 {
+    for k in 0..leaf_size { by_digit[k] = by_digit[k] +% sums[k / 4][4 * part + k % 4] }
+  }
+
+  prove every k in 0..leaf_size {
+    by_digit[k] == four(part => sums[k / 4][4 * part.clamp(0, 3) + k % 4])
+  } by {
+    cases k
+  }
+
+  var totals = [0; 4]
+  for digit in 0..4 {
+    for k in 0..4 {
+      totals[k] = totals[k] +% (Int(by_digit[4 * k + digit]) <<% (8 * digit))
+    }
+  }
+
+  totals
+}
+
+// The two planes of a wide pattern share one total, and the first one's weight.
+inline fn weighed(totals: [Int; 4], weights: [u32], wide_planes: Int) -> [Int; 4] {
+  require weights.size == 4
+
+  claim every k in 0..4 {
+    agree(
+      result[k],
+      if k < wide_planes {
+        (256 * totals[k / 2 * 2] + totals[k / 2 * 2 + 1]) * (if k % 2 == 0 { 256 } else { 1 })
+          * weights[k / 2 * 2]
+      } else {
+        totals[k] * weights[k]
+      },
+    )
+  }
+
+  var driven = [0; 4]
+  for k in 0..4 {
+    whole = (totals[k / 2 * 2] <<% 8) +% totals[k / 2 * 2 + 1]
+    total = if k < wide_planes { whole <<% (8 - k % 2 * 8) } else { totals[k] }
+    weight = if k < wide_planes { weights[k / 2 * 2] } else { weights[k] }
+    spec exact = if k < wide_planes {
+      (256 * totals[k / 2 * 2] + totals[k / 2 * 2 + 1]) * (if k % 2 == 0 { 256 } else { 1 })
+    } else {
+      totals[k]
+    }
+
+    proof products_agree(total, exact, weight)
+    driven[k] = total *% Int(weight)
+  }
+
+  driven
+}
+
+inline fn as_strengths(driven: [Int; 4]) -> Strengths {
+  claim every k in 0..4 { agree(strength(result, k), driven[k]) }
+
+  var bytes = [u8(0); 32]
+  for k in 0..32 { bytes[k] = u8.wrap(driven[k / 8] >> (8 * (k % 8))) }
+  var turned = [u8(0); 32], words = [u32(0); 8]
+  for k in 0..32 { turned[k] = bytes[k % 4 * 8 + k / 4] }
+  for k in 0..8 { words[k] = word_of(turned, k) }
+  prove every k in 0..4 {
+    every digit in 0..8 {
+      plain_byte(words[digit], k) == u8.wrap(driven[k] >> (8 * digit))
+    }
+  } by {
+    cases k
+  }
+
+  prove every k in 0..4 { agree(strength(words, k), driven[k]) } by {
+    bytes_spell(words, k, driven[k])
+  }
+
+  words
 }
 
 // Adds what the other side of a block sends to each surface of this one.
 inline fn spread(
-  leaves: Leaves,
-  quads: [Quad],
+  layer: Layer,
+  block: Block,
+  side: Side,
   upcoming: [Quad],
-  first: Size,
-  strengths: [Strengths],
+  strengths: [Strengths; max_quads],
   edit sums: PatchSums,
 ) {
-  var at = 0
-  for leaf in members(leaves) {
+  proved require layer.has_room_for(block)
+
+  claim has_spread(sums, old sums, 0, layer, block, side, strengths)
+
+  var at = block.first(side)
+  for leaf in members(block.leaves(side)) {
+    invariant _rest.all == block.leaves(side)
+      and at == block.first(side) + _rest.done() * block.quads
+    invariant has_spread(sums, old sums, _rest.rest, layer, block, side, strengths)
+
     var by_digit = [[i32(0); leaf_size]; 8]
-    for digits in strengths {
-      upcoming.prefetch(first + at)
-      codes = quads[at]
-      for digit in 0..8 {
-        by_digit[digit] = dot_planes(by_digit[digit], codes, digits[digit])
+    for q in 0..Int(block.quads) {
+      invariant at == block.start(side, leaf) + q
+      invariant every digit in 0..8 { are_within(by_digit[digit], q << 17) }
+      invariant every k in 0..leaf_size {
+        spelled(by_digit, k) == received(layer, block, Target { side, leaf, k }, strengths, q)
       }
 
+      upcoming.prefetch(at)
+      proof one_more_quad(layer, block, side, leaf, strengths, q)
+      by_digit = dot_strengths(by_digit, layer.quads[at], strengths[q])
       at += 1
     }
 
-    // The top four digits only count modulo 2^32, and may wrap.
-    var low = [i32(0); leaf_size], middle = [i32(0); leaf_size], top = [i32(0); leaf_size]
-    for k in 0..leaf_size { low[k] = by_digit[0][k] +% (by_digit[1][k] <<% 8) }
-    for k in 0..leaf_size {
-      middle[k] = by_digit[2][k] +% (by_digit[3][k] <<% 8) +% (low[k] >> 16)
-    }
-
-    for k in 0..leaf_size {
-      top[k] = (middle[k] >> 16)
-        +% by_digit[4][k]
-        +% (by_digit[5][k] <<% 8)
-        +% (by_digit[6][k] <<% 16)
-        +% (by_digit[7][k] <<% 24)
-    }
-
-    var bottom = [u32(0); leaf_size]
-    for k in 0..leaf_size {
-      bottom[k] = u32.wrap(low[k] & 0xffff) | u32.wrap(middle[k] <<% 16)
-    }
-
+    (bottom, top) = carried(by_digit)
     add_joined(edit sums[leaf], bottom, top)
+    prove has_received(sums[leaf], (old sums)[leaf], leaf, layer, block, side, strengths)
   }
+}
+
+inline fn dot_strengths(by_digit: [Lanes; 8], codes: Quad, strengths: Strengths) -> [Lanes; 8] {
+  proved require every digit in 0..8 { are_within(by_digit[digit], 1 << 30) }
+
+  claim every digit in 0..8 {
+    every k in 0..leaf_size {
+      -(1 << 17) <= result[digit][k] - by_digit[digit][k] <= 1 << 17
+    }
+  }
+
+  claim every k in 0..leaf_size {
+    spelled(result, k) == spelled(by_digit, k) + quad_sends(codes, strengths, k)
+  }
+
+  var next = [[i32(0); leaf_size]; 8]
+  for digit in 0..8 {
+    invariant every done in 0..digit {
+      every k in 0..leaf_size {
+        next[done][k] == by_digit[done][k] + four_planes(codes, strengths[done], k)
+      }
+    }
+
+    next[digit] = dot_planes(by_digit[digit], codes, strengths[digit])
+  }
+
+  prove every k in 0..leaf_size {
+    spelled(next, k) == spelled(by_digit, k) + quad_sends(codes, strengths, k)
+  } by {
+    strengths_add_up(next, by_digit, codes, strengths, k)
+  }
+
+  next
+}
+
+// Carries each lane's eight digits into a bottom and a top half.
+inline fn carried(by_digit: [Lanes; 8]) -> ([u32; leaf_size], Lanes) {
+  proved require every digit in 0..8 { are_within(by_digit[digit], 1 << 20) }
+
+  claim every k in 0..leaf_size {
+    agree(result.0[k] + result.1[k] * (1 << 32), spelled(by_digit, k))
+  }
+
+  // The top four digits only count modulo 2^32, and may wrap.
+  var low = [i32(0); leaf_size], middle = [i32(0); leaf_size], top = [i32(0); leaf_size]
+  for k in 0..leaf_size { low[k] = by_digit[0][k] +% (by_digit[1][k] <<% 8) }
+  for k in 0..leaf_size {
+    middle[k] = by_digit[2][k] +% (by_digit[3][k] <<% 8) +% (low[k] >> 16)
+  }
+
+  for k in 0..leaf_size {
+    top[k] = (middle[k] >> 16)
+      +% by_digit[4][k]
+      +% (by_digit[5][k] <<% 8)
+      +% (by_digit[6][k] <<% 16)
+      +% (by_digit[7][k] <<% 24)
+  }
+
+  var bottom = [u32(0); leaf_size]
+  for k in 0..leaf_size {
+    bottom[k] = u32.wrap(low[k] & 0xffff) | u32.wrap(middle[k] <<% 16)
+  }
+
+  prove every k in 0..leaf_size { agree(bottom[k] + top[k] * (1 << 32), spelled(by_digit, k)) } by {
+    carries_are_right(by_digit, k, low[k], middle[k], top[k], bottom[k])
+  }
+
+  (bottom, top)
 }
 
 // Adds `bottom + top * 2^32`.
 inline fn add_joined(edit sums: LeafSums, bottom: [u32; leaf_size], top: Lanes) {
+  claim every k in 0..leaf_size {
+    agree(sums[lane_of(k)], (old sums)[lane_of(k)] + bottom[k] + top[k] * (1 << 32))
+  }
+
   for odd in 0..2 {
     var words = [u32(0); leaf_size], bytes = [u8(0); 64]
     for k in 0..leaf_size {
@@ -549,12 +807,29 @@ inline fn add_joined(edit sums: LeafSums, bottom: [u32; leaf_size], top: Lanes) 
       sums[8 * odd + k] = sums[8 * odd + k] +% Int.wrap(bytes.load_le64(8 * k))
     }
   }
+
+  prove every k in 0..leaf_size {
+    sums[lane_of(k)]
+      == (old sums)[lane_of(k)] +% Int.wrap(u64(bottom[k]) | (u64(u32.wrap(top[k])) << 32))
+  } by {
+    cases k
+  }
+
+  prove every k in 0..leaf_size {
+    agree(sums[lane_of(k)], (old sums)[lane_of(k)] + bottom[k] + top[k] * (1 << 32))
+  } by {
+    halves_join((old sums)[lane_of(k)], bottom[k], top[k])
+  }
 }
 
 // Adds, to each lane, its four codes times four digits.
 inline fn dot_planes(sums: Lanes, codes: Quad, digits: u32) -> Lanes {
+  proved require are_within(sums, 1 << 30)
+
+  claim every k in 0..leaf_size { result[k] == sums[k] + four_planes(codes, digits, k) }
+
   (a, b, c, d) =
-    (u8.wrap(digits), u8.wrap(digits >> 8), u8.wrap(digits >> 16), u8.wrap(digits >> 24))
+    (plain_byte(digits, 0), plain_byte(digits, 1), plain_byte(digits, 2), plain_byte(digits, 3))
   var next = [i32(0); leaf_size]
   for k in 0..leaf_size {
     next[k] = sums[k] +% (
@@ -564,4 +839,10 @@ inline fn dot_planes(sums: Lanes, codes: Quad, digits: u32) -> Lanes {
   }
 
   next
+}
+
+inline fn plain_byte(word: u32, at: Int) -> u8 {
+  require 0 <= at < 4
+
+  u8.wrap(word >> (8 * at))
 }

@@ -104,3 +104,21 @@ pub proof fn nothing_beyond(layers: [Layer], rows: Int, columns: Int, cell: Cell
 
   prove every layer in layers { layer.units(cell) == 0 } by { nothing_outside(layer, cell) }
 }
+
+proof fn first_of_tail(rest: Leaves, all: Leaves, leaf: LeafNumber) {
+  require is_tail(rest, all), rest != 0, leaf == rest.trailing_zeros()
+
+  spec next = rest & (rest - 1)
+
+  claim is_tail(next, all) and has_bit(all, leaf) and has_bit(rest, leaf)
+  claim rank(all, leaf) == all.count_ones() - rest.count_ones()
+    and next.count_ones() == rest.count_ones() - 1
+  claim every other in 0..max_leaves {
+    has_bit(next, other) == (has_bit(rest, other) and other != leaf)
+  }
+
+  unfold is_tail(rest, all)
+  prove next == all & ~(~next & (next -% 1)) by bits
+  prove all & (only(leaf) - 1) == all ^ rest and rest & ~all == 0 by bits
+  prove (all ^ rest).count_ones() == all.count_ones() - rest.count_ones() by bits
+}

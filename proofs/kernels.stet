@@ -310,3 +310,32 @@ proof fn halves_are_weighed(sum: Int, low: i32, high: i32, weight: i32) {
     sum + weight * (low + 65_536 * high),
   )
 }
+
+proof fn kinds_make_layer(
+  first: PatchSums,
+  a: PatchSums,
+  b: PatchSums,
+  c: PatchSums,
+  last: PatchSums,
+  layer: Layer,
+  side: Side,
+  from: [Digits],
+) {
+  require has_gained(a, first, layer, :bytes, layer.count(:bytes), side, from)
+  require has_gained(b, a, layer, :words, layer.count(:words), side, from)
+  require has_gained(c, b, layer, :shaded, layer.count(:shaded), side, from)
+  require has_gained(last, c, layer, :patterns, layer.count(:patterns), side, from)
+
+  claim has_layer(last, first, layer, side, levels_of(from))
+
+  prove every leaf in 0..max_leaves {
+    every k in 0..leaf_size {
+      agree(
+        sum_at(last, leaf, k),
+        sum_at(first, leaf, k) + gains.gain(layer, Target { side, leaf, k }, levels_of(from)),
+      )
+    }
+  } by {
+    gains.blocks_add_up(layer, Target { side, leaf, k }, levels_of(from))
+  }
+}
