@@ -4,7 +4,7 @@ import ./format { Table }
 import ./product { Plan }
 
 // The sizes of the packed form's parts.
-const tile_size = 48
+const tile_size = 56
 const layer_size = 248  // With its ending.
 const place_size = 4
 const byte_codes_size = 256

@@ -8,7 +8,9 @@
 // Every packed exchange is a whole number of quanta. That's what lets the flows be exact. Codes are
 // laid out in fours, because that's how a processor's dot products of bytes read them.
 
+import ./digits { max_level }
 import ./grouping { leaf_size }
+import ./passes
 
 part proofs/format
 
@@ -623,8 +625,44 @@ pub spec fn are_sound(layers: [Layer], rows: Int, columns: Int) -> Bool {
     }
 }
 
-// `endings` has one for each layer, once the tile is ready for a product.
-pub data Tile { layers: List<Layer> = [], endings: List<Ending> = [] }
+// `endings` and `bounds` have one for each layer, once the tile is ready for a product.
+pub data Tile {
+  layers: List<Layer> = [],
+  endings: List<Ending> = [],
+  bounds: ProofOnly<[Bound]> = proof_only([]),
+}
+
+// The most units that any surface's entries in a layer add up to, and the same with what's carried
+// into it.
+pub data Bound { own: Int, total: Int }
+
+// The most units that a surface's entries can add up to, if their product is to fit in 64 bits.
+pub const max_total = Int(u64.max_value() / max_level)
+
+// The tile is sound, and its endings keep a product's sums within 64 bits.
+pub spec fn Tile.is_ready(self, rows: Int, columns: Int) -> Bool {
+  are_sound(@layers, rows, columns)
+    and @endings.size == @layers.size
+    and @bounds.size == @layers.size
+    and (every at, layer in @layers { passes.is_bounded(layer, @bounds[at].own) })
+    and every at in 0..@layers.size { is_safe(@layers, @endings, @bounds, at) }
+}
+
+pub spec fn is_safe(layers: [Layer], endings: [Ending], bounds: [Bound], at: Int) -> Bool {
+  require 0 <= at < endings.size, endings.size == bounds.size <= layers.size
+
+  bound = bounds[at]
+  0 <= bound.own <= bound.total and match endings[at] {
+    :in_halves => true
+    :once => bound.total <= max_total
+    :carried(bits) => bound.total <= max_total
+      and at + 1 < endings.size
+      and bits < 64
+      and layers[at].shift == layers[at + 1].shift + bits
+      and endings[at + 1] is not :in_halves
+      and bound.total * (1 << bits) + bounds[at + 1].own <= bounds[at + 1].total
+  }
+}
 
 // Returns the layer that has a shift, and adds it if it's new.
 pub fn Tile.layer(edit self, shift: Shift) -> edit Layer {
@@ -670,10 +708,6 @@ pub spec fn are_tiles(tiles: [Tile], starts: [Size]) -> Bool {
         .is_ready(starts[down + 1] - starts[down], starts[across + 1] - starts[across])
     }
   }
-}
-
-pub spec fn Tile.is_ready(self, rows: Int, columns: Int) -> Bool {
-  are_sound(@layers, rows, columns)
 }
 
 // They rise from zero, by at most a patch's leaves at a time.

@@ -1,7 +1,7 @@
 // What multiplying by a layer means, for the claims on the product. None of this is compiled.
 
-import ./digits { Levels, sixteen }
-import ./format { Cell, Kind, Layer, Side }
+import ./digits { Level, Levels, sixteen }
+import ./format { Cell, Kind, Layer, Side, max_leaves, max_units, quanta_of }
 import ./grouping { leaf_size }
 
 // A surface that receives a sum: one of a tile's rows or one of its columns.
@@ -211,4 +211,206 @@ pub proof fn uncovered_gains_nothing(
 
   claim layer.covers(kind, at, target.cell(from, 0).row, target.cell(from, 0).column)
     or block_leaf_gain(layer, kind, at, target, from, levels) == 0
+}
+
+// A level of one for every surface that a patch can have.
+pub spec fn ones() -> [Levels] {
+  opaque
+
+  claim result.size == max_leaves and every levels in result { levels == [Level(1); leaf_size] }
+
+  range_list(0, max_leaves).map(_ => [Level(1); leaf_size])
+}
+
+pub spec fn is_in_range(layer: Layer) -> Bool {
+  opaque
+
+  every cell: Cell { 0 <= layer.units(cell) < max_units }
+}
+
+// Since no entry is negative, the gain from ones limits every other.
+pub proof fn gain_is_bounded(layer: Layer, target: Target, levels: [Levels], most: Int) {
+  require is_in_range(layer), levels.size <= max_leaves, most >= 0
+  require every leaf in levels {
+    every m in 0..leaf_size { leaf[m] <= most }
+  }
+
+  claim 0 <= gain(layer, target, levels) <= most * gain(layer, target, ones())
+  claim gain(layer, target, levels) <= most * max_leaves * leaf_size * max_units
+
+  mine = range_list(0, levels.size).map(from => leaf_gain(layer, target, from, levels[from]))
+  plain = range_list(0, max_leaves).map(from => leaf_gain(layer, target, from, ones()[from]))
+  prove every from in 0..max_leaves { 0 <= plain[from] <= leaf_size * max_units } by {
+    leaf_gain_is_bounded(layer, target, from, ones()[from], 1)
+  }
+
+  prove every from in 0..levels.size { 0 <= mine[from] <= most * plain[from] } by {
+    leaf_gain_is_bounded(layer, target, from, levels[from], most)
+  }
+
+  prove gain(layer, target, levels) == mine.sum() and gain(layer, target, ones()) == plain.sum()
+  sums_are_ordered(mine, plain, most, leaf_size * max_units)
+}
+
+proof fn sums_are_ordered(xs: [Int], ys: [Int], factor: Int, most: Int) {
+  require xs.size <= ys.size == max_leaves, factor >= 0
+  require every at in 0..xs.size { 0 <= xs[at] <= factor * ys[at] },
+    every y in ys { 0 <= y <= most }
+
+  claim 0 <= xs.sum() <= factor * ys.sum() <= factor * max_leaves * most
+
+  prove every n in 0..xs.size + 1 { 0 <= xs[..n].sum() <= factor * ys[..n].sum() }
+  prove ys[..xs.size].sum() <= ys.sum() <= max_leaves * most
+}
+
+proof fn leaf_gain_is_bounded(layer: Layer, target: Target, from: Int, levels: Levels, most: Int) {
+  require is_in_range(layer), every m in 0..leaf_size { levels[m] <= most }
+
+  spec plain = leaf_gain(layer, target, from, [Level(1); leaf_size])
+
+  claim 0 <= leaf_gain(layer, target, from, levels) <= most * plain
+    and 0 <= plain <= leaf_size * max_units
+
+  unfold is_in_range(layer)
+  prove every m in 0..leaf_size {
+    units = layer.units(target.cell(from, m))
+    0 <= units < max_units and 0 <= units * level_at(levels, m) <= most * units
+  }
+}
+
+pub proof fn outside_gains_nothing(layer: Layer, target: Target, levels: [Levels]) {
+  spec leaves = if target.side is :rows { layer.rows } else { layer.columns }
+
+  claim (has_bit(leaves, target.leaf) and 0 <= target.k < leaf_size)
+    or gain(layer, target, levels) == 0
+
+  if not (has_bit(leaves, target.leaf) and 0 <= target.k < leaf_size) {
+    prove every from in 0..levels.size {
+      every m in 0..leaf_size { layer.units(target.cell(from, m)) == 0 }
+    } by {
+      format.nothing_outside(layer, target.cell(from, m))
+    }
+
+    prove every from in 0..levels.size { leaf_gain(layer, target, from, levels[from]) == 0 }
+  }
+}
+
+pub proof fn gain_is_linear(
+  layer: Layer,
+  target: Target,
+  levels: [Levels],
+  low: [Levels],
+  high: [Levels],
+  factor: Int,
+) {
+  require low.size == levels.size, high.size == levels.size
+  require every from in 0..levels.size {
+    every m in 0..leaf_size { levels[from][m] == low[from][m] + factor * high[from][m] }
+  }
+
+  claim gain(layer, target, levels) == gain(layer, target, low) + factor * gain(layer, target, high)
+
+  prove every from in 0..levels.size {
+    leaf_gain(layer, target, from, levels[from])
+      == leaf_gain(layer, target, from, low[from])
+        + factor * leaf_gain(layer, target, from, high[from])
+  } by {
+    leaf_gain_is_linear(layer, target, from, levels[from], low[from], high[from], factor)
+  }
+
+  leaves = range_list(0, levels.size)
+  sums_combine(
+    leaves.map(from => leaf_gain(layer, target, from, levels[from])),
+    leaves.map(from => leaf_gain(layer, target, from, low[from])),
+    leaves.map(from => leaf_gain(layer, target, from, high[from])),
+    factor,
+  )
+}
+
+proof fn leaf_gain_is_linear(
+  layer: Layer,
+  target: Target,
+  from: Int,
+  levels: Levels,
+  low: Levels,
+  high: Levels,
+  factor: Int,
+) {
+  require every m in 0..leaf_size { levels[m] == low[m] + factor * high[m] }
+
+  claim leaf_gain(layer, target, from, levels)
+    == leaf_gain(layer, target, from, low) + factor * leaf_gain(layer, target, from, high)
+}
+
+proof fn sums_combine(all: [Int], rest: [Int], xs: [Int], factor: Int) {
+  require rest.size == all.size,
+    xs.size == all.size,
+    every at in 0..all.size { all[at] == rest[at] + factor * xs[at] }
+
+  claim all.sum() == rest.sum() + factor * xs.sum()
+
+  prove every n in 0..all.size + 1 { all[..n].sum() == rest[..n].sum() + factor * xs[..n].sum() }
+}
+
+// The gains of a tile's first `count` layers, in quanta.
+pub spec fn layers_gain(layers: [Layer], count: Int, target: Target, levels: [Levels]) -> Int {
+  if not (0 < count <= layers.size) { return 0 }
+  last = layers[count - 1]
+  layers_gain(layers, count - 1, target, levels) + gain(last, target, levels) * (1 << last.shift)
+}
+
+pub spec fn tile_gain(layers: [Layer], target: Target, levels: [Levels]) -> Int {
+  layers_gain(layers, layers.size, target, levels)
+}
+
+// A tile's entries against one leaf, in quanta, times its levels.
+pub spec fn quanta_gain(layers: [Layer], target: Target, from: Int, levels: Levels) -> Int {
+  opaque
+
+  leaf_dot(levels, m => quanta_of(layers, target.cell(from, m)))
+}
+
+// The layers' gains add up to that of the entries which they make together.
+pub proof fn layers_add_up(layers: [Layer], count: Int, target: Target, levels: [Levels]) {
+  require 0 <= count <= layers.size
+  decreases count
+
+  claim layers_gain(layers, count, target, levels) == range_list(0, levels.size)
+    .sum(from => quanta_gain(layers[..count], target, from, levels[from]))
+
+  if count == 0 {
+    prove every from in 0..levels.size { quanta_gain(layers[..0], target, from, levels[from]) == 0 }
+  } else {
+    layers_add_up(layers, count - 1, target, levels)
+    (last, leaves) = (layers[count - 1], range_list(0, levels.size))
+    prove every from in 0..levels.size {
+      quanta_gain(layers[..count], target, from, levels[from])
+        == quanta_gain(layers[..count - 1], target, from, levels[from])
+          + (1 << last.shift) * leaf_gain(last, target, from, levels[from])
+    } by {
+      one_more_layer(layers, count, target, from, levels[from])
+    }
+
+    sums_combine(
+      leaves.map(from => quanta_gain(layers[..count], target, from, levels[from])),
+      leaves.map(from => quanta_gain(layers[..count - 1], target, from, levels[from])),
+      leaves.map(from => leaf_gain(last, target, from, levels[from])),
+      1 << last.shift,
+    )
+  }
+}
+
+proof fn one_more_layer(layers: [Layer], count: Int, target: Target, from: Int, levels: Levels) {
+  require 0 < count <= layers.size
+
+  spec last = layers[count - 1]
+
+  claim quanta_gain(layers[..count], target, from, levels)
+    == quanta_gain(layers[..count - 1], target, from, levels)
+      + (1 << last.shift) * leaf_gain(last, target, from, levels)
+
+  prove every cell: Cell {
+    quanta_of(layers[..count], cell)
+      == quanta_of(layers[..count - 1], cell) + (1 << last.shift) * last.units(cell)
+  }
 }

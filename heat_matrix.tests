@@ -189,14 +189,14 @@ test "two distant clumps take a block of patterns between them, and entries for 
   expect "{bytes}" == """
     entries           3,584 bytes in 14 blocks
     patterns          1,104 bytes in 7 blocks
-    headers             704 bytes
+    headers             712 bytes
     surfaces          3,072 bytes
-    total             8,464 bytes
+    total             8,472 bytes
     """
 }
 
 test "the breakdown accounts for every byte that a copy of the operator takes" {
-  operator = packed(rough_boom(200, each(Texture.all), 1.0, 1), one_percent)
+  operator = packed(rough_boom(200, each(Texture.all), 1.0, 1), one_percent, each(32, 64))
   var twin: Operator? = none
   allocated = sim.bytes_allocated(() => { twin = copy operator })
   expect twin?.breakdown().total_bytes() == allocated

@@ -7,9 +7,9 @@ import ./entries
 import ./format { Layer, LeafNumber, Tile, max_leaves, members, only }
 import ./grouping { leaf_size }
 import ./ladder { Ladder }
+import ./passes
 import ./patterns
 import ./position { Bounds }
-import ./product
 import ./sheet { Sheet }
 import ./zeros
 
@@ -53,8 +53,7 @@ pub fn pack<T: Float + Ordered>(
     panic("what passed its check reads back within the allowance")
   }
 
-  endings = product.endings_for(layers)
-  Tile { layers, endings }
+  passes.prepare(layers, sheet.rows, sheet.columns)
 }
 
 fn propose<T: Float + Ordered>(

@@ -1,6 +1,8 @@
 import random
+import ./digits { Level, max_level }
 import ./format {
-  Block, LeafNumber, Place, Quad, QuadCount, ShadedCodes, Tile, max_quads, max_weight, only,
+  Block, Ending, Layer, LeafNumber, Place, Quad, QuadCount, ShadedCodes, Tile, max_leaves,
+  max_quads, max_weight, only,
 }
 
 // Unpacks every entry, and multiplies in the obvious way.
@@ -29,11 +31,9 @@ fn fast_multiply(table: Table, levels: [Levels]) -> List<i128> {
 
 // A table whose patches all have the same number of leaves.
 fn table_of(patches: Size, leaves: Size, tile: fn(Int) -> Tile) -> Table {
-  var tiles = List.filled_by(patches * (patches + 1) / 2, tile)
-  for edit each_tile in tiles {
-    each_tile.layers.sort_by(layer => -layer.shift)
-    each_tile.endings = endings_for(each_tile.layers)
-  }
+  tiles = List.filled_by(patches * (patches + 1) / 2, at => {
+    passes.prepare(tile(at).layers.sorted_by(layer => -layer.shift), leaves, leaves)
+  })
 
   Table(List<Size>.filled_by(patches + 1, patch => patch * leaves), tiles)
 }

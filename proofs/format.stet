@@ -1,6 +1,6 @@
 part of format
 
-proof fn union_has_both(a: Leaves, b: Leaves) {
+pub proof fn union_has_both(a: Leaves, b: Leaves) {
   claim every leaf in 0..max_leaves {
     has_bit(a | b, leaf) == (has_bit(a, leaf) or has_bit(b, leaf))
   }
