@@ -260,6 +260,7 @@ proof fn sums_are_ordered(xs: [Int], ys: [Int], factor: Int, most: Int) {
   claim 0 <= xs.sum() <= factor * ys.sum() <= factor * max_leaves * most
 
   prove every n in 0..xs.size + 1 { 0 <= xs[..n].sum() <= factor * ys[..n].sum() }
+  prove every n in 0..ys.size + 1 { ys[..n].sum() <= n * most }
   prove ys[..xs.size].sum() <= ys.sum() <= max_leaves * most
 }
 

@@ -3,9 +3,12 @@
 import parallel
 import ./digits { Digits, Levels, levels_of }
 import ./format { Quad, Side, Table, Tile }
+import ./gains { Target }
 import ./grouping { leaf_size }
 import ./passes { Patch, Pending }
-import ./sums { Sums }
+import ./sums { Sums, agree_wide, sum_in }
+
+part proofs/product
 
 // The patches are dealt into at most this many bands. Each pair of bands is a job for one core, and
 // each job has sums of its own to clear and to merge.
@@ -19,24 +22,69 @@ pub type Plan {
   jobs: List<Job>,  // Longest first, so that the cores finish together.
 }
 
-pub fn Plan.new(table: Table) -> Plan {
-  bands = table.patch_count().clamp(1, max_bands)
-  edges = List<Size>.filled_by(bands + 1, band => band * table.patch_count() / bands)
-  var jobs = List<Job>()
-  for across in 0..bands {
-    for down in 0..across + 1 {
-      jobs.push(Job {
-        top: edges[down],
-        bottom: edges[down + 1],
-        left: edges[across],
-        right: edges[across + 1],
-      })
-    }
-  }
+// Each of a table's tiles is in exactly one job.
+pub spec fn Plan.suits(self, table: Table) -> Bool {
+  opaque
 
+  @jobs.all(job => job.bottom <= table.patch_count() and job.right <= table.patch_count())
+    and every across in 0..table.patch_count() {
+      every down in 0..across + 1 { @jobs.count(job => job.has(down, across)) == 1 }
+    }
+}
+
+spec fn Job.has(self, down: Int, across: Int) -> Bool {
+  @top <= down < @bottom and @left <= across < @right
+}
+
+pub fn Plan.new(table: Table) -> Plan {
+  claim result.suits(table)
+
+  var jobs = jobs_for(table.patch_count())
   jobs.sort_by(job => -job.cost(table))
   jobs.shrink_to_fit()
   Plan { jobs }
+}
+
+fn jobs_for(patches: Size) -> List<Job> {
+  claim result.all(job => job.bottom <= patches and job.right <= patches)
+  claim every column in 0..patches {
+    every row in 0..column + 1 { result.count(job => job.has(row, column)) == 1 }
+  }
+
+  bands = patches.clamp(1, max_bands)
+  var jobs = List<Job>()
+  for across in 0..bands {
+    invariant jobs.all(job => job.bottom <= patches and job.right <= patches)
+    invariant are_dealt(jobs, patches, edge(across, bands, patches), 0, 0)
+
+    (left, right) = (edge(across, bands, patches), edge(across + 1, bands, patches))
+    for down in 0..across + 1 {
+      invariant jobs.all(job => job.bottom <= patches and job.right <= patches)
+      invariant are_dealt(jobs, patches, left, right, edge(down, bands, patches))
+
+      job = Job {
+        top: edge(down, bands, patches),
+        bottom: edge(down + 1, bands, patches),
+        left,
+        right,
+      }
+
+      proof one_more_job(jobs, job, patches)
+      jobs.push(job)
+    }
+  }
+
+  jobs
+}
+
+// Returns the first patch of a band.
+inline fn edge(band: Size, bands: Size, patches: Size) -> Size {
+  require band <= bands, 0 < bands <= max_bands
+
+  claim result <= patches and (band > 0 or result == 0) and (band < bands or result == patches)
+  claim result == band * patches / bands
+
+  band * patches / bands
 }
 
 // Roughly how long a job takes, in quads.
@@ -61,31 +109,109 @@ pub fn Plan.bytes(self) -> Size { 32 * @jobs.size }
 // What a job found for the leaves of each of its patches. A list is empty if it found nothing.
 type Found { rows: List<List<Sums>>, columns: List<List<Sums>> }
 
-// Returns, for each leaf, the sums over all slots of their exchange in quanta times their level.
+// The sum, over all slots, of their exchange with one slot in quanta, times their level.
+pub spec fn weighed(table: Table, slot: Int, levels: [Levels]) -> Int {
+  opaque
+
+  range_list(0, levels.size).sum(from => leaf_weighed(table, slot, from, levels[from]))
+}
+
+pub spec fn leaf_weighed(table: Table, slot: Int, from: Int, levels: Levels) -> Int {
+  opaque
+
+  gains.leaf_dot(levels, m => table.quanta(slot, from * leaf_size + m))
+}
+
+// Returns that sum for every slot, leaf by leaf.
 pub fn multiply(table: Table, plan: Plan, levels: [Levels]) -> List<Sums> {
+  proved require plan.suits(table), levels.size == table.leaf_count()
+
+  claim result.size == levels.size
+  claim every leaf, sums in result { is_product(sums, leaf, table, levels) }
+
   digits = cut(levels)
+  proof unfold plan.suits(table)
   found = parallel.map(plan.jobs, job => job.run(table, levels, digits))
+  prove every at, job in plan.jobs { found[at].is_for(job, table, levels) }
   var received = List.filled(levels.size, Sums.zeros())
   parallel.parts(edit received, table.starts, (patch, edit sums) => {
-    gather(edit sums, patch, plan.jobs, found)
+    invariant received.size == levels.size
+    invariant every leaf in 0..received.size {
+      if leaf < table.starts[patch] {
+        is_product(received[leaf], leaf, table, levels)
+      } else {
+        is_zero(received[leaf])
+      }
+    }
+
+    gather(edit sums, patch, plan, found, table, levels)
   })
 
   received
 }
 
-// Adds up what the jobs found for one patch.
-fn gather(edit sums: [Sums], patch: Size, jobs: [Job], found: [Found]) {
-  for at, job in jobs {
-    if job.top <= patch < job.bottom { merge(edit sums, found[at].rows[patch - job.top]) }
-    if job.left <= patch < job.right { merge(edit sums, found[at].columns[patch - job.left]) }
+// The sums are right for each of a leaf's slots, modulo 2^128.
+pub spec fn is_product(sums: Sums, leaf: Int, table: Table, levels: [Levels]) -> Bool {
+  opaque
+
+  every k in 0..leaf_size {
+    agree_wide(sums.value(k), weighed(table, leaf * leaf_size + k, levels))
   }
 }
 
+// Adds up what the jobs found for one patch.
+fn gather(
+  edit sums: [Sums],
+  patch: Size,
+  plan: Plan,
+  found: [Found],
+  table: Table,
+  levels: [Levels],
+) {
+  proved require plan.suits(table), levels.size == table.leaf_count(), patch < table.patch_count()
+  proved require sums.size == size_of(table, patch), sums.all(leaf => is_zero(leaf))
+  proved require found.size == plan.jobs.size,
+    every at, job in plan.jobs { found[at].is_for(job, table, levels) }
+
+  claim every leaf in table.starts[patch]..table.starts[patch + 1] {
+    is_product(sums[leaf - table.starts[patch]], leaf, table, levels)
+  }
+
+  for at, job in plan.jobs {
+    invariant has_jobs(sums, plan.jobs, at, patch, table, levels)
+
+    spec before = sums
+    if job.top <= patch < job.bottom { merge(edit sums, found[at].rows[patch - job.top]) }
+    spec between = sums
+    if job.left <= patch < job.right { merge(edit sums, found[at].columns[patch - job.left]) }
+    proof job_is_gathered(sums, between, before, plan.jobs, at, found[at], patch, table, levels)
+  }
+
+  proof jobs_make_product(sums, plan, patch, table, levels)
+}
+
 simd fn merge(edit sums: [Sums], others: [Sums]) {
-  for leaf, other in others { sums[leaf].merge(other) }
+  proved require others.size <= sums.size
+
+  claim is_merged(sums, old sums, others)
+
+  for leaf, other in others {
+    invariant every done in 0..sums.size {
+      every k in 0..leaf_size {
+        agree_wide(
+          sum_in(sums, done, k),
+          sum_in(old sums, done, k) + if done < leaf { sum_in(others, done, k) } else { 0 },
+        )
+      }
+    }
+
+    sums[leaf].merge(other)
+  }
 }
 
 simd fn cut(levels: [Levels]) -> List<Digits> {
+  claim result.size == levels.size and every at, leaf in levels { result[at].levels == leaf }
+
   var digits = List<Digits>()
   digits.reserve_exact(levels.size)
   for leaf in levels { digits.push(Digits.of(leaf)) }
@@ -93,40 +219,121 @@ simd fn cut(levels: [Levels]) -> List<Digits> {
 }
 
 fn Job.run(self, table: Table, levels: [Levels], digits: [Digits]) -> Found {
+  proved require @bottom <= table.patch_count(), @right <= table.patch_count()
+  proved require levels.size == table.leaf_count() == digits.size,
+    every at, leaf in levels { digits[at].levels == leaf }
+
+  claim result.is_for(self, table, levels)
+
   var found = Found {
     rows: List.filled(@bottom - @top, []),
     columns: List.filled(@right - @left, []),
   }
 
   var to_rows = Pending.new(), to_columns = Pending.new()
+  proof nothing_is_found(found, self, table, levels)
   for across in @left..@right {
-    for down in @top..min(@bottom, across + 1) {
-      tile = table.tile(down, across)
-      if tile.layers.is_empty() { continue }
-      (rows, columns) =
-        (patch_in(table, down, levels, digits), patch_in(table, across, levels, digits))
-      edit row_sums = found.rows[down - @top]
-      edit column_sums = found.columns[across - @left]
-      row_sums.grow_to(rows.levels.size, Sums.zeros())
-      column_sums.grow_to(columns.levels.size, Sums.zeros())
-      later = @quads_after(table, down, across)
-      passes.add_tile(
-        tile,
-        later,
-        rows,
-        columns,
-        edit to_rows,
-        edit to_columns,
-        edit row_sums,
-        edit column_sums,
-      )
+    invariant to_rows.is_clear()
+      and to_columns.is_clear()
+      and found.is_at(self, @top, across, table, levels)
+
+    for down in @top..@bottom {
+      invariant to_rows.is_clear()
+        and to_columns.is_clear()
+        and found.is_at(self, down, across, table, levels)
+
+      spec before = found
+      proof sizes_are_found(found, self, down, across, table, levels)
+      if down <= across and not table.tile(down, across).layers.is_empty() {
+        later = @quads_after(table, down, across)
+        edit row_sums = found.rows[down - @top]
+        edit column_sums = found.columns[across - @left]
+        add_tile(
+          table,
+          down,
+          across,
+          later,
+          levels,
+          digits,
+          edit to_rows,
+          edit to_columns,
+          edit row_sums,
+          edit column_sums,
+        )
+      } else {
+        proof empty_tile_is_added(
+          found.rows[down - @top],
+          found.columns[across - @left],
+          table,
+          down,
+          across,
+          levels,
+        )
+      }
+
+      proof one_more_tile(found, before, self, down, across, table, levels)
     }
+
+    proof one_more_column(found, self, across, table, levels)
   }
 
   found
 }
 
+inline fn add_tile(
+  table: Table,
+  down: Size,
+  across: Size,
+  later: [Quad],
+  levels: [Levels],
+  digits: [Digits],
+  edit to_rows: Pending,
+  edit to_columns: Pending,
+  edit row_sums: List<Sums>,
+  edit column_sums: List<Sums>,
+) {
+  proved require down <= across < table.patch_count(), to_rows.is_clear(), to_columns.is_clear()
+  proved require levels.size == table.leaf_count() == digits.size,
+    every at, leaf in levels { digits[at].levels == leaf }
+  proved require row_sums.size <= size_of(table, down), column_sums.size <= size_of(table, across)
+
+  claim to_rows.is_clear() and to_columns.is_clear()
+  claim has_part(row_sums, old row_sums, :rows, down, across, table, levels)
+  claim has_part(column_sums, old column_sums, :columns, across, down, table, levels)
+
+  (rows, columns) = (patch_in(table, down, levels, digits), patch_in(table, across, levels, digits))
+  row_sums.grow_to(rows.levels.size, Sums.zeros())
+  column_sums.grow_to(columns.levels.size, Sums.zeros())
+  prove every leaf in 0..row_sums.size {
+    every k in 0..leaf_size { sum_in(row_sums, leaf, k) == sum_in(old row_sums, leaf, k) }
+  }
+
+  prove every leaf in 0..column_sums.size {
+    every k in 0..leaf_size {
+      sum_in(column_sums, leaf, k) == sum_in(old column_sums, leaf, k)
+    }
+  }
+
+  passes.add_tile(
+    table.tile(down, across),
+    later,
+    rows,
+    columns,
+    edit to_rows,
+    edit to_columns,
+    edit row_sums,
+    edit column_sums,
+  )
+}
+
 inline fn patch_in(table: Table, patch: Size, levels: [Levels], digits: [Digits]) -> Patch {
+  proved require patch < table.patch_count(), levels.size == table.leaf_count() == digits.size
+  proved require every at, leaf in levels { digits[at].levels == leaf }
+
+  claim result.is_valid()
+    and result.levels == levels_in(table, patch, levels)
+    and result.levels.size == size_of(table, patch)
+
   (start, end) = (table.starts[patch], table.starts[patch + 1])
   Patch { levels: levels[start..end], digits: digits[start..end] }
 }
