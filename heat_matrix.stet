@@ -11,7 +11,7 @@ import parallel
 import ./allowance
 import ./audit
 import ./breakdown
-import ./digits { Level, Levels }
+import ./digits { Level, Levels, max_level }
 import ./format { Table, Tile, max_leaves, triangle }
 import ./grouping { Grouping, leaf_size }
 import ./packing
@@ -19,9 +19,10 @@ import ./position { Bounds }
 import ./product { Plan }
 import ./sheet { BadEntry, Sheet, Source, Truth, truth_of }
 import ./slots
+import ./sums { Sums, agree_wide }
 import ./thermal { Scale }
 
-part proofs/heat_matrix
+part proofs/heat_matrix, proofs/flows
 
 pub type Allowance = allowance.Allowance
 pub type Breakdown = breakdown.Breakdown
@@ -30,6 +31,12 @@ pub type Position = position.Position
 
 // The most exchange that a table may hold, in square meters. It keeps exact sums within 128 bits.
 pub const max_exchange = 1e7
+
+// The same in quanta, and doubled, since each pair is in the totals of both its surfaces.
+const max_total = (i128(20_000_000) << 72)
+
+// Far more than there's memory for. It keeps a surface's total within 128 bits until it's checked.
+pub const max_surfaces = 1 << 28
 
 pub type TableError =
   | bad_allowance
@@ -61,7 +68,11 @@ pub type Operator {
 }
   claim @slots.size == @totals.size
   claim @slots.all(slot => slot < @table.leaf_count() * leaf_size)
-  claim are_distinct(@slots)
+  claim are_distinct(@slots) and @plan.suits(@table)
+  claim @totals.all(total => 0 <= total <= max_total)
+  claim every surface, slot in @slots {
+    @totals[surface] == seen(@table, slot, @slots, ones(@slots.size))
+  }
 
 spec fn are_distinct(homes: [Size]) -> Bool {
   every b in 0..homes.size {
@@ -78,6 +89,8 @@ pub fn compress(
   allowed: Allowance,
   exchange: pure fn(Int, Int) -> F64,
 ) -> Operator fails TableError {
+  require positions.size <= max_surfaces
+
   claim if succeeds {
     result.surface_count() == positions.size and result.is_within(allowed, truth_of(exchange))
   }
@@ -119,7 +132,7 @@ fn compress_in_tiles(
   tile_size: TileSize,
   exchange: pure fn(Int, Int) -> F64,
 ) -> Operator fails TableError {
-  require tile_size.is_power_of_two()
+  require tile_size.is_power_of_two(), positions.size <= max_surfaces
 
   claim if succeeds {
     result.surface_count() == positions.size and result.is_within(allowed, truth_of(exchange))
@@ -134,16 +147,10 @@ fn compress_in_tiles(
   tiles = pack_tiles(positions, groups, starts, allowed, exchange)
   table = Table(starts, tiles)
   plan = Plan(table)
-  received =
-    product.multiply(table, plan, spread_out(table, homes, List<Level>.filled(homes.size, 1)))
-  totals = homes.map(slot => received[slot / leaf_size].at(slot % leaf_size))
-
-  // Each pair is in the totals of both its surfaces.
-  if totals.sum(total => F64(total)) * format.square_meters(1) > 2.0 * max_exchange {
-    fail :too_much_exchange
-  }
-
   proof homes_differ(homes, table, groups)
+  totals = totals_of(table, plan, homes)
+  if totals.any(total => total > max_total) or totals.sum() > max_total { fail :too_much_exchange }
+
   operator = Operator { slots: homes, table, plan, totals }
   proof tiles_make_operator(operator, groups, allowed, truth_of(exchange))
   operator
@@ -275,11 +282,78 @@ fn pack_tile<T: Float + Ordered>(
   :packed(tile)
 }
 
+// Returns each surface's exchange with all the others, in quanta.
+fn totals_of(table: Table, plan: Plan, homes: [Size]) -> List<i128> {
+  proved require plan.suits(table), are_homes(homes, table), homes.size <= max_surfaces
+
+  claim result.size == homes.size and result.all(total => total >= 0)
+  claim every surface, slot in homes {
+    result[surface] == seen(table, slot, homes, ones(homes.size))
+  }
+
+  levels = List<Level>.filled(homes.size, 1)
+  prove levels == ones(homes.size)
+  received = receive(table, plan, homes, levels)
+  totals = homes.map(slot => received[slot / leaf_size].at(slot % leaf_size))
+  prove every surface, slot in homes {
+    totals[surface] == seen(table, slot, homes, levels) >= 0
+  } by {
+    seen_is_bounded(table, slot, homes, levels, homes.size)
+  }
+
+  totals
+}
+
+// Multiplies the table by a level for each surface, and returns the sums leaf by leaf.
+fn receive(table: Table, plan: Plan, homes: [Size], by_surface: [Level]) -> List<Sums> {
+  proved require plan.suits(table), are_homes(homes, table), by_surface.size == homes.size
+
+  claim result.size == table.leaf_count()
+  claim every slot in homes {
+    agree_wide(
+      result[slot / leaf_size].value(slot % leaf_size),
+      seen(table, slot, homes, by_surface),
+    )
+  }
+
+  levels = spread_out(table, homes, by_surface)
+  received = product.multiply(table, plan, levels)
+  prove every slot in homes {
+    agree_wide(
+      received[slot / leaf_size].value(slot % leaf_size),
+      product.weighed(table, slot, levels),
+    )
+  } by {
+    unfold product.is_product(received[slot / leaf_size], slot / leaf_size, table, levels)
+  }
+
+  received
+}
+
 // Puts each surface's level in its slot, and zero in the padding.
 fn spread_out(table: Table, homes: [Size], by_surface: [Level]) -> List<Levels> {
+  proved require are_homes(homes, table), by_surface.size == homes.size
+
+  claim result.size == table.leaf_count()
+  claim every slot: Size {
+    product.weighed(table, slot, result) == seen(table, slot, homes, by_surface)
+  }
+
   var levels = List<Levels>.filled(table.leaf_count(), [0; leaf_size])
-  for surface, slot in homes {
-    levels[slot / leaf_size][slot % leaf_size] = by_surface[surface]
+  proof zeros_weigh_nothing(table, levels)
+  for surface, home in homes {
+    invariant levels.size == table.leaf_count()
+    invariant every later in surface..homes.size {
+      levels[homes[later] / leaf_size][homes[later] % leaf_size] == 0
+    }
+
+    invariant every slot: Size {
+      product.weighed(table, slot, levels) == seen_before(table, slot, homes, by_surface, surface)
+    }
+
+    spec before = levels
+    levels[home / leaf_size][home % leaf_size] = by_surface[surface]
+    proof one_more_level(table, levels, before, home)
   }
 
   levels
@@ -310,18 +384,79 @@ pub fn Operator.net_flows(self, kelvins: [F64]) -> List<Int> fails FlowError {
     succeeds and result.all(flow => flow == 0)
   }
 
+  claim if succeeds and Scale.of(kelvins) returns some(scale) {
+    thermal.are_steps(result, 0, @gains(scale.levels(kelvins)), scale.unit_in_nanowatts())
+  }
+
+  claim if succeeds {
+    every a in 0..result.size { result[a] == 0 or not @sees_only_its_like(a, kelvins) }
+  }
+
   if kelvins.size != @slots.size { fail :wrong_count(kelvins.size, @slots.size) }
   scale = Scale.of(kelvins) else return List.filled(kelvins.size, 0)
 
   levels = scale.levels(kelvins)
-  received = product.multiply(@table, @plan, spread_out(@table, @slots, levels))
-  exact = parallel.filled_by(@slots.size, surface => {
-    slot = @slots[surface]
-    received[slot / leaf_size].at(slot % leaf_size) - @totals[surface] * levels[surface]
-  })
-
-  if exact.sum() != 0 { panic("the flows through a symmetric table balance") }
+  exact = @exact_flows(levels)
+  proof flows_balance(self, levels)
+  proof alike_is_still(self, kelvins, levels)
   thermal.to_nanowatts(exact, scale.unit_in_nanowatts())
+}
+
+// What each surface gains through the packed table, in quanta times levels.
+spec fn Operator.gains(self, levels: [Level]) -> [Int] {
+  claim result.size == levels.size
+
+  range_list(0, levels.size).map(a => @gain(a, levels))
+}
+
+spec fn Operator.gain(self, a: Int, levels: [Level]) -> Int {
+  opaque
+
+  require 0 <= a < levels.size
+
+  range_list(0, levels.size).sum(b => @quanta(a, b) * (levels[b] - levels[a]))
+}
+
+// All that a surface can see is at its own temperature.
+spec fn Operator.sees_only_its_like(self, a: Int, kelvins: [F64]) -> Bool {
+  0 <= a < kelvins.size
+    and every b, kelvin in kelvins { @quanta(a, b) == 0 or identical(kelvin, kelvins[a]) }
+}
+
+fn Operator.exact_flows(self, levels: [Level]) -> List<i128> {
+  proved require levels.size == @slots.size
+
+  claim result == @gains(levels)
+
+  // A surface at the highest level gains no heat, and one at the lowest loses none.
+  claim every a, own in levels {
+    (result[a] <= 0 or levels.any(level => level > own))
+      and (result[a] >= 0 or levels.any(level => level < own))
+  } by {
+    heat_runs_downhill(self, a, levels)
+  }
+
+  received = receive(@table, @plan, @slots, levels)
+  flows = parallel.filled_by(@slots.size, surface => @exact_flow(surface, received, levels))
+  prove every surface in 0..levels.size { flows[surface] == @gain(surface, levels) }
+  flows
+}
+
+inline fn Operator.exact_flow(self, surface: Size, received: [Sums], levels: [Level]) -> i128 {
+  proved require surface < levels.size == @slots.size, received.size == @table.leaf_count()
+  proved require every slot in @slots {
+    agree_wide(
+      received[slot / leaf_size].value(slot % leaf_size),
+      seen(@table, slot, @slots, levels),
+    )
+  }
+
+  claim result == @gain(surface, levels)
+
+  slot = @slots[surface]
+  proof seen_is_bounded(@table, slot, @slots, levels, levels.size)
+  proof gain_is_seen_less_sent(self, surface, levels)
+  received[slot / leaf_size].at(slot % leaf_size) - @totals[surface] * levels[surface]
 }
 
 // Says how many bytes of data the operator holds, and what for.

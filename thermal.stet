@@ -68,10 +68,14 @@ pub fn Scale.of(kelvins: [F64]) -> Scale? fails FlowError {
 
 // The scale was made from these temperatures, so each share is from 0 to 1, and nothing is clamped.
 pub simd fn Scale.levels(self, kelvins: [F64]) -> List<Level> {
-  kelvins.map(kelvin => {
-    share = (fourth_power(kelvin) - @lowest) / @spread
-    Level((share * F64(max_level)).round_half_even().to_int_clamped(0, max_level))
-  })
+  claim result.size == kelvins.size and every at, kelvin in kelvins { result[at] == @level(kelvin) }
+
+  kelvins.map(kelvin => @level(kelvin))
+}
+
+pub inline fn Scale.level(self, kelvin: F64) -> Level {
+  share = (fourth_power(kelvin) - @lowest) / @spread
+  Level((share * F64(max_level)).round_half_even().to_int_clamped(0, max_level))
 }
 
 // The flow through one quantum of exchange, between surfaces that are one level apart.
@@ -85,6 +89,7 @@ pub fn Scale.unit_in_nanowatts(self) -> F64 {
 // starts and ends at zero, and returns its steps.
 pub fn to_nanowatts(exact: [i128], unit: F64) -> List<Int> fails FlowError {
   claim if succeeds { are_steps(result, 0, exact, unit) }
+  claim if succeeds { result.size == exact.size }
   claim if succeeds and exact.sum() == 0 { result.sum() == 0 }
   claim if succeeds {
     every at, flow in exact { flow != 0 or result[at] == 0 }
@@ -129,7 +134,7 @@ inline fn chunk_of(exact: [i128], number: Size) -> [i128] {
 }
 
 // Each flow is the step that the exact ones' running total takes from `start`, once it's rounded.
-pub spec fn are_steps(flows: [Int], start: Int, exact: [i128], unit: F64) -> Bool {
+pub spec fn are_steps(flows: [Int], start: Int, exact: [Int], unit: F64) -> Bool {
   opaque
 
   flows.size == exact.size and every at in 0..flows.size {
@@ -147,7 +152,7 @@ spec fn rounded(amount: Int, unit: F64) -> Int {
   nearest_nanowatt(i128(amount), unit) catch _ { 0 }
 }
 
-proof fn steps_join(flows: [Int], more: [Int], exact: [i128], rest: [i128], unit: F64) {
+proof fn steps_join(flows: [Int], more: [Int], exact: [Int], rest: [Int], unit: F64) {
   require are_steps(flows, 0, exact, unit), are_steps(more, exact.sum(), rest, unit)
   claim are_steps(flows + more, 0, exact + rest, unit)
 
@@ -157,7 +162,7 @@ proof fn steps_join(flows: [Int], more: [Int], exact: [i128], rest: [i128], unit
   }
 }
 
-proof fn steps_add_up(flows: [Int], exact: [i128], unit: F64) {
+proof fn steps_add_up(flows: [Int], exact: [Int], unit: F64) {
   require are_steps(flows, 0, exact, unit)
   claim flows.sum() == rounded(exact.sum(), unit)
 

@@ -1,0 +1,183 @@
+part of heat_matrix
+
+spec fn are_homes(homes: [Size], table: Table) -> Bool {
+  homes.all(slot => slot < table.leaf_count() * leaf_size) and are_distinct(homes)
+}
+
+spec fn ones(count: Int) -> [Level] {
+  opaque
+
+  claim result.size == max(count, 0) and result.all(level => level == 1)
+
+  range_list(0, count).map(_ => Level(1))
+}
+
+// The sum, over all surfaces, of their exchange with a slot times their level.
+spec fn seen(table: Table, slot: Int, homes: [Size], levels: [Level]) -> Int {
+  seen_before(table, slot, homes, levels, homes.size)
+}
+
+spec fn seen_before(table: Table, slot: Int, homes: [Size], levels: [Level], count: Int) -> Int {
+  if not (0 < count <= min(homes.size, levels.size)) { return 0 }
+  seen_before(table, slot, homes, levels, count - 1)
+    + table.quanta(slot, homes[count - 1]) * levels[count - 1]
+}
+
+proof fn seen_is_bounded(table: Table, slot: Int, homes: [Size], levels: [Level], count: Int) {
+  require 0 <= count <= homes.size == levels.size
+  decreases count
+
+  spec total = seen_before(table, slot, homes, ones(homes.size), count)
+
+  claim 0 <= seen_before(table, slot, homes, levels, count) <= max_level * total
+  claim 0 <= total <= count * 2 * format.max_quanta
+
+  if count > 0 {
+    seen_is_bounded(table, slot, homes, levels, count - 1)
+    quanta = table.quanta(slot, homes[count - 1])
+    prove 0 <= quanta * levels[count - 1] <= max_level * quanta
+  }
+}
+
+proof fn zeros_weigh_nothing(table: Table, levels: [Levels]) {
+  require levels.all(leaf => leaf == [Level(0); leaf_size])
+
+  claim every slot: Size { product.weighed(table, slot, levels) == 0 } by {
+    prove every from in 0..levels.size {
+      product.leaf_weighed(table, slot, from, levels[from]) == 0
+    }
+  }
+}
+
+// Setting a level that was zero adds its term to every slot's sum.
+proof fn one_more_level(table: Table, levels: [Levels], before: [Levels], home: Size) {
+  spec leaf = home / leaf_size
+  spec lane = home % leaf_size
+
+  require leaf < levels.size == before.size, before[leaf][lane] == 0
+  require every other in 0..levels.size { other == leaf or levels[other] == before[other] }
+  require every k in 0..leaf_size { k == lane or levels[leaf][k] == before[leaf][k] }
+
+  claim every slot: Size {
+    product.weighed(table, slot, levels)
+      == product.weighed(table, slot, before) + table.quanta(slot, home) * levels[leaf][lane]
+  } by {
+    one_more_lane(table, slot, leaf, lane, levels[leaf], before[leaf])
+    sum_differs_at(
+      range_list(0, levels.size),
+      leaf,
+      from => product.leaf_weighed(table, slot, from, levels.get(from) else [0; leaf_size]),
+      from => product.leaf_weighed(table, slot, from, before.get(from) else [0; leaf_size]),
+    )
+  }
+}
+
+proof fn one_more_lane(
+  table: Table,
+  slot: Int,
+  leaf: Int,
+  lane: Int,
+  levels: Levels,
+  before: Levels,
+) {
+  require 0 <= lane < leaf_size,
+    before[lane] == 0,
+    every k in 0..leaf_size { k == lane or levels[k] == before[k] }
+
+  claim product.leaf_weighed(table, slot, leaf, levels)
+      == product.leaf_weighed(table, slot, leaf, before)
+        + table.quanta(slot, leaf * leaf_size + lane) * levels[lane] by {
+    cases lane
+  }
+}
+
+proof fn gain_is_seen_less_sent(operator: Operator, a: Int, levels: [Level]) {
+  spec (table, homes) = (operator.table, operator.slots)
+
+  require 0 <= a < levels.size == homes.size
+
+  claim operator.gain(a, levels)
+    == seen(table, homes[a], homes, levels) - operator.totals[a] * levels[a]
+
+  prove every count in 0..levels.size + 1 {
+    range_list(0, count).sum(b => operator.quanta(a, b) * (levels[b] - levels[a]))
+      == seen_before(table, homes[a], homes, levels, count)
+        - seen_before(table, homes[a], homes, ones(homes.size), count) * levels[a]
+  }
+}
+
+// What one surface gains from another, the other loses.
+proof fn flows_balance(operator: Operator, levels: [Level]) {
+  claim operator.gains(levels).sum() == 0
+
+  surfaces = range_list(0, levels.size)
+  prove every a in 0..levels.size {
+    surfaces.sum(b => flow(operator, a, b, levels)) == gain_or_zero(operator, a, levels)
+  }
+
+  prove every b in 0..levels.size {
+    surfaces.sum(a => flow(operator, a, b, levels)) == -gain_or_zero(operator, b, levels)
+  } by {
+    prove every a in surfaces {
+      flow(operator, a, b, levels) == -flow(operator, b, a, levels)
+    }
+
+    sum_scaled(surfaces, -1, a => flow(operator, b, a, levels), a => flow(operator, a, b, levels))
+  }
+
+  sum_by_rows_or_columns(
+    surfaces,
+    surfaces,
+    (a, b) => flow(operator, a, b, levels),
+    a => gain_or_zero(operator, a, levels),
+    b => -gain_or_zero(operator, b, levels),
+  )
+  sum_scaled(
+    surfaces,
+    -1,
+    a => gain_or_zero(operator, a, levels),
+    b => -gain_or_zero(operator, b, levels),
+  )
+  prove operator.gains(levels).sum() == surfaces.sum(a => gain_or_zero(operator, a, levels))
+}
+
+spec fn flow(operator: Operator, a: Int, b: Int, levels: [Level]) -> Int {
+  if 0 <= a < levels.size and 0 <= b < levels.size {
+    operator.quanta(a, b) * (levels[b] - levels[a])
+  } else {
+    0
+  }
+}
+
+spec fn gain_or_zero(operator: Operator, a: Int, levels: [Level]) -> Int {
+  if 0 <= a < levels.size { operator.gain(a, levels) } else { 0 }
+}
+
+proof fn alike_is_still(operator: Operator, kelvins: [F64], levels: [Level]) {
+  require levels.size == kelvins.size
+  require every a in 0..levels.size {
+    every b in 0..levels.size {
+      levels[a] == levels[b] or not identical(kelvins[a], kelvins[b])
+    }
+  }
+
+  claim every a in 0..levels.size {
+    operator.gain(a, levels) == 0 or not operator.sees_only_its_like(a, kelvins)
+  } by {
+    if operator.sees_only_its_like(a, kelvins) {
+      prove every b in 0..levels.size { operator.quanta(a, b) * (levels[b] - levels[a]) == 0 }
+    }
+  }
+}
+
+proof fn heat_runs_downhill(operator: Operator, a: Int, levels: [Level]) {
+  require 0 <= a < levels.size
+
+  claim if levels.all(level => level <= levels[a]) { operator.gain(a, levels) <= 0 } by {
+    prove every b in 0..levels.size { operator.quanta(a, b) * (levels[b] - levels[a]) <= 0 }
+  }
+
+  claim if levels.all(level => level >= levels[a]) { operator.gain(a, levels) >= 0 } by {
+    prove every b in 0..levels.size { operator.quanta(a, b) * (levels[b] - levels[a]) >= 0 }
+  }
+}
