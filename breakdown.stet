@@ -24,7 +24,7 @@ pub data Breakdown {
 }
 
 pub fn Breakdown.total_bytes(self) -> Size {
-  @entry_bytes + @pattern_bytes + @header_bytes + @surface_bytes
+  plus(@entry_bytes, @pattern_bytes + @header_bytes + @surface_bytes)
 }
 
 pub Breakdown is Shown {
@@ -49,17 +49,24 @@ pub fn count(table: Table, plan: Plan, surface_bytes: Size) -> Breakdown {
   for tile in table.tiles {
     for layer in tile.layers {
       entry_blocks = layer.byte_codes.size + layer.word_codes.size
-      found.header_bytes += layer_size
-        + place_size * (entry_blocks + layer.shaded_codes.size)
-        + block_size * layer.blocks.size
-      found.entry_bytes += byte_codes_size * layer.byte_codes.size
-        + word_codes_size * layer.word_codes.size
-      found.entry_blocks += entry_blocks
-      found.pattern_bytes += weight_size * layer.weights.size + quad_size * layer.quads.size
-      found.pattern_bytes += shaded_codes_size * layer.shaded_codes.size
-      found.pattern_blocks += layer.blocks.size + layer.shaded_codes.size
+      pattern_blocks = layer.blocks.size + layer.shaded_codes.size
+      places = place_size * (entry_blocks + layer.shaded_codes.size)
+      entries = byte_codes_size * layer.byte_codes.size + word_codes_size * layer.word_codes.size
+      patterns = weight_size * layer.weights.size
+        + quad_size * layer.quads.size
+        + shaded_codes_size * layer.shaded_codes.size
+      found.header_bytes =
+        plus(found.header_bytes, layer_size + places + block_size * layer.blocks.size)
+      found.entry_bytes = plus(found.entry_bytes, entries)
+      found.pattern_bytes = plus(found.pattern_bytes, patterns)
+      found.entry_blocks = plus(found.entry_blocks, entry_blocks)
+      found.pattern_blocks = plus(found.pattern_blocks, pattern_blocks)
     }
   }
 
   found
+}
+
+inline fn plus(size: Size, more: Int) -> Size {
+  Size.of(i128(size) + more) else panic("what's in memory has a size")
 }

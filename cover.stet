@@ -20,15 +20,22 @@ const quad_cost = 14
 // What a block is expected to need, before it's tried.
 const usual_quads = 2
 
+// What an entry takes, if it's rounded by itself.
+pub type EntryBytes = Int where 0 <= it <= 12
+
+type Count = Int where 0 <= it <= max_leaves
+
 // Returns what a region saves as so many quads of patterns, over entries of so many bytes.
-fn saving(rows: Size, columns: Size, quads: Size, entry_bytes: Size) -> Int {
+fn saving(rows: Count, columns: Count, quads: Count, entry_bytes: EntryBytes) -> Int {
   rows * columns * entry_bytes * leaf_cost
     - block_cost
     - (rows + columns) * (side_cost + quads * quad_cost)
 }
 
 // Returns the most quads that a region's patterns can take and still be worth having.
-pub fn Region.budget(self, entry_bytes: Size) -> Size {
+pub fn Region.budget(self, entry_bytes: EntryBytes) -> Size {
+  claim result <= max_quads and (result == 0 or (@rows != 0 and @columns != 0))
+
   (height, width) = (@rows.count_ones(), @columns.count_ones())
   var quads = 0
   while quads < max_quads and saving(height, width, quads + 1, entry_bytes) > 0 { quads += 1 }
@@ -77,7 +84,7 @@ pub fn unmark(edit marks: Marks, region: Region) {
 
 // Returns a large region that's all marked, or none if it finds none that's likely to save time.
 // It keeps adding the row that loses the fewest columns, and takes the best stage of that.
-pub fn best_region(marks: Marks, entry_bytes: Size) -> Region? {
+pub fn best_region(marks: Marks, entry_bytes: EntryBytes) -> Region? {
   var best: Region? = none, best_saving = 0
   var region = Region { rows: 0, columns: u64.max_value() }, candidates = u64.max_value()
   for _ in 0..max_leaves {

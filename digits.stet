@@ -81,6 +81,8 @@ pub inline fn Digits.of(levels: Levels) -> Digits {
 }
 
 pub inline fn word_of<n>(bytes: [u8; n], k: Int) -> u32 {
+  require 0 <= k < n / 4
+
   u32(bytes[4 * k])
     | (u32(bytes[4 * k + 1]) << 8)
     | (u32(bytes[4 * k + 2]) << 16)

@@ -77,7 +77,7 @@ pub fn add_entries<T: Float + Ordered>(
 }
 
 // What one code counts.
-type Step { shift: Shift, weight: u16 }
+type Step { shift: Shift, weight: u16 where it <= max_weight }
 
 fn Step.at_least(size: F64, ladder: Ladder) -> Step {
   shift = ladder.shift_for(size / min_weight)

@@ -80,6 +80,21 @@ pub Members is Iterator {
   }
 }
 
+// Returns the numbers of some leaves, in order.
+pub fn listed(leaves: Leaves) -> List<LeafNumber> {
+  claim result.size == leaves.count_ones()
+
+  var found = List<LeafNumber>()
+  found.reserve_exact(leaves.count_ones())
+  for leaf in members(leaves) {
+    invariant _rest.all == leaves and found.size == _rest.done()
+
+    found.push(leaf)
+  }
+
+  found
+}
+
 pub inline fn members(leaves: Leaves) -> Members {
   claim result.rest == leaves and result.all == leaves
 
@@ -177,7 +192,7 @@ pub inline fn unpack_words(codes: WordCodes) -> Words {
 // A byte for each surface of a leaf, four to a word.
 pub type Parts = [u32; 4]
 
-pub inline fn part_of(parts: Parts, surface: Int) -> u8 {
+pub inline fn part_of(parts: Parts, surface: Lane) -> u8 {
   u8.wrap(parts[surface / 4] >> (8 * (surface % 4)))
 }
 
@@ -390,9 +405,18 @@ pub fn Layer.add_patterns(edit self, block: Block, weights: [u32], quads: [Quad]
   require weights.size == 4 * Int(block.quads), quads.size == block.size()
 
   @cover(block.rows, block.columns)
-  @blocks.push(Block { ..block, first_weight: u32(@weights.size), first_quad: u32(@quads.size) })
+  @blocks.push(Block {
+    ..block,
+    first_weight: as_start(@weights.size),
+    first_quad: as_start(@quads.size),
+  })
+
   @weights.extend(weights)
   @quads.extend(quads)
+}
+
+inline fn as_start(size: Size) -> u32 {
+  u32.of(size) else panic("a tile has no more blocks than pairs of leaves")
 }
 
 // Gives back the memory that was set aside for more blocks.
@@ -590,7 +614,7 @@ fn Layer.units_at(self, row: LeafNumber, i: Lane, column: LeafNumber, j: Lane) -
   units
 }
 
-pub inline fn Layer.code_at(
+inline fn Layer.code_at(
   self,
   block: Block,
   side: Side,
@@ -598,7 +622,7 @@ pub inline fn Layer.code_at(
   leaf: LeafNumber,
   k: Lane,
 ) -> i32 {
-  proved require has_bit(block.leaves(side), leaf)
+  proved require has_bit(block.leaves(side), leaf), @has_room_for(block), plane < 4 * block.quads
 
   claim result == @code(block, side, plane, leaf, k)
 
@@ -676,6 +700,8 @@ pub fn Tile.quanta_at(self, row: Size, column: Size) -> i128 {
 
   spec cell = cell_at(row, column)
 
+  proved require are_in_range(@layers, @layers.size, cell), @quanta(cell) < max_quanta
+
   claim result == @quanta(cell)
 
   (row_leaf, column_leaf) = (LeafNumber(row / leaf_size), LeafNumber(column / leaf_size))
@@ -684,6 +710,11 @@ pub fn Tile.quanta_at(self, row: Size, column: Size) -> i128 {
     invariant quanta == @layers[..at].sum(done => done.units(cell) * (1 << done.shift))
 
     units = layer.units_at(row_leaf, row % leaf_size, column_leaf, column % leaf_size)
+    proof some_layers_have_less(@layers, at + 1, cell)
+    prove 0 <= quanta <= quanta + units * (1 << layer.shift) < max_quanta by {
+      some_layers_have_less(@layers, at, cell)
+    }
+
     quanta += units * (i128(1) << layer.shift)
   }
 
@@ -695,8 +726,8 @@ pub type Table {
   // The number of each patch's first leaf, and then the number of leaves.
   pub readonly starts: List<Size>,
   pub readonly tiles: List<Tile>,  // Those on and above the diagonal, column by column.
-}
-  claim @starts.size > 0 and are_starts(@starts)
+} where starts.size > 0
+  claim are_starts(@starts)
   claim @tiles.size == triangle(@starts.size - 1)
   claim are_tiles(@tiles, @starts)
 
@@ -728,6 +759,7 @@ pub spec fn triangle(patches: Int) -> Int {
 }
 
 pub fn Table.new(take starts: List<Size>, take tiles: List<Tile>) -> Table {
+  require starts.size > 0
   proved require are_starts(starts),
     tiles.size == triangle(starts.size - 1),
     are_tiles(tiles, starts)

@@ -9,16 +9,21 @@ import ./position { Bounds, Position }
 
 pub const leaf_size = 16
 
+// Far more than there's memory for a table of.
+pub const max_surfaces = 1 << 28
+
+type PartSize = Size where it >= leaf_size
+
 pub type Grouping {
   pub readonly order: List<Size>,  // The surfaces' numbers.
   // Where each patch starts in the order, and then where the last one ends.
   pub readonly bounds: List<Size>,
-}
+} where bounds.size > 0
   // Every surface has exactly one place in the order, and every place is in exactly one patch.
   claim is_permutation(@order, List<Size>.filled_by(@order.size, surface => surface))
   claim every surface in 0..@order.size { @order.has(surface) }
   claim @order.all(surface => surface < @order.size)
-  claim are_cuts(@bounds, @order.size, @order.size)
+  claim are_cuts(@bounds, @order.size, @order.size) and @order.size <= max_surfaces
 
 // They rise from zero to `size`, by at most `most` at a time.
 spec fn are_cuts(bounds: [Size], size: Int, most: Int) -> Bool {
@@ -31,7 +36,11 @@ spec fn are_cuts(bounds: [Size], size: Int, most: Int) -> Bool {
 
 pub fn Grouping.patch_count(self) -> Size { @bounds.size - 1 }
 
-pub fn Grouping.patch(self, number: Size) -> [Size] { @order[@bounds[number]..@bounds[number + 1]] }
+pub fn Grouping.patch(self, number: Size) -> [Size] {
+  require number < @patch_count()
+
+  @order[@bounds[number]..@bounds[number + 1]]
+}
 
 pub spec fn Grouping.patch_size(self, number: Int) -> Int {
   if 0 <= number < @bounds.size - 1 { @bounds[number + 1] - @bounds[number] } else { 0 }
@@ -49,7 +58,7 @@ pub spec fn Grouping.fits(self, most: Int) -> Bool {
 
 // Groups surfaces into patches of at most `patch_size`.
 pub fn group(positions: [Position], patch_size: Size) -> Grouping {
-  require patch_size >= leaf_size, patch_size % leaf_size == 0
+  require patch_size >= leaf_size, patch_size % leaf_size == 0, positions.size <= max_surfaces
 
   claim result.order.size == positions.size and result.fits(patch_size)
 
@@ -61,42 +70,74 @@ pub fn group(positions: [Position], patch_size: Size) -> Grouping {
   // Closures tend to do more work on the first of a pair, and `sheet` shares the work on a column.
   order.sort_by_int(surface => -labels[surface])
 
-  var panel_bounds: List<Size> = [0]
-  for at in 1..order.size {
-    invariant are_cuts(panel_bounds, panel_bounds[panel_bounds.size - 1], at)
-      and panel_bounds[panel_bounds.size - 1] < at
+  prove order.all(surface => surface < labels.size)
+  bounds = arrange_runs(edit order, runs_of(order, labels), positions, patch_size)
+  spec patched = order
+  prove is_permutation(patched, all) and order.all(surface => surface < positions.size)
+  _ = arrange_runs(edit order, bounds, positions, leaf_size)
+  proof permutation_transitive(order, patched, all)
+  Grouping { order, bounds }
+}
 
-    if labels[order[at]] != labels[order[at - 1]] { panel_bounds.push(at) }
+// Returns where each panel starts in the order, and then where the last one ends.
+fn runs_of(order: [Size], labels: [Size]) -> List<Size> {
+  proved require order.all(surface => surface < labels.size)
+
+  claim are_cuts(result, order.size, order.size)
+
+  var bounds: List<Size> = [0]
+  for at in 1..order.size {
+    invariant are_cuts(bounds, bounds[bounds.size - 1], at) and bounds[bounds.size - 1] < at
+
+    if labels[order[at]] != labels[order[at - 1]] { bounds.push(at) }
   }
 
-  if order.size > 0 { panel_bounds.push(order.size) }
-  prove are_cuts(panel_bounds, order.size, order.size)
+  if order.size > 0 { bounds.push(order.size) }
+  bounds
+}
 
-  sizes = parallel.map_parts(edit order, panel_bounds, (_, edit panel) => {
-    invariant is_permutation(order, all)
+// Arranges each run of the order on all cores, and returns the bounds of all their parts.
+fn arrange_runs(
+  edit order: [Size],
+  runs: [Size],
+  positions: [Position],
+  part_size: PartSize,
+) -> List<Size> {
+  proved require order.size <= max_surfaces, are_cuts(runs, order.size, order.size)
+  proved require order.all(surface => surface < positions.size)
 
-    arrange(edit panel, positions, patch_size)
+  claim result.size > 0
+  claim is_permutation(order, old order) and are_cuts(result, order.size, part_size)
+
+  sizes = parallel.map_parts(edit order, runs, (_, edit run) => {
+    invariant is_permutation(order, old order) and order.all(surface => surface < positions.size)
+
+    // allow(slow-guard): it's one pass over a run that's about to be sorted
+    arrange_run(edit run, positions, part_size)
   })
 
   prove every k, parts in sizes {
-    parts.sum() == panel_bounds[k + 1] - panel_bounds[k]
-      and parts.all(size => 0 < size <= patch_size)
+    parts.sum() == runs[k + 1] - runs[k] and parts.all(size => 0 < size <= part_size)
   }
 
-  bounds = cuts_of(sizes, patch_size)
-  prove every k in 0..sizes.size + 1 { sizes[..k].sum(parts => parts.sum()) == panel_bounds[k] }
-  parallel.parts(edit order, bounds, (_, edit patch) => {
-    invariant is_permutation(order, all)
+  prove every k in 0..sizes.size + 1 { sizes[..k].sum(parts => parts.sum()) == runs[k] }
+  cuts_of(sizes, part_size)
+}
 
-    _ = arrange(edit patch, positions, leaf_size)
-  })
+// A parallel loop can meet a plain `require` by its invariant, though not a proved one.
+fn arrange_run(edit run: [Size], positions: [Position], part_size: PartSize) -> List<Size> {
+  require 0 < run.size <= max_surfaces, run.all(surface => surface < positions.size)
 
-  Grouping { order, bounds }
+  claim is_permutation(run, old run)
+  claim result.sum() == run.size and result.all(size => 0 < size <= part_size)
+
+  arrange(edit run, positions, part_size)
 }
 
 // Returns where each part starts, and then where the last one ends.
 fn cuts_of(sizes: [List<Size>], most: Size) -> List<Size> {
   proved require every parts in sizes { parts.all(size => 0 < size <= most) }
+  proved require sizes.sum(parts => parts.sum()) <= max_surfaces
 
   claim are_cuts(result, sizes.sum(parts => parts.sum()), most)
 
@@ -109,6 +150,9 @@ fn cuts_of(sizes: [List<Size>], most: Size) -> List<Size> {
     for at, size in parts {
       invariant are_cuts(bounds, before + parts[..at].sum(), most)
 
+      prove before + parts[..at + 1].sum()
+        <= sizes[..k + 1].sum(each_parts => each_parts.sum())
+        <= max_surfaces
       bounds.push(bounds[bounds.size - 1] + size)
     }
   }
@@ -118,8 +162,9 @@ fn cuts_of(sizes: [List<Size>], most: Size) -> List<Size> {
 
 // Sorts a group into as few compact parts of at most `part_size` as it can, and returns their
 // sizes.
-fn arrange(edit group: [Size], positions: [Position], part_size: Size) -> List<Size> {
-  require part_size >= leaf_size, group.size > 0
+fn arrange(edit group: [Size], positions: [Position], part_size: PartSize) -> List<Size> {
+  require 0 < group.size <= max_surfaces
+  proved require group.all(surface => surface < positions.size)
   decreases group.size
 
   claim terminates
@@ -144,7 +189,7 @@ fn arrange(edit group: [Size], positions: [Position], part_size: Size) -> List<S
 // Returns where to cut a group that's too large for one part, and is `aspect` times as long as it's
 // broad.
 fn cut_for(size: Size, part_size: Size, aspect: F64) -> Size {
-  require leaf_size <= part_size < size
+  require leaf_size <= part_size < size <= max_surfaces
 
   claim 0 < result < size
 

@@ -36,7 +36,7 @@ pub const max_exchange = 1e7
 const max_total = (i128(20_000_000) << 72)
 
 // Far more than there's memory for. It keeps a surface's total within 128 bits until it's checked.
-pub const max_surfaces = 1 << 28
+pub const max_surfaces = grouping.max_surfaces
 
 pub type TableError =
   | bad_allowance
@@ -57,7 +57,7 @@ TableError is Shown {
 }
 
 const max_tile_size = max_leaves * leaf_size
-type TileSize = Int where leaf_size <= it <= max_tile_size
+type TileSize = Int where leaf_size <= it <= max_tile_size and it % leaf_size == 0
 
 // A packed table.
 pub type Operator {
@@ -69,7 +69,7 @@ pub type Operator {
   claim @slots.size == @totals.size
   claim @slots.all(slot => slot < @table.leaf_count() * leaf_size)
   claim are_distinct(@slots) and @plan.suits(@table)
-  claim @totals.all(total => 0 <= total <= max_total)
+  claim @totals.all(total => 0 <= total <= max_total) and @totals.sum() <= max_total
   claim every surface, slot in @slots {
     @totals[surface] == seen(@table, slot, @slots, ones(@slots.size))
   }
@@ -149,7 +149,7 @@ fn compress_in_tiles(
   plan = Plan(table)
   proof homes_differ(homes, table, groups)
   totals = totals_of(table, plan, homes)
-  if totals.any(total => total > max_total) or totals.sum() > max_total { fail :too_much_exchange }
+  if is_too_much(totals) { fail :too_much_exchange }
 
   operator = Operator { slots: homes, table, plan, totals }
   proof tiles_make_operator(operator, groups, allowed, truth_of(exchange))
@@ -165,7 +165,8 @@ fn pack_tiles(
 ) -> List<Tile> fails TableError {
   proved require allowed.is_valid(),
     slots.suits(starts, groups),
-    positions.size == groups.order.size
+    positions.size == groups.order.size,
+    groups.fits(max_tile_size)
 
   claim if succeeds {
     result.size == triangle(starts.size - 1) and format.are_tiles(result, starts)
@@ -173,11 +174,8 @@ fn pack_tiles(
 
   claim if succeeds { are_packed(result, groups, allowed, truth_of(exchange)) }
 
-  boxes = List.filled_by(groups.patch_count(), number => {
-    leaves = groups.patch(number).chunks(leaf_size)
-    leaves.map(leaf => Bounds.around(leaf.map(surface => positions[surface])))
-  })
-
+  boxes =
+    List.filled_by(groups.patch_count(), number => boxes_around(groups.patch(number), positions))
   pairs = corners(groups.patch_count())
   outcomes =
     parallel.map(pairs, ((row, column)) => pack_pair(groups, boxes, row, column, allowed, exchange))
@@ -201,6 +199,18 @@ fn pack_tiles(
 
   proof corners_make_table(tiles, pairs, starts, groups, allowed, truth_of(exchange))
   tiles
+}
+
+// Returns the box around each of a patch's leaves.
+fn boxes_around(patch: [Size], positions: [Position]) -> List<Bounds> {
+  proved require patch.all(surface => surface < positions.size)
+
+  claim result.size == patch.size.ceil_div(leaf_size)
+
+  List.filled_by(patch.size.ceil_div(leaf_size), number => {
+    leaf = patch[number * leaf_size..].first_items(leaf_size)
+    Bounds.around(leaf.map(surface => positions[surface]))
+  })
 }
 
 // Returns the row and the column of each tile between so many patches.
@@ -248,6 +258,12 @@ fn pack_pair(
   exchange: pure fn(Int, Int) -> F64,
 ) -> Outcome {
   proved require allowed.is_valid()
+  proved require groups.fits(max_tile_size),
+    row <= column < boxes.size,
+    boxes.size == groups.patch_count()
+  proved require every at, around in boxes {
+    around.size == groups.patch_size(at).ceil_div(leaf_size)
+  }
 
   claim result.is_for(groups, row, column, allowed, truth_of(exchange))
 
@@ -269,6 +285,12 @@ fn pack_tile<T: Float + Ordered>(
   exchange: pure fn(Int, Int) -> F64,
 ) -> Outcome {
   proved require allowed.is_valid(), allowed.suits<T>()
+  proved require groups.fits(max_tile_size),
+    row <= column < boxes.size,
+    boxes.size == groups.patch_count()
+  proved require every at, around in boxes {
+    around.size == groups.patch_size(at).ceil_div(leaf_size)
+  }
 
   claim result.is_for(groups, row, column, allowed, truth_of(exchange))
 
@@ -302,6 +324,24 @@ fn totals_of(table: Table, plan: Plan, homes: [Size]) -> List<i128> {
   }
 
   totals
+}
+
+fn is_too_much(totals: [i128]) -> Bool {
+  proved require totals.all(total => total >= 0)
+
+  claim result or (totals.sum() <= max_total and totals.all(total => total <= max_total))
+
+  var room = max_total
+  for at, total in totals {
+    invariant 0 <= room <= max_total
+      and room == max_total - totals[..at].sum()
+      and totals[..at].all(done => done <= max_total)
+
+    if total > room { return true }
+    room -= total
+  }
+
+  false
 }
 
 // Multiplies the table by a level for each surface, and returns the sums leaf by leaf.
@@ -366,6 +406,7 @@ pub fn Operator.surface_count(self) -> Size { @slots.size }
 pub fn Operator.exchange(self, a: Size, b: Size) -> F64 {
   require a < @surface_count(), b < @surface_count()
 
+  claim never panics
   claim identical(result, @area(a, b))
 
   format.square_meters(@table.quanta_at(@slots[a], @slots[b]))
@@ -398,6 +439,7 @@ pub fn Operator.net_flows(self, kelvins: [F64]) -> List<Int> fails FlowError {
   levels = scale.levels(kelvins)
   exact = @exact_flows(levels)
   proof flows_balance(self, levels)
+  proof flows_are_bounded(self, levels)
   proof alike_is_still(self, kelvins, levels)
   thermal.to_nanowatts(exact, scale.unit_in_nanowatts())
 }

@@ -39,6 +39,8 @@ pub fn add_layer(
   edit to_rows: PatchSums,
   edit to_columns: PatchSums,
 ) {
+  proved require layer.fits(rows.size, columns.size)
+
   claim has_layer(to_rows, old to_rows, layer, :rows, levels_of(columns))
   claim has_layer(to_columns, old to_columns, layer, :columns, levels_of(rows))
 
@@ -89,6 +91,8 @@ simd fn add_bytes(
   edit to_rows: PatchSums,
   edit to_columns: PatchSums,
 ) {
+  proved require layer.fits(rows.size, columns.size)
+
   claim has_gained(to_rows, old to_rows, layer, :bytes, layer.count(:bytes), :rows, columns)
   claim has_gained(to_columns, old to_columns, layer, :bytes, layer.count(:bytes), :columns, rows)
 
@@ -150,6 +154,8 @@ simd fn add_words(
   edit to_rows: PatchSums,
   edit to_columns: PatchSums,
 ) {
+  proved require layer.fits(rows.size, columns.size)
+
   claim has_gained(to_rows, old to_rows, layer, :words, layer.count(:words), :rows, columns)
   claim has_gained(to_columns, old to_columns, layer, :words, layer.count(:words), :columns, rows)
 
@@ -295,7 +301,7 @@ simd fn add_shaded(
   edit to_columns: PatchSums,
 ) {
   require same_blocks.size == layer.shaded_codes.size
-  proved require identical(same_blocks, layer.shaded_codes[..])
+  proved require identical(same_blocks, layer.shaded_codes[..]), layer.fits(rows.size, columns.size)
 
   claim has_gained(to_rows, old to_rows, layer, :shaded, layer.count(:shaded), :rows, columns)
   claim has_gained(to_columns, old to_columns, layer, :shaded, layer.count(:shaded), :columns, rows)
@@ -443,6 +449,8 @@ simd fn add_patterns(
   edit to_rows: PatchSums,
   edit to_columns: PatchSums,
 ) {
+  proved require layer.fits(rows.size, columns.size)
+
   claim has_gained(to_rows, old to_rows, layer, :patterns, layer.count(:patterns), :rows, columns)
   claim has_gained(
     to_columns,
@@ -460,6 +468,8 @@ simd fn add_patterns(
     invariant has_gained(to_columns, old to_columns, layer, :patterns, at, :columns, rows)
 
     spec (last_rows, last_columns) = (to_rows, to_columns)
+    proof format.subset_is_below(block.rows, layer.rows, rows.size)
+    proof format.subset_is_below(block.columns, layer.columns, columns.size)
     measure(layer, block, :rows, rows, edit on_columns)
     measure(layer, block, :columns, columns, edit on_rows)
     spread(layer, block, :rows, upcoming, on_rows, edit to_rows)
@@ -486,7 +496,7 @@ inline fn measure(
   levels: [Digits],
   edit strengths: [Strengths; max_quads],
 ) {
-  proved require layer.has_room_for(block)
+  proved require layer.has_room_for(block), format.are_below(block.leaves(side), levels.size)
 
   claim are_driven(strengths, block.quads, layer, block, side, levels_of(levels))
 
@@ -514,7 +524,9 @@ inline fn plane_totals(
   q: Size,
   levels: [Digits],
 ) -> [Int; 4] {
-  proved require layer.has_room_for(block), q < block.quads
+  proved require layer.has_room_for(block),
+    q < block.quads,
+    format.are_below(block.leaves(side), levels.size)
 
   claim every k in 0..4 {
     result[k] == plane_total(layer, block, side, 4 * q + k, levels_of(levels))

@@ -22,8 +22,17 @@ pub fn Ladder.for_entries(peak: F64) -> Ladder { Ladder.below(peak, peak_bits) }
 pub fn Ladder.for_patterns(total: F64) -> Ladder { Ladder.below(total, total_bits) }
 
 fn Ladder.below(size: F64, bits: Int) -> Ladder {
+  require 0 <= bits <= 64
+
   (_, exponent) = size.frexp()
-  Ladder { top: max(exponent - quantum_exponent - bits, 0) }
+  top = max(exponent, bits + quantum_exponent) - bits
+  Ladder {
+    top: if top <= 23 {
+      top - quantum_exponent
+    } else {
+      panic("a tile's exchanges add up to under 2^36 square meters")
+    },
+  }
 }
 
 // Returns the highest rung whose unit is at most so many square meters, or else a single quantum.

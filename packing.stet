@@ -2,7 +2,7 @@
 
 import ./allowance { Allowance, Check }
 import ./audit
-import ./cover { Marks, Region }
+import ./cover { EntryBytes, Marks, Region }
 import ./entries
 import ./format { Layer, LeafNumber, Tile, max_leaves, members, only }
 import ./grouping { leaf_size }
@@ -18,7 +18,7 @@ type Packer<T: Float + Ordered> {
   check: Check<T>,
   ladder: Ladder,
   pattern_ladder: Ladder,
-  entry_bytes: Size,  // What an entry is likely to take, if it's rounded by itself.
+  entry_bytes: EntryBytes,  // What an entry is likely to take, if it's rounded by itself.
   tile: Tile = Tile {},
   unpacked: Marks,
   distant: Marks,
@@ -31,7 +31,8 @@ pub fn pack<T: Float + Ordered>(
   columns: [Bounds],
   allowance: Allowance,
 ) -> Tile {
-  require allowance.is_valid(), rows.size == sheet.rows, columns.size == sheet.columns
+  proved require allowance.is_valid()
+  require rows.size == sheet.rows, columns.size == sheet.columns
 
   claim terminates
   claim result.is_ready(sheet.rows, sheet.columns)
@@ -92,7 +93,8 @@ fn propose<T: Float + Ordered>(
     check: Check<T>.new(allowance),
     ladder: Ladder.for_entries(peak),
     pattern_ladder: Ladder.for_patterns(largest_total(sheet, distant) * (1.0 + allowance.relative)),
-    entry_bytes: bits.ceil_div(8),
+    entry_bytes: EntryBytes.of(bits.ceil_div(8))
+      else panic("a peak is at most 2^94 times its allowance"),
     unpacked,
     distant,
   }

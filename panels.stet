@@ -24,6 +24,8 @@ fn Plane.has(self, at: Position) -> Bool { at.minus(@origin).dot(@normal).abs() 
 // Returns, for each surface, the lowest number of any surface on its panel. The surfaces that are
 // on no panel count as one more.
 pub fn labels(positions: [Position]) -> List<Size> {
+  claim result.size == positions.size
+
   var found = List<Size>.filled(positions.size, 0)
   var rest = List<Size>.filled_by(positions.size, surface => surface)
   for seed in seed_stride / 2..positions.size by seed_stride {
@@ -42,6 +44,8 @@ pub fn labels(positions: [Position]) -> List<Size> {
 
 // Returns the plane of the candidates nearest to a point, if they lie in just one.
 fn plane_around(origin: Position, candidates: [Size], positions: [Position]) -> Plane? {
+  proved require candidates.all(surface => surface < positions.size)
+
   offsets = nearest_offsets(origin, candidates, positions)
   farthest = try offsets.last()
   normals = offsets.map(offset => offset.cross(farthest))
@@ -58,6 +62,8 @@ fn plane_around(origin: Position, candidates: [Size], positions: [Position]) -> 
 
 // Returns the way from a point to each of its neighbors, nearest first.
 fn nearest_offsets(origin: Position, candidates: [Size], positions: [Position]) -> List<Position> {
+  proved require candidates.all(surface => surface < positions.size)
+
   var nearest = List<Position>(), limit = F64.infinity()
   for surface in candidates {
     offset = positions[surface].minus(origin)

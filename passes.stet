@@ -284,6 +284,7 @@ inline fn add_pending(
   edit to_rows: Pending,
   edit to_columns: Pending,
 ) {
+  proved require layer.fits(rows.size, columns.size)
   proved require to_rows.can_add(layer, :rows, levels_of(columns)),
     to_columns.can_add(layer, :columns, levels_of(rows))
 

@@ -7,7 +7,10 @@
 
 import ./allowance { Check }
 import ./cover { Region }
-import ./format { Block, Layer, LeafNumber, Quad, QuadCount, Tile, max_units, members, unit_of }
+import ./format {
+  Block, Layer, LeafNumber, Quad, QuadCount, Tile, listed, max_leaves, max_quads, max_units,
+  unit_of,
+}
 import ./grouping { leaf_size }
 import ./ladder { Ladder }
 import ./sheet { Line, Sheet, largest, smallest }
@@ -39,10 +42,14 @@ type Pattern { width: Width, weight: u32, size: F64 }
 // A leaf that has zeros, and its row and column among the region's leaves.
 type Gap { i: Size, j: Size, zeros: Zeros }
 
+type LeafList = List<LeafNumber> where 0 < it.size <= max_leaves
+
+const max_planes = 4 * max_quads
+
 type Fit<T: Float + Ordered> {
   sheet: read Sheet<T>,
-  rows: List<LeafNumber>,
-  columns: List<LeafNumber>,
+  rows: LeafList,
+  columns: LeafList,
   gaps: List<Gap>,
   check: Check<T>,
   unit: F64,
@@ -51,6 +58,9 @@ type Fit<T: Float + Ordered> {
   row_parts: List<Line<T>> = [],     // Each pattern's row codes, times its weight in square meters.
   column_codes: List<Line<T>> = [],  // Each pattern's column codes.
 }
+  claim @row_parts.size == @patterns.size * @rows.size
+    and @column_codes.size == @patterns.size * @columns.size
+  claim @gaps.all(gap => gap.i < @rows.size and gap.j < @columns.size)
 
 // Stores a region as patterns of at most `budget` quads. Returns false, and
 // stores nothing, if they don't pass the check.
@@ -62,7 +72,10 @@ pub fn try_add_patterns<T: Float + Ordered>(
   check: Check<T>,
   budget: Size,
 ) -> Bool {
-  (rows, columns) = (members(region.rows).list(), members(region.columns).list())
+  require budget <= max_quads
+  proved require region.rows != 0, region.columns != 0
+
+  (rows, columns) = (listed(region.rows), listed(region.columns))
   var low = F64.infinity(), high = 0.0, gaps = List<Gap>()
   for i, row in rows {
     for j, column in columns {
@@ -90,11 +103,18 @@ pub fn try_add_patterns<T: Float + Ordered>(
 }
 
 // Adds patterns until every entry passes. Returns false if that would take too many planes.
-fn Fit.search(edit self, max_planes: Size) -> Bool {
+fn Fit.search(edit self, budget: Size) -> Bool {
+  proved require @planes() <= budget
+
+  claim @rows.size == old @rows.size and @columns.size == old @columns.size
+  claim if result { @planes() <= budget }
+
   var along_row = List.filled(@columns.size, [T(0); leaf_size])
   var along_column = List.filled(@rows.size, [T(0); leaf_size])
   var start = 0
-  for _ in 0..=max_planes {
+  for _ in 0..=budget {
+    invariant @planes() <= budget and start < @rows.size * @columns.size
+
     (leaf, missed_row) = @next_miss(start) else return true
 
     // Climbs toward the largest error, since dividing by a small one would magnify the others.
@@ -105,7 +125,7 @@ fn Fit.search(edit self, max_planes: Size) -> Bool {
     if row != missed_row { @row_errors(row, edit along_row) }
 
     if not @add_pattern(along_row, along_column, item(along_row, column)) { return false }
-    if @planes() > max_planes or @is_stuck() { return false }
+    if @planes() > budget or @is_stuck() { return false }
     if not @gaps.is_empty() { @keep_zeros() }
     start = leaf
   }
@@ -129,10 +149,18 @@ fn Fit.margin(self) -> T {
 // Returns the next leaf from `start` that fails the check, and the region's row that's worst in it.
 // Returns none if all the leaves pass.
 simd fn Fit.next_miss(self, start: Size) -> (Size, Size)? {
+  proved require start < @rows.size * @columns.size
+
+  claim if result is some((leaf, row)) {
+    leaf < @rows.size * @columns.size and row < @rows.size * leaf_size
+  }
+
   (height, width, margin) = (@rows.size, @columns.size, @margin())
   stride = leaf_stride % (height * width)
   var i = start / width, j = start % width
   for _ in 0..height * width {
+    invariant 0 <= i < height and 0 <= j < width
+
     var next_i = i + stride / width, next_j = j + stride % width
     if next_j >= width { (next_i, next_j) = (next_i + 1, next_j - width) }
     if next_i >= height { next_i -= height }
@@ -167,6 +195,10 @@ simd fn Fit.next_miss(self, start: Size) -> (Size, Size)? {
 
 // Returns the region's row that has the least room in one leaf.
 inline fn Fit.worst_row(self, i: Size, j: Size) -> Size {
+  require i < @rows.size, j < @columns.size
+
+  claim result < @rows.size * leaf_size
+
   var worst = 0, least = T.infinity()
   for r in 0..leaf_size {
     (exact, packed) = (@sheet.leaf(@rows[i], @columns[j])[r], @packed_line(i * leaf_size + r, j))
@@ -180,6 +212,8 @@ inline fn Fit.worst_row(self, i: Size, j: Size) -> Size {
 }
 
 inline fn Fit.packed_line(self, row: Size, j: Size) -> Line<T> {
+  require row < @rows.size * leaf_size, j < @columns.size
+
   var packed = [T(0); leaf_size]
   for p in 0..@patterns.size {
     part = @row_parts[p * @rows.size + row / leaf_size][row % leaf_size]
@@ -191,6 +225,8 @@ inline fn Fit.packed_line(self, row: Size, j: Size) -> Line<T> {
 }
 
 simd fn Fit.row_errors(self, row: Size, edit errors: [Line<T>]) {
+  require row < @rows.size * leaf_size, errors.size == @columns.size
+
   for j, edit line in errors {
     exact = @sheet.leaf(@rows[row / leaf_size], @columns[j])[row % leaf_size]
     packed = @packed_line(row, j)
@@ -199,6 +235,8 @@ simd fn Fit.row_errors(self, row: Size, edit errors: [Line<T>]) {
 }
 
 simd fn Fit.column_errors(self, column: Size, edit errors: [Line<T>]) {
+  require column < @columns.size * leaf_size, errors.size == @rows.size
+
   (j, lane) = (column / leaf_size, column % leaf_size)
   for i, edit line in errors {
     leaf = @sheet.leaf(@rows[i], @columns[j])
@@ -215,6 +253,8 @@ simd fn Fit.column_errors(self, column: Size, edit errors: [Line<T>]) {
 }
 
 fn item<T: Float + Ordered>(lines: [Line<T>], at: Size) -> F64 {
+  require at < lines.size * leaf_size
+
   F64(lines[at / leaf_size][at % leaf_size])
 }
 
@@ -230,11 +270,13 @@ inline fn peak_of<T: Float + Ordered>(errors: [Line<T>]) -> T {
 }
 
 simd fn largest_at<T: Float + Ordered>(errors: [Line<T>]) -> Size {
+  claim result < errors.size * leaf_size
+
   peak = peak_of(errors)
   for at, line in errors {
-    var found: u32 = 0
+    var found: u16 = 0
     for k in 0..leaf_size {
-      found |= if line[k].abs() == peak { u32(1) << k } else { 0 }
+      found |= if line[k].abs() == peak { u16(1) << k } else { 0 }
     }
 
     if found != 0 { return at * leaf_size + found.trailing_zeros() }
@@ -251,6 +293,10 @@ simd fn Fit.add_pattern(
   along_column: [Line<T>],
   pivot: F64,
 ) -> Bool {
+  require along_row.size == @columns.size, along_column.size == @rows.size
+
+  claim @patterns.size > 0 or not result
+
   (row_peak, column_peak) = (F64(peak_of(along_row)), F64(peak_of(along_column)))
   size = row_peak * (column_peak / pivot.abs())
   if not (pivot.abs() >= @unit and column_peak >= @unit and size >= @unit) { return false }
@@ -271,6 +317,8 @@ simd fn Fit.add_pattern(
 // Takes the last pattern out of each row where it would disturb a zero. Other patterns could hardly
 // cancel it there exactly, so that row is left for a pattern with the same zeros.
 simd fn Fit.keep_zeros(edit self) {
+  require @patterns.size > 0
+
   last = @patterns.size - 1
   touched = @column_codes.chunk(last, @columns.size).map(codes => ~zeros.in_line(codes))
   for gap in @gaps {
@@ -288,6 +336,8 @@ inline fn add_scaled<T: Float + Ordered>(
   scale: F64,
   step: F64,
 ) {
+  claim lines.size == old lines.size + values.size
+
   for line in values {
     var scaled = [T(0); leaf_size]
     for k in 0..leaf_size { scaled[k] = (line[k] * T(scale)).round_half_even() * T(step) }
@@ -296,47 +346,75 @@ inline fn add_scaled<T: Float + Ordered>(
 }
 
 fn Fit.write(self, edit layer: Layer, region: Region) {
-  count = @planes().ceil_div(4)
+  proved require @planes() <= max_planes,
+    @rows.size == region.rows.count_ones(),
+    @columns.size == region.columns.count_ones()
+
+  count = QuadCount(@planes().ceil_div(4))
   wide = @patterns.count(pattern => pattern.width == 2)
-  block = Block {
-    rows: region.rows,
-    columns: region.columns,
-    quads: QuadCount(count),
-    wide: u32(wide),
-  }
-
+  block = Block { rows: region.rows, columns: region.columns, quads: count, wide: u32(wide) }
   var weights = List<u32>(), quads = List<Quad>.filled(block.size(), [0; 64])
-  split = @rows.size * count
-  for width in [2, 1] {
-    for p, pattern in @patterns {
-      if pattern.width != width { continue }
-      (plane, step) = (weights.size, F64(pattern.weight) * @unit)
-      write_codes(edit quads[..split], plane, pattern.width, @row_parts.chunk(p, @rows.size), step)
-      write_codes(
-        edit quads[split..],
-        plane,
-        pattern.width,
-        @column_codes.chunk(p, @columns.size),
-        1.0,
-      )
-      weights.grow_by(width, pattern.weight)
-    }
-  }
-
-  weights.grow_to(4 * count, 0)
+  proof planes_add_up(@patterns)
+  @write_patterns(2, count, edit weights, edit quads)
+  @write_patterns(1, count, edit weights, edit quads)
+  weights.grow_to(4 * Int(count), 0)
   layer.add_patterns(block, weights, quads)
+}
+
+// Writes the patterns of one width into the next planes of so many quads.
+fn Fit.write_patterns(
+  self,
+  width: Width,
+  count: QuadCount,
+  edit weights: List<u32>,
+  edit quads: [Quad],
+) {
+  require quads.size == (@rows.size + @columns.size) * count
+  proved require weights.size + planes_of(@patterns, width) <= 4 * count
+
+  claim weights.size == old weights.size + planes_of(@patterns, width)
+
+  split = @rows.size * Int(count)
+  for p, pattern in @patterns {
+    invariant weights.size == old weights.size + planes_of(@patterns[..p], width)
+
+    if pattern.width != width { continue }
+    prove planes_of(@patterns[..p + 1], width) <= planes_of(@patterns, width)
+    (plane, step) = (weights.size, F64(pattern.weight) * @unit)
+    write_codes(edit quads[..split], count, plane, width, @row_parts.chunk(p, @rows.size), step)
+    write_codes(
+      edit quads[split..],
+      count,
+      plane,
+      width,
+      @column_codes.chunk(p, @columns.size),
+      1.0,
+    )
+    weights.grow_by(width, pattern.weight)
+  }
+}
+
+spec fn planes_of(patterns: [Pattern], width: Int) -> Int {
+  patterns.sum(pattern => if pattern.width == width { pattern.width } else { 0 })
+}
+
+proof fn planes_add_up(patterns: [Pattern]) {
+  claim planes_of(patterns, 1) + planes_of(patterns, 2) == patterns.sum(pattern => pattern.width)
 }
 
 // Writes one side of a pattern, given its codes times `step`. They were scaled to fit, so nothing
 // is clamped.
 simd fn write_codes<T: Float + Ordered>(
   edit quads: [Quad],
+  count: QuadCount,
   plane: Size,
   width: Width,
   lines: [Line<T>],
   step: F64,
 ) {
-  (count, per_step) = (quads.size / lines.size, T(1.0 / step))
+  require plane < 4 * count, quads.size == lines.size * count
+
+  per_step = T(1.0 / step)
   for leaf, line in lines {
     var words = [u32(0); leaf_size]
     for k in 0..leaf_size {
@@ -345,7 +423,7 @@ simd fn write_codes<T: Float + Ordered>(
       words[k] = (if width == 2 { high | (low << 8) } else { low }) <<% (8 * (plane & 3))
     }
 
-    edit quad = quads[leaf * count + plane / 4]
+    edit quad = quads[leaf * Int(count) + plane / 4]
     for k in 0..64 { quad[k] |= i8.wrap(words[k / 4] >> (8 * (k % 4))) }
   }
 }

@@ -89,6 +89,8 @@ inline fn edge(band: Size, bands: Size, patches: Size) -> Size {
 
 // Roughly how long a job takes, in quads.
 fn Job.cost(self, table: Table) -> F64 {
+  proved require @right <= table.patch_count()
+
   var cost = 0.0
   for across in @left..@right {
     for down in @top..min(@bottom, across + 1) {
@@ -340,6 +342,8 @@ inline fn patch_in(table: Table, patch: Size, levels: [Levels], digits: [Digits]
 
 // Returns the first quads after a tile's, if the job comes to any in that column or the next.
 fn Job.quads_after(self, table: Table, row: Size, column: Size) -> [Quad] {
+  proved require @right <= table.patch_count()
+
   for across in column..min(column + 2, @right) {
     for down in (if across == column { row + 1 } else { @top })..min(@bottom, across + 1) {
       if passes.first_quads(table.tile(down, across).layers) is some(quads) { return quads }

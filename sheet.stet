@@ -24,10 +24,10 @@ pub type Sheet<T: Float + Ordered> {
   pub readonly columns: LeafCount,
   spots: List<[Spot; max_leaves]>,  // One for each leaf against each other, row by row.
   leaves: List<Leaf<T>>,            // A leaf of zeros, and then all the others.
-}
-  claim @spots.size == @rows and @leaves.size > 0 and is_zero(@leaves[0])
+} where spots.size == max_leaves
+  claim @leaves.size > 0 and is_zero(@leaves[0])
   claim @leaves.all(leaf => is_in_range(leaf))
-  claim every row in 0..@rows {
+  claim every row in 0..max_leaves {
     every column in 0..max_leaves { @spots[row][column].at < @leaves.size }
   }
 
@@ -54,7 +54,9 @@ pub inline fn Sheet.leaf(self, row: LeafNumber, column: LeafNumber) -> read Leaf
 }
 
 pub spec fn Sheet.leaf_at(self, row: Int, column: Int) -> Leaf<T> {
-  @leaves[if 0 <= row < @rows and 0 <= column < max_leaves { @spots[row][column].at } else { 0 }]
+  @leaves[
+    if 0 <= row < max_leaves and 0 <= column < max_leaves { @spots[row][column].at } else { 0 }
+  ]
 }
 
 pub inline fn Sheet.is_blank(self, row: LeafNumber, column: LeafNumber) -> Bool {
@@ -69,7 +71,7 @@ pub inline fn Sheet.prefetch(self, row: LeafNumber, column: LeafNumber) {
 
 pub fn Sheet.peak(self) -> F64 {
   var peak = 0.0
-  for line in @spots {
+  for line in @spots[..@rows] {
     for spot in line[..@columns] { peak = max(peak, spot.extent.high) }
   }
 
@@ -251,7 +253,7 @@ fn Sheet.blank(rows: LeafCount, columns: LeafCount) -> Sheet<T> {
   var leaves = List<Leaf<T>>()
   leaves.reserve_exact(rows * columns + 1)
   leaves.push([[T(0); leaf_size]; leaf_size])
-  Sheet { rows, columns, spots: List.filled(rows, [Spot {}; max_leaves]), leaves }
+  Sheet { rows, columns, spots: List.filled(max_leaves, [Spot {}; max_leaves]), leaves }
 }
 
 // A line starts with the exchanges between one surface and some others.
@@ -507,6 +509,8 @@ inline fn extent_of(strip: Strip, left: Size, limit: F64) -> Extent? {
 }
 
 fn first_bad(strip: Strip, down: [Size], across: [Size], limit: F64) -> BadEntry {
+  require down.size <= leaf_size, across.size <= span
+
   for i, from in down {
     for k, to in across {
       if not (0.0 <= strip[i][k] <= limit) {

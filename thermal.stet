@@ -88,6 +88,8 @@ pub fn Scale.unit_in_nanowatts(self) -> F64 {
 // Rounding each by itself would make or lose heat. So this rounds their running total, which
 // starts and ends at zero, and returns its steps.
 pub fn to_nanowatts(exact: [i128], unit: F64) -> List<Int> fails FlowError {
+  proved require size_of(exact) <= i128.max_value()
+
   claim if succeeds { are_steps(result, 0, exact, unit) }
   claim if succeeds { result.size == exact.size }
   claim if succeeds and exact.sum() == 0 { result.sum() == 0 }
@@ -96,13 +98,16 @@ pub fn to_nanowatts(exact: [i128], unit: F64) -> List<Int> fails FlowError {
   }
 
   // Each chunk's running total starts from the sum of the chunks before it.
+  proof runs_fit(exact)
   count = exact.size.ceil_div(chunk_size)
-  sums = parallel.filled_by(count, number => chunk_of(exact, number).sum())
+  sums = parallel.filled_by(count, number => sum_of(chunk_of(exact, number)))
   var starts = List<i128>(), total: i128 = 0
   for number, sum in sums {
     invariant starts.size == number and total == exact[..min(number * chunk_size, exact.size)].sum()
     invariant every k, start in starts { start == exact[..k * chunk_size].sum() }
 
+    prove total + sum == exact[..min((number + 1) * chunk_size, exact.size)].sum()
+    prove i128.min_value() <= total + sum <= i128.max_value()
     starts.push(total)
     total += sum
   }
@@ -127,6 +132,66 @@ pub fn to_nanowatts(exact: [i128], unit: F64) -> List<Int> fails FlowError {
 
   proof steps_add_up(flows, exact, unit)
   flows
+}
+
+pub spec fn size_of(flows: [Int]) -> Int { flows.sum(flow => flow.abs()) }
+
+fn sum_of(exact: [i128]) -> i128 {
+  proved require are_in_range(0, exact)
+
+  claim result == exact.sum()
+
+  var total: i128 = 0
+  for at, flow in exact {
+    invariant total == exact[..at].sum()
+
+    prove total + flow == exact[..at + 1].sum()
+    total += flow
+  }
+
+  total
+}
+
+// A running total from `start` stays within 128 bits.
+spec fn are_in_range(start: Int, exact: [Int]) -> Bool {
+  every at in 0..exact.size + 1 { (start + exact[..at].sum()).abs() <= i128.max_value() }
+}
+
+proof fn runs_fit(exact: [i128]) {
+  require size_of(exact) <= i128.max_value(), exact.size <= Size.max_items()
+
+  claim are_in_range(0, exact)
+  claim every number in 0..exact.size.ceil_div(chunk_size) {
+    are_in_range(0, chunk_of(exact, number))
+      and are_in_range(exact[..number * chunk_size].sum(), chunk_of(exact, number))
+  } by {
+    chunk_fits(exact, number * chunk_size, min((number + 1) * chunk_size, exact.size))
+  }
+
+  chunk_fits(exact, 0, exact.size)
+}
+
+proof fn chunk_fits(exact: [Int], start: Int, end: Int) {
+  require size_of(exact) <= i128.max_value(), 0 <= start <= end <= exact.size
+
+  claim are_in_range(0, exact[start..end]) and are_in_range(exact[..start].sum(), exact[start..end])
+
+  prove every at in 0..end - start + 1 {
+    exact[start..end][..at].sum().abs() <= i128.max_value()
+      and (exact[..start].sum() + exact[start..end][..at].sum()).abs() <= i128.max_value()
+  } by {
+    prove exact[start..end][..at] == exact[start..start + at]
+    run_is_less(exact, start, start + at)
+    run_is_less(exact, 0, start + at)
+  }
+}
+
+proof fn run_is_less(exact: [Int], start: Int, end: Int) {
+  require 0 <= start <= end <= exact.size
+
+  claim exact[start..end].sum().abs() <= size_of(exact)
+
+  prove every at in start..end + 1 { exact[start..at].sum().abs() <= size_of(exact[start..at]) }
 }
 
 inline fn chunk_of(exact: [i128], number: Size) -> [i128] {
@@ -170,6 +235,8 @@ proof fn steps_add_up(flows: [Int], exact: [Int], unit: F64) {
 }
 
 fn steps(start: i128, exact: [i128], unit: F64) -> List<Int> fails FlowError {
+  proved require are_in_range(start, exact)
+
   claim if succeeds { are_steps(result, start, exact, unit) }
 
   var flows = List<Int>(), total = start, before = nearest_nanowatt(start, unit)
@@ -178,6 +245,7 @@ fn steps(start: i128, exact: [i128], unit: F64) -> List<Int> fails FlowError {
     invariant total == start + exact[..at].sum() and before == rounded(total, unit)
     invariant are_steps(flows, start, exact[..at], unit)
 
+    prove total + flow == start + exact[..at + 1].sum()
     total += flow
     after = nearest_nanowatt(total, unit)
     flows.push(after - before)

@@ -181,3 +181,20 @@ proof fn heat_runs_downhill(operator: Operator, a: Int, levels: [Level]) {
     prove every b in 0..levels.size { operator.quanta(a, b) * (levels[b] - levels[a]) >= 0 }
   }
 }
+
+proof fn flows_are_bounded(operator: Operator, levels: [Level]) {
+  require levels.size == operator.slots.size
+
+  claim thermal.size_of(operator.gains(levels)) <= max_level * max_total
+
+  gains = operator.gains(levels)
+  prove every a in 0..levels.size { gains[a].abs() <= max_level * operator.totals[a] } by {
+    gain_is_seen_less_sent(operator, a, levels)
+    seen_is_bounded(operator.table, operator.slots[a], operator.slots, levels, levels.size)
+    prove 0 <= operator.totals[a] * levels[a] <= max_level * operator.totals[a]
+  }
+
+  prove every count in 0..levels.size + 1 {
+    thermal.size_of(gains[..count]) <= max_level * operator.totals[..count].sum()
+  }
+}

@@ -84,7 +84,17 @@ proof fn no_block_outside(layer: Layer, kind: Kind, count: Int, cell: Cell) {
   }
 }
 
-pub proof fn subset_has_less(some_leaves: Leaves, leaves: Leaves, leaf: Int) {
+pub proof fn subset_is_below(some_leaves: Leaves, leaves: Leaves, count: Int) {
+  require some_leaves & ~leaves == 0, are_below(leaves, count)
+
+  claim are_below(some_leaves, count)
+
+  prove every leaf in count..max_leaves { not has_bit(some_leaves, leaf) } by {
+    subset_has_less(some_leaves, leaves, leaf)
+  }
+}
+
+proof fn subset_has_less(some_leaves: Leaves, leaves: Leaves, leaf: Int) {
   require some_leaves & ~leaves == 0
 
   claim not has_bit(some_leaves, leaf) or has_bit(leaves, leaf)
@@ -121,4 +131,14 @@ proof fn first_of_tail(rest: Leaves, all: Leaves, leaf: LeafNumber) {
   prove next == all & ~(~next & (next -% 1)) by bits
   prove all & (only(leaf) - 1) == all ^ rest and rest & ~all == 0 by bits
   prove (all ^ rest).count_ones() == all.count_ones() - rest.count_ones() by bits
+}
+
+proof fn some_layers_have_less(layers: [Layer], count: Int, cell: Cell) {
+  require are_in_range(layers, layers.size, cell), 0 <= count <= layers.size
+
+  claim 0
+    <= layers[..count].sum(layer => layer.units(cell) * (1 << layer.shift))
+    <= quanta_of(layers, cell)
+
+  prove every layer in layers { layer.units(cell) * (1 << layer.shift) >= 0 }
 }
