@@ -5,6 +5,8 @@ import parallel
 import ./digits { Level, max_level }
 import ./format
 
+part proofs/thermal
+
 // The Stefan-Boltzmann constant, in nanowatts for each square meter and kelvin to the fourth.
 const stefan_boltzmann = 56.70374419
 
@@ -114,16 +116,19 @@ pub fn to_nanowatts(exact: [i128], unit: F64) -> List<Int> fails FlowError {
 
   chunks = parallel.filled_by(count, number => steps(starts[number], chunk_of(exact, number), unit))
   prove every number in 0..count {
-    are_steps(chunks[number], starts[number], chunk_of(exact, number), unit)
+    if chunks[number] is some(chunk) {
+      are_steps(chunk, starts[number], chunk_of(exact, number), unit)
+    }
   }
 
   var flows = List<Int>()
   flows.reserve_exact(exact.size)
-  for number, chunk in chunks {
+  for number, found in chunks {
     spec done = exact[..min(number * chunk_size, exact.size)]
 
     invariant are_steps(flows, 0, done, unit)
 
+    chunk = found else fail :too_much_heat
     prove starts[number] == done.sum()
     proof steps_join(flows, chunk, done, chunk_of(exact, number), unit)
     prove done + chunk_of(exact, number) == exact[..min((number + 1) * chunk_size, exact.size)]
@@ -157,43 +162,6 @@ spec fn are_in_range(start: Int, exact: [Int]) -> Bool {
   every at in 0..exact.size + 1 { (start + exact[..at].sum()).abs() <= i128.max_value() }
 }
 
-proof fn runs_fit(exact: [i128]) {
-  require size_of(exact) <= i128.max_value(), exact.size <= Size.max_items()
-
-  claim are_in_range(0, exact)
-  claim every number in 0..exact.size.ceil_div(chunk_size) {
-    are_in_range(0, chunk_of(exact, number))
-      and are_in_range(exact[..number * chunk_size].sum(), chunk_of(exact, number))
-  } by {
-    chunk_fits(exact, number * chunk_size, min((number + 1) * chunk_size, exact.size))
-  }
-
-  chunk_fits(exact, 0, exact.size)
-}
-
-proof fn chunk_fits(exact: [Int], start: Int, end: Int) {
-  require size_of(exact) <= i128.max_value(), 0 <= start <= end <= exact.size
-
-  claim are_in_range(0, exact[start..end]) and are_in_range(exact[..start].sum(), exact[start..end])
-
-  prove every at in 0..end - start + 1 {
-    exact[start..end][..at].sum().abs() <= i128.max_value()
-      and (exact[..start].sum() + exact[start..end][..at].sum()).abs() <= i128.max_value()
-  } by {
-    prove exact[start..end][..at] == exact[start..start + at]
-    run_is_less(exact, start, start + at)
-    run_is_less(exact, 0, start + at)
-  }
-}
-
-proof fn run_is_less(exact: [Int], start: Int, end: Int) {
-  require 0 <= start <= end <= exact.size
-
-  claim exact[start..end].sum().abs() <= size_of(exact)
-
-  prove every at in start..end + 1 { exact[start..at].sum().abs() <= size_of(exact[start..at]) }
-}
-
 inline fn chunk_of(exact: [i128], number: Size) -> [i128] {
   exact[number * chunk_size..min((number + 1) * chunk_size, exact.size)]
 }
@@ -214,32 +182,17 @@ spec fn rounded(amount: Int, unit: F64) -> Int {
   claim amount != 0 or result == 0
 
   if not (i128.min_value() <= amount <= i128.max_value()) { return 0 }
-  nearest_nanowatt(i128(amount), unit) catch _ { 0 }
+  nearest_nanowatt(i128(amount), unit) else 0
 }
 
-proof fn steps_join(flows: [Int], more: [Int], exact: [Int], rest: [Int], unit: F64) {
-  require are_steps(flows, 0, exact, unit), are_steps(more, exact.sum(), rest, unit)
-  claim are_steps(flows + more, 0, exact + rest, unit)
-
-  prove every at in 0..exact.size + 1 { (exact + rest)[..at] == exact[..at] }
-  prove every at in exact.size..exact.size + rest.size + 1 {
-    (exact + rest)[..at].sum() == exact.sum() + rest[..at - exact.size].sum()
-  }
-}
-
-proof fn steps_add_up(flows: [Int], exact: [Int], unit: F64) {
-  require are_steps(flows, 0, exact, unit)
-  claim flows.sum() == rounded(exact.sum(), unit)
-
-  prove every at in 0..flows.size + 1 { flows[..at].sum() == rounded(exact[..at].sum(), unit) }
-}
-
-fn steps(start: i128, exact: [i128], unit: F64) -> List<Int> fails FlowError {
+// Returns none if a running total is too large.
+fn steps(start: i128, exact: [i128], unit: F64) -> List<Int>? {
   proved require are_in_range(start, exact)
 
-  claim if succeeds { are_steps(result, start, exact, unit) }
+  claim if result is some(flows) { are_steps(flows, start, exact, unit) }
 
-  var flows = List<Int>(), total = start, before = nearest_nanowatt(start, unit)
+  var flows = List<Int>(), total = start
+  var before = nearest_nanowatt(start, unit) else return none
   flows.reserve_exact(exact.size)
   for at, flow in exact {
     invariant total == start + exact[..at].sum() and before == rounded(total, unit)
@@ -247,7 +200,7 @@ fn steps(start: i128, exact: [i128], unit: F64) -> List<Int> fails FlowError {
 
     prove total + flow == start + exact[..at + 1].sum()
     total += flow
-    after = nearest_nanowatt(total, unit)
+    after = nearest_nanowatt(total, unit) else return none
     flows.push(after - before)
     before = after
   }
@@ -255,8 +208,7 @@ fn steps(start: i128, exact: [i128], unit: F64) -> List<Int> fails FlowError {
   flows
 }
 
-fn nearest_nanowatt(amount: i128, unit: F64) -> Int fails FlowError {
+fn nearest_nanowatt(amount: i128, unit: F64) -> Int? {
   if amount == 0 { return 0 }
   (F64(amount) * unit).round_half_even().to_int(-max_nanowatts, max_nanowatts)
-    else fail :too_much_heat
 }
