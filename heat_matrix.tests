@@ -181,6 +181,10 @@ test "the largest table works, and a larger one is refused" {
   watts = F64(operator.net_flows([0.0, 100.0])[0]) / 1e9
   expect watts.is_near(operator.exchange(0, 1) * 5.670374419, 1e-6)
   expect compress([origin, origin, origin], one_percent, (_, _) => 4e6) fails :too_much_exchange
+
+  // The most that a tile between two full patches can be given.
+  clumps = List.filled_by(2048, i => Position { ..origin, x: F64(i % 2) * 1e4 + F64(i) })
+  expect compress(clumps, one_percent, (_, _) => max_exchange) fails :too_much_exchange
 }
 
 test "two distant clumps take a block of patterns between them, and entries for nearby leaves" {
