@@ -30,7 +30,6 @@ pub fn passes<T: Float + Ordered>(layers: [Layer], sheet: Sheet<T>, allowance: A
     return false
   }
 
-  prove layers.all(layer => layer.fits(sheet.rows, sheet.columns))
   var scratch = Scratch {}
   for row in 0..sheet.rows {
     invariant every done in 0..row {
@@ -45,13 +44,10 @@ pub fn passes<T: Float + Ordered>(layers: [Layer], sheet: Sheet<T>, allowance: A
   prove every cell: Cell {
     are_in_range(layers, layers.size, cell) and 0 <= quanta_of(layers, cell) < max_quanta
   } by {
-    if 0 <= cell.row < sheet.rows
+    if not (0 <= cell.row < sheet.rows
         and 0 <= cell.column < sheet.columns
         and 0 <= cell.i < leaf_size
-        and 0 <= cell.j < leaf_size {
-      unfold is_good(layers, cell.row, cell.column, sheet.leaf_at(cell.row, cell.column), allowance)
-      prove cell == Cell { row: cell.row, i: cell.i, column: cell.column, j: cell.j }
-    } else {
+        and 0 <= cell.j < leaf_size) {
       format.nothing_beyond(layers, sheet.rows, sheet.columns, cell)
     }
   }
@@ -124,10 +120,6 @@ simd fn row_passes<T: Float + Ordered>(
   var units = [[0; leaf_size]; leaf_size]
   pieces = layers.map(layer => unpacking.pieces_in(layer, row))
   for number in 0..sheet.columns {
-    invariant every done in 0..number {
-      is_good(layers, row, done, sheet.leaf_at(row, done), allowance)
-    }
-
     column = LeafNumber(number)
     exact = sheet.leaf(row, column)
     if number + 1 < sheet.columns { sheet.prefetch(row, column + 1) }
@@ -184,7 +176,6 @@ inline fn cover_of(
 
   var cover: Cover = :nothing
   for number, in_layer in pieces {
-    invariant cover is not :several
     invariant if cover is :one(at, piece) {
       at < number and piece.is_in(layers[at], row) and has_bit(piece.columns, column)
     }
@@ -198,19 +189,6 @@ inline fn cover_of(
     }
 
     for count, next in in_layer {
-      invariant cover is not :several
-      invariant if cover is :one(at, piece) {
-        at <= number and piece.is_in(layers[at], row) and has_bit(piece.columns, column)
-      }
-
-      invariant every at in 0..number {
-        every cell: Cell {
-          if cell.row == row and cell.column == column {
-            layers[at].units(cell) == cover.units(at, layers[at], cell)
-          }
-        }
-      }
-
       invariant every cell: Cell {
         if cell.row == row and cell.column == column {
           unpacking.units_of(in_layer, count, layers[number], cell)
@@ -250,10 +228,6 @@ proof fn blank_is_good<T: Float + Ordered>(
   }
 
   claim is_good(layers, row, column, exact, allowance)
-
-  prove every i in 0..leaf_size {
-    every j in 0..leaf_size { quanta_of(layers, Cell { row, i, column, j }) == 0 }
-  }
 }
 
 proof fn one_is_good<T: Float + Ordered>(
@@ -280,20 +254,6 @@ proof fn one_is_good<T: Float + Ordered>(
     every j in 0..leaf_size {
       quanta_of(layers, Cell { row, i, column, j }) == units[i][j] * (1 << layers[at].shift)
     }
-  } by {
-    one_layer_counts(layers, at, Cell { row, i, column, j })
-  }
-}
-
-proof fn one_layer_counts(layers: [Layer], at: Int, cell: Cell) {
-  require 0 <= at < layers.size,
-    every other, layer in layers { other == at or layer.units(cell) == 0 }
-
-  claim quanta_of(layers, cell) == layers[at].units(cell) * (1 << layers[at].shift)
-
-  prove every count in 0..layers.size + 1 {
-    quanta_of(layers[..count], cell)
-      == if count > at { layers[at].units(cell) * (1 << layers[at].shift) } else { 0 }
   }
 }
 
@@ -404,8 +364,8 @@ inline fn add_layers(
 
   scratch.quanta.ceiling = 0
   for at, layer in layers {
-    invariant scratch.quanta.is_valid()
-    invariant every i in 0..leaf_size {
+    // The scratch holds the sum of the layers so far.
+    invariant scratch.quanta.is_valid() and every i in 0..leaf_size {
       every j in 0..leaf_size {
         cell = Cell { row, i, column, j }
         are_in_range(layers, at, cell) and scratch.quanta.at(i, j) == quanta_of(layers[..at], cell)
@@ -509,9 +469,6 @@ inline fn Quanta.add(edit self, units: Grid, peak: Int, shift: Shift) -> Bool {
   if peak == 0 { return true }
   if i128(peak) > (max_quanta - 1 - @ceiling) >> shift { return false }
   prove 0 < peak * (1 << shift) < max_quanta - @ceiling
-  prove every i in 0..leaf_size {
-    every j in 0..leaf_size { 0 <= units[i][j] * (1 << shift) <= peak * (1 << shift) }
-  }
 
   is_first = @ceiling == 0
   for i in 0..leaf_size {
@@ -522,10 +479,6 @@ inline fn Quanta.add(edit self, units: Grid, peak: Int, shift: Shift) -> Bool {
           and @high[done][j] * (1 << low_bits) + @low[done][j]
             == (old self).at(done, j) + units[done][j] * (1 << shift)
       }
-    }
-
-    invariant every rest in i..leaf_size {
-      @high[rest] == (old self).high[rest] and @low[rest] == (old self).low[rest]
     }
 
     (high, low) = split(units[i], shift)
@@ -554,9 +507,6 @@ inline fn split(units: Line, shift: Shift) -> (Line, Line) {
   var high = [0; leaf_size], low = [0; leaf_size]
   if shift >= low_bits {
     for j in 0..leaf_size { high[j] = units[j] <<% (shift - low_bits) }
-    prove every j in 0..leaf_size { high[j] * (1 << low_bits) == units[j] * (1 << shift) } by {
-      shifted_up(units[j], shift)
-    }
   } else {
     for j in 0..leaf_size { high[j] = units[j] >> (low_bits - shift) }
     for j in 0..leaf_size { low[j] = (units[j] <<% shift) & ((1 << low_bits) - 1) }
@@ -568,15 +518,6 @@ inline fn split(units: Line, shift: Shift) -> (Line, Line) {
   }
 
   (high, low)
-}
-
-proof fn shifted_up(units: Int, shift: Shift) {
-  require shift >= low_bits, 0 <= units, units * (1 << shift) < max_quanta
-
-  claim units <= Int.max_value()
-      and (units <<% (shift - low_bits)) * (1 << low_bits) == units * (1 << shift) by {
-    cases shift
-  }
 }
 
 proof fn shifted_down(units: Int, shift: Shift) {

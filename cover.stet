@@ -70,11 +70,9 @@ fn upper_half(leaves: Leaves) -> Leaves {
   for done in 0..leaves.count_ones() / 2 {
     invariant rest.count_ones() == leaves.count_ones() - done and rest & ~leaves == 0
 
-    prove (rest & (rest - 1)).count_ones() == rest.count_ones() - 1 by bits
     rest &= rest - 1
   }
 
-  prove (leaves ^ rest).count_ones() == leaves.count_ones() - rest.count_ones() by bits
   rest
 }
 

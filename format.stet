@@ -377,8 +377,6 @@ fn Layer.cover(edit self, rows: Leaves, columns: Leaves) {
   claim identical(self, Layer { ..old self, rows: @rows, columns: @columns })
   claim rows & ~@rows == 0 and columns & ~@columns == 0
 
-  proof union_has_both(@rows, rows)
-  proof union_has_both(@columns, columns)
   @rows |= rows
   @columns |= columns
 }
@@ -847,6 +845,5 @@ fn Table.patch_with(self, leaf: Size) -> Size {
   claim result == patch_of(@starts, leaf)
 
   patch = @starts.partition_point(start => start <= leaf) - 1
-  proof leaf_is_in(@starts, patch, leaf)
   patch
 }

@@ -94,8 +94,6 @@ pub proof fn blocks_add_up(layer: Layer, target: Target, levels: [Levels]) {
         + kind_leaf_gain(layer, :words, layer.count(:words), target, from, levels[from])
         + kind_leaf_gain(layer, :shaded, layer.count(:shaded), target, from, levels[from])
         + kind_leaf_gain(layer, :patterns, layer.count(:patterns), target, from, levels[from])
-  } by {
-    kinds_add_up(layer, target, from, levels[from])
   }
 }
 
@@ -110,14 +108,6 @@ spec fn kind_leaf_gain(
   opaque
 
   leaf_dot(levels, m => layer.units_before(kind, count, target.cell(from, m)))
-}
-
-proof fn kinds_add_up(layer: Layer, target: Target, from: Int, levels: Levels) {
-  claim leaf_gain(layer, target, from, levels)
-    == kind_leaf_gain(layer, :bytes, layer.count(:bytes), target, from, levels)
-      + kind_leaf_gain(layer, :words, layer.count(:words), target, from, levels)
-      + kind_leaf_gain(layer, :shaded, layer.count(:shaded), target, from, levels)
-      + kind_leaf_gain(layer, :patterns, layer.count(:patterns), target, from, levels)
 }
 
 proof fn kind_adds_up(layer: Layer, kind: Kind, count: Int, target: Target, levels: [Levels]) {
@@ -261,7 +251,6 @@ proof fn sums_are_ordered(xs: [Int], ys: [Int], factor: Int, most: Int) {
 
   prove every n in 0..xs.size + 1 { 0 <= xs[..n].sum() <= factor * ys[..n].sum() }
   prove every n in 0..ys.size + 1 { ys[..n].sum() <= n * most }
-  prove ys[..xs.size].sum() <= ys.sum() <= max_leaves * most
 }
 
 proof fn leaf_gain_is_bounded(layer: Layer, target: Target, from: Int, levels: Levels, most: Int) {
@@ -272,7 +261,6 @@ proof fn leaf_gain_is_bounded(layer: Layer, target: Target, from: Int, levels: L
   claim 0 <= leaf_gain(layer, target, from, levels) <= most * plain
     and 0 <= plain <= leaf_size * max_units
 
-  unfold is_in_range(layer)
   prove every m in 0..leaf_size {
     units = layer.units(target.cell(from, m))
     0 <= units < max_units and 0 <= units * level_at(levels, m) <= most * units
@@ -311,14 +299,6 @@ pub proof fn gain_is_linear(
 
   claim gain(layer, target, levels) == gain(layer, target, low) + factor * gain(layer, target, high)
 
-  prove every from in 0..levels.size {
-    leaf_gain(layer, target, from, levels[from])
-      == leaf_gain(layer, target, from, low[from])
-        + factor * leaf_gain(layer, target, from, high[from])
-  } by {
-    leaf_gain_is_linear(layer, target, from, levels[from], low[from], high[from], factor)
-  }
-
   leaves = range_list(0, levels.size)
   sums_combine(
     leaves.map(from => leaf_gain(layer, target, from, levels[from])),
@@ -328,29 +308,12 @@ pub proof fn gain_is_linear(
   )
 }
 
-proof fn leaf_gain_is_linear(
-  layer: Layer,
-  target: Target,
-  from: Int,
-  levels: Levels,
-  low: Levels,
-  high: Levels,
-  factor: Int,
-) {
-  require every m in 0..leaf_size { levels[m] == low[m] + factor * high[m] }
-
-  claim leaf_gain(layer, target, from, levels)
-    == leaf_gain(layer, target, from, low) + factor * leaf_gain(layer, target, from, high)
-}
-
 proof fn sums_combine(all: [Int], rest: [Int], xs: [Int], factor: Int) {
   require rest.size == all.size,
     xs.size == all.size,
     every at in 0..all.size { all[at] == rest[at] + factor * xs[at] }
 
   claim all.sum() == rest.sum() + factor * xs.sum()
-
-  prove every n in 0..all.size + 1 { all[..n].sum() == rest[..n].sum() + factor * xs[..n].sum() }
 }
 
 // The gains of a tile's first `count` layers, in quanta.

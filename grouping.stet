@@ -70,10 +70,8 @@ pub fn group(positions: [Position], patch_size: Size) -> Grouping {
   // Closures tend to do more work on the first of a pair, and `sheet` shares the work on a column.
   order.sort_by_int(surface => -labels[surface])
 
-  prove order.all(surface => surface < labels.size)
   bounds = arrange_runs(edit order, runs_of(order, labels), positions, patch_size)
   spec patched = order
-  prove is_permutation(patched, all) and order.all(surface => surface < positions.size)
   _ = arrange_runs(edit order, bounds, positions, leaf_size)
   proof permutation_transitive(order, patched, all)
   Grouping { order, bounds }
@@ -87,8 +85,6 @@ fn runs_of(order: [Size], labels: [Size]) -> List<Size> {
 
   var bounds: List<Size> = [0]
   for at in 1..order.size {
-    invariant are_cuts(bounds, bounds[bounds.size - 1], at) and bounds[bounds.size - 1] < at
-
     if labels[order[at]] != labels[order[at - 1]] { bounds.push(at) }
   }
 
@@ -145,14 +141,9 @@ fn cuts_of(sizes: [List<Size>], most: Size) -> List<Size> {
   for k, parts in sizes {
     spec before = sizes[..k].sum(each_parts => each_parts.sum())
 
-    invariant are_cuts(bounds, before, most)
-
     for at, size in parts {
       invariant are_cuts(bounds, before + parts[..at].sum(), most)
 
-      prove before + parts[..at + 1].sum()
-        <= sizes[..k + 1].sum(each_parts => each_parts.sum())
-        <= max_surfaces
       bounds.push(bounds[bounds.size - 1] + size)
     }
   }
@@ -195,7 +186,6 @@ fn cut_for(size: Size, part_size: Size, aspect: F64) -> Size {
 
   // Square parts would lie in this many strips across the longest side. The cut goes between two.
   (parts, leaves) = (size.ceil_div(part_size), size.ceil_div(leaf_size))
-  prove 2 <= parts <= leaves
   strips = (F64(parts) * aspect).sqrt().round().to_int_clamped(2, parts)
   first_parts = (parts * (strips / 2) + strips / 2) / strips
   prove 0 < first_parts < parts

@@ -179,14 +179,13 @@ fn pack_tiles(
   pairs = corners(groups.patch_count())
   outcomes =
     parallel.map(pairs, ((row, column)) => pack_pair(groups, boxes, row, column, allowed, exchange))
-  prove every at, pair in pairs {
-    outcomes[at].is_for(groups, pair.0, pair.1, allowed, truth_of(exchange))
-  }
 
   var tiles = List<Tile>()
   tiles.reserve_exact(outcomes.size)
   for at, outcome in take outcomes {
     invariant tiles.size == at
+
+    // Each tile is in the place of the pair of patches that it was checked against.
     invariant every done in 0..at {
       is_packed(tiles[done], groups, pairs[done].0, pairs[done].1, allowed, truth_of(exchange))
     }
@@ -221,15 +220,7 @@ fn corners(patches: Size) -> List<(Size, Size)> {
 
   var found = List<(Size, Size)>()
   for column in 0..patches {
-    invariant found.size == triangle(column)
-    invariant every done in 0..column { has_column(found, done, done + 1) }
-
-    for row in 0..column + 1 {
-      invariant found.size == triangle(column) + row and has_column(found, column, row)
-      invariant every done in 0..column { has_column(found, done, done + 1) }
-
-      found.push((row, column))
-    }
+    for row in 0..column + 1 { found.push((row, column)) }
   }
 
   found
@@ -314,7 +305,6 @@ fn totals_of(table: Table, plan: Plan, homes: [Size]) -> List<i128> {
   }
 
   levels = List<Level>.filled(homes.size, 1)
-  prove levels == ones(homes.size)
   received = receive(table, plan, homes, levels)
   totals = homes.map(slot => received[slot / leaf_size].at(slot % leaf_size))
   prove every surface, slot in homes {
@@ -356,18 +346,7 @@ fn receive(table: Table, plan: Plan, homes: [Size], by_surface: [Level]) -> List
     )
   }
 
-  levels = spread_out(table, homes, by_surface)
-  received = product.multiply(table, plan, levels)
-  prove every slot in homes {
-    agree_wide(
-      received[slot / leaf_size].value(slot % leaf_size),
-      product.weighed(table, slot, levels),
-    )
-  } by {
-    unfold product.is_product(received[slot / leaf_size], slot / leaf_size, table, levels)
-  }
-
-  received
+  product.multiply(table, plan, spread_out(table, homes, by_surface))
 }
 
 // Puts each surface's level in its slot, and zero in the padding.
@@ -382,11 +361,11 @@ fn spread_out(table: Table, homes: [Size], by_surface: [Level]) -> List<Levels> 
   var levels = List<Levels>.filled(table.leaf_count(), [0; leaf_size])
   proof zeros_weigh_nothing(table, levels)
   for surface, home in homes {
-    invariant levels.size == table.leaf_count()
     invariant every later in surface..homes.size {
       levels[homes[later] / leaf_size][homes[later] % leaf_size] == 0
     }
 
+    // The slots so far weigh what their surfaces do.
     invariant every slot: Size {
       product.weighed(table, slot, levels) == seen_before(table, slot, homes, by_surface, surface)
     }

@@ -233,10 +233,6 @@ inline fn dot_both(codes: Words, row: Digits, turned: Words, column: Digits) -> 
 
   var a = [i32(0); leaf_size], b = a, c = a, d = a
   for pair in 0..8 {
-    invariant are_small(a, pair)
-      and are_small(b, pair)
-      and are_small(c, pair)
-      and are_small(d, pair)
     invariant every k in 0..leaf_size {
       a[k] == half_total(codes, row, pair, 0, k) and b[k] == half_total(codes, row, pair, 1, k)
     }
@@ -256,12 +252,6 @@ inline fn dot_both(codes: Words, row: Digits, turned: Words, column: Digits) -> 
     a[k] + 65_536 * b[k] == column_total(word_rows(codes), row.levels, k)
   } by {
     halves_add_up(codes, row, k)
-  }
-
-  prove every k in 0..leaf_size {
-    c[k] + 65_536 * d[k] == column_total(word_rows(turned), column.levels, k)
-  } by {
-    halves_add_up(turned, column, k)
   }
 
   (Halves { low: a, high: b }, Halves { low: c, high: d })
@@ -320,7 +310,6 @@ simd fn add_shaded(
     from_columns = dot_leaf(turned, columns[place.column])
     add_halves(edit to_columns[place.column], from_rows, i32(place.weight))
     add_halves(edit to_rows[place.row], from_columns, i32(place.weight))
-    proof unfold format.are_turned(block.masks, block.turned_masks)
     proof entries_are_added(
       to_columns,
       last_columns,
@@ -425,15 +414,6 @@ inline fn add_halves(edit sums: LeafSums, halves: Halves, weight: i32) {
 
   prove every k in 0..leaf_size {
     agree(sums[lane_of(k)], (old sums)[lane_of(k)] + weight * halves.totals()[k])
-  } by {
-    prove sums[lane_of(k)]
-        == (old sums)[lane_of(k)]
-          +% Int(halves.low[k]) * Int(weight)
-          +% Int(halves.high[k]) * Int(upper) by {
-      cases k
-    }
-
-    halves_are_weighed((old sums)[lane_of(k)], halves.low[k], halves.high[k], weight)
   }
 }
 
@@ -464,12 +444,7 @@ simd fn add_patterns(
 
   var on_rows = [[u32(0); 8]; max_quads], on_columns = [[u32(0); 8]; max_quads]
   for at, block in layer.blocks {
-    invariant has_gained(to_rows, old to_rows, layer, :patterns, at, :rows, columns)
-    invariant has_gained(to_columns, old to_columns, layer, :patterns, at, :columns, rows)
-
     spec (last_rows, last_columns) = (to_rows, to_columns)
-    proof format.subset_is_below(block.rows, layer.rows, rows.size)
-    proof format.subset_is_below(block.columns, layer.columns, columns.size)
     measure(layer, block, :rows, rows, edit on_columns)
     measure(layer, block, :columns, columns, edit on_rows)
     spread(layer, block, :rows, upcoming, on_rows, edit to_rows)
@@ -508,8 +483,6 @@ inline fn measure(
     driven = weighed(totals, layer.weights[first..first + 4], 2 * Int(block.wide) - 4 * q)
     prove every k in 0..4 {
       agree(driven[k], drive(layer, block, side, 4 * q + k, levels_of(levels)))
-    } by {
-      cases k
     }
 
     strengths[q] = as_strengths(driven)
@@ -688,10 +661,6 @@ inline fn as_strengths(driven: [Int; 4]) -> Strengths {
     cases k
   }
 
-  prove every k in 0..4 { agree(strength(words, k), driven[k]) } by {
-    bytes_spell(words, k, driven[k])
-  }
-
   words
 }
 
@@ -818,13 +787,6 @@ inline fn add_joined(edit sums: LeafSums, bottom: [u32; leaf_size], top: Lanes) 
     for k in 0..8 {
       sums[8 * odd + k] = sums[8 * odd + k] +% Int.wrap(bytes.load_le64(8 * k))
     }
-  }
-
-  prove every k in 0..leaf_size {
-    sums[lane_of(k)]
-      == (old sums)[lane_of(k)] +% Int.wrap(u64(bottom[k]) | (u64(u32.wrap(top[k])) << 32))
-  } by {
-    cases k
   }
 
   prove every k in 0..leaf_size {

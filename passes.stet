@@ -33,10 +33,8 @@ pub fn prepare(take layers: List<Layer>, rows: Size, columns: Size) -> Tile {
       and bounds.size == at
       and 0 <= total
       and (at == 0 or total == bounds[at - 1].total)
-    invariant every done in 0..at { is_bounded(layers[done], bounds[done].own) }
     invariant every done in 0..at { format.is_safe(layers, endings, bounds, done) }
 
-    proof sound_is_in_range(layers, rows, columns, at)
     own = largest_total(layer)
     bits = if at > 0 { layers[at - 1].shift - layer.shift } else { 64 }
     if 0 <= bits < 64 and own <= max_total and total <= (max_total - own) >> bits {
@@ -72,7 +70,6 @@ fn largest_total(layer: Layer) -> Int {
   spec zeros = to_rows
   kernels.add_layer(layer, [], ones, ones, edit to_rows, edit to_columns)
   largest = max(largest_of(to_rows), largest_of(to_columns))
-  prove levels_of(ones) == gains.ones()
   proof totals_are_exact(layer, to_rows, to_columns, zeros, largest)
   largest
 }
@@ -84,10 +81,6 @@ fn largest_of(sums: PatchSums) -> Int {
 
   var largest = 0
   for leaf in 0..max_leaves {
-    invariant largest >= 0 and every done in 0..leaf {
-      every k in 0..leaf_size { sums[done][k] <= largest }
-    }
-
     for k in 0..leaf_size { largest = max(largest, sums[leaf][k]) }
   }
 
@@ -129,10 +122,17 @@ pub fn add_tile(
   claim has_tile(row_sums, old row_sums, tile, :rows, columns.levels)
   claim has_tile(column_sums, old column_sums, tile, :columns, rows.levels)
 
-  proof starts_clear(to_rows, row_sums, tile, :rows, columns.levels)
-  proof starts_clear(to_columns, column_sums, tile, :columns, rows.levels)
+  // Both sides start with nothing pending.
+  proof {
+    starts_clear(to_rows, row_sums, tile, :rows, columns.levels)
+    starts_clear(to_columns, column_sums, tile, :columns, rows.levels)
+  }
+
   for at, layer in tile.layers {
+    // For the rows, what's drained and what's pending add up to the layers so far.
     invariant to_rows.is_at(row_sums, old row_sums, tile, at, :rows, columns.levels)
+
+    // And the same for the columns.
     invariant to_columns.is_at(column_sums, old column_sums, tile, at, :columns, rows.levels)
 
     spec (rows_before, columns_before) = (to_rows, to_columns)
@@ -294,8 +294,12 @@ inline fn add_pending(
   kernels.add_layer(layer, upcoming, rows, columns, edit to_rows.sums, edit to_columns.sums)
   to_rows.leaves |= layer.rows
   to_columns.leaves |= layer.columns
-  proof sums_are_exact(to_rows, old to_rows, layer, :rows, levels_of(columns))
-  proof sums_are_exact(to_columns, old to_columns, layer, :columns, levels_of(rows))
+
+  // The kernels' sums are right modulo 2^64, and the true ones fit, so they're exact.
+  proof {
+    sums_are_exact(to_rows, old to_rows, layer, :rows, levels_of(columns))
+    sums_are_exact(to_columns, old to_columns, layer, :columns, levels_of(rows))
+  }
 }
 
 fn add_in_halves(
@@ -381,29 +385,8 @@ fn add_half(
   proof half_fits(to_rows, layer, :rows, columns.levels, half)
   proof half_fits(to_columns, layer, :columns, rows.levels, half)
   add_pending(layer, upcoming, row_digits, column_digits, edit to_rows, edit to_columns)
-  spec (rows_added, columns_added) = (to_rows, to_columns)
   to_rows.drain(layer.shift + half * half_bits, edit row_sums)
   to_columns.drain(layer.shift + half * half_bits, edit column_sums)
-  proof share_is_drained(
-    row_sums,
-    old row_sums,
-    rows_added,
-    old to_rows,
-    layer,
-    shift,
-    :rows,
-    halves_of(columns.levels, half),
-  )
-  proof share_is_drained(
-    column_sums,
-    old column_sums,
-    columns_added,
-    old to_columns,
-    layer,
-    shift,
-    :columns,
-    halves_of(rows.levels, half),
-  )
 }
 
 type Half = Int where 0 <= it < 2
@@ -444,7 +427,6 @@ simd fn Pending.drain(edit self, shift: Int, edit to: [Sums]) {
   claim @is_clear() and has_drained(to, old to, old self, shift)
 
   for leaf in members(@leaves) {
-    invariant _rest.all == old @leaves and @leaves == old @leaves
     invariant every other in 0..max_leaves {
       @sums[other] == if has_bit(_rest.rest, other) { (old @sums)[other] } else { [0; leaf_size] }
     }
@@ -462,7 +444,6 @@ simd fn Pending.drain(edit self, shift: Int, edit to: [Sums]) {
   }
 
   @leaves = 0
-  proof all_are_drained(to, old to, old self, shift)
 }
 
 simd fn Pending.raise(edit self, bits: Int) {
@@ -472,7 +453,6 @@ simd fn Pending.raise(edit self, bits: Int) {
   claim @is_raised(old self, bits)
 
   for leaf in members(@leaves) {
-    invariant _rest.all == old @leaves and @leaves == old @leaves
     invariant every other in 0..max_leaves {
       every k in 0..leaf_size {
         @sums[other][k]

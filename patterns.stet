@@ -113,8 +113,6 @@ fn Fit.search(edit self, budget: Size) -> Bool {
   var along_column = List.filled(@rows.size, [T(0); leaf_size])
   var start = 0
   for _ in 0..=budget {
-    invariant @planes() <= budget and start < @rows.size * @columns.size
-
     (leaf, missed_row) = @next_miss(start) else return true
 
     // Climbs toward the largest error, since dividing by a small one would magnify the others.
@@ -159,8 +157,6 @@ simd fn Fit.next_miss(self, start: Size) -> (Size, Size)? {
   stride = leaf_stride % (height * width)
   var i = start / width, j = start % width
   for _ in 0..height * width {
-    invariant 0 <= i < height and 0 <= j < width
-
     var next_i = i + stride / width, next_j = j + stride % width
     if next_j >= width { (next_i, next_j) = (next_i + 1, next_j - width) }
     if next_i >= height { next_i -= height }
@@ -354,7 +350,6 @@ fn Fit.write(self, edit layer: Layer, region: Region) {
   wide = @patterns.count(pattern => pattern.width == 2)
   block = Block { rows: region.rows, columns: region.columns, quads: count, wide: u32(wide) }
   var weights = List<u32>(), quads = List<Quad>.filled(block.size(), [0; 64])
-  proof planes_add_up(@patterns)
   @write_patterns(2, count, edit weights, edit quads)
   @write_patterns(1, count, edit weights, edit quads)
   weights.grow_to(4 * Int(count), 0)
@@ -376,10 +371,7 @@ fn Fit.write_patterns(
 
   split = @rows.size * Int(count)
   for p, pattern in @patterns {
-    invariant weights.size == old weights.size + planes_of(@patterns[..p], width)
-
     if pattern.width != width { continue }
-    prove planes_of(@patterns[..p + 1], width) <= planes_of(@patterns, width)
     (plane, step) = (weights.size, F64(pattern.weight) * @unit)
     write_codes(edit quads[..split], count, plane, width, @row_parts.chunk(p, @rows.size), step)
     write_codes(
@@ -396,10 +388,6 @@ fn Fit.write_patterns(
 
 spec fn planes_of(patterns: [Pattern], width: Int) -> Int {
   patterns.sum(pattern => if pattern.width == width { pattern.width } else { 0 })
-}
-
-proof fn planes_add_up(patterns: [Pattern]) {
-  claim planes_of(patterns, 1) + planes_of(patterns, 2) == patterns.sum(pattern => pattern.width)
 }
 
 // Writes one side of a pattern, given its codes times `step`. They were scaled to fit, so nothing

@@ -54,7 +54,6 @@ fn jobs_for(patches: Size) -> List<Job> {
   bands = patches.clamp(1, max_bands)
   var jobs = List<Job>()
   for across in 0..bands {
-    invariant jobs.all(job => job.bottom <= patches and job.right <= patches)
     invariant are_dealt(jobs, patches, edge(across, bands, patches), 0, 0)
 
     (left, right) = (edge(across, bands, patches), edge(across + 1, bands, patches))
@@ -69,7 +68,6 @@ fn jobs_for(patches: Size) -> List<Job> {
         right,
       }
 
-      proof one_more_job(jobs, job, patches)
       jobs.push(job)
     }
   }
@@ -180,6 +178,7 @@ fn gather(
   }
 
   for at, job in plan.jobs {
+    // The sums hold just what the jobs so far found.
     invariant has_jobs(sums, plan.jobs, at, patch, table, levels)
 
     spec before = sums
@@ -197,18 +196,7 @@ simd fn merge(edit sums: [Sums], others: [Sums]) {
 
   claim is_merged(sums, old sums, others)
 
-  for leaf, other in others {
-    invariant every done in 0..sums.size {
-      every k in 0..leaf_size {
-        agree_wide(
-          sum_in(sums, done, k),
-          sum_in(old sums, done, k) + if done < leaf { sum_in(others, done, k) } else { 0 },
-        )
-      }
-    }
-
-    sums[leaf].merge(other)
-  }
+  for leaf, other in others { sums[leaf].merge(other) }
 }
 
 simd fn cut(levels: [Levels]) -> List<Digits> {
@@ -275,8 +263,6 @@ fn Job.run(self, table: Table, levels: [Levels], digits: [Digits]) -> Found {
 
       proof one_more_tile(found, before, self, down, across, table, levels)
     }
-
-    proof one_more_column(found, self, across, table, levels)
   }
 
   found
@@ -306,10 +292,6 @@ inline fn add_tile(
   (rows, columns) = (patch_in(table, down, levels, digits), patch_in(table, across, levels, digits))
   row_sums.grow_to(rows.levels.size, Sums.zeros())
   column_sums.grow_to(columns.levels.size, Sums.zeros())
-  prove every leaf in 0..row_sums.size {
-    every k in 0..leaf_size { sum_in(row_sums, leaf, k) == sum_in(old row_sums, leaf, k) }
-  }
-
   prove every leaf in 0..column_sums.size {
     every k in 0..leaf_size {
       sum_in(column_sums, leaf, k) == sum_in(old column_sums, leaf, k)

@@ -279,10 +279,6 @@ fn ask(
   claim every i, from in down { has_answers(strip[i], from, across, truth_of(exchange)) }
 
   for group in 0..down.size.ceil_div(4) {
-    invariant every i in 0..min(4 * group, down.size) {
-      has_answers(strip[i], down[i], across, truth_of(exchange))
-    }
-
     top = 4 * group
     four = down[top..].first_items(4)
     edit lines = strip[top..top + 4]
@@ -359,15 +355,6 @@ fn ask_above_diagonal(
   }
 
   for i, from in down {
-    invariant every done in 0..i {
-      every k in 0..across.size {
-        identical(
-          strip[done][k],
-          if k <= offset + done { 0.0 } else { truth_of(exchange).between(down[done], across[k]) },
-        )
-      }
-    }
-
     skipped = offset + i + 1
     strip[i][..skipped].fill(0.0)
     ask_one(from, across[skipped..], edit strip[i][skipped..across.size], exchange)
@@ -383,10 +370,6 @@ fn pad(edit strip: Strip, rows: Size, columns: Size) {
 
   if columns % leaf_size != 0 {
     for row in 0..rows {
-      invariant every i in 0..rows {
-        every k in 0..columns { identical(strip[i][k], (old strip)[i][k]) }
-      }
-
       last = strip[row][columns - 1]
       strip[row][columns..columns.round_up(leaf_size)].fill(last)
     }
@@ -433,13 +416,6 @@ simd fn Sheet.keep(
       is_kept(@leaf_at(row, column), strip, (column - first) * leaf_size, limit)
     }
 
-    invariant every other in 0..@rows {
-      every column in 0..max_leaves {
-        (other == row and first <= column < first + count)
-          or identical(@leaf_at(other, column), (old self).leaf_at(other, column))
-      }
-    }
-
     left = number * leaf_size
     extent = extent_of(strip, left, limit) else return false
     if extent.high == 0.0 {
@@ -453,7 +429,6 @@ simd fn Sheet.keep(
     }
 
     prove is_kept(leaf, strip, left, limit)
-    prove is_in_range(leaf)
     @spots[row][first + number] = Spot { extent, at: @leaves.size }
     @leaves.push(leaf)
   }
@@ -494,7 +469,6 @@ inline fn extent_of(strip: Strip, left: Size, limit: F64) -> Extent? {
   // Only the sums notice an entry that isn't a number.
   var bad = 0
   for k in 0..leaf_size {
-    invariant bad >= 0
     invariant if bad == 0 {
       every done in 0..k {
         lows[done] >= 0.0 and highs[done] <= limit and not sums[done].is_nan()

@@ -67,12 +67,6 @@ pub inline fn Sums.add(edit self, values: LeafSums, shift: Int) {
     agree_wide(@lane(k), (old self).lane(k) + u64.wrap(values[k]) * (1 << shift))
   } by {
     splits(u64.wrap(values[k]), shift)
-    adds_both(
-      (old @low)[k],
-      (old @high)[k],
-      u64.wrap(values[k]) <<% shift,
-      u64.wrap(values[k]) >> 1 >> (63 - shift),
-    )
   }
 }
 
@@ -85,9 +79,7 @@ pub inline fn Sums.merge(edit self, other: Sums) {
     @high[k] = @high[k] +% other.high[k] +% u64(sum < other.low[k])
   }
 
-  prove every k in 0..leaf_size { agree_wide(@lane(k), (old self).lane(k) + other.lane(k)) } by {
-    adds_both((old @low)[k], (old @high)[k], other.low[k], other.high[k])
-  }
+  prove every k in 0..leaf_size { agree_wide(@lane(k), (old self).lane(k) + other.lane(k)) }
 }
 
 pub inline fn Sums.at(self, surface: Size) -> i128 {
@@ -105,24 +97,11 @@ proof fn adds_high(high: u64, value: u64, shift: Int) {
   claim agree_wide(
     (high +% (value <<% (shift - 64))) * (1 << 64),
     high * (1 << 64) + value * (1 << shift),
-  ) by {
-    cases shift
-  }
+  )
 }
 
 proof fn splits(value: u64, shift: Int) {
   require 0 <= shift < 64
 
-  claim (value >> 1 >> (63 - shift)) * (1 << 64) + (value <<% shift) == value * (1 << shift) by {
-    cases shift
-  }
-}
-
-proof fn adds_both(low: u64, high: u64, more_low: u64, more_high: u64) {
-  spec sum = low +% more_low
-
-  claim agree_wide(
-    (high +% more_high +% u64(sum < more_low)) * (1 << 64) + sum,
-    (high + more_high) * (1 << 64) + low + more_low,
-  )
+  claim (value >> 1 >> (63 - shift)) * (1 << 64) + (value <<% shift) == value * (1 << shift)
 }

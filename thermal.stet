@@ -108,8 +108,6 @@ pub fn to_nanowatts(exact: [i128], unit: F64) -> List<Int> fails FlowError {
     invariant starts.size == number and total == exact[..min(number * chunk_size, exact.size)].sum()
     invariant every k, start in starts { start == exact[..k * chunk_size].sum() }
 
-    prove total + sum == exact[..min((number + 1) * chunk_size, exact.size)].sum()
-    prove i128.min_value() <= total + sum <= i128.max_value()
     starts.push(total)
     total += sum
   }
@@ -126,12 +124,11 @@ pub fn to_nanowatts(exact: [i128], unit: F64) -> List<Int> fails FlowError {
   for number, found in chunks {
     spec done = exact[..min(number * chunk_size, exact.size)]
 
+    // The chunks join up as if they were rounded in one pass.
     invariant are_steps(flows, 0, done, unit)
 
     chunk = found else fail :too_much_heat
-    prove starts[number] == done.sum()
     proof steps_join(flows, chunk, done, chunk_of(exact, number), unit)
-    prove done + chunk_of(exact, number) == exact[..min((number + 1) * chunk_size, exact.size)]
     flows.extend(chunk)
   }
 
@@ -147,12 +144,7 @@ fn sum_of(exact: [i128]) -> i128 {
   claim result == exact.sum()
 
   var total: i128 = 0
-  for at, flow in exact {
-    invariant total == exact[..at].sum()
-
-    prove total + flow == exact[..at + 1].sum()
-    total += flow
-  }
+  for flow in exact { total += flow }
 
   total
 }
@@ -198,7 +190,6 @@ fn steps(start: i128, exact: [i128], unit: F64) -> List<Int>? {
     invariant total == start + exact[..at].sum() and before == rounded(total, unit)
     invariant are_steps(flows, start, exact[..at], unit)
 
-    prove total + flow == start + exact[..at + 1].sum()
     total += flow
     after = nearest_nanowatt(total, unit) else return none
     flows.push(after - before)

@@ -54,7 +54,6 @@ inline fn add_pieces(edit pieces: List<Piece>, layer: Layer, kind: Kind, row: Le
   }
 
   for at in 0..layer.count(kind) {
-    invariant pieces.all(piece => piece.is_in(layer, row))
     invariant every cell: Cell {
       cell.row != row
         or units_of(pieces, pieces.size, layer, cell)
@@ -73,10 +72,6 @@ proof fn more_pieces(pieces: [Piece], piece: Piece, layer: Layer) {
   claim every cell: Cell {
     units_of(pieces + [piece], pieces.size + 1, layer, cell)
       == units_of(pieces, pieces.size, layer, cell) + layer.block_units(piece.kind, piece.at, cell)
-  } by {
-    prove every count in 0..pieces.size + 1 {
-      units_of(pieces + [piece], count, layer, cell) == units_of(pieces, count, layer, cell)
-    }
   }
 }
 
@@ -127,10 +122,6 @@ inline fn unpack_bytes(codes: format.ByteCodes, weight: u16, edit units: Grid) {
   }
 
   for i in 0..leaf_size {
-    invariant every done in 0..i {
-      every j in 0..leaf_size { units[done][j] == weight * format.byte_code(codes, done, j) }
-    }
-
     for j in 0..leaf_size {
       units[i][j] = u32(weight) * u32(format.byte_code(codes, i, j))
     }
@@ -144,10 +135,6 @@ inline fn unpack_words(codes: format.WordCodes, weight: u16, edit units: Grid) {
 
   words = format.unpack_words(codes)
   for i in 0..leaf_size {
-    invariant every done in 0..i {
-      every j in 0..leaf_size { units[done][j] == weight * format.word_code(codes, done, j) }
-    }
-
     for j in 0..leaf_size { units[i][j] = u32(weight) * u32(words[i / 2][2 * j + i % 2]) }
   }
 }

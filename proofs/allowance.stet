@@ -14,7 +14,6 @@ pub proof fn gauge_is_safe<T: Float + Ordered>(
   claim allowance.accepts_quanta(F64(exact), units * (1 << shift))
 
   (unit, packed) = (square_meters(i128(1) << shift), square_meters(i128(units * (1 << shift))))
-  format.size_in_square_meters(i128(1) << shift)
   format.size_in_square_meters(i128(units * (1 << shift)))
   format.units_in_square_meters(units, shift)
   error_is_near(units, unit, exact, packed)
@@ -33,7 +32,6 @@ proof fn near_is_safe<T: Float + Ordered>(allowance: Allowance, exact: T, error:
     widened(error, allowance.gauge<T>().for_entry(exact))
     room_is_enough<T>(packed, F64(exact), F64(error), allowance.for_entry(F64(exact)))
   } else {
-    widened(error, T(0))
     zero_stays_zero<T>(packed, F64(exact), F64(error))
   }
 }
@@ -86,10 +84,7 @@ proof fn room_is_enough<T: Float + Ordered>(packed: F64, exact: F64, error: F64,
 
   claim (packed - exact).abs() <= allowed
 
-  unfold is_near<T>(error, exact, packed)
   prove error.abs() <= allowed
-  prove packed <= 1.01 * exact + 1.01 * allowed
-  prove (packed - exact - error).abs() <= 2e-4 * allowed
 }
 
 // What's accepted for an entry's copy is accepted for the entry.
@@ -169,6 +164,4 @@ proof fn two_errors_add(packed: F64, held: F64, exact: F64, allowed: F64) {
   require (held - exact).abs() <= 1e-7 * exact + 1e-40, (packed - held).abs() <= 0.99982 * allowed
 
   claim (packed - exact).abs() <= allowed
-
-  cases packed - exact >= 0.0, packed - held >= 0.0, held - exact >= 0.0
 }

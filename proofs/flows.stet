@@ -32,11 +32,7 @@ proof fn seen_is_bounded(table: Table, slot: Int, homes: [Size], levels: [Level]
   claim 0 <= seen_before(table, slot, homes, levels, count) <= max_level * total
   claim 0 <= total <= count * 2 * format.max_quanta
 
-  if count > 0 {
-    seen_is_bounded(table, slot, homes, levels, count - 1)
-    quanta = table.quanta(slot, homes[count - 1])
-    prove 0 <= quanta * levels[count - 1] <= max_level * quanta
-  }
+  if count > 0 { seen_is_bounded(table, slot, homes, levels, count - 1) }
 }
 
 proof fn zeros_weigh_nothing(table: Table, levels: [Levels]) {
@@ -85,10 +81,8 @@ proof fn one_more_lane(
     every k in 0..leaf_size { k == lane or levels[k] == before[k] }
 
   claim product.leaf_weighed(table, slot, leaf, levels)
-      == product.leaf_weighed(table, slot, leaf, before)
-        + table.quanta(slot, leaf * leaf_size + lane) * levels[lane] by {
-    cases lane
-  }
+    == product.leaf_weighed(table, slot, leaf, before)
+      + table.quanta(slot, leaf * leaf_size + lane) * levels[lane]
 }
 
 proof fn gain_is_seen_less_sent(operator: Operator, a: Int, levels: [Level]) {
@@ -173,9 +167,7 @@ proof fn alike_is_still(operator: Operator, kelvins: [F64], levels: [Level]) {
 proof fn heat_runs_downhill(operator: Operator, a: Int, levels: [Level]) {
   require 0 <= a < levels.size
 
-  claim if levels.all(level => level <= levels[a]) { operator.gain(a, levels) <= 0 } by {
-    prove every b in 0..levels.size { operator.quanta(a, b) * (levels[b] - levels[a]) <= 0 }
-  }
+  claim if levels.all(level => level <= levels[a]) { operator.gain(a, levels) <= 0 }
 
   claim if levels.all(level => level >= levels[a]) { operator.gain(a, levels) >= 0 } by {
     prove every b in 0..levels.size { operator.quanta(a, b) * (levels[b] - levels[a]) >= 0 }
@@ -191,7 +183,6 @@ proof fn flows_are_bounded(operator: Operator, levels: [Level]) {
   prove every a in 0..levels.size { gains[a].abs() <= max_level * operator.totals[a] } by {
     gain_is_seen_less_sent(operator, a, levels)
     seen_is_bounded(operator.table, operator.slots[a], operator.slots, levels, levels.size)
-    prove 0 <= operator.totals[a] * levels[a] <= max_level * operator.totals[a]
   }
 
   prove every count in 0..levels.size + 1 {

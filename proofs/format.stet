@@ -17,9 +17,6 @@ pub proof fn tile_is_listed(row: Int, column: Int, patches: Int) {
 
   claim triangle(column) == column * (column + 1) / 2
   claim triangle(column) + row < triangle(patches)
-
-  prove every n in 0..column + 1 { 2 * triangle(n) == n * (n + 1) }
-  prove every n in column + 1..patches + 1 { triangle(column) + column < triangle(n) }
 }
 
 pub proof fn leaf_is_in(starts: [Size], patch: Int, leaf: Int) {
@@ -45,9 +42,7 @@ pub proof fn units_in_square_meters(units: Int, shift: Shift) {
 
   spec whole = square_meters(i128(units * (1 << shift)))
 
-  claim (whole - F64(units) * square_meters(i128(1) << shift)).abs() <= 1e-13 * whole by {
-    cases units == 0, shift
-  }
+  claim (whole - F64(units) * square_meters(i128(1) << shift)).abs() <= 1e-13 * whole
 }
 
 // A layer has nothing outside its leaves.
@@ -60,9 +55,6 @@ pub proof fn nothing_outside(layer: Layer, cell: Cell) {
   claim layer.units(cell) == 0
 
   no_block_outside(layer, :bytes, layer.count(:bytes), cell)
-  no_block_outside(layer, :words, layer.count(:words), cell)
-  no_block_outside(layer, :shaded, layer.count(:shaded), cell)
-  no_block_outside(layer, :patterns, layer.count(:patterns), cell)
 }
 
 proof fn no_block_outside(layer: Layer, kind: Kind, count: Int, cell: Cell) {
@@ -88,10 +80,6 @@ pub proof fn subset_is_below(some_leaves: Leaves, leaves: Leaves, count: Int) {
   require some_leaves & ~leaves == 0, are_below(leaves, count)
 
   claim are_below(some_leaves, count)
-
-  prove every leaf in count..max_leaves { not has_bit(some_leaves, leaf) } by {
-    subset_has_less(some_leaves, leaves, leaf)
-  }
 }
 
 proof fn subset_has_less(some_leaves: Leaves, leaves: Leaves, leaf: Int) {
@@ -130,7 +118,6 @@ proof fn first_of_tail(rest: Leaves, all: Leaves, leaf: LeafNumber) {
   unfold is_tail(rest, all)
   prove next == all & ~(~next & (next -% 1)) by bits
   prove all & (only(leaf) - 1) == all ^ rest and rest & ~all == 0 by bits
-  prove (all ^ rest).count_ones() == all.count_ones() - rest.count_ones() by bits
 }
 
 proof fn some_layers_have_less(layers: [Layer], count: Int, cell: Cell) {
@@ -139,6 +126,4 @@ proof fn some_layers_have_less(layers: [Layer], count: Int, cell: Cell) {
   claim 0
     <= layers[..count].sum(layer => layer.units(cell) * (1 << layer.shift))
     <= quanta_of(layers, cell)
-
-  prove every layer in layers { layer.units(cell) * (1 << layer.shift) >= 0 }
 }

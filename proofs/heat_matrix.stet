@@ -83,26 +83,8 @@ proof fn good_leaves_are_packed<T: Float + Ordered>(
   } by {
     cell = format.cell_at(i, j)
     leaf = sheet.leaf_at(cell.row, cell.column)
-    source_has_entry(source, leaf, cell)
     good_entry_is_kept(tile, leaf, cell, source.entry(i, j), allowed)
   }
-}
-
-proof fn source_has_entry<T: Float + Ordered>(
-  source: Source,
-  leaf: sheet.Leaf<T>,
-  cell: format.Cell,
-) {
-  spec row = cell.row * leaf_size + cell.i
-  spec column = cell.column * leaf_size + cell.j
-
-  require source.is_in(leaf, cell.row, cell.column)
-  require 0 <= cell.i < leaf_size,
-    0 <= cell.j < leaf_size,
-    row < source.rows.size,
-    column < source.columns.size
-
-  claim sheet.holds(leaf[cell.i][cell.j], source.entry(row, column), source.limit)
 }
 
 proof fn good_entry_is_kept<T: Float + Ordered>(
@@ -117,9 +99,6 @@ proof fn good_entry_is_kept<T: Float + Ordered>(
   require sheet.holds(leaf[cell.i][cell.j], exact, max_exchange)
 
   claim is_kept(allowed, exact, tile.quanta(cell))
-
-  prove cell == format.Cell { row: cell.row, i: cell.i, column: cell.column, j: cell.j }
-  prove allowed.for_copies<T>().accepts_quanta(F64(leaf[cell.i][cell.j]), tile.quanta(cell))
 
   allowance.copies_are_safe<T>(allowed, exact, F64(leaf[cell.i][cell.j]), tile.quanta(cell))
 }
@@ -138,8 +117,6 @@ proof fn corners_make_table(
 
   claim are_packed(tiles, groups, allowed, truth)
   claim format.are_tiles(tiles, starts)
-
-  prove are_packed(tiles, groups, allowed, truth)
 }
 
 proof fn homes_differ(homes: [Size], table: Table, groups: Grouping) {
@@ -199,7 +176,6 @@ proof fn stored_is_kept(
     table.stored(row, column) == 0
   }
 
-  unfold slots.is_home(row, a, table.starts, groups)
   unfold slots.is_home(column, b, table.starts, groups)
   unfold table.stored(row, column)
   (down, across) = (
@@ -207,9 +183,7 @@ proof fn stored_is_kept(
     format.patch_of(table.starts, column / leaf_size),
   )
   (i, j) = (row - table.starts[down] * leaf_size, column - table.starts[across] * leaf_size)
-  prove (row < column) == (down < across or (down == across and i < j))
   if down <= across {
-    unfold is_packed(table.tile_at(down, across), groups, down, across, allowed, truth)
     prove is_kept(
       allowed,
       source_of(groups, down, across, truth).entry(i, j),
@@ -223,8 +197,6 @@ proof fn zero_is_kept(allowed: Allowance, quanta: Int) {
   require is_kept(allowed, 0.0, quanta)
 
   claim quanta == 0
-
-  format.size_in_square_meters(i128(quanta))
 }
 
 proof fn kept_is_faithful(allowed: Allowance, exact: F64, quanta: Int) {

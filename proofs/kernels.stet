@@ -181,8 +181,6 @@ proof fn entries_are_added(
       from[other].levels,
     )
   }
-
-  one_more_block(sums, last, first, layer, kind, at, side, from)
 }
 
 proof fn codes_give_gain(
@@ -234,10 +232,6 @@ proof fn digits_add_up(codes: ByteCodes, levels: Digits, k: Int) {
   four_adds_up(codes, levels, 1, k)
   four_adds_up(codes, levels, 2, k)
   four_adds_up(codes, levels, 3, k)
-  unfold digit_total(codes, levels, 4, 0, k) 5
-  unfold digit_total(codes, levels, 4, 1, k) 5
-  unfold digit_total(codes, levels, 4, 2, k) 5
-  unfold digit_total(codes, levels, 4, 3, k) 5
 }
 
 proof fn four_adds_up(codes: ByteCodes, levels: Digits, q: Int, k: Int) {
@@ -281,8 +275,6 @@ proof fn halves_add_up(codes: Words, levels: Digits, k: Int) {
   two_adds_up(codes, levels, 5, k)
   two_adds_up(codes, levels, 6, k)
   two_adds_up(codes, levels, 7, k)
-  unfold half_total(codes, levels, 8, 0, k) 9
-  unfold half_total(codes, levels, 8, 1, k) 9
 }
 
 proof fn two_adds_up(codes: Words, levels: Digits, pair: Int, k: Int) {
@@ -300,15 +292,6 @@ spec fn are_words(codes: Words) -> Bool {
   every pair in 0..8 {
     every k in 0..32 { codes[pair][k] <= max_word }
   }
-}
-
-proof fn halves_are_weighed(sum: Int, low: i32, high: i32, weight: i32) {
-  require 0 <= weight <= max_weight, Int.min_value() <= sum <= Int.max_value()
-
-  claim agree(
-    sum +% Int(low) * Int(weight) +% Int(high) * Int(weight << 16),
-    sum + weight * (low + 65_536 * high),
-  )
 }
 
 proof fn kinds_make_layer(

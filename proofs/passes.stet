@@ -157,15 +157,6 @@ spec fn is_ready_for(tile: Tile, side: Side, own: Int, other: Int) -> Bool {
   if side is :rows { tile.is_ready(own, other) } else { tile.is_ready(other, own) }
 }
 
-proof fn sound_is_in_range(layers: [Layer], rows: Int, columns: Int, at: Int) {
-  require are_sound(layers, rows, columns), 0 <= at < layers.size
-
-  claim gains.is_in_range(layers[at])
-    and layers[at].fits(rows, columns)
-    and 0 <= rows <= max_leaves
-    and 0 <= columns <= max_leaves
-}
-
 proof fn totals_are_exact(
   layer: Layer,
   to_rows: PatchSums,
@@ -185,12 +176,6 @@ proof fn totals_are_exact(
   prove every target: Target { gain(layer, target, gains.ones()) <= most } by {
     gains.gain_is_bounded(layer, target, gains.ones(), 1)
     gains.outside_gains_nothing(layer, target, gains.ones())
-    if 0 <= target.leaf < max_leaves and 0 <= target.k < leaf_size {
-      sums = if target.side is :rows { to_rows } else { to_columns }
-      prove target == Target { side: target.side, leaf: target.leaf, k: target.k }
-      unfold has_layer(sums, zeros, layer, target.side, gains.ones())
-      prove agree(sum_at(sums, target.leaf, target.k), gain(layer, target, gains.ones()))
-    }
   }
 }
 
@@ -208,20 +193,7 @@ proof fn sums_are_exact(
 
   claim pending.has_added(before, layer, side, levels)
 
-  unfold before.can_add(layer, side, levels)
   unfold has_layer(pending.sums, before.sums, layer, side, levels)
-  format.union_has_both(before.leaves, leaves_of(layer, side))
-  prove every leaf in 0..max_leaves {
-    every k in 0..leaf_size {
-      pending.at(leaf, k) == before.at(leaf, k) + gain(layer, Target { side, leaf, k }, levels)
-    }
-  } by {
-    no_wrap(
-      sum_at(pending.sums, leaf, k),
-      sum_at(before.sums, leaf, k),
-      gain(layer, Target { side, leaf, k }, levels),
-    )
-  }
 
   prove every leaf in 0..max_leaves {
     every lane in 0..leaf_size {
@@ -230,16 +202,7 @@ proof fn sums_are_exact(
   } by {
     k = lane % 8 * 2 + lane / 8
     gains.outside_gains_nothing(layer, Target { side, leaf, k }, levels)
-    prove kernels.lane_of(k) == lane
-    prove pending.at(leaf, k) == 0
   }
-}
-
-proof fn no_wrap(sum: Int, before: Int, gained: Int) {
-  require Int.min_value() <= sum <= Int.max_value(), Int.min_value() <= before <= Int.max_value()
-  require agree(sum, before + gained), 0 <= gained <= u64.max_value() - u64.wrap(before)
-
-  claim u64.wrap(sum) == u64.wrap(before) + gained
 }
 
 proof fn clear_is_zero(pending: Pending) {
@@ -254,9 +217,6 @@ proof fn starts_clear(pending: Pending, sums: [Sums], tile: Tile, side: Side, le
   require pending.is_clear(), is_ready_for(tile, side, sums.size, levels.size)
 
   claim pending.is_at(sums, sums, tile, 0, side, levels)
-
-  clear_is_zero(pending)
-  prove sums.size <= max_leaves
 }
 
 proof fn ends_clear(
@@ -271,21 +231,6 @@ proof fn ends_clear(
     is_ready_for(tile, side, sums.size, levels.size)
 
   claim pending.is_clear() and has_tile(sums, before, tile, side, levels)
-
-  if tile.layers.size > 0 {
-    layer_is_ready(tile, tile.layers.size - 1, side, sums.size, levels.size)
-  }
-
-  unfold pending.holds(
-    sums,
-    before,
-    tile,
-    tile.layers.size,
-    0,
-    carried_into(tile, tile.layers.size),
-    side,
-    levels,
-  )
 }
 
 // All that a ready tile says of one layer.
@@ -300,12 +245,6 @@ proof fn layer_is_ready(tile: Tile, at: Int, side: Side, own: Int, other: Int) {
     and 0 <= own <= max_leaves
     and 0 <= other <= max_leaves
   claim carried_into(tile, at) + tile.bounds[at].own <= tile.bounds[at].total
-
-  if side is :rows {
-    sound_is_in_range(tile.layers, own, other, at)
-  } else {
-    sound_is_in_range(tile.layers, other, own, at)
-  }
 }
 
 proof fn gains_fit(layer: Layer, own: Int, side: Side, levels: [Levels]) {
@@ -345,18 +284,7 @@ proof fn may_add(
 
   claim if tile.endings[at] is :carried(bits) { bits < 64 }
 
-  layer_is_ready(tile, at, side, sums.size, levels.size)
   gains_fit(tile.layers[at], tile.bounds[at].own, side, levels)
-  unfold pending.holds(
-    sums,
-    before,
-    tile,
-    at,
-    unit_at(tile, at),
-    carried_into(tile, at),
-    side,
-    levels,
-  )
 }
 
 proof fn has_room(
@@ -379,7 +307,6 @@ proof fn has_room(
 
   layer_is_ready(tile, at, side, sums.size, levels.size)
   gains_fit(tile.layers[at], tile.bounds[at].own, side, levels)
-  format.union_has_both(last.leaves, leaves_of(tile.layers[at], side))
   unfold last.holds(sums, before, tile, at, unit_at(tile, at), carried_into(tile, at), side, levels)
   prove every leaf in 0..sums.size {
     every k in 0..leaf_size {
@@ -413,18 +340,7 @@ proof fn carry_is_done(
 
   layer_is_ready(tile, at, side, sums.size, levels.size)
   layer_is_ready(tile, at + 1, side, sums.size, levels.size)
-  unfold last.holds(
-    sums,
-    before,
-    tile,
-    at + 1,
-    unit_at(tile, at),
-    tile.bounds[at].total,
-    side,
-    levels,
-  )
   shift_of_sum(tile.layers[at + 1].shift, bits)
-  prove carried_into(tile, at + 1) == tile.bounds[at].total * (1 << bits) <= max_total
   prove every leaf in 0..max_leaves {
     every k in 0..leaf_size {
       pending.at(leaf, k)
@@ -450,11 +366,7 @@ proof fn raise_is_exact(sum: Int, bits: Int, total: Int) {
     u64.wrap(sum) <= total * max_level,
     total * (1 << bits) <= max_total
 
-  claim u64.wrap(sum <<% bits)
-      == u64.wrap(sum) * (1 << bits)
-      <= total * (1 << bits) * max_level by {
-    cases bits
-  }
+  claim u64.wrap(sum <<% bits) == u64.wrap(sum) * (1 << bits) <= total * (1 << bits) * max_level
 }
 
 proof fn drain_is_done(
@@ -480,17 +392,6 @@ proof fn drain_is_done(
 
   layer_is_ready(tile, at, side, sums.size, levels.size)
   clear_is_zero(pending)
-  unfold last.holds(
-    last_sums,
-    before,
-    tile,
-    at + 1,
-    unit_at(tile, at),
-    tile.bounds[at].total,
-    side,
-    levels,
-  )
-  unfold has_drained(sums, last_sums, last, tile.layers[at].shift)
 }
 
 proof fn halves_are_done(
@@ -518,17 +419,6 @@ proof fn halves_are_done(
   layer_is_ready(tile, at, side, sums.size, levels.size)
   clear_is_zero(pending)
   clear_is_zero(last)
-  unfold last.holds(
-    last_sums,
-    before,
-    tile,
-    at,
-    unit_at(tile, at),
-    carried_into(tile, at),
-    side,
-    levels,
-  )
-  unfold has_share(sums, last_sums, tile.layers[at], tile.layers[at].shift, side, levels)
 }
 
 proof fn half_fits(pending: Pending, layer: Layer, side: Side, levels: [Levels], half: Half) {
@@ -536,7 +426,6 @@ proof fn half_fits(pending: Pending, layer: Layer, side: Side, levels: [Levels],
 
   claim pending.can_add(layer, side, halves_of(levels, half))
 
-  clear_is_zero(pending)
   prove every leaf in 0..max_leaves {
     every k in 0..leaf_size {
       0 <= gain(layer, Target { side, leaf, k }, halves_of(levels, half)) <= 1 << 63
@@ -544,27 +433,6 @@ proof fn half_fits(pending: Pending, layer: Layer, side: Side, levels: [Levels],
   } by {
     gains.gain_is_bounded(layer, Target { side, leaf, k }, halves_of(levels, half), 1 << half_bits)
   }
-}
-
-proof fn share_is_drained(
-  sums: [Sums],
-  before: [Sums],
-  added: Pending,
-  clear: Pending,
-  layer: Layer,
-  shift: Int,
-  side: Side,
-  levels: [Levels],
-) {
-  require clear.is_clear(),
-    added.has_added(clear, layer, side, levels),
-    has_drained(sums, before, added, shift),
-    sums.size <= max_leaves
-
-  claim has_share(sums, before, layer, shift, side, levels)
-
-  clear_is_zero(clear)
-  unfold has_drained(sums, before, added, shift)
 }
 
 proof fn halves_make_whole(
@@ -580,9 +448,6 @@ proof fn halves_make_whole(
 
   claim has_share(sums, before, layer, layer.shift, side, levels)
 
-  unfold has_share(low, before, layer, layer.shift, side, halves_of(levels, 0))
-  unfold has_share(sums, low, layer, layer.shift + half_bits, side, halves_of(levels, 1))
-  shift_of_sum(layer.shift, half_bits)
   prove every leaf in 0..sums.size {
     every k in 0..leaf_size {
       target = Target { side, leaf, k }
@@ -599,29 +464,5 @@ proof fn halves_make_whole(
       halves_of(levels, 1),
       1 << half_bits,
     )
-  }
-}
-
-proof fn all_are_drained(sums: [Sums], before: [Sums], pending: Pending, shift: Int) {
-  require 0 <= shift < 128, sums.size == before.size <= max_leaves, pending.is_tidy()
-  require every leaf in 0..sums.size {
-    if has_bit(pending.leaves, leaf) {
-      sums[leaf].has_added(before[leaf], pending.sums[leaf], shift)
-    } else {
-      sums[leaf] == before[leaf]
-    }
-  }
-
-  claim has_drained(sums, before, pending, shift)
-
-  prove every leaf in 0..sums.size {
-    every k in 0..leaf_size {
-      agree_wide(
-        sum_in(sums, leaf, k),
-        sum_in(before, leaf, k) + pending.at(leaf, k) * (1 << shift),
-      )
-    }
-  } by {
-    cases has_bit(pending.leaves, leaf)
   }
 }

@@ -144,8 +144,6 @@ proof fn surfaces_add_up(codes: Quad, plane: Int, levels: Digits, part: Int) {
       s => codes[16 * part + 4 * s.clamp(0, 3) + plane]
         * gains.level_at(levels.levels, 4 * part + s)
     )
-
-  cases part
 }
 
 proof fn total_is_of_members(layer: Layer, block: Block, side: Side, levels: [Levels]) {
@@ -209,25 +207,12 @@ proof fn products_agree(total: Int, exact: Int, weight: u32) {
   require Int.min_value() <= total <= Int.max_value(), agree(total, exact)
 
   claim agree(total *% Int(weight), exact * weight)
-
-  multiples_agree(total, exact, weight)
 }
 
 proof fn multiples_agree(a: Int, b: Int, factor: Int) {
   require agree(a, b)
 
   claim agree(a * factor, b * factor)
-
-  prove a * factor - b * factor == (a - b) / (1 << 64) * factor * (1 << 64)
-}
-
-proof fn bytes_spell(words: Strengths, plane: Int, number: Int) {
-  require 0 <= plane < 4, Int.min_value() <= number <= Int.max_value()
-  require every digit in 0..8 {
-    plain_byte(words[digit], plane) == u8.wrap(number >> (8 * digit))
-  }
-
-  claim agree(strength(words, plane), number)
 }
 
 // Spreading.
@@ -373,12 +358,7 @@ proof fn carries_are_right(
 
   claim agree(bottom + top * (1 << 32), spelled(by_digit, k))
 
-  prove low == by_digit[0][k] + 256 * by_digit[1][k]
-  prove middle == by_digit[2][k] + 256 * by_digit[3][k] + (low >> 16)
   prove bottom == (low & 0xffff) + 65_536 * (middle & 0xffff)
-  prove bottom + (middle >> 16) * (1 << 32) == in_bytes(digit => by_digit[digit.clamp(0, 3)][k])
-  prove (top - (middle >> 16) - in_bytes(digit => by_digit[4 + digit.clamp(0, 3)][k])) % (1 << 32)
-    == 0
 }
 
 proof fn halves_join(sum: Int, bottom: u32, top: i32) {
@@ -629,8 +609,6 @@ proof fn factors_give_sent(
         plane + 1,
         levels,
       )
-
-  cases plane < 2 * block.wide
 }
 
 proof fn sums_combine(all: [Int], rest: [Int], xs: [Int], ys: [Int], a: Int, b: Int) {
@@ -638,10 +616,6 @@ proof fn sums_combine(all: [Int], rest: [Int], xs: [Int], ys: [Int], a: Int, b: 
   require every at in 0..all.size { all[at] == rest[at] + a * xs[at] + b * ys[at] }
 
   claim all.sum() == rest.sum() + a * xs.sum() + b * ys.sum()
-
-  prove every n in 0..all.size + 1 {
-    all[..n].sum() == rest[..n].sum() + a * xs[..n].sum() + b * ys[..n].sum()
-  }
 }
 
 proof fn two_planes_leaf_gain(

@@ -12,12 +12,6 @@ spec fn are_dealt(jobs: [Job], patches: Int, left: Int, right: Int, bottom: Int)
   }
 }
 
-proof fn one_more_job(jobs: [Job], job: Job, patches: Int) {
-  require are_dealt(jobs, patches, job.left, job.right, job.top)
-
-  claim are_dealt(jobs + [job], patches, job.left, job.right, job.bottom)
-}
-
 // What one job finds.
 
 spec fn size_of(table: Table, patch: Int) -> Int {
@@ -158,14 +152,6 @@ proof fn nothing_is_found(found: Found, job: Job, table: Table, levels: [Levels]
   require found.rows.all(sums => sums.is_empty()), found.columns.all(sums => sums.is_empty())
 
   claim found.is_at(job, job.top, job.left, table, levels)
-
-  prove every at, sums in found.rows {
-    has_parts(sums, :rows, job.top + at, job.left, job.left, table, levels)
-  }
-
-  prove every at, sums in found.columns {
-    has_parts(sums, :columns, job.left + at, job.top, job.top, table, levels)
-  }
 }
 
 proof fn sizes_are_found(
@@ -181,8 +167,6 @@ proof fn sizes_are_found(
   claim found.rows.size == job.bottom - job.top and found.columns.size == job.right - job.left
   claim found.rows[down - job.top].size <= size_of(table, down)
     and found.columns[across - job.left].size <= size_of(table, across)
-
-  unfold found.is_at(job, down, across, table, levels)
 }
 
 proof fn empty_tile_is_added(
@@ -216,9 +200,6 @@ proof fn one_more_part(
     has_part(sums, before, side, patch, end, table, levels)
 
   claim has_parts(sums, side, patch, start, end + 1, table, levels)
-
-  unfold has_parts(before, side, patch, start, end, table, levels)
-  unfold has_part(sums, before, side, patch, end, table, levels)
 }
 
 proof fn one_more_tile(
@@ -251,7 +232,6 @@ proof fn one_more_tile(
 
   claim found.is_at(job, down + 1, across, table, levels)
 
-  unfold before.is_at(job, down, across, table, levels)
   one_more_part(found.rows[row], before.rows[row], :rows, down, job.left, across, table, levels)
   one_more_part(
     found.columns[column],
@@ -263,14 +243,6 @@ proof fn one_more_tile(
     table,
     levels,
   )
-}
-
-proof fn one_more_column(found: Found, job: Job, across: Int, table: Table, levels: [Levels]) {
-  require found.is_at(job, job.bottom, across, table, levels)
-
-  claim found.is_at(job, job.top, across + 1, table, levels)
-
-  unfold found.is_at(job, job.bottom, across, table, levels)
 }
 
 // Adding up the jobs.
@@ -467,10 +439,6 @@ proof fn one_more_count(
 
   if end > 0 {
     one_more_count(jobs, count, target, patch, end - 1, table, levels)
-    is_in = if target.side is :rows { job.has(patch, end - 1) } else { job.has(end - 1, patch) }
-    prove times(jobs, count, target.side, patch, end - 1)
-      == times(jobs, count - 1, target.side, patch, end - 1) + Int(is_in)
-    cases is_in, target.side
   }
 }
 
@@ -489,11 +457,7 @@ proof fn jobs_are_counted(
   claim jobs_part(jobs, count, target, patch, table, levels)
     == counted(jobs, count, target, patch, table.patch_count(), table, levels)
 
-  if count == 0 {
-    prove every end in 0..table.patch_count() + 1 {
-      counted(jobs, 0, target, patch, end, table, levels) == 0
-    }
-  } else {
+  if count == 0 {} else {
     jobs_are_counted(jobs, count - 1, target, patch, table, levels)
     one_more_count(jobs, count, target, patch, table.patch_count(), table, levels)
   }
@@ -515,10 +479,7 @@ proof fn each_counts_once(
 
   if end > 0 {
     each_counts_once(plan, target, patch, end - 1, table, levels)
-    unfold plan.suits(table)
-    if (if target.side is :rows { patch <= end - 1 } else { end - 1 <= patch }) {
-      prove times(plan.jobs, plan.jobs.size, target.side, patch, end - 1) == 1
-    } else {
+    if (if target.side is :rows { patch <= end - 1 } else { end - 1 <= patch }) {} else {
       prove part(target, patch, end - 1, table, levels) == 0
     }
   }
@@ -558,13 +519,11 @@ proof fn jobs_give_slot(plan: Plan, patch: Int, leaf: Int, k: Int, table: Table,
       + jobs_part(plan.jobs, plan.jobs.size, as_column, patch, table, levels)
     == weighed(table, (table.starts[patch] + leaf) * leaf_size + k, levels)
 
-  unfold plan.suits(table)
   jobs_are_counted(plan.jobs, plan.jobs.size, as_row, patch, table, levels)
   jobs_are_counted(plan.jobs, plan.jobs.size, as_column, patch, table, levels)
   each_counts_once(plan, as_row, patch, table.patch_count(), table, levels)
   each_counts_once(plan, as_column, patch, table.patch_count(), table, levels)
   parts_are_weighed(patch, leaf, k, table.patch_count(), table, levels)
-  unfold weighed(table, (table.starts[patch] + leaf) * leaf_size + k, levels)
 }
 
 // From tiles to the whole table.
@@ -655,24 +614,5 @@ proof fn leaves_are_weighed(
           table.tile_at(other, patch).layers,
           Target { side: :columns, leaf, k }.cell(from, m),
         )
-  } by {
-    stored_is_in_tile(table, patch, other, format.Cell { row: leaf, i: k, column: from, j: m })
-    stored_is_in_tile(table, other, patch, format.Cell { row: from, i: m, column: leaf, j: k })
   }
-}
-
-proof fn stored_is_in_tile(table: Table, down: Int, across: Int, cell: format.Cell) {
-  require 0 <= down < table.patch_count(),
-    0 <= across < table.patch_count(),
-    0 <= cell.i < leaf_size,
-    0 <= cell.j < leaf_size
-  require 0 <= cell.row < size_of(table, down), 0 <= cell.column < size_of(table, across)
-
-  claim table.stored(
-    (table.starts[down] + cell.row) * leaf_size + cell.i,
-    (table.starts[across] + cell.column) * leaf_size + cell.j,
-  ) == format.quanta_of(table.tile_at(down, across).layers, cell)
-
-  format.leaf_is_in(table.starts, down, table.starts[down] + cell.row)
-  format.leaf_is_in(table.starts, across, table.starts[across] + cell.column)
 }

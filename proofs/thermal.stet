@@ -23,7 +23,6 @@ proof fn chunk_fits(exact: [Int], start: Int, end: Int) {
     exact[start..end][..at].sum().abs() <= i128.max_value()
       and (exact[..start].sum() + exact[start..end][..at].sum()).abs() <= i128.max_value()
   } by {
-    prove exact[start..end][..at] == exact[start..start + at]
     run_is_less(exact, start, start + at)
     run_is_less(exact, 0, start + at)
   }
@@ -33,23 +32,14 @@ proof fn run_is_less(exact: [Int], start: Int, end: Int) {
   require 0 <= start <= end <= exact.size
 
   claim exact[start..end].sum().abs() <= size_of(exact)
-
-  prove every at in start..end + 1 { exact[start..at].sum().abs() <= size_of(exact[start..at]) }
 }
 
 proof fn steps_join(flows: [Int], more: [Int], exact: [Int], rest: [Int], unit: F64) {
   require are_steps(flows, 0, exact, unit), are_steps(more, exact.sum(), rest, unit)
   claim are_steps(flows + more, 0, exact + rest, unit)
-
-  prove every at in 0..exact.size + 1 { (exact + rest)[..at] == exact[..at] }
-  prove every at in exact.size..exact.size + rest.size + 1 {
-    (exact + rest)[..at].sum() == exact.sum() + rest[..at - exact.size].sum()
-  }
 }
 
 proof fn steps_add_up(flows: [Int], exact: [Int], unit: F64) {
   require are_steps(flows, 0, exact, unit)
   claim flows.sum() == rounded(exact.sum(), unit)
-
-  prove every at in 0..flows.size + 1 { flows[..at].sum() == rounded(exact[..at].sum(), unit) }
 }
