@@ -14,7 +14,11 @@ import ./unpacking { Grid, Piece }
 
 // Returns true only if the layers are sound, and every entry is within the allowance of the
 // sheet's.
-pub fn passes<T: Float + Ordered>(layers: [Layer], sheet: Sheet<T>, allowance: Allowance) -> Bool {
+internal fn passes<T: Float + Ordered>(
+  layers: [Layer],
+  sheet: Sheet<T>,
+  allowance: Allowance,
+) -> Bool {
   proved require allowance.is_usable()
 
   claim if result { are_sound(layers, sheet.rows, sheet.columns) }

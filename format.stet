@@ -221,7 +221,7 @@ pub spec fn are_turned(masks: Masks, turned: Masks) -> Bool {
   }
 }
 
-pub inline fn ShadedCodes.new(
+internal inline fn ShadedCodes.new(
   masks: Masks,
   turned_masks: Masks,
   rows: Parts,
@@ -693,7 +693,7 @@ pub fn Tile.layer(edit self, shift: Shift) -> edit Layer {
   @layers[at]
 }
 
-pub fn Tile.quanta_at(self, row: Size, column: Size) -> i128 {
+internal fn Tile.quanta_at(self, row: Size, column: Size) -> i128 {
   require row < max_leaves * leaf_size, column < max_leaves * leaf_size
 
   spec cell = cell_at(row, column)
@@ -756,7 +756,7 @@ pub spec fn triangle(patches: Int) -> Int {
   if patches <= 0 { 0 } else { triangle(patches - 1) + patches }
 }
 
-pub fn Table.new(take starts: List<Size>, take tiles: List<Tile>) -> Table {
+internal fn Table.new(take starts: List<Size>, take tiles: List<Tile>) -> Table {
   require starts.size > 0
   proved require are_starts(starts),
     tiles.size == triangle(starts.size - 1),

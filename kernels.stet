@@ -31,7 +31,7 @@ const shaded_ahead = lead / 96
 const quads_ahead = lead / 64
 
 // `upcoming` has the quads of the next layer that has any, to ask memory for meanwhile.
-pub fn add_layer(
+internal fn add_layer(
   layer: Layer,
   upcoming: [Quad],
   rows: [Digits],

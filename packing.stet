@@ -25,7 +25,7 @@ type Packer<T: Float + Ordered> {
 }
 
 // `rows` and `columns` have the box around each of the sheet's leaves.
-pub fn pack<T: Float + Ordered>(
+internal fn pack<T: Float + Ordered>(
   sheet: Sheet<T>,
   rows: [Bounds],
   columns: [Bounds],

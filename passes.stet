@@ -20,7 +20,7 @@ const half_bits = 15
 
 // Chooses the quickest ending for each layer that keeps its sums exact. Sums can only be carried
 // into a finer unit, so it's best if the coarsest layer comes first.
-pub fn prepare(take layers: List<Layer>, rows: Size, columns: Size) -> Tile {
+internal fn prepare(take layers: List<Layer>, rows: Size, columns: Size) -> Tile {
   proved require are_sound(layers, rows, columns)
 
   claim identical(result.layers, layers) and result.is_ready(rows, columns)
@@ -100,7 +100,7 @@ pub spec fn Pending.is_clear(self) -> Bool { @leaves == 0 and @is_tidy() }
 
 // Adds to each surface's sum its exchanges in a tile, in quanta, times the other side's levels.
 // `later` has the quads of the next tile that has any, to ask memory for meanwhile.
-pub fn add_tile(
+internal fn add_tile(
   tile: Tile,
   later: [Quad],
   rows: Patch,

@@ -64,7 +64,7 @@ type Fit<T: Float + Ordered> {
 
 // Stores a region as patterns of at most `budget` quads. Returns false, and
 // stores nothing, if they don't pass the check.
-pub fn try_add_patterns<T: Float + Ordered>(
+internal fn try_add_patterns<T: Float + Ordered>(
   edit tile: Tile,
   ladder: Ladder,
   sheet: Sheet<T>,

@@ -123,7 +123,7 @@ pub spec fn leaf_weighed(table: Table, slot: Int, from: Int, levels: Levels) -> 
 }
 
 // Returns that sum for every slot, leaf by leaf.
-pub fn multiply(table: Table, plan: Plan, levels: [Levels]) -> List<Sums> {
+internal fn multiply(table: Table, plan: Plan, levels: [Levels]) -> List<Sums> {
   proved require plan.suits(table), levels.size == table.leaf_count()
 
   claim result.size == levels.size

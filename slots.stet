@@ -4,7 +4,7 @@ import ./format { are_starts, max_leaves, patch_of }
 import ./grouping { Grouping, leaf_size }
 
 // Returns the number of each patch's first leaf, and then the number of leaves.
-pub fn starts_of(groups: Grouping) -> List<Size> {
+internal fn starts_of(groups: Grouping) -> List<Size> {
   proved require groups.fits(max_leaves * leaf_size)
 
   claim suits(result, groups)
@@ -43,7 +43,7 @@ pub spec fn is_home(slot: Int, surface: Int, starts: [Size], groups: Grouping) -
 }
 
 // Returns each surface's slot.
-pub fn assign(groups: Grouping, starts: [Size]) -> List<Size> {
+internal fn assign(groups: Grouping, starts: [Size]) -> List<Size> {
   proved require suits(starts, groups)
 
   claim result.size == groups.order.size

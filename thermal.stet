@@ -89,7 +89,7 @@ pub fn Scale.unit_in_nanowatts(self) -> F64 {
 //
 // Rounding each by itself would make or lose heat. So this rounds their running total, which
 // starts and ends at zero, and returns its steps.
-pub fn to_nanowatts(exact: [i128], unit: F64) -> List<Int> fails FlowError {
+internal fn to_nanowatts(exact: [i128], unit: F64) -> List<Int> fails FlowError {
   proved require size_of(exact) <= i128.max_value()
 
   claim if succeeds { are_steps(result, 0, exact, unit) }

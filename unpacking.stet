@@ -89,7 +89,7 @@ inline fn columns_in(layer: Layer, kind: Kind, at: Size, row: LeafNumber) -> Lea
 }
 
 // Unpacks what a piece adds to one leaf against another. Returns false if a pattern is too heavy.
-pub inline fn Piece.unpack(
+internal inline fn Piece.unpack(
   self,
   layer: Layer,
   row: LeafNumber,
