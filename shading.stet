@@ -26,6 +26,8 @@ pub simd fn fit<T: Float + Ordered>(exact: Leaf<T>, step: T, check: Check<T>) ->
   }
 
   (by_row, by_column) = (Ranges.of(exact, step, check), Ranges.of(turned, step, check))
+
+  // The two masks light the same entries, which ShadedCodes requires.
   prove every i in 0..leaf_size {
     every k in 0..leaf_size {
       has_bit(by_row.masks[i], k) == has_bit(by_column.masks[k], i)

@@ -457,7 +457,7 @@ proof fn jobs_are_counted(
   claim jobs_part(jobs, count, target, patch, table, levels)
     == counted(jobs, count, target, patch, table.patch_count(), table, levels)
 
-  if count == 0 {} else {
+  if count > 0 {
     jobs_are_counted(jobs, count - 1, target, patch, table, levels)
     one_more_count(jobs, count, target, patch, table.patch_count(), table, levels)
   }
@@ -479,7 +479,7 @@ proof fn each_counts_once(
 
   if end > 0 {
     each_counts_once(plan, target, patch, end - 1, table, levels)
-    if (if target.side is :rows { patch <= end - 1 } else { end - 1 <= patch }) {} else {
+    if (if target.side is :rows { end - 1 < patch } else { patch < end - 1 }) {
       prove part(target, patch, end - 1, table, levels) == 0
     }
   }
