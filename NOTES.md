@@ -12,6 +12,8 @@ SPEC.md is a short brief, so these were decided here.
   number first, so the other half is never seen. Averaging the halves is left to the caller.
 - **May a faster version round an exchange differently?** Yes, since only the allowance is promised.
   So flows can differ between versions, within the limit that follows from it.
+- **Is a proved allowance worth a slower `compress`?** It was taken to be. Each tile is read back and
+  checked, which makes `compress` 10 to 25% slower.
 - **Should an operator be saved to a file?** The brief doesn't ask for it, so it lives in memory.
 
 ## Rules that must always hold

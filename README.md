@@ -2,7 +2,7 @@
 
 A Stet package that compresses a table of radiant heat exchange, and calculates net heat flows
 directly from the packed form. A satellite of 100,000 surfaces has a table of 81 GB. Within 1%, it
-packs into 92 to 260 MB, and a set of flows takes 8 to 17 ms.
+packs into 93 to 260 MB, and a set of flows takes 9 to 17 ms.
 
 ## Using it
 Add it to your project with `stet add PATH_TO_THIS_FOLDER thermal/heat_matrix`.
@@ -46,12 +46,14 @@ best as plain arithmetic on two items of a list, which the compiler can turn int
 **Rounding and limits.** `net_flows` rounds the fourth powers to 2³⁰ levels between the coldest
 surface and the hottest. From 0 to 400 K, a level is 1.4 µW for each m² of exchange. With the Sun as
 a surface it's 60 mW, so add sunlight separately. Each flow is then rounded to within about a
-nanowatt. The packed exchanges can add up to 10 km², and the flows to about 4.6 GW.
+nanowatt. The packed exchanges can add up to 10 km², and the flows to about 4.6 GW. `compress` takes
+up to 2²⁸ surfaces, and panics if it's given more.
 
 ## The demo
 demo/main.stet packs the inside of a satellite, which is a box around a fuel tank, and prints where
 its heat goes. demo/benchmark.stet times the same model at any size. demo/transient.stet packs a
-box with two tanks and one finely meshed wall, and steps its temperatures on 500 times, in 5.9 s.
+box with two tanks and one finely meshed wall, and steps its temperatures on 500 times, in 5.8 s.
+demo/fingerprint.stet prints a digest of an operator's answers, to compare runs or builds.
 
     stet build demo/main.stet -o tmp/demo && tmp/demo
     stet build demo/benchmark.stet -o tmp/benchmark && tmp/benchmark 30000 0.01 tank
@@ -62,12 +64,12 @@ halves. The edges of a tank's shadows aren't smooth, so they take most of the sp
 
 | Surfaces | Model | Allowance | Full table | Packed | Peak memory | `compress` | `net_flows` |
 |-:|-|-:|-:|-:|-:|-:|-:|
-| 30,335 | tank | 1% | 7.4 GB | 50 MB | 84 MB | 0.6 s | 3 ms |
-| 50,507 | two tanks | 1% | 20 GB | 120 MB | 170 MB | 1.9 s | 8 ms |
-| 100,567 | tank | 1% | 81 GB | 260 MB | 325 MB | 5.8 s | 17 ms |
-| 100,454 | empty | 1% | 81 GB | 92 MB | 134 MB | 6.1 s | 8 ms |
-| 100,454 | empty | 0.01% | 81 GB | 273 MB | 365 MB | 8.2 s | 21 ms |
-| 200,686 | empty | 1% | 322 GB | 244 MB | 329 MB | 23 s | 24 ms |
+| 30,335 | tank | 1% | 7.4 GB | 50 MB | 84 MB | 0.7 s | 4 ms |
+| 50,507 | two tanks | 1% | 20 GB | 120 MB | 180 MB | 1.7 s | 8 ms |
+| 100,567 | tank | 1% | 81 GB | 260 MB | 322 MB | 5.4 s | 17 ms |
+| 100,454 | empty | 1% | 81 GB | 93 MB | 134 MB | 5.4 s | 9 ms |
+| 100,454 | empty | 0.01% | 81 GB | 273 MB | 366 MB | 8.4 s | 21 ms |
+| 200,686 | empty | 1% | 322 GB | 245 MB | 329 MB | 24 s | 23 ms |
 
 `compress` checks every entry, so its time grows with the square of the number of surfaces. With
 AVX-512 turned off, `net_flows` takes about half as long again.
@@ -84,31 +86,61 @@ AVX-512 turned off, `net_flows` takes about half as long again.
    and one column pattern (shading.stet).
 5. A leaf that's nearby or still fails keeps individually rounded entries, with as many bits as it
    takes to pass (entries.stet).
-6. The product with the packed table is exact integer arithmetic, shared among the cores
-   (product.stet) and done with dot products of bytes (kernels.stet). Its running total is rounded,
-   so that no heat is made or lost (thermal.stet).
+6. The finished tile is unpacked again (unpacking.stet), and every entry is checked against the true
+   one (audit.stet).
+7. The product with the packed table is exact integer arithmetic. It's shared among the cores
+   (product.stet), and done a layer of a tile at a time (passes.stet), with dot products of bytes
+   (kernels.stet). Its running total is rounded, so that no heat is made or lost (thermal.stet).
 
 ## What's proved, and what isn't
-**Proved,** for calls that return:
-- `exchange(a, b)` is exactly `exchange(b, a)`.
-- Equal temperatures, from 0 to 10¹² K, are accepted and produce no flow.
-- There's one flow for each surface.
+The claims are on `compress`, `exchange` and `net_flows` in heat_matrix.stet, and the longer steps are
+in proofs/.
 
-**Checked on every call:**
-- The flows sum to exactly zero. `net_flows` would panic if they didn't balance, before rounding or
-  after it, and it's proved that it never returns flows with another sum.
-- Every entry that isn't zero is within the allowance, and isn't negative. `compress` checks the
-  rounded values before it writes their bytes. It does that in floats, and keeps back a little of
-  the allowance for their rounding.
+**Proved,** of every operator that `compress` returns:
+- `exchange(a, b)` is exactly `exchange(b, a)`, and never panics for two of the operator's surfaces.
+- Every surface has exactly one place in the packed table.
+- Equal temperatures, from 0 to 10¹² K, are accepted and produce no flow.
+
+**Proved,** whenever `net_flows` returns flows:
+- There's one for each surface, and they sum to exactly zero. No check at run time is behind that.
+- They're the flows of the very table that `exchange` reports. Before it's rounded to nanowatts, each
+  is exactly the sum of its surface's exchanges times the differences in level. That covers the
+  kernels, the sums that wrap, and the sharing of tiles among cores.
+- A surface that sees only surfaces at its own temperature has a flow of exactly zero.
+- Before that rounding, a surface at the highest level gains no heat, and one at the lowest loses
+  none.
+
+These stop at the floats. That a level stands for a temperature's fourth power, and that a rounded
+flow is within a nanowatt of the exact one and has its sign, is only tested.
+
+**Checked on every call, by a check that's proved:**
+- Every exchange is within the allowance, none is negative, and a zero stays exactly zero.
+  `compress` reads each tile's bytes back, and panics if an entry misses. It's proved that if it
+  returns, this holds of what `exchange(a, b)` answers, against what your closure answered for that
+  pair. The error and its limit are compared as F64s.
+
+**Proved of the code:**
+- Nothing overflows by accident, divides by zero or indexes out of range, and the recursions that
+  split groups and blocks come to an end. That they fit on the stack isn't proved.
+- That leaves nine calls of `panic`, which are the check above, seven others in `compress`, and one
+  in `breakdown`. `net_flows` has none.
+
+`stet add` still counts over 100 unproved guards, since it only tries a quick check. The `must` line
+in demo/boom.stet has `stet prove` prove them here.
+
+**Where all the proofs stop.** They take the standard library at its word, as on sorting and parallel
+loops. Those that involve the closure are run for the closures that this project passes, though they
+use nothing about them.
 
 **Only tested:**
-- That those bytes read back within the allowance, and that zeros stay zero, on the satellite and on
-  smooth, noisy, shadowed, two-sided and spiked tables.
-- That grouping gives every surface exactly one place in the order.
-- That the flows are those of the packed table, against a plain sum over its entries.
-- That the hottest surface never gains heat, the coldest never loses any, and rounding leaves a flow
-  of zero as zero.
+- That a valid table is accepted, and so that the packing passes its check and none of those panics
+  happens. That's tested on the satellite, and on smooth, noisy, shadowed, two-sided and spiked tables.
+- That unequal temperatures are accepted, that bad input is refused, and what the errors say.
+- That the hottest surface never gains heat and the coldest never loses any, in nanowatts, and that
+  the flows are near those of a plain sum in floats.
+- That each pair is asked for exactly once, with the lower number first.
+- That an operator and its flows are the same on 1, 2, 3, 4 and 16 cores (test/cores.sh).
 - The breakdown, which leaves out the Operator's own record and the allocator's overhead.
-- That nothing overflows or panics, and how well tables compress.
+- How well tables compress.
 
 Time and peak memory were measured by hand.
