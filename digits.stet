@@ -69,6 +69,17 @@ pub inline fn Digits.of(levels: Levels) -> Digits {
   for k in 0..64 { turned[k] = biased[k / 16 * 16 + k % 4 * 4 + k / 4 % 4] }
   for k in 0..leaf_size { signed[k] = word_of(turned, k) ^ byte_bias }
 
+  // Each signed digit is a biased byte less 128, and those spell the level.
+  prove every k in 0..leaf_size {
+    every digit in 0..4 {
+      signed_byte(signed[k / 4 * 4 + digit], k % 4) == biased[4 * k + digit] - 128
+    }
+  }
+
+  prove every k in 0..leaf_size {
+    levels[k] == in_bytes(digit => biased[4 * k + digit.clamp(0, 3)] - 128)
+  }
+
   // Adding 2^15, and then taking it from the low half, makes that half signed.
   var words = [u32(0); leaf_size], halves = [u32(0); leaf_size]
   for k in 0..leaf_size { words[k] = (u32(levels[k]) + 0x8000) ^ 0x8000 }

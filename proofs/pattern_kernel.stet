@@ -696,6 +696,29 @@ proof fn two_planes_units(
         m,
       )
 
-  unfold layer.pattern_units(block, plane + 2, target.cell(from, m)) 2
-  cases plane < 2 * block.wide, target.side
+  // Taking the planes one at a time keeps the search short.
+  one_plane_units(layer, block, plane, target, from, m)
+  one_plane_units(layer, block, plane + 1, target, from, m)
+  unfold factor(layer, block, plane, target)
+  unfold factor(layer, block, plane + 1, target)
+  cases plane < 2 * block.wide
+}
+
+proof fn one_plane_units(
+  layer: Layer,
+  block: Block,
+  plane: Int,
+  target: Target,
+  from: Int,
+  m: Int,
+) {
+  require plane >= 0
+
+  claim layer.pattern_units(block, plane + 1, target.cell(from, m))
+    == layer.pattern_units(block, plane, target.cell(from, m))
+      + layer.weight(block, plane) * layer.code(block, target.side, plane, target.leaf, target.k)
+        * layer.code(block, gains.other(target.side), plane, from, m)
+
+  unfold layer.pattern_units(block, plane + 1, target.cell(from, m))
+  cases target.side
 }
