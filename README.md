@@ -129,8 +129,9 @@ flow is within a nanowatt of the exact one and has its sign, is only tested.
 in demo/boom.stet has `stet prove` prove them here.
 
 **Where all the proofs stop.** They take the standard library at its word, as on sorting and parallel
-loops. Those that involve the closure are run for the closures that this project passes, though they
-use nothing about them.
+loops. Those that involve the closure cover just the closures that this project passes. If your
+program has claims of its own, its `stet prove` proves much of the package again, which takes a few
+minutes the first time. slow/importer.sh tests that.
 
 **Only tested:**
 - That a valid table is accepted, and so that the packing passes its check and none of those panics

@@ -177,8 +177,12 @@ fn pack_tiles(
   boxes =
     List.filled_by(groups.patch_count(), number => boxes_around(groups.patch(number), positions))
   pairs = corners(groups.patch_count())
-  outcomes =
-    parallel.map(pairs, ((row, column)) => pack_pair(groups, boxes, row, column, allowed, exchange))
+
+  // With `parallel.map` here, an importer's proofs couldn't meet `pack_pair`'s `proved require`.
+  outcomes = parallel.filled_by(
+    pairs.size,
+    at => pack_pair(groups, boxes, pairs[at].0, pairs[at].1, allowed, exchange),
+  )
 
   var tiles = List<Tile>()
   tiles.reserve_exact(outcomes.size)

@@ -131,7 +131,9 @@ internal fn multiply(table: Table, plan: Plan, levels: [Levels]) -> List<Sums> {
 
   digits = cut(levels)
   proof unfold plan.suits(table)
-  found = parallel.map(plan.jobs, job => job.run(table, levels, digits))
+
+  // With `parallel.map` here, an importer's proofs couldn't meet the `proved require` of `run`.
+  found = parallel.filled_by(plan.jobs.size, at => plan.jobs[at].run(table, levels, digits))
   prove every at, job in plan.jobs { found[at].is_for(job, table, levels) }
   var received = List.filled(levels.size, Sums.zeros())
   parallel.parts(edit received, table.starts, (patch, edit sums) => {

@@ -1,0 +1,30 @@
+#!/bin/sh
+# A program that adds the package has to be able to prove a claim that relies on it. That proves
+# most of the package again, which takes minutes, and can fail where the package's own proofs pass.
+set -e
+package=$PWD
+work=$(mktemp -d)
+trap 'rm -rf "$work"' EXIT
+cd "$work"
+stet new . tool empty > /dev/null
+stet add "$package" thermal/heat_matrix
+
+cat > src/main.stet <<'END'
+import thermal/heat_matrix { Allowance, FlowError, Operator, Position }
+
+fn flows(operator: Operator, kelvins: [F64]) -> List<Int> fails FlowError {
+  claim if succeeds { result.sum() == 0 }
+
+  operator.net_flows(kelvins)
+}
+
+fn main() {
+  positions = List.filled_by(2000, i => Position { x: F64(i) / 100.0, y: 0.0, z: 0.0 })
+  kelvins = List.filled_by(2000, i => if i == 0 { 350.0 } else { 280.0 })
+  allowance = Allowance { relative: 0.01, absolute: 1e-15 }
+  operator = heat_matrix.compress(positions, allowance, (a, b) => 1e-5 / F64(b - a).powi(2))
+  Console.print("{flows(operator, kelvins)[0]}")
+}
+END
+
+stet prove
