@@ -104,8 +104,9 @@ in proofs/.
 **Proved,** whenever `net_flows` returns flows:
 - There's one for each surface, and they sum to exactly zero. No check at run time is behind that.
 - They're the flows of the very table that `exchange` reports. Before it's rounded to nanowatts, each
-  is exactly the sum of its surface's exchanges times the differences in level. That covers the
-  kernels, the sums that wrap, and the sharing of tiles among cores.
+  is exactly the sum of its surface's exchanges times the differences in level, with each exchange as
+  the whole number that `exchange` turns into an F64. That covers the kernels, the sums that wrap,
+  and the sharing of tiles among cores.
 - A surface that sees only surfaces at its own temperature has a flow of exactly zero.
 - Before that rounding, a surface at the highest level gains no heat, and one at the lowest loses
   none.
