@@ -1,6 +1,7 @@
+import math { pi }
 import random
 import sim
-import ./helpers { Model, Texture, boom, rough_boom }
+import ./helpers { Model, Texture, boom, expect_allowed, rough_boom }
 
 const one_percent = Allowance { relative: 0.01, absolute: 1e-15 }
 const origin = Position { x: 0.0, y: 0.0, z: 0.0 }
@@ -18,10 +19,8 @@ fn expect_within(operator: Operator, model: Model, allowed: Allowance) {
   for a in 0..model.positions.size {
     expect operator.exchange(a, a) == 0.0
     for b in 0..a {
-      (found, exact) = (operator.exchange(a, b), model.area(a, b))
-      expect exact > 0.0 or found == 0.0
-      expect found >= 0.0 and found == operator.exchange(b, a)
-      expect (found - exact).abs() <= max(allowed.absolute, allowed.relative * exact)
+      expect_allowed(operator.exchange(a, b), model.area(a, b), allowed)
+      expect operator.exchange(a, b) == operator.exchange(b, a)
     }
   }
 }
@@ -62,6 +61,58 @@ test "entries that F32 can't hold are within the tightest allowance that's check
   allowed = Allowance { relative: 0.001, absolute: max(scale * 1e-5.ldexp(-rng.below(30)), 1e-21) }
   expect allowed.suits_f32()
   expect_within(packed(model, allowed, 256), model, allowed)
+}
+
+fn pair(area: F64) -> Model {
+  Model.of([origin, Position { ..origin, x: 1.0 }], (_, _) => area)
+}
+
+test "an exchange at the absolute allowance, just under it or just over it is packed" {
+  (model, allowed) =
+    (pair(each(1e-9, 9.999e-10, 1.00000001e-9)), Allowance { relative: 0.01, absolute: 1e-9 })
+  expect_within(packed(model, allowed), model, allowed)
+}
+
+test "an exchange is within an allowance that's finer than its float" {
+  (model, allowed) = (pair(7.77e-6), Allowance { relative: 0.0, absolute: 1e-21 })
+  expect_within(packed(model, allowed), model, allowed)
+}
+
+// Packs a table that's too large to write out, and checks the rows of a few surfaces.
+fn packed_large(
+  positions: [Position],
+  allowed: Allowance,
+  area: pure fn(Int, Int) -> F64,
+) -> Operator {
+  operator = compress(positions, allowed, area)
+  for a in 0..positions.size by positions.size / 7 {
+    for b in a + 1..positions.size { expect_allowed(operator.exchange(a, b), area(a, b), allowed) }
+  }
+
+  operator
+}
+
+test "a long boom is packed, though its exchanges fall through the absolute allowance" {
+  set_time_limit(120s)
+  positions = List.filled_by(20_000, i => Position { ..origin, x: F64(i) / 100.0 })
+  allowed = Allowance { relative: 0.01, absolute: 1e-13 }
+  operator = packed_large(positions, allowed, (a, b) => 1e-5 / F64((b - a) * (b - a)))
+  flows = operator.net_flows(List.filled_by(20_000, i => if i == 0 { 350.0 } else { 280.0 }))
+  expect (F64(-flows[0]) - 8_263_529.0).abs() <= 0.011 * 8_263_529.0 and flows.sum() == 0
+}
+
+test "two plates at a right angle are packed, and exchange nothing within a plate" {
+  set_time_limit(120s)
+  positions = List.filled_by(5000, i => {
+    (u, v) = ((F64(i % 50) + 0.5) / 50.0, (F64(i % 2500 / 50) + 0.5) / 50.0)
+    if i < 2500 { Position { x: u, y: v, z: 0.0 } } else { Position { x: 0.0, y: v, z: u } }
+  })
+
+  _ = packed_large(positions, Allowance { relative: 0.01, absolute: 1e-8 }, (a, b) => {
+    if (a < 2500) == (b < 2500) { return 0.0 }
+    line = positions[a].minus(positions[b])
+    positions[a].x * positions[b].z / (pi * line.dot(line).powi(2) * 50.0.powi(4))
+  })
 }
 
 // A closure that's pure can't count its own calls, but a test records those of a port.

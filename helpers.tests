@@ -1,7 +1,14 @@
 // Tables for the tests.
 
 import random
+import ./allowance { Allowance }
 import ./position { Position }
+
+// What a user is promised of each packed exchange.
+pub fn expect_allowed(found: F64, exact: F64, allowed: Allowance) {
+  expect found >= 0.0 and (exact > 0.0 or found == 0.0)
+  expect (found - exact).abs() <= max(allowed.absolute, allowed.relative * exact)
+}
 
 // A table that's written out in full, row by row.
 pub data Model { positions: List<Position>, areas: List<F64> }

@@ -18,3 +18,16 @@ shrinks() {
 shrinks 40 20000 0.01 tank
 shrinks 100 20000 0.01 empty
 shrinks 2 5000 0.00000001 tank
+
+# Runs the benchmark, and checks that the table takes at most 1% more than $1 bytes.
+takes_about() {
+  bytes=$1
+  shift
+  "$work/benchmark" "$@" > "$work/report"
+  cat "$work/report"
+  awk -v bytes="$bytes" '/^total/ { gsub(",", ""); ok = $2 + 0 <= 1.01 * bytes } END { exit !ok }' \
+    "$work/report"
+}
+
+takes_about 77347140 50000 0.05 tank
+takes_about 60637184 100000 0.05 empty
