@@ -1,7 +1,7 @@
 import math { pi }
 import random
 import sim
-import ./helpers { Model, Texture, boom, expect_allowed, rough_boom }
+import ./helpers { Model, Texture, boom, borderline_case, expect_allowed, rough_boom }
 
 const one_percent = Allowance { relative: 0.01, absolute: 1e-15 }
 const origin = Position { x: 0.0, y: 0.0, z: 0.0 }
@@ -45,6 +45,12 @@ test "every exchange is symmetric and within the allowance, at the edges of leav
 test "every exchange of an awkward table is within any allowance" (texture: Texture, seed: u32) {
   set_time_limit(120s)
   (model, allowed) = any_case(texture, seed)
+  expect_within(packed(model, allowed), model, allowed)
+}
+
+test "a borderline table is packed within its allowance" (texture: Texture, seed: u32) {
+  set_time_limit(120s)
+  (model, allowed) = borderline_case(each(2, 20, 100), texture, seed)
   expect_within(packed(model, allowed), model, allowed)
 }
 

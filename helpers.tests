@@ -1,7 +1,7 @@
 // Tables for the tests.
 
 import random
-import ./allowance { Allowance }
+import ./allowance { Allowance, min_absolute }
 import ./position { Position }
 
 // What a user is promised of each packed exchange.
@@ -63,6 +63,37 @@ pub fn rough_boom(count: Size, texture: Texture, scale: F64, seed: Int) -> Model
 
     plain.area(a, b) * factor * scale
   })
+}
+
+// Returns a number that's the same, or differs by anything from a half down to its last bit.
+fn near(value: F64, edit rng: random.Rng) -> F64 {
+  if rng.chance(0.1) { return value }
+  value * (1.0 + (rng.float() - 0.5).ldexp(-rng.below(if rng.chance(0.7) { 30 } else { 54 })))
+}
+
+// A table and an allowance that are close to where the packer changes its mind, since that's where
+// two roundings disagree. The table is cut off at a ceiling, so that many leaves peak right there.
+pub fn borderline_case(count: Size, texture: Texture, seed: Int) -> (Model, Allowance) {
+  var rng = random.new(seed)
+  ceiling = (1.0 + rng.float()).ldexp(rng.between(-72, 8))
+  rough = rough_boom(count, texture, ceiling * 1e4.ldexp(rng.below(12)), seed)
+  model = Model { ..rough, areas: rough.areas.map(area => min(area, ceiling)) }
+
+  relative = match rng.below(5) {
+    0 => 0.0
+    1 => near(0.001, edit rng)
+    2 => 1.0 - F64(1).ldexp(-rng.between(1, 53))
+    3 => rng.float().ldexp(-rng.below(60))
+    else => rng.float().ldexp(-rng.below(10))
+  }
+
+  edge = match rng.below(4) {
+    0 => ceiling.ldexp(-rng.below(70))
+    1 => model.areas[rng.below(model.areas.size)]
+    else => ceiling
+  }
+
+  (model, Allowance { relative, absolute: max(near(edge, edit rng), min_absolute) })
 }
 
 // Three square panels that meet at a corner, turned about z. Surface i is on panel `i % 3`.
