@@ -65,8 +65,9 @@ fn propose<T: Float + Ordered>(
 ) -> List<Layer> {
   require rows.size == sheet.rows, columns.size == sheet.columns
 
-  peak = sheet.peak()
-  if allowance.accepts(peak, 0.0) { return [] }
+  // A leaf is only dropped if the audit will agree, so this asks just what that does.
+  (peak, audited) = (sheet.peak(), allowance.for_copies<T>())
+  if audited.accepts(F64(T(peak)), 0.0) { return [] }
 
   var unpacked: Marks = [0; max_leaves]
   var distant: Marks = [0; max_leaves]
@@ -75,7 +76,7 @@ fn propose<T: Float + Ordered>(
   for row in 0..sheet.rows {
     for column in 0..sheet.columns {
       (extent, mark) = (sheet.extent(LeafNumber(row), LeafNumber(column)), only(LeafNumber(column)))
-      if allowance.accepts(extent.high, 0.0) { continue }
+      if audited.accepts(F64(T(extent.high)), 0.0) { continue }
       unpacked[row] |= mark
       if not rows[row].is_distant(columns[column]) { continue }
       distant[row] |= mark
@@ -87,13 +88,14 @@ fn propose<T: Float + Ordered>(
     }
   }
 
+  // An entry that's kept takes a byte, even if it's a little under the absolute allowance.
   (_, bits) = (peak / allowance.for_entry(peak)).frexp()
   var packer = Packer {
     sheet,
     check: Check<T>.new(allowance),
     ladder: Ladder.for_entries(peak),
     pattern_ladder: Ladder.for_patterns(largest_total(sheet, distant) * (1.0 + allowance.relative)),
-    entry_bytes: EntryBytes.of(bits.ceil_div(8))
+    entry_bytes: EntryBytes.of(max(bits.ceil_div(8), 1))
       else panic("a peak is at most 2^94 times its allowance"),
     unpacked,
     distant,

@@ -1,19 +1,17 @@
 import ./format { square_meters }
+import ./helpers { expect_allowed }
 import ./position { Position }
 
 // Packs 96 rows against 64 columns that are `apart`, and checks each entry. Returns the numbers of
 // leaves that are stored by themselves, and of blocks of patterns.
-fn packed(apart: F64, area: pure fn(Int, Int) -> F64) -> (Size, Size) {
+fn packed(apart: F64, area: pure fn(Int, Int) -> F64, absolute: F64 = 1e-21) -> (Size, Size) {
   (rows, columns) = (List<Size>.filled_by(96, i => i), List<Size>.filled_by(64, j => 96 + j))
   sheet = Sheet<F32>.read(rows, columns, false, 1e7, (a, b) => area(a, b - 96))
-  tile = pack(sheet, List.filled(6, box_at(0.0)), List.filled(4, box_at(apart)), Allowance {
-    relative: 0.01,
-    absolute: 1e-21,
-  })
-
+  allowed = Allowance { relative: 0.01, absolute }
+  tile = pack(sheet, List.filled(6, box_at(0.0)), List.filled(4, box_at(apart)), allowed)
   for i in 0..96 {
     for j in 0..64 {
-      expect (square_meters(tile.quanta_at(i, j)) - area(i, j)).abs() <= 0.01 * area(i, j)
+      expect_allowed(square_meters(tile.quanta_at(i, j)), area(i, j), allowed)
     }
   }
 
@@ -50,4 +48,9 @@ test "a corner of zeros stays zero, as where two groups share a flat panel" {
 
 test "panels whose two faces are mixed together are one block of patterns" {
   expect packed(5.0, (i, j) => if i % 2 == j % 2 { 0.0 } else { falling(i, j) }) == (0, 1)
+}
+
+test "a tile that's just too large to drop is still one block of patterns" {
+  expect packed(5.0, (_, _) => 0.9997e-9, absolute: 1e-9) == (0, 0)
+  expect packed(5.0, (_, _) => 0.9999e-9, absolute: 1e-9) == (0, 1)
 }
