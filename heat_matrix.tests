@@ -79,6 +79,11 @@ test "an exchange at the absolute allowance, just under it or just over it is pa
   expect_within(packed(model, allowed), model, allowed)
 }
 
+test "an exchange that F32 rounds up to a power of two is packed" {
+  model = pair(0.99999999.ldexp(each(-40, 0, 23)))
+  expect_within(packed(model, one_percent), model, one_percent)
+}
+
 test "an exchange is within an allowance that's finer than its float" {
   (model, allowed) = (pair(7.77e-6), Allowance { relative: 0.0, absolute: 1e-21 })
   expect_within(packed(model, allowed), model, allowed)
