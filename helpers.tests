@@ -75,7 +75,8 @@ fn near(value: F64, edit rng: random.Rng) -> F64 {
 // two roundings disagree. The table is cut off at a ceiling, so that many leaves peak right there.
 pub fn borderline_case(count: Size, texture: Texture, seed: Int) -> (Model, Allowance) {
   var rng = random.new(seed)
-  ceiling = (1.0 + rng.float()).ldexp(rng.between(-72, 8))
+  fraction = if rng.chance(0.5) { near(1.0, edit rng) } else { 1.0 + rng.float() }
+  ceiling = fraction.ldexp(rng.between(-72, 8))
   rough = rough_boom(count, texture, ceiling * 1e4.ldexp(rng.below(12)), seed)
   model = Model { ..rough, areas: rough.areas.map(area => min(area, ceiling)) }
 

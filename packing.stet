@@ -65,6 +65,8 @@ fn propose<T: Float + Ordered>(
 ) -> List<Layer> {
   require rows.size == sheet.rows, columns.size == sheet.columns
 
+  claim never panics except ["deep recursion"]
+
   // A leaf is only dropped if the audit will agree, so this asks just what that does.
   (peak, audited) = (sheet.peak(), allowance.for_copies<T>())
   if audited.accepts(F64(T(peak)), 0.0) { return [] }
