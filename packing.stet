@@ -69,7 +69,7 @@ fn propose<T: Float + Ordered>(
 
   // A leaf is only dropped if the audit will agree, so this asks just what that does.
   (peak, audited) = (sheet.peak(), allowance.for_copies<T>())
-  if audited.accepts(F64(T(peak)), 0.0) { return [] }
+  if audited.accepts(peak, 0.0) { return [] }
 
   var unpacked: Marks = [0; max_leaves]
   var distant: Marks = [0; max_leaves]
@@ -78,7 +78,7 @@ fn propose<T: Float + Ordered>(
   for row in 0..sheet.rows {
     for column in 0..sheet.columns {
       (extent, mark) = (sheet.extent(LeafNumber(row), LeafNumber(column)), only(LeafNumber(column)))
-      if audited.accepts(F64(T(extent.high)), 0.0) { continue }
+      if audited.accepts(extent.high, 0.0) { continue }
       unpacked[row] |= mark
       if not rows[row].is_distant(columns[column]) { continue }
       distant[row] |= mark

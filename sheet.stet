@@ -18,7 +18,8 @@ type Spot { extent: Extent = Extent { low: 0.0, high: 0.0 }, at: Size = 0 }
 
 pub type LeafCount = Int where 0 < it <= max_leaves
 
-// The entries are rounded to T, but their extents are exact.
+// The entries are rounded to T. So is an extent's high, which makes it just the entry that's packed
+// and checked. Its low is exact, so that's only zero if the true table has a zero.
 pub type Sheet<T: Float + Ordered> {
   pub readonly rows: LeafCount,
   pub readonly columns: LeafCount,
@@ -429,7 +430,8 @@ simd fn Sheet.keep(
     }
 
     prove is_kept(leaf, strip, left, limit)
-    @spots[row][first + number] = Spot { extent, at: @leaves.size }
+    high = F64(T(extent.high))
+    @spots[row][first + number] = Spot { extent: Extent { ..extent, high }, at: @leaves.size }
     @leaves.push(leaf)
   }
 

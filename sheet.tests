@@ -43,6 +43,11 @@ test "a leaf's extent is its own" {
   expect sheet.peak() == 15_031.0
 }
 
+test "a leaf's high is that of its rounded entries" {
+  sheet = Sheet<F32>.read([0], [1], false, 1e7, (_, _) => 0.99999999)
+  expect sheet.extent(0, 0) == Extent { low: 0.99999999, high: 1.0 } and sheet.peak() == 1.0
+}
+
 test "a bad entry is found wherever it is" {
   (bad, row, column) = (each(-5e-324, F64.nan(), 1.0000001), each(0, 15, 19), each(20, 35, 159))
   _ = Sheet<F64>.read(numbers(0, 20), numbers(20, 140), false, 1.0, (a, b) => {
