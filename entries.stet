@@ -76,6 +76,22 @@ pub fn add_entries<T: Float + Ordered>(
   panic("rounding to quanta meets every valid allowance")
 }
 
+// Stores a leaf's whole quanta, as a block for each of their bytes that isn't all zero.
+pub fn add_quanta<T: Float + Ordered>(
+  edit tile: Tile,
+  row: LeafNumber,
+  column: LeafNumber,
+  exact: Leaf<T>,
+) {
+  var rest = exact, steps = [[T(0); leaf_size]; leaf_size]
+  for byte in reverse 0..max_blocks {
+    shift = Shift(8 * byte)
+    peel(edit rest, T(unit_of(shift)), edit steps)
+    if peak(steps) == 0.0 { continue }
+    tile.layer(shift).add_bytes(Place { row, column, weight: 1 }, as_bytes(steps))
+  }
+}
+
 // What one code counts.
 type Step { shift: Shift, weight: u16 where it <= max_weight }
 

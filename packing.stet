@@ -48,13 +48,46 @@ internal fn pack<T: Float + Ordered>(
     }
   }
 
-  var layers = propose(sheet, rows, columns, allowance)
-  layers.sort_by(layer => -layer.shift)
-  if not audit.passes(layers, sheet, allowance.for_copies<T>()) {
-    panic("what passed its check reads back within the allowance")
+  layers = settle(propose(sheet, rows, columns, allowance), sheet, allowance.for_copies<T>())
+  passes.prepare(layers, sheet.rows, sheet.columns)
+}
+
+// Returns the proposed layers if they pass the audit, and otherwise stores the tile more precisely.
+fn settle<T: Float + Ordered>(
+  take proposed: List<Layer>,
+  sheet: Sheet<T>,
+  audited: Allowance,
+) -> List<Layer> {
+  proved require audited.is_usable()
+
+  if audit.passes(proposed, sheet, audited) { proposed } else { in_quanta(sheet, audited) }
+}
+
+// Stores every entry to the last quantum, which is finer than any allowance. That rests on floats
+// being exact, which the prover can't follow, so it's audited too.
+fn in_quanta<T: Float + Ordered>(sheet: Sheet<T>, audited: Allowance) -> List<Layer> {
+  proved require audited.is_usable()
+
+  var tile = Tile {}
+  for number in 0..sheet.rows {
+    row = LeafNumber(number)
+    for column in 0..sheet.columns {
+      entries.add_quanta(edit tile, row, LeafNumber(column), sheet.leaf(row, LeafNumber(column)))
+    }
   }
 
-  passes.prepare(layers, sheet.rows, sheet.columns)
+  layers = finished(tile)
+  if not audit.passes(layers, sheet, audited) { panic("a quantum is finer than any allowance") }
+  layers
+}
+
+// Returns a tile's layers with the coarsest first, and with no memory to spare.
+fn finished(take tile: Tile) -> List<Layer> {
+  var layers = take tile.layers
+  layers.sort_by(layer => -layer.shift)
+  layers.shrink_to_fit()
+  for edit layer in layers { layer.finish() }
+  layers
 }
 
 fn propose<T: Float + Ordered>(
@@ -107,10 +140,7 @@ fn propose<T: Float + Ordered>(
   packer.cover(smooth)
   packer.cover(regular)
   packer.add_leaves()
-  var layers = take packer.tile.layers
-  layers.shrink_to_fit()
-  for edit layer in layers { layer.finish() }
-  layers
+  finished(take packer.tile)
 }
 
 // Returns a number that no row or column of the marked leaves adds up to more than.
