@@ -2,7 +2,8 @@
 
 import ./allowance { Check }
 import ./format {
-  ByteCodes, LeafNumber, Place, Shift, Tile, WordCodes, max_weight, max_word, word_bits, unit_of,
+  ByteCodes, DoesNotFit, LeafNumber, Place, Shift, Tile, WordCodes, max_weight, max_word, word_bits,
+  unit_of,
 }
 import ./grouping { leaf_size }
 import ./ladder { Ladder }
@@ -73,7 +74,7 @@ pub fn add_entries<T: Float + Ordered>(
     tile.layer(step.shift).add_bytes(Place { row, column, weight: step.weight }, as_bytes(steps))
   }
 
-  panic("rounding to quanta meets every valid allowance")
+  fail DoesNotFit {}
 }
 
 // Stores a leaf's whole quanta, as a block for each of their bytes that isn't all zero.
@@ -97,8 +98,7 @@ type Step { shift: Shift, weight: u16 where it <= max_weight }
 
 fn Step.at_least(size: F64, ladder: Ladder) -> Step {
   shift = ladder.shift_for(size / min_weight)
-  weight = max((size / unit_of(shift)).ceil(), 1.0).to_int(1, max_weight)
-    else panic("the ladder's rungs are close enough")
+  weight = max((size / unit_of(shift)).ceil(), 1.0).to_int(1, max_weight) else fail DoesNotFit {}
   Step { shift, weight: u16(weight) }
 }
 

@@ -56,3 +56,10 @@ test "an allowance of one float's spacing holds once the entries are floats agai
 test "an entry that would be rounded out of its allowance as it's read is stored more precisely" {
   pack_within_a_spacing(8, 16)
 }
+
+test "a leaf that's too large for its ladder is a failure, and not a panic" {
+  var tile = Tile {}
+  (leaf, check) =
+    ([[1.0; leaf_size]; leaf_size], Check<F64>.new(Allowance { relative: 0.01, absolute: 1e-21 }))
+  expect add_entries(edit tile, Ladder.for_entries(0.75), 0, 0, leaf, check) fails DoesNotFit {}
+}

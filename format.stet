@@ -125,6 +125,10 @@ pub inline fn joined(high: Int, low: Int) -> F64 {
   F64(high).mul_add(high_unit, F64(low) * low_unit)
 }
 
+// The packer came up with a number that the packed form has no room for. No table is known to cause
+// that, and its tile would be stored in whole quanta.
+pub data DoesNotFit {}
+
 pub const max_weight = 32_767
 
 // Which leaf against which a block of entries covers, and how many units each of its codes counts.
@@ -413,9 +417,7 @@ pub fn Layer.add_patterns(edit self, block: Block, weights: [u32], quads: [Quad]
   @quads.extend(quads)
 }
 
-inline fn as_start(size: Size) -> u32 {
-  u32.of(size) else panic("a tile has no more blocks than pairs of leaves")
-}
+inline fn as_start(size: Size) -> u32 { u32.of(size) else fail DoesNotFit {} }
 
 // Gives back the memory that was set aside for more blocks.
 pub fn Layer.finish(edit self) {

@@ -1,6 +1,6 @@
 // Chooses the units of a tile's layers. Each layer costs time, so they're few and far apart.
 
-import ./format { Shift, quantum_exponent }
+import ./format { DoesNotFit, Shift, quantum_exponent }
 
 // Each rung's unit is this many bits finer than the one above.
 const rung_bits = 10
@@ -26,13 +26,7 @@ fn Ladder.below(size: F64, bits: Int) -> Ladder {
 
   (_, exponent) = size.frexp()
   top = max(exponent, bits + quantum_exponent) - bits
-  Ladder {
-    top: if top <= 23 {
-      top - quantum_exponent
-    } else {
-      panic("a tile's exchanges add up to under 2^36 square meters")
-    },
-  }
+  Ladder { top: Shift.of(top - quantum_exponent) else fail DoesNotFit {} }
 }
 
 // Returns the highest rung whose unit is at most so many square meters, or else a single quantum.

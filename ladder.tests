@@ -6,3 +6,4 @@ test "a rung is the coarsest that's fine enough, and the last is one quantum" {
 
 expect Ladder.for_entries(1e-20).shift_for(1.0) == 0
 expect Ladder.for_patterns(0.75).shift_for(1.0) == 72 - 34
+expect Ladder.for_patterns(1e20) fails DoesNotFit {}

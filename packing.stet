@@ -4,7 +4,7 @@ import ./allowance { Allowance, Check }
 import ./audit
 import ./cover { EntryBytes, Marks, Region }
 import ./entries
-import ./format { Layer, LeafNumber, Tile, max_leaves, members, only }
+import ./format { DoesNotFit, Layer, LeafNumber, Tile, max_leaves, members, only }
 import ./grouping { leaf_size }
 import ./ladder { Ladder }
 import ./passes
@@ -35,6 +35,7 @@ internal fn pack<T: Float + Ordered>(
   require rows.size == sheet.rows, columns.size == sheet.columns
 
   claim terminates
+  claim never panics except [quanta_missed, "deep recursion"]
   claim result.is_ready(sheet.rows, sheet.columns)
   claim every row in 0..sheet.rows {
     every column in 0..sheet.columns {
@@ -48,7 +49,9 @@ internal fn pack<T: Float + Ordered>(
     }
   }
 
-  layers = settle(propose(sheet, rows, columns, allowance), sheet, allowance.for_copies<T>())
+  // If the packer gives up, it proposes nothing, which the audit refuses.
+  proposed = propose(sheet, rows, columns, allowance) catch DoesNotFit(_) { List<Layer>() }
+  layers = settle(proposed, sheet, allowance.for_copies<T>())
   passes.prepare(layers, sheet.rows, sheet.columns)
 }
 
@@ -77,9 +80,11 @@ fn in_quanta<T: Float + Ordered>(sheet: Sheet<T>, audited: Allowance) -> List<La
   }
 
   layers = finished(tile)
-  if not audit.passes(layers, sheet, audited) { panic("a quantum is finer than any allowance") }
+  if not audit.passes(layers, sheet, audited) { quanta_missed() }
   layers
 }
+
+fn quanta_missed() -> never { panic("a quantum is finer than any allowance") }
 
 // Returns a tile's layers with the coarsest first, and with no memory to spare.
 fn finished(take tile: Tile) -> List<Layer> {
@@ -97,8 +102,6 @@ fn propose<T: Float + Ordered>(
   allowance: Allowance,
 ) -> List<Layer> {
   require rows.size == sheet.rows, columns.size == sheet.columns
-
-  claim never panics except ["deep recursion"]
 
   // A leaf is only dropped if the audit will agree, so this asks just what that does.
   (peak, audited) = (sheet.peak(), allowance.for_copies<T>())
@@ -130,8 +133,7 @@ fn propose<T: Float + Ordered>(
     check: Check<T>.new(allowance),
     ladder: Ladder.for_entries(peak),
     pattern_ladder: Ladder.for_patterns(largest_total(sheet, distant) * (1.0 + allowance.relative)),
-    entry_bytes: EntryBytes.of(max(bits.ceil_div(8), 1))
-      else panic("a peak is at most 2^94 times its allowance"),
+    entry_bytes: EntryBytes.of(max(bits.ceil_div(8), 1)) else fail DoesNotFit {},
     unpacked,
     distant,
   }

@@ -117,9 +117,9 @@ fn Fit.search(edit self, budget: Size) -> Bool {
 
     // Climbs toward the largest error, since dividing by a small one would magnify the others.
     @row_errors(missed_row, edit along_row)
-    column = largest_at(along_row)
+    column = largest_at(along_row) else return false
     @column_errors(column, edit along_column)
-    row = largest_at(along_column)
+    row = largest_at(along_column) else return false
     if row != missed_row { @row_errors(row, edit along_row) }
 
     if not @add_pattern(along_row, along_column, item(along_row, column)) { return false }
@@ -265,8 +265,9 @@ inline fn peak_of<T: Float + Ordered>(errors: [Line<T>]) -> T {
   largest(peaks)
 }
 
-simd fn largest_at<T: Float + Ordered>(errors: [Line<T>]) -> Size {
-  claim result < errors.size * leaf_size
+// Returns none if no error is a number.
+simd fn largest_at<T: Float + Ordered>(errors: [Line<T>]) -> Size? {
+  claim if result is some(at) { at < errors.size * leaf_size }
 
   peak = peak_of(errors)
   for at, line in errors {
@@ -278,7 +279,7 @@ simd fn largest_at<T: Float + Ordered>(errors: [Line<T>]) -> Size {
     if found != 0 { return at * leaf_size + found.trailing_zeros() }
   }
 
-  panic("errors are finite")
+  none
 }
 
 // Adds the pattern that cancels the errors along a row and a column, which meet at `pivot`. Returns
