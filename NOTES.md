@@ -12,8 +12,9 @@ SPEC.md is a short brief, so these were decided here.
   number first, so the other half is never seen. Averaging the halves is left to the caller.
 - **May a faster version round an exchange differently?** Yes, since only the allowance is promised.
   So flows can differ between versions, within the limit that follows from it.
-- **Is a proved allowance worth a slower `compress`?** It was taken to be. Each tile is read back and
-  checked, which makes `compress` 10 to 25% slower.
+- **Is a table valid if only its rounding takes it past 10 km² in all?** It's taken not to be, since
+  the limit is on the packed exchanges. So one that's within its allowance of the limit may be
+  refused with `too_much_exchange`.
 - **Should an operator be saved to a file?** The brief doesn't ask for it, so it lives in memory.
 
 ## Rules that must always hold
@@ -26,10 +27,13 @@ SPEC.md is a short brief, so these were decided here.
    gains heat and the coldest never loses any.
 6. The flows are those of the packed table, and the whole table is never held in memory.
 7. The breakdown accounts for every byte of data that the operator keeps.
+8. A valid table with a valid allowance is always packed, and never causes a panic.
 
 ## Other rules
 - A zero in the table stays exactly zero, whatever the allowance, so surfaces that can't see each
   other exchange nothing.
+- With a relative part of 0.1% or more, an exchange in the last 0.02% below the absolute part isn't
+  dropped.
 - An operator doesn't depend on the number of cores, and nor do its flows.
 - Renumbering the surfaces can change the rounding, within the allowance.
 - If several exchanges are bad, the error names one of them, which may not be the lowest pair.

@@ -87,7 +87,8 @@ AVX-512 turned off, `net_flows` takes about half as long again.
 5. A leaf that's nearby or still fails keeps individually rounded entries, with as many bits as it
    takes to pass (entries.stet).
 6. The finished tile is unpacked again (unpacking.stet), and every entry is checked against the true
-   one (audit.stet).
+   one (audit.stet). If any misses, the tile is stored again in whole quanta of 2⁻⁷² m², which is
+   finer than any allowance and takes up to 12 bytes an entry. No table is known to need that.
 7. The product with the packed table is exact integer arithmetic. It's shared among the cores
    (product.stet), and done a layer of a tile at a time (passes.stet), with dot products of bytes
    (kernels.stet). Its running total is rounded, so that no heat is made or lost (thermal.stet).
@@ -116,15 +117,17 @@ flow is within a nanowatt of the exact one and has its sign, is only tested.
 
 **Checked on every call, by a check that's proved:**
 - Every exchange is within the allowance, none is negative, and a zero stays exactly zero.
-  `compress` reads each tile's bytes back, and panics if an entry misses. It's proved that if it
-  returns, this holds of what `exchange(a, b)` answers, against what your closure answered for that
-  pair. The error and its limit are compared as F64s.
+  `compress` reads each tile's bytes back, and stores it in whole quanta if an entry misses. It's
+  proved that if it returns, this holds of what `exchange(a, b)` answers, against what your closure
+  answered for that pair. The error and its limit are compared as F64s.
 
 **Proved of the code:**
 - Nothing overflows by accident, divides by zero or indexes out of range, and the recursions that
   split groups and blocks come to an end. That they fit on the stack isn't proved.
-- That leaves nine calls of `panic`, which are the check above, seven others in `compress`, and one
-  in `breakdown`. `net_flows` has none.
+- However the rounding and the search for patterns go, packing a tile ends without a panic, unless
+  the tile misses the allowance even in whole quanta.
+- That leaves three calls of `panic`: that one, one for a bad exchange that can't be found again, and
+  one in `breakdown`. `net_flows` has none.
 
 `stet add` still counts over 100 unproved guards, since it only tries a quick check. The `must` line
 in demo/boom.stet has `stet prove` prove them here.
@@ -135,8 +138,10 @@ program has claims of its own, its `stet prove` proves much of the package again
 minutes the first time. slow/importer.sh tests that.
 
 **Only tested:**
-- That a valid table is accepted, and so that the packing passes its check and none of those panics
-  happens. That's tested on the satellite, and on smooth, noisy, shadowed, two-sided and spiked tables.
+- That whole quanta meet every allowance. That's tested at the tightest, on floats of every size.
+- That a valid table is accepted, and that its tiles pass their check the first time. That's tested
+  on the satellite, and on smooth, noisy, shadowed, two-sided and spiked tables, with peaks that are
+  close to the absolute allowance or to a power of two.
 - That unequal temperatures are accepted, that bad input is refused, and what the errors say.
 - That the hottest surface never gains heat and the coldest never loses any, in nanowatts, and that
   the flows are near those of a plain sum in floats.
