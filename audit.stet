@@ -1,6 +1,6 @@
 // Reads a packed tile back, and checks every entry against the true table.
 //
-// The code that packs a tile works in floats, and nothing is proved of it. This unpacks its bytes
+// The code that packs a tile works in floats, and isn't proved to be right. This unpacks its bytes
 // as whole quanta, and judges the very numbers that `exchange` will return.
 
 import ./allowance { Allowance, gauge_is_safe, least_relative }
