@@ -4,6 +4,7 @@ import sim
 import ./helpers { Model, Texture, boom, borderline_case, expect_allowed, rough_boom }
 
 const one_percent = Allowance { relative: 0.01, absolute: 1e-15 }
+const finest = Allowance { relative: 0.0, absolute: 1e-21 }
 const origin = Position { x: 0.0, y: 0.0, z: 0.0 }
 
 // Small tiles let a small table have several.
@@ -211,6 +212,19 @@ test "flows balance, follow the packed table, and never run from cold to hot" (
     expect (F64(flow) - expected).abs() <= 1.0 + total * level_size
     expect (kelvins[a] < 400.0 or flow <= 0) and (kelvins[a] > 100.0 or flow >= 0)
   }
+}
+
+test "a small flow is right to a nanowatt, between surfaces that exchange gigawatts" {
+  (large, small) = (each(1.0, 1e5, 1e6), F64(1).ldexp(-35))
+  operator = compress(List.filled(4, origin), finest, (a, b) => match (a, b) {
+    (0, 3) => large
+    (1, 2) => small
+    else => 0.0
+  })
+
+  // 2^-35 times 5.670374419e-8 * 500^4 is 103.14 nW.
+  flows = operator.net_flows([0.0, 0.0, 500.0, 500.0])
+  expect 103 <= flows[1] <= 104 and flows[2] == -flows[1]
 }
 
 test "equal temperatures produce no flow" {
