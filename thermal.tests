@@ -1,3 +1,4 @@
+import big { Integer }
 import random
 
 test "levels run from the coldest to the hottest, by fourth powers" {
@@ -42,5 +43,30 @@ test "rounded flows balance, keep their signs, and are each within a nanowatt" (
   for at, flow in flows {
     expect flow == 0 or i128(flow).sign() == exact[at].sign()
     expect (F64(flow) - F64(exact[at]) * unit).abs() <= 1.0
+  }
+}
+
+// Multiplies by 2^256, which makes a whole number of each float in these tests.
+fn whole(value: F64) -> Integer {
+  Integer.from_float(value.ldexp(256)) else panic("it's finite")
+}
+
+test "each flow is within a nanowatt, however large it and the ones before it are" (seed: u32) {
+  // A few flows of each size up to `bits`, and a unit that takes their totals to under 2^61 nW.
+  var rng = random.new(seed)
+  bits = rng.between(1, 120)
+  var exact = List.filled_by(15, _ => {
+    wide = (i128(rng.between(-1 << 60, 1 << 60)) << 60) + rng.below(1 << 60)
+    wide >> (120 - rng.between(1, bits))
+  })
+
+  exact.push(-exact.sum())
+  unit = (1.0 + rng.float()).ldexp(56 - bits - if rng.chance(0.7) { 0 } else { rng.below(80) })
+  flows = to_nanowatts(exact, unit)
+  expect flows.size == exact.size and flows.sum() == 0
+  for at, flow in flows {
+    error = whole(1.0).mul_int(flow).sub(whole(unit).mul(Integer.from_i128(exact[at])))
+    expect error.abs().compare(whole(1.0)) <= 0
+    expect flow == 0 or i128(flow).sign() == exact[at].sign()
   }
 }
