@@ -409,7 +409,7 @@ pub fn Operator.net_flows(self, kelvins: [F64]) -> List<Int> fails FlowError {
   }
 
   claim if succeeds and Scale.of(kelvins) returns some(scale) {
-    thermal.are_steps(result, 0, @gains(scale.levels(kelvins)), scale.unit_in_nanowatts())
+    thermal.are_steps(result, 0, @gains(scale.levels(kelvins)), scale.unit())
   }
 
   claim if succeeds {
@@ -424,7 +424,7 @@ pub fn Operator.net_flows(self, kelvins: [F64]) -> List<Int> fails FlowError {
   proof flows_balance(self, levels)
   proof flows_are_bounded(self, levels)
   proof alike_is_still(self, kelvins, levels)
-  thermal.to_nanowatts(exact, scale.unit_in_nanowatts())
+  thermal.to_nanowatts(exact, scale.unit())
 }
 
 // What each surface gains through the packed table, in quanta times levels.

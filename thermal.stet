@@ -81,15 +81,40 @@ pub inline fn Scale.level(self, kelvin: F64) -> Level {
 }
 
 // The flow through one quantum of exchange, between surfaces that are one level apart.
-pub fn Scale.unit_in_nanowatts(self) -> F64 {
-  @spread / F64(max_level) * format.square_meters(1) * stefan_boltzmann
+pub fn Scale.unit(self) -> Unit {
+  Unit.of(@spread / F64(max_level) * format.square_meters(1) * stefan_boltzmann)
+}
+
+// What an exact flow counts in, which is `halves / 2^shift` half nanowatts. It's kept as whole
+// numbers because a running total has more bits than a float.
+pub type Unit { halves: Int where it >= 0, shift: Int where 0 <= it <= max_shift }
+
+const max_shift = 190
+
+// This is exact, except for a unit so small that every total rounds to zero, or so large that one
+// of it is too much heat.
+fn Unit.of(nanowatts: F64) -> Unit {
+  (_, exponent) = nanowatts.frexp()
+  shift = (62 - exponent).clamp(0, max_shift)
+  Unit { halves: nanowatts.ldexp(shift + 1).to_int_clamped(0, Int.max_value()), shift }
+}
+
+// Returns the whole half nanowatts in so many units, or none if they're far too many.
+fn Unit.halves_in(self, count: i128) -> i128? {
+  require count >= 0
+
+  if @shift < 64 { return (try count.checked_mul(@halves)) >> @shift }
+
+  // The product has up to 190 bits, so this leaves off its lowest 64 first.
+  (high, low) = (count >> 64, count & ((1 << 64) - 1))
+  (high * @halves + ((low * @halves) >> 64)) >> (@shift - 64)
 }
 
 // Rounds exact flows to whole nanowatts, which balance if they do.
 //
 // Rounding each by itself would make or lose heat. So this rounds their running total, which
 // starts and ends at zero, and returns its steps.
-internal fn to_nanowatts(exact: [i128], unit: F64) -> List<Int> fails FlowError {
+internal fn to_nanowatts(exact: [i128], unit: Unit) -> List<Int> fails FlowError {
   proved require size_of(exact) <= i128.max_value()
 
   claim if succeeds { are_steps(result, 0, exact, unit) }
@@ -159,7 +184,7 @@ inline fn chunk_of(exact: [i128], number: Size) -> [i128] {
 }
 
 // Each flow is the step that the exact ones' running total takes from `start`, once it's rounded.
-pub spec fn are_steps(flows: [Int], start: Int, exact: [Int], unit: F64) -> Bool {
+pub spec fn are_steps(flows: [Int], start: Int, exact: [Int], unit: Unit) -> Bool {
   opaque
 
   flows.size == exact.size and every at in 0..flows.size {
@@ -168,17 +193,17 @@ pub spec fn are_steps(flows: [Int], start: Int, exact: [Int], unit: F64) -> Bool
   }
 }
 
-spec fn rounded(amount: Int, unit: F64) -> Int {
+spec fn rounded(amount: Int, unit: Unit) -> Int {
   opaque
 
   claim amount != 0 or result == 0
 
-  if not (i128.min_value() <= amount <= i128.max_value()) { return 0 }
+  if amount.abs() > i128.max_value() { return 0 }
   nearest_nanowatt(i128(amount), unit) else 0
 }
 
 // Returns none if a running total is too large.
-fn steps(start: i128, exact: [i128], unit: F64) -> List<Int>? {
+fn steps(start: i128, exact: [i128], unit: Unit) -> List<Int>? {
   proved require are_in_range(start, exact)
 
   claim if result is some(flows) { are_steps(flows, start, exact, unit) }
@@ -199,7 +224,9 @@ fn steps(start: i128, exact: [i128], unit: F64) -> List<Int>? {
   flows
 }
 
-fn nearest_nanowatt(amount: i128, unit: F64) -> Int? {
-  if amount == 0 { return 0 }
-  (F64(amount) * unit).round_half_even().to_int(-max_nanowatts, max_nanowatts)
+fn nearest_nanowatt(amount: i128, unit: Unit) -> Int? {
+  halves = try unit.halves_in(amount.abs())
+  if halves > 2 * max_nanowatts { return none }
+  size = Int((halves + 1) / 2)
+  if amount < 0 { -size } else { size }
 }

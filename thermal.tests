@@ -6,12 +6,18 @@ test "levels run from the coldest to the hottest, by fourth powers" {
   expect scale.levels([0.0, 100.0, 200.0]) == [0, 1 << 26, 1 << 30]
 }
 
+// Multiplies by 2^256, which makes a whole number of each float in these tests.
+fn whole(value: F64) -> Integer {
+  Integer.from_float(value.ldexp(256)) else panic("it's finite")
+}
+
 // Rounds the running total in one pass.
 fn plain_rounded(exact: [i128], unit: F64) -> List<Int> {
   var flows = List<Int>(), total: i128 = 0, before = 0
   for flow in exact {
     total += flow
-    after = (F64(total) * unit).round_half_even().to_int() else panic("the flows are small")
+    nearest = whole(unit).mul(Integer.from_i128(total)).div_rounded(whole(1.0), :half_up)
+    after = nearest?.to_int() else panic("the flows are small")
     flows.push(after - before)
     before = after
   }
@@ -20,16 +26,28 @@ fn plain_rounded(exact: [i128], unit: F64) -> List<Int> {
 }
 
 // Rounding each of these alone would give 0, 0, 0 and -1.
-expect to_nanowatts([4, 4, 4, -12], 0.1) == [0, 1, 0, -1]
+expect to_nanowatts([4, 4, 4, -12], Unit.of(0.1)) == [0, 1, 0, -1]
 
-expect to_nanowatts([1 << 62, -(1 << 62)], 1.0) fails :too_much_heat
+expect to_nanowatts([1 << 62, -(1 << 62)], Unit.of(1.0)) fails :too_much_heat
+
+expect to_nanowatts([max_nanowatts, -max_nanowatts], Unit.of(1.0))
+  == [max_nanowatts, -max_nanowatts]
+
+test "a unit may be of any size" {
+  (most, sign) = (i128(1) << 125, each(1, -1))
+  expect to_nanowatts([sign * most, -sign * most], Unit.of(each(0.0, 5e-324, 1e-39))) == [0, 0]
+
+  huge = Unit.of(each(F64(1).ldexp(62), 1e300))
+  expect to_nanowatts([0, 0], huge) == [0, 0]
+  expect to_nanowatts([sign * each(1, most), 0], huge) fails :too_much_heat
+}
 
 test "rounding in chunks gives what one pass does" {
   var rng = random.new(1)
   (count, bits) = (each(chunk_size - 1, chunk_size, 2 * chunk_size + 5), each(0, 30, 70))
   var exact = List.filled_by(count, _ => i128(rng.between(-1 << 40, 1 << 40)) * (i128(1) << bits))
   exact.push(-exact.sum())
-  expect to_nanowatts(exact, 0.3.ldexp(-bits)) == plain_rounded(exact, 0.3.ldexp(-bits))
+  expect to_nanowatts(exact, Unit.of(0.3.ldexp(-bits))) == plain_rounded(exact, 0.3.ldexp(-bits))
 }
 
 test "rounded flows balance, keep their signs, and are each within a nanowatt" (
@@ -38,17 +56,12 @@ test "rounded flows balance, keep their signs, and are each within a nanowatt" (
 ) {
   exact = some_flows.map(flow => i128(flow)) + [-i128(some_flows.sum(flow => Int(flow)))]
   unit = F64(sixteenths) / 16.0
-  flows = to_nanowatts(exact, unit)
+  flows = to_nanowatts(exact, Unit.of(unit))
   expect flows.size == exact.size and flows.sum() == 0
   for at, flow in flows {
     expect flow == 0 or i128(flow).sign() == exact[at].sign()
     expect (F64(flow) - F64(exact[at]) * unit).abs() <= 1.0
   }
-}
-
-// Multiplies by 2^256, which makes a whole number of each float in these tests.
-fn whole(value: F64) -> Integer {
-  Integer.from_float(value.ldexp(256)) else panic("it's finite")
 }
 
 test "each flow is within a nanowatt, however large it and the ones before it are" (seed: u32) {
@@ -62,7 +75,7 @@ test "each flow is within a nanowatt, however large it and the ones before it ar
 
   exact.push(-exact.sum())
   unit = (1.0 + rng.float()).ldexp(56 - bits - if rng.chance(0.7) { 0 } else { rng.below(80) })
-  flows = to_nanowatts(exact, unit)
+  flows = to_nanowatts(exact, Unit.of(unit))
   expect flows.size == exact.size and flows.sum() == 0
   for at, flow in flows {
     error = whole(1.0).mul_int(flow).sub(whole(unit).mul(Integer.from_i128(exact[at])))

@@ -34,12 +34,12 @@ proof fn run_is_less(exact: [Int], start: Int, end: Int) {
   claim exact[start..end].sum().abs() <= size_of(exact)
 }
 
-proof fn steps_join(flows: [Int], more: [Int], exact: [Int], rest: [Int], unit: F64) {
+proof fn steps_join(flows: [Int], more: [Int], exact: [Int], rest: [Int], unit: Unit) {
   require are_steps(flows, 0, exact, unit), are_steps(more, exact.sum(), rest, unit)
   claim are_steps(flows + more, 0, exact + rest, unit)
 }
 
-proof fn steps_add_up(flows: [Int], exact: [Int], unit: F64) {
+proof fn steps_add_up(flows: [Int], exact: [Int], unit: Unit) {
   require are_steps(flows, 0, exact, unit)
   claim flows.sum() == rounded(exact.sum(), unit)
 }
