@@ -227,6 +227,13 @@ test "a small flow is right to a nanowatt, between surfaces that exchange gigawa
   expect 103 <= flows[1] <= 104 and flows[2] == -flows[1]
 }
 
+test "the flow between two temperatures that are almost equal is right to a nanowatt" {
+  operator = compress([origin, origin], finest, (_, _) => 1e6)
+
+  // 1e6 times 5.670374419e-8 * 4 * 300^3 * 2^-40 is 5569.75 nW.
+  expect operator.net_flows([300.0, 300.0 + F64(1).ldexp(-40)]) == [5570, -5570]
+}
+
 test "equal temperatures produce no flow" {
   count = each(0, 1, 100)
   kelvins = List.filled(count, each(0.0, 2.7, 293.15, 1e70))
