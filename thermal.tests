@@ -11,6 +11,30 @@ fn whole(value: F64) -> Integer {
   Integer.from_float(value.ldexp(256)) else panic("it's finite")
 }
 
+fn exact_power(kelvin: F64) -> Integer { whole(kelvin).pow(4) }
+
+test "a level is the nearest to its fourth power, however close the temperatures are" (seed: u32) {
+  var rng = random.new(seed)
+  (base, width) = ((1.0 + rng.float()).ldexp(rng.between(-20, 40)), 16.0.ldexp(-rng.below(57)))
+  coldest = if rng.chance(0.1) { 0.0 } else { base }
+  hottest = base + base * width
+  kelvins = [hottest, coldest, base] + List.filled_by(20, _ => base + base * width * rng.float())
+  scale = Scale.of(kelvins) else panic("they differ")
+
+  spread = exact_power(hottest).sub(exact_power(coldest))
+  for at, level in scale.levels(kelvins) {
+    rise = exact_power(kelvins[at]).sub(exact_power(coldest))
+    share = rise.divide_to_float(spread) else panic("it's from 0 to 1")
+    expect (F64(level) - share * F64(max_level)).abs() <= 0.50001
+  }
+
+  // All the levels together stand for the difference between the hottest and the coldest.
+  found = scale.unit()
+  nanowatts = F64(found.halves).ldexp(30 + 72 - found.shift - 1)
+  wanted = 56.70374419 * (spread.divide_to_float(exact_power(1.0)) else panic("it's finite"))
+  expect (nanowatts - wanted).abs() <= 1e-14 * wanted + F64(1).ldexp(30 + 72 - max_shift)
+}
+
 // Rounds the running total in one pass.
 fn plain_rounded(exact: [i128], unit: F64) -> List<Int> {
   var flows = List<Int>(), total: i128 = 0, before = 0
