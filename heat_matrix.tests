@@ -234,6 +234,11 @@ test "the flow between two temperatures that are almost equal is right to a nano
   expect operator.net_flows([300.0, 300.0 + F64(1).ldexp(-40)]) == [5570, -5570]
 }
 
+test "temperatures too low for their fourth powers to be floats produce no flow" {
+  operator = compress([origin, origin], one_percent, (_, _) => 1e6)
+  expect operator.net_flows([0.0, each(-0.0, 5e-324, 1e-90, 1e-80)]) == [0, 0]
+}
+
 test "equal temperatures produce no flow" {
   count = each(0, 1, 100)
   kelvins = List.filled(count, each(0.0, 2.7, 293.15, 1e70))
@@ -256,7 +261,7 @@ test "bad temperatures are refused" {
     300.0,
     each(-1.0, F64.nan(), F64.infinity(), 1e80),
   ]) fails :bad_temperature(1)
-  expect operator.net_flows([0.0, 1e6]) fails :too_much_heat
+  expect operator.net_flows([0.0, each(1e6, 1e77)]) fails :too_much_heat
 }
 
 test "the largest table works, and a larger one is refused" {

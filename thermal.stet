@@ -10,6 +10,9 @@ part proofs/thermal
 // The Stefan-Boltzmann constant, in nanowatts for each square meter and kelvin to the fourth.
 const stefan_boltzmann = 56.70374419
 
+// A fourth power has to fit in an F64.
+const max_kelvin = 1e77
+
 // Flows are differences of running totals, so this is half the range of an Int.
 const max_nanowatts = (1 << 62) - 1
 
@@ -33,11 +36,10 @@ FlowError is Shown {
   }
 }
 
-fn fourth_power(kelvin: F64) -> F64 {
-  claim if 0.0 <= kelvin <= 1e12 { 0.0 <= result <= 1e50 }
-
-  square = kelvin * kelvin
-  square * square
+// Returns `kelvin^4 - coldest^4`. Taking one rounded power from the other would leave little but
+// their rounding if the two are close, so this multiplies the factors.
+inline fn rise(coldest: F64, kelvin: F64) -> F64 {
+  (kelvin - coldest) * (kelvin + coldest) * (kelvin * kelvin + coldest * coldest)
 }
 
 // All the temperatures are the same, and are in a range that takes in every real one.
@@ -46,29 +48,29 @@ pub spec fn is_uniform(kelvins: [F64]) -> Bool {
 }
 
 // Spreads the levels evenly over the fourth powers from the coldest surface to the hottest.
-pub type Scale { lowest: F64, spread: F64 }
+pub type Scale { coldest: F64, spread: F64 }
 
 // Returns none if no two temperatures differ.
 pub fn Scale.of(kelvins: [F64]) -> Scale? fails FlowError {
   claim if is_uniform(kelvins) { succeeds and result is none }
 
-  var lowest = F64.infinity(), highest = 0.0
+  var coldest = F64.infinity(), hottest = 0.0
   for surface, kelvin in kelvins {
-    invariant if surface == 0 { lowest == F64.infinity() and highest == 0.0 }
+    invariant if surface == 0 { coldest == F64.infinity() and hottest == 0.0 }
     invariant if surface > 0 and is_uniform(kelvins) {
-      lowest == fourth_power(kelvins[0]) and highest == lowest
+      coldest == kelvins[0] and hottest == coldest
     }
 
-    power = fourth_power(kelvin)
-    if not (kelvin >= 0.0 and power.is_finite()) { fail :bad_temperature(surface) }
-    if power < lowest { lowest = power }
-    if power > highest { highest = power }
+    if not (0.0 <= kelvin <= max_kelvin) { fail :bad_temperature(surface) }
+    if kelvin < coldest { coldest = kelvin }
+    if kelvin > hottest { hottest = kelvin }
   }
 
-  if highest > lowest { Scale { lowest, spread: highest - lowest } } else { none }
+  if hottest > coldest { Scale { coldest, spread: rise(coldest, hottest) } } else { none }
 }
 
 // The scale was made from these temperatures, so each share is from 0 to 1, and nothing is clamped.
+// The exception is a spread too small for an F64, which puts every surface at level 0.
 pub simd fn Scale.levels(self, kelvins: [F64]) -> List<Level> {
   claim result.size == kelvins.size and every at, kelvin in kelvins { result[at] == @level(kelvin) }
 
@@ -76,7 +78,7 @@ pub simd fn Scale.levels(self, kelvins: [F64]) -> List<Level> {
 }
 
 pub inline fn Scale.level(self, kelvin: F64) -> Level {
-  share = (fourth_power(kelvin) - @lowest) / @spread
+  share = rise(@coldest, kelvin) / @spread
   Level((share * F64(max_level)).round_half_even().to_int_clamped(0, max_level))
 }
 

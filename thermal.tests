@@ -28,11 +28,11 @@ test "a level is the nearest to its fourth power, however close the temperatures
     expect (F64(level) - share * F64(max_level)).abs() <= 0.50001
   }
 
-  // All the levels together stand for the difference between the hottest and the coldest.
-  found = scale.unit()
-  nanowatts = F64(found.halves).ldexp(30 + 72 - found.shift - 1)
-  wanted = 56.70374419 * (spread.divide_to_float(exact_power(1.0)) else panic("it's finite"))
-  expect (nanowatts - wanted).abs() <= 1e-14 * wanted + F64(1).ldexp(30 + 72 - max_shift)
+  // A unit is one level through one quantum, and stops at 2^62 nW, which is too much heat.
+  powers = spread.divide_to_float(exact_power(1.0)) else panic("it's finite")
+  wanted = min((56.70374419 * powers).ldexp(-30 - 72), F64(1).ldexp(62))
+  found = F64(scale.unit().halves).ldexp(-scale.unit().shift - 1)
+  expect (found - wanted).abs() <= 1e-14 * wanted + F64(1).ldexp(-max_shift)
 }
 
 // Rounds the running total in one pass.
