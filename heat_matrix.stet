@@ -409,6 +409,12 @@ pub fn Operator.net_flows(self, kelvins: [F64]) -> List<Int> fails FlowError {
   }
 
   claim if succeeds and Scale.of(kelvins) returns some(scale) {
+    every a, gain in @gains(scale.levels(kelvins)) {
+      thermal.is_close(result[a], gain, scale.unit())
+    }
+  }
+
+  claim if succeeds and Scale.of(kelvins) returns some(scale) {
     thermal.are_steps(result, 0, @gains(scale.levels(kelvins)), scale.unit())
   }
 

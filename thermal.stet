@@ -105,6 +105,8 @@ fn Unit.of(nanowatts: F64) -> Unit {
 fn Unit.halves_in(self, count: i128) -> i128? {
   require count >= 0
 
+  claim if result is some(halves) { halves == (count * @halves) >> @shift }
+
   if @shift < 64 { return (try count.checked_mul(@halves)) >> @shift }
 
   // The product has up to 190 bits, so this leaves off its lowest 64 first.
@@ -121,6 +123,10 @@ internal fn to_nanowatts(exact: [i128], unit: Unit) -> List<Int> fails FlowError
 
   claim if succeeds { are_steps(result, 0, exact, unit) }
   claim if succeeds { result.size == exact.size }
+  claim if succeeds {
+    every at, flow in exact { is_close(result[at], flow, unit) }
+  }
+
   claim if succeeds and exact.sum() == 0 { result.sum() == 0 }
   claim if succeeds {
     every at, flow in exact { flow != 0 or result[at] == 0 }
@@ -160,7 +166,16 @@ internal fn to_nanowatts(exact: [i128], unit: Unit) -> List<Int> fails FlowError
   }
 
   proof steps_add_up(flows, exact, unit)
+  proof steps_are_close(flows, exact, unit)
   flows
+}
+
+// A flow is within a nanowatt of so many units, and doesn't run the other way.
+pub spec fn is_close(flow: Int, exact: Int, unit: Unit) -> Bool {
+  nanowatt = 2 * (1 << unit.shift)
+  (flow * nanowatt - exact * unit.halves).abs() <= nanowatt
+    and (flow <= 0 or exact > 0)
+    and (flow >= 0 or exact < 0)
 }
 
 pub spec fn size_of(flows: [Int]) -> Int { flows.sum(flow => flow.abs()) }
@@ -195,13 +210,14 @@ pub spec fn are_steps(flows: [Int], start: Int, exact: [Int], unit: Unit) -> Boo
   }
 }
 
+// The nearest whole nanowatt to so many units.
 spec fn rounded(amount: Int, unit: Unit) -> Int {
   opaque
 
   claim amount != 0 or result == 0
 
-  if amount.abs() > i128.max_value() { return 0 }
-  nearest_nanowatt(i128(amount), unit) else 0
+  size = (((amount.abs() * unit.halves) >> unit.shift) + 1) / 2
+  if amount < 0 { -size } else { size }
 }
 
 // Returns none if a running total is too large.
@@ -227,6 +243,10 @@ fn steps(start: i128, exact: [i128], unit: Unit) -> List<Int>? {
 }
 
 fn nearest_nanowatt(amount: i128, unit: Unit) -> Int? {
+  claim if result is some(nanowatts) {
+    nanowatts == rounded(amount, unit) and nanowatts.abs() <= max_nanowatts
+  }
+
   halves = try unit.halves_in(amount.abs())
   if halves > 2 * max_nanowatts { return none }
   size = Int((halves + 1) / 2)

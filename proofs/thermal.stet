@@ -43,3 +43,31 @@ proof fn steps_add_up(flows: [Int], exact: [Int], unit: Unit) {
   require are_steps(flows, 0, exact, unit)
   claim flows.sum() == rounded(exact.sum(), unit)
 }
+
+proof fn steps_are_close(flows: [Int], exact: [Int], unit: Unit) {
+  require are_steps(flows, 0, exact, unit)
+
+  claim flows.size == exact.size
+  claim every at, flow in exact { is_close(flows[at], flow, unit) } by {
+    step_is_close(exact[..at].sum(), flow, unit)
+  }
+}
+
+proof fn step_is_close(before: Int, flow: Int, unit: Unit) {
+  claim is_close(rounded(before + flow, unit) - rounded(before, unit), flow, unit)
+
+  rounded_is_nearest(before, unit)
+  rounded_is_nearest(before + flow, unit)
+  rounded_rises(before, before + flow, unit)
+  rounded_rises(before + flow, before, unit)
+}
+
+proof fn rounded_is_nearest(amount: Int, unit: Unit) {
+  spec half = 1 << unit.shift
+
+  claim (rounded(amount, unit) * 2 * half - amount * unit.halves).abs() <= half
+}
+
+proof fn rounded_rises(lower: Int, higher: Int, unit: Unit) {
+  claim lower > higher or rounded(lower, unit) <= rounded(higher, unit)
+}
