@@ -404,10 +404,15 @@ pub proof fn exchange_is_symmetric(operator: Operator, a: Int, b: Int) {
 // For surface a, that's the sum over b of `exchange(a, b) * σ * (kelvins[b]^4 - kelvins[a]^4)`.
 pub fn Operator.net_flows(self, kelvins: [F64]) -> List<Int> fails FlowError {
   claim if succeeds { result.size == @surface_count() and result.sum() == 0 }
-  claim if kelvins.size == @surface_count() and thermal.is_uniform(kelvins) {
+  claim if kelvins.size == @surface_count()
+      and thermal.are_valid(kelvins)
+      and thermal.are_equal(kelvins) {
     succeeds and result.all(flow => flow == 0)
   }
 
+  claim if succeeds { thermal.are_valid(kelvins) }
+
+  // Unless the temperatures are equal, they have a scale, and the flows are those of its levels.
   claim if succeeds and Scale.of(kelvins) returns some(scale) {
     every a, gain in @gains(scale.levels(kelvins)) {
       thermal.is_close(result[a], gain, scale.unit())
@@ -420,6 +425,11 @@ pub fn Operator.net_flows(self, kelvins: [F64]) -> List<Int> fails FlowError {
 
   claim if succeeds {
     every a in 0..result.size { result[a] == 0 or not @sees_only_its_like(a, kelvins) }
+  }
+
+  // The coldest surface never loses heat.
+  claim if succeeds {
+    every a, own in kelvins { result[a] >= 0 or kelvins.any(kelvin => kelvin < own) }
   }
 
   if kelvins.size != @slots.size { fail :wrong_count(kelvins.size, @slots.size) }

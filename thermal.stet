@@ -42,9 +42,12 @@ inline fn rise(coldest: F64, kelvin: F64) -> F64 {
   (kelvin - coldest) * (kelvin + coldest) * (kelvin * kelvin + coldest * coldest)
 }
 
-// All the temperatures are the same, and are in a range that takes in every real one.
-pub spec fn is_uniform(kelvins: [F64]) -> Bool {
-  every kelvin in kelvins { identical(kelvin, kelvins[0]) and 0.0 <= kelvin <= 1e12 }
+pub spec fn are_valid(kelvins: [F64]) -> Bool {
+  every kelvin in kelvins { 0.0 <= kelvin <= max_kelvin }
+}
+
+pub spec fn are_equal(kelvins: [F64]) -> Bool {
+  every kelvin in kelvins { kelvin == kelvins[0] }
 }
 
 // Spreads the levels evenly over the fourth powers from the coldest surface to the hottest.
@@ -52,14 +55,18 @@ pub type Scale { coldest: F64, spread: F64 }
 
 // Returns none if no two temperatures differ.
 pub fn Scale.of(kelvins: [F64]) -> Scale? fails FlowError {
-  claim if is_uniform(kelvins) { succeeds and result is none }
+  claim succeeds == are_valid(kelvins)
+  claim if succeeds { (result is none) == are_equal(kelvins) }
+  claim if succeeds and result is some(scale) {
+    every own in kelvins { scale.level(own) == 0 or kelvins.any(kelvin => kelvin < own) }
+  }
 
   var coldest = F64.infinity(), hottest = 0.0
   for surface, kelvin in kelvins {
     invariant if surface == 0 { coldest == F64.infinity() and hottest == 0.0 }
-    invariant if surface > 0 and is_uniform(kelvins) {
-      coldest == kelvins[0] and hottest == coldest
-    }
+    invariant every done in 0..surface { 0.0 <= coldest <= kelvins[done] <= hottest <= max_kelvin }
+    invariant surface == 0 or any done in 0..surface { kelvins[done] == coldest }
+    invariant surface == 0 or any done in 0..surface { kelvins[done] == hottest }
 
     if not (0.0 <= kelvin <= max_kelvin) { fail :bad_temperature(surface) }
     if kelvin < coldest { coldest = kelvin }
