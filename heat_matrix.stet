@@ -51,7 +51,7 @@ TableError is Shown {
       :bad_position(surface) => "the position of surface {surface} isn't finite"
       :bad_exchange(a, b) =>
         "the exchange between surfaces {a} and {b} isn't from 0 to {max_exchange} square meters"
-      :too_much_exchange => "the exchanges add up to more than {max_exchange} square meters"
+      :too_much_exchange => "the packed exchanges add up to more than {max_exchange} square meters"
     }
   }
 }

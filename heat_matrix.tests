@@ -310,6 +310,8 @@ test "a smooth table takes under a byte for each pair, and more if the allowance
 test "errors say which input was wrong" {
   expect "{TableError.bad_exchange(3, 37)}"
     == "the exchange between surfaces 3 and 37 isn't from 0 to 10000000 square meters"
+  expect "{TableError.too_much_exchange}"
+    == "the packed exchanges add up to more than 10000000 square meters"
   expect "{TableError.bad_position(4)}" == "the position of surface 4 isn't finite"
   expect "{FlowError.wrong_count(1, 2)}"
     == "the number of temperatures is 1, but the number of surfaces is 2"
