@@ -14,7 +14,12 @@ SPEC.md is a short brief, so these were decided here.
   So flows can differ between versions, within the limit that follows from it.
 - **Is a table valid if only its rounding takes it past 10 km² in all?** It's taken not to be, since
   the limit is on the packed exchanges. So one that's within its allowance of the limit may be
-  refused with `too_much_exchange`.
+  refused with `too_much_exchange`, as 9,999,000 m² is at 1%, and one that's as far over it may be
+  packed. Accepting them all would take wider sums, or a lower limit.
+- **Are 2³⁰ levels of temperature enough?** They're taken to be, though one hot surface then coarsens
+  every flow, with no warning. A square meter between 4 K and 20 K carries 9 mW. With an unseen
+  surface at 1,500 K that's 0.35% off, whatever the allowance, and with one at 5,772 K it's zero. A
+  second product, for 30 more bits, would cure that, and would about double the time of `net_flows`.
 - **Should an operator be saved to a file?** The brief doesn't ask for it, so it lives in memory.
 
 ## Rules that must always hold
@@ -36,5 +41,7 @@ SPEC.md is a short brief, so these were decided here.
   dropped.
 - An operator doesn't depend on the number of cores, and nor do its flows.
 - Renumbering the surfaces can change the rounding, within the allowance.
+- Past 4.6 GW in all, whether flows are refused with `too_much_heat` depends on how the surfaces are
+  numbered. Any that are returned are as accurate as ever.
 - If several exchanges are bad, the error names one of them, which may not be the lowest pair.
 - The breakdown counts a leaf that's stored as a shadow's mask as a block of patterns.

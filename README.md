@@ -37,17 +37,19 @@ fn main() {
 
 **Choosing an allowance.** `relative` is from 0 to below 1, and `absolute` is at least 1e-21 m². A
 tenth of `relative` times an average entry is a good start for `absolute`. Exchanges that small may
-be dropped, so keep it well under any that matter. A surface's flow is then off by at most the sum,
-over the other surfaces, of that pair's allowance times `σ × |Tb⁴ − Ta⁴|`, plus the rounding below.
+be dropped, so keep it well under any that matter. If some surfaces are much smaller than the rest,
+take the average of their entries. A surface's flow is then off by at most the sum, over the other
+surfaces, of that pair's allowance times `σ × |Tb⁴ − Ta⁴|`, plus the rounding below.
 
 **Making it fast.** Most of `compress`'s time is spent in `exchange`, so keep that short. It does
 best as plain arithmetic on two items of a list, which the compiler can turn into vector code.
 
 **Rounding and limits.** `net_flows` rounds the fourth powers to 2³⁰ levels between the coldest
-surface and the hottest. From 0 to 400 K, a level is 1.4 µW for each m² of exchange. With the Sun as
-a surface it's 60 mW, so add sunlight separately. Each flow is then rounded to within about a
-nanowatt. The packed exchanges can add up to 10 km², and the flows to about 4.6 GW. `compress` takes
-up to 2²⁸ surfaces, and panics if it's given more.
+surface and the hottest. From 0 to 400 K, a level is 1.4 µW for each m² of exchange. Any flow can be
+off by that much, whatever the allowance, and even if its surface can't see the hottest. With the Sun
+as a surface it's 60 mW, and 4 K can't be told from 20 K, so add sunlight separately. Each flow is
+then rounded to within a nanowatt. The packed exchanges can add up to 10 km², and the surfaces that
+gain heat can gain 4.6 GW in all. `compress` takes up to 2²⁸ surfaces, and panics if it's given more.
 
 ## The demo
 demo/main.stet packs the inside of a satellite, which is a box around a fuel tank, and prints where
@@ -100,7 +102,7 @@ in proofs/.
 **Proved,** of every operator that `compress` returns:
 - `exchange(a, b)` is exactly `exchange(b, a)`, and never panics for two of the operator's surfaces.
 - Every surface has exactly one place in the packed table.
-- Equal temperatures, from 0 to 10¹² K, are accepted and produce no flow.
+- Equal temperatures, from 0 to 10⁷⁷ K, are accepted and produce no flow.
 
 **Proved,** whenever `net_flows` returns flows:
 - There's one for each surface, and they sum to exactly zero. No check at run time is behind that.
@@ -109,11 +111,12 @@ in proofs/.
   the whole number that `exchange` turns into an F64. That covers the kernels, the sums that wrap,
   and the sharing of tiles among cores.
 - A surface that sees only surfaces at its own temperature has a flow of exactly zero.
-- Before that rounding, a surface at the highest level gains no heat, and one at the lowest loses
-  none.
+- Rounding moves each flow by at most a nanowatt, and never turns a gain into a loss or the reverse.
+- The coldest surface never loses heat, and a surface at the highest level never gains any.
+- No temperature was negative, above 10⁷⁷ K or not a number.
 
-These stop at the floats. That a level stands for a temperature's fourth power, and that a rounded
-flow is within a nanowatt of the exact one and has its sign, is only tested.
+These stop at the floats. That each temperature gets the nearest level, so that the hottest is at the
+highest, and that a level is worth the right number of nanowatts, is only tested.
 
 **Checked on every call, by a check that's proved:**
 - Every exchange is within the allowance, none is negative, and a zero stays exactly zero.
@@ -142,9 +145,9 @@ minutes the first time. slow/importer.sh tests that.
 - That a valid table is accepted, and that its tiles pass their check the first time. That's tested
   on the satellite, and on smooth, noisy, shadowed, two-sided and spiked tables, with peaks that are
   close to the absolute allowance or to a power of two.
-- That unequal temperatures are accepted, that bad input is refused, and what the errors say.
-- That the hottest surface never gains heat and the coldest never loses any, in nanowatts, and that
-  the flows are near those of a plain sum in floats.
+- That unequal temperatures are accepted, that a bad table is refused, and what the errors say.
+- That the hottest surface never gains heat, and that the flows are near those of a plain sum in
+  floats.
 - That each pair is asked for exactly once, with the lower number first.
 - That an operator and its flows are the same on 1, 2, 3, 4 and 16 cores (test/cores.sh).
 - The breakdown, which leaves out the Operator's own record and the allocator's overhead.
