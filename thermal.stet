@@ -250,6 +250,8 @@ fn steps(start: i128, exact: [i128], unit: Unit) -> List<Int>? {
 }
 
 fn nearest_nanowatt(amount: i128, unit: Unit) -> Int? {
+  proved require amount > i128.min_value()
+
   claim if result is some(nanowatts) {
     nanowatts == rounded(amount, unit) and nanowatts.abs() <= max_nanowatts
   }

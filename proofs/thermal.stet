@@ -56,10 +56,10 @@ proof fn steps_are_close(flows: [Int], exact: [Int], unit: Unit) {
 proof fn step_is_close(before: Int, flow: Int, unit: Unit) {
   claim is_close(rounded(before + flow, unit) - rounded(before, unit), flow, unit)
 
-  rounded_is_nearest(before, unit)
-  rounded_is_nearest(before + flow, unit)
-  rounded_rises(before, before + flow, unit)
-  rounded_rises(before + flow, before, unit)
+  rounded_is_nearest(before, unit)            // Each end is off by at most half a nanowatt,
+  rounded_is_nearest(before + flow, unit)     // so the step is off by at most one.
+  rounded_rises(before, before + flow, unit)  // A gain can't become a loss,
+  rounded_rises(before + flow, before, unit)  // nor a loss a gain.
 }
 
 proof fn rounded_is_nearest(amount: Int, unit: Unit) {
