@@ -234,6 +234,59 @@ test "the flow between two temperatures that are almost equal is right to a nano
   expect operator.net_flows([300.0, 300.0 + F64(1).ldexp(-40)]) == [5570, -5570]
 }
 
+// Surfaces along a line, a centimeter apart.
+fn in_line(count: Size) -> List<Position> {
+  List.filled_by(count, i => Position { ..origin, x: F64(i) / 100.0 })
+}
+
+// Surfaces 0 and 1 exchange a square meter, and 1 and 2 exchange `leak`.
+fn cold_stage(leak: F64 = 0.0) -> Operator {
+  compress(in_line(3), finest, (a, b) => match (a, b) {
+    (0, 1) => 1.0
+    (1, 2) => leak
+    else => 0.0
+  })
+}
+
+test "a hot surface that nothing sees leaves the flow between 4 K and 20 K alone" {
+  flows = cold_stage().net_flows([4.0, 20.0, each(5772.0, 1500.0)])
+  expect 9_058_072 <= flows[0] <= 9_058_093
+  expect flows[2] == 0 and flows.sum() == 0
+}
+
+test "a cold stage that loses more than the Sun gives it is shown as losing heat" {
+  flows = cold_stage(leak: F64(1).ldexp(-33)).net_flows([4.0, 20.0, 5772.0])
+  expect 1_731_049 <= -flows[1] <= 1_731_084
+  expect 9_058_072 <= flows[0] <= 9_058_093
+  expect 7_327_016 <= -flows[2] <= 7_327_017 and flows.sum() == 0
+}
+
+test "4 K is told from 6 K, beside a surface at up to 10,000 K" {
+  flows = cold_stage().net_flows([4.0, 6.0, each(400.0, 1500.0, 10_000.0)])
+  expect 58_970 <= flows[0] <= 58_973 and flows.sum() == 0
+}
+
+test "a pair at 1 K and 2 K and a pair at 300 K and 400 K each get their own flow" {
+  operator = compress(in_line(4), finest, (a, b) => if a / 2 == b / 2 { 0.01 } else { 0.0 })
+  flows = operator.net_flows([2.0, 1.0, 300.0, 400.0])
+  expect 8 <= -flows[0] <= 9
+  expect 9_923_155_219 <= flows[2] <= 9_923_155_247 and flows.sum() == 0
+}
+
+test "the warm end of a cold boom loses heat, with the Sun as a surface" {
+  operator = compress(in_line(2001), one_percent, (a, b) => {
+    if b < 2000 { 0.01 / F64((b - a) * (b - a)) } else { 0.0 }
+  })
+
+  flows = operator.net_flows([20.0] + List.filled(1999, 4.0) + [5772.0])
+  expect (F64(-flows[0]) - 148_954.0).abs() <= 0.0101 * 148_954.0
+  expect flows[2000] == 0 and flows.sum() == 0
+}
+
+test "two surfaces at 4 K have no flow, with the Sun as a surface" {
+  expect cold_stage().net_flows([4.0, 4.0, 5772.0]) == [0, 0, 0]
+}
+
 test "temperatures too low for their fourth powers to be floats produce no flow" {
   operator = compress([origin, origin], one_percent, (_, _) => 1e6)
   expect operator.net_flows([0.0, each(-0.0, 5e-324, 1e-90, 1e-80)]) == [0, 0]
