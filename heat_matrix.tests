@@ -1,7 +1,10 @@
+import big { Integer }
 import math { pi }
 import random
 import sim
-import ./helpers { Model, Texture, boom, borderline_case, expect_allowed, rough_boom }
+import ./helpers {
+  Model, Texture, boom, borderline_case, exact_power, expect_allowed, rough_boom, whole,
+}
 
 const one_percent = Allowance { relative: 0.01, absolute: 1e-15 }
 const finest = Allowance { relative: 0.0, absolute: 1e-21 }
@@ -285,6 +288,97 @@ test "the warm end of a cold boom loses heat, with the Sun as a surface" {
 
 test "two surfaces at 4 K have no flow, with the Sun as a surface" {
   expect cold_stage().net_flows([4.0, 4.0, 5772.0]) == [0, 0, 0]
+}
+
+// A pair's margin, in nanowatts for each square meter. It's the closer of README.md's two limits.
+fn margin(warmer: F64, kelvins: [F64]) -> F64 {
+  [coldest, .., hottest] = kelvins.sorted() else panic("there's a pair")
+  powers = exact_power(hottest).sub(exact_power(coldest))
+  spread = powers.divide_to_float(exact_power(1.0)) else panic("it's finite")
+  min(
+    max(1.0, (hottest / 10_000.0).powi(4)) + 1e-6 * emitted(warmer),
+    1.00002 * emitted(1.0) * spread.ldexp(-30),
+  )
+}
+
+// Checks each flow against the packed table's exact one, in big integers.
+fn expect_true_flows(operator: Operator, kelvins: [F64]) {
+  flows = operator.net_flows(kelvins)
+  expect flows.size == kelvins.size and flows.sum() == 0
+
+  (sigma, nanowatt) = (5_670_374_419, whole(1.0).pow(5).mul_int(100_000_000))
+  powers = kelvins.map(exact_power)
+  margins = kelvins.map(kelvin => margin(kelvin, kelvins))
+  for a, own in kelvins {
+    var exact = Integer.from_int(0), limit = 1.0, is_still = true
+    for b, kelvin in kelvins {
+      area = operator.exchange(a, b)
+      if area == 0.0 or kelvin == own { continue }
+      exact = exact.add(whole(area).mul(powers[b].sub(powers[a])).mul_int(sigma))
+      limit += area * max(margins[a], margins[b])
+      is_still = false
+    }
+
+    error = nanowatt.mul_int(flows[a]).sub(exact).divide_to_float(nanowatt)
+    expect error is some(nanowatts) and nanowatts.abs() <= limit
+    expect flows[a] == 0 or not is_still
+    expect flows[a] <= 0 or kelvins.any(kelvin => kelvin > own)
+    expect flows[a] >= 0 or kelvins.any(kelvin => kelvin < own)
+  }
+}
+
+// Temperatures that span anything up to 20 octaves, with ties, near ties and a few for space.
+fn any_kelvins(count: Size, edit rng: random.Rng) -> List<F64> {
+  hottest = match rng.below(4) {
+    0 => 10_000.0
+    1 => (1.0 + rng.float()).ldexp(rng.between(-4, 27))
+    else => 10_000.0 * (-8.0 * rng.float()).exp2()
+  }
+
+  octaves = rng.float() * if rng.chance(0.5) { 4.0 } else { 20.0 }
+  space = if rng.chance(0.5) { 0.0 } else { hottest * 0.01 * rng.float() }
+  var kelvins: List<F64> = [hottest]
+  while kelvins.size < count {
+    earlier = kelvins[rng.below(kelvins.size)]
+    kelvins.push(match rng.below(10) {
+      0 => space
+      1 => earlier
+      2 => earlier - earlier.ldexp(-rng.between(1, 53))
+      else => hottest * (-octaves * rng.float()).exp2()
+    })
+  }
+
+  rng.shuffle(edit kelvins)
+  kelvins
+}
+
+test "every flow is within its margin, at any spread of temperatures" (seed: u32) {
+  set_time_limit(120s)
+  var rng = random.new(seed)
+  for _ in 0..10 {
+    kelvins = any_kelvins(rng.between(2, 10), edit rng)
+
+    // Few pairs see each other, so that a hot pair's margin doesn't hide a cold one's error.
+    model = Model.of(in_line(kelvins.size), (a, b) => {
+      most = min(1e5, 1e17 / emitted(max(kelvins[a], kelvins[b])))
+      if rng.chance(0.3) { most * rng.float().powi(8) } else { 0.0 }
+    })
+
+    expect_true_flows(packed(model, finest), kelvins)
+  }
+}
+
+test "every flow of an awkward table is within its margin, if a shield hides the cold surfaces" {
+  set_time_limit(120s)
+  rough = rough_boom(100, each(Texture.all), 1000.0, 1)
+  var rng = random.new(1)
+  hot = each(400.0, 5772.0)
+  kelvins = rough.positions.map(at => (0.5 + rng.float()) * if at.x < 5.0 { 10.0 } else { hot })
+  model = Model.of(rough.positions, (a, b) => {
+    if (kelvins[a] < 100.0) == (kelvins[b] < 100.0) { rough.area(a, b) } else { 0.0 }
+  })
+
+  expect_true_flows(packed(model, one_percent), kelvins)
 }
 
 test "temperatures too low for their fourth powers to be floats produce no flow" {

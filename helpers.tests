@@ -1,5 +1,6 @@
-// Tables for the tests.
+// Tables and exact numbers for the tests.
 
+import big { Integer }
 import random
 import ./allowance { Allowance, min_absolute }
 import ./position { Position }
@@ -9,6 +10,13 @@ pub fn expect_allowed(found: F64, exact: F64, allowed: Allowance) {
   expect found >= 0.0 and (exact > 0.0 or found == 0.0)
   expect (found - exact).abs() <= max(allowed.absolute, allowed.relative * exact)
 }
+
+// Multiplies by 2^256, which makes a whole number of each float in the tests.
+pub fn whole(value: F64) -> Integer {
+  Integer.from_float(value.ldexp(256)) else panic("it's finite")
+}
+
+pub fn exact_power(kelvin: F64) -> Integer { whole(kelvin).pow(4) }
 
 // A table that's written out in full, row by row.
 pub data Model { positions: List<Position>, areas: List<F64> }

@@ -1,17 +1,11 @@
 import big { Integer }
 import random
+import ./helpers { exact_power, whole }
 
 test "levels run from the coldest to the hottest, by fourth powers" {
   scale = Scale.of([200.0, 0.0, 100.0]) else panic("they differ")
   expect scale.levels([0.0, 100.0, 200.0]) == [0, 1 << 26, 1 << 30]
 }
-
-// Multiplies by 2^256, which makes a whole number of each float in these tests.
-fn whole(value: F64) -> Integer {
-  Integer.from_float(value.ldexp(256)) else panic("it's finite")
-}
-
-fn exact_power(kelvin: F64) -> Integer { whole(kelvin).pow(4) }
 
 test "a level is the nearest to its fourth power, however close the temperatures are" (seed: u32) {
   var rng = random.new(seed)
