@@ -21,6 +21,7 @@ import ./sheet { BadEntry, Sheet, Source, Truth, truth_of }
 import ./slots
 import ./sums { Sums, agree_wide }
 import ./thermal { Scale }
+import ./wide { Wide }
 
 part proofs/heat_matrix, proofs/flows
 
@@ -464,22 +465,23 @@ spec fn Operator.sees_only_its_like(self, a: Int, kelvins: [F64]) -> Bool {
     and every b, kelvin in kelvins { @quanta(a, b) == 0 or identical(kelvin, kelvins[a]) }
 }
 
-fn Operator.exact_flows(self, levels: [Level]) -> List<i128> {
+fn Operator.exact_flows(self, levels: [Level]) -> List<Wide> {
   proved require levels.size == @slots.size
 
-  claim result == @gains(levels)
+  claim wide.values(result) == @gains(levels)
 
   // A surface at the highest level gains no heat, and one at the lowest loses none.
   claim every a, own in levels {
-    (result[a] <= 0 or levels.any(level => level > own))
-      and (result[a] >= 0 or levels.any(level => level < own))
+    (result[a].value() <= 0 or levels.any(level => level > own))
+      and (result[a].value() >= 0 or levels.any(level => level < own))
   } by {
     heat_runs_downhill(self, a, levels)
   }
 
   received = receive(@table, @plan, @slots, levels)
-  flows = parallel.filled_by(@slots.size, surface => @exact_flow(surface, received, levels))
-  prove every surface in 0..levels.size { flows[surface] == @gain(surface, levels) }
+  flows =
+    parallel.filled_by(@slots.size, surface => Wide.of(@exact_flow(surface, received, levels)))
+  prove every surface in 0..levels.size { flows[surface].value() == @gain(surface, levels) }
   flows
 }
 

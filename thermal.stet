@@ -4,6 +4,7 @@
 import parallel
 import ./digits { Level, max_level }
 import ./format
+import ./wide { Wide, values }
 
 part proofs/thermal
 
@@ -98,7 +99,7 @@ pub fn Scale.unit(self) -> Unit {
 // numbers because a running total has more bits than a float.
 pub type Unit { halves: Int where it >= 0, shift: Int where 0 <= it <= max_shift }
 
-const max_shift = 190
+const max_shift = 254
 
 // This is exact, except for a unit so small that every total rounds to zero, or so large that one
 // of it is too much heat.
@@ -108,72 +109,62 @@ fn Unit.of(nanowatts: F64) -> Unit {
   Unit { halves: nanowatts.ldexp(shift + 1).to_int_clamped(0, Int.max_value()), shift }
 }
 
-// Returns the whole half nanowatts in so many units, or none if they're far too many.
-fn Unit.halves_in(self, count: i128) -> i128? {
-  require count >= 0
-
-  claim if result is some(halves) { halves == (count * @halves) >> @shift }
-
-  if @shift < 64 { return (try count.checked_mul(@halves)) >> @shift }
-
-  // The product has up to 190 bits, so this leaves off its lowest 64 first.
-  (high, low) = (count >> 64, count & ((1 << 64) - 1))
-  (high * @halves + ((low * @halves) >> 64)) >> (@shift - 64)
-}
-
 // Rounds exact flows to whole nanowatts, which balance if they do.
 //
 // Rounding each by itself would make or lose heat. So this rounds their running total, which
 // starts and ends at zero, and returns its steps.
-internal fn to_nanowatts(exact: [i128], unit: Unit) -> List<Int> fails FlowError {
-  proved require size_of(exact) <= i128.max_value()
+internal fn to_nanowatts(exact: [Wide], unit: Unit) -> List<Int> fails FlowError {
+  spec amounts = values(exact)
 
-  claim if succeeds { are_steps(result, 0, exact, unit) }
+  proved require wide.fits(size_of(amounts))
+
+  claim if succeeds { are_steps(result, 0, amounts, unit) }
   claim if succeeds { result.size == exact.size }
   claim if succeeds {
-    every at, flow in exact { is_close(result[at], flow, unit) }
+    every at, flow in amounts { is_close(result[at], flow, unit) }
   }
 
-  claim if succeeds and exact.sum() == 0 { result.sum() == 0 }
+  claim if succeeds and amounts.sum() == 0 { result.sum() == 0 }
   claim if succeeds {
-    every at, flow in exact { flow != 0 or result[at] == 0 }
+    every at, flow in amounts { flow != 0 or result[at] == 0 }
   }
 
   // Each chunk's running total starts from the sum of the chunks before it.
   proof runs_fit(exact)
   count = exact.size.ceil_div(chunk_size)
   sums = parallel.filled_by(count, number => sum_of(chunk_of(exact, number)))
-  var starts = List<i128>(), total: i128 = 0
+  var starts = List<Wide>(), total = Wide.of(0)
   for number, sum in sums {
-    invariant starts.size == number and total == exact[..min(number * chunk_size, exact.size)].sum()
-    invariant every k, start in starts { start == exact[..k * chunk_size].sum() }
+    invariant starts.size == number
+      and total.value() == amounts[..min(number * chunk_size, exact.size)].sum()
+    invariant every k, start in starts { start.value() == amounts[..k * chunk_size].sum() }
 
     starts.push(total)
-    total += sum
+    total = total.plus(sum)
   }
 
   chunks = parallel.filled_by(count, number => steps(starts[number], chunk_of(exact, number), unit))
   prove every number in 0..count {
     if chunks[number] is some(chunk) {
-      are_steps(chunk, starts[number], chunk_of(exact, number), unit)
+      are_steps(chunk, starts[number].value(), values(chunk_of(exact, number)), unit)
     }
   }
 
   var flows = List<Int>()
   flows.reserve_exact(exact.size)
   for number, found in chunks {
-    spec done = exact[..min(number * chunk_size, exact.size)]
+    spec done = amounts[..min(number * chunk_size, exact.size)]
 
     // The chunks join up as if they were rounded in one pass.
     invariant are_steps(flows, 0, done, unit)
 
     chunk = found else fail :too_much_heat
-    proof steps_join(flows, chunk, done, chunk_of(exact, number), unit)
+    proof steps_join(flows, chunk, done, values(chunk_of(exact, number)), unit)
     flows.extend(chunk)
   }
 
-  proof steps_add_up(flows, exact, unit)
-  proof steps_are_close(flows, exact, unit)
+  proof steps_add_up(flows, amounts, unit)
+  proof steps_are_close(flows, amounts, unit)
   flows
 }
 
@@ -187,23 +178,27 @@ pub spec fn is_close(flow: Int, exact: Int, unit: Unit) -> Bool {
 
 pub spec fn size_of(flows: [Int]) -> Int { flows.sum(flow => flow.abs()) }
 
-fn sum_of(exact: [i128]) -> i128 {
-  proved require are_in_range(0, exact)
+fn sum_of(exact: [Wide]) -> Wide {
+  proved require are_in_range(0, values(exact))
 
-  claim result == exact.sum()
+  claim result.value() == values(exact).sum()
 
-  var total: i128 = 0
-  for flow in exact { total += flow }
+  var total = Wide.of(0)
+  for at, flow in exact {
+    invariant total.value() == values(exact)[..at].sum()
+
+    total = total.plus(flow)
+  }
 
   total
 }
 
-// A running total from `start` stays within 128 bits.
+// A running total from `start` always fits in a Wide.
 spec fn are_in_range(start: Int, exact: [Int]) -> Bool {
-  every at in 0..exact.size + 1 { (start + exact[..at].sum()).abs() <= i128.max_value() }
+  every at in 0..exact.size + 1 { wide.fits(start + exact[..at].sum()) }
 }
 
-inline fn chunk_of(exact: [i128], number: Size) -> [i128] {
+inline fn chunk_of(exact: [Wide], number: Size) -> [Wide] {
   exact[number * chunk_size..min((number + 1) * chunk_size, exact.size)]
 }
 
@@ -228,19 +223,20 @@ spec fn rounded(amount: Int, unit: Unit) -> Int {
 }
 
 // Returns none if a running total is too large.
-fn steps(start: i128, exact: [i128], unit: Unit) -> List<Int>? {
-  proved require are_in_range(start, exact)
+fn steps(start: Wide, exact: [Wide], unit: Unit) -> List<Int>? {
+  proved require are_in_range(start.value(), values(exact))
 
-  claim if result is some(flows) { are_steps(flows, start, exact, unit) }
+  claim if result is some(flows) { are_steps(flows, start.value(), values(exact), unit) }
 
   var flows = List<Int>(), total = start
   var before = nearest_nanowatt(start, unit) else return none
   flows.reserve_exact(exact.size)
   for at, flow in exact {
-    invariant total == start + exact[..at].sum() and before == rounded(total, unit)
-    invariant are_steps(flows, start, exact[..at], unit)
+    invariant total.value() == start.value() + values(exact)[..at].sum()
+    invariant before == rounded(total.value(), unit)
+    invariant are_steps(flows, start.value(), values(exact)[..at], unit)
 
-    total += flow
+    total = total.plus(flow)
     after = nearest_nanowatt(total, unit) else return none
     flows.push(after - before)
     before = after
@@ -249,15 +245,15 @@ fn steps(start: i128, exact: [i128], unit: Unit) -> List<Int>? {
   flows
 }
 
-fn nearest_nanowatt(amount: i128, unit: Unit) -> Int? {
-  proved require amount > i128.min_value()
+fn nearest_nanowatt(amount: Wide, unit: Unit) -> Int? {
+  proved require wide.fits(amount.value())
 
   claim if result is some(nanowatts) {
-    nanowatts == rounded(amount, unit) and nanowatts.abs() <= max_nanowatts
+    nanowatts == rounded(amount.value(), unit) and nanowatts.abs() <= max_nanowatts
   }
 
-  halves = try unit.halves_in(amount.abs())
+  halves = try amount.abs().scaled(unit.halves, unit.shift)
   if halves > 2 * max_nanowatts { return none }
   size = Int((halves + 1) / 2)
-  if amount < 0 { -size } else { size }
+  if amount.is_negative() { -size } else { size }
 }

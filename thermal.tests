@@ -29,6 +29,10 @@ test "a level is the nearest to its fourth power, however close the temperatures
   expect (found - wanted).abs() <= 1e-14 * wanted + F64(1).ldexp(-max_shift)
 }
 
+fn nanowatts_of(exact: [i128], unit: Unit) -> List<Int> fails FlowError {
+  to_nanowatts(exact.map(flow => Wide.of(flow)), unit)
+}
+
 // Rounds the running total in one pass.
 fn plain_rounded(exact: [i128], unit: F64) -> List<Int> {
   var flows = List<Int>(), total: i128 = 0, before = 0
@@ -44,20 +48,20 @@ fn plain_rounded(exact: [i128], unit: F64) -> List<Int> {
 }
 
 // Rounding each of these alone would give 0, 0, 0 and -1.
-expect to_nanowatts([4, 4, 4, -12], Unit.of(0.1)) == [0, 1, 0, -1]
+expect nanowatts_of([4, 4, 4, -12], Unit.of(0.1)) == [0, 1, 0, -1]
 
-expect to_nanowatts([1 << 62, -(1 << 62)], Unit.of(1.0)) fails :too_much_heat
+expect nanowatts_of([1 << 62, -(1 << 62)], Unit.of(1.0)) fails :too_much_heat
 
-expect to_nanowatts([max_nanowatts, -max_nanowatts], Unit.of(1.0))
+expect nanowatts_of([max_nanowatts, -max_nanowatts], Unit.of(1.0))
   == [max_nanowatts, -max_nanowatts]
 
 test "a unit may be of any size" {
   (most, sign) = (i128(1) << 125, each(1, -1))
-  expect to_nanowatts([sign * most, -sign * most], Unit.of(each(0.0, 5e-324, 1e-39))) == [0, 0]
+  expect nanowatts_of([sign * most, -sign * most], Unit.of(each(0.0, 5e-324, 1e-39))) == [0, 0]
 
   huge = Unit.of(each(F64(1).ldexp(62), 1e300))
-  expect to_nanowatts([0, 0], huge) == [0, 0]
-  expect to_nanowatts([sign * each(1, most), 0], huge) fails :too_much_heat
+  expect nanowatts_of([0, 0], huge) == [0, 0]
+  expect nanowatts_of([sign * each(1, most), 0], huge) fails :too_much_heat
 }
 
 test "rounding in chunks gives what one pass does" {
@@ -65,7 +69,7 @@ test "rounding in chunks gives what one pass does" {
   (count, bits) = (each(chunk_size - 1, chunk_size, 2 * chunk_size + 5), each(0, 30, 70))
   var exact = List.filled_by(count, _ => i128(rng.between(-1 << 40, 1 << 40)) * (i128(1) << bits))
   exact.push(-exact.sum())
-  expect to_nanowatts(exact, Unit.of(0.3.ldexp(-bits))) == plain_rounded(exact, 0.3.ldexp(-bits))
+  expect nanowatts_of(exact, Unit.of(0.3.ldexp(-bits))) == plain_rounded(exact, 0.3.ldexp(-bits))
 }
 
 test "rounded flows balance, keep their signs, and are each within a nanowatt" (
@@ -74,7 +78,7 @@ test "rounded flows balance, keep their signs, and are each within a nanowatt" (
 ) {
   exact = some_flows.map(flow => i128(flow)) + [-i128(some_flows.sum(flow => Int(flow)))]
   unit = F64(sixteenths) / 16.0
-  flows = to_nanowatts(exact, Unit.of(unit))
+  flows = nanowatts_of(exact, Unit.of(unit))
   expect flows.size == exact.size and flows.sum() == 0
   for at, flow in flows {
     expect flow == 0 or i128(flow).sign() == exact[at].sign()
@@ -87,16 +91,21 @@ test "each flow is within a nanowatt, however large it and the ones before it ar
   var rng = random.new(seed)
   bits = rng.between(1, 120)
   var exact = List.filled_by(15, _ => {
-    wide = (i128(rng.between(-1 << 60, 1 << 60)) << 60) + rng.below(1 << 60)
-    wide >> (120 - rng.between(1, bits))
+    drawn = (i128(rng.between(-1 << 60, 1 << 60)) << 60) + rng.below(1 << 60)
+    drawn >> (120 - rng.between(1, bits))
   })
 
   exact.push(-exact.sum())
-  unit = (1.0 + rng.float()).ldexp(56 - bits - if rng.chance(0.7) { 0 } else { rng.below(80) })
-  flows = to_nanowatts(exact, Unit.of(unit))
+
+  // The factor takes the largest past 128 bits.
+  factor = u32(each(1, rng.between(2, 1 << 31)))
+  spare_bits = if rng.chance(0.7) { 0 } else { rng.below(80) }
+  unit = (1.0 + rng.float()).ldexp(56 - bits - spare_bits) / F64(factor)
+  flows = to_nanowatts(exact.map(flow => Wide.product(flow, factor)), Unit.of(unit))
   expect flows.size == exact.size and flows.sum() == 0
   for at, flow in flows {
-    error = whole(1.0).mul_int(flow).sub(whole(unit).mul(Integer.from_i128(exact[at])))
+    units = Integer.from_i128(exact[at]).mul_int(factor)
+    error = whole(1.0).mul_int(flow).sub(whole(unit).mul(units))
     expect error.abs().compare(whole(1.0)) <= 0
     expect flow == 0 or i128(flow).sign() == exact[at].sign()
   }

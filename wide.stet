@@ -6,6 +6,8 @@ const word = i128(1) << 64
 
 pub spec fn Wide.value(self) -> Int { @high * word + @low }
 
+pub spec fn values(numbers: [Wide]) -> [Int] { numbers.map(number => number.value()) }
+
 pub spec fn fits(value: Int) -> Bool { value.abs() <= 1 << 190 }
 
 pub inline fn Wide.of(number: i128) -> Wide {

@@ -1,27 +1,27 @@
 part of thermal
 
-proof fn runs_fit(exact: [i128]) {
-  require size_of(exact) <= i128.max_value(), exact.size <= Size.max_items()
+proof fn runs_fit(exact: [Wide]) {
+  require wide.fits(size_of(values(exact))), exact.size <= Size.max_items()
 
-  claim are_in_range(0, exact)
+  claim are_in_range(0, values(exact))
   claim every number in 0..exact.size.ceil_div(chunk_size) {
-    are_in_range(0, chunk_of(exact, number))
-      and are_in_range(exact[..number * chunk_size].sum(), chunk_of(exact, number))
+    are_in_range(0, values(chunk_of(exact, number)))
+      and are_in_range(values(exact)[..number * chunk_size].sum(), values(chunk_of(exact, number)))
   } by {
-    chunk_fits(exact, number * chunk_size, min((number + 1) * chunk_size, exact.size))
+    chunk_fits(values(exact), number * chunk_size, min((number + 1) * chunk_size, exact.size))
   }
 
-  chunk_fits(exact, 0, exact.size)
+  chunk_fits(values(exact), 0, exact.size)
 }
 
 proof fn chunk_fits(exact: [Int], start: Int, end: Int) {
-  require size_of(exact) <= i128.max_value(), 0 <= start <= end <= exact.size
+  require wide.fits(size_of(exact)), 0 <= start <= end <= exact.size
 
   claim are_in_range(0, exact[start..end]) and are_in_range(exact[..start].sum(), exact[start..end])
 
   prove every at in 0..end - start + 1 {
-    exact[start..end][..at].sum().abs() <= i128.max_value()
-      and (exact[..start].sum() + exact[start..end][..at].sum()).abs() <= i128.max_value()
+    wide.fits(exact[start..end][..at].sum())
+      and wide.fits(exact[..start].sum() + exact[start..end][..at].sum())
   } by {
     run_is_less(exact, start, start + at)
     run_is_less(exact, 0, start + at)
