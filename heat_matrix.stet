@@ -20,7 +20,7 @@ import ./product { Plan }
 import ./sheet { BadEntry, Sheet, Source, Truth, truth_of }
 import ./slots
 import ./sums { Sums, agree_wide }
-import ./thermal { Scale }
+import ./thermal { LongLevel, Scale, max_long_level }
 import ./wide { Wide }
 
 part proofs/heat_matrix, proofs/flows
@@ -437,7 +437,7 @@ pub fn Operator.net_flows(self, kelvins: [F64]) -> List<Int> fails FlowError {
   scale = Scale.of(kelvins) else return List.filled(kelvins.size, 0)
 
   levels = scale.levels(kelvins)
-  exact = @exact_flows(levels)
+  exact = @exact_flows(levels, scale.top)
   proof flows_balance(self, levels)
   proof flows_are_bounded(self, levels)
   proof alike_is_still(self, kelvins, levels)
@@ -445,13 +445,13 @@ pub fn Operator.net_flows(self, kelvins: [F64]) -> List<Int> fails FlowError {
 }
 
 // What each surface gains through the packed table, in quanta times levels.
-spec fn Operator.gains(self, levels: [Level]) -> [Int] {
+spec fn Operator.gains(self, levels: [Int]) -> [Int] {
   claim result.size == levels.size
 
   range_list(0, levels.size).map(a => @gain(a, levels))
 }
 
-spec fn Operator.gain(self, a: Int, levels: [Level]) -> Int {
+spec fn Operator.gain(self, a: Int, levels: [Int]) -> Int {
   opaque
 
   require 0 <= a < levels.size
@@ -465,8 +465,8 @@ spec fn Operator.sees_only_its_like(self, a: Int, kelvins: [F64]) -> Bool {
     and every b, kelvin in kelvins { @quanta(a, b) == 0 or identical(kelvin, kelvins[a]) }
 }
 
-fn Operator.exact_flows(self, levels: [Level]) -> List<Wide> {
-  proved require levels.size == @slots.size
+fn Operator.exact_flows(self, levels: [LongLevel], top: LongLevel) -> List<Wide> {
+  proved require levels.size == @slots.size, levels.all(level => level <= top)
 
   claim wide.values(result) == @gains(levels)
 
@@ -478,9 +478,36 @@ fn Operator.exact_flows(self, levels: [Level]) -> List<Wide> {
     heat_runs_downhill(self, a, levels)
   }
 
-  received = receive(@table, @plan, @slots, levels)
-  flows =
-    parallel.filled_by(@slots.size, surface => Wide.of(@exact_flow(surface, received, levels)))
+  if top <= max_level { @flows_in_one_product(levels) } else { @flows_in_two_products(levels) }
+}
+
+fn Operator.flows_in_one_product(self, levels: [LongLevel]) -> List<Wide> {
+  proved require levels.size == @slots.size, levels.all(level => level <= max_level)
+
+  claim wide.values(result) == @gains(levels)
+
+  short = levels.map(level => Level(level))
+  received = receive(@table, @plan, @slots, short)
+  flows = parallel.filled_by(@slots.size, surface => Wide.of(@exact_flow(surface, received, short)))
+  prove every surface in 0..levels.size { flows[surface].value() == @gain(surface, levels) }
+  flows
+}
+
+// Multiplies by the high and the low half of each level, and joins the two flows without rounding.
+fn Operator.flows_in_two_products(self, levels: [LongLevel]) -> List<Wide> {
+  proved require levels.size == @slots.size
+
+  claim wide.values(result) == @gains(levels)
+
+  highs = levels.map(level => Level(level / max_level))
+  lows = levels.map(level => Level(level % max_level))
+  from_highs = receive(@table, @plan, @slots, highs)
+  from_lows = receive(@table, @plan, @slots, lows)
+  flows = parallel.filled_by(@slots.size, surface => {
+    high = Wide.product(@exact_flow(surface, from_highs, highs), max_level)
+    high.plus(Wide.of(@exact_flow(surface, from_lows, lows)))
+  })
+
   prove every surface in 0..levels.size { flows[surface].value() == @gain(surface, levels) }
   flows
 }

@@ -2,7 +2,7 @@
 // levels, and exact flows to nanowatts.
 
 import parallel
-import ./digits { Level, max_level }
+import ./digits { max_level }
 import ./format
 import ./wide { Wide, values }
 
@@ -51,8 +51,19 @@ pub spec fn are_equal(kelvins: [F64]) -> Bool {
   every kelvin in kelvins { kelvin == kelvins[0] }
 }
 
-// Spreads the levels evenly over the fourth powers from the coldest surface to the hottest.
-pub type Scale { coldest: F64, spread: F64 }
+// A long level has twice the bits that one product with the table takes. From 0 to 10,000 K, these
+// are 0.49 nW apart for each square meter.
+pub const max_long_level = max_level * max_level
+pub type LongLevel = Int where 0 <= it <= max_long_level
+
+// A pair's flow may be off by a millionth of what the warmer one emits. `max_level` levels are
+// enough for that if the hottest surface has at most this many times its temperature, since 5.5^4 /
+// 2^30 is 0.85 millionths.
+const max_short_ratio = 5.5
+
+// Spreads the levels evenly over the fourth powers, from 0 for the coldest surface to `top` for the
+// hottest.
+pub type Scale { coldest: F64, spread: F64, pub readonly top: LongLevel }
 
 // Returns none if no two temperatures differ.
 pub fn Scale.of(kelvins: [F64]) -> Scale? fails FlowError {
@@ -74,25 +85,36 @@ pub fn Scale.of(kelvins: [F64]) -> Scale? fails FlowError {
     if kelvin > hottest { hottest = kelvin }
   }
 
-  if hottest > coldest { Scale { coldest, spread: rise(coldest, hottest) } } else { none }
+  if not (hottest > coldest) { return none }
+  Scale { coldest, spread: rise(coldest, hottest), top: top_level(kelvins, coldest, hottest) }
+}
+
+// Long levels take twice the time, so they're only used where they're needed. The coldest surfaces
+// don't count, since they're never the warmer of a pair.
+simd fn top_level(kelvins: [F64], coldest: F64, hottest: F64) -> LongLevel {
+  // `count` is vector code, where `any` would go one at a time.
+  too_cold = kelvins.count(kelvin => coldest < kelvin and max_short_ratio * kelvin < hottest)
+  if too_cold == 0 { max_level } else { max_long_level }
 }
 
 // The scale was made from these temperatures, so each share is from 0 to 1, and nothing is clamped.
 // The exception is a spread too small for an F64, which puts every surface at level 0.
-pub simd fn Scale.levels(self, kelvins: [F64]) -> List<Level> {
+pub simd fn Scale.levels(self, kelvins: [F64]) -> List<LongLevel> {
   claim result.size == kelvins.size and every at, kelvin in kelvins { result[at] == @level(kelvin) }
 
   kelvins.map(kelvin => @level(kelvin))
 }
 
-pub inline fn Scale.level(self, kelvin: F64) -> Level {
+pub inline fn Scale.level(self, kelvin: F64) -> LongLevel {
+  claim result <= @top
+
   share = rise(@coldest, kelvin) / @spread
-  Level((share * F64(max_level)).round_half_even().to_int_clamped(0, max_level))
+  (share * F64(@top)).round_half_even().to_int_clamped(0, @top)
 }
 
 // The flow through one quantum of exchange, between surfaces that are one level apart.
 pub fn Scale.unit(self) -> Unit {
-  Unit.of(@spread / F64(max_level) * format.square_meters(1) * stefan_boltzmann)
+  Unit.of(@spread / F64(@top) * format.square_meters(1) * stefan_boltzmann)
 }
 
 // What an exact flow counts in, which is `halves / 2^shift` half nanowatts. It's kept as whole

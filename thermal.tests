@@ -7,6 +7,21 @@ test "levels run from the coldest to the hottest, by fourth powers" {
   expect scale.levels([0.0, 100.0, 200.0]) == [0, 1 << 26, 1 << 30]
 }
 
+test "an ordinary model takes one product, even with space as a surface" {
+  space = List.filled(each(0, 1, 3), each(0.0, 2.7))
+  (coldest, at) = (each(0.7, 60.1, 1e70), each(0, 1, 3))
+  kelvins = [2.0 * coldest, coldest, 5.0 * coldest]
+  expect Scale.of(kelvins[..at] + space + kelvins[at..])?.top == max_level
+}
+
+test "levels are long once the hottest has over 5.5 times the second lowest temperature" {
+  expect Scale.of([2.7, 100.0, 550.0])?.top == max_level
+  expect Scale.of([2.7, 100.0, 550.001])?.top == max_long_level
+
+  scale = Scale.of([0.0, 1.0, 8192.0]) else panic("they differ")
+  expect scale.levels([0.0, 1.0, 3.0, 8192.0]) == [0, 256, 81 * 256, 1 << 60]
+}
+
 test "a level is the nearest to its fourth power, however close the temperatures are" (seed: u32) {
   var rng = random.new(seed)
   (base, width) = ((1.0 + rng.float()).ldexp(rng.between(-20, 40)), 16.0.ldexp(-rng.below(57)))
@@ -19,12 +34,15 @@ test "a level is the nearest to its fourth power, however close the temperatures
   for at, level in scale.levels(kelvins) {
     rise = exact_power(kelvins[at]).sub(exact_power(coldest))
     share = rise.divide_to_float(spread) else panic("it's from 0 to 1")
-    expect (F64(level) - share * F64(max_level)).abs() <= 0.50001
+
+    // A long level has more bits than the floats that it's found from.
+    ideal = share * F64(scale.top)
+    expect (F64(level) - ideal).abs() <= 0.5 + 2e-15 * ideal
   }
 
   // A unit is one level through one quantum, and stops at 2^62 nW, which is too much heat.
   powers = spread.divide_to_float(exact_power(1.0)) else panic("it's finite")
-  wanted = min((56.70374419 * powers).ldexp(-30 - 72), F64(1).ldexp(62))
+  wanted = min((56.70374419 * powers).ldexp(-72) / F64(scale.top), F64(1).ldexp(62))
   found = F64(scale.unit().halves).ldexp(-scale.unit().shift - 1)
   expect (found - wanted).abs() <= 1e-14 * wanted + F64(1).ldexp(-max_shift)
 }

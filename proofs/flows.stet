@@ -101,7 +101,7 @@ proof fn gain_is_seen_less_sent(operator: Operator, a: Int, levels: [Level]) {
 }
 
 // What one surface gains from another, the other loses.
-proof fn flows_balance(operator: Operator, levels: [Level]) {
+proof fn flows_balance(operator: Operator, levels: [LongLevel]) {
   claim operator.gains(levels).sum() == 0
 
   surfaces = range_list(0, levels.size)
@@ -135,7 +135,7 @@ proof fn flows_balance(operator: Operator, levels: [Level]) {
   prove operator.gains(levels).sum() == surfaces.sum(a => gain_or_zero(operator, a, levels))
 }
 
-spec fn flow(operator: Operator, a: Int, b: Int, levels: [Level]) -> Int {
+spec fn flow(operator: Operator, a: Int, b: Int, levels: [LongLevel]) -> Int {
   if 0 <= a < levels.size and 0 <= b < levels.size {
     operator.quanta(a, b) * (levels[b] - levels[a])
   } else {
@@ -143,11 +143,11 @@ spec fn flow(operator: Operator, a: Int, b: Int, levels: [Level]) -> Int {
   }
 }
 
-spec fn gain_or_zero(operator: Operator, a: Int, levels: [Level]) -> Int {
+spec fn gain_or_zero(operator: Operator, a: Int, levels: [LongLevel]) -> Int {
   if 0 <= a < levels.size { operator.gain(a, levels) } else { 0 }
 }
 
-proof fn alike_is_still(operator: Operator, kelvins: [F64], levels: [Level]) {
+proof fn alike_is_still(operator: Operator, kelvins: [F64], levels: [LongLevel]) {
   require levels.size == kelvins.size
   require every a in 0..levels.size {
     every b in 0..levels.size {
@@ -164,7 +164,7 @@ proof fn alike_is_still(operator: Operator, kelvins: [F64], levels: [Level]) {
   }
 }
 
-proof fn heat_runs_downhill(operator: Operator, a: Int, levels: [Level]) {
+proof fn heat_runs_downhill(operator: Operator, a: Int, levels: [LongLevel]) {
   require 0 <= a < levels.size
 
   claim if levels.all(level => level <= levels[a]) { operator.gain(a, levels) <= 0 }
@@ -174,18 +174,30 @@ proof fn heat_runs_downhill(operator: Operator, a: Int, levels: [Level]) {
   }
 }
 
-proof fn flows_are_bounded(operator: Operator, levels: [Level]) {
+proof fn flows_are_bounded(operator: Operator, levels: [LongLevel]) {
   require levels.size == operator.slots.size
 
-  claim thermal.size_of(operator.gains(levels)) <= max_level * max_total
+  claim thermal.size_of(operator.gains(levels)) <= max_long_level * max_total
 
   gains = operator.gains(levels)
-  prove every a in 0..levels.size { gains[a].abs() <= max_level * operator.totals[a] } by {
-    gain_is_seen_less_sent(operator, a, levels)
-    seen_is_bounded(operator.table, operator.slots[a], operator.slots, levels, levels.size)
+  prove every a in 0..levels.size { gains[a].abs() <= max_long_level * operator.totals[a] } by {
+    gain_is_bounded(operator, a, levels)
   }
 
   prove every count in 0..levels.size + 1 {
-    thermal.size_of(gains[..count]) <= max_level * operator.totals[..count].sum()
+    thermal.size_of(gains[..count]) <= max_long_level * operator.totals[..count].sum()
+  }
+}
+
+proof fn gain_is_bounded(operator: Operator, a: Int, levels: [LongLevel]) {
+  spec (table, homes) = (operator.table, operator.slots)
+
+  require 0 <= a < levels.size == homes.size
+
+  claim operator.gain(a, levels).abs() <= max_long_level * operator.totals[a]
+
+  prove every count in 0..levels.size + 1 {
+    range_list(0, count).sum(b => operator.quanta(a, b) * (levels[b] - levels[a])).abs()
+      <= max_long_level * seen_before(table, homes[a], homes, ones(homes.size), count)
   }
 }
