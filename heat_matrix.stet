@@ -436,8 +436,8 @@ pub fn Operator.net_flows(self, kelvins: [F64]) -> List<Int> fails FlowError {
   if kelvins.size != @slots.size { fail :wrong_count(kelvins.size, @slots.size) }
   scale = Scale.of(kelvins) else return List.filled(kelvins.size, 0)
 
-  levels = scale.levels(kelvins)
-  exact = @exact_flows(levels, scale.top)
+  spec levels = scale.levels(kelvins)
+  exact = @exact_flows(scale, kelvins)
   proof flows_balance(self, levels)
   proof flows_are_bounded(self, levels)
   proof alike_is_still(self, kelvins, levels)
@@ -465,8 +465,10 @@ spec fn Operator.sees_only_its_like(self, a: Int, kelvins: [F64]) -> Bool {
     and every b, kelvin in kelvins { @quanta(a, b) == 0 or identical(kelvin, kelvins[a]) }
 }
 
-fn Operator.exact_flows(self, levels: [LongLevel], top: LongLevel) -> List<Wide> {
-  proved require levels.size == @slots.size, levels.all(level => level <= top)
+fn Operator.exact_flows(self, scale: Scale, kelvins: [F64]) -> List<Wide> {
+  spec levels = scale.levels(kelvins)
+
+  proved require kelvins.size == @slots.size
 
   claim wide.values(result) == @gains(levels)
 
@@ -478,17 +480,18 @@ fn Operator.exact_flows(self, levels: [LongLevel], top: LongLevel) -> List<Wide>
     heat_runs_downhill(self, a, levels)
   }
 
-  if top <= max_level { @flows_in_one_product(levels) } else { @flows_in_two_products(levels) }
+  if scale.short_levels(kelvins) is some(short) { return @flows_in_one_product(short) }
+  @flows_in_two_products(scale.levels(kelvins))
 }
 
-fn Operator.flows_in_one_product(self, levels: [LongLevel]) -> List<Wide> {
-  proved require levels.size == @slots.size, levels.all(level => level <= max_level)
+fn Operator.flows_in_one_product(self, levels: [Level]) -> List<Wide> {
+  proved require levels.size == @slots.size
 
   claim wide.values(result) == @gains(levels)
 
-  short = levels.map(level => Level(level))
-  received = receive(@table, @plan, @slots, short)
-  flows = parallel.filled_by(@slots.size, surface => Wide.of(@exact_flow(surface, received, short)))
+  received = receive(@table, @plan, @slots, levels)
+  flows =
+    parallel.filled_by(@slots.size, surface => Wide.of(@exact_flow(surface, received, levels)))
   prove every surface in 0..levels.size { flows[surface].value() == @gain(surface, levels) }
   flows
 }

@@ -2,7 +2,7 @@
 // levels, and exact flows to nanowatts.
 
 import parallel
-import ./digits { max_level }
+import ./digits { Level, max_level }
 import ./format
 import ./wide { Wide, values }
 
@@ -63,7 +63,7 @@ const max_short_ratio = 5.5
 
 // Spreads the levels evenly over the fourth powers, from 0 for the coldest surface to `top` for the
 // hottest.
-pub type Scale { coldest: F64, spread: F64, pub readonly top: LongLevel }
+pub type Scale { coldest: F64, spread: F64, top: LongLevel }
 
 // Returns none if no two temperatures differ.
 pub fn Scale.of(kelvins: [F64]) -> Scale? fails FlowError {
@@ -103,6 +103,14 @@ pub simd fn Scale.levels(self, kelvins: [F64]) -> List<LongLevel> {
   claim result.size == kelvins.size and every at, kelvin in kelvins { result[at] == @level(kelvin) }
 
   kelvins.map(kelvin => @level(kelvin))
+}
+
+// The same levels, ready for a product, if one is enough.
+pub simd fn Scale.short_levels(self, kelvins: [F64]) -> List<Level>? {
+  claim if result is some(levels) { levels == @levels(kelvins) }
+
+  if @top > max_level { return none }
+  kelvins.map(kelvin => Level(@level(kelvin)))
 }
 
 pub inline fn Scale.level(self, kelvin: F64) -> LongLevel {
@@ -276,6 +284,6 @@ fn nearest_nanowatt(amount: Wide, unit: Unit) -> Int? {
 
   halves = try amount.abs().scaled(unit.halves, unit.shift)
   if halves > 2 * max_nanowatts { return none }
-  size = Int((halves + 1) / 2)
+  size = (Int(halves) + 1) >> 1
   if amount.is_negative() { -size } else { size }
 }

@@ -11,7 +11,8 @@ test "an ordinary model takes one product, even with space as a surface" {
   space = List.filled(each(0, 1, 3), each(0.0, 2.7))
   (coldest, at) = (each(0.7, 60.1, 1e70), each(0, 1, 3))
   kelvins = [2.0 * coldest, coldest, 5.0 * coldest]
-  expect Scale.of(kelvins[..at] + space + kelvins[at..])?.top == max_level
+  scale = Scale.of(kelvins[..at] + space + kelvins[at..]) else panic("they differ")
+  expect scale.top == max_level and scale.short_levels(kelvins) is not none
 }
 
 test "levels are long once the hottest has over 5.5 times the second lowest temperature" {
