@@ -511,7 +511,10 @@ fn Operator.flows_in_two_products(self, levels: [LongLevel]) -> List<Wide> {
     high.plus(Wide.of(@exact_flow(surface, from_lows, lows)))
   })
 
-  prove every surface in 0..levels.size { flows[surface].value() == @gain(surface, levels) }
+  prove every surface in 0..levels.size { flows[surface].value() == @gain(surface, levels) } by {
+    halves_make_gain(self, surface, levels, highs, lows)
+  }
+
   flows
 }
 

@@ -100,6 +100,19 @@ proof fn gain_is_seen_less_sent(operator: Operator, a: Int, levels: [Level]) {
   }
 }
 
+proof fn halves_make_gain(operator: Operator, a: Int, levels: [Int], highs: [Int], lows: [Int]) {
+  require 0 <= a < levels.size, levels.size == highs.size == lows.size
+  require every b, level in levels { level == highs[b] * max_level + lows[b] }
+
+  claim operator.gain(a, levels) == operator.gain(a, highs) * max_level + operator.gain(a, lows)
+
+  prove every count in 0..levels.size + 1 {
+    range_list(0, count).sum(b => operator.quanta(a, b) * (levels[b] - levels[a]))
+      == range_list(0, count).sum(b => operator.quanta(a, b) * (highs[b] - highs[a])) * max_level
+        + range_list(0, count).sum(b => operator.quanta(a, b) * (lows[b] - lows[a]))
+  }
+}
+
 // What one surface gains from another, the other loses.
 proof fn flows_balance(operator: Operator, levels: [LongLevel]) {
   claim operator.gains(levels).sum() == 0
@@ -177,7 +190,7 @@ proof fn heat_runs_downhill(operator: Operator, a: Int, levels: [LongLevel]) {
 proof fn flows_are_bounded(operator: Operator, levels: [LongLevel]) {
   require levels.size == operator.slots.size
 
-  claim thermal.size_of(operator.gains(levels)) <= max_long_level * max_total
+  claim 0 <= thermal.size_of(operator.gains(levels)) <= max_long_level * max_total
 
   gains = operator.gains(levels)
   prove every a in 0..levels.size { gains[a].abs() <= max_long_level * operator.totals[a] } by {
@@ -185,7 +198,7 @@ proof fn flows_are_bounded(operator: Operator, levels: [LongLevel]) {
   }
 
   prove every count in 0..levels.size + 1 {
-    thermal.size_of(gains[..count]) <= max_long_level * operator.totals[..count].sum()
+    0 <= thermal.size_of(gains[..count]) <= max_long_level * operator.totals[..count].sum()
   }
 }
 
