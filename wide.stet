@@ -77,9 +77,5 @@ proof fn shifts_in_turn(number: Int, first: Int, shift: Int) {
 
   claim shift < first or number >> shift == number >> first >> (shift - first)
 
-  if shift >= first {
-    (a, b) = (1 << first, 1 << (shift - first))
-    shift_of_sum(first, shift - first)
-    division_is_unique(number, a * b, number / a / b, number / a % b * a + number % a)
-  }
+  if shift >= first { shift_of_sum(first, shift - first) }
 }
