@@ -264,6 +264,8 @@ fn steps(start: Wide, exact: [Wide], unit: Unit) -> List<Int>? {
   for at, flow in exact {
     invariant total.value() == start.value() + values(exact)[..at].sum()
     invariant before == rounded(total.value(), unit)
+
+    // The flows so far are the steps of the rounded total.
     invariant are_steps(flows, start.value(), values(exact)[..at], unit)
 
     total = total.plus(flow)
