@@ -35,25 +35,30 @@ fn main() -> u8 {
   ratio = 8.0 * F64(surfaces.size * surfaces.size) / F64(bytes.total_bytes())
   Console.print("{bytes}\nthat's {ratio.to_fixed(1)} times smaller than the full table")
 
-  kelvins =
+  ordinary =
     List.filled_by(surfaces.size, at => surfaces[at].part.kelvin + 10.0 * surfaces[at].center[2])
-  var flows = List<Int>(), times = List<Duration>()
-  for _ in 0..21 {
-    before = Clock.monotonic()
-    flows = operator.net_flows(kelvins)
-    times.push(Clock.monotonic() - before)
-  }
 
-  Console.print("net flows take {times.sorted()[10]}, and sum to {flows.sum()} nW")
+  // A cold stage makes `net_flows` take a second product.
+  cooled = List.filled_by(surfaces.size, at => if at < 2 { 4.0 + F64(at) } else { ordinary[at] })
+  var worst = 0.0, is_balanced = true
+  for (name, kelvins) in [("net flows", ordinary), ("with a cold stage they", cooled)] {
+    var flows = List<Int>(), times = List<Duration>()
+    for _ in 0..21 {
+      before = Clock.monotonic()
+      flows = operator.net_flows(kelvins)
+      times.push(Clock.monotonic() - before)
+    }
 
-  var worst = 0.0
-  for a in 0..surfaces.size by surfaces.size.ceil_div(20) {
-    worst =
-      max(worst, share_of_allowance(operator, surfaces, has_tank, allowed, kelvins, a, flows[a]))
+    Console.print("{name} take {times.sorted()[10]}, and sum to {flows.sum()} nW")
+    if flows.sum() != 0 { is_balanced = false }
+    for a in 0..surfaces.size by surfaces.size.ceil_div(20) {
+      worst =
+        max(worst, share_of_allowance(operator, surfaces, has_tank, allowed, kelvins, a, flows[a]))
+    }
   }
 
   Console.print("the worst sampled error is {worst.to_fixed(3)} of what's allowed")
-  if worst <= 1.0 and flows.sum() == 0 { 0 } else { 1 }
+  if worst <= 1.0 and is_balanced { 0 } else { 1 }
 }
 
 // Returns the largest error in one surface's exchanges and its flow, as a share of its limit.

@@ -19,8 +19,9 @@ fn main() {
       }
     }
 
-    for round in 1..=5 {
-      kelvins = List.filled_by(surfaces.size, at => 100.0 + F64(at * at * round % 3001) / 10.0)
+    for round in 1..=6 {
+      coldest = if round < 6 { 100.0 } else { 2.7 }  // The last round takes two products.
+      kelvins = List.filled_by(surfaces.size, at => coldest + F64(at * at * round % 3001) / 10.0)
       for flow in operator.net_flows(kelvins) { flows = mixed(flows, u64.wrap(flow)) }
     }
 
