@@ -12,20 +12,12 @@ SPEC.md is a short brief, so these were decided here.
   number first, so the other half is never seen. Averaging the halves is left to the caller.
 - **May a faster version round an exchange differently?** Yes, since only the allowance is promised.
   So flows can differ between versions, within the limit that follows from it.
-- **Is a table valid if only its rounding takes it past 10 km² in all?** It's taken not to be, since
-  the limit is on the packed exchanges. So one that's within its allowance of the limit may be
-  refused with `too_much_exchange`, as 9,999,000 m² is at 1%, and one that's as far over it may be
-  packed. Accepting them all would take wider sums, or a lower limit.
-- **Are 2³⁰ levels of temperature enough?** They're taken to be, though one hot surface then coarsens
-  every flow, with no warning. A square meter between 4 K and 20 K carries 9 mW. With an unseen
-  surface at 1,500 K that's 0.35% off, whatever the allowance, and with one at 5,772 K it's zero. A
-  second product, for 30 more bits, would cure that, and would about double the time of `net_flows`.
 - **Should an operator be saved to a file?** The brief doesn't ask for it, so it lives in memory.
 
 ## Rules that must always hold
 1. The exchange between two surfaces is exactly the same in both directions.
 2. No heat is made or lost: the net flows sum to exactly zero.
-3. Equal temperatures produce no flow.
+3. Equal temperatures produce no flow, and a surface that sees only its own temperature has none.
 4. Every packed exchange is within my allowance. A block that fails its check is split or stored
    more precisely.
 5. Heat never runs from cold to hot: no packed exchange is negative, so the hottest surface never
@@ -33,6 +25,8 @@ SPEC.md is a short brief, so these were decided here.
 6. The flows are those of the packed table, and the whole table is never held in memory.
 7. The breakdown accounts for every byte of data that the operator keeps.
 8. A valid table with a valid allowance is always packed, and never causes a panic.
+9. Every flow is within README.md's margin of the packed table's exact flow, however cold its surface
+   is beside the hottest.
 
 ## Other rules
 - A zero in the table stays exactly zero, whatever the allowance, so surfaces that can't see each
@@ -41,6 +35,9 @@ SPEC.md is a short brief, so these were decided here.
   dropped.
 - An operator doesn't depend on the number of cores, and nor do its flows.
 - Renumbering the surfaces can change the rounding, within the allowance.
+- The limit of 10 km² is on the packed table. So one that's within its allowance of the limit may be
+  refused with `too_much_exchange`, as 9,999,000 m² is at 1%, and one that's as far over it may be
+  packed.
 - Past 4.6 GW in all, whether flows are refused with `too_much_heat` depends on how the surfaces are
   numbered. Any that are returned are as accurate as ever.
 - If several exchanges are bad, the error names one of them, which may not be the lowest pair.

@@ -2,7 +2,7 @@
 
 A Stet package that compresses a table of radiant heat exchange, and calculates net heat flows
 directly from the packed form. A satellite of 100,000 surfaces has a table of 81 GB. Within 1%, it
-packs into 93 to 260 MB, and a set of flows takes 9 to 17 ms.
+packs into 93 to 260 MB, and a set of flows takes 9 to 17 ms, or twice that with a cold stage.
 
 ## Using it
 Add it to your project with `stet add PATH_TO_THIS_FOLDER thermal/heat_matrix`.
@@ -44,12 +44,24 @@ surfaces, of that pair's allowance times `σ × |Tb⁴ − Ta⁴|`, plus the rou
 **Making it fast.** Most of `compress`'s time is spent in `exchange`, so keep that short. It does
 best as plain arithmetic on two items of a list, which the compiler can turn into vector code.
 
-**Rounding and limits.** `net_flows` rounds the fourth powers to 2³⁰ levels between the coldest
-surface and the hottest. From 0 to 400 K, a level is 1.4 µW for each m² of exchange. Any flow can be
-off by that much, whatever the allowance, and even if its surface can't see the hottest. With the Sun
-as a surface it's 60 mW, and 4 K can't be told from 20 K, so add sunlight separately. Each flow is
-then rounded to within a nanowatt. The packed exchanges can add up to 10 km², and the surfaces that
-gain heat can gain 4.6 GW in all. `compress` takes up to 2²⁸ surfaces, and panics if it's given more.
+**Rounding.** Take a surface's exact flow through the packed table, with σ as 56.70374419 nW for each
+m² and K⁴. The flow that you get is within 1 nW of that, plus a margin for each other surface:
+
+    exchange(a, b) × (1 nW/m² + σT⁴ / 1,000,000), where T is the warmer of a and b
+
+No third surface comes into it, so a cold stage can share a model with the Sun. The one exception is
+a model whose hottest surface, at H, is above 10,000 K. There the 1 nW/m² is multiplied by
+(H / 10,000 K)⁴.
+
+The margin for each m² is also never more than about 2⁻³⁰ of the difference in σT⁴ between the
+hottest surface and the coldest. So a model of nearly equal temperatures gets much closer flows.
+
+**What that costs.** Leave aside the lowest temperature, such as that of space. If the hottest surface
+has at most 5.5 times the lowest that's left, `net_flows` multiplies by the table once. Otherwise it
+does so twice, and takes about twice as long.
+
+**Limits.** The packed exchanges can add up to 10 km², and the surfaces that gain heat can gain 4.6 GW
+in all. `compress` takes up to 2²⁸ surfaces, and panics if it's given more.
 
 ## The demo
 demo/main.stet packs the inside of a satellite, which is a box around a fuel tank, and prints where
@@ -74,7 +86,8 @@ halves. The edges of a tank's shadows aren't smooth, so they take most of the sp
 | 200,686 | empty | 1% | 322 GB | 245 MB | 329 MB | 24 s | 23 ms |
 
 `compress` checks every entry, so its time grows with the square of the number of surfaces. With
-AVX-512 turned off, `net_flows` takes about half as long again.
+AVX-512 turned off, `net_flows` takes about half as long again. Its times here are for one product,
+and the benchmark also times a model that needs two.
 
 ## How it works
 1. Surfaces are sorted by the flat panel that they lie on (panels.stet), and then by position, into
@@ -91,9 +104,12 @@ AVX-512 turned off, `net_flows` takes about half as long again.
 6. The finished tile is unpacked again (unpacking.stet), and every entry is checked against the true
    one (audit.stet). If any misses, the tile is stored again in whole quanta of 2⁻⁷² m², which is
    finer than any allowance and takes up to 12 bytes an entry. No table is known to need that.
-7. The product with the packed table is exact integer arithmetic. It's shared among the cores
+7. `net_flows` rounds the temperatures' fourth powers to 2³⁰ levels between the coldest and the
+   hottest, or to 2⁶⁰ if they're far apart (thermal.stet). A product takes 30 bits of each level.
+8. The product with the packed table is exact integer arithmetic. It's shared among the cores
    (product.stet), and done a layer of a tile at a time (passes.stet), with dot products of bytes
-   (kernels.stet). Its running total is rounded, so that no heat is made or lost (thermal.stet).
+   (kernels.stet). If there are two products, they're joined exactly, in 192 bits (wide.stet).
+9. The flows' running total is rounded, so that no heat is made or lost (thermal.stet).
 
 ## What's proved, and what isn't
 The claims are on `compress`, `exchange` and `net_flows` in heat_matrix.stet, and the longer steps are
@@ -104,19 +120,20 @@ in proofs/.
 - Every surface has exactly one place in the packed table.
 - Equal temperatures, from 0 to 10⁷⁷ K, are accepted and produce no flow.
 
-**Proved,** whenever `net_flows` returns flows:
+**Proved,** whenever `net_flows` returns flows, at any spread of temperatures:
 - There's one for each surface, and they sum to exactly zero. No check at run time is behind that.
 - They're the flows of the very table that `exchange` reports. Before it's rounded to nanowatts, each
   is exactly the sum of its surface's exchanges times the differences in level, with each exchange as
   the whole number that `exchange` turns into an F64. That covers the kernels, the sums that wrap,
-  and the sharing of tiles among cores.
+  the sharing of tiles among cores, and the joining of two products.
 - A surface that sees only surfaces at its own temperature has a flow of exactly zero.
 - Rounding moves each flow by at most a nanowatt, and never turns a gain into a loss or the reverse.
 - The coldest surface never loses heat, and a surface at the highest level never gains any.
 - No temperature was negative, above 10⁷⁷ K or not a number.
 
 These stop at the floats. That each temperature gets the nearest level, so that the hottest is at the
-highest, and that a level is worth the right number of nanowatts, is only tested.
+highest, that a level is worth the right number of nanowatts, and that there are enough levels, is
+only tested. With 2⁶⁰ levels, "nearest" is to about 15 digits.
 
 **Checked on every call, by a check that's proved:**
 - Every exchange is within the allowance, none is negative, and a zero stays exactly zero.
@@ -146,8 +163,9 @@ minutes the first time. slow/importer.sh tests that.
   on the satellite, and on smooth, noisy, shadowed, two-sided and spiked tables, with peaks that are
   close to the absolute allowance or to a power of two.
 - That unequal temperatures are accepted, that a bad table is refused, and what the errors say.
-- That the hottest surface never gains heat, and that the flows are near those of a plain sum in
-  floats.
+- That every flow is within its margin, and that the hottest surface never gains heat. That's tested
+  against exact sums in big integers, on drawn temperatures up to a million times apart.
+- That an ordinary model takes only one product.
 - That each pair is asked for exactly once, with the lower number first.
 - That an operator and its flows are the same on 1, 2, 3, 4 and 16 cores (test/cores.sh).
 - The breakdown, which leaves out the Operator's own record and the allocator's overhead.
