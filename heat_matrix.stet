@@ -506,16 +506,22 @@ fn Operator.flows_in_two_products(self, levels: [LongLevel]) -> List<Wide> {
   lows = levels.map(level => Level(level % max_level))
   from_highs = receive(@table, @plan, @slots, highs)
   from_lows = receive(@table, @plan, @slots, lows)
-  flows = parallel.filled_by(@slots.size, surface => {
-    high = Wide.product(@exact_flow(surface, from_highs, highs), max_level)
-    high.plus(Wide.of(@exact_flow(surface, from_lows, lows)))
-  })
+  flows = parallel.filled_by(
+    @slots.size,
+    surface => joined(
+      @exact_flow(surface, from_highs, highs),
+      @exact_flow(surface, from_lows, lows),
+    ),
+  )
 
-  prove every surface in 0..levels.size { flows[surface].value() == @gain(surface, levels) } by {
-    halves_make_gain(self, surface, levels, highs, lows)
-  }
-
+  proof halves_make_gains(self, flows, levels, highs, lows)
   flows
+}
+
+inline fn joined(high: i128, low: i128) -> Wide {
+  claim result.value() == high * max_level + low
+
+  Wide.product(high, max_level).plus(Wide.of(low))
 }
 
 inline fn Operator.exact_flow(self, surface: Size, received: [Sums], levels: [Level]) -> i128 {

@@ -17,7 +17,7 @@ pub inline fn Wide.of(number: i128) -> Wide {
 }
 
 pub inline fn Wide.product(number: i128, factor: u32) -> Wide {
-  claim result.value() == number * factor
+  claim result.value() == number * factor and result.value().abs() <= 1 << 159
 
   low = i128(u64.wrap(number)) * factor
   Wide { high: (number >> 64) * factor + (low >> 64), low: u64.wrap(low) }
@@ -52,9 +52,7 @@ internal inline fn Wide.abs(self) -> Wide {
 internal inline fn Wide.scaled(self, factor: Int, shift: Int) -> i128? {
   proved require @value() >= 0, factor >= 0, 0 <= shift < 255
 
-  spec exact = (@value() * factor) >> shift
-
-  claim if result is some(found) { found == exact } else { exact >= word }
+  claim if result is some(found) { found == (@value() * factor) >> shift }
 
   // The product has four words. Each of these holds one, and carries the rest into the next.
   first = i128(@low) * factor

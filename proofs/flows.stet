@@ -100,6 +100,26 @@ proof fn gain_is_seen_less_sent(operator: Operator, a: Int, levels: [Level]) {
   }
 }
 
+proof fn halves_make_gains(
+  operator: Operator,
+  flows: [Wide],
+  levels: [Int],
+  highs: [Int],
+  lows: [Int],
+) {
+  require flows.size == levels.size == highs.size == lows.size
+  require every b, level in levels { level == highs[b] * max_level + lows[b] }
+  require every a in 0..levels.size {
+    flows[a].value() == operator.gain(a, highs) * max_level + operator.gain(a, lows)
+  }
+
+  claim wide.values(flows) == operator.gains(levels)
+
+  prove every a in 0..levels.size { wide.values(flows)[a] == operator.gains(levels)[a] } by {
+    halves_make_gain(operator, a, levels, highs, lows)
+  }
+}
+
 proof fn halves_make_gain(operator: Operator, a: Int, levels: [Int], highs: [Int], lows: [Int]) {
   require 0 <= a < levels.size, levels.size == highs.size == lows.size
   require every b, level in levels { level == highs[b] * max_level + lows[b] }
@@ -194,7 +214,7 @@ proof fn flows_are_bounded(operator: Operator, levels: [LongLevel]) {
 
   gains = operator.gains(levels)
   prove every a in 0..levels.size { gains[a].abs() <= max_long_level * operator.totals[a] } by {
-    gain_is_bounded(operator, a, levels)
+    gain_is_bounded(operator, a, levels, levels.size)
   }
 
   prove every count in 0..levels.size + 1 {
@@ -202,15 +222,25 @@ proof fn flows_are_bounded(operator: Operator, levels: [LongLevel]) {
   }
 }
 
-proof fn gain_is_bounded(operator: Operator, a: Int, levels: [LongLevel]) {
+proof fn gain_is_bounded(operator: Operator, a: Int, levels: [LongLevel], count: Int) {
   spec (table, homes) = (operator.table, operator.slots)
 
-  require 0 <= a < levels.size == homes.size
+  require 0 <= a < levels.size == homes.size, 0 <= count <= levels.size
+  decreases count
 
-  claim operator.gain(a, levels).abs() <= max_long_level * operator.totals[a]
+  claim range_list(0, count).sum(b => operator.quanta(a, b) * (levels[b] - levels[a])).abs()
+    <= max_long_level * seen_before(table, homes[a], homes, ones(homes.size), count)
 
-  prove every count in 0..levels.size + 1 {
-    range_list(0, count).sum(b => operator.quanta(a, b) * (levels[b] - levels[a])).abs()
-      <= max_long_level * seen_before(table, homes[a], homes, ones(homes.size), count)
+  if count > 0 {
+    gain_is_bounded(operator, a, levels, count - 1)
+    flow_is_bounded(operator.quanta(a, count - 1), levels[count - 1] - levels[a])
+    prove seen_before(table, homes[a], homes, ones(homes.size), count)
+      == seen_before(table, homes[a], homes, ones(homes.size), count - 1)
+        + operator.quanta(a, count - 1)
   }
+}
+
+proof fn flow_is_bounded(quanta: Int, difference: Int) {
+  require quanta >= 0, difference.abs() <= max_long_level
+  claim (quanta * difference).abs() <= max_long_level * quanta
 }
