@@ -163,6 +163,10 @@ internal fn to_nanowatts(exact: [Wide], unit: Unit) -> List<Int> fails FlowError
   proof runs_fit(exact)
   count = exact.size.ceil_div(chunk_size)
   sums = parallel.filled_by(count, number => sum_of(chunk_of(exact, number)))
+  prove every number in 0..count {
+    sums[number].value() == values(chunk_of(exact, number)).sum()
+  }
+
   var starts = List<Wide>(), total = Wide.of(0)
   for number, sum in sums {
     invariant starts.size == number
@@ -170,6 +174,7 @@ internal fn to_nanowatts(exact: [Wide], unit: Unit) -> List<Int> fails FlowError
     invariant every k, start in starts { start.value() == amounts[..k * chunk_size].sum() }
 
     starts.push(total)
+    proof chunk_adds_on(exact, number)
     total = total.plus(sum)
   }
 

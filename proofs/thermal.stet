@@ -14,6 +14,18 @@ proof fn runs_fit(exact: [Wide]) {
   chunk_fits(values(exact), 0, exact.size)
 }
 
+proof fn chunk_adds_on(exact: [Wide], number: Size) {
+  spec (start, end) = (number * chunk_size, min((number + 1) * chunk_size, exact.size))
+
+  require are_in_range(0, values(exact)), start < exact.size <= Size.max_items()
+
+  claim wide.fits(values(exact)[..end].sum())
+  claim values(exact)[..end].sum()
+    == values(exact)[..start].sum() + values(chunk_of(exact, number)).sum()
+
+  prove values(chunk_of(exact, number)) == values(exact)[start..end]
+}
+
 proof fn chunk_fits(exact: [Int], start: Int, end: Int) {
   require wide.fits(size_of(exact)), 0 <= start <= end <= exact.size
 
