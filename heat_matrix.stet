@@ -504,17 +504,20 @@ fn Operator.flows_in_two_products(self, levels: [LongLevel]) -> List<Wide> {
 
   highs = levels.map(level => Level(level / max_level))
   lows = levels.map(level => Level(level % max_level))
-  from_highs = receive(@table, @plan, @slots, highs)
-  from_lows = receive(@table, @plan, @slots, lows)
-  flows = parallel.filled_by(
-    @slots.size,
-    surface => joined(
-      @exact_flow(surface, from_highs, highs),
-      @exact_flow(surface, from_lows, lows),
-    ),
-  )
-
+  (from_highs, from_lows) = (@half_flows(highs), @half_flows(lows))
+  flows = List.filled_by(@slots.size, surface => joined(from_highs[surface], from_lows[surface]))
   proof halves_make_gains(self, flows, levels, highs, lows)
+  flows
+}
+
+fn Operator.half_flows(self, halves: [Level]) -> List<i128> {
+  proved require halves.size == @slots.size
+
+  claim result.size == halves.size and every a, flow in result { flow == @gain(a, halves) }
+
+  received = receive(@table, @plan, @slots, halves)
+  flows = parallel.filled_by(@slots.size, surface => @exact_flow(surface, received, halves))
+  prove every surface in 0..halves.size { flows[surface] == @gain(surface, halves) }
   flows
 }
 
