@@ -12,7 +12,10 @@ SPEC.md is a short brief, so these were decided here.
   number first, so the other half is never seen. Averaging the halves is left to the caller.
 - **May a faster version round an exchange differently?** Yes, since only the allowance is promised.
   So flows can differ between versions, within the limit that follows from it.
-- **Should an operator be saved to a file?** The brief doesn't ask for it, so it lives in memory.
+- **What if the bytes are damaged and the mesh differs too?** That's damage. The positions are only
+  compared once all the bytes have passed, so a stale table takes as long to refuse as to load.
+- **Can a loaded table be trusted to be its mesh's?** Only as far as its sender can. The checksums
+  catch accidents and aren't a signature, so hand-made bytes can give any label, allowance or mesh.
 
 ## Rules that must always hold
 1. The exchange between two surfaces is exactly the same in both directions.
@@ -27,6 +30,13 @@ SPEC.md is a short brief, so these were decided here.
 8. A valid table with a valid allowance is always packed, and never causes a panic.
 9. Every flow is within README.md's margin of the packed table's exact flow, however cold its surface
    is beside the hottest.
+10. What I load answers exactly as what I saved did, and saves as the same bytes.
+11. No bytes make loading, or the operator that it returns, panic. Bytes that promise more than they
+    hold don't get the memory that they ask for.
+12. Whatever loads keeps every rule and limit of a freshly packed operator, apart from the allowance.
+13. Bytes that are cut short, changed by accident or followed by more are refused, and never blamed
+    on my mesh. Loading with positions refuses any but those that were packed, in their order.
+14. Later versions go on loading the bytes that earlier ones saved.
 
 ## Other rules
 - A zero in the table stays exactly zero, whatever the allowance, so surfaces that can't see each
@@ -42,3 +52,9 @@ SPEC.md is a short brief, so these were decided here.
   numbered. Any that are returned are as accurate as ever.
 - If several exchanges are bad, the error names one of them, which may not be the lowest pair.
 - The breakdown counts a leaf that's stored as a shadow's mask as a block of patterns.
+- No bytes at all count as a save that was cut short, so they're damage.
+- An accident to the first bytes, which name the format and its version, is damage too. It isn't
+  taken for another kind of file, or for a later version.
+- Hand-made bytes that break a rule or a limit are refused as damage.
+- An operator that's loaded without positions still belongs to the mesh that it was packed for, and
+  is saved again as that mesh's.
