@@ -159,27 +159,10 @@ internal fn to_nanowatts(exact: [Wide], unit: Unit) -> List<Int> fails FlowError
     every at, flow in amounts { flow != 0 or result[at] == 0 }
   }
 
-  // Each chunk's running total starts from the sum of the chunks before it.
-  proof runs_fit(exact)
-  count = exact.size.ceil_div(chunk_size)
-  sums = parallel.filled_by(count, number => sum_of(chunk_of(exact, number)))
-  prove every number in 0..count {
-    sums[number].value() == values(chunk_of(exact, number)).sum()
-  }
-
-  var starts = List<Wide>(), total = Wide.of(0)
-  for number, sum in sums {
-    invariant starts.size == number
-      and total.value() == amounts[..min(number * chunk_size, exact.size)].sum()
-    invariant every k, start in starts { start.value() == amounts[..k * chunk_size].sum() }
-
-    starts.push(total)
-    proof chunk_adds_on(exact, number)
-    total = total.plus(sum)
-  }
-
-  chunks = parallel.filled_by(count, number => steps(starts[number], chunk_of(exact, number), unit))
-  prove every number in 0..count {
+  starts = chunk_starts(exact)
+  chunks =
+    parallel.filled_by(starts.size, number => chunk_steps(exact, number, starts[number], unit))
+  prove every number in 0..starts.size {
     if chunks[number] is some(chunk) {
       are_steps(chunk, starts[number].value(), values(chunk_of(exact, number)), unit)
     }
@@ -201,6 +184,58 @@ internal fn to_nanowatts(exact: [Wide], unit: Unit) -> List<Int> fails FlowError
   proof steps_add_up(flows, amounts, unit)
   proof steps_are_close(flows, amounts, unit)
   flows
+}
+
+// Each chunk's running total starts from the sum of the chunks before it.
+fn chunk_starts(exact: [Wide]) -> List<Wide> {
+  spec amounts = values(exact)
+
+  proved require wide.fits(size_of(amounts))
+
+  claim result.size == exact.size.ceil_div(chunk_size)
+  claim every k, start in result { start.value() == amounts[..k * chunk_size].sum() }
+
+  count = exact.size.ceil_div(chunk_size)
+  sums = parallel.filled_by(count, number => chunk_sum(exact, number))
+  prove every number in 0..count {
+    sums[number].value() == values(chunk_of(exact, number)).sum()
+  }
+
+  var starts = List<Wide>(), total = Wide.of(0)
+  for number, sum in sums {
+    invariant starts.size == number
+      and total.value() == amounts[..min(number * chunk_size, exact.size)].sum()
+    invariant every k, start in starts { start.value() == amounts[..k * chunk_size].sum() }
+
+    starts.push(total)
+    proof chunk_adds_on(exact, number)
+    total = total.plus(sum)
+  }
+
+  starts
+}
+
+// This and `chunk_steps` each show that their own chunk fits. If that's shown of all the chunks
+// before a parallel loop, an importer's proof gives up on finding it there.
+fn chunk_sum(exact: [Wide], number: Size) -> Wide {
+  proved require wide.fits(size_of(values(exact))), number * chunk_size < exact.size
+
+  claim result.value() == values(chunk_of(exact, number)).sum()
+
+  proof chunk_fits(exact, number)
+  sum_of(chunk_of(exact, number))
+}
+
+fn chunk_steps(exact: [Wide], number: Size, start: Wide, unit: Unit) -> List<Int>? {
+  proved require wide.fits(size_of(values(exact))), number * chunk_size < exact.size
+  proved require start.value() == values(exact)[..number * chunk_size].sum()
+
+  claim if result is some(flows) {
+    are_steps(flows, start.value(), values(chunk_of(exact, number)), unit)
+  }
+
+  proof chunk_fits(exact, number)
+  steps(start, chunk_of(exact, number), unit)
 }
 
 // A flow is within a nanowatt of so many units, and doesn't run the other way.
@@ -230,6 +265,8 @@ fn sum_of(exact: [Wide]) -> Wide {
 
 // A running total from `start` always fits in a Wide.
 spec fn are_in_range(start: Int, exact: [Int]) -> Bool {
+  opaque
+
   every at in 0..exact.size + 1 { wide.fits(start + exact[..at].sum()) }
 }
 

@@ -1,32 +1,30 @@
 part of thermal
 
-proof fn runs_fit(exact: [Wide]) {
-  require wide.fits(size_of(values(exact))), exact.size <= Size.max_items()
+proof fn chunk_fits(exact: [Wide], number: Size) {
+  spec (start, end) = (number * chunk_size, min((number + 1) * chunk_size, exact.size))
 
-  claim are_in_range(0, values(exact))
-  claim every number in 0..exact.size.ceil_div(chunk_size) {
-    are_in_range(0, values(chunk_of(exact, number)))
-      and are_in_range(values(exact)[..number * chunk_size].sum(), values(chunk_of(exact, number)))
-  } by {
-    chunk_fits(values(exact), number * chunk_size, min((number + 1) * chunk_size, exact.size))
-  }
+  require wide.fits(size_of(values(exact))), start < exact.size <= Size.max_items()
 
-  chunk_fits(values(exact), 0, exact.size)
+  claim are_in_range(0, values(chunk_of(exact, number)))
+  claim are_in_range(values(exact)[..start].sum(), values(chunk_of(exact, number)))
+
+  prove values(chunk_of(exact, number)) == values(exact)[start..end]
+  run_fits(values(exact), start, end)
 }
 
 proof fn chunk_adds_on(exact: [Wide], number: Size) {
   spec (start, end) = (number * chunk_size, min((number + 1) * chunk_size, exact.size))
 
-  require are_in_range(0, values(exact)), start < exact.size <= Size.max_items()
+  require wide.fits(size_of(values(exact))), start < exact.size <= Size.max_items()
 
-  claim wide.fits(values(exact)[..end].sum())
+  claim wide.fits(values(exact)[..end].sum()) by { run_is_less(values(exact), 0, end) }
   claim values(exact)[..end].sum()
     == values(exact)[..start].sum() + values(chunk_of(exact, number)).sum()
 
   prove values(chunk_of(exact, number)) == values(exact)[start..end]
 }
 
-proof fn chunk_fits(exact: [Int], start: Int, end: Int) {
+proof fn run_fits(exact: [Int], start: Int, end: Int) {
   require wide.fits(size_of(exact)), 0 <= start <= end <= exact.size
 
   claim are_in_range(0, exact[start..end]) and are_in_range(exact[..start].sum(), exact[start..end])

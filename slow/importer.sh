@@ -5,7 +5,11 @@ set -e
 package=$PWD
 work=$(mktemp -d)
 trap 'rm -rf "$work"' EXIT
-cd "$work"
+
+# A proof that's cached on this machine would hide one that a fresh search can't find.
+export STET_CACHE="$work/cache"
+mkdir "$work/importer"
+cd "$work/importer"
 stet new . tool empty > /dev/null
 stet add "$package" thermal/heat_matrix
 
