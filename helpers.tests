@@ -115,3 +115,17 @@ pub fn corner(side: Size, turn: F64) -> List<Position> {
     Position { x: cos * at[0] - sin * at[1], y: sin * at[0] + cos * at[1], z: at[2] }
   })
 }
+
+// Returns the next so many bytes, as a caller's own reading would.
+pub fn next_piece(bytes: [u8], size: Size, edit at: Size) -> List<u8>? {
+  if at == bytes.size { return none }
+  piece = bytes[at..].first_items(size)
+  at += piece.size
+  copy piece
+}
+
+pub fn with_bit_flipped(bytes: [u8], bit: Size) -> List<u8> {
+  var changed = copy bytes
+  changed[bit / 8] ^= u8(1) << (bit % 8)
+  changed
+}
