@@ -236,6 +236,23 @@ internal inline fn ShadedCodes.new(
   ShadedCodes { masks, turned_masks, rows, columns }
 }
 
+// Swaps rows and columns. Each quarter of a word is a square of four entries by four, so this turns
+// each square, and then the squares.
+pub fn turn_masks(masks: Masks) -> Masks {
+  claim are_turned(masks, result)
+
+  var turned = [u64(0); 4]
+  for q in 0..4 {
+    ones = (masks[q] ^ (masks[q] >> 3)) & 0x0a0a_0a0a_0a0a_0a0a
+    halfway = masks[q] ^ ones ^ (ones <<% 3)
+    twos = (halfway ^ (halfway >> 6)) & 0x00cc_00cc_00cc_00cc
+    squares = halfway ^ twos ^ (twos <<% 6)
+    for p in 0..4 { turned[p] |= ((squares >> (16 * p)) & 0xffff) <<% (16 * q) }
+  }
+
+  turned
+}
+
 pub inline fn ShadedCodes.code(self, row: Lane, column: Lane) -> u8 {
   shaded_code(@masks, @rows, @columns, row, column)
 }
@@ -351,6 +368,8 @@ pub type Layer {
   claim @blocks.all(block => block.rows & ~@rows == 0 and block.columns & ~@columns == 0)
   claim @blocks.all(block => block.first_weight + 4 * block.quads <= @weights.size)
   claim @blocks.all(block => block.first_quad + block.size() <= @quads.size)
+
+pub fn Layer.new(shift: Shift) -> Layer { Layer { shift } }
 
 pub spec fn Layer.has_room_for(self, block: Block) -> Bool {
   block.first_weight + 4 * block.quads <= @weights.size

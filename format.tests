@@ -30,3 +30,10 @@ test "words unpack as they were packed" (codes: WordCodes) {
   words = unpack_words(codes)
   expect words.all(line => line.all(word => word <= max_word)) and pack_words(words) == codes
 }
+
+test "turning masks swaps their rows and columns" (masks: Masks) {
+  turned = turn_masks(masks)
+  for i in 0..leaf_size {
+    for j in 0..leaf_size { expect is_lit(turned, j, i) == is_lit(masks, i, j) }
+  }
+}
