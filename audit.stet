@@ -1,7 +1,8 @@
 // Reads a packed tile back, and checks every entry against the true table.
 //
 // The code that packs a tile works in floats, and isn't proved to be right. This unpacks its bytes
-// as whole quanta, and judges the very numbers that `exchange` will return.
+// as whole quanta, and judges the very numbers that `exchange` will return. A tile that's loaded
+// has no true table, and gets the rest of the check.
 
 import ./allowance { Allowance, gauge_is_safe, least_relative }
 import ./format {
@@ -9,7 +10,7 @@ import ./format {
   quanta_of,
 }
 import ./grouping { leaf_size }
-import ./sheet { Leaf, Sheet }
+import ./sheet { Leaf, LeafCount, Sheet }
 import ./unpacking { Grid, Piece }
 
 // Returns true only if the layers are sound, and every entry is within the allowance of the
@@ -30,10 +31,7 @@ internal fn passes<T: Float + Ordered>(
     }
   }
 
-  if layers.any(layer => end_of(layer.rows) > sheet.rows or end_of(layer.columns) > sheet.columns) {
-    return false
-  }
-
+  if not are_inside(layers, sheet.rows, sheet.columns) { return false }
   var scratch = Scratch {}
   for row in 0..sheet.rows {
     invariant every done in 0..row {
@@ -54,6 +52,71 @@ internal fn passes<T: Float + Ordered>(
         and 0 <= cell.j < leaf_size) {
       format.nothing_beyond(layers, sheet.rows, sheet.columns, cell)
     }
+  }
+
+  true
+}
+
+fn are_inside(layers: [Layer], rows: Size, columns: Size) -> Bool {
+  claim if result { layers.all(layer => layer.fits(rows, columns)) }
+
+  layers.all(layer => end_of(layer.rows) <= rows and end_of(layer.columns) <= columns)
+}
+
+// Returns true only if the layers are sound in a tile of so many leaves. It has to accept all that
+// `passes` does, or a saved operator wouldn't load.
+internal fn passes_alone(layers: [Layer], rows: LeafCount, columns: LeafCount) -> Bool {
+  claim if result { are_sound(layers, rows, columns) }
+
+  if not are_inside(layers, rows, columns) { return false }
+  var scratch = Scratch {}
+  for row in 0..rows {
+    invariant every done in 0..row {
+      every column in 0..columns { is_sound(layers, done, column) }
+    }
+
+    if not row_passes_alone(layers, LeafNumber(row), columns, edit scratch) { return false }
+  }
+
+  prove every cell: Cell {
+    are_in_range(layers, layers.size, cell) and 0 <= quanta_of(layers, cell) < max_quanta
+  } by {
+    if not (0 <= cell.row < rows
+        and 0 <= cell.column < columns
+        and 0 <= cell.i < leaf_size
+        and 0 <= cell.j < leaf_size) {
+      format.nothing_beyond(layers, rows, columns, cell)
+    }
+  }
+
+  true
+}
+
+// No entry of one leaf against another is negative or too large.
+spec fn is_sound(layers: [Layer], row: Int, column: Int) -> Bool {
+  opaque
+
+  every i in 0..leaf_size {
+    every j in 0..leaf_size {
+      cell = Cell { row, i, column, j }
+      are_in_range(layers, layers.size, cell) and 0 <= quanta_of(layers, cell) < max_quanta
+    }
+  }
+}
+
+simd fn row_passes_alone(
+  layers: [Layer],
+  row: LeafNumber,
+  columns: LeafCount,
+  edit scratch: Scratch,
+) -> Bool {
+  claim if result {
+    every column in 0..columns { is_sound(layers, row, column) }
+  }
+
+  pieces = layers.map(layer => unpacking.pieces_in(layer, row))
+  for column in 0..columns {
+    if not add_layers(layers, pieces, row, LeafNumber(column), edit scratch) { return false }
   }
 
   true

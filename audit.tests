@@ -17,6 +17,7 @@ fn sheet_of<T: Float + Ordered>(area: pure fn(Int, Int) -> F64) -> Sheet<T> {
 fn pass(layers: [Layer], area: pure fn(Int, Int) -> F64) -> Bool {
   verdict = passes(layers, sheet_of<F64>(area), one_percent)
   expect passes(layers, sheet_of<F32>(area), one_percent) == verdict
+  expect passes_alone(layers, 2, 2) or not verdict
   verdict
 }
 
@@ -83,6 +84,7 @@ test "a layer with a negative entry is refused, even if another makes up for it"
   add_flat(edit tile.layer(whole - 1), 2, 1, -1)
   expect tile.quanta_at(16, 16) == i128(200) << whole
   expect not pass(tile.layers, (_, _) => 200.0)
+  expect not passes_alone(tile.layers, 2, 2)
 }
 
 test "a block outside the tile is refused" {
@@ -90,4 +92,33 @@ test "a block outside the tile is refused" {
   (row, column) = each((2, 0), (0, 2), (63, 63))
   tile.layer(whole).add_bytes(place(LeafNumber(row), LeafNumber(column)), [[0; 64]; 4])
   expect not pass(tile.layers, (_, _) => 200.0)
+  expect not passes_alone(tile.layers, 2, 2)
+}
+
+test "with no true table, one negative entry is refused wherever it is" {
+  (row, column, i, j) = (LeafNumber(each(0, 63)), LeafNumber(each(0, 63)), each(0, 15), each(0, 15))
+  code = i8(each(1, -1))
+  var down = [i8(0); 64], across = [i8(0); 64], tile = Tile {}
+  (down[4 * i], across[4 * j]) = (code, 1)
+  block = Block { rows: only(row), columns: only(column), quads: 1, wide: 0 }
+  tile.layer(0).add_patterns(block, [1, 0, 0, 0], [down, across])
+  expect passes_alone(tile.layers, 64, 64) == (code > 0)
+}
+
+test "with no true table, entries are refused from 2^38 units of a layer, and from 2^97 quanta" {
+  (is_split, code) = (each(false, true), u8(each(3, 4)))
+  var many_units = Tile {}, many_quanta = Tile {}
+  if is_split {
+    many_quanta.layer(95).add_bytes(place(), [[code - 1; 64]; 4])
+    many_quanta.layer(94).add_bytes(place(), [[2; 64]; 4])
+    for _ in 0..code { add_flat(edit many_units.layer(0), 1 << 22, -128, -128) }
+  } else {
+    many_quanta.layer(95).add_bytes(place(), [[code; 64]; 4])
+    block = Block { rows: only(1), columns: only(1), quads: 1, wide: 0 }
+    weights = List.filled_by(4, plane => if plane < code { u32(1) << 22 } else { 0 })
+    many_units.layer(0).add_patterns(block, weights, [[-128; 64], [-128; 64]])
+  }
+
+  expect passes_alone(many_units.layers, 2, 2) == (code == 3)
+  expect passes_alone(many_quanta.layers, 2, 2) == (code == 3)
 }
