@@ -12,22 +12,27 @@ import ./allowance
 import ./audit
 import ./breakdown
 import ./digits { Level, Levels, max_level }
+import ./encoding
 import ./format { Table, Tile, max_leaves, triangle }
 import ./grouping { Grouping, leaf_size }
+import ./header { MeshDigest }
 import ./packing
 import ./position { Bounds }
 import ./product { Plan }
+import ./sections { Reader, Writer }
 import ./sheet { BadEntry, Sheet, Source, Truth, truth_of }
 import ./slots
 import ./sums { Sums, agree_wide }
 import ./thermal { LongLevel, Scale, max_long_level }
 import ./wide { Wide }
 
-part proofs/heat_matrix, proofs/flows
+part saving, proofs/heat_matrix, proofs/flows
 
 pub type Allowance = allowance.Allowance
 pub type Breakdown = breakdown.Breakdown
 pub type FlowError = thermal.FlowError
+pub type Header = header.Header
+pub type LoadError = sections.LoadError
 pub type Position = position.Position
 
 // The most exchange that a table may hold, in square meters. It keeps exact sums within 128 bits.
@@ -66,6 +71,8 @@ pub type Operator {
   table: Table,
   plan: Plan,
   totals: List<i128>,  // Each surface's exchange with all the others, in quanta.
+  allowed: Allowance,  // What it was packed with. Only a save uses these two.
+  mesh: MeshDigest,
 }
   claim @slots.size == @totals.size
   claim @slots.all(slot => slot < @table.leaf_count() * leaf_size)
@@ -152,7 +159,8 @@ fn compress_in_tiles(
   totals = totals_of(table, plan, homes)
   if is_too_much(totals) { fail :too_much_exchange }
 
-  operator = Operator { slots: homes, table, plan, totals }
+  mesh = header.digest_of(positions)
+  operator = Operator { slots: homes, table, plan, totals, allowed, mesh }
   proof tiles_make_operator(operator, groups, allowed, truth_of(exchange))
   operator
 }
