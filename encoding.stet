@@ -22,6 +22,19 @@ pub fn decode_sizes(bytes: [u8]) -> List<Size> fails LoadError {
   bytes.load_le64s(number => Size.of(number) else fail LoadError.damaged)
 }
 
+// Reads the number of each patch's first leaf, and then the number of leaves.
+pub fn decode_starts(bytes: [u8]) -> List<Size> fails LoadError {
+  claim if succeeds { format.are_starts(result) }
+
+  starts = decode_sizes(bytes)
+  if starts.first() != 0 { fail :damaged }
+  for k in 1..starts.size {
+    if not (0 < starts[k] - starts[k - 1] <= format.max_leaves) { fail :damaged }
+  }
+
+  starts
+}
+
 pub fn encode_layers(layers: [Layer]) -> List<u8> {
   var bytes = List<u8>()
   for layer in layers { put_layer(edit bytes, layer) }

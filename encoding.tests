@@ -12,6 +12,12 @@ test "part of a number, or one that's too large for a size, is damaged" {
   expect decode_sizes([255; 8]) fails :damaged
 }
 
+test "patches start from leaf 0, and have from 1 to 64 leaves" {
+  expect decode_starts(encode_sizes([0, 1, 65])) == [0, 1, 65]
+  bad: List<List<Size>> = [[], [1], [0, 0], [0, 65], [0, 5, 4]]
+  for starts in bad { expect decode_starts(encode_sizes(starts)) fails :damaged }
+}
+
 // Two layers, with a few blocks of every kind that are filled with noise.
 fn any_layers(seed: Int) -> List<Layer> {
   var rng = random.new(seed), tile = Tile {}

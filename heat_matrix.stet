@@ -13,10 +13,11 @@ import ./audit
 import ./breakdown
 import ./digits { Level, Levels, max_level }
 import ./encoding
-import ./format { Table, Tile, max_leaves, triangle }
+import ./format { Layer, Table, Tile, max_leaves, triangle }
 import ./grouping { Grouping, leaf_size }
 import ./header { MeshDigest }
 import ./packing
+import ./passes
 import ./position { Bounds }
 import ./product { Plan }
 import ./sections { Reader, Writer }

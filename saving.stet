@@ -43,9 +43,87 @@ pub fn read_header(start: [u8]) -> Header fails LoadError {
   next_header(edit reader, () => piece.take()).0
 }
 
+// Loads an operator that was packed for exactly these positions. `read` returns the next piece of
+// its bytes, of any size, or none at the end. If that fails, so does this.
+pub fn load<E>(positions: [Position], read: fn() -> List<u8>? fails E) -> Operator
+    fails LoadError | E {
+  // The mesh is compared last, so that damage is never blamed on it.
+  operator = load_without_positions(read)
+  if positions.size != operator.slots.size or header.digest_of(positions) != operator.mesh {
+    fail LoadError.different_mesh(operator.slots.size, positions.size)
+  }
+
+  operator
+}
+
+// The same, for a mesh that has been rounded since. Nothing then stops a stale table from giving
+// believable wrong flows, so prefer `load`.
+pub fn load_without_positions<E>(read: fn() -> List<u8>? fails E) -> Operator fails LoadError | E {
+  var reader = Reader.new(read)
+  (described, mesh) = next_header(edit reader, read)
+  starts = encoding.decode_starts(reader.section(read))
+  homes = encoding.decode_sizes(reader.section(read))
+  var tiles = List<List<Layer>>()
+  for column in 0..starts.size - 1 {
+    for _ in 0..column + 1 { tiles.push(encoding.decode_layers(reader.section(read))) }
+  }
+
+  reader.verify_checksum(read)
+  reader.verify_end(read)
+  rebuild(described, mesh, starts, homes, tiles)
+}
+
 fn next_header<E>(edit reader: Reader, read: fn() -> List<u8>? fails E) -> (Header, MeshDigest)
     fails LoadError | E {
   bytes = reader.section(read)
   reader.verify_checksum(read)
   header.decode(bytes)
+}
+
+// The bytes may have been made by hand, so this checks every rule that `compress` would have kept,
+// and works out the rest as that does.
+fn rebuild(
+  described: Header,
+  mesh: MeshDigest,
+  take starts: List<Size>,
+  take homes: List<Size>,
+  take tiles: List<List<Layer>>,
+) -> Operator fails LoadError {
+  proved require described.surface_count <= max_surfaces
+  proved require format.are_starts(starts), tiles.size == triangle(starts.size - 1)
+
+  if homes.size != described.surface_count or not slots.are_possible(homes, starts) {
+    fail :damaged
+  }
+
+  table = Table(starts, audited(tiles, starts))
+  if homes.any(slot => table.quanta_at(slot, slot) != 0) { fail :damaged }
+
+  plan = Plan(table)
+  totals = totals_of(table, plan, homes)
+  if is_too_much(totals) { fail :damaged }
+  Operator { slots: homes, table, plan, totals, allowed: described.allowance, mesh }
+}
+
+// Checks every entry on all cores, and makes the tiles ready for a product.
+fn audited(take tiles: List<List<Layer>>, starts: [Size]) -> List<Tile> fails LoadError {
+  proved require format.are_starts(starts), tiles.size == triangle(starts.size - 1)
+
+  claim if succeeds {
+    result.size == tiles.size and format.are_tiles(result, starts)
+  }
+
+  shapes = corners(starts.size - 1)
+    .map(((row, column)) => (starts[row + 1] - starts[row], starts[column + 1] - starts[column]))
+  verdicts =
+    parallel.filled_by(tiles.size, at => audit.passes_alone(tiles[at], shapes[at].0, shapes[at].1))
+
+  var ready = List<Tile>()
+  ready.reserve_exact(tiles.size)
+  for at, layers in take tiles {
+    if not verdicts[at] { fail :damaged }
+    ready.push(passes.prepare(layers, shapes[at].0, shapes[at].1))
+  }
+
+  ready
 }

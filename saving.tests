@@ -1,4 +1,4 @@
-import ./helpers { with_bit_flipped }
+import ./helpers { Texture, borderline_case, next_piece, rough_boom, with_bit_flipped }
 
 const exactly = Allowance { relative: 0.0, absolute: 1e-21 }
 const loosely = Allowance { relative: 0.01, absolute: 1e-15 }
@@ -66,4 +66,124 @@ test "saving stops at the piece that can't be written, with that failure" {
 test "the bytes number at most the breakdown's total plus 2,048" {
   operator = a_boom(each(0, 1, 2, 40, 2000))
   expect saved(operator, "x".repeat(1000)).size <= operator.breakdown().total_bytes() + 2048
+}
+
+fn loaded(bytes: [u8], positions: [Position], piece_size: Size = 1 << 20) -> Operator {
+  var at: Size = 0
+  load(positions, () => next_piece(bytes, piece_size, edit at))
+}
+
+fn loaded_alone(bytes: [u8]) -> Operator {
+  var at: Size = 0
+  load_without_positions(() => next_piece(bytes, bytes.size, edit at))
+}
+
+// Operators with the same fields answer alike in every way, and do the same work.
+fn expect_same(found: Operator, wanted: Operator) {
+  expect found.slots == wanted.slots and found.totals == wanted.totals and found.plan == wanted.plan
+  expect found.allowed == wanted.allowed and found.mesh == wanted.mesh
+  expect found.table.starts == wanted.table.starts and found.breakdown() == wanted.breakdown()
+  for at, tile in wanted.table.tiles {
+    expect found.table.tiles[at].layers == tile.layers
+    expect found.table.tiles[at].endings == tile.endings
+  }
+}
+
+test "the pair is loaded, and answers as it did" {
+  operator = loaded(saved(the_pair(), "bus rev C"), line_of(2))
+  expect operator.exchange(0, 1) == 1.0 and operator.exchange(1, 0) == 1.0
+  expect operator.net_flows([300.0, 400.0]) == [992_315_523_325, -992_315_523_325]
+  expect operator.net_flows([300.0, 300.0]) == [0, 0]
+  expect operator.net_flows([300.0, 300.0, 300.0]) fails :wrong_count(3, 2)
+}
+
+test "a boom is loaded from pieces of any size" {
+  set_time_limit(120s)
+  boom = a_boom(2000)
+  expect boom.breakdown().total_bytes() == 370_236
+  bytes = saved(boom, "boom")
+  operator = loaded(bytes, line_of(2000), each(1, 7, bytes.size))
+  expect_same(operator, boom)
+  for b in 0..2000 {
+    for a in 0..b { expect operator.exchange(a, b) == boom.exchange(a, b) }
+  }
+
+  expect saved(operator, "boom") == bytes
+  expect operator.net_flows([350.0] + List.filled(1999, 280.0))[0] == -8_261_491
+}
+
+test "a cold stage beside the Sun is loaded with its flows" {
+  stage = compress(line_of(3), exactly, (a, b) => match (a, b) {
+    (0, 1) => 1.0
+    (1, 2) => F64(1).ldexp(-33)
+    else => 0.0
+  })
+
+  operator = loaded(saved(stage), line_of(3))
+  expect operator.net_flows([4.0, 20.0, 5772.0]) == [9_058_083, -1_731_067, -7_327_016]
+  expect operator.exchange(0, 2) == 0.0
+}
+
+test "operators of no surfaces and of one are loaded" {
+  expect loaded(saved(a_boom(0)), []).net_flows([]) == []
+  expect loaded(saved(a_boom(1)), line_of(1)).net_flows([300.0]) == [0]
+}
+
+test "an awkward table is loaded as the very same operator" (texture: Texture, seed: u32) {
+  set_time_limit(120s)
+  (model, allowed) = if seed % 2 == 0 {
+    borderline_case(100, texture, seed)
+  } else {
+    (rough_boom(170, texture, 1.0, seed), Allowance { ..loosely, relative: 0.1.powi(seed % 7 + 1) })
+  }
+
+  tile_size = TileSize(16 << (seed / 2 % 4))
+  operator = compress_in_tiles(model.positions, allowed, tile_size, (a, b) => model.area(a, b))
+  bytes = saved(operator)
+  expect bytes.size <= operator.breakdown().total_bytes() + 2048 - max_label_bytes
+  expect_same(loaded(bytes, model.positions), operator)
+}
+
+test "a different mesh is refused, unless it's loaded without positions" {
+  (boom, mesh) = (a_boom(2000), line_of(2000))
+  bytes = saved(boom)
+  expect loaded(bytes, mesh[..1999]) fails :different_mesh(2000, 1999)
+  expect loaded(bytes, line_of(2001)) fails :different_mesh(2000, 2001)
+
+  var swapped = copy mesh, moved = copy mesh
+  swapped.swap(5, 6)
+  moved[7].x = F64.from_bits(mesh[7].x.bits() + 1)
+  expect loaded(bytes, swapped) fails :different_mesh(2000, 2000)
+  expect loaded(bytes, moved) fails :different_mesh(2000, 2000)
+
+  expect_same(loaded(bytes, mesh.map(at => Position { ..at, y: -0.0 })), boom)
+  expect_same(loaded_alone(bytes), boom)
+}
+
+test "a mesh that was packed with minus zero is loaded with zero" {
+  operator = compress(line_of(2).map(at => Position { ..at, z: -0.0 }), exactly, (_, _) => 1.0)
+  expect saved(loaded(saved(operator), line_of(2))) == saved(the_pair())
+}
+
+test "bytes that are cut short, changed or followed by more are damaged, whatever the mesh" {
+  set_time_limit(120s)
+  (bytes, mesh) = (saved(a_boom(40)), line_of(each(40, 39)))
+  for size in 0..bytes.size { expect loaded(bytes[..size], mesh) fails :damaged }
+  for bit in 0..8 * bytes.size {
+    expect loaded(with_bit_flipped(bytes, bit), mesh) fails :damaged
+  }
+
+  expect loaded(bytes + [0], mesh) fails :damaged
+  expect loaded("hello, this is not a packed table", mesh) fails :not_an_operator
+}
+
+test "loading stops at the piece that can't be read, with that failure and not damage" {
+  bytes = saved(a_boom(2000))
+  last = each(0, bytes.size / 2000, bytes.size.ceil_div(1000))
+  var at: Size = 0, pieces = 0
+  expect load(line_of(2000), () => {
+    pieces += 1
+    if pieces > last { fail DiskFailed { piece: pieces } }
+    next_piece(bytes, 1000, edit at)
+  }) fails DiskFailed { piece: last + 1 }
 }

@@ -71,3 +71,21 @@ internal fn assign(groups: Grouping, starts: [Size]) -> List<Size> {
 
   slots
 }
+
+// Says whether some slots that were loaded are all different, and are inside the table. It also
+// refuses more leaves than they could need, since each leaf takes memory in a product.
+internal fn are_possible(slots: [Size], starts: [Size]) -> Bool {
+  proved require are_starts(starts)
+
+  // Only a patch's last leaf can be short, and that has at least one surface.
+  (patches, leaves) = (starts.size - 1, starts[starts.size - 1])
+  if slots.size < (leaves - patches) * leaf_size + patches { return false }
+
+  var is_taken = List.filled(leaves * leaf_size, false)
+  for slot in slots {
+    if slot >= is_taken.size or is_taken[slot] { return false }
+    is_taken[slot] = true
+  }
+
+  true
+}
