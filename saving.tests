@@ -1,3 +1,6 @@
+import crc
+import sim
+import ./format { Block, only }
 import ./helpers { Texture, borderline_case, next_piece, rough_boom, with_bit_flipped }
 
 const exactly = Allowance { relative: 0.0, absolute: 1e-21 }
@@ -186,4 +189,128 @@ test "loading stops at the piece that can't be read, with that failure and not d
     if pieces > last { fail DiskFailed { piece: pieces } }
     next_piece(bytes, 1000, edit at)
   }) fails DiskFailed { piece: last + 1 }
+}
+
+// Puts the checksums right as FORMAT.md gives them, as far as the header's size lets it find them.
+fn resealed(take bytes: List<u8>) -> List<u8> {
+  var checksum = crc.crc32(0, bytes[..12])
+  bytes.store_le32(12, checksum)
+  if bytes.load_le64(16) > bytes.size - 32 { return bytes }
+
+  (header_end, end) = (24 + Int(bytes.load_le64(16)), bytes.size - 4)
+  checksum = crc.crc32(checksum, bytes[16..header_end])
+  bytes.store_le32(header_end, checksum)
+  bytes.store_le32(end, crc.crc32(checksum, bytes[header_end + 4..end]))
+  bytes
+}
+
+fn expect_rules_kept(operator: Operator) {
+  count = operator.surface_count()
+  var total = 0.0
+  for b in 0..count {
+    expect operator.exchange(b, b) == 0.0
+    for a in 0..b {
+      area = operator.exchange(a, b)
+      expect area >= 0.0 and area == operator.exchange(b, a)
+      total += area
+    }
+  }
+
+  expect total <= max_exchange and operator.allowed.is_valid()
+  expect operator.net_flows(List.filled(count, 300.0)) == List.filled(count, 0)
+
+  // The two sets take one product and two. Neither is too much heat for the largest table.
+  for coldest in [100.0, 1.0] {
+    flows = operator.net_flows(List.filled_by(count, at => coldest + F64(at)))
+    expect flows.sum() == 0 and (count == 0 or (flows[0] >= 0 and flows[count - 1] <= 0))
+  }
+}
+
+// Sets one byte and puts the checksums right. Returns whether the copy loads.
+fn try_by_hand(bytes: [u8], at: Size, byte: u8) -> Bool {
+  var changed = copy bytes
+  changed[at] = byte
+  changed = resealed(changed)
+  operator = loaded_alone(changed) catch _ { return false }
+  expect_rules_kept(operator)
+  expect saved(operator, read_header(changed).label) == changed
+  true
+}
+
+test "a save with any one byte set by hand is refused, or keeps the rules" {
+  set_time_limit(120s)
+  (bytes, byte) = (saved(a_boom(40)), u8(each(0, 127, 128, 255)))
+  expect resealed(bytes) == bytes
+  loads = List.filled_by(bytes.size, at => try_by_hand(bytes, at, byte))
+  expect loads.count(it_loads => it_loads) > bytes.size / 2 and loads.has(false)
+}
+
+test "a save whose version is raised by one is a later version" {
+  var bytes = saved(a_boom(40))
+  bytes[8] += 1
+  expect loaded_alone(resealed(bytes)) fails :later_version(2, 1)
+  expect read_header(resealed(bytes)) fails :later_version(2, 1)
+}
+
+test "a save that promises 2^28 surfaces doesn't get the memory" {
+  var bytes = saved(a_boom(40))
+  bytes.store_le64(24, 1 << 28)
+  bytes = resealed(bytes)
+  expect read_header(bytes).surface_count == max_surfaces
+  expect loaded(bytes, line_of(40)) fails :damaged
+  expect sim.bytes_allocated(() => { expect loaded_alone(bytes) fails :damaged }) < 100_000
+}
+
+// A save whose first tile has these layers, and whose others have none.
+fn by_hand(starts: [Size], homes: [Size], layers: [Layer] = []) -> List<u8> {
+  var writer = Writer.new(), bytes = List<u8>()
+  described = Header { surface_count: homes.size, allowance: exactly, label: "" }
+  writer.add_section(header.encode(described, [0; 32]))
+  writer.add_checksum()
+  writer.add_section(encoding.encode_sizes(starts))
+  writer.add_section(encoding.encode_sizes(homes))
+  for at in 0..starts.size * (starts.size - 1) / 2 {
+    writer.add_section(encoding.encode_layers(if at == 0 { layers } else { [] }))
+  }
+
+  writer.add_checksum()
+  writer.flush(piece => bytes.extend(piece))
+  bytes
+}
+
+// One pattern, which stores so many square meters at one row and column of the first leaf.
+fn one_entry(row: Size, column: Size, area: Int) -> List<Layer> {
+  var layer = Layer.new(72), down = [i8(0); 64], across = [i8(0); 64]
+  (down[4 * row], across[4 * column]) = (i8(area.sign()), 1)
+  block = Block { rows: only(0), columns: only(0), quads: 1, wide: 0 }
+  layer.add_patterns(block, [u32(area.abs()), 0, 0, 0], [down, across])
+  [layer]
+}
+
+test "a hand-made exchange can't be negative, with its own surface, or over the limit" {
+  largest = loaded_alone(by_hand([0, 1], [0, 1], one_entry(0, 1, 10_000_000)))
+  expect largest.exchange(0, 1) == max_exchange
+  expect_rules_kept(largest)
+
+  layers = each(one_entry(0, 1, -1), one_entry(1, 1, 1), one_entry(0, 1, 10_000_001))
+  expect loaded_alone(by_hand([0, 1], [0, 1], layers)) fails :damaged
+}
+
+test "a hand-made entry below the diagonal counts both ways, and one in the padding counts for none" {
+  below = loaded_alone(by_hand([0, 1], [0, 1], one_entry(1, 0, 1)))
+  expect below.net_flows([300.0, 400.0]) == the_pair().net_flows([300.0, 400.0])
+  padded = loaded_alone(by_hand([0, 1], [0, 1], one_entry(each(0, 9), 9, 16_000_000)))
+  expect padded.net_flows([300.0, 400.0]) == [0, 0]
+}
+
+test "hand-made slots can't be shared, or outside the table, or leave whole leaves empty" {
+  full = List<Size>.filled_by(17, slot => slot)
+  expect_rules_kept(loaded_alone(by_hand([0, 2], full)))
+  expect_rules_kept(loaded_alone(by_hand([0, 1, 2], [16, 0])))
+
+  expect loaded_alone(by_hand([0, 1], [1, 1])) fails :damaged
+  expect loaded_alone(by_hand([0, 1], [0, 16])) fails :damaged
+  expect loaded_alone(by_hand([0], [0])) fails :damaged
+  expect loaded_alone(by_hand([0, 2], full[1..])) fails :damaged
+  expect loaded_alone(by_hand([0, 64, 128], [0, 1024])) fails :damaged
 }
