@@ -314,3 +314,34 @@ test "hand-made slots can't be shared, or outside the table, or leave whole leav
   expect loaded_alone(by_hand([0, 2], full[1..])) fails :damaged
   expect loaded_alone(by_hand([0, 64, 128], [0, 1024])) fails :damaged
 }
+
+// This was saved by version 1, and every later one has to load it, so never write it again. It has
+// three tiles of several layers, and every kind of block.
+const sample: [u8] = embed "test/version_1.heat"
+
+test "the sample that version 1 saved is loaded, and answers as it did then" {
+  mesh = List.filled_by(120, i => Position {
+    x: F64(i % 2 * 64) + F64(i / 2) / 64.0,
+    y: -F64(i % 3) / 128.0,
+    z: 0.0,
+  })
+
+  expect read_header(sample) == Header { surface_count: 120, allowance: loosely, label: "sample é" }
+  operator = loaded(sample, mesh)
+  var exchanges: u32 = 0
+  for a in 0..120 {
+    for b in 0..120 {
+      exchanges = crc.crc32(exchanges, operator.exchange(a, b).bits().le_bytes())
+    }
+  }
+
+  expect exchanges == 2_141_178_671 and operator.exchange(0, 1) == 0.00002002716064453125
+  flows = operator.net_flows(List.filled_by(120, i => 250.0 + F64(i)))
+  expect flows[..3] == [266_439_745, 401_102_975, 347_452_142]
+  expect saved(operator, "sample é") == sample
+}
+
+// The boom of 40 has no patterns, and only one tile.
+test "the sample with any one byte set by hand is refused, or keeps the rules" (at: u16, byte: u8) {
+  _ = try_by_hand(sample, Int(at) % sample.size, byte)
+}
