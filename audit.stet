@@ -114,9 +114,21 @@ simd fn row_passes_alone(
     every column in 0..columns { is_sound(layers, row, column) }
   }
 
+  var units = [[0; leaf_size]; leaf_size]
   pieces = layers.map(layer => unpacking.pieces_in(layer, row))
-  for column in 0..columns {
-    if not add_layers(layers, pieces, row, LeafNumber(column), edit scratch) { return false }
+  for number in 0..columns {
+    column = LeafNumber(number)
+
+    // Nearly every leaf is blank, or is in just one block, and then there's nothing to add up.
+    is_in_range = match cover_of(layers, pieces, row, column) {
+      :nothing => true
+      :one(at, piece) => piece.unpack(layers[at], row, column, edit units)
+        and peak_of(units) is some(peak)
+        and i128(peak) <= (max_quanta - 1) >> layers[at].shift
+      :several => add_layers(layers, pieces, row, column, edit scratch)
+    }
+
+    if not is_in_range { return false }
   }
 
   true
