@@ -117,21 +117,63 @@ simd fn row_passes_alone(
   var units = [[0; leaf_size]; leaf_size]
   pieces = layers.map(layer => unpacking.pieces_in(layer, row))
   for number in 0..columns {
-    column = LeafNumber(number)
+    invariant every done in 0..number { is_sound(layers, row, done) }
 
     // Nearly every leaf is blank, or is in just one block, and then there's nothing to add up.
-    is_in_range = match cover_of(layers, pieces, row, column) {
-      :nothing => true
-      :one(at, piece) => piece.unpack(layers[at], row, column, edit units)
-        and peak_of(units) is some(peak)
-        and i128(peak) <= (max_quanta - 1) >> layers[at].shift
-      :several => add_layers(layers, pieces, row, column, edit scratch)
+    column = LeafNumber(number)
+    match cover_of(layers, pieces, row, column) {
+      :nothing => {
+        proof blank_is_sound(layers, row, column)
+      }
+      :one(at, piece) => {
+        if not piece.unpack(layers[at], row, column, edit units) { return false }
+        peak = peak_of(units) else return false
+        if i128(peak) > (max_quanta - 1) >> layers[at].shift { return false }
+        proof one_is_sound(layers, at, row, column, units, peak)
+      }
+      :several => {
+        if not add_layers(layers, pieces, row, column, edit scratch) { return false }
+        prove is_sound(layers, row, column)
+      }
     }
-
-    if not is_in_range { return false }
   }
 
   true
+}
+
+proof fn blank_is_sound(layers: [Layer], row: Int, column: Int) {
+  require every layer in layers {
+    every cell: Cell {
+      if cell.row == row and cell.column == column { layer.units(cell) == 0 }
+    }
+  }
+
+  claim is_sound(layers, row, column)
+}
+
+proof fn one_is_sound(layers: [Layer], at: Int, row: Int, column: Int, units: Grid, peak: Int) {
+  require 0 <= at < layers.size, are_at_most(units, peak)
+  require 0 <= peak < max_units, peak <= (max_quanta - 1) >> layers[at].shift
+  require every other, layer in layers {
+    every i in 0..leaf_size {
+      every j in 0..leaf_size {
+        layer.units(Cell { row, i, column, j }) == if other == at { units[i][j] } else { 0 }
+      }
+    }
+  }
+
+  claim is_sound(layers, row, column)
+
+  prove peak * (1 << layers[at].shift) < max_quanta
+  prove every i in 0..leaf_size {
+    every j in 0..leaf_size { 0 <= units[i][j] * (1 << layers[at].shift) < max_quanta }
+  }
+
+  prove every i in 0..leaf_size {
+    every j in 0..leaf_size {
+      quanta_of(layers, Cell { row, i, column, j }) == units[i][j] * (1 << layers[at].shift)
+    }
+  }
 }
 
 // Every entry of one leaf against another is sound, and is within the allowance of the true one.

@@ -21,13 +21,13 @@ import ./passes
 import ./position { Bounds }
 import ./product { Plan }
 import ./sections { Reader, Writer }
-import ./sheet { BadEntry, Sheet, Source, Truth, truth_of }
+import ./sheet { BadEntry, LeafCount, Sheet, Source, Truth, truth_of }
 import ./slots
 import ./sums { Sums, agree_wide }
 import ./thermal { LongLevel, Scale, max_long_level }
 import ./wide { Wide }
 
-part saving, proofs/heat_matrix, proofs/flows
+part saving, proofs/heat_matrix, proofs/flows, proofs/saving
 
 pub type Allowance = allowance.Allowance
 pub type Breakdown = breakdown.Breakdown

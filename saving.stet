@@ -47,6 +47,11 @@ pub fn read_header(start: [u8]) -> Header fails LoadError {
 // its bytes, of any size, or none at the end. If that fails, so does this.
 pub fn load<E>(positions: [Position], read: fn() -> List<u8>? fails E) -> Operator
     fails LoadError | E {
+  claim never panics
+  claim if succeeds {
+    result.is_plausible() and result.surface_count() == positions.size
+  }
+
   // The mesh is compared last, so that damage is never blamed on it.
   operator = load_without_positions(read)
   if positions.size != operator.slots.size or header.digest_of(positions) != operator.mesh {
@@ -59,13 +64,22 @@ pub fn load<E>(positions: [Position], read: fn() -> List<u8>? fails E) -> Operat
 // The same, for a mesh that has been rounded since. Nothing then stops a stale table from giving
 // believable wrong flows, so prefer `load`.
 pub fn load_without_positions<E>(read: fn() -> List<u8>? fails E) -> Operator fails LoadError | E {
+  claim never panics
+  claim if succeeds { result.is_plausible() }
+
   var reader = Reader.new(read)
   (described, mesh) = next_header(edit reader, read)
   starts = encoding.decode_starts(reader.section(read))
   homes = encoding.decode_sizes(reader.section(read))
   var tiles = List<List<Layer>>()
   for column in 0..starts.size - 1 {
-    for _ in 0..column + 1 { tiles.push(encoding.decode_layers(reader.section(read))) }
+    invariant tiles.size == triangle(column)
+
+    for row in 0..column + 1 {
+      invariant tiles.size == triangle(column) + row
+
+      tiles.push(encoding.decode_layers(reader.section(read)))
+    }
   }
 
   reader.verify_checksum(read)
@@ -73,8 +87,18 @@ pub fn load_without_positions<E>(read: fn() -> List<u8>? fails E) -> Operator fa
   rebuild(described, mesh, starts, homes, tiles)
 }
 
+// All that `compress` promises, apart from what only the true table could show. The rest of the
+// rules are claims on Operator, so they hold however one was made.
+spec fn Operator.is_plausible(self) -> Bool {
+  @slots.size <= max_surfaces and every b in 0..@slots.size {
+    @area(b, b) == 0.0 and every a in 0..@slots.size { @area(a, b) >= 0.0 }
+  }
+}
+
 fn next_header<E>(edit reader: Reader, read: fn() -> List<u8>? fails E) -> (Header, MeshDigest)
     fails LoadError | E {
+  claim if succeeds { result.0.surface_count <= max_surfaces }
+
   bytes = reader.section(read)
   reader.verify_checksum(read)
   header.decode(bytes)
@@ -92,6 +116,8 @@ fn rebuild(
   proved require described.surface_count <= max_surfaces
   proved require format.are_starts(starts), tiles.size == triangle(starts.size - 1)
 
+  claim if succeeds { result.is_plausible() }
+
   if homes.size != described.surface_count or not slots.are_possible(homes, starts) {
     fail :damaged
   }
@@ -102,7 +128,9 @@ fn rebuild(
   plan = Plan(table)
   totals = totals_of(table, plan, homes)
   if is_too_much(totals) { fail :damaged }
-  Operator { slots: homes, table, plan, totals, allowed: described.allowance, mesh }
+  operator = Operator { slots: homes, table, plan, totals, allowed: described.allowance, mesh }
+  proof areas_are_plausible(operator)
+  operator
 }
 
 // Checks every entry on all cores, and makes the tiles ready for a product.
@@ -110,20 +138,34 @@ fn audited(take tiles: List<List<Layer>>, starts: [Size]) -> List<Tile> fails Lo
   proved require format.are_starts(starts), tiles.size == triangle(starts.size - 1)
 
   claim if succeeds {
-    result.size == tiles.size and format.are_tiles(result, starts)
+    result.size == triangle(starts.size - 1) and format.are_tiles(result, starts)
   }
 
-  shapes = corners(starts.size - 1)
-    .map(((row, column)) => (starts[row + 1] - starts[row], starts[column + 1] - starts[column]))
-  verdicts =
-    parallel.filled_by(tiles.size, at => audit.passes_alone(tiles[at], shapes[at].0, shapes[at].1))
+  pairs = corners(starts.size - 1)
+  verdicts = parallel.filled_by(pairs.size, at => {
+    (row, column) = pairs[at]
+    audit.passes_alone(tiles[at], leaves_in(starts, row), leaves_in(starts, column))
+  })
 
   var ready = List<Tile>()
   ready.reserve_exact(tiles.size)
   for at, layers in take tiles {
+    invariant ready.size == at
+      and every done in 0..at { is_ready_at(ready[done], pairs[done], starts) }
+
     if not verdicts[at] { fail :damaged }
-    ready.push(passes.prepare(layers, shapes[at].0, shapes[at].1))
+    (row, column) = pairs[at]
+    ready.push(passes.prepare(layers, leaves_in(starts, row), leaves_in(starts, column)))
   }
 
+  proof corners_are_ready(ready, pairs, starts)
   ready
+}
+
+fn leaves_in(starts: [Size], patch: Size) -> LeafCount {
+  require patch + 1 < starts.size, 0 < starts[patch + 1] - starts[patch] <= max_leaves
+
+  claim result == starts[patch + 1] - starts[patch]
+
+  starts[patch + 1] - starts[patch]
 }

@@ -77,12 +77,27 @@ internal fn assign(groups: Grouping, starts: [Size]) -> List<Size> {
 internal fn are_possible(slots: [Size], starts: [Size]) -> Bool {
   proved require are_starts(starts)
 
+  claim if result {
+    slots.all(slot => slot < starts[starts.size - 1] * leaf_size)
+  }
+
+  claim if result {
+    every b in 0..slots.size {
+      every a in 0..b { slots[a] != slots[b] }
+    }
+  }
+
   // Only a patch's last leaf can be short, and that has at least one surface.
   (patches, leaves) = (starts.size - 1, starts[starts.size - 1])
   if slots.size < (leaves - patches) * leaf_size + patches { return false }
 
   var is_taken = List.filled(leaves * leaf_size, false)
-  for slot in slots {
+  for at, slot in slots {
+    invariant is_taken.size == leaves * leaf_size
+    invariant every b in 0..at {
+      slots[b] < is_taken.size and is_taken[slots[b]] and every a in 0..b { slots[a] != slots[b] }
+    }
+
     if slot >= is_taken.size or is_taken[slot] { return false }
     is_taken[slot] = true
   }

@@ -4,6 +4,7 @@
 must only panic explicitly
 
 import heat_matrix { Allowance, Position }
+import streams
 
 fn main() {
   // 2,000 small surfaces along a boom, of which the first is warm.
@@ -12,7 +13,12 @@ fn main() {
 
   // Each exchange has to be within 1%, or within 1e-15 m² if that's more.
   allowance = Allowance { relative: 0.01, absolute: 1e-15 }
-  operator = heat_matrix.compress(positions, allowance, (a, b) => 1e-5 / (F64(b) - F64(a)).powi(2))
+  packed = heat_matrix.compress(positions, allowance, (a, b) => 1e-5 / (F64(b) - F64(a)).powi(2))
+
+  var bytes = List<u8>(), at: Size = 0
+  packed.save("a boom", piece => bytes.extend(piece))
+  Console.print("{heat_matrix.read_header(bytes).label} is saved in {bytes.size} bytes")
+  operator = heat_matrix.load(positions, () => streams.next_from(bytes, edit at))
   Console.print("the first two exchange {operator.exchange(0, 1)} m²")
 
   nanowatts = operator.net_flows(kelvins)
