@@ -1,5 +1,5 @@
 # A saved operator
-This is version 1 of the format. test/version_1.heat is a small sample, with every kind of block.
+This is version 1 of the format. samples/version_1.heat is a small sample, with every kind of block.
 
 Numbers are little-endian, and an F64 is its IEEE 754 bits. A *section* is a u64 size, and then that
 many bytes, which its contents fill exactly.

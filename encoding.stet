@@ -45,6 +45,8 @@ pub fn encode_layers(layers: [Layer]) -> List<u8> {
 pub fn decode_layers(bytes: [u8]) -> List<Layer> fails LoadError {
   var from = cursor.new(bytes), layers = List<Layer>()
   while not from.is_at_end() {
+    decreases from.rest.size
+
     layer = next_layer(edit from) catch _ { fail :damaged }
 
     // The coarsest comes first, and no two share a unit, which limits how many there are.
@@ -81,6 +83,8 @@ fn put_layer(edit bytes: List<u8>, layer: Layer) {
 }
 
 fn next_layer(edit from: Cursor) -> Layer {
+  claim if succeeds { from.rest.size < old from.rest.size }
+
   var layer = Layer.new(Shift.of(from.u8()) else fail DoesNotFit {})
   for _ in 0..from.le64() {
     layer.add_bytes(next_place(edit from), next_bytes(edit from))

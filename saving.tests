@@ -317,7 +317,7 @@ test "hand-made slots can't be shared, or outside the table, or leave whole leav
 
 // This was saved by version 1, and every later one has to load it, so never write it again. It has
 // three tiles of several layers, and every kind of block.
-const sample: [u8] = embed "test/version_1.heat"
+const sample: [u8] = embed "samples/version_1.heat"
 
 test "the sample that version 1 saved is loaded, and answers as it did then" {
   mesh = List.filled_by(120, i => Position {

@@ -32,3 +32,27 @@ fn main() {
 END
 
 stet prove
+
+# The same for a program that only loads its operator, and never packs one.
+export STET_CACHE="$work/second_cache"
+rm -rf proofs/found
+cat > src/main.stet <<'END'
+import io
+import thermal/heat_matrix { Position }
+
+fn flows(file: Path, positions: [Position], kelvins: [F64]) -> List<Int> {
+  claim if succeeds { result.size == positions.size and result.sum() == 0 }
+
+  var pieces = io.reader(file)
+  heat_matrix.load(positions, () => pieces.next()).net_flows(kelvins)
+}
+
+fn main() {
+  positions = List.filled_by(2000, i => Position { x: F64(i) / 100.0, y: 0.0, z: 0.0 })
+  kelvins = List.filled_by(2000, i => if i == 0 { 350.0 } else { 280.0 })
+  Console.print("{flows("boom.heat", positions, kelvins)[0]}")
+}
+END
+
+stet needs src/main.stet --fix
+stet prove
