@@ -413,6 +413,7 @@ pub proof fn exchange_is_symmetric(operator: Operator, a: Int, b: Int) {
 // Returns the heat that each surface gains, in nanowatts, given each one's temperature in kelvins.
 // For surface a, that's the sum over b of `exchange(a, b) * σ * (kelvins[b]^4 - kelvins[a]^4)`.
 pub fn Operator.net_flows(self, kelvins: [F64]) -> List<Int> fails FlowError {
+  claim never panics
   claim if succeeds { result.size == @surface_count() and result.sum() == 0 }
   claim if kelvins.size == @surface_count()
       and thermal.are_valid(kelvins)

@@ -19,6 +19,8 @@ SaveError is Shown {
 
 // Hands the operator's bytes to `write`, a piece at a time. If that fails, so does this.
 pub fn Operator.save<E>(self, label: Str = "", write: fn([u8]) fails E) fails SaveError | E {
+  claim never panics
+
   if label.size > max_label_bytes { fail SaveError.label_too_long(label.size) }
 
   var writer = Writer.new()
@@ -38,6 +40,8 @@ pub fn Operator.save<E>(self, label: Str = "", write: fn([u8]) fails E) fails Sa
 
 // Reads the header from the start of a save. It checks nothing that comes after that.
 pub fn read_header(start: [u8]) -> Header fails LoadError {
+  claim never panics
+
   var piece: List<u8>? = copy start.first_items(max_header_bytes)
   var reader = Reader.new(() => piece.take())
   next_header(edit reader, () => piece.take()).0
