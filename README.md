@@ -63,15 +63,73 @@ does so twice, and takes about twice as long.
 **Limits.** The packed exchanges can add up to 10 km², and the surfaces that gain heat can gain 4.6 GW
 in all. `compress` takes up to 2²⁸ surfaces, and panics if it's given more.
 
+## Saving and loading
+Pack once, and save the operator. The package touches no files, so you pass it the writing:
+
+```stet
+io.save_with("boom.heat", write => operator.save("bus rev C", write))
+```
+
+Another run loads it, with the positions that it was packed for:
+
+```stet
+import io
+import thermal/heat_matrix { Position }
+
+fn main() {
+  positions = List.filled_by(2000, i => Position { x: F64(i) / 100.0, y: 0.0, z: 0.0 })
+  var pieces = io.reader("boom.heat")
+  operator = heat_matrix.load(positions, () => pieces.next())
+
+  kelvins = List.filled_by(2000, i => if i == 0 { 350.0 } else { 280.0 })
+  Console.print("the first gains {operator.net_flows(kelvins)[0]} nW")
+}
+```
+
+| Call | What it does |
+|-|-|
+| `operator.save(label, write)` | Hands the bytes to `write`, a piece at a time. They number at most the breakdown's total plus 2,048, and are the same in any run. The label can be left out. One of over 1,000 bytes fails with a `SaveError`, before anything is written. |
+| `load(positions, read)` | Calls `read` for pieces of any size, until it returns none. The operator answers exactly as the saved one did, and is as fast. The positions have to be the very same, in the same order, though zero and minus zero count as one. |
+| `load_without_positions(read)` | The same, for a mesh that has been rounded since. Nothing then stops a stale table from giving believable wrong flows. |
+| `read_header(start)` | Returns the `surface_count`, `allowance` and `label`, from the first 2,048 bytes (`max_header_bytes`), or all if there are fewer. It doesn't check the table that follows. |
+
+If `write` or `read` fails, the call stops and fails in the same way. Bytes are refused with a
+`LoadError`:
+
+| Error | What it means |
+|-|-|
+| `not_an_operator` | They're some other kind of file. |
+| `later_version(found, latest)` | A later version of this package saved them. |
+| `damaged` | They're cut short, changed or followed by more, or were made by hand and break a rule. |
+| `different_mesh(saved, given)` | They're sound, but were packed for other positions. It gives the numbers of surfaces and of positions, which are equal if a position moved or their order changed. |
+
+**Bytes from others.** Loading checks every entry, so whatever loads keeps every rule and limit of a
+freshly packed operator. The exception is the allowance, which only the true table could show. The
+checksums only catch accidents, so you have the sender's word that it's the right table.
+[FORMAT.md](FORMAT.md) gives the layout and the checksums, for another program to check a file.
+
+**What it costs.** These are for the demo's satellite, on four cores with AVX-512 that pack about
+twice as fast as those in the next table. Saving includes syncing the file, and loading reads it from
+the system's cache. Peak memory is the whole program's.
+
+| Surfaces | Model | Allowance | File | `compress` | `save` | `load` | Peak to pack | To pack and save | To load |
+|-:|-|-:|-:|-:|-:|-:|-:|-:|-:|
+| 100,567 | tank | 1% | 238 MB | 2.8 s | 0.2 s | 0.6 s | 324 MB | 324 MB | 316 MB |
+| 100,454 | empty | 1% | 90 MB | 2.7 s | 0.05 s | 0.5 s | 137 MB | 136 MB | 127 MB |
+| 100,454 | empty | 0.01% | 270 MB | 4.9 s | 0.2 s | 1.3 s | 367 MB | 367 MB | 322 MB |
+
 ## The demo
 demo/main.stet packs the inside of a satellite, which is a box around a fuel tank, and prints where
 its heat goes. demo/benchmark.stet times the same model at any size. demo/transient.stet packs a
 box with two tanks and one finely meshed wall, and steps its temperatures on 500 times, in 5.8 s.
 demo/fingerprint.stet prints a digest of an operator's answers, to compare runs or builds.
+demo/keep.stet saves the satellite to a file or loads it, and times that.
 
     stet build demo/main.stet -o tmp/demo && tmp/demo
     stet build demo/benchmark.stet -o tmp/benchmark && tmp/benchmark 30000 0.01 tank
     stet build demo/transient.stet -o tmp/transient && tmp/transient
+    stet build demo/keep.stet -o tmp/keep && tmp/keep save tmp/bay.heat 100000 0.01 tank
+    tmp/keep load tmp/bay.heat 100000 0.01 tank
 
 These were measured on four cores with AVX-512. The full table has 8 bytes for each entry, in both
 halves. The edges of a tank's shadows aren't smooth, so they take most of the space.
@@ -110,15 +168,19 @@ and the benchmark also times a model that needs two.
    (product.stet), and done a layer of a tile at a time (passes.stet), with dot products of bytes
    (kernels.stet). If there are two products, they're joined exactly, in 192 bits (wide.stet).
 9. The flows' running total is rounded, so that no heat is made or lost (thermal.stet).
+10. A save has the slots and the blocks (encoding.stet) and a digest of the positions (header.stet),
+    in sections with checksums (sections.stet). Loading checks the tiles as step 6 does, apart from
+    the allowance, and works out the rest again (saving.stet).
 
 ## What's proved, and what isn't
-The claims are on `compress`, `exchange` and `net_flows` in heat_matrix.stet, and the longer steps are
-in proofs/.
+The claims are on `compress`, `exchange` and `net_flows` in heat_matrix.stet, and on loading in
+saving.stet. The longer steps are in proofs/.
 
-**Proved,** of every operator that `compress` returns:
+**Proved,** of every operator that's packed or loaded, whatever bytes it came from:
 - `exchange(a, b)` is exactly `exchange(b, a)`, and never panics for two of the operator's surfaces.
 - Every surface has exactly one place in the packed table.
 - Equal temperatures, from 0 to 10⁷⁷ K, are accepted and produce no flow.
+- `net_flows` and `save` never panic, unless your `write` does.
 
 **Proved,** whenever `net_flows` returns flows, at any spread of temperatures:
 - There's one for each surface, and they sum to exactly zero. No check at run time is behind that.
@@ -140,10 +202,13 @@ only tested. With 2⁶⁰ levels, "nearest" is to about 15 digits.
   `compress` reads each tile's bytes back, and stores it in whole quanta if an entry misses. It's
   proved that if it returns, this holds of what `exchange(a, b)` answers, against what your closure
   answered for that pair. The error and its limit are compared as F64s.
+- Whatever loads has no negative exchange and none between a surface and itself, and is within the
+  limits of 10 km² and 2²⁸ surfaces. If it's loaded with positions, it has one surface for each.
 
 **Proved of the code:**
 - Nothing overflows by accident, divides by zero or indexes out of range, and the recursions that
   split groups and blocks come to an end. That they fit on the stack isn't proved.
+- No bytes make `load`, `load_without_positions` or `read_header` panic.
 - However the rounding and the search for patterns go, packing a tile ends without a panic, unless
   the tile misses the allowance even in whole quanta.
 - That leaves three calls of `panic`: that one, one for a bad exchange that can't be found again, and
@@ -155,7 +220,8 @@ in demo/boom.stet has `stet prove` prove them here.
 **Where all the proofs stop.** They take the standard library at its word, as on sorting and parallel
 loops. Those that involve the closure cover just the closures that this project passes. If your
 program has claims of its own, its `stet prove` proves much of the package again, which takes a few
-minutes the first time. slow/importer.sh tests that.
+minutes the first time. slow/importer.sh tests that from an empty cache, for a program that packs and
+one that loads.
 
 **Only tested:**
 - That whole quanta meet every allowance. That's tested at the tightest, on floats of every size.
@@ -168,7 +234,14 @@ minutes the first time. slow/importer.sh tests that.
 - That an ordinary model takes only one product.
 - That each pair is asked for exactly once, with the lower number first.
 - That an operator and its flows are the same on 1, 2, 3, 4 and 16 cores (test/cores.sh).
-- The breakdown, which leaves out the Operator's own record and the allocator's overhead.
+- That a save is accepted, and loads as the very same operator. That's tested on awkward tables, on
+  the satellite across runs and cores (test/saved_satellite.sh), and on a sample of version 1.
+- That damage, a later version and a moved position are refused, each with its own error. That's
+  tested on every shorter beginning of a small save, and with each of its bits flipped.
+- The limits on a save's size and label, and that your own failures come back to you.
+- That bytes which promise more than they hold don't get the memory.
+- The breakdown, which leaves out the allocator's overhead and the Operator's own record. That record
+  has the allowance and the positions' digest.
 - How well tables compress.
 
 Time and peak memory were measured by hand.

@@ -127,6 +127,10 @@ test "a cold stage beside the Sun is loaded with its flows" {
   expect operator.exchange(0, 2) == 0.0
 }
 
+test "a save with the longest label is loaded" {
+  expect_same(loaded(saved(the_pair(), "é".repeat(500)), line_of(2)), the_pair())
+}
+
 test "operators of no surfaces and of one are loaded" {
   expect loaded(saved(a_boom(0)), []).net_flows([]) == []
   expect loaded(saved(a_boom(1)), line_of(1)).net_flows([300.0]) == [0]
