@@ -117,8 +117,6 @@ simd fn row_passes_alone(
   var units = [[0; leaf_size]; leaf_size]
   pieces = layers.map(layer => unpacking.pieces_in(layer, row))
   for number in 0..columns {
-    invariant every done in 0..number { is_sound(layers, row, done) }
-
     // Nearly every leaf is blank, or is in just one block, and then there's nothing to add up.
     column = LeafNumber(number)
     match cover_of(layers, pieces, row, column) {
@@ -133,7 +131,6 @@ simd fn row_passes_alone(
       }
       :several => {
         if not add_layers(layers, pieces, row, column, edit scratch) { return false }
-        prove is_sound(layers, row, column)
       }
     }
   }
@@ -165,15 +162,6 @@ proof fn one_is_sound(layers: [Layer], at: Int, row: Int, column: Int, units: Gr
   claim is_sound(layers, row, column)
 
   prove peak * (1 << layers[at].shift) < max_quanta
-  prove every i in 0..leaf_size {
-    every j in 0..leaf_size { 0 <= units[i][j] * (1 << layers[at].shift) < max_quanta }
-  }
-
-  prove every i in 0..leaf_size {
-    every j in 0..leaf_size {
-      quanta_of(layers, Cell { row, i, column, j }) == units[i][j] * (1 << layers[at].shift)
-    }
-  }
 }
 
 // Every entry of one leaf against another is sound, and is within the allowance of the true one.

@@ -77,8 +77,6 @@ pub fn load_without_positions<E>(read: fn() -> List<u8>? fails E) -> Operator fa
   homes = encoding.decode_sizes(reader.section(read))
   var tiles = List<List<Layer>>()
   for column in 0..starts.size - 1 {
-    invariant tiles.size == triangle(column)
-
     for row in 0..column + 1 {
       invariant tiles.size == triangle(column) + row
 

@@ -93,7 +93,7 @@ internal fn are_possible(slots: [Size], starts: [Size]) -> Bool {
 
   var is_taken = List.filled(leaves * leaf_size, false)
   for at, slot in slots {
-    invariant is_taken.size == leaves * leaf_size
+    // The slots so far are marked, so one that isn't differs from them all.
     invariant every b in 0..at {
       slots[b] < is_taken.size and is_taken[slots[b]] and every a in 0..b { slots[a] != slots[b] }
     }

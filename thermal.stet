@@ -162,6 +162,8 @@ internal fn to_nanowatts(exact: [Wide], unit: Unit) -> List<Int> fails FlowError
   starts = chunk_starts(exact)
   chunks =
     parallel.filled_by(starts.size, number => chunk_steps(exact, number, starts[number], unit))
+
+  // Each chunk is rounded from its own start. An importer's proof needn't search for that.
   prove every number in 0..starts.size {
     if chunks[number] is some(chunk) {
       are_steps(chunk, starts[number].value(), values(chunk_of(exact, number)), unit)

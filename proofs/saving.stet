@@ -25,7 +25,5 @@ proof fn areas_are_plausible(operator: Operator) {
 
   prove every b in 0..operator.slots.size {
     every a in 0..operator.slots.size { operator.area(a, b) >= 0.0 }
-  } by {
-    format.size_in_square_meters(i128(operator.quanta(a, b)))
   }
 }
