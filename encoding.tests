@@ -1,4 +1,3 @@
-import arrays
 import random
 import sim
 import ./format { Tile, only }
@@ -39,8 +38,11 @@ fn any_layers(seed: Int) -> List<Layer> {
           wide: u32(rng.below(5)),
         }
 
-        quads =
-          List.filled_by(block.size(), at => arrays.map([0; 64], _ => i8.wrap(rng.next() >> at)))
+        quads = List.filled_by(block.size(), at => {
+          var codes = cursor.new(noise[at..])
+          next_quad(edit codes)
+        })
+
         layer.add_patterns(block, List.filled_by(8, _ => u32.wrap(rng.next())), quads)
       }
     }
