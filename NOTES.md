@@ -3,11 +3,19 @@
 ## Open questions
 SPEC.md is a short brief, so these were decided here.
 
+- **What if the nearest whole units don't sum to zero?** The ticket for units rounds each flow to the
+  nearest, but that can make or lose heat: 0.4, 0.4 and −0.8 would be 0, 0 and −1. Rule 2 outranks
+  it. So then, and only then, as few flows as it takes go to the whole number on their other side.
+  They're the ones that were closest to a half, and the lowest numbered of any that tie. Two equal
+  flows can then differ by one. Would the owner rather have unbalanced flows for reports?
+- **Is the unit an argument of `net_flows`?** No, it has a call and an error of its own, which are
+  `net_flows_in` and `UnitError`. A new way for `net_flows` to fail would stop programs from
+  compiling if they match every `FlowError`, or list it as their only failure.
 - **What does the error allowance apply to?** To each entry of the table, as a relative part and an
   absolute part, of which the larger counts. It isn't an average, and isn't a limit on the flows,
   though a limit on those follows from it.
 - **What are the units?** Exchange areas are in square meters, temperatures in kelvins, and the
-  integer flows in nanowatts. A positive flow heats its surface.
+  integer flows in nanowatts, unless another unit is named. A positive flow heats its surface.
 - **What if the engineer's table isn't symmetric?** Each pair is asked for once, with the lower
   number first, so the other half is never seen. Averaging the halves is left to the caller.
 - **May a faster version round an exchange differently?** Yes, since only the allowance is promised.
@@ -19,7 +27,7 @@ SPEC.md is a short brief, so these were decided here.
 
 ## Rules that must always hold
 1. The exchange between two surfaces is exactly the same in both directions.
-2. No heat is made or lost: the net flows sum to exactly zero.
+2. No heat is made or lost: the net flows sum to exactly zero, in any unit.
 3. Equal temperatures produce no flow, and a surface that sees only its own temperature has none.
 4. Every packed exchange is within my allowance. A block that fails its check is split or stored
    more precisely.
@@ -28,8 +36,8 @@ SPEC.md is a short brief, so these were decided here.
 6. The flows are those of the packed table, and the whole table is never held in memory.
 7. The breakdown accounts for every byte of data that the operator keeps.
 8. A valid table with a valid allowance is always packed, and never causes a panic.
-9. Every flow is within README.md's margin of the packed table's exact flow, however cold its surface
-   is beside the hottest.
+9. Every flow in nanowatts is within README.md's margin of the packed table's exact flow, however
+   cold its surface is beside the hottest.
 10. What I load answers exactly as what I saved did, and saves as the same bytes.
 11. No bytes make loading, or the operator that it returns, panic. Bytes that promise more than they
     hold don't get the memory that they ask for.
@@ -37,6 +45,9 @@ SPEC.md is a short brief, so these were decided here.
 13. Bytes that are cut short, changed by accident or followed by more are refused, and never blamed
     on my mesh. Loading with positions refuses any but those that were packed, in their order.
 14. Later versions go on loading the bytes that earlier ones saved.
+15. A flow in my unit is less than one unit away from the same flow in nanowatts.
+16. A unit of 1 gives exactly the flows in nanowatts.
+17. No unit causes a panic.
 
 ## Other rules
 - A zero in the table stays exactly zero, whatever the allowance, so surfaces that can't see each
