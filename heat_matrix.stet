@@ -25,6 +25,7 @@ import ./sheet { BadEntry, LeafCount, Sheet, Source, Truth, truth_of }
 import ./slots
 import ./sums { Sums, agree_wide }
 import ./thermal { LongLevel, Scale, max_long_level }
+import ./units
 import ./wide { Wide }
 
 part saving, proofs/heat_matrix, proofs/flows, proofs/saving
@@ -452,6 +453,24 @@ pub fn Operator.net_flows(self, kelvins: [F64]) -> List<Int> fails FlowError {
   proof flows_are_bounded(self, levels)
   proof alike_is_still(self, kelvins, levels)
   thermal.to_nanowatts(exact, scale.unit())
+}
+
+pub type UnitError = bad_unit(Int)
+
+UnitError is Shown {
+  fn text(self) -> Text {
+    match self {
+      :bad_unit(unit) => "the unit is {unit} nanowatts, but has to be at least 1"
+    }
+  }
+}
+
+// The same flows, in a unit of so many nanowatts. Each is rounded to the nearest whole number, with
+// a half going away from zero, except where that would keep them from summing to zero.
+pub fn Operator.net_flows_in(self, kelvins: [F64], unit: Int) -> List<Int>
+    fails UnitError | FlowError {
+  if unit < 1 { fail UnitError.bad_unit(unit) }
+  units.convert(@net_flows(kelvins), unit)
 }
 
 // What each surface gains through the packed table, in quanta times levels.

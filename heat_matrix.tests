@@ -3,7 +3,7 @@ import math { pi }
 import random
 import sim
 import ./helpers {
-  Model, Texture, boom, borderline_case, exact_power, expect_allowed, rough_boom, whole,
+  Model, Texture, boom, borderline_case, exact_power, expect_allowed, next_piece, rough_boom, whole,
 }
 
 const one_percent = Allowance { relative: 0.01, absolute: 1e-15 }
@@ -410,6 +410,102 @@ test "bad temperatures are refused" {
   ]) fails :bad_temperature(1)
   expect operator.net_flows([0.0, each(1e6, 1e77)]) fails :too_much_heat
 }
+
+fn two_plates() -> Operator { compress(in_line(2), finest, (_, _) => 1.0) }
+
+test "flows come in the unit that's named" {
+  (unit, flow) =
+    each((1, 992_315_523_325), (1000, 992_315_523), (1_000_000, 992_316), (1_000_000_000, 992))
+
+  expect two_plates().net_flows([300.0, 400.0]) == [992_315_523_325, -992_315_523_325]
+  expect two_plates().net_flows_in([300.0, 400.0], unit) == [flow, -flow]
+  expect two_plates().net_flows_in([300.0, 300.0], unit) == [0, 0]
+}
+
+test "half a unit goes away from zero" {
+  expect two_plates().net_flows_in([300.0, 400.0], 2) == [496_157_761_663, -496_157_761_663]
+  expect two_plates().net_flows_in([300.0, 400.0], 10) == [99_231_552_333, -99_231_552_333]
+  expect two_plates().net_flows_in([400.0, 300.0], 10) == [-99_231_552_333, 99_231_552_333]
+}
+
+test "a unit may be larger than the flows" {
+  expect two_plates().net_flows_in([300.0, 400.0], 1_984_631_046_650) == [1, -1]
+  expect two_plates().net_flows_in([300.0, 400.0], 1_984_631_046_651) == [0, 0]
+  expect two_plates().net_flows_in([300.0, 400.0], Int.max_value()) == [0, 0]
+}
+
+test "a cold stage's flows come in microwatts and milliwatts, packed or loaded" {
+  fresh = cold_stage(leak: F64(1).ldexp(-33))
+  var bytes = List<u8>(), at: Size = 0
+  fresh.save(piece => bytes.extend(piece))
+  loaded = load(in_line(3), () => next_piece(bytes, bytes.size, edit at))
+  for operator in [fresh, loaded] {
+    expect operator.net_flows([4.0, 20.0, 5772.0]) == [9_058_083, -1_731_067, -7_327_016]
+    expect operator.net_flows_in([4.0, 20.0, 5772.0], 1000) == [9058, -1731, -7327]
+    expect operator.net_flows_in([4.0, 20.0, 5772.0], 1_000_000) == [9, -2, -7]
+  }
+}
+
+test "flows whose nearest units balance are left at those" {
+  operator = compress(in_line(5), finest, (a, b) => if a < 2 and b == a + 2 { 1.0 } else { 0.0 })
+  expect operator.net_flows_in([300.0, 300.0, 400.0, 400.0, 350.0], 1_000_000_000)
+    == [992, 992, -992, -992, 0]
+}
+
+test "flows whose nearest units would lose heat still balance" {
+  // The nearest watts are 992, 992 and -1,985.
+  operator = compress(in_line(3), finest, (_, b) => if b == 2 { 1.0 } else { 0.0 })
+  expect operator.net_flows_in([300.0, 300.0, 400.0], 1_000_000_000) == [992, 992, -1984]
+}
+
+test "flows in any unit balance, and are less than a unit from those in nanowatts" (seed: u32) {
+  set_time_limit(120s)
+  var rng = random.new(seed)
+  operator = packed(boom(rng.between(2, 40), seed), one_percent)
+  kelvins = List.filled_by(operator.surface_count(), _ => F64(rng.between(1, 400)))
+  nanowatts = operator.net_flows(kelvins)
+  expect operator.net_flows_in(kelvins, 1) == nanowatts
+  for bits in 1..40 {
+    unit = rng.between(1, 1 << bits)
+    flows = operator.net_flows_in(kelvins, unit)
+    expect flows.size == nanowatts.size and flows.sum() == 0
+    for a, flow in flows { expect (flow * unit - nanowatts[a]).abs() < unit }
+  }
+}
+
+test "a unit below 1 is refused, before the temperatures are looked at" {
+  unit = each(0, -1000, Int.min_value())
+  expect two_plates()
+    .net_flows_in([300.0, each(400.0, 300.0, -1.0)], unit) fails UnitError.bad_unit(unit)
+  expect two_plates().net_flows_in([300.0, 400.0, 350.0], unit) fails UnitError.bad_unit(unit)
+  expect "{UnitError.bad_unit(-1000)}" == "the unit is -1000 nanowatts, but has to be at least 1"
+}
+
+test "what's refused in nanowatts is refused in any unit" {
+  unit = each(1, 1_000_000_000, Int.max_value())
+  expect two_plates().net_flows_in([300.0, 400.0, 350.0], unit) fails FlowError.wrong_count(3, 2)
+  expect two_plates().net_flows_in([300.0, -1.0], unit) fails FlowError.bad_temperature(1)
+  expect two_plates().net_flows_in([0.0, 20_000.0], unit) fails FlowError.too_much_heat
+}
+
+test "no surfaces, or one, have no flow in a unit" {
+  expect compress(in_line(0), finest, (_, _) => 1.0).net_flows_in([], 1000) == []
+  expect compress(in_line(1), finest, (_, _) => 1.0).net_flows_in([300.0], 1000) == [0]
+}
+
+// This has to go on compiling, as the programs that were written before there were units do.
+fn is_too_hot(operator: Operator, kelvins: [F64]) -> Bool {
+  _ = operator.net_flows(kelvins) catch error {
+    return match error {
+      :wrong_count(_, _) | :bad_temperature(_) => false
+      :too_much_heat => true
+    }
+  }
+
+  false
+}
+
+expect is_too_hot(two_plates(), [0.0, 20_000.0])
 
 test "the largest table works, and a larger one is refused" {
   operator = compress([origin, origin], one_percent, (_, _) => 9.99e6)
