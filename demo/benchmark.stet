@@ -40,7 +40,7 @@ fn main() -> u8 {
 
   // A cold stage makes `net_flows` take a second product.
   cooled = List.filled_by(surfaces.size, at => if at < 2 { 4.0 + F64(at) } else { ordinary[at] })
-  var worst = 0.0, is_balanced = true
+  var worst = 0.0, is_sound = true
   for (name, kelvins) in [("net flows", ordinary), ("with a cold stage they", cooled)] {
     var flows = List<Int>(), times = List<Duration>()
     for _ in 0..21 {
@@ -50,7 +50,8 @@ fn main() -> u8 {
     }
 
     Console.print("{name} take {times.sorted()[10]}, and sum to {flows.sum()} nW")
-    if flows.sum() != 0 { is_balanced = false }
+    if flows.sum() != 0 { is_sound = false }
+    if not check_microwatts(operator, kelvins, flows) { is_sound = false }
     for a in 0..surfaces.size by surfaces.size.ceil_div(20) {
       worst =
         max(worst, share_of_allowance(operator, surfaces, has_tank, allowed, kelvins, a, flows[a]))
@@ -58,7 +59,25 @@ fn main() -> u8 {
   }
 
   Console.print("the worst sampled error is {worst.to_fixed(3)} of what's allowed")
-  if worst <= 1.0 and is_balanced { 0 } else { 1 }
+  if worst <= 1.0 and is_sound { 0 } else { 1 }
+}
+
+// Times the flows in microwatts. Returns false unless they balance, and are each less than a
+// microwatt from the same flow in nanowatts.
+fn check_microwatts(operator: Operator, kelvins: [F64], nanowatts: [Int]) -> Bool {
+  var flows = List<Int>(), times = List<Duration>()
+  for _ in 0..21 {
+    before = Clock.monotonic()
+    flows = operator.net_flows_in(kelvins, 1000)
+    times.push(Clock.monotonic() - before)
+  }
+
+  Console.print("  in microwatts they take {times.sorted()[10]}, and sum to {flows.sum()}")
+  for a, flow in nanowatts {
+    if (flows[a] * 1000 - flow).abs() >= 1000 { return false }
+  }
+
+  flows.sum() == 0
 }
 
 // Returns the largest error in one surface's exchanges and its flow, as a share of its limit.

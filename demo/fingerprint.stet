@@ -12,7 +12,7 @@ fn main() {
       (a, b) => two_tanks.exchange_area(surfaces[a], surfaces[b]),
     )
 
-    var exchanges: u64 = 0, flows: u64 = 0
+    var exchanges: u64 = 0, flows: u64 = 0, microwatts: u64 = 0
     for a in 0..surfaces.size by 41 {
       for b in 0..surfaces.size by 43 {
         exchanges = mixed(exchanges, operator.exchange(a, b).bits())
@@ -23,9 +23,13 @@ fn main() {
       coldest = if round < 6 { 100.0 } else { 2.7 }  // The last round takes two products.
       kelvins = List.filled_by(surfaces.size, at => coldest + F64(at * at * round % 3001) / 10.0)
       for flow in operator.net_flows(kelvins) { flows = mixed(flows, u64.wrap(flow)) }
+      for flow in operator.net_flows_in(kelvins, 1000) {
+        microwatts = mixed(microwatts, u64.wrap(flow))
+      }
     }
 
     Console.print("within {relative}: exchanges {exchanges}, flows {flows}\n{operator.breakdown()}")
+    Console.print("in microwatts {microwatts}")
   }
 }
 
