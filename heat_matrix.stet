@@ -469,6 +469,23 @@ UnitError is Shown {
 // a half going away from zero, except where that would keep them from summing to zero.
 pub fn Operator.net_flows_in(self, kelvins: [F64], unit: Int) -> List<Int>
     fails UnitError | FlowError {
+  claim never panics
+  claim if succeeds { result.size == @surface_count() and result.sum() == 0 }
+  claim if unit < 1 { fails UnitError.bad_unit(unit) }
+  claim if succeeds { @net_flows(kelvins) returns _ }
+  claim if unit >= 1 and @net_flows(kelvins) returns nanowatts {
+    succeeds
+      and units.are_close(result, nanowatts, unit)
+      and units.are_nearest_or_moved(result, nanowatts, unit)
+  }
+
+  claim if unit == 1 and @net_flows(kelvins) returns nanowatts { succeeds and result == nanowatts }
+
+  // No flow appears from nothing, or runs the other way.
+  claim if succeeds and @net_flows(kelvins) returns nanowatts {
+    every a, flow in nanowatts { result[a] == 0 or result[a].sign() == flow.sign() }
+  }
+
   if unit < 1 { fail UnitError.bad_unit(unit) }
   units.convert(@net_flows(kelvins), unit)
 }

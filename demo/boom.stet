@@ -23,5 +23,6 @@ fn main() {
 
   nanowatts = operator.net_flows(kelvins)
   Console.print("the first gains {nanowatts[0]} nW")
+  Console.print("that's {operator.net_flows_in(kelvins, 1000)[0]} µW")
   Console.print("{operator.breakdown()}")
 }
