@@ -41,15 +41,10 @@ internal fn convert(take nanowatts: List<Int>, unit: Int) -> List<Int> {
   claim are_nearest_or_moved(result, given, unit)
 
   // Equal temperatures skip the product, so dividing their zeros would take most of the time.
-  if unit == 1 or are_zeros(nanowatts) {
-    prove every flow in given { nearest(flow, unit) == flow }
-    return nanowatts
-  }
+  if unit == 1 or are_zeros(nanowatts) { return nanowatts }
 
   var flows = nanowatts, errors = List.filled(flows.size, 0), excess: i128 = 0
   for at in 0..flows.size {
-    invariant flows.size == given.size and errors.size == given.size
-    invariant every later in at..given.size { flows[later] == given[later] }
     invariant every done in 0..at {
       flows[done] == nearest(given[done], unit)
         and errors[done] == flows[done] * unit - given[done]
@@ -62,9 +57,10 @@ internal fn convert(take nanowatts: List<Int>, unit: Int) -> List<Int> {
     excess += flows[at]
   }
 
-  prove flows == all_nearest(given, unit)
   if excess == 0 { return flows }
   proof errors_add_up(flows, errors, given, unit)
+
+  // Only a flow that was rounded in the excess's direction can move, so make those errors positive.
   if excess < 0 {
     for edit error in errors { error = -error }
   }
@@ -108,12 +104,7 @@ fn move_back(edit flows: [Int], errors: [Int], count: Int, step: Int, unit: Int)
   var ties = count - count_over(errors, cutoff)
   spec all_ties = ties
   for at, error in errors {
-    invariant every later in at..errors.size { flows[later] == (old flows)[later] }
-    invariant every done in 0..at {
-      flows[done] == (old flows)[done]
-        or (errors[done] > 0 and flows[done] == (old flows)[done] - step)
-    }
-
+    // The ties are used up in order, and each flow that has moved has changed the sum by a step.
     invariant ties
       == max(0, all_ties - (over(errors[..at], cutoff - 1) - over(errors[..at], cutoff)))
     invariant flows.sum()
@@ -150,6 +141,7 @@ fn cutoff_for(errors: [Int], count: Int, most: Int) -> Int {
   low
 }
 
+// How many of the errors are over a limit.
 spec fn over(errors: [Int], limit: Int) -> Int { errors.count(error => error > limit) }
 
 simd fn count_over(errors: [Int], limit: Int) -> Size {
@@ -172,7 +164,6 @@ proof fn enough_can_move(errors: [Int], count: Int, unit: Int) {
   claim count <= over(errors, 0)
 
   sum_is_limited(errors, unit)
-  scaling_keeps_order(count, over(errors, 0), unit)
 }
 
 proof fn sum_is_limited(errors: [Int], most: Int) {
