@@ -22,12 +22,18 @@ fn flows(operator: Operator, kelvins: [F64]) -> List<Int> fails FlowError {
   operator.net_flows(kelvins)
 }
 
+fn microwatts(operator: Operator, kelvins: [F64]) -> List<Int> {
+  claim if succeeds { result.sum() == 0 }
+
+  operator.net_flows_in(kelvins, 1000)
+}
+
 fn main() {
   positions = List.filled_by(2000, i => Position { x: F64(i) / 100.0, y: 0.0, z: 0.0 })
   kelvins = List.filled_by(2000, i => if i == 0 { 350.0 } else { 280.0 })
   allowance = Allowance { relative: 0.01, absolute: 1e-15 }
   operator = heat_matrix.compress(positions, allowance, (a, b) => 1e-5 / F64(b - a).powi(2))
-  Console.print("{flows(operator, kelvins)[0]}")
+  Console.print("{flows(operator, kelvins)[0]} {microwatts(operator, kelvins)[0]}")
 }
 END
 
