@@ -21,6 +21,8 @@ fn main() {
 
   nanowatts = operator.net_flows(kelvins)
   Console.print("the first gains {nanowatts[0]} nW, and together they gain {nanowatts.sum()}")
+  microwatts = operator.net_flows_in(kelvins, unit: 1000)
+  Console.print("to a whole microwatt, the first gains {microwatts[0]}")
   Console.print("{operator.breakdown()}")
 }
 ```
@@ -29,11 +31,14 @@ fn main() {
 |-|-|
 | `compress(positions, allowance, exchange)` | Packs the table, on all cores. It calls `exchange(a, b)` once for each pair with `a < b`, for their exchange area in m² (for black surfaces, a's area times its view factor to b). The table can be calculated on demand, since each core only holds 4 MB of it at a time, or 8 MB if `relative` is under 0.1%. |
 | `operator.net_flows(kelvins)` | Returns the whole nanowatts that each surface gains. For surface a, that's the sum over b of `exchange(a, b) × σ × (Tb⁴ − Ta⁴)`. |
+| `operator.net_flows_in(kelvins, unit)` | Returns the same flows in a unit of so many nanowatts, such as 1,000 for microwatts or 1,000,000 for milliwatts. It can be any whole number from 1 up. |
 | `operator.exchange(a, b)` | Unpacks one exchange area. It's for inspection, and is slow beside `net_flows`. |
 | `operator.breakdown()` | Counts the bytes of entries, patterns, headers and data for each surface. |
 | `operator.surface_count()` | Returns the number of surfaces. |
 
 `compress` fails with a `TableError`, and `net_flows` with a `FlowError`, which names the bad input.
+`net_flows_in` fails with `UnitError.bad_unit(unit)` if the unit is below 1, before it looks at the
+temperatures. Otherwise it fails just as `net_flows` does, so a coarse unit doesn't allow more heat.
 
 **Choosing an allowance.** `relative` is from 0 to below 1, and `absolute` is at least 1e-21 m². A
 tenth of `relative` times an average entry is a good start for `absolute`. Exchanges that small may
@@ -59,6 +64,21 @@ hottest surface and the coldest. So a model of nearly equal temperatures gets mu
 **What that costs.** Leave aside the lowest temperature, such as that of space. If the hottest surface
 has at most 5.5 times the lowest that's left, `net_flows` multiplies by the table once. Otherwise it
 does so twice, and takes about twice as long.
+
+**Rounding to your unit.** `net_flows_in` starts from the whole nanowatts that `net_flows` returns.
+1. It divides each by the unit, and rounds to the nearest whole number. A half goes away from zero.
+   If these sum to zero, they're your flows.
+2. If they sum to k above zero, they'd make heat. So k of the flows that were rounded up are rounded
+   down instead. They're the k that were closest to a half, and the lowest numbered of any that tie.
+   If the sum is k below zero, k that were rounded down are rounded up, and are chosen in the same way.
+
+So with a unit of 1,000, flows of 300, 400 and −700 nW come as 0, 1 and −1, and not as 0, 0 and −1.
+Expect step 2 to move a few flows of any large model. Two equal flows can then differ by one. Every
+flow is still less than one unit from the same flow in nanowatts, which adds to the margin above. A
+zero stays zero, and a gain never becomes a loss or the reverse.
+
+A unit of 1 changes nothing. Any other adds 5 to 10 ns for each surface, which is under a tenth of the
+satellite's time. On a table with almost nothing in it, a call took up to 1.9 times as long.
 
 **Limits.** The packed exchanges can add up to 10 km², and the surfaces that gain heat can gain 4.6 GW
 in all. `compress` takes up to 2²⁸ surfaces, and panics if it's given more.
@@ -168,13 +188,14 @@ and the benchmark also times a model that needs two.
    (product.stet), and done a layer of a tile at a time (passes.stet), with dot products of bytes
    (kernels.stet). If there are two products, they're joined exactly, in 192 bits (wide.stet).
 9. The flows' running total is rounded, so that no heat is made or lost (thermal.stet).
+   `net_flows_in` then rounds those nanowatts to your unit (units.stet).
 10. A save has the slots and the blocks (encoding.stet) and a digest of the positions (header.stet),
     in sections with checksums (sections.stet). Loading checks the tiles as step 6 does, apart from
     the allowance, and works out the rest again (saving.stet).
 
 ## What's proved, and what isn't
-The claims are on `compress`, `exchange` and `net_flows` in heat_matrix.stet, and on loading in
-saving.stet. The longer steps are in proofs/.
+The claims are on `compress`, `exchange`, `net_flows` and `net_flows_in` in heat_matrix.stet, and on
+loading in saving.stet. The longer steps are in proofs/.
 
 **Proved,** of every operator that's packed or loaded, whatever bytes it came from:
 - `exchange(a, b)` is exactly `exchange(b, a)`, and never panics for two of the operator's surfaces.
@@ -196,6 +217,15 @@ saving.stet. The longer steps are in proofs/.
 These stop at the floats. That each temperature gets the nearest level, so that the hottest is at the
 highest, that a level is worth the right number of nanowatts, and that there are enough levels, is
 only tested. With 2⁶⁰ levels, "nearest" is to about 15 digits.
+
+**Proved** of `net_flows_in`, for every operator and unit:
+- It never panics. It refuses a unit below 1 with an error that gives it, whatever the temperatures.
+  With any other unit, it returns flows exactly when `net_flows` does.
+- There's one for each surface, and they sum to exactly zero.
+- Each is less than one unit from the same flow in nanowatts, and is zero or has the same sign. A unit
+  of 1 gives exactly the same flows.
+- Each is the nearest whole number, with a half going away from zero, if those sum to zero. Otherwise
+  as few as can be are moved, each by one. Which ones move is only tested, against a plain version.
 
 **Checked on every call, by a check that's proved:**
 - Every exchange is within the allowance, none is negative, and a zero stays exactly zero.
@@ -231,9 +261,11 @@ one that loads.
 - That unequal temperatures are accepted, that a bad table is refused, and what the errors say.
 - That every flow is within its margin, and that the hottest surface never gains heat. That's tested
   against exact sums in big integers, on drawn temperatures up to a million times apart.
+- That temperatures which `net_flows` refuses get the very same error in a unit.
 - That an ordinary model takes only one product.
 - That each pair is asked for exactly once, with the lower number first.
-- That an operator and its flows are the same on 1, 2, 3, 4 and 16 cores (test/cores.sh).
+- That an operator and its flows, in nanowatts and in microwatts, are the same on 1, 2, 3, 4 and 16
+  cores (test/cores.sh).
 - That a save is accepted, and loads as the very same operator. That's tested on awkward tables, on
   the satellite across runs and cores (test/saved_satellite.sh), and on a sample of version 1.
 - That damage, a later version and a moved position are refused, each with its own error. That's
