@@ -73,12 +73,13 @@ does so twice, and takes about twice as long.
    If the sum is k below zero, k that were rounded down are rounded up, and are chosen in the same way.
 
 So with a unit of 1,000, flows of 300, 400 and −700 nW come as 0, 1 and −1, and not as 0, 0 and −1.
-Expect step 2 to move a few flows of any large model. Two equal flows can then differ by one. Every
+Step 2 moves a few flows of most large models, and two equal flows can then differ by one. Every
 flow is still less than one unit from the same flow in nanowatts, which adds to the margin above. A
 zero stays zero, and a gain never becomes a loss or the reverse.
 
-A unit of 1 changes nothing. Any other adds 5 to 10 ns for each surface, which is under a tenth of the
-satellite's time. On a table with almost nothing in it, a call took up to 1.9 times as long.
+A unit of 1 changes nothing. Any other usually adds 5 to 10 ns for each surface, which is under a
+tenth of the satellite's time. The worst that was found took 1.9 times as long, with an almost empty
+table, a huge unit and thousands of flows that tie.
 
 **Limits.** The packed exchanges can add up to 10 km², and the surfaces that gain heat can gain 4.6 GW
 in all. `compress` takes up to 2²⁸ surfaces, and panics if it's given more.
