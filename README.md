@@ -206,18 +206,21 @@ loading in saving.stet. The longer steps are in proofs/.
 
 **Proved,** whenever `net_flows` returns flows, at any spread of temperatures:
 - There's one for each surface, and they sum to exactly zero. No check at run time is behind that.
-- They're the flows of the very table that `exchange` reports. Before it's rounded to nanowatts, each
-  is exactly the sum of its surface's exchanges times the differences in level, with each exchange as
-  the whole number that `exchange` turns into an F64. That covers the kernels, the sums that wrap,
-  the sharing of tiles among cores, and the joining of two products.
 - A surface that sees only surfaces at its own temperature has a flow of exactly zero.
-- Rounding moves each flow by at most a nanowatt, and never turns a gain into a loss or the reverse.
-- The coldest surface never loses heat, and a surface at the highest level never gains any.
+- The coldest surface never loses heat.
 - No temperature was negative, above 10⁷⁷ K or not a number.
 
-These stop at the floats. That each temperature gets the nearest level, so that the hottest is at the
-highest, that a level is worth the right number of nanowatts, and that there are enough levels, is
-only tested. With 2⁶⁰ levels, "nearest" is to about 15 digits.
+**How accurate the flows are is only partly proved.** `net_flows` first rounds each temperature's
+fourth power to a whole number, called its *level*. From there on, this is proved:
+- The flows are those of the very table that `exchange` reports. Each is worked out exactly, as the
+  sum of its surface's exchanges times the differences in level.
+- The last rounding, to whole nanowatts, moves each flow by at most one, and never turns a gain into
+  a loss or the reverse.
+- A surface at the highest level never gains heat.
+
+It's only tested that each temperature gets the right level, that the levels are fine enough, and that
+one is worth the right number of nanowatts. Rounding to levels can move a flow by much more than a
+nanowatt, up to the margin under "Rounding" above.
 
 **Proved** of `net_flows_in`, for every operator and unit:
 - It never panics. It refuses a unit below 1 with an error that gives it, whatever the temperatures.
@@ -225,14 +228,14 @@ only tested. With 2⁶⁰ levels, "nearest" is to about 15 digits.
 - There's one for each surface, and they sum to exactly zero.
 - Each is less than one unit from the same flow in nanowatts, and is zero or has the same sign. A unit
   of 1 gives exactly the same flows.
-- Each is the nearest whole number, with a half going away from zero, if those sum to zero. Otherwise
-  as few as can be are moved, each by one. Which ones move is only tested, against a plain version.
+- If the nearest whole numbers sum to zero, you get those, with a half going away from zero. Otherwise
+  as few of them as possible are moved, each by one. Which ones move is only tested.
 
 **Checked on every call, by a check that's proved:**
 - Every exchange is within the allowance, none is negative, and a zero stays exactly zero.
-  `compress` reads each tile's bytes back, and stores it in whole quanta if an entry misses. It's
-  proved that if it returns, this holds of what `exchange(a, b)` answers, against what your closure
-  answered for that pair. The error and its limit are compared as F64s.
+  `compress` reads each tile back and compares it with what your closure answered, as F64s. If an
+  entry misses, it stores the tile again at the finest precision (*whole quanta*), and panics if that
+  misses too. So it never returns an operator that breaks the allowance.
 - Whatever loads has no negative exchange and none between a surface and itself, and is within the
   limits of 10 km² and 2²⁸ surfaces. If it's loaded with positions, it has one surface for each.
 
@@ -240,19 +243,18 @@ only tested. With 2⁶⁰ levels, "nearest" is to about 15 digits.
 - Nothing overflows by accident, divides by zero or indexes out of range, and the recursions that
   split groups and blocks come to an end. That they fit on the stack isn't proved.
 - No bytes make `load`, `load_without_positions` or `read_header` panic.
-- However the rounding and the search for patterns go, packing a tile ends without a panic, unless
-  the tile misses the allowance even in whole quanta.
-- That leaves three calls of `panic`: that one, one for a bad exchange that can't be found again, and
-  one in `breakdown`. `net_flows` has none.
+- Packing a tile comes to an end, and only panics if the tile misses the allowance in whole quanta.
+- The package has two other calls of `panic`, which aren't proved to be out of reach. One is where
+  `compress` names a bad exchange, and the other is where `breakdown` adds up its bytes.
 
 `stet add` still counts over 100 unproved guards, since it only tries a quick check. The `must` line
 in demo/boom.stet has `stet prove` prove them here.
 
 **Where all the proofs stop.** They take the standard library at its word, as on sorting and parallel
-loops. Those that involve the closure cover just the closures that this project passes. If your
-program has claims of its own, its `stet prove` proves much of the package again, which takes a few
-minutes the first time. slow/importer.sh tests that from an empty cache, for a program that packs and
-one that loads.
+loops. `compress`, `save` and the two ways to load each take a closure, and are proved here just for
+the closures that this project passes them. If your program has claims of its own, its `stet prove`
+proves much of the package again, which takes a few minutes the first time. slow/importer.sh tests
+that from an empty cache, for a program that packs and one that loads.
 
 **Only tested:**
 - That whole quanta meet every allowance. That's tested at the tightest, on floats of every size.
