@@ -40,3 +40,48 @@ README.md or NOTES.md names each of these gaps, but each could hurt a user.
    surfaces at 300 K, each seeing only one at 3 K, milliwatts took 1.7 to 1.8 times as long as
    nanowatts. Kilowatts took 1.8 to 2.03 times, so on a noisy machine that isn't clearly over.
    README.md gives 1.9 as the worst.
+
+## 2027-01-09: a second look, where the first didn't go (78da629)
+**No bug was found.**
+
+### What was tried
+- A reader written from FORMAT.md alone, on 400 saves with every kind of block. All 20 million
+  exchanges were within the allowance, and every flow was within README.md's margins of exact fractions.
+- The same 400 tables at 2678f3f and ebe212f, which are from before units, and in `--dev`, `--min` and
+  `--no-avx512` builds on seven cores. The saved bytes and the flows were identical.
+- 5,000 tables of extreme floats, with 2,000 exchanges sampled from each: positions from 5e-324 to
+  1.7e308 or all in one place, exchanges that span 40 decades or are minus zero, and relative parts
+  from 0 to just under 1. Three were refused, and could have been over 10 km².
+- Known answers. Two hemispheres and two facing plates gave the textbook's heat at five allowances.
+- Large inputs. A table that packs to 5.1 GB, and one of 1,050,000 surfaces, gave the same flows after
+  being saved into a pipe and loaded from it.
+- Files. Loading worked through a link and a byte at a time. With a file that kept being replaced or
+  overwritten, each of 800 loads gave one whole table or said that it was damaged. A label that was too
+  long left the old file as it was.
+- 64 callers of one operator at once, eight packings at once, an operator packed from another's
+  `exchange`, and calls after a packing was stopped by a time limit or by its closure's panic.
+- A release of an importer that packs, saves and loads, with its own claims of balance, symmetry and
+  no flow at equal temperatures.
+- A unit's cost again, up to units of 10¹⁵. Of 90 timings, 89 were under 1.8 times that of nanowatts.
+  The other was 2.3 and looked like noise, since the same case took 1.2 to 1.4 elsewhere. Item 5 stands.
+
+Nothing was run on ARM, Windows, a Mac, JavaScript or Wasm.
+
+### For the owner to decide
+These are as well as the five above.
+
+6. **An importer can't prove that its calls never panic,** though the package proves that of itself.
+   Put `claim never panics` on a function that only calls `net_flows`, `net_flows_in`, `load` or, with
+   its bounds tested, `exchange`. `stet prove --thorough` says that it isn't proved, which bars a
+   release. It passes for `save` and `read_header`. `must not panic` is refused too, and so is
+   demo/boom.stet if it's copied into an importer, for three guards in its own `main`. No panic was
+   seen, and README.md doesn't promise these proofs. Should importers have them, or be told?
+7. **A small surface can lose most of its heat without warning.** Take the demo's satellite for 3,000
+   surfaces, at 1%, with the `absolute` that README.md suggests first (1.04e-9 m²). Add a sensor at
+   (0.26, 0, 0) that faces along x, at 280 K. At 1 mm² it gains 240,646 nW, where the true table gives
+   267,626. At 0.1 mm² it gains 870, and not 26,763. That's within the allowance, and README.md warns of
+   it, but nothing says afterward what was dropped. Should an operator report that?
+8. **One bad exchange can take as long to refuse as a whole table takes to pack.** The satellite of
+   200,386 surfaces packs in 10 s. With surface 0 listed twice, and NaN for that pair, the error also
+   takes 10 s. With a slow closure, such as a ray tracer, each such mistake costs a whole run, and only
+   one is named. Should `compress` stop early, even if the pair that it names then varies between runs?
