@@ -411,6 +411,38 @@ test "bad temperatures are refused" {
   expect operator.net_flows([0.0, each(1e6, 1e77)]) fails :too_much_heat
 }
 
+test "a temperature above 10,000 K is refused, even if nothing sees it, in any unit and once loaded" {
+  fresh = cold_stage()
+  var bytes = List<u8>(), at: Size = 0
+  fresh.save(piece => bytes.extend(piece))
+  loaded = load(in_line(3), () => next_piece(bytes, bytes.size, edit at))
+  kelvins = [300.0, 400.0, each(F64.from_bits(10_000.0.bits() + 1), 1e6, 1e8, 1e30)]
+  for operator in [fresh, loaded] {
+    expect operator.net_flows(kelvins) fails :bad_temperature(2)
+    expect operator.net_flows_in(kelvins, 1000) fails FlowError.bad_temperature(2)
+  }
+}
+
+test "a temperature of exactly 10,000 K is accepted, and leaves the other flows alone" {
+  expect cold_stage().net_flows([300.0, 400.0, 10_000.0]) == [992_315_523_325, -992_315_523_325, 0]
+  expect cold_stage().net_flows([4.0, 20.0, 10_000.0]) == [9_058_083, -9_058_083, 0]
+  expect cold_stage().net_flows([10_000.0; 3]) == [0, 0, 0]
+}
+
+test "the lowest bad surface is named, after a bad unit or count and before too much heat" {
+  expect cold_stage().net_flows([20_000.0; 3]) fails :bad_temperature(0)
+  expect cold_stage().net_flows([300.0, 20_000.0, -1.0]) fails :bad_temperature(1)
+  expect cold_stage().net_flows([300.0, 20_000.0]) fails :wrong_count(2, 3)
+  expect cold_stage().net_flows_in([300.0, 20_000.0], 0) fails UnitError.bad_unit(0)
+
+  unit = each(1, 1000, Int.max_value())
+  expect two_plates().net_flows([0.0, 20_000.0]) fails :bad_temperature(1)
+  expect two_plates().net_flows_in([0.0, 20_000.0], unit) fails FlowError.bad_temperature(1)
+  expect large_plates().net_flows([0.0, 10_000.0]) fails :too_much_heat
+}
+
+fn large_plates() -> Operator { compress(in_line(2), finest, (_, _) => 16.0) }
+
 fn two_plates() -> Operator { compress(in_line(2), finest, (_, _) => 1.0) }
 
 test "flows come in the unit that's named" {
@@ -558,4 +590,5 @@ test "errors say which input was wrong" {
   expect "{TableError.bad_position(4)}" == "the position of surface 4 isn't finite"
   expect "{FlowError.wrong_count(1, 2)}"
     == "the number of temperatures is 1, but the number of surfaces is 2"
+  expect "{FlowError.bad_temperature(2)}" == "the temperature of surface 2 isn't from 0 to 10000 K"
 }
