@@ -423,6 +423,9 @@ pub fn Operator.net_flows(self, kelvins: [F64]) -> List<Int> fails FlowError {
   }
 
   claim if succeeds { thermal.are_valid(kelvins) }
+  claim if kelvins.size == @surface_count() and thermal.first_bad(kelvins) is some(surface) {
+    fails :bad_temperature(surface)
+  }
 
   // Unless the temperatures are equal, they have a scale, and the flows are those of its levels.
   claim if succeeds and Scale.of(kelvins) returns some(scale) {

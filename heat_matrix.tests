@@ -295,10 +295,7 @@ fn margin(warmer: F64, kelvins: [F64]) -> F64 {
   [coldest, .., hottest] = kelvins.sorted() else panic("there's a pair")
   powers = exact_power(hottest).sub(exact_power(coldest))
   spread = powers.divide_to_float(exact_power(1.0)) else panic("it's finite")
-  min(
-    max(1.0, (hottest / 10_000.0).powi(4)) + 1e-6 * emitted(warmer),
-    1.00002 * emitted(1.0) * spread.ldexp(-30),
-  )
+  min(1.0 + 1e-6 * emitted(warmer), 1.00002 * emitted(1.0) * spread.ldexp(-30))
 }
 
 // Checks each flow against the packed table's exact one, in big integers.
@@ -352,7 +349,7 @@ fn any_kelvins(count: Size, edit rng: random.Rng) -> List<F64> {
   kelvins
 }
 
-test "every flow is within its margin, at any spread of temperatures" (seed: u32) {
+test "every flow that's given is within its margin, whatever the temperatures are" (seed: u32) {
   set_time_limit(120s)
   var rng = random.new(seed)
   for _ in 0..10 {
@@ -364,7 +361,13 @@ test "every flow is within its margin, at any spread of temperatures" (seed: u32
       if rng.chance(0.3) { most * rng.float().powi(8) } else { 0.0 }
     })
 
-    expect_true_flows(packed(model, finest), kelvins)
+    operator = packed(model, finest)
+    _ = operator.net_flows(kelvins) catch :bad_temperature(surface) {
+      expect kelvins.find_where(kelvin => kelvin > 10_000.0) == surface
+      continue
+    }
+
+    expect_true_flows(operator, kelvins)
   }
 }
 

@@ -43,9 +43,14 @@ inline fn rise(coldest: F64, kelvin: F64) -> F64 {
   (kelvin - coldest) * (kelvin + coldest) * (kelvin * kelvin + coldest * coldest)
 }
 
+// README.md's limits. They're written out so that the claims don't take them from the code.
+spec fn is_valid(kelvin: F64) -> Bool { 0.0 <= kelvin <= 10_000.0 }
+
 pub spec fn are_valid(kelvins: [F64]) -> Bool {
-  every kelvin in kelvins { 0.0 <= kelvin <= max_kelvin }
+  every kelvin in kelvins { is_valid(kelvin) }
 }
+
+pub spec fn first_bad(kelvins: [F64]) -> Int? { kelvins.find_where(kelvin => not is_valid(kelvin)) }
 
 pub spec fn are_equal(kelvins: [F64]) -> Bool {
   every kelvin in kelvins { kelvin == kelvins[0] }
@@ -68,6 +73,7 @@ pub type Scale { coldest: F64, spread: F64, top: LongLevel }
 // Returns none if no two temperatures differ.
 pub fn Scale.of(kelvins: [F64]) -> Scale? fails FlowError {
   claim succeeds == are_valid(kelvins)
+  claim if first_bad(kelvins) is some(surface) { fails :bad_temperature(surface) }
   claim if succeeds { (result is none) == are_equal(kelvins) }
   claim if succeeds and result is some(scale) {
     every own in kelvins { scale.level(own) == 0 or kelvins.any(kelvin => kelvin < own) }
