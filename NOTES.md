@@ -28,7 +28,8 @@ SPEC.md is a short brief, so these were decided here.
 ## Rules that must always hold
 1. The exchange between two surfaces is exactly the same in both directions.
 2. No heat is made or lost: the net flows sum to exactly zero, in any unit.
-3. Equal temperatures produce no flow, and a surface that sees only its own temperature has none.
+3. Equal temperatures from 0 to 10,000 K are accepted and produce no flow, and a surface that sees
+   only its own temperature has none.
 4. Every packed exchange is within my allowance. A block that fails its check is split or stored
    more precisely.
 5. Heat never runs from cold to hot: no packed exchange is negative, so the hottest surface never
@@ -36,8 +37,8 @@ SPEC.md is a short brief, so these were decided here.
 6. The flows are those of the packed table, and the whole table is never held in memory.
 7. The breakdown accounts for every byte of data that the operator keeps.
 8. A valid table with a valid allowance is always packed, and never causes a panic.
-9. Every flow in nanowatts is within README.md's margin of the packed table's exact flow, however
-   cold its surface is beside the hottest.
+9. Every flow in nanowatts is within README.md's margin of the packed table's exact flow, whatever
+   the other surfaces' temperatures are.
 10. What I load answers exactly as what I saved did, and saves as the same bytes.
 11. No bytes make loading, or the operator that it returns, panic. Bytes that promise more than they
     hold don't get the memory that they ask for.

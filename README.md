@@ -40,6 +40,10 @@ fn main() {
 `net_flows_in` fails with `UnitError.bad_unit(unit)` if the unit is below 1, before it looks at the
 temperatures. Otherwise it fails just as `net_flows` does, so a coarse unit doesn't allow more heat.
 
+**Temperatures** are from 0 to 10,000 K. Any other is refused with `bad_temperature`, which names the
+lowest numbered such surface. That's so even if nothing sees it, or if all the temperatures are equal.
+A `wrong_count` of temperatures is reported before that, and `too_much_heat` after it.
+
 **Choosing an allowance.** `relative` is from 0 to below 1, and `absolute` is at least 1e-21 m². A
 tenth of `relative` times an average entry is a good start for `absolute`. Exchanges that small may
 be dropped, so keep it well under any that matter. If some surfaces are much smaller than the rest,
@@ -54,9 +58,7 @@ m² and K⁴. The flow that you get is within 1 nW of that, plus a margin for ea
 
     exchange(a, b) × (1 nW/m² + σT⁴ / 1,000,000), where T is the warmer of a and b
 
-No third surface comes into it, so a cold stage can share a model with the Sun. The one exception is
-a model whose hottest surface, at H, is above 10,000 K. There the 1 nW/m² is multiplied by
-(H / 10,000 K)⁴.
+No third surface comes into it, so a cold stage can share a model with the Sun.
 
 The margin for each m² is also never more than about 2⁻³⁰ of the difference in σT⁴ between the
 hottest surface and the coldest. So a model of nearly equal temperatures gets much closer flows.
@@ -201,14 +203,15 @@ loading in saving.stet. The longer steps are in proofs/.
 **Proved,** of every operator that's packed or loaded, whatever bytes it came from:
 - `exchange(a, b)` is exactly `exchange(b, a)`, and never panics for two of the operator's surfaces.
 - Every surface has exactly one place in the packed table.
-- Equal temperatures, from 0 to 10⁷⁷ K, are accepted and produce no flow.
+- Equal temperatures, from 0 to 10,000 K, are accepted and produce no flow.
+- Given one temperature for each surface, `net_flows` refuses any that's negative, above 10,000 K or
+  not a number, and names the lowest numbered such surface.
 - `net_flows` and `save` never panic, unless your `write` does.
 
 **Proved,** whenever `net_flows` returns flows, at any spread of temperatures:
 - There's one for each surface, and they sum to exactly zero. No check at run time is behind that.
 - A surface that sees only surfaces at its own temperature has a flow of exactly zero.
 - The coldest surface never loses heat.
-- No temperature was negative, above 10⁷⁷ K or not a number.
 
 **How accurate the flows are is only partly proved.** `net_flows` first rounds each temperature's
 fourth power to a whole number, called its *level*. From there on, this is proved:
@@ -261,7 +264,7 @@ that from an empty cache, for a program that packs and one that loads.
 - That a valid table is accepted, and that its tiles pass their check the first time. That's tested
   on the satellite, and on smooth, noisy, shadowed, two-sided and spiked tables, with peaks that are
   close to the absolute allowance or to a power of two.
-- That unequal temperatures are accepted, that a bad table is refused, and what the errors say.
+- That unequal temperatures are accepted, that a bad table is refused, and the errors' words.
 - That every flow is within its margin, and that the hottest surface never gains heat. That's tested
   against exact sums in big integers, on drawn temperatures up to a million times apart.
 - That temperatures which `net_flows` refuses get the very same error in a unit.

@@ -391,7 +391,7 @@ test "temperatures too low for their fourth powers to be floats produce no flow"
 
 test "equal temperatures produce no flow" {
   count = each(0, 1, 100)
-  kelvins = List.filled(count, each(0.0, 2.7, 293.15, 1e70))
+  kelvins = List.filled(count, each(0.0, 2.7, 293.15, 10_000.0))
   expect packed(boom(count), one_percent).net_flows(kelvins) == List.filled(count, 0)
 }
 
@@ -411,7 +411,7 @@ test "bad temperatures are refused" {
     300.0,
     each(-1.0, F64.nan(), F64.infinity(), 1e80),
   ]) fails :bad_temperature(1)
-  expect operator.net_flows([0.0, each(1e6, 1e77)]) fails :too_much_heat
+  expect operator.net_flows([0.0, each(1e6, 1e77)]) fails :bad_temperature(1)
 }
 
 test "a temperature above 10,000 K is refused, even if nothing sees it, in any unit and once loaded" {
@@ -520,7 +520,7 @@ test "what's refused in nanowatts is refused in any unit" {
   unit = each(1, 1_000_000_000, Int.max_value())
   expect two_plates().net_flows_in([300.0, 400.0, 350.0], unit) fails FlowError.wrong_count(3, 2)
   expect two_plates().net_flows_in([300.0, -1.0], unit) fails FlowError.bad_temperature(1)
-  expect two_plates().net_flows_in([0.0, 20_000.0], unit) fails FlowError.too_much_heat
+  expect large_plates().net_flows_in([0.0, 10_000.0], unit) fails FlowError.too_much_heat
 }
 
 test "no surfaces, or one, have no flow in a unit" {
@@ -540,7 +540,7 @@ fn is_too_hot(operator: Operator, kelvins: [F64]) -> Bool {
   false
 }
 
-expect is_too_hot(two_plates(), [0.0, 20_000.0])
+expect is_too_hot(large_plates(), [0.0, 10_000.0])
 
 test "the largest table works, and a larger one is refused" {
   operator = compress([origin, origin], one_percent, (_, _) => 9.99e6)

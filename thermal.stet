@@ -11,8 +11,9 @@ part proofs/thermal
 // The Stefan-Boltzmann constant, in nanowatts for each square meter and kelvin to the fourth.
 const stefan_boltzmann = 56.70374419
 
-// A fourth power has to fit in an F64.
-const max_kelvin = 1e77
+// The levels reach up to the hottest surface, so a hotter one would make them too coarse for the
+// others' margins.
+const max_kelvin = 10_000.0
 
 // Flows are differences of running totals, so this is half the range of an Int.
 const max_nanowatts = (1 << 62) - 1
@@ -31,7 +32,7 @@ FlowError is Shown {
       :wrong_count(given, needed) =>
         "the number of temperatures is {given}, but the number of surfaces is {needed}"
       :bad_temperature(surface) =>
-        "the temperature of surface {surface} is negative, too large or not a number"
+        "the temperature of surface {surface} isn't from 0 to {max_kelvin} K"
       :too_much_heat => "the flows are too large to count in nanowatts"
     }
   }
@@ -92,7 +93,10 @@ pub fn Scale.of(kelvins: [F64]) -> Scale? fails FlowError {
   }
 
   if not (hottest > coldest) { return none }
-  Scale { coldest, spread: rise(coldest, hottest), top: top_level(kelvins, coldest, hottest) }
+  top = top_level(kelvins, coldest, hottest)
+  scale = Scale { coldest, spread: rise(coldest, hottest), top }
+  proof coldest_has_level_zero(scale)
+  scale
 }
 
 // Long levels take twice the time, so they're only used where they're needed. The coldest surfaces

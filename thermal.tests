@@ -9,7 +9,7 @@ test "levels run from the coldest to the hottest, by fourth powers" {
 
 test "an ordinary model takes one product, even with space as a surface" {
   space = List.filled(each(0, 1, 3), each(0.0, 2.7))
-  (coldest, at) = (each(0.7, 60.1, 1e70), each(0, 1, 3))
+  (coldest, at) = (each(0.7, 60.1, 2000.0), each(0, 1, 3))
   kelvins = [2.0 * coldest, coldest, 5.0 * coldest]
   scale = Scale.of(kelvins[..at] + space + kelvins[at..]) else panic("they differ")
   expect scale.top == max_level and scale.short_levels(kelvins) is not none
@@ -25,7 +25,8 @@ test "levels are long once the hottest has over 5.5 times the second lowest temp
 
 test "a level is the nearest to its fourth power, however close the temperatures are" (seed: u32) {
   var rng = random.new(seed)
-  (base, width) = ((1.0 + rng.float()).ldexp(rng.between(-20, 40)), 16.0.ldexp(-rng.below(57)))
+  width = 16.0.ldexp(-rng.below(57))
+  base = (9999.0 / (1.0 + width) / (1.0 + rng.float())).ldexp(-rng.below(34))
   coldest = if rng.chance(0.1) { 0.0 } else { base }
   hottest = base + base * width
   kelvins = [hottest, coldest, base] + List.filled_by(20, _ => base + base * width * rng.float())
@@ -41,9 +42,9 @@ test "a level is the nearest to its fourth power, however close the temperatures
     expect (F64(level) - ideal).abs() <= 0.5 + 2e-15 * ideal
   }
 
-  // A unit is one level through one quantum, and stops at 2^62 nW, which is too much heat.
+  // A unit is one level through one quantum.
   powers = spread.divide_to_float(exact_power(1.0)) else panic("it's finite")
-  wanted = min((56.70374419 * powers).ldexp(-72) / F64(scale.top), F64(1).ldexp(62))
+  wanted = (56.70374419 * powers).ldexp(-72) / F64(scale.top)
   found = F64(scale.unit().halves).ldexp(-scale.unit().shift - 1)
   expect (found - wanted).abs() <= 1e-14 * wanted + F64(1).ldexp(-max_shift)
 }

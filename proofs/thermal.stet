@@ -1,5 +1,13 @@
 part of thermal
 
+proof fn coldest_has_level_zero(scale: Scale) {
+  require is_valid(scale.coldest)
+
+  claim every kelvin: F64 {
+    if kelvin == scale.coldest { scale.level(kelvin) == 0 }
+  }
+}
+
 proof fn chunk_fits(exact: [Wide], number: Size) {
   spec (start, end) = (number * chunk_size, min((number + 1) * chunk_size, exact.size))
 
