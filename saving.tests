@@ -1,6 +1,6 @@
 import crc
 import sim
-import ./format { Block, only }
+import ./format { Block, Quad, only }
 import ./helpers { Texture, borderline_case, next_piece, rough_boom, with_bit_flipped }
 
 const exactly = Allowance { relative: 0.0, absolute: 1e-21 }
@@ -305,6 +305,23 @@ test "a hand-made entry below the diagonal counts both ways, and one in the padd
   expect below.net_flows([300.0, 400.0]) == the_pair().net_flows([300.0, 400.0])
   padded = loaded_alone(by_hand([0, 1], [0, 1], one_entry(each(0, 9), 9, 16_000_000)))
   expect padded.net_flows([300.0, 400.0]) == [0, 0]
+}
+
+// Two leaves and a block of one quad between them, in which every weight and every byte is 1.
+fn with_wide_patterns(count: u32) -> List<u8> {
+  var layer = Layer.new(40)
+  block = Block { rows: only(0), columns: only(1), quads: 1, wide: 0 }
+  layer.add_patterns(block, [1; 4], List<Quad>.filled(2, [1; 64]))
+  var bytes = by_hand([0, 2], List<Size>.filled_by(32, slot => slot), [layer])
+
+  // W comes before the weights, the two quads and the last checksum.
+  bytes.store_le32(bytes.size - (4 + 16 + 2 * 64 + 4), count)
+  resealed(bytes)
+}
+
+test "a hand-made block can't have more wide patterns than it has planes for" {
+  expect loaded_alone(with_wide_patterns(2)).exchange(0, 16) == 132_098.0.ldexp(-32)
+  expect loaded_alone(with_wide_patterns(each(3, u32.max_value()))) fails :damaged
 }
 
 test "hand-made slots can't be shared, or outside the table, or leave whole leaves empty" {
