@@ -87,6 +87,20 @@ test "a block of no patterns, or of too many, is damaged" {
   }
 }
 
+test "a block may have a wide pattern for each pair of its planes, and no more" {
+  (quads, extra) = (each(1..=8), each(0, 1, 1 << 31))
+  var bytes = List.filled(25, u8(0))
+  for _ in 0..3 { bytes.put_le64(1) }
+  bytes.put_le32(u32(quads))
+  bytes.put_le32(u32(2 * quads + extra))
+  bytes.grow_by(quads * (16 + 2 * 64), 0)
+  if extra == 0 {
+    expect encode_layers(decode_layers(bytes)) == bytes
+  } else {
+    expect decode_layers(bytes) fails :damaged
+  }
+}
+
 test "a count of blocks that aren't there doesn't get the memory" {
   var bytes = encode_layers([Layer.new(0)])
   bytes.store_le64(1 + 8 * each(0..4), each(u64(1) << 20, u64.max_value()))

@@ -298,7 +298,7 @@ pub data Block {
   wide: u32,
   first_weight: u32 = 0,  // Where its weights and its quads start, once it's in a layer.
   first_quad: u32 = 0,
-}
+} where wide <= 2 * quads
 
 // A block that needs more planes than this usually packs smaller once it is split.
 pub const max_quads = 8
