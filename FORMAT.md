@@ -78,7 +78,7 @@ A block in the fourth list is of patterns, and covers any row leaves against any
 |-|-|
 | u64, u64 | A bit for each of its row leaves, and for each of its column leaves. Leaf 0 is the lowest. |
 | u32 | Q, the number of quads, from 1 to 8. A quad has four *planes*. |
-| u32 | W, the number of wide patterns |
+| u32 | W, the number of wide patterns, from 0 to 2 × Q |
 | 4 × Q u32s | A weight for each plane |
 | Q × 64 i8s for each of its row leaves, and then for each of its column leaves | Place k of the leaf has its byte for plane p at `64 × (p / 4) + 4 × k + p % 4`. |
 

@@ -240,7 +240,8 @@ nanowatt, up to the margin under "Rounding" above.
   entry misses, it stores the tile again at the finest precision (*whole quanta*), and panics if that
   misses too. So it never returns an operator that breaks the allowance.
 - Whatever loads has no negative exchange and none between a surface and itself, and is within the
-  limits of 10 km² and 2²⁸ surfaces. If it's loaded with positions, it has one surface for each.
+  limits of 10 km² and 2²⁸ surfaces. No block has more wide patterns than it has planes for. If it's
+  loaded with positions, it has one surface for each.
 
 **Proved of the code:**
 - Nothing overflows by accident, divides by zero or indexes out of range, and the recursions that

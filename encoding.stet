@@ -180,7 +180,9 @@ fn add_next_patterns(edit layer: Layer, edit from: Cursor) {
   // The packer never makes a block of no patterns. With one, a few bytes could have the audit
   // unpack a whole tile.
   if count == 0 { fail DoesNotFit {} }
-  block = Block { rows, columns, quads: count, wide: from.le32() }
+  wide = from.le32()
+  if wide > 2 * count { fail DoesNotFit {} }
+  block = Block { rows, columns, quads: count, wide }
   weights = List.filled_by(4 * Int(count), _ => from.le32())
   layer.add_patterns(block, weights, List.filled_by(block.size(), _ => next_quad(edit from)))
 }
