@@ -181,6 +181,44 @@ test "a bad exchange is refused, with its pair" {
   }) fails :bad_exchange(3, 37)
 }
 
+type SomeBadAreas { bad: List<(Int, Int)> }
+
+SomeBadAreas is Exchanges {
+  fn area(self, a: Int, b: Int) -> F64 {
+    if @bad.has((a, b)) { -1.0 } else { 0.5 }
+  }
+}
+
+test "packing stops soon after it meets a bad exchange, wherever that is" (seed: u32) {
+  set_time_limit(120s)
+  var rng = random.new(seed)
+  (count, tile_size) = (rng.between(2, 500), 16)
+  bad = List.filled_by(rng.between(1, 3), _ => {
+    b = rng.between(1, count - 1)
+    (rng.below(b), b)
+  })
+
+  with Exchanges = SomeBadAreas { bad } {
+    _ = compress_in_tiles(
+      in_line(count),
+      one_percent,
+      tile_size,
+      (a, b) => Exchanges.area(a, b),
+    ) catch :bad_exchange(a, b) {
+      expect bad.has((a, b))
+
+      // README.md allows so many more tiles, after the one that has the first bad exchange.
+      tiles = Exchanges.area.calls.map(call => (call.args.a / tile_size, call.args.b / tile_size))
+      met = Exchanges.area.calls.find_where(call => call.result == -1.0) else panic("it was asked")
+      before = Set.of(tiles[..=met]).size
+      expect Set.of(tiles).size - before <= max(32, before / 4)
+      return
+    }
+  }
+
+  panic("it was packed")
+}
+
 // The Stefan-Boltzmann law, in nanowatts for each square meter.
 fn emitted(kelvin: F64) -> F64 { 5.670374419e-8 * kelvin.powi(4) * 1e9 }
 
