@@ -62,7 +62,7 @@ SPEC.md is a short brief, so these were decided here.
   packed.
 - Past 4.6 GW in all, whether flows are refused with `too_much_heat` depends on how the surfaces are
   numbered. Any that are returned are as accurate as ever.
-- If several exchanges are bad, the error names one of them, which may not be the lowest pair.
+- If several exchanges are bad, the pair that the error names may not be the lowest.
 - The breakdown counts a leaf that's stored as a shadow's mask as a block of patterns.
 - No bytes at all count as a save that was cut short, so they're damage.
 - An accident to the first bytes, which name the format and its version, is damage too. It isn't

@@ -40,6 +40,14 @@ fn main() {
 `net_flows_in` fails with `UnitError.bad_unit(unit)` if the unit is below 1, before it looks at the
 temperatures. Otherwise it fails just as `net_flows` does, so a coarse unit doesn't allow more heat.
 
+**A bad exchange** is one that's negative, above 10 km² or not a number. `compress` stops soon after it
+meets one. It asks for the table in *tiles* of up to 1,024 surfaces by 1,024, and goes on for at most
+32 more of those, or a quarter as many as it has done if that's more. Of several bad pairs it names
+one, which is the same in every run and on any number of cores.
+
+**Fill in the side with the lower number first.** Your closure is never called with `a > b`, so a
+table that's filled in only on that other side packs as zeros, with no error.
+
 **Temperatures** are from 0 to 10,000 K. Any other is refused with `bad_temperature`, which names the
 lowest numbered such surface. That's so even if nothing sees it, or if all the temperatures are equal.
 A `wrong_count` of temperatures is reported before that, and `too_much_heat` after it.
@@ -146,7 +154,8 @@ demo/main.stet packs the inside of a satellite, which is a box around a fuel tan
 its heat goes. demo/benchmark.stet times the same model at any size. demo/transient.stet packs a
 box with two tanks and one finely meshed wall, and steps its temperatures on 500 times, in 5.8 s.
 demo/fingerprint.stet prints a digest of an operator's answers, to compare runs or builds.
-demo/keep.stet saves the satellite to a file or loads it, and times that.
+demo/keep.stet saves the satellite to a file or loads it, and times that. demo/refusal.stet times how
+long a bad exchange takes to refuse.
 
     stet build demo/main.stet -o tmp/demo && tmp/demo
     stet build demo/benchmark.stet -o tmp/benchmark && tmp/benchmark 30000 0.01 tank
@@ -174,7 +183,8 @@ and the benchmark also times a model that needs two.
 1. Surfaces are sorted by the flat panel that they lie on (panels.stet), and then by position, into
    patches of up to 1,024 and leaves of 16 (grouping.stet).
 2. Only one half of the table is stored, as a tile for each pair of patches (format.stet). A core
-   asks for one tile at a time (sheet.stet), and decides how to store it (packing.stet).
+   asks for one tile at a time (sheet.stet), and decides how to store it (packing.stet). The
+   tiles are packed in rounds, so that a bad exchange can stop the work (heat_matrix.stet).
 3. Distant leaves in full view of each other are gathered into large blocks (cover.stet), and so are
    those whose zeros are regular, as on a panel with two faces (zeros.stet). A block is tried as a
    few rounded row and column patterns (patterns.stet), and is split if that fails its error check.
@@ -271,6 +281,8 @@ that from an empty cache, for a program that packs and one that loads.
 - That temperatures which `net_flows` refuses get the very same error in a unit.
 - That an ordinary model takes only one product.
 - That each pair is asked for exactly once, with the lower number first.
+- That packing stops soon after a bad exchange, and names the same pair on 1, 2, 3, 4 and 16 cores
+  (test/refusal.sh).
 - That an operator and its flows, in nanowatts and in microwatts, are the same on 1, 2, 3, 4 and 16
   cores (test/cores.sh).
 - That a save is accepted, and loads as the very same operator. That's tested on awkward tables, on

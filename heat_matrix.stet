@@ -94,6 +94,7 @@ spec fn are_distinct(homes: [Size]) -> Bool {
 //
 // `exchange(a, b)` is called once for each pair with `a < b`, on several cores and in no fixed
 // order. So the whole table never has to exist, and every entry is checked against the allowance.
+// If an exchange is bad, this fails soon after it's met, and doesn't ask for the rest.
 pub fn compress(
   positions: [Position],
   allowed: Allowance,
@@ -189,31 +190,40 @@ fn pack_tiles(
     List.filled_by(groups.patch_count(), number => boxes_around(groups.patch(number), positions))
   pairs = corners(groups.patch_count())
 
-  // With `parallel.map` here, an importer's proofs couldn't meet `pack_pair`'s `proved require`.
-  outcomes = parallel.filled_by(
-    pairs.size,
-    at => pack_pair(groups, boxes, pairs[at].0, pairs[at].1, allowed, exchange),
-  )
-
   var tiles = List<Tile>()
-  tiles.reserve_exact(outcomes.size)
-  for at, outcome in take outcomes {
-    invariant tiles.size == at
+  tiles.reserve_exact(pairs.size)
+  while tiles.size < pairs.size {
+    invariant are_in_place(tiles, pairs, groups, allowed, truth_of(exchange))
+    decreases pairs.size - tiles.size
 
-    // Each tile is in the place of the pair of patches that it was checked against.
-    invariant every done in 0..at {
-      is_packed(tiles[done], groups, pairs[done].0, pairs[done].1, allowed, truth_of(exchange))
-    }
+    first = tiles.size
+    count = min(round_size(first), pairs.size - first)
 
-    match take outcome {
-      :packed(tile) => tiles.push(tile)
-      :refused(bad) => fail :bad_exchange(bad.a, bad.b)
+    // With `parallel.map` here, an importer's proofs couldn't meet `pack_pair`'s `proved require`.
+    outcomes = parallel.filled_by(count, at => {
+      (row, column) = pairs[first + at]
+      pack_pair(groups, boxes, row, column, allowed, exchange)
+    })
+
+    for at, outcome in take outcomes {
+      invariant tiles.size == first + at
+        and are_in_place(tiles, pairs, groups, allowed, truth_of(exchange))
+
+      match take outcome {
+        :packed(tile) => tiles.push(tile)
+        :refused(bad) => fail :bad_exchange(bad.a, bad.b)
+      }
     }
   }
 
   proof corners_make_table(tiles, pairs, starts, groups, allowed, truth_of(exchange))
   tiles
 }
+
+// A parallel loop can't be stopped, so tiles are packed in rounds, and a bad exchange ends the work
+// with its round. Cores wait for each other between rounds, so those grow with the work that's
+// done.
+fn round_size(tiles_done: Size) -> Size { max(32, tiles_done / 4) }
 
 // Returns the box around each of a patch's leaves.
 fn boxes_around(patch: [Size], positions: [Position]) -> List<Bounds> {

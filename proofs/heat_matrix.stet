@@ -46,6 +46,19 @@ spec fn is_kept(allowed: Allowance, exact: F64, quanta: Int) -> Bool {
   allowed.accepts_quanta(exact, quanta)
 }
 
+// Each tile is in the place of the pair of patches that it was checked against.
+spec fn are_in_place(
+  tiles: [Tile],
+  pairs: [(Size, Size)],
+  groups: Grouping,
+  allowed: Allowance,
+  truth: Truth,
+) -> Bool {
+  tiles.size <= pairs.size and every at, tile in tiles {
+    is_packed(tile, groups, pairs[at].0, pairs[at].1, allowed, truth)
+  }
+}
+
 spec fn are_packed(tiles: [Tile], groups: Grouping, allowed: Allowance, truth: Truth) -> Bool {
   every column in 0..groups.bounds.size - 1 {
     every row in 0..column + 1 {
