@@ -31,7 +31,7 @@ pub fn labels(positions: [Position]) -> List<Size> {
   for seed in seed_stride / 2..positions.size by seed_stride {
     at = rest.partition_point(surface => surface < seed)
     if rest.get(at) != seed { continue }
-    plane = plane_around(positions[seed], rest, positions) else continue
+    plane = plane_around(positions[seed], neighbors(at, rest, positions)) else continue
     panel = rest.filter(surface => plane.has(positions[surface]))
     if panel.size < min_panel_size { continue }
     for surface in panel { found[surface] = panel[0] }
@@ -42,11 +42,8 @@ pub fn labels(positions: [Position]) -> List<Size> {
   found
 }
 
-// Returns the plane of the candidates nearest to a point, if they lie in just one.
-fn plane_around(origin: Position, candidates: [Size], positions: [Position]) -> Plane? {
-  proved require candidates.all(surface => surface < positions.size)
-
-  offsets = nearest_offsets(origin, candidates, positions)
+// Returns the plane of a point's neighbors, if they lie in just one.
+fn plane_around(origin: Position, offsets: [Position]) -> Plane? {
   farthest = try offsets.last()
   normals = offsets.map(offset => offset.cross(farthest))
   normal = try normals.max_by(normal => normal.length())
@@ -60,11 +57,28 @@ fn plane_around(origin: Position, candidates: [Size], positions: [Position]) -> 
   Plane { origin, normal, tolerance }
 }
 
-// Returns the way from a point to each of its neighbors, nearest first.
-fn nearest_offsets(origin: Position, candidates: [Size], positions: [Position]) -> List<Position> {
+// Returns the way from one of the candidates to each of its neighbors, nearest first.
+fn neighbors(at: Size, candidates: [Size], positions: [Position]) -> List<Position> {
+  proved require at < candidates.size, candidates.all(surface => surface < positions.size)
+
+  // In a mesh that's in order, each candidate up to this one would be the nearest so far. The next
+  // few in the list rule most of those out.
+  origin = positions[candidates[at]]
+  few = nearest_offsets(origin, candidates[at..].first_items(neighbor_count), positions)
+  last = few.get(neighbor_count - 1) else return nearest_offsets(origin, candidates, positions)
+  nearest_offsets(origin, candidates, positions, last.dot(last).nextafter(F64.infinity()))
+}
+
+// It leaves out any whose squared distance isn't below `reach`.
+fn nearest_offsets(
+  origin: Position,
+  candidates: [Size],
+  positions: [Position],
+  reach: F64 = F64.infinity(),
+) -> List<Position> {
   proved require candidates.all(surface => surface < positions.size)
 
-  var nearest = List<Position>(), limit = F64.infinity()
+  var nearest = List<Position>(), limit = reach
   for surface in candidates {
     offset = positions[surface].minus(origin)
     squared = offset.dot(offset)
