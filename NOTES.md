@@ -49,6 +49,8 @@ SPEC.md is a short brief, so these were decided here.
 15. A flow in my unit is less than one unit away from the same flow in nanowatts.
 16. A unit of 1 gives exactly the flows in nanowatts.
 17. No unit causes a panic.
+18. README.md's rule for the absolute part keeps each surface's total exchange within 1.1 times the
+    relative part of its true total, apart from where README.md says that the rule stops working.
 
 ## Other rules
 - A zero in the table stays exactly zero, whatever the allowance, so surfaces that can't see each

@@ -52,11 +52,37 @@ table that's filled in only on that other side packs as zeros, with no error.
 lowest numbered such surface. That's so even if nothing sees it, or if all the temperatures are equal.
 A `wrong_count` of temperatures is reported before that, and `too_much_heat` after it.
 
-**Choosing an allowance.** `relative` is from 0 to below 1, and `absolute` is at least 1e-21 m². A
-tenth of `relative` times an average entry is a good start for `absolute`. Exchanges that small may
-be dropped, so keep it well under any that matter. If some surfaces are much smaller than the rest,
-take the average of their entries. A surface's flow is then off by at most the sum, over the other
-surfaces, of that pair's allowance times `σ × |Tb⁴ − Ta⁴|`, plus the rounding below.
+**Choosing an allowance.** `relative` is from 0 to below 1, and `absolute` is at least 1e-21 m². An
+exchange under `absolute` may be dropped, so for any mix of sizes, take
+
+    absolute = relative × the smallest surface's area / (20 × the number of surfaces)
+
+Each surface's total exchange is then within 1.1 × `relative` of its true total. That's because the
+absolute parts of all its pairs add up to less than a tenth of `relative` times that total, so long as
+the total is at least half the smallest area. In a closed model of black surfaces, each total is the
+surface's own area.
+
+The rule stops working in three places:
+- **A total that's under half the smallest area,** as it can be if a small surface is shiny, or mostly
+  sees itself or space that isn't a surface. In place of the smallest area, use twice a number that no
+  total is below. A total of zero doesn't count, since it stays zero.
+- **An `absolute` below 1e-21 m²,** which is refused. At 1% and 100,000 surfaces, that takes a surface
+  of under 2e-13 m². If you use 1e-21 instead, the promise only covers totals of at least 1e-20 m² ×
+  the number of surfaces / `relative`. With a `relative` of 0, it covers none.
+- **A net flow isn't a total.** It can be off by a larger share if gains and losses nearly cancel, or
+  if it comes through a faint exchange with something as hot as the Sun. With any allowance, a flow is
+  off by at most the sum, over the other surfaces, of that pair's allowance times `σ × |Tb⁴ − Ta⁴|`,
+  plus the rounding below.
+
+A small surface costs bytes throughout the table, since the others' faint exchanges are then kept too.
+That levels off once `absolute` is below nearly all of them. It can cost much more than here if most
+exchanges are faint, but not zero. These are for the demo's satellite with its tank, at 1%.
+
+| Surfaces | By the rule | With a sensor of 0.1 mm² | With one of 1 µm² |
+|-:|-:|-:|-:|
+| 3,171 | 2.9 MB | 3.2 MB | 3.2 MB |
+| 30,335 | 53 MB | 60 MB | 61 MB |
+| 100,567 | 273 MB | 317 MB | 320 MB |
 
 **Making it fast.** Most of `compress`'s time is spent in `exchange`, so keep that short. It does
 best as plain arithmetic on two items of a list, which the compiler can turn into vector code.
@@ -164,7 +190,9 @@ long a bad exchange takes to refuse.
     tmp/keep load tmp/bay.heat 100000 0.01 tank
 
 These were measured on four cores with AVX-512. The full table has 8 bytes for each entry, in both
-halves. The edges of a tank's shadows aren't smooth, so they take most of the space.
+halves. The edges of a tank's shadows aren't smooth, so they take most of the space. Here and under
+"Saving and loading", `absolute` is a tenth of `relative` times an average entry. That saves about 5%
+of the satellite's bytes, but isn't safe for a small surface, so follow "Choosing an allowance".
 
 | Surfaces | Model | Allowance | Full table | Packed | Peak memory | `compress` | `net_flows` |
 |-:|-|-:|-:|-:|-:|-:|-:|
@@ -279,6 +307,8 @@ that from an empty cache, for a program that packs and one that loads.
 - That every flow is within its margin, and that the hottest surface never gains heat. That's tested
   against exact sums in big integers, on drawn temperatures up to a million times apart.
 - That temperatures which `net_flows` refuses get the very same error in a unit.
+- That the rule for `absolute` keeps each surface's total exchange. That's tested on a sensor in the
+  satellite, and on drawn surfaces whose sizes are up to 2³⁰ apart.
 - That an ordinary model takes only one product.
 - That each pair is asked for exactly once, with the lower number first.
 - That packing stops soon after a bad exchange, and names the same pair on 1, 2, 3, 4 and 16 cores

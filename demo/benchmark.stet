@@ -18,7 +18,8 @@ fn main() -> u8 {
   if count < 1 or (contents != "tank" and contents != "empty") { fail UsageError {} }
   has_tank = contents == "tank"
 
-  // The absolute part is a tenth of what the relative part allows an average entry.
+  // The absolute part is a tenth of what the relative part allows an average entry. That would lose
+  // a small surface's heat, so give your own model the one that README.md advises.
   surfaces = satellite.mesh(count, has_tank)
   mean_exchange = surfaces.sum(surface => surface.area) / F64(surfaces.size * surfaces.size)
   allowed = Allowance { relative, absolute: 0.1 * relative * mean_exchange }

@@ -18,7 +18,8 @@ test "the tank takes the place of what it hides" {
 
 // The allowance that README.md advises, for surfaces of these areas.
 fn advised(relative: F64, areas: [F64]) -> Allowance {
-  Allowance { relative, absolute: 0.1 * relative * areas.sum() / F64(areas.size * areas.size) }
+  smallest = areas.min() else panic("there's a surface")
+  Allowance { relative, absolute: relative * smallest / (20.0 * F64(areas.size)) }
 }
 
 test "a small sensor gains its heat, with the allowance that README.md advises" {

@@ -23,7 +23,8 @@ fn main() -> u8 {
     else => fail UsageError {}
   }
 
-  // The absolute part is a tenth of what the relative part allows an average entry.
+  // The absolute part is a tenth of what the relative part allows an average entry. That would lose
+  // a small surface's heat, so give your own model the one that README.md advises.
   surfaces = two_tanks.mesh(count)
   mean_exchange = surfaces.sum(surface => surface.area) / F64(surfaces.size * surfaces.size)
   allowed = Allowance { relative: 0.01, absolute: 0.001 * mean_exchange }
