@@ -62,3 +62,48 @@ END
 
 stet needs src/main.stet --fix
 stet prove
+
+# A program has to be able to prove that its calls never panic, or it can't be released.
+export STET_CACHE="$work/third_cache"
+rm -rf proofs/found
+cat > src/main.stet <<'END'
+import io
+import streams
+import thermal/heat_matrix { Operator, Position }
+
+fn flows(operator: Operator, kelvins: [F64]) -> List<Int> {
+  claim never panics
+
+  operator.net_flows(kelvins)
+}
+
+fn microwatts(operator: Operator, kelvins: [F64]) -> List<Int> {
+  claim never panics
+
+  operator.net_flows_in(kelvins, 1000)
+}
+
+fn loaded(bytes: [u8], positions: [Position]) -> Operator {
+  claim never panics
+
+  var at: Size = 0
+  heat_matrix.load(positions, () => streams.next_from(bytes, edit at))
+}
+
+fn first_exchange(operator: Operator) -> F64 {
+  claim never panics
+
+  if operator.surface_count() < 2 { 0.0 } else { operator.exchange(0, 1) }
+}
+
+fn main() {
+  positions = List.filled_by(2000, i => Position { x: F64(i) / 100.0, y: 0.0, z: 0.0 })
+  kelvins = List.filled_by(2000, i => if i == 0 { 350.0 } else { 280.0 })
+  bytes = io.read("boom.heat")
+  operator = loaded(bytes, positions)
+  Console.print("{flows(operator, kelvins)[0]} {microwatts(operator, kelvins)[0]}")
+  Console.print("{first_exchange(operator)}")
+}
+END
+
+stet prove
