@@ -63,7 +63,8 @@ END
 stet needs src/main.stet --fix
 stet prove
 
-# A program has to be able to prove that its calls never panic, or it can't be released.
+# A program has to be able to prove the same of each call that README.md says never panics, or it
+# can't be released.
 export STET_CACHE="$work/third_cache"
 rm -rf proofs/found
 cat > src/main.stet <<'END'
@@ -96,13 +97,35 @@ fn first_exchange(operator: Operator) -> F64 {
   if operator.surface_count() < 2 { 0.0 } else { operator.exchange(0, 1) }
 }
 
+fn any_exchange(operator: Operator, a: Size, b: Size) -> F64? {
+  claim never panics
+
+  if max(a, b) < operator.surface_count() { operator.exchange(a, b) } else { none }
+}
+
+fn in_any_unit(operator: Operator, kelvins: [F64], unit: Int) -> List<Int> {
+  claim never panics
+
+  operator.net_flows_in(kelvins, unit)
+}
+
+fn saved_again(bytes: [u8]) -> List<u8> {
+  claim never panics
+
+  var at: Size = 0, again = List<u8>()
+  operator = heat_matrix.load_without_positions(() => streams.next_from(bytes, edit at))
+  operator.save(heat_matrix.read_header(bytes).label, piece => again.extend(piece))
+  again
+}
+
 fn main() {
   positions = List.filled_by(2000, i => Position { x: F64(i) / 100.0, y: 0.0, z: 0.0 })
   kelvins = List.filled_by(2000, i => if i == 0 { 350.0 } else { 280.0 })
   bytes = io.read("boom.heat")
   operator = loaded(bytes, positions)
   Console.print("{flows(operator, kelvins)[0]} {microwatts(operator, kelvins)[0]}")
-  Console.print("{first_exchange(operator)}")
+  Console.print("{first_exchange(operator)} {any_exchange(operator, 5, 3) else 0.0}")
+  Console.print("{in_any_unit(operator, kelvins, 7)[0]} {saved_again(bytes).size}")
 }
 END
 
