@@ -51,6 +51,8 @@ SPEC.md is a short brief, so these were decided here.
 17. No unit causes a panic.
 18. README.md's rule for the absolute part keeps each surface's total exchange within 1.1 times the
     relative part of its true total, apart from where README.md says that the rule stops working.
+19. A program that imports the package can prove that its calls for flows, exchanges and loading never
+    panic, from a fresh start.
 
 ## Other rules
 - A zero in the table stays exactly zero, whatever the allowance, so surfaces that can't see each

@@ -295,8 +295,14 @@ in demo/boom.stet has `stet prove` prove them here.
 **Where all the proofs stop.** They take the standard library at its word, as on sorting and parallel
 loops. `compress`, `save` and the two ways to load each take a closure, and are proved here just for
 the closures that this project passes them. If your program has claims of its own, its `stet prove`
-proves much of the package again, which takes a few minutes the first time. slow/importer.sh tests
-that from an empty cache, for a program that packs and one that loads.
+proves much of the package again, which takes a few minutes the first time.
+
+**Your program can prove `claim never panics`** of a function that calls `net_flows`, `net_flows_in`,
+`save`, `load`, `load_without_positions` or `read_header`, so long as its own closures don't panic. It
+can for `exchange` too, once it has tested that both surfaces are below `surface_count()`. It can't for
+`compress` or `breakdown`, because of the recursions and the calls of `panic` above. So call those from
+a function that has no such claim, and the program can be released. slow/importer.sh tests these proofs
+from an empty cache, along with claims on the flows of a program that packs and one that loads.
 
 **Only tested:**
 - That whole quanta meet every allowance. That's tested at the tightest, on floats of every size.

@@ -620,10 +620,16 @@ fn Layer.units_at(self, row: LeafNumber, i: Lane, column: LeafNumber, j: Lane) -
   for at, block in @blocks {
     invariant units == entries + @units_before(:patterns, at, cell)
 
+    // Without this bound, an importer can't prove that the sum never overflows.
+    invariant units.abs() <= (1 << 90) + at * (1 << 68)
+
     if not (has(block.rows, row) and has(block.columns, column)) { continue }
     spec before = units
     for plane in 0..4 * Int(block.quads) {
       invariant units == before + @pattern_units(block, plane, cell)
+
+      // The same, partway through a block.
+      invariant units.abs() <= (1 << 90) + at * (1 << 68) + plane * (1 << 63)
 
       units += i128(@weights[Int(block.first_weight) + plane])
         * @code_at(block, :rows, plane, row, i) * @code_at(block, :columns, plane, column, j)

@@ -170,27 +170,35 @@ fn gather(
   table: Table,
   levels: [Levels],
 ) {
+  // If this were a `proved require`, `multiply` could only meet it by its parallel loop's
+  // invariant, and an importer couldn't prove that it never panics.
+  spec was_clear = (old sums).all(leaf => is_zero(leaf))
+
   proved require plan.suits(table), levels.size == table.leaf_count(), patch < table.patch_count()
-  proved require sums.size == size_of(table, patch), sums.all(leaf => is_zero(leaf))
+  proved require sums.size == size_of(table, patch)
   proved require found.size == plan.jobs.size,
     every at, job in plan.jobs { found[at].is_for(job, table, levels) }
 
-  claim every leaf in table.starts[patch]..table.starts[patch + 1] {
-    is_product(sums[leaf - table.starts[patch]], leaf, table, levels)
+  claim if was_clear {
+    every leaf in table.starts[patch]..table.starts[patch + 1] {
+      is_product(sums[leaf - table.starts[patch]], leaf, table, levels)
+    }
   }
 
   for at, job in plan.jobs {
     // The sums hold just what the jobs so far found.
-    invariant has_jobs(sums, plan.jobs, at, patch, table, levels)
+    invariant if was_clear { has_jobs(sums, plan.jobs, at, patch, table, levels) }
 
     spec before = sums
     if job.top <= patch < job.bottom { merge(edit sums, found[at].rows[patch - job.top]) }
     spec between = sums
     if job.left <= patch < job.right { merge(edit sums, found[at].columns[patch - job.left]) }
-    proof job_is_gathered(sums, between, before, plan.jobs, at, found[at], patch, table, levels)
+    proof if was_clear {
+      job_is_gathered(sums, between, before, plan.jobs, at, found[at], patch, table, levels)
+    }
   }
 
-  proof jobs_make_product(sums, plan, patch, table, levels)
+  proof if was_clear { jobs_make_product(sums, plan, patch, table, levels) }
 }
 
 simd fn merge(edit sums: [Sums], others: [Sums]) {
