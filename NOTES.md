@@ -3,27 +3,20 @@
 ## Open questions
 SPEC.md is a short brief, so these were decided here.
 
-- **What if the nearest whole units don't sum to zero?** The ticket for units rounds each flow to the
-  nearest, but that can make or lose heat: 0.4, 0.4 and −0.8 would be 0, 0 and −1. Rule 2 outranks
-  it. So then, and only then, as few flows as it takes go to the whole number on their other side.
-  They're the ones that were closest to a half, and the lowest numbered of any that tie. Two equal
-  flows can then differ by one. Would the owner rather have unbalanced flows for reports?
-- **Is the unit an argument of `net_flows`?** No, it has a call and an error of its own, which are
-  `net_flows_in` and `UnitError`. A new way for `net_flows` to fail would stop programs from
-  compiling if they match every `FlowError`, or list it as their only failure.
+- **How soon is "soon" after a bad exchange?** Within 32 tiles, or a quarter of those done so far.
+  Stopping sooner would keep cores waiting for each other while a sound table is packed. So a model of
+  under about 7,000 surfaces may be asked for in full. Would the owner trade speed for a sooner stop?
+- **Should the timed demos follow the rule for the absolute part?** They don't, so that their answers
+  and bytes stay as they were. They and README.md say not to copy their allowance.
 - **What does the error allowance apply to?** To each entry of the table, as a relative part and an
   absolute part, of which the larger counts. It isn't an average, and isn't a limit on the flows,
   though a limit on those follows from it.
 - **What are the units?** Exchange areas are in square meters, temperatures in kelvins, and the
   integer flows in nanowatts, unless another unit is named. A positive flow heats its surface.
-- **What if the engineer's table isn't symmetric?** Each pair is asked for once, with the lower
-  number first, so the other half is never seen. Averaging the halves is left to the caller.
 - **May a faster version round an exchange differently?** Yes, since only the allowance is promised.
   So flows can differ between versions, within the limit that follows from it.
 - **What if the bytes are damaged and the mesh differs too?** That's damage. The positions are only
   compared once all the bytes have passed, so a stale table takes as long to refuse as to load.
-- **Can a loaded table be trusted to be its mesh's?** Only as far as its sender can. The checksums
-  catch accidents and aren't a signature, so hand-made bytes can give any label, allowance or mesh.
 
 ## Rules that must always hold
 1. The exchange between two surfaces is exactly the same in both directions.

@@ -163,6 +163,7 @@ If `write` or `read` fails, the call stops and fails in the same way. Bytes are 
 **Bytes from others.** Loading checks every entry, so whatever loads keeps every rule and limit of a
 freshly packed operator. The exception is the allowance, which only the true table could show. The
 checksums only catch accidents, so you have the sender's word that it's the right table.
+Only the positions are compared, so use the label to tell that a coating has changed.
 [FORMAT.md](FORMAT.md) gives the layout and the checksums, for another program to check a file.
 
 **What it costs.** These are for the demo's satellite, on four cores with AVX-512 that pack about

@@ -1,4 +1,6 @@
 # Reviews
+The owner has since decided all eight of the questions below. Numbers 2, 6, 7 and 8 were mended, and
+the rest stand as they are. README.md says what holds today.
 
 ## 2027-01-09: the whole package, with saving and units (e5e43bd)
 **No bug was found.**
