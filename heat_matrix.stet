@@ -193,6 +193,7 @@ fn pack_tiles(
   var tiles = List<Tile>()
   tiles.reserve_exact(pairs.size)
   while tiles.size < pairs.size {
+    // Each round starts with the tile after the last one's.
     invariant are_in_place(tiles, pairs, groups, allowed, truth_of(exchange))
     decreases pairs.size - tiles.size
 

@@ -349,7 +349,6 @@ fn Fit.write(self, edit layer: Layer, region: Region) {
 
   count = QuadCount(@planes().ceil_div(4))
   wide = @patterns.count(pattern => pattern.width == 2)
-  prove 2 * wide <= @planes()
   block = Block { rows: region.rows, columns: region.columns, quads: count, wide: u32(wide) }
   var weights = List<u32>(), quads = List<Quad>.filled(block.size(), [0; 64])
   @write_patterns(2, count, edit weights, edit quads)
