@@ -1,18 +1,18 @@
 import random
 import ./allowance { Allowance }
 import ./format { square_meters }
+import ./helpers { expect_allowed }
 
 // Packs a leaf, checks each entry, and returns the bytes that an entry took, rounded up.
 fn bytes_per_entry(relative: F64, absolute: F64, values: [F64]) -> Int {
   var leaf = [[0.0; leaf_size]; leaf_size], tile = Tile {}
   for at, value in values { leaf[at / leaf_size][at % leaf_size] = value }
-  check = Check<F64>.new(Allowance { relative, absolute })
+  allowed = Allowance { relative, absolute }
+  check = Check<F64>.new(allowed)
   add_entries(edit tile, Ladder.for_entries(values.max() else 0.0), 0, 0, leaf, check)
   for at in 0..leaf_size * leaf_size {
-    (packed, value) =
-      (square_meters(tile.quanta_at(at / leaf_size, at % leaf_size)), values.get(at) else 0.0)
-    expect value > 0.0 or packed == 0.0
-    expect packed >= 0.0 and (packed - value).abs() <= max(absolute, relative * value)
+    packed = square_meters(tile.quanta_at(at / leaf_size, at % leaf_size))
+    expect_allowed(packed, values.get(at) else 0.0, allowed)
   }
 
   tile.layers.sum(layer => layer.byte_codes.size + 2 * layer.word_codes.size)

@@ -3,12 +3,9 @@ import math { pi }
 import random
 import sim
 import ./helpers {
-  Model, Texture, boom, borderline_case, exact_power, expect_allowed, next_piece, rough_boom, whole,
+  Model, Texture, boom, borderline_case, exact_power, expect_allowed, finest, in_line, next_piece,
+  one_percent, origin, rough_boom, whole,
 }
-
-const one_percent = Allowance { relative: 0.01, absolute: 1e-15 }
-const finest = Allowance { relative: 0.0, absolute: 1e-21 }
-const origin = Position { x: 0.0, y: 0.0, z: 0.0 }
 
 // Small tiles let a small table have several.
 fn packed(model: Model, allowed: Allowance, tile_size: TileSize = 64) -> Operator {
@@ -16,6 +13,35 @@ fn packed(model: Model, allowed: Allowance, tile_size: TileSize = 64) -> Operato
     if a >= b { panic("only pairs with a < b are asked for") }
     model.area(a, b)
   })
+}
+
+fn two_plates() -> Operator { compress(in_line(2), finest, (_, _) => 1.0) }
+
+fn large_plates() -> Operator { compress(in_line(2), finest, (_, _) => 16.0) }
+
+// Surfaces 0 and 1 exchange a square meter, and 1 and 2 exchange `leak`.
+fn cold_stage(leak: F64 = 0.0) -> Operator {
+  compress(in_line(3), finest, (a, b) => match (a, b) {
+    (0, 1) => 1.0
+    (1, 2) => leak
+    else => 0.0
+  })
+}
+
+fn saved(operator: Operator, label: Str = "") -> List<u8> {
+  var bytes = List<u8>()
+  operator.save(label, piece => bytes.extend(piece))
+  bytes
+}
+
+fn loaded(bytes: [u8], positions: [Position], piece_size: Size = 1 << 20) -> Operator {
+  var at: Size = 0
+  load(positions, () => next_piece(bytes, piece_size, edit at))
+}
+
+// An operator whose surfaces are in line, and the same once it has been saved and loaded.
+fn fresh_and_loaded(operator: Operator) -> List<Operator> {
+  [operator, loaded(saved(operator), in_line(operator.surface_count()))]
 }
 
 fn expect_within(operator: Operator, model: Model, allowed: Allowance) {
@@ -275,20 +301,6 @@ test "the flow between two temperatures that are almost equal is right to a nano
   expect operator.net_flows([300.0, 300.0 + F64(1).ldexp(-40)]) == [5570, -5570]
 }
 
-// Surfaces along a line, a centimeter apart.
-fn in_line(count: Size) -> List<Position> {
-  List.filled_by(count, i => Position { ..origin, x: F64(i) / 100.0 })
-}
-
-// Surfaces 0 and 1 exchange a square meter, and 1 and 2 exchange `leak`.
-fn cold_stage(leak: F64 = 0.0) -> Operator {
-  compress(in_line(3), finest, (a, b) => match (a, b) {
-    (0, 1) => 1.0
-    (1, 2) => leak
-    else => 0.0
-  })
-}
-
 test "a hot surface that nothing sees leaves the flow between 4 K and 20 K alone" {
   flows = cold_stage().net_flows([4.0, 20.0, each(5772.0, 1500.0)])
   expect 9_058_072 <= flows[0] <= 9_058_093
@@ -453,12 +465,8 @@ test "bad temperatures are refused" {
 }
 
 test "a temperature above 10,000 K is refused, even if nothing sees it, in any unit and once loaded" {
-  fresh = cold_stage()
-  var bytes = List<u8>(), at: Size = 0
-  fresh.save(piece => bytes.extend(piece))
-  loaded = load(in_line(3), () => next_piece(bytes, bytes.size, edit at))
   kelvins = [300.0, 400.0, each(F64.from_bits(10_000.0.bits() + 1), 1e6, 1e8, 1e30)]
-  for operator in [fresh, loaded] {
+  for operator in fresh_and_loaded(cold_stage()) {
     expect operator.net_flows(kelvins) fails :bad_temperature(2)
     expect operator.net_flows_in(kelvins, 1000) fails FlowError.bad_temperature(2)
   }
@@ -482,10 +490,6 @@ test "the lowest bad surface is named, after a bad unit or count and before too 
   expect large_plates().net_flows([0.0, 10_000.0]) fails :too_much_heat
 }
 
-fn large_plates() -> Operator { compress(in_line(2), finest, (_, _) => 16.0) }
-
-fn two_plates() -> Operator { compress(in_line(2), finest, (_, _) => 1.0) }
-
 test "flows come in the unit that's named" {
   (unit, flow) =
     each((1, 992_315_523_325), (1000, 992_315_523), (1_000_000, 992_316), (1_000_000_000, 992))
@@ -508,11 +512,7 @@ test "a unit may be larger than the flows" {
 }
 
 test "a cold stage's flows come in microwatts and milliwatts, packed or loaded" {
-  fresh = cold_stage(leak: F64(1).ldexp(-33))
-  var bytes = List<u8>(), at: Size = 0
-  fresh.save(piece => bytes.extend(piece))
-  loaded = load(in_line(3), () => next_piece(bytes, bytes.size, edit at))
-  for operator in [fresh, loaded] {
+  for operator in fresh_and_loaded(cold_stage(leak: F64(1).ldexp(-33))) {
     expect operator.net_flows([4.0, 20.0, 5772.0]) == [9_058_083, -1_731_067, -7_327_016]
     expect operator.net_flows_in([4.0, 20.0, 5772.0], 1000) == [9058, -1731, -7327]
     expect operator.net_flows_in([4.0, 20.0, 5772.0], 1_000_000) == [9, -2, -7]

@@ -5,6 +5,15 @@ import random
 import ./allowance { Allowance, min_absolute }
 import ./position { Position }
 
+pub const one_percent = Allowance { relative: 0.01, absolute: 1e-15 }
+pub const finest = Allowance { relative: 0.0, absolute: 1e-21 }
+pub const origin = Position { x: 0.0, y: 0.0, z: 0.0 }
+
+// Surfaces along a line, a centimeter apart.
+pub fn in_line(count: Size) -> List<Position> {
+  List.filled_by(count, i => Position { ..origin, x: F64(i) / 100.0 })
+}
+
 // What a user is promised of each packed exchange.
 pub fn expect_allowed(found: F64, exact: F64, allowed: Allowance) {
   expect found >= 0.0 and (exact > 0.0 or found == 0.0)
@@ -17,6 +26,9 @@ pub fn whole(value: F64) -> Integer {
 }
 
 pub fn exact_power(kelvin: F64) -> Integer { whole(kelvin).pow(4) }
+
+// The entries of a smooth tile.
+pub fn falling(row: Int, column: Int) -> F64 { 1e-3 / F64(100 + row + column).powi(2) }
 
 // A table that's written out in full, row by row.
 pub data Model { positions: List<Position>, areas: List<F64> }

@@ -1,7 +1,7 @@
 import random
 import ./allowance { min_absolute }
 import ./format { Place, square_meters }
-import ./helpers { Model, Texture, borderline_case, expect_allowed }
+import ./helpers { Model, Texture, borderline_case, expect_allowed, falling }
 import ./position { Position }
 
 // Packs 96 rows against 64 columns that are `apart`, and checks each entry. Returns the numbers of
@@ -28,8 +28,6 @@ fn packed(apart: F64, area: pure fn(Int, Int) -> F64, absolute: F64 = 1e-21) -> 
 fn box_at(x: F64) -> Bounds {
   Bounds.around([Position { x, y: 0.0, z: 0.0 }, Position { x: x + 1.0, y: 0.0, z: 0.0 }])
 }
-
-fn falling(row: Int, column: Int) -> F64 { 1e-3 / F64(100 + row + column).powi(2) }
 
 test "a smooth tile is one block of patterns, unless its groups are nearby" {
   expect packed(5.0, falling) == (0, 1)

@@ -1,6 +1,7 @@
 import random
 import ./allowance { Allowance }
 import ./format { square_meters }
+import ./helpers { expect_allowed, falling }
 
 // Fits 96 rows and 64 columns, and checks each entry. If there's a block, it returns its numbers of
 // wide and narrow patterns.
@@ -25,10 +26,7 @@ fn fitted(allowance: Allowance, area: fn(Int, Int) -> F64) -> (Int, Int)? {
   layer = tile.layers[0]
   expect layer.blocks[0].quads <= 3
   for at, exact in areas {
-    packed = square_meters(tile.quanta_at(at / 64, at % 64))
-    expect exact > 0.0 or packed == 0.0
-    expect packed >= 0.0
-      and (packed - exact).abs() <= max(allowance.absolute, allowance.relative * exact)
+    expect_allowed(square_meters(tile.quanta_at(at / 64, at % 64)), exact, allowance)
   }
 
   wide = Int(layer.blocks[0].wide)
@@ -36,8 +34,6 @@ fn fitted(allowance: Allowance, area: fn(Int, Int) -> F64) -> (Int, Int)? {
 }
 
 fn within(relative: F64) -> Allowance { Allowance { relative, absolute: 1e-21 } }
-
-fn falling(row: Int, column: Int) -> F64 { 1e-3 / F64(100 + row + column).powi(2) }
 
 test "a product of a row and a column is one pattern, whose codes are as wide as they need to be" {
   expect fitted(within(0.1), (i, j) => F64((100 + i) * (100 + j)) * 1e-12) == (0, 1)

@@ -1,37 +1,23 @@
 import crc
 import sim
 import ./format { Block, Quad, only }
-import ./helpers { Texture, borderline_case, next_piece, rough_boom, with_bit_flipped }
-
-const exactly = Allowance { relative: 0.0, absolute: 1e-21 }
-const loosely = Allowance { relative: 0.01, absolute: 1e-15 }
-
-// Surfaces along a line, a centimeter apart.
-fn line_of(count: Size) -> List<Position> {
-  List.filled_by(count, i => Position { x: F64(i) / 100.0, y: 0.0, z: 0.0 })
+import ./helpers {
+  Texture, borderline_case, finest, in_line, next_piece, one_percent, rough_boom, with_bit_flipped,
 }
-
-fn the_pair() -> Operator { compress(line_of(2), exactly, (_, _) => 1.0) }
 
 fn a_boom(count: Size) -> Operator {
-  compress(line_of(count), loosely, (a, b) => 1e-5 / F64(b - a).powi(2))
-}
-
-fn saved(operator: Operator, label: Str = "") -> List<u8> {
-  var bytes = List<u8>()
-  operator.save(label, piece => bytes.extend(piece))
-  bytes
+  compress(in_line(count), one_percent, (a, b) => 1e-5 / F64(b - a).powi(2))
 }
 
 test "the first bytes give the number of surfaces, the allowance and the label" {
-  expect read_header(saved(the_pair(), "bus rev C").first_items(2048))
-    == Header { surface_count: 2, allowance: exactly, label: "bus rev C" }
+  expect read_header(saved(two_plates(), "bus rev C").first_items(2048))
+    == Header { surface_count: 2, allowance: finest, label: "bus rev C" }
 
   label = "é".repeat(500)
   bytes = saved(a_boom(40), label)
   expect bytes.size > 2048
   expect read_header(bytes[..each(2048, bytes.size)])
-    == Header { surface_count: 40, allowance: loosely, label }
+    == Header { surface_count: 40, allowance: one_percent, label }
 }
 
 test "damage to the header is refused there too" {
@@ -48,7 +34,7 @@ test "damage to the header is refused there too" {
 
 test "a label of over 1,000 bytes is refused before any are handed over" {
   var pieces = 0
-  expect the_pair().save("é".repeat(500) + "x", _ => { pieces += 1 }) fails :label_too_long(1001)
+  expect two_plates().save("é".repeat(500) + "x", _ => { pieces += 1 }) fails :label_too_long(1001)
   expect pieces == 0
   expect "{SaveError.label_too_long(1001)}" == "the label has 1001 bytes, but may only have 1000"
 }
@@ -71,11 +57,6 @@ test "the bytes number at most the breakdown's total plus 2,048" {
   expect saved(operator, "x".repeat(1000)).size <= operator.breakdown().total_bytes() + 2048
 }
 
-fn loaded(bytes: [u8], positions: [Position], piece_size: Size = 1 << 20) -> Operator {
-  var at: Size = 0
-  load(positions, () => next_piece(bytes, piece_size, edit at))
-}
-
 fn loaded_alone(bytes: [u8]) -> Operator {
   var at: Size = 0
   load_without_positions(() => next_piece(bytes, bytes.size, edit at))
@@ -93,7 +74,7 @@ fn expect_same(found: Operator, wanted: Operator) {
 }
 
 test "the pair is loaded, and answers as it did" {
-  operator = loaded(saved(the_pair(), "bus rev C"), line_of(2))
+  operator = loaded(saved(two_plates(), "bus rev C"), in_line(2))
   expect operator.exchange(0, 1) == 1.0 and operator.exchange(1, 0) == 1.0
   expect operator.net_flows([300.0, 400.0]) == [992_315_523_325, -992_315_523_325]
   expect operator.net_flows([300.0, 300.0]) == [0, 0]
@@ -105,7 +86,7 @@ test "a boom is loaded from pieces of any size" {
   boom = a_boom(2000)
   expect boom.breakdown().total_bytes() == 370_236
   bytes = saved(boom, "boom")
-  operator = loaded(bytes, line_of(2000), each(1, 7, bytes.size))
+  operator = loaded(bytes, in_line(2000), each(1, 7, bytes.size))
   expect_same(operator, boom)
   for b in 0..2000 {
     for a in 0..b { expect operator.exchange(a, b) == boom.exchange(a, b) }
@@ -116,24 +97,18 @@ test "a boom is loaded from pieces of any size" {
 }
 
 test "a cold stage beside the Sun is loaded with its flows" {
-  stage = compress(line_of(3), exactly, (a, b) => match (a, b) {
-    (0, 1) => 1.0
-    (1, 2) => F64(1).ldexp(-33)
-    else => 0.0
-  })
-
-  operator = loaded(saved(stage), line_of(3))
+  operator = loaded(saved(cold_stage(leak: F64(1).ldexp(-33))), in_line(3))
   expect operator.net_flows([4.0, 20.0, 5772.0]) == [9_058_083, -1_731_067, -7_327_016]
   expect operator.exchange(0, 2) == 0.0
 }
 
 test "a save with the longest label is loaded" {
-  expect_same(loaded(saved(the_pair(), "é".repeat(500)), line_of(2)), the_pair())
+  expect_same(loaded(saved(two_plates(), "é".repeat(500)), in_line(2)), two_plates())
 }
 
 test "operators of no surfaces and of one are loaded" {
   expect loaded(saved(a_boom(0)), []).net_flows([]) == []
-  expect loaded(saved(a_boom(1)), line_of(1)).net_flows([300.0]) == [0]
+  expect loaded(saved(a_boom(1)), in_line(1)).net_flows([300.0]) == [0]
 }
 
 test "an awkward table is loaded as the very same operator" (texture: Texture, seed: u32) {
@@ -141,7 +116,10 @@ test "an awkward table is loaded as the very same operator" (texture: Texture, s
   (model, allowed) = if seed % 2 == 0 {
     borderline_case(100, texture, seed)
   } else {
-    (rough_boom(170, texture, 1.0, seed), Allowance { ..loosely, relative: 0.1.powi(seed % 7 + 1) })
+    (
+      rough_boom(170, texture, 1.0, seed),
+      Allowance { ..one_percent, relative: 0.1.powi(seed % 7 + 1) },
+    )
   }
 
   tile_size = TileSize(16 << (seed / 2 % 4))
@@ -152,10 +130,10 @@ test "an awkward table is loaded as the very same operator" (texture: Texture, s
 }
 
 test "a different mesh is refused, unless it's loaded without positions" {
-  (boom, mesh) = (a_boom(2000), line_of(2000))
+  (boom, mesh) = (a_boom(2000), in_line(2000))
   bytes = saved(boom)
   expect loaded(bytes, mesh[..1999]) fails :different_mesh(2000, 1999)
-  expect loaded(bytes, line_of(2001)) fails :different_mesh(2000, 2001)
+  expect loaded(bytes, in_line(2001)) fails :different_mesh(2000, 2001)
 
   var swapped = copy mesh, moved = copy mesh
   swapped.swap(5, 6)
@@ -168,13 +146,13 @@ test "a different mesh is refused, unless it's loaded without positions" {
 }
 
 test "a mesh that was packed with minus zero is loaded with zero" {
-  operator = compress(line_of(2).map(at => Position { ..at, z: -0.0 }), exactly, (_, _) => 1.0)
-  expect saved(loaded(saved(operator), line_of(2))) == saved(the_pair())
+  operator = compress(in_line(2).map(at => Position { ..at, z: -0.0 }), finest, (_, _) => 1.0)
+  expect saved(loaded(saved(operator), in_line(2))) == saved(two_plates())
 }
 
 test "bytes that are cut short, changed or followed by more are damaged, whatever the mesh" {
   set_time_limit(120s)
-  (bytes, mesh) = (saved(a_boom(40)), line_of(each(40, 39)))
+  (bytes, mesh) = (saved(a_boom(40)), in_line(each(40, 39)))
   for size in 0..bytes.size { expect loaded(bytes[..size], mesh) fails :damaged }
   for bit in 0..8 * bytes.size {
     expect loaded(with_bit_flipped(bytes, bit), mesh) fails :damaged
@@ -188,7 +166,7 @@ test "loading stops at the piece that can't be read, with that failure and not d
   bytes = saved(a_boom(2000))
   last = each(0, bytes.size / 2000, bytes.size.ceil_div(1000))
   var at: Size = 0, pieces = 0
-  expect load(line_of(2000), () => {
+  expect load(in_line(2000), () => {
     pieces += 1
     if pieces > last { fail DiskFailed { piece: pieces } }
     next_piece(bytes, 1000, edit at)
@@ -261,14 +239,14 @@ test "a save that promises 2^28 surfaces doesn't get the memory" {
   bytes.store_le64(24, 1 << 28)
   bytes = resealed(bytes)
   expect read_header(bytes).surface_count == max_surfaces
-  expect loaded(bytes, line_of(40)) fails :damaged
+  expect loaded(bytes, in_line(40)) fails :damaged
   expect sim.bytes_allocated(() => { expect loaded_alone(bytes) fails :damaged }) < 100_000
 }
 
 // A save whose first tile has these layers, and whose others have none.
 fn by_hand(starts: [Size], homes: [Size], layers: [Layer] = []) -> List<u8> {
   var writer = Writer.new(), bytes = List<u8>()
-  described = Header { surface_count: homes.size, allowance: exactly, label: "" }
+  described = Header { surface_count: homes.size, allowance: finest, label: "" }
   writer.add_section(header.encode(described, [0; 32]))
   writer.add_checksum()
   writer.add_section(encoding.encode_sizes(starts))
@@ -302,7 +280,7 @@ test "a hand-made exchange can't be negative, with its own surface, or over the 
 
 test "a hand-made entry below the diagonal counts both ways, and one in the padding counts for none" {
   below = loaded_alone(by_hand([0, 1], [0, 1], one_entry(1, 0, 1)))
-  expect below.net_flows([300.0, 400.0]) == the_pair().net_flows([300.0, 400.0])
+  expect below.net_flows([300.0, 400.0]) == two_plates().net_flows([300.0, 400.0])
   padded = loaded_alone(by_hand([0, 1], [0, 1], one_entry(each(0, 9), 9, 16_000_000)))
   expect padded.net_flows([300.0, 400.0]) == [0, 0]
 }
@@ -347,7 +325,8 @@ test "the sample that version 1 saved is loaded, and answers as it did then" {
     z: 0.0,
   })
 
-  expect read_header(sample) == Header { surface_count: 120, allowance: loosely, label: "sample é" }
+  expect read_header(sample)
+    == Header { surface_count: 120, allowance: one_percent, label: "sample é" }
   operator = loaded(sample, mesh)
   var exchanges: u32 = 0
   for a in 0..120 {
