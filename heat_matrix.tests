@@ -15,9 +15,7 @@ fn packed(model: Model, allowed: Allowance, tile_size: TileSize = 64) -> Operato
   })
 }
 
-fn two_plates() -> Operator { compress(in_line(2), finest, (_, _) => 1.0) }
-
-fn large_plates() -> Operator { compress(in_line(2), finest, (_, _) => 16.0) }
+fn two_plates(area: F64 = 1.0) -> Operator { compress(in_line(2), finest, (_, _) => area) }
 
 // Surfaces 0 and 1 exchange a square meter, and 1 and 2 exchange `leak`.
 fn cold_stage(leak: F64 = 0.0) -> Operator {
@@ -26,6 +24,11 @@ fn cold_stage(leak: F64 = 0.0) -> Operator {
     (1, 2) => leak
     else => 0.0
   })
+}
+
+// The exchanges fall with the square of the difference in the surfaces' numbers.
+fn boom_at(positions: [Position]) -> Operator {
+  compress(positions, one_percent, (a, b) => 1e-5 / F64(b - a).powi(2))
 }
 
 fn saved(operator: Operator, label: Str = "") -> List<u8> {
@@ -196,6 +199,23 @@ test "a bad allowance or position is refused" {
   ) fails :bad_allowance
   lost = Position { ..origin, y: each(F64.nan(), F64.infinity()) }
   expect compress([origin, lost], one_percent, (_, _) => 1.0) fails :bad_position(1)
+}
+
+test "a bad allowance is refused first, then a bad position, a bad exchange and too much exchange" {
+  lost = [origin, Position { ..origin, y: F64.infinity() }, Position { ..origin, x: F64.nan() }]
+  expect compress(lost, Allowance { ..finest, relative: 1.0 }, (_, _) => -1.0) fails :bad_allowance
+  expect compress(lost, finest, (_, _) => -1.0) fails :bad_position(1)
+  expect compress(in_line(3), finest, (a, _) => if a == 1 {
+    -1.0
+  } else {
+    1e7
+  }) fails :bad_exchange(1, 2)
+}
+
+test "a table that's only filled in with the higher number first is packed as zeros" {
+  operator = compress(in_line(2), finest, (a, b) => if a > b { 1.0 } else { 0.0 })
+  expect operator.exchange(0, 1) == 0.0 and operator.exchange(1, 0) == 0.0
+  expect operator.net_flows([300.0, 400.0]) == [0, 0]
 }
 
 test "a bad exchange is refused, with its pair" {
@@ -487,7 +507,24 @@ test "the lowest bad surface is named, after a bad unit or count and before too 
   unit = each(1, 1000, Int.max_value())
   expect two_plates().net_flows([0.0, 20_000.0]) fails :bad_temperature(1)
   expect two_plates().net_flows_in([0.0, 20_000.0], unit) fails FlowError.bad_temperature(1)
-  expect large_plates().net_flows([0.0, 10_000.0]) fails :too_much_heat
+  expect two_plates(16.0).net_flows([0.0, 10_000.0]) fails :too_much_heat
+}
+
+// What 8 m² carries from 10,000 K to 0 K, which is just under the limit of 4.6 GW.
+const largest_flow = 4_536_299_535_200_000_000
+
+test "a flow just under the limit is given, and one just over it is too much heat" {
+  expect two_plates(8.0).net_flows([0.0, 10_000.0]) == [largest_flow, -largest_flow]
+  expect two_plates(8.25).net_flows([0.0, 10_000.0]) fails :too_much_heat
+}
+
+test "past the limit in all, the surfaces' numbers decide whether that's too much heat" {
+  adjacent = compress(in_line(4), finest, (a, b) => if a / 2 == b / 2 { 8.0 } else { 0.0 })
+  expect adjacent.net_flows([0.0, 10_000.0, 0.0, 10_000.0])
+    == [largest_flow, -largest_flow, largest_flow, -largest_flow]
+
+  crossed = compress(in_line(4), finest, (a, b) => if b == a + 2 { 8.0 } else { 0.0 })
+  expect crossed.net_flows([0.0, 0.0, 10_000.0, 10_000.0]) fails :too_much_heat
 }
 
 test "flows come in the unit that's named" {
@@ -558,7 +595,7 @@ test "what's refused in nanowatts is refused in any unit" {
   unit = each(1, 1_000_000_000, Int.max_value())
   expect two_plates().net_flows_in([300.0, 400.0, 350.0], unit) fails FlowError.wrong_count(3, 2)
   expect two_plates().net_flows_in([300.0, -1.0], unit) fails FlowError.bad_temperature(1)
-  expect large_plates().net_flows_in([0.0, 10_000.0], unit) fails FlowError.too_much_heat
+  expect two_plates(16.0).net_flows_in([0.0, 10_000.0], unit) fails FlowError.too_much_heat
 }
 
 test "no surfaces, or one, have no flow in a unit" {
@@ -578,7 +615,7 @@ fn is_too_hot(operator: Operator, kelvins: [F64]) -> Bool {
   false
 }
 
-expect is_too_hot(large_plates(), [0.0, 10_000.0])
+expect is_too_hot(two_plates(16.0), [0.0, 10_000.0])
 
 test "the largest table works, and a larger one is refused" {
   operator = compress([origin, origin], one_percent, (_, _) => 9.99e6)
@@ -589,6 +626,29 @@ test "the largest table works, and a larger one is refused" {
   // The most that a tile between two full patches can be given.
   clumps = List.filled_by(2048, i => Position { ..origin, x: F64(i % 2) * 1e4 + F64(i) })
   expect compress(clumps, one_percent, (_, _) => max_exchange) fails :too_much_exchange
+}
+
+test "a table of exactly 10 km² is packed, and one with the least bit more is refused" {
+  operator = two_plates(1e7)
+  expect operator.exchange(0, 1) == 1e7
+  expect operator.net_flows([0.0, 1.0]) == [567_037_442, -567_037_442]
+  expect compress(in_line(3), finest, (a, b) => match (a, b) {
+    (0, 1) => 1e7
+    (1, 2) => F64(1).ldexp(-60)
+    else => 0.0
+  }) fails :too_much_exchange
+}
+
+test "the unit of the positions changes neither the bytes nor the flows" {
+  set_time_limit(120s)
+  scale = each(1024.0, 1.0 / 1024.0)
+  usual = boom_at(in_line(2000))
+  scaled = boom_at(in_line(2000).map(at => Position { ..at, x: scale * at.x }))
+  expect scaled.breakdown().total_bytes() == 370_236
+
+  kelvins = [350.0] + List.filled(1999, 280.0)
+  flows = scaled.net_flows(kelvins)
+  expect flows == usual.net_flows(kelvins) and flows[0] == -8_261_491
 }
 
 test "two distant clumps take a block of patterns between them, and entries for nearby leaves" {
@@ -628,8 +688,13 @@ test "errors say which input was wrong" {
     == "the exchange between surfaces 3 and 37 isn't from 0 to 10000000 square meters"
   expect "{TableError.too_much_exchange}"
     == "the packed exchanges add up to more than 10000000 square meters"
+  expect "{TableError.bad_allowance}"
+    == "an allowance needs a relative part from 0 to below 1, and a finite absolute part of at least 1e-21"
   expect "{TableError.bad_position(4)}" == "the position of surface 4 isn't finite"
   expect "{FlowError.wrong_count(1, 2)}"
     == "the number of temperatures is 1, but the number of surfaces is 2"
   expect "{FlowError.bad_temperature(2)}" == "the temperature of surface 2 isn't from 0 to 10000 K"
+  expect "{FlowError.too_much_heat}" == "the flows are too large to count in nanowatts"
+  expect "{LoadError.damaged}" == "the saved operator is damaged"
+  expect "{LoadError.not_an_operator}" == "the bytes aren't a saved operator"
 }

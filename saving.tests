@@ -5,9 +5,7 @@ import ./helpers {
   Texture, borderline_case, finest, in_line, next_piece, one_percent, rough_boom, with_bit_flipped,
 }
 
-fn a_boom(count: Size) -> Operator {
-  compress(in_line(count), one_percent, (a, b) => 1e-5 / F64(b - a).powi(2))
-}
+fn a_boom(count: Size) -> Operator { boom_at(in_line(count)) }
 
 test "the first bytes give the number of surfaces, the allowance and the label" {
   expect read_header(saved(two_plates(), "bus rev C").first_items(2048))
@@ -79,6 +77,23 @@ test "the pair is loaded, and answers as it did" {
   expect operator.net_flows([300.0, 400.0]) == [992_315_523_325, -992_315_523_325]
   expect operator.net_flows([300.0, 300.0]) == [0, 0]
   expect operator.net_flows([300.0, 300.0, 300.0]) fails :wrong_count(3, 2)
+}
+
+test "damage to the last byte leaves the header readable, and is refused in loading" {
+  bytes = saved(two_plates(), "bus rev C")
+  expect bytes.size == 446
+
+  damaged = with_bit_flipped(bytes, 8 * 445)
+  expect read_header(damaged) == Header { surface_count: 2, allowance: finest, label: "bus rev C" }
+  expect loaded(damaged, in_line(2)) fails :damaged
+  expect loaded("hello, this is not a packed table", in_line(2)) fails :not_an_operator
+}
+
+test "an operator that's loaded without positions is saved again with its mesh, but not its label" {
+  bytes = saved(loaded_alone(saved(two_plates(), "bus rev C")))
+  expect bytes.size == 437 and read_header(bytes).label == ""
+  expect loaded(bytes, in_line(2)).net_flows([300.0, 400.0]) == [992_315_523_325, -992_315_523_325]
+  expect loaded(bytes, in_line(2).reversed()) fails :different_mesh(2, 2)
 }
 
 test "a boom is loaded from pieces of any size" {
