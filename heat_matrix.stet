@@ -22,7 +22,7 @@ import ./position { Bounds }
 import ./product { Plan }
 import ./sections { Reader, Writer }
 import ./sheet { BadEntry, LeafCount, Sheet, Source, Truth, truth_of }
-import ./slots
+import ./slotting
 import ./sums { Sums, agree_wide }
 import ./thermal { LongLevel, Scale, max_long_level }
 import ./units
@@ -84,9 +84,9 @@ pub type Operator {
     @totals[surface] == seen(@table, slot, @slots, ones(@slots.size))
   }
 
-spec fn are_distinct(homes: [Size]) -> Bool {
-  every b in 0..homes.size {
-    every a in 0..b { homes[a] != homes[b] }
+spec fn are_distinct(slots: [Size]) -> Bool {
+  every b in 0..slots.size {
+    every a in 0..b { slots[a] != slots[b] }
   }
 }
 
@@ -153,17 +153,17 @@ fn compress_in_tiles(
   if positions.find_where(at => not at.is_finite()) is some(surface) { fail :bad_position(surface) }
 
   groups = grouping.group(positions, tile_size)
-  starts = slots.starts_of(groups)
-  homes = slots.assign(groups, starts)
+  starts = slotting.starts_of(groups)
+  slots = slotting.assign(groups, starts)
   tiles = pack_tiles(positions, groups, starts, allowed, exchange)
   table = Table(starts, tiles)
   plan = Plan(table)
-  proof homes_differ(homes, table, groups)
-  totals = totals_of(table, plan, homes)
+  proof slots_differ(slots, table, groups)
+  totals = totals_of(table, plan, slots)
   if is_too_much(totals) { fail :too_much_exchange }
 
   mesh = header.digest_of(positions)
-  operator = Operator { slots: homes, table, plan, totals, allowed, mesh }
+  operator = Operator { slots, table, plan, totals, allowed, mesh }
   proof tiles_make_operator(operator, groups, allowed, truth_of(exchange))
   operator
 }
@@ -176,7 +176,7 @@ fn pack_tiles(
   exchange: pure fn(Int, Int) -> F64,
 ) -> List<Tile> fails TableError {
   proved require allowed.is_valid(),
-    slots.suits(starts, groups),
+    slotting.suits(starts, groups),
     positions.size == groups.order.size,
     groups.fits(max_tile_size)
 
@@ -188,7 +188,7 @@ fn pack_tiles(
 
   boxes =
     List.filled_by(groups.patch_count(), number => boxes_around(groups.patch(number), positions))
-  pairs = corners(groups.patch_count())
+  pairs = patch_pairs(groups.patch_count())
 
   var tiles = List<Tile>()
   tiles.reserve_exact(pairs.size)
@@ -217,7 +217,7 @@ fn pack_tiles(
     }
   }
 
-  proof corners_make_table(tiles, pairs, starts, groups, allowed, truth_of(exchange))
+  proof pairs_make_table(tiles, pairs, starts, groups, allowed, truth_of(exchange))
   tiles
 }
 
@@ -238,8 +238,8 @@ fn boxes_around(patch: [Size], positions: [Position]) -> List<Bounds> {
   })
 }
 
-// Returns the row and the column of each tile between so many patches.
-fn corners(patches: Size) -> List<(Size, Size)> {
+// Returns the row patch and the column patch of each tile, in the order that a table keeps them.
+fn patch_pairs(patches: Size) -> List<(Size, Size)> {
   claim result.size == triangle(patches)
   claim result.all(((row, column)) => row <= column < patches)
   claim every column in 0..patches { has_column(result, column, column + 1) }
@@ -322,21 +322,21 @@ fn pack_tile<T: Float + Ordered>(
 }
 
 // Returns each surface's exchange with all the others, in quanta.
-fn totals_of(table: Table, plan: Plan, homes: [Size]) -> List<i128> {
-  proved require plan.suits(table), are_homes(homes, table), homes.size <= max_surfaces
+fn totals_of(table: Table, plan: Plan, slots: [Size]) -> List<i128> {
+  proved require plan.suits(table), are_slots(slots, table), slots.size <= max_surfaces
 
-  claim result.size == homes.size and result.all(total => total >= 0)
-  claim every surface, slot in homes {
-    result[surface] == seen(table, slot, homes, ones(homes.size))
+  claim result.size == slots.size and result.all(total => total >= 0)
+  claim every surface, slot in slots {
+    result[surface] == seen(table, slot, slots, ones(slots.size))
   }
 
-  levels = List<Level>.filled(homes.size, 1)
-  received = receive(table, plan, homes, levels)
-  totals = homes.map(slot => received[slot / leaf_size].at(slot % leaf_size))
-  prove every surface, slot in homes {
-    totals[surface] == seen(table, slot, homes, levels) >= 0
+  levels = List<Level>.filled(slots.size, 1)
+  received = receive(table, plan, slots, levels)
+  totals = slots.map(slot => received[slot / leaf_size].at(slot % leaf_size))
+  prove every surface, slot in slots {
+    totals[surface] == seen(table, slot, slots, levels) >= 0
   } by {
-    seen_is_bounded(table, slot, homes, levels, homes.size)
+    seen_is_bounded(table, slot, slots, levels, slots.size)
   }
 
   totals
@@ -361,44 +361,44 @@ fn is_too_much(totals: [i128]) -> Bool {
 }
 
 // Multiplies the table by a level for each surface, and returns the sums leaf by leaf.
-fn receive(table: Table, plan: Plan, homes: [Size], by_surface: [Level]) -> List<Sums> {
-  proved require plan.suits(table), are_homes(homes, table), by_surface.size == homes.size
+fn receive(table: Table, plan: Plan, slots: [Size], by_surface: [Level]) -> List<Sums> {
+  proved require plan.suits(table), are_slots(slots, table), by_surface.size == slots.size
 
   claim result.size == table.leaf_count()
-  claim every slot in homes {
+  claim every slot in slots {
     agree_wide(
       result[slot / leaf_size].value(slot % leaf_size),
-      seen(table, slot, homes, by_surface),
+      seen(table, slot, slots, by_surface),
     )
   }
 
-  product.multiply(table, plan, spread_out(table, homes, by_surface))
+  product.multiply(table, plan, spread_out(table, slots, by_surface))
 }
 
 // Puts each surface's level in its slot, and zero in the padding.
-fn spread_out(table: Table, homes: [Size], by_surface: [Level]) -> List<Levels> {
-  proved require are_homes(homes, table), by_surface.size == homes.size
+fn spread_out(table: Table, slots: [Size], by_surface: [Level]) -> List<Levels> {
+  proved require are_slots(slots, table), by_surface.size == slots.size
 
   claim result.size == table.leaf_count()
   claim every slot: Size {
-    product.weighed(table, slot, result) == seen(table, slot, homes, by_surface)
+    product.weighed(table, slot, result) == seen(table, slot, slots, by_surface)
   }
 
   var levels = List<Levels>.filled(table.leaf_count(), [0; leaf_size])
   proof zeros_weigh_nothing(table, levels)
-  for surface, home in homes {
-    invariant every later in surface..homes.size {
-      levels[homes[later] / leaf_size][homes[later] % leaf_size] == 0
+  for surface, filled in slots {
+    invariant every later in surface..slots.size {
+      levels[slots[later] / leaf_size][slots[later] % leaf_size] == 0
     }
 
     // The slots so far weigh what their surfaces do.
     invariant every slot: Size {
-      product.weighed(table, slot, levels) == seen_before(table, slot, homes, by_surface, surface)
+      product.weighed(table, slot, levels) == seen_before(table, slot, slots, by_surface, surface)
     }
 
     spec before = levels
-    levels[home / leaf_size][home % leaf_size] = by_surface[surface]
-    proof one_more_level(table, levels, before, home)
+    levels[filled / leaf_size][filled % leaf_size] = by_surface[surface]
+    proof one_more_level(table, levels, before, filled)
   }
 
   levels

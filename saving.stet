@@ -74,7 +74,7 @@ pub fn load_without_positions<E>(read: fn() -> List<u8>? fails E) -> Operator fa
   var reader = Reader.new(read)
   (described, mesh) = next_header(edit reader, read)
   starts = encoding.decode_starts(reader.section(read))
-  homes = encoding.decode_sizes(reader.section(read))
+  slots = encoding.decode_sizes(reader.section(read))
   var tiles = List<List<Layer>>()
   for column in 0..starts.size - 1 {
     for row in 0..column + 1 {
@@ -86,7 +86,7 @@ pub fn load_without_positions<E>(read: fn() -> List<u8>? fails E) -> Operator fa
 
   reader.verify_checksum(read)
   reader.verify_end(read)
-  rebuild(described, mesh, starts, homes, tiles)
+  rebuild(described, mesh, starts, slots, tiles)
 }
 
 // All that `compress` promises, apart from what only the true table could show. The rest of the
@@ -112,7 +112,7 @@ fn rebuild(
   described: Header,
   mesh: MeshDigest,
   take starts: List<Size>,
-  take homes: List<Size>,
+  take slots: List<Size>,
   take tiles: List<List<Layer>>,
 ) -> Operator fails LoadError {
   proved require described.surface_count <= max_surfaces
@@ -120,17 +120,17 @@ fn rebuild(
 
   claim if succeeds { result.is_plausible() }
 
-  if homes.size != described.surface_count or not slots.are_possible(homes, starts) {
+  if slots.size != described.surface_count or not slotting.are_possible(slots, starts) {
     fail :damaged
   }
 
   table = Table(starts, audited(tiles, starts))
-  if homes.any(slot => table.quanta_at(slot, slot) != 0) { fail :damaged }
+  if slots.any(slot => table.quanta_at(slot, slot) != 0) { fail :damaged }
 
   plan = Plan(table)
-  totals = totals_of(table, plan, homes)
+  totals = totals_of(table, plan, slots)
   if is_too_much(totals) { fail :damaged }
-  operator = Operator { slots: homes, table, plan, totals, allowed: described.allowance, mesh }
+  operator = Operator { slots, table, plan, totals, allowed: described.allowance, mesh }
   proof areas_are_plausible(operator)
   operator
 }
@@ -143,7 +143,7 @@ fn audited(take tiles: List<List<Layer>>, starts: [Size]) -> List<Tile> fails Lo
     result.size == triangle(starts.size - 1) and format.are_tiles(result, starts)
   }
 
-  pairs = corners(starts.size - 1)
+  pairs = patch_pairs(starts.size - 1)
   verdicts = parallel.filled_by(pairs.size, at => {
     (row, column) = pairs[at]
     audit.passes_alone(tiles[at], leaves_in(starts, row), leaves_in(starts, column))
@@ -160,7 +160,7 @@ fn audited(take tiles: List<List<Layer>>, starts: [Size]) -> List<Tile> fails Lo
     ready.push(passes.prepare(layers, leaves_in(starts, row), leaves_in(starts, column)))
   }
 
-  proof corners_are_ready(ready, pairs, starts)
+  proof pairs_are_ready(ready, pairs, starts)
   ready
 }
 

@@ -259,13 +259,13 @@ test "a save that promises 2^28 surfaces doesn't get the memory" {
 }
 
 // A save whose first tile has these layers, and whose others have none.
-fn by_hand(starts: [Size], homes: [Size], layers: [Layer] = []) -> List<u8> {
+fn by_hand(starts: [Size], slots: [Size], layers: [Layer] = []) -> List<u8> {
   var writer = Writer.new(), bytes = List<u8>()
-  described = Header { surface_count: homes.size, allowance: finest, label: "" }
+  described = Header { surface_count: slots.size, allowance: finest, label: "" }
   writer.add_section(header.encode(described, [0; 32]))
   writer.add_checksum()
   writer.add_section(encoding.encode_sizes(starts))
-  writer.add_section(encoding.encode_sizes(homes))
+  writer.add_section(encoding.encode_sizes(slots))
   for at in 0..starts.size * (starts.size - 1) / 2 {
     writer.add_section(encoding.encode_layers(if at == 0 { layers } else { [] }))
   }

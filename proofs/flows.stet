@@ -1,7 +1,7 @@
 part of heat_matrix
 
-spec fn are_homes(homes: [Size], table: Table) -> Bool {
-  homes.all(slot => slot < table.leaf_count() * leaf_size) and are_distinct(homes)
+spec fn are_slots(slots: [Size], table: Table) -> Bool {
+  slots.all(slot => slot < table.leaf_count() * leaf_size) and are_distinct(slots)
 }
 
 spec fn ones(count: Int) -> [Level] {
@@ -13,26 +13,26 @@ spec fn ones(count: Int) -> [Level] {
 }
 
 // The sum, over all surfaces, of their exchange with a slot times their level.
-spec fn seen(table: Table, slot: Int, homes: [Size], levels: [Level]) -> Int {
-  seen_before(table, slot, homes, levels, homes.size)
+spec fn seen(table: Table, slot: Int, slots: [Size], levels: [Level]) -> Int {
+  seen_before(table, slot, slots, levels, slots.size)
 }
 
-spec fn seen_before(table: Table, slot: Int, homes: [Size], levels: [Level], count: Int) -> Int {
-  if not (0 < count <= min(homes.size, levels.size)) { return 0 }
-  seen_before(table, slot, homes, levels, count - 1)
-    + table.quanta(slot, homes[count - 1]) * levels[count - 1]
+spec fn seen_before(table: Table, slot: Int, slots: [Size], levels: [Level], count: Int) -> Int {
+  if not (0 < count <= min(slots.size, levels.size)) { return 0 }
+  seen_before(table, slot, slots, levels, count - 1)
+    + table.quanta(slot, slots[count - 1]) * levels[count - 1]
 }
 
-proof fn seen_is_bounded(table: Table, slot: Int, homes: [Size], levels: [Level], count: Int) {
-  require 0 <= count <= homes.size == levels.size
+proof fn seen_is_bounded(table: Table, slot: Int, slots: [Size], levels: [Level], count: Int) {
+  require 0 <= count <= slots.size == levels.size
   decreases count
 
-  spec total = seen_before(table, slot, homes, ones(homes.size), count)
+  spec total = seen_before(table, slot, slots, ones(slots.size), count)
 
-  claim 0 <= seen_before(table, slot, homes, levels, count) <= max_level * total
+  claim 0 <= seen_before(table, slot, slots, levels, count) <= max_level * total
   claim 0 <= total <= count * 2 * format.max_quanta
 
-  if count > 0 { seen_is_bounded(table, slot, homes, levels, count - 1) }
+  if count > 0 { seen_is_bounded(table, slot, slots, levels, count - 1) }
 }
 
 proof fn zeros_weigh_nothing(table: Table, levels: [Levels]) {
@@ -46,9 +46,9 @@ proof fn zeros_weigh_nothing(table: Table, levels: [Levels]) {
 }
 
 // Setting a level that was zero adds its term to every slot's sum.
-proof fn one_more_level(table: Table, levels: [Levels], before: [Levels], home: Size) {
-  spec leaf = home / leaf_size
-  spec lane = home % leaf_size
+proof fn one_more_level(table: Table, levels: [Levels], before: [Levels], filled: Size) {
+  spec leaf = filled / leaf_size
+  spec lane = filled % leaf_size
 
   require leaf < levels.size == before.size, before[leaf][lane] == 0
   require every other in 0..levels.size { other == leaf or levels[other] == before[other] }
@@ -56,7 +56,7 @@ proof fn one_more_level(table: Table, levels: [Levels], before: [Levels], home: 
 
   claim every slot: Size {
     product.weighed(table, slot, levels)
-      == product.weighed(table, slot, before) + table.quanta(slot, home) * levels[leaf][lane]
+      == product.weighed(table, slot, before) + table.quanta(slot, filled) * levels[leaf][lane]
   } by {
     one_more_lane(table, slot, leaf, lane, levels[leaf], before[leaf])
     sum_differs_at(
@@ -86,17 +86,17 @@ proof fn one_more_lane(
 }
 
 proof fn gain_is_seen_less_sent(operator: Operator, a: Int, levels: [Level]) {
-  spec (table, homes) = (operator.table, operator.slots)
+  spec (table, slots) = (operator.table, operator.slots)
 
-  require 0 <= a < levels.size == homes.size
+  require 0 <= a < levels.size == slots.size
 
   claim operator.gain(a, levels)
-    == seen(table, homes[a], homes, levels) - operator.totals[a] * levels[a]
+    == seen(table, slots[a], slots, levels) - operator.totals[a] * levels[a]
 
   prove every count in 0..levels.size + 1 {
     range_list(0, count).sum(b => operator.quanta(a, b) * (levels[b] - levels[a]))
-      == seen_before(table, homes[a], homes, levels, count)
-        - seen_before(table, homes[a], homes, ones(homes.size), count) * levels[a]
+      == seen_before(table, slots[a], slots, levels, count)
+        - seen_before(table, slots[a], slots, ones(slots.size), count) * levels[a]
   }
 }
 
@@ -223,19 +223,19 @@ proof fn flows_are_bounded(operator: Operator, levels: [LongLevel]) {
 }
 
 proof fn gain_is_bounded(operator: Operator, a: Int, levels: [LongLevel], count: Int) {
-  spec (table, homes) = (operator.table, operator.slots)
+  spec (table, slots) = (operator.table, operator.slots)
 
-  require 0 <= a < levels.size == homes.size, 0 <= count <= levels.size
+  require 0 <= a < levels.size == slots.size, 0 <= count <= levels.size
   decreases count
 
   claim range_list(0, count).sum(b => operator.quanta(a, b) * (levels[b] - levels[a])).abs()
-    <= max_long_level * seen_before(table, homes[a], homes, ones(homes.size), count)
+    <= max_long_level * seen_before(table, slots[a], slots, ones(slots.size), count)
 
   if count > 0 {
     gain_is_bounded(operator, a, levels, count - 1)
     flow_is_bounded(operator.quanta(a, count - 1), levels[count - 1] - levels[a])
-    prove seen_before(table, homes[a], homes, ones(homes.size), count)
-      == seen_before(table, homes[a], homes, ones(homes.size), count - 1)
+    prove seen_before(table, slots[a], slots, ones(slots.size), count)
+      == seen_before(table, slots[a], slots, ones(slots.size), count - 1)
         + operator.quanta(a, count - 1)
   }
 }

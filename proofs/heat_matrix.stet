@@ -1,8 +1,8 @@
 part of heat_matrix
 
-spec fn has_column(corners: [(Size, Size)], column: Int, rows: Int) -> Bool {
-  triangle(column) + rows <= corners.size and every row in 0..rows {
-    corners[triangle(column) + row].0 == row and corners[triangle(column) + row].1 == column
+spec fn has_column(pairs: [(Size, Size)], column: Int, rows: Int) -> Bool {
+  triangle(column) + rows <= pairs.size and every row in 0..rows {
+    pairs[triangle(column) + row].0 == row and pairs[triangle(column) + row].1 == column
   }
 }
 
@@ -116,7 +116,7 @@ proof fn good_entry_is_kept<T: Float + Ordered>(
   allowance.copies_are_safe<T>(allowed, exact, F64(leaf[cell.i][cell.j]), tile.quanta(cell))
 }
 
-proof fn corners_make_table(
+proof fn pairs_make_table(
   tiles: [Tile],
   pairs: [(Size, Size)],
   starts: [Size],
@@ -124,7 +124,7 @@ proof fn corners_make_table(
   allowed: Allowance,
   truth: Truth,
 ) {
-  require slots.suits(starts, groups), tiles.size == pairs.size
+  require slotting.suits(starts, groups), tiles.size == pairs.size
   require every column in 0..starts.size - 1 { has_column(pairs, column, column + 1) }
   require every at, pair in pairs { is_packed(tiles[at], groups, pair.0, pair.1, allowed, truth) }
 
@@ -132,12 +132,12 @@ proof fn corners_make_table(
   claim format.are_tiles(tiles, starts)
 }
 
-proof fn homes_differ(homes: [Size], table: Table, groups: Grouping) {
-  require slots.suits(table.starts, groups)
-  require every surface, slot in homes { slots.is_home(slot, surface, table.starts, groups) }
+proof fn slots_differ(slots: [Size], table: Table, groups: Grouping) {
+  require slotting.suits(table.starts, groups)
+  require every surface, slot in slots { slotting.is_slot_of(slot, surface, table.starts, groups) }
 
-  claim homes.all(slot => slot < table.leaf_count() * leaf_size)
-  claim are_distinct(homes)
+  claim slots.all(slot => slot < table.leaf_count() * leaf_size)
+  claim are_distinct(slots)
 }
 
 proof fn tiles_make_operator(
@@ -148,9 +148,9 @@ proof fn tiles_make_operator(
 ) {
   spec table = operator.table
 
-  require slots.suits(table.starts, groups), are_packed(table.tiles, groups, allowed, truth)
+  require slotting.suits(table.starts, groups), are_packed(table.tiles, groups, allowed, truth)
   require every surface, slot in operator.slots {
-    slots.is_home(slot, surface, table.starts, groups)
+    slotting.is_slot_of(slot, surface, table.starts, groups)
   }
 
   claim operator.is_within(allowed, truth)
@@ -179,9 +179,9 @@ proof fn stored_is_kept(
   allowed: Allowance,
   truth: Truth,
 ) {
-  require slots.suits(table.starts, groups), are_packed(table.tiles, groups, allowed, truth)
-  require slots.is_home(row, a, table.starts, groups),
-    slots.is_home(column, b, table.starts, groups)
+  require slotting.suits(table.starts, groups), are_packed(table.tiles, groups, allowed, truth)
+  require slotting.is_slot_of(row, a, table.starts, groups),
+    slotting.is_slot_of(column, b, table.starts, groups)
 
   claim if row < column {
     is_kept(allowed, truth.between(a, b), table.stored(row, column))
@@ -189,7 +189,7 @@ proof fn stored_is_kept(
     table.stored(row, column) == 0
   }
 
-  unfold slots.is_home(column, b, table.starts, groups)
+  unfold slotting.is_slot_of(column, b, table.starts, groups)
   unfold table.stored(row, column)
   (down, across) = (
     format.patch_of(table.starts, row / leaf_size),

@@ -9,7 +9,7 @@ spec fn is_ready_at(tile: Tile, pair: (Size, Size), starts: [Size]) -> Bool {
     and tile.is_ready(starts[row + 1] - starts[row], starts[column + 1] - starts[column])
 }
 
-proof fn corners_are_ready(tiles: [Tile], pairs: [(Size, Size)], starts: [Size]) {
+proof fn pairs_are_ready(tiles: [Tile], pairs: [(Size, Size)], starts: [Size]) {
   require tiles.size == pairs.size
   require every column in 0..starts.size - 1 { has_column(pairs, column, column + 1) }
   require every at, pair in pairs { is_ready_at(tiles[at], pair, starts) }

@@ -31,7 +31,7 @@ pub spec fn suits(starts: [Size], groups: Grouping) -> Bool {
 }
 
 // The slot is one of a patch's, and the surface is at that place in the patch.
-pub spec fn is_home(slot: Int, surface: Int, starts: [Size], groups: Grouping) -> Bool {
+pub spec fn is_slot_of(slot: Int, surface: Int, starts: [Size], groups: Grouping) -> Bool {
   opaque
 
   patch = patch_of(starts, slot / leaf_size)
@@ -47,24 +47,24 @@ internal fn assign(groups: Grouping, starts: [Size]) -> List<Size> {
   proved require suits(starts, groups)
 
   claim result.size == groups.order.size
-  claim every surface, slot in result { is_home(slot, surface, starts, groups) }
+  claim every surface, slot in result { is_slot_of(slot, surface, starts, groups) }
 
   var slots = List<Size>.filled(groups.order.size, 0)
   for number in 0..groups.patch_count() {
     invariant slots.size == groups.order.size
     invariant every k in 0..groups.bounds[number] {
-      is_home(slots[groups.order[k]], groups.order[k], starts, groups)
+      is_slot_of(slots[groups.order[k]], groups.order[k], starts, groups)
     }
 
     for at, surface in groups.patch(number) {
       invariant slots.size == groups.order.size
       invariant every k in 0..groups.bounds[number] + at {
-        is_home(slots[groups.order[k]], groups.order[k], starts, groups)
+        is_slot_of(slots[groups.order[k]], groups.order[k], starts, groups)
       }
 
       slot = starts[number] * leaf_size + at
       proof format.leaf_is_in(starts, number, slot / leaf_size)
-      prove is_home(slot, surface, starts, groups)
+      prove is_slot_of(slot, surface, starts, groups)
       slots[surface] = slot
     }
   }
