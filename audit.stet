@@ -683,13 +683,13 @@ inline fn are_accepted<T: Float + Ordered>(
         misses[j] != 0
           or allowance.accepts(
             F64(exact[done][j]),
-            format.joined(quanta.high[done][j], quanta.low[done][j]),
+            format.square_meters_of_parts(quanta.high[done][j], quanta.low[done][j]),
           )
       }
     }
 
     for j in 0..leaf_size {
-      packed = format.joined(quanta.high[i][j], quanta.low[i][j])
+      packed = format.square_meters_of_parts(quanta.high[i][j], quanta.low[i][j])
       misses[j] = if allowance.accepts(F64(exact[i][j]), packed) { misses[j] } else { 1 }
     }
   }

@@ -118,10 +118,10 @@ const high_unit = 1.0 / 16777216.0
 pub fn square_meters(quanta: i128) -> F64 {
   require 0 <= quanta <= 2 * max_quanta
 
-  joined(Int(quanta >> low_bits), Int(quanta & ((1 << low_bits) - 1)))
+  square_meters_of_parts(Int(quanta >> low_bits), Int(quanta & ((1 << low_bits) - 1)))
 }
 
-pub inline fn joined(high: Int, low: Int) -> F64 {
+pub inline fn square_meters_of_parts(high: Int, low: Int) -> F64 {
   F64(high).mul_add(high_unit, F64(low) * low_unit)
 }
 
@@ -686,7 +686,7 @@ pub data Tile {
 pub data Bound { own: Int, total: Int }
 
 // The most units that a surface's entries can add up to, if their product is to fit in 64 bits.
-pub const max_total = Int(u64.max_value() / max_level)
+pub const max_surface_units = Int(u64.max_value() / max_level)
 
 // The tile is sound, and its endings keep a product's sums within 64 bits.
 pub spec fn Tile.is_ready(self, rows: Int, columns: Int) -> Bool {
@@ -703,8 +703,8 @@ pub spec fn is_safe(layers: [Layer], endings: [Ending], bounds: [Bound], at: Int
   bound = bounds[at]
   0 <= bound.own <= bound.total and match endings[at] {
     :in_halves => true
-    :once => bound.total <= max_total
-    :carried(bits) => bound.total <= max_total
+    :once => bound.total <= max_surface_units
+    :carried(bits) => bound.total <= max_surface_units
       and at + 1 < endings.size
       and bits < 64
       and layers[at].shift == layers[at + 1].shift + bits

@@ -38,10 +38,11 @@ pub type LoadError = sections.LoadError
 pub type Position = position.Position
 
 // The most exchange that a table may hold, in square meters. It keeps exact sums within 128 bits.
-pub const max_exchange = 1e7
+pub const max_exchange: F64 = F64(max_square_meters)
+const max_square_meters = 10_000_000
 
 // The same in quanta, and doubled, since each pair is in the totals of both its surfaces.
-const max_total = (i128(20_000_000) << 72)
+const max_sum_of_totals = i128(2 * max_square_meters) << -format.quantum_exponent
 
 // Far more than there's memory for. It keeps a surface's total within 128 bits until it's checked.
 pub const max_surfaces = grouping.max_surfaces
@@ -79,7 +80,7 @@ pub type Operator {
   claim @slots.size == @totals.size
   claim @slots.all(slot => slot < @table.leaf_count() * leaf_size)
   claim are_distinct(@slots) and @plan.suits(@table)
-  claim @totals.all(total => 0 <= total <= max_total) and @totals.sum() <= max_total
+  claim @totals.all(total => 0 <= total <= max_sum_of_totals) and @totals.sum() <= max_sum_of_totals
   claim every surface, slot in @slots {
     @totals[surface] == seen(@table, slot, @slots, ones(@slots.size))
   }
@@ -345,13 +346,14 @@ fn totals_of(table: Table, plan: Plan, slots: [Size]) -> List<i128> {
 fn is_too_much(totals: [i128]) -> Bool {
   proved require totals.all(total => total >= 0)
 
-  claim result or (totals.sum() <= max_total and totals.all(total => total <= max_total))
+  claim result
+    or (totals.sum() <= max_sum_of_totals and totals.all(total => total <= max_sum_of_totals))
 
-  var room = max_total
+  var room = max_sum_of_totals
   for at, total in totals {
-    invariant 0 <= room <= max_total
-      and room == max_total - totals[..at].sum()
-      and totals[..at].all(done => done <= max_total)
+    invariant 0 <= room <= max_sum_of_totals
+      and room == max_sum_of_totals - totals[..at].sum()
+      and totals[..at].all(done => done <= max_sum_of_totals)
 
     if total > room { return true }
     room -= total
@@ -441,12 +443,12 @@ pub fn Operator.net_flows(self, kelvins: [F64]) -> List<Int> fails FlowError {
   // Unless the temperatures are equal, they have a scale, and the flows are those of its levels.
   claim if succeeds and Scale.of(kelvins) returns some(scale) {
     every a, gain in @gains(scale.levels(kelvins)) {
-      thermal.is_close(result[a], gain, scale.unit())
+      thermal.is_close(result[a], gain, scale.factor())
     }
   }
 
   claim if succeeds and Scale.of(kelvins) returns some(scale) {
-    thermal.are_steps(result, 0, @gains(scale.levels(kelvins)), scale.unit())
+    thermal.are_steps(result, 0, @gains(scale.levels(kelvins)), scale.factor())
   }
 
   claim if succeeds {
@@ -466,7 +468,7 @@ pub fn Operator.net_flows(self, kelvins: [F64]) -> List<Int> fails FlowError {
   proof flows_balance(self, levels)
   proof flows_are_bounded(self, levels)
   proof alike_is_still(self, kelvins, levels)
-  thermal.to_nanowatts(exact, scale.unit())
+  thermal.to_nanowatts(exact, scale.factor())
 }
 
 pub type UnitError = bad_unit(Int)
@@ -565,7 +567,8 @@ fn Operator.flows_in_two_products(self, levels: [LongLevel]) -> List<Wide> {
   highs = levels.map(level => Level(level / max_level))
   lows = levels.map(level => Level(level % max_level))
   (from_highs, from_lows) = (@half_flows(highs), @half_flows(lows))
-  flows = List.filled_by(@slots.size, surface => joined(from_highs[surface], from_lows[surface]))
+  flows =
+    List.filled_by(@slots.size, surface => flow_of_halves(from_highs[surface], from_lows[surface]))
   proof halves_make_gains(self, flows, levels, highs, lows)
   flows
 }
@@ -581,7 +584,7 @@ fn Operator.half_flows(self, halves: [Level]) -> List<i128> {
   flows
 }
 
-inline fn joined(high: i128, low: i128) -> Wide {
+inline fn flow_of_halves(high: i128, low: i128) -> Wide {
   claim result.value() == high * max_level + low
 
   Wide.product(high, max_level).plus(Wide.of(low))

@@ -6,7 +6,7 @@
 import ./digits { Digits, Level, Levels, levels_of, max_level }
 import ./format {
   Bound, Ending, Layer, Leaves, Quad, Shift, Side, Tile, are_below, are_sound, max_leaves,
-  max_total, members,
+  max_surface_units, members,
 }
 import ./gains { Target, gain }
 import ./grouping { leaf_size }
@@ -37,15 +37,15 @@ internal fn prepare(take layers: List<Layer>, rows: Size, columns: Size) -> Tile
 
     own = largest_total(layer)
     bits = if at > 0 { layers[at - 1].shift - layer.shift } else { 64 }
-    if 0 <= bits < 64 and own <= max_total and total <= (max_total - own) >> bits {
-      prove total <= total * (1 << bits) <= max_total - own
+    if 0 <= bits < 64 and own <= max_surface_units and total <= (max_surface_units - own) >> bits {
+      prove total <= total * (1 << bits) <= max_surface_units - own
       endings[at - 1] = :carried(u32(bits))
       total = (total << bits) + own
     } else {
       total = own
     }
 
-    endings.push(if own <= max_total { :once } else { :in_halves })
+    endings.push(if own <= max_surface_units { :once } else { :in_halves })
     spec bounds = bounds + [Bound { own, total }]
   }
 

@@ -1,5 +1,6 @@
-// The two ends of a flow calculation, which are the only places where it rounds: temperatures to
-// levels, and exact flows to nanowatts.
+// The two ends of a flow calculation: rounding temperatures to levels, and exact flows to
+// nanowatts. The product between them is exact. units.stet rounds once more, if a caller asks for
+// another unit.
 
 import parallel
 import ./digits { Level, max_level }
@@ -131,37 +132,37 @@ pub inline fn Scale.level(self, kelvin: F64) -> LongLevel {
 }
 
 // The flow through one quantum of exchange, between surfaces that are one level apart.
-pub fn Scale.unit(self) -> Unit {
-  Unit.of(@spread / F64(@top) * format.square_meters(1) * stefan_boltzmann)
+pub fn Scale.factor(self) -> Factor {
+  Factor.of(@spread / F64(@top) * format.square_meters(1) * stefan_boltzmann)
 }
 
-// What an exact flow counts in, which is `halves / 2^shift` half nanowatts. It's kept as whole
-// numbers because a running total has more bits than a float.
-pub type Unit { halves: Int where it >= 0, shift: Int where 0 <= it <= max_shift }
+// Converts an exact flow, in quanta times levels, to nanowatts. One is worth `halves / 2^shift`
+// half nanowatts. That's kept as whole numbers because a running total has more bits than a float.
+pub type Factor { halves: Int where it >= 0, shift: Int where 0 <= it <= max_shift }
 
 const max_shift = 254
 
-// This is exact, except for a unit so small that every total rounds to zero, or so large that one
-// of it is too much heat.
-fn Unit.of(nanowatts: F64) -> Unit {
+// This is exact, except for a factor so small that every total rounds to zero, or so large that an
+// exact flow of 1 is too much heat.
+fn Factor.of(nanowatts: F64) -> Factor {
   (_, exponent) = nanowatts.frexp()
   shift = (62 - exponent).clamp(0, max_shift)
-  Unit { halves: nanowatts.ldexp(shift + 1).to_int_clamped(0, Int.max_value()), shift }
+  Factor { halves: nanowatts.ldexp(shift + 1).to_int_clamped(0, Int.max_value()), shift }
 }
 
 // Rounds exact flows to whole nanowatts, which balance if they do.
 //
 // Rounding each by itself would make or lose heat. So this rounds their running total, which
 // starts and ends at zero, and returns its steps.
-internal fn to_nanowatts(exact: [Wide], unit: Unit) -> List<Int> fails FlowError {
+internal fn to_nanowatts(exact: [Wide], factor: Factor) -> List<Int> fails FlowError {
   spec amounts = values(exact)
 
   proved require wide.fits(size_of(amounts))
 
-  claim if succeeds { are_steps(result, 0, amounts, unit) }
+  claim if succeeds { are_steps(result, 0, amounts, factor) }
   claim if succeeds { result.size == exact.size }
   claim if succeeds {
-    every at, flow in amounts { is_close(result[at], flow, unit) }
+    every at, flow in amounts { is_close(result[at], flow, factor) }
   }
 
   claim if succeeds and amounts.sum() == 0 { result.sum() == 0 }
@@ -171,12 +172,12 @@ internal fn to_nanowatts(exact: [Wide], unit: Unit) -> List<Int> fails FlowError
 
   starts = chunk_starts(exact)
   chunks =
-    parallel.filled_by(starts.size, number => chunk_steps(exact, number, starts[number], unit))
+    parallel.filled_by(starts.size, number => chunk_steps(exact, number, starts[number], factor))
 
   // Each chunk is rounded from its own start. An importer's proof needn't search for that.
   prove every number in 0..starts.size {
     if chunks[number] is some(chunk) {
-      are_steps(chunk, starts[number].value(), values(chunk_of(exact, number)), unit)
+      are_steps(chunk, starts[number].value(), values(chunk_of(exact, number)), factor)
     }
   }
 
@@ -186,15 +187,15 @@ internal fn to_nanowatts(exact: [Wide], unit: Unit) -> List<Int> fails FlowError
     spec done = amounts[..min(number * chunk_size, exact.size)]
 
     // The chunks join up as if they were rounded in one pass.
-    invariant are_steps(flows, 0, done, unit)
+    invariant are_steps(flows, 0, done, factor)
 
     chunk = found else fail :too_much_heat
-    proof steps_join(flows, chunk, done, values(chunk_of(exact, number)), unit)
+    proof steps_join(flows, chunk, done, values(chunk_of(exact, number)), factor)
     flows.extend(chunk)
   }
 
-  proof steps_add_up(flows, amounts, unit)
-  proof steps_are_close(flows, amounts, unit)
+  proof steps_add_up(flows, amounts, factor)
+  proof steps_are_close(flows, amounts, factor)
   flows
 }
 
@@ -238,22 +239,22 @@ fn chunk_sum(exact: [Wide], number: Size) -> Wide {
   sum_of(chunk_of(exact, number))
 }
 
-fn chunk_steps(exact: [Wide], number: Size, start: Wide, unit: Unit) -> List<Int>? {
+fn chunk_steps(exact: [Wide], number: Size, start: Wide, factor: Factor) -> List<Int>? {
   proved require wide.fits(size_of(values(exact))), number * chunk_size < exact.size
   proved require start.value() == values(exact)[..number * chunk_size].sum()
 
   claim if result is some(flows) {
-    are_steps(flows, start.value(), values(chunk_of(exact, number)), unit)
+    are_steps(flows, start.value(), values(chunk_of(exact, number)), factor)
   }
 
   proof chunk_fits(exact, number)
-  steps(start, chunk_of(exact, number), unit)
+  steps(start, chunk_of(exact, number), factor)
 }
 
-// A flow is within a nanowatt of so many units, and doesn't run the other way.
-pub spec fn is_close(flow: Int, exact: Int, unit: Unit) -> Bool {
-  nanowatt = 2 * (1 << unit.shift)
-  (flow * nanowatt - exact * unit.halves).abs() <= nanowatt
+// A flow is within a nanowatt of the exact one, and doesn't run the other way.
+pub spec fn is_close(flow: Int, exact: Int, factor: Factor) -> Bool {
+  nanowatt = 2 * (1 << factor.shift)
+  (flow * nanowatt - exact * factor.halves).abs() <= nanowatt
     and (flow <= 0 or exact > 0)
     and (flow >= 0 or exact < 0)
 }
@@ -287,43 +288,43 @@ inline fn chunk_of(exact: [Wide], number: Size) -> [Wide] {
 }
 
 // Each flow is the step that the exact ones' running total takes from `start`, once it's rounded.
-pub spec fn are_steps(flows: [Int], start: Int, exact: [Int], unit: Unit) -> Bool {
+pub spec fn are_steps(flows: [Int], start: Int, exact: [Int], factor: Factor) -> Bool {
   opaque
 
   flows.size == exact.size and every at in 0..flows.size {
     flows[at]
-      == rounded(start + exact[..at + 1].sum(), unit) - rounded(start + exact[..at].sum(), unit)
+      == rounded(start + exact[..at + 1].sum(), factor) - rounded(start + exact[..at].sum(), factor)
   }
 }
 
-// The nearest whole nanowatt to so many units.
-spec fn rounded(amount: Int, unit: Unit) -> Int {
+// The nearest whole nanowatt to an exact flow.
+spec fn rounded(amount: Int, factor: Factor) -> Int {
   opaque
 
   claim amount != 0 or result == 0
 
-  size = (((amount.abs() * unit.halves) >> unit.shift) + 1) / 2
+  size = (((amount.abs() * factor.halves) >> factor.shift) + 1) / 2
   if amount < 0 { -size } else { size }
 }
 
 // Returns none if a running total is too large.
-fn steps(start: Wide, exact: [Wide], unit: Unit) -> List<Int>? {
+fn steps(start: Wide, exact: [Wide], factor: Factor) -> List<Int>? {
   proved require are_in_range(start.value(), values(exact))
 
-  claim if result is some(flows) { are_steps(flows, start.value(), values(exact), unit) }
+  claim if result is some(flows) { are_steps(flows, start.value(), values(exact), factor) }
 
   var flows = List<Int>(), total = start
-  var before = nearest_nanowatt(start, unit) else return none
+  var before = nearest_nanowatt(start, factor) else return none
   flows.reserve_exact(exact.size)
   for at, flow in exact {
     invariant total.value() == start.value() + values(exact)[..at].sum()
-    invariant before == rounded(total.value(), unit)
+    invariant before == rounded(total.value(), factor)
 
     // The flows so far are the steps of the rounded total.
-    invariant are_steps(flows, start.value(), values(exact)[..at], unit)
+    invariant are_steps(flows, start.value(), values(exact)[..at], factor)
 
     total = total.plus(flow)
-    after = nearest_nanowatt(total, unit) else return none
+    after = nearest_nanowatt(total, factor) else return none
     flows.push(after - before)
     before = after
   }
@@ -331,14 +332,14 @@ fn steps(start: Wide, exact: [Wide], unit: Unit) -> List<Int>? {
   flows
 }
 
-fn nearest_nanowatt(amount: Wide, unit: Unit) -> Int? {
+fn nearest_nanowatt(amount: Wide, factor: Factor) -> Int? {
   proved require wide.fits(amount.value())
 
   claim if result is some(nanowatts) {
-    nanowatts == rounded(amount.value(), unit) and nanowatts.abs() <= max_nanowatts
+    nanowatts == rounded(amount.value(), factor) and nanowatts.abs() <= max_nanowatts
   }
 
-  halves = try amount.abs().scaled(unit.halves, unit.shift)
+  halves = try amount.abs().scaled(factor.halves, factor.shift)
   if halves > 2 * max_nanowatts { return none }
   size = (Int(halves) + 1) >> 1
   if amount.is_negative() { -size } else { size }

@@ -42,23 +42,23 @@ test "a level is the nearest to its fourth power, however close the temperatures
     expect (F64(level) - ideal).abs() <= 0.5 + 2e-15 * ideal
   }
 
-  // A unit is one level through one quantum.
+  // The factor is the flow of one level through one quantum.
   powers = spread.divide_to_float(exact_power(1.0)) else panic("it's finite")
   wanted = (56.70374419 * powers).ldexp(-72) / F64(scale.top)
-  found = F64(scale.unit().halves).ldexp(-scale.unit().shift - 1)
+  found = F64(scale.factor().halves).ldexp(-scale.factor().shift - 1)
   expect (found - wanted).abs() <= 1e-14 * wanted + F64(1).ldexp(-max_shift)
 }
 
-fn nanowatts_of(exact: [i128], unit: Unit) -> List<Int> fails FlowError {
-  to_nanowatts(exact.map(flow => Wide.of(flow)), unit)
+fn nanowatts_of(exact: [i128], factor: Factor) -> List<Int> fails FlowError {
+  to_nanowatts(exact.map(flow => Wide.of(flow)), factor)
 }
 
 // Rounds the running total in one pass.
-fn plain_rounded(exact: [i128], unit: F64) -> List<Int> {
+fn plain_rounded(exact: [i128], factor: F64) -> List<Int> {
   var flows = List<Int>(), total: i128 = 0, before = 0
   for flow in exact {
     total += flow
-    nearest = whole(unit).mul(Integer.from_i128(total)).div_rounded(whole(1.0), :half_up)
+    nearest = whole(factor).mul(Integer.from_i128(total)).div_rounded(whole(1.0), :half_up)
     after = nearest?.to_int() else panic("the flows are small")
     flows.push(after - before)
     before = after
@@ -68,18 +68,18 @@ fn plain_rounded(exact: [i128], unit: F64) -> List<Int> {
 }
 
 // Rounding each of these alone would give 0, 0, 0 and -1.
-expect nanowatts_of([4, 4, 4, -12], Unit.of(0.1)) == [0, 1, 0, -1]
+expect nanowatts_of([4, 4, 4, -12], Factor.of(0.1)) == [0, 1, 0, -1]
 
-expect nanowatts_of([1 << 62, -(1 << 62)], Unit.of(1.0)) fails :too_much_heat
+expect nanowatts_of([1 << 62, -(1 << 62)], Factor.of(1.0)) fails :too_much_heat
 
-expect nanowatts_of([max_nanowatts, -max_nanowatts], Unit.of(1.0))
+expect nanowatts_of([max_nanowatts, -max_nanowatts], Factor.of(1.0))
   == [max_nanowatts, -max_nanowatts]
 
-test "a unit may be of any size" {
+test "a factor may be of any size" {
   (most, sign) = (i128(1) << 125, each(1, -1))
-  expect nanowatts_of([sign * most, -sign * most], Unit.of(each(0.0, 5e-324, 1e-39))) == [0, 0]
+  expect nanowatts_of([sign * most, -sign * most], Factor.of(each(0.0, 5e-324, 1e-39))) == [0, 0]
 
-  huge = Unit.of(each(F64(1).ldexp(62), 1e300))
+  huge = Factor.of(each(F64(1).ldexp(62), 1e300))
   expect nanowatts_of([0, 0], huge) == [0, 0]
   expect nanowatts_of([sign * each(1, most), 0], huge) fails :too_much_heat
 }
@@ -89,7 +89,7 @@ test "rounding in chunks gives what one pass does" {
   (count, bits) = (each(chunk_size - 1, chunk_size, 2 * chunk_size + 5), each(0, 30, 70))
   var exact = List.filled_by(count, _ => i128(rng.between(-1 << 40, 1 << 40)) * (i128(1) << bits))
   exact.push(-exact.sum())
-  expect nanowatts_of(exact, Unit.of(0.3.ldexp(-bits))) == plain_rounded(exact, 0.3.ldexp(-bits))
+  expect nanowatts_of(exact, Factor.of(0.3.ldexp(-bits))) == plain_rounded(exact, 0.3.ldexp(-bits))
 }
 
 test "rounded flows balance, keep their signs, and are each within a nanowatt" (
@@ -97,17 +97,17 @@ test "rounded flows balance, keep their signs, and are each within a nanowatt" (
   sixteenths: u8,
 ) {
   exact = some_flows.map(flow => i128(flow)) + [-i128(some_flows.sum(flow => Int(flow)))]
-  unit = F64(sixteenths) / 16.0
-  flows = nanowatts_of(exact, Unit.of(unit))
+  factor = F64(sixteenths) / 16.0
+  flows = nanowatts_of(exact, Factor.of(factor))
   expect flows.size == exact.size and flows.sum() == 0
   for at, flow in flows {
     expect flow == 0 or i128(flow).sign() == exact[at].sign()
-    expect (F64(flow) - F64(exact[at]) * unit).abs() <= 1.0
+    expect (F64(flow) - F64(exact[at]) * factor).abs() <= 1.0
   }
 }
 
 test "each flow is within a nanowatt, however large it and the ones before it are" (seed: u32) {
-  // A few flows of each size up to `bits`, and a unit that takes their totals to under 2^61 nW.
+  // A few flows of each size up to `bits`, and a factor that takes their totals to under 2^61 nW.
   var rng = random.new(seed)
   bits = rng.between(1, 120)
   var exact = List.filled_by(15, _ => {
@@ -117,15 +117,15 @@ test "each flow is within a nanowatt, however large it and the ones before it ar
 
   exact.push(-exact.sum())
 
-  // The factor takes the largest past 128 bits.
-  factor = u32(each(1, rng.between(2, 1 << 31)))
+  // The multiple takes the largest past 128 bits.
+  multiple = u32(each(1, rng.between(2, 1 << 31)))
   spare_bits = if rng.chance(0.7) { 0 } else { rng.below(80) }
-  unit = (1.0 + rng.float()).ldexp(56 - bits - spare_bits) / F64(factor)
-  flows = to_nanowatts(exact.map(flow => Wide.product(flow, factor)), Unit.of(unit))
+  factor = (1.0 + rng.float()).ldexp(56 - bits - spare_bits) / F64(multiple)
+  flows = to_nanowatts(exact.map(flow => Wide.product(flow, multiple)), Factor.of(factor))
   expect flows.size == exact.size and flows.sum() == 0
   for at, flow in flows {
-    units = Integer.from_i128(exact[at]).mul_int(factor)
-    error = whole(1.0).mul_int(flow).sub(whole(unit).mul(units))
+    amount = Integer.from_i128(exact[at]).mul_int(multiple)
+    error = whole(1.0).mul_int(flow).sub(whole(factor).mul(amount))
     expect error.abs().compare(whole(1.0)) <= 0
     expect flow == 0 or i128(flow).sign() == exact[at].sign()
   }

@@ -210,7 +210,7 @@ proof fn heat_runs_downhill(operator: Operator, a: Int, levels: [LongLevel]) {
 proof fn flows_are_bounded(operator: Operator, levels: [LongLevel]) {
   require levels.size == operator.slots.size
 
-  claim 0 <= thermal.size_of(operator.gains(levels)) <= max_long_level * max_total
+  claim 0 <= thermal.size_of(operator.gains(levels)) <= max_long_level * max_sum_of_totals
 
   gains = operator.gains(levels)
   prove every a in 0..levels.size { gains[a].abs() <= max_long_level * operator.totals[a] } by {

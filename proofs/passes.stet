@@ -364,7 +364,7 @@ proof fn raise_is_exact(sum: Int, bits: Int, total: Int) {
   require Int.min_value() <= sum <= Int.max_value(),
     0 <= bits < 64,
     u64.wrap(sum) <= total * max_level,
-    total * (1 << bits) <= max_total
+    total * (1 << bits) <= max_surface_units
 
   claim u64.wrap(sum <<% bits) == u64.wrap(sum) * (1 << bits) <= total * (1 << bits) * max_level
 }

@@ -52,40 +52,40 @@ proof fn run_is_less(exact: [Int], start: Int, end: Int) {
   claim exact[start..end].sum().abs() <= size_of(exact)
 }
 
-proof fn steps_join(flows: [Int], more: [Int], exact: [Int], rest: [Int], unit: Unit) {
-  require are_steps(flows, 0, exact, unit), are_steps(more, exact.sum(), rest, unit)
-  claim are_steps(flows + more, 0, exact + rest, unit)
+proof fn steps_join(flows: [Int], more: [Int], exact: [Int], rest: [Int], factor: Factor) {
+  require are_steps(flows, 0, exact, factor), are_steps(more, exact.sum(), rest, factor)
+  claim are_steps(flows + more, 0, exact + rest, factor)
 }
 
-proof fn steps_add_up(flows: [Int], exact: [Int], unit: Unit) {
-  require are_steps(flows, 0, exact, unit)
-  claim flows.sum() == rounded(exact.sum(), unit)
+proof fn steps_add_up(flows: [Int], exact: [Int], factor: Factor) {
+  require are_steps(flows, 0, exact, factor)
+  claim flows.sum() == rounded(exact.sum(), factor)
 }
 
-proof fn steps_are_close(flows: [Int], exact: [Int], unit: Unit) {
-  require are_steps(flows, 0, exact, unit)
+proof fn steps_are_close(flows: [Int], exact: [Int], factor: Factor) {
+  require are_steps(flows, 0, exact, factor)
 
   claim flows.size == exact.size
-  claim every at, flow in exact { is_close(flows[at], flow, unit) } by {
-    step_is_close(exact[..at].sum(), flow, unit)
+  claim every at, flow in exact { is_close(flows[at], flow, factor) } by {
+    step_is_close(exact[..at].sum(), flow, factor)
   }
 }
 
-proof fn step_is_close(before: Int, flow: Int, unit: Unit) {
-  claim is_close(rounded(before + flow, unit) - rounded(before, unit), flow, unit)
+proof fn step_is_close(before: Int, flow: Int, factor: Factor) {
+  claim is_close(rounded(before + flow, factor) - rounded(before, factor), flow, factor)
 
-  rounded_is_nearest(before, unit)            // Each end is off by at most half a nanowatt,
-  rounded_is_nearest(before + flow, unit)     // so the step is off by at most one.
-  rounded_rises(before, before + flow, unit)  // A gain can't become a loss,
-  rounded_rises(before + flow, before, unit)  // nor a loss a gain.
+  rounded_is_nearest(before, factor)            // Each end is off by at most half a nanowatt,
+  rounded_is_nearest(before + flow, factor)     // so the step is off by at most one.
+  rounded_rises(before, before + flow, factor)  // A gain can't become a loss,
+  rounded_rises(before + flow, before, factor)  // nor a loss a gain.
 }
 
-proof fn rounded_is_nearest(amount: Int, unit: Unit) {
-  spec half = 1 << unit.shift
+proof fn rounded_is_nearest(amount: Int, factor: Factor) {
+  spec half = 1 << factor.shift
 
-  claim (rounded(amount, unit) * 2 * half - amount * unit.halves).abs() <= half
+  claim (rounded(amount, factor) * 2 * half - amount * factor.halves).abs() <= half
 }
 
-proof fn rounded_rises(lower: Int, higher: Int, unit: Unit) {
-  claim lower > higher or rounded(lower, unit) <= rounded(higher, unit)
+proof fn rounded_rises(lower: Int, higher: Int, factor: Factor) {
+  claim lower > higher or rounded(lower, factor) <= rounded(higher, factor)
 }
