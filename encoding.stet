@@ -6,8 +6,8 @@
 
 import cursor { Cursor }
 import ./format {
-  Block, ByteCodes, DoesNotFit, Layer, LeafNumber, Place, Quad, QuadCount, ShadedCodes, Shift,
-  WordCodes, max_weight,
+  Block, ByteCodes, Layer, LeafNumber, Place, Quad, QuadCount, ShadedCodes, Shift, WordCodes,
+  max_weight,
 }
 import ./sections { LoadError }
 
@@ -47,6 +47,7 @@ pub fn decode_layers(bytes: [u8]) -> List<Layer> fails LoadError {
   while not from.is_at_end() {
     decreases from.rest.size
 
+    // Bytes that run out, and a layer that outgrows the packed form, are damage too.
     layer = next_layer(edit from) catch _ { fail :damaged }
 
     // The coarsest comes first, and no two share a unit, which limits how many there are.
@@ -85,7 +86,7 @@ fn put_layer(edit bytes: List<u8>, layer: Layer) {
 fn next_layer(edit from: Cursor) -> Layer {
   claim if succeeds { from.rest.size < old from.rest.size }
 
-  var layer = Layer.new(Shift.of(from.u8()) else fail DoesNotFit {})
+  var layer = Layer.new(Shift.of(from.u8()) else fail LoadError.damaged)
   for _ in 0..from.le64() {
     layer.add_bytes(next_place(edit from), next_bytes(edit from))
   }
@@ -110,10 +111,10 @@ fn put_place(edit bytes: List<u8>, place: Place) {
 }
 
 fn next_place(edit from: Cursor) -> Place {
-  row = LeafNumber.of(from.u8()) else fail DoesNotFit {}
-  column = LeafNumber.of(from.u8()) else fail DoesNotFit {}
+  row = LeafNumber.of(from.u8()) else fail LoadError.damaged
+  column = LeafNumber.of(from.u8()) else fail LoadError.damaged
   weight = from.le16()
-  if weight > max_weight { fail DoesNotFit {} }
+  if weight > max_weight { fail LoadError.damaged }
   Place { row, column, weight }
 }
 
@@ -175,13 +176,13 @@ fn put_patterns(edit bytes: List<u8>, layer: Layer, block: Block) {
 
 fn add_next_patterns(edit layer: Layer, edit from: Cursor) {
   (rows, columns) = (from.le64(), from.le64())
-  count = QuadCount.of(from.le32()) else fail DoesNotFit {}
+  count = QuadCount.of(from.le32()) else fail LoadError.damaged
 
   // The packer never makes a block of no patterns. With one, a few bytes could have the audit
   // unpack a whole tile.
-  if count == 0 { fail DoesNotFit {} }
+  if count == 0 { fail LoadError.damaged }
   wide = from.le32()
-  if wide > 2 * count { fail DoesNotFit {} }
+  if wide > 2 * count { fail LoadError.damaged }
   block = Block { rows, columns, quads: count, wide }
   weights = List.filled_by(4 * Int(count), _ => from.le32())
   layer.add_patterns(block, weights, List.filled_by(block.size(), _ => next_quad(edit from)))

@@ -125,8 +125,9 @@ pub inline fn square_meters_of_parts(high: Int, low: Int) -> F64 {
   F64(high).mul_add(high_unit, F64(low) * low_unit)
 }
 
-// The packer came up with a number that the packed form has no room for. No table is known to cause
-// that, and its tile would be stored in whole quanta.
+// A number that the packed form has no room for. If the packer comes up with one, which no table is
+// known to cause, its tile is stored in whole quanta. If a save's layer is too large, that's
+// damage.
 pub data DoesNotFit {}
 
 pub const max_weight = 32_767
