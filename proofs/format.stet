@@ -1,17 +1,5 @@
 part of format
 
-pub proof fn union_has_both(a: Leaves, b: Leaves) {
-  claim every leaf in 0..max_leaves {
-    has_bit(a | b, leaf) == (has_bit(a, leaf) or has_bit(b, leaf))
-  }
-
-  claim every part: Leaves {
-    if part & ~a == 0 { part & ~(a | b) == 0 }
-  }
-
-  claim b & ~(a | b) == 0
-}
-
 pub proof fn tile_is_listed(row: Int, column: Int, patches: Int) {
   require 0 <= row <= column < patches
 
@@ -74,12 +62,6 @@ proof fn no_block_outside(layer: Layer, kind: Kind, count: Int, cell: Cell) {
       subset_has_less(layer.blocks[count - 1].columns, layer.columns, cell.column)
     }
   }
-}
-
-pub proof fn subset_is_below(some_leaves: Leaves, leaves: Leaves, count: Int) {
-  require some_leaves & ~leaves == 0, are_below(leaves, count)
-
-  claim are_below(some_leaves, count)
 }
 
 proof fn subset_has_less(some_leaves: Leaves, leaves: Leaves, leaf: Int) {
