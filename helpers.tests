@@ -85,6 +85,18 @@ pub fn rough_boom(count: Size, texture: Texture, scale: F64, seed: Int) -> Model
   })
 }
 
+// A table of some texture and scale, with an allowance from loose to nearly lossless.
+pub fn any_case(texture: Texture, seed: Int) -> (Model, Allowance) {
+  var rng = random.new(seed)
+  scale = F64(1).ldexp(rng.between(-45, 15))
+  allowed = Allowance {
+    relative: if rng.chance(0.2) { 0.0 } else { F64(1).ldexp(-rng.between(1, 18)) },
+    absolute: max(scale * 1e-5.ldexp(-rng.below(30)), 1e-21),
+  }
+
+  (rough_boom(rng.between(60, 170), texture, scale, seed), allowed)
+}
+
 // Returns a number that's the same, or differs by anything from a half down to its last bit.
 fn near(value: F64, edit rng: random.Rng) -> F64 {
   if rng.chance(0.1) { return value }
