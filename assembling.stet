@@ -2,6 +2,25 @@
 
 part of heat_matrix
 
+// Works out what an operator keeps beside its table. Returns none if there's too much exchange.
+fn assemble(
+  take table: Table,
+  take slots: List<Size>,
+  allowed: Allowance,
+  mesh: MeshDigest,
+) -> Operator? {
+  proved require are_slots(slots, table), slots.size <= max_surfaces
+
+  claim if result is some(operator) {
+    identical(operator.table, old table) and identical(operator.slots, old slots)
+  }
+
+  plan = Plan(table)
+  totals = totals_of(table, plan, slots)
+  if is_too_much(totals) { return none }
+  Operator { slots, table, plan, totals, allowed, mesh }
+}
+
 // Returns each surface's exchange with all the others, in quanta.
 fn totals_of(table: Table, plan: Plan, slots: [Size]) -> List<i128> {
   proved require plan.suits(table), are_slots(slots, table), slots.size <= max_surfaces

@@ -25,13 +25,9 @@ fn compress_in_tiles(
   slots = slotting.assign(groups, starts)
   tiles = pack_tiles(positions, groups, starts, allowed, exchange)
   table = Table(starts, tiles)
-  plan = Plan(table)
   proof slots_differ(slots, table, groups)
-  totals = totals_of(table, plan, slots)
-  if is_too_much(totals) { fail :too_much_exchange }
-
   mesh = header.digest_of(positions)
-  operator = Operator { slots, table, plan, totals, allowed, mesh }
+  operator = assemble(table, slots, allowed, mesh) else fail :too_much_exchange
   proof tiles_make_operator(operator, groups, allowed, truth_of(exchange))
   operator
 }

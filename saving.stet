@@ -106,8 +106,7 @@ fn next_header<E>(edit reader: Reader, read: fn() -> List<u8>? fails E) -> (Head
   header.decode(bytes)
 }
 
-// The bytes may have been made by hand, so this checks every rule that `compress` would have kept,
-// and works out the rest as that does.
+// The bytes may have been made by hand, so this checks every rule that `compress` would have kept.
 fn rebuild(
   described: Header,
   mesh: MeshDigest,
@@ -127,10 +126,7 @@ fn rebuild(
   table = Table(starts, audited(tiles, starts))
   if slots.any(slot => table.quanta_at(slot, slot) != 0) { fail :damaged }
 
-  plan = Plan(table)
-  totals = totals_of(table, plan, slots)
-  if is_too_much(totals) { fail :damaged }
-  operator = Operator { slots, table, plan, totals, allowed: described.allowance, mesh }
+  operator = assemble(table, slots, described.allowance, mesh) else fail :damaged
   proof areas_are_plausible(operator)
   operator
 }
