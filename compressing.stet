@@ -52,6 +52,7 @@ fn pack_tiles(
 
   boxes =
     List.filled_by(groups.patch_count(), number => boxes_around(groups.patch(number), positions))
+  job = Job { groups, boxes, allowed }
   pairs = patch_pairs(groups.patch_count())
 
   var tiles = List<Tile>()
@@ -64,10 +65,14 @@ fn pack_tiles(
     first = tiles.size
     count = min(round_size(first), pairs.size - first)
 
-    // With `parallel.map` here, an importer's proofs couldn't meet `pack_pair`'s `proved require`.
+    // With `parallel.map` here, an importer's proofs couldn't meet `Job.pack`'s `proved require`.
     outcomes = parallel.filled_by(count, at => {
       (row, column) = pairs[first + at]
-      pack_pair(groups, boxes, row, column, allowed, exchange)
+      if allowed.suits_f32() {
+        job.pack<F32>(row, column, exchange)
+      } else {
+        job.pack<F64>(row, column, exchange)
+      }
     })
 
     for at, outcome in take outcomes {
@@ -119,68 +124,34 @@ fn patch_pairs(patches: Size) -> List<(Size, Size)> {
 // A proof can follow a parallel loop that returns this, where it can't follow one that fails.
 type Outcome = packed(Tile) | refused(BadEntry)
 
-spec fn Outcome.is_for(
+// What every tile is packed from.
+type Job {
+  groups: read Grouping,
+  boxes: List<List<Bounds>>,  // The box around each leaf of each patch.
+  allowed: Allowance,
+}
+  claim @allowed.is_valid() and @groups.fits(max_tile_size) and @boxes.size == @groups.patch_count()
+  claim every at, around in @boxes { around.size == @groups.patch_size(at).ceil_div(leaf_size) }
+
+// Asks for the exchanges between two patches, holds them as T, and packs them.
+fn Job.pack<T: Float + Ordered>(
   self,
-  groups: Grouping,
-  row: Int,
-  column: Int,
-  allowed: Allowance,
-  truth: Truth,
-) -> Bool {
-  if self is :packed(tile) { is_packed(tile, groups, row, column, allowed, truth) } else { true }
-}
-
-fn pack_pair(
-  groups: Grouping,
-  boxes: [List<Bounds>],
   row: Size,
   column: Size,
-  allowed: Allowance,
   exchange: pure fn(Int, Int) -> F64,
 ) -> Outcome {
-  proved require allowed.is_valid()
-  proved require groups.fits(max_tile_size),
-    row <= column < boxes.size,
-    boxes.size == groups.patch_count()
-  proved require every at, around in boxes {
-    around.size == groups.patch_size(at).ceil_div(leaf_size)
+  proved require @allowed.suits<T>(), row <= column < @boxes.size
+
+  claim if result is :packed(tile) {
+    is_packed(tile, @groups, row, column, @allowed, truth_of(exchange))
   }
 
-  claim result.is_for(groups, row, column, allowed, truth_of(exchange))
-
-  if allowed.suits_f32() {
-    pack_tile<F32>(groups, boxes, row, column, allowed, exchange)
-  } else {
-    pack_tile<F64>(groups, boxes, row, column, allowed, exchange)
-  }
-}
-
-// Asks for the exchanges between two patches, and packs them. `boxes` is around each of their
-// leaves.
-fn pack_tile<T: Float + Ordered>(
-  groups: Grouping,
-  boxes: [List<Bounds>],
-  row: Size,
-  column: Size,
-  allowed: Allowance,
-  exchange: pure fn(Int, Int) -> F64,
-) -> Outcome {
-  proved require allowed.is_valid(), allowed.suits<T>()
-  proved require groups.fits(max_tile_size),
-    row <= column < boxes.size,
-    boxes.size == groups.patch_count()
-  proved require every at, around in boxes {
-    around.size == groups.patch_size(at).ceil_div(leaf_size)
-  }
-
-  claim result.is_for(groups, row, column, allowed, truth_of(exchange))
-
-  (rows, columns) = (groups.patch(row), groups.patch(column))
+  (rows, columns) = (@groups.patch(row), @groups.patch(column))
   sheet = Sheet<T>.read(rows, columns, row == column, max_exchange, exchange) catch bad {
     return :refused(bad)
   }
 
-  tile = packing.pack(sheet, boxes[row], boxes[column], allowed)
-  proof good_leaves_are_packed(tile, sheet, groups, row, column, allowed, truth_of(exchange))
+  tile = packing.pack(sheet, @boxes[row], @boxes[column], @allowed)
+  proof good_leaves_are_packed(tile, sheet, @groups, row, column, @allowed, truth_of(exchange))
   :packed(tile)
 }
