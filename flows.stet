@@ -56,21 +56,13 @@ fn Operator.flows_in_two_products(self, levels: [LongLevel]) -> List<Wide> {
 
   highs = levels.map(level => Level(level / max_level))
   lows = levels.map(level => Level(level % max_level))
-  (from_highs, from_lows) = (@half_flows(highs), @half_flows(lows))
-  flows =
-    List.filled_by(@slots.size, surface => flow_of_halves(from_highs[surface], from_lows[surface]))
+  from_highs = receive(@table, @plan, @slots, highs)
+  from_lows = receive(@table, @plan, @slots, lows)
+  flows = parallel.filled_by(@slots.size, surface => {
+    flow_of_halves(@exact_flow(surface, from_highs, highs), @exact_flow(surface, from_lows, lows))
+  })
+
   proof halves_make_gains(self, flows, levels, highs, lows)
-  flows
-}
-
-fn Operator.half_flows(self, halves: [Level]) -> List<i128> {
-  proved require halves.size == @slots.size
-
-  claim result.size == halves.size and every a, flow in result { flow == @gain(a, halves) }
-
-  received = receive(@table, @plan, @slots, halves)
-  flows = parallel.filled_by(@slots.size, surface => @exact_flow(surface, received, halves))
-  prove every surface in 0..halves.size { flows[surface] == @gain(surface, halves) }
   flows
 }
 
@@ -80,14 +72,10 @@ inline fn flow_of_halves(high: i128, low: i128) -> Wide {
   Wide.product(high, max_level).plus(Wide.of(low))
 }
 
+// What a surface receives from the others, less what it sends them.
 inline fn Operator.exact_flow(self, surface: Size, received: [Sums], levels: [Level]) -> i128 {
-  proved require surface < levels.size == @slots.size, received.size == @table.leaf_count()
-  proved require every slot in @slots {
-    agree_wide(
-      received[slot / leaf_size].value(slot % leaf_size),
-      seen(@table, slot, @slots, levels),
-    )
-  }
+  proved require surface < levels.size == @slots.size,
+    are_received(received, @table, @slots, levels)
 
   claim result == @gain(surface, levels)
 
@@ -101,13 +89,7 @@ inline fn Operator.exact_flow(self, surface: Size, received: [Sums], levels: [Le
 fn receive(table: Table, plan: Plan, slots: [Size], by_surface: [Level]) -> List<Sums> {
   proved require plan.suits(table), are_slots(slots, table), by_surface.size == slots.size
 
-  claim result.size == table.leaf_count()
-  claim every slot in slots {
-    agree_wide(
-      result[slot / leaf_size].value(slot % leaf_size),
-      seen(table, slot, slots, by_surface),
-    )
-  }
+  claim are_received(result, table, slots, by_surface)
 
   product.multiply(table, plan, spread_out(table, slots, by_surface))
 }

@@ -23,6 +23,17 @@ spec fn seen_before(table: Table, slot: Int, slots: [Size], levels: [Level], cou
     + table.quanta(slot, slots[count - 1]) * levels[count - 1]
 }
 
+// The sums are what each surface sees, modulo 2^128.
+spec fn are_received(sums: [Sums], table: Table, slots: [Size], levels: [Level]) -> Bool {
+  sums.size == table.leaf_count() and every slot in slots {
+    slot / leaf_size < sums.size
+      and agree_wide(
+        sums[slot / leaf_size].value(slot % leaf_size),
+        seen(table, slot, slots, levels),
+      )
+  }
+}
+
 proof fn seen_is_bounded(table: Table, slot: Int, slots: [Size], levels: [Level], count: Int) {
   require 0 <= count <= slots.size == levels.size
   decreases count
