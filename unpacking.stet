@@ -68,6 +68,69 @@ inline fn add_pieces(edit pieces: List<Piece>, layer: Layer, kind: Kind, row: Le
   }
 }
 
+// The blocks that cover one leaf against another. If there's one, it has its layer's number.
+pub type Cover = nothing | one(Size, Piece) | several
+
+internal inline fn cover_of(
+  layers: [Layer],
+  pieces: [List<Piece>],
+  row: LeafNumber,
+  column: LeafNumber,
+) -> Cover {
+  proved require pieces.size == layers.size
+  proved require every at, layer in layers { are_all(pieces[at], layer, row) }
+
+  claim if result is :one(at, piece) {
+    at < layers.size and piece.is_in(layers[at], row) and has_bit(piece.columns, column)
+  }
+
+  claim result is :several or every at, layer in layers {
+    every cell: Cell {
+      if cell.row == row and cell.column == column {
+        layer.units(cell) == result.units(at, layer, cell)
+      }
+    }
+  }
+
+  var cover: Cover = :nothing
+  for number, in_layer in pieces {
+    invariant if cover is :one(at, piece) {
+      at < number and piece.is_in(layers[at], row) and has_bit(piece.columns, column)
+    }
+
+    invariant every at in 0..number {
+      every cell: Cell {
+        if cell.row == row and cell.column == column {
+          layers[at].units(cell) == cover.units(at, layers[at], cell)
+        }
+      }
+    }
+
+    for count, next in in_layer {
+      invariant every cell: Cell {
+        if cell.row == row and cell.column == column {
+          units_of(in_layer, count, layers[number], cell)
+            == cover.units(number, layers[number], cell)
+        }
+      }
+
+      if not format.has(next.columns, column) { continue }
+      if cover is not :nothing { return :several }
+      cover = :one(number, next)
+    }
+  }
+
+  cover
+}
+
+pub spec fn Cover.units(self, number: Int, layer: Layer, cell: Cell) -> Int {
+  if self is :one(at, piece) and at == number {
+    layer.block_units(piece.kind, piece.at, cell)
+  } else {
+    0
+  }
+}
+
 proof fn more_pieces(pieces: [Piece], piece: Piece, layer: Layer) {
   claim every cell: Cell {
     units_of(pieces + [piece], pieces.size + 1, layer, cell)
