@@ -2,14 +2,14 @@
 //
 // The code that packs a tile works in floats, and isn't proved to be right. This unpacks its bytes
 // as whole quanta, and judges the very numbers that `exchange` will return. A tile that's loaded
-// has no true table, and gets the rest of the check.
+// takes the same walk, but has no *original* to be compared with, so it only has to be sound.
 
 import ./allowance { Allowance, gauge_is_safe, least_relative }
 import ./format {
   Cell, Layer, LeafNumber, Shift, are_in_range, are_sound, end_of, max_quanta, max_units, quanta_of,
 }
 import ./grouping { leaf_size }
-import ./quanta { Quanta, Scratch, add_layers, are_at_most, peak_of }
+import ./quanta { Quanta, Scratch, add_layers, peak_of }
 import ./sheet { Leaf, LeafCount, Sheet }
 import ./unpacking { Grid, Piece, cover_of }
 
@@ -33,65 +33,33 @@ internal fn passes<T: Float + Ordered>(
     }
   }
 
-  if not are_inside(layers, sheet.rows, sheet.columns) { return false }
-  var scratch = Scratch()
-  for row in 0..sheet.rows {
-    invariant every done in 0..row {
-      every column in 0..sheet.columns {
-        is_good(layers, done, column, sheet.leaf_at(done, column), allowance)
-      }
-    }
-
-    if not row_passes(layers, sheet, LeafNumber(row), allowance, edit scratch) { return false }
-  }
-
-  prove every cell: Cell {
-    are_in_range(layers, layers.size, cell) and 0 <= quanta_of(layers, cell) < max_quanta
-  } by {
-    if not (0 <= cell.row < sheet.rows
-        and 0 <= cell.column < sheet.columns
-        and 0 <= cell.i < leaf_size
-        and 0 <= cell.j < leaf_size) {
-      format.nothing_beyond(layers, sheet.rows, sheet.columns, cell)
-    }
-  }
-
-  true
+  tile_passes(layers, sheet.rows, sheet.columns, Original { sheet, allowance })
 }
 
-fn are_inside(layers: [Layer], rows: Size, columns: Size) -> Bool {
-  claim if result { layers.all(layer => layer.fits(rows, columns)) }
-
-  layers.all(layer => end_of(layer.rows) <= rows and end_of(layer.columns) <= columns)
-}
-
-// Returns true only if the layers are sound in a tile of so many leaves. It has to accept all that
-// `passes` does, or a saved operator wouldn't load.
+// Returns true only if the layers are sound in a tile of so many leaves. This is `passes` without
+// its comparisons, so it accepts all that that does, and whatever is saved will load.
 internal fn passes_alone(layers: [Layer], rows: LeafCount, columns: LeafCount) -> Bool {
   claim if result { are_sound(layers, rows, columns) }
 
-  if not are_inside(layers, rows, columns) { return false }
-  var scratch = Scratch()
-  for row in 0..rows {
-    invariant every done in 0..row {
-      every column in 0..columns { is_sound(layers, done, column) }
+  // With no sheet, either type of float would do.
+  tile_passes<F32>(layers, rows, columns, none)
+}
+
+// The true entries that a tile was packed from, and how far from them it may be.
+type Original<T: Float + Ordered> { sheet: read Sheet<T>, allowance: Allowance }
+  claim @allowance.is_usable()
+
+// One leaf against another is sound, and is within the allowance of its original if it has one.
+spec fn has_passed<T: Float + Ordered>(
+  layers: [Layer],
+  row: Int,
+  column: Int,
+  original: Original<T>?,
+) -> Bool {
+  is_sound(layers, row, column)
+    and if original is some(wanted) {
+      is_good(layers, row, column, wanted.sheet.leaf_at(row, column), wanted.allowance)
     }
-
-    if not row_passes_alone(layers, LeafNumber(row), columns, edit scratch) { return false }
-  }
-
-  prove every cell: Cell {
-    are_in_range(layers, layers.size, cell) and 0 <= quanta_of(layers, cell) < max_quanta
-  } by {
-    if not (0 <= cell.row < rows
-        and 0 <= cell.column < columns
-        and 0 <= cell.i < leaf_size
-        and 0 <= cell.j < leaf_size) {
-      format.nothing_beyond(layers, rows, columns, cell)
-    }
-  }
-
-  true
 }
 
 // No entry of one leaf against another is negative or too large.
@@ -104,40 +72,6 @@ spec fn is_sound(layers: [Layer], row: Int, column: Int) -> Bool {
       are_in_range(layers, layers.size, cell) and 0 <= quanta_of(layers, cell) < max_quanta
     }
   }
-}
-
-simd fn row_passes_alone(
-  layers: [Layer],
-  row: LeafNumber,
-  columns: LeafCount,
-  edit scratch: Scratch,
-) -> Bool {
-  claim if result {
-    every column in 0..columns { is_sound(layers, row, column) }
-  }
-
-  var units = [[0; leaf_size]; leaf_size]
-  pieces = layers.map(layer => unpacking.pieces_in(layer, row))
-  for number in 0..columns {
-    // Nearly every leaf is blank, or is in just one block, and then there's nothing to add up.
-    column = LeafNumber(number)
-    match cover_of(layers, pieces, row, column) {
-      :nothing => {
-        proof blank_is_sound(layers, row, column)
-      }
-      :one(at, piece) => {
-        if not piece.unpack(layers[at], row, column, edit units) { return false }
-        peak = peak_of(units) else return false
-        if i128(peak) > (max_quanta - 1) >> layers[at].shift { return false }
-        proof one_is_sound(layers, at, row, column, units, peak)
-      }
-      :several => {
-        if not add_layers(layers, pieces, row, column, edit scratch) { return false }
-      }
-    }
-  }
-
-  true
 }
 
 // Every entry of one leaf against another is sound, and is within the allowance of the true one.
@@ -159,53 +93,113 @@ pub spec fn is_good<T: Float + Ordered>(
   }
 }
 
+fn tile_passes<T: Float + Ordered>(
+  layers: [Layer],
+  rows: LeafCount,
+  columns: LeafCount,
+  original: Original<T>?,
+) -> Bool {
+  claim if result { are_sound(layers, rows, columns) }
+  claim if result {
+    every row in 0..rows {
+      every column in 0..columns { has_passed(layers, row, column, original) }
+    }
+  }
+
+  if not are_inside(layers, rows, columns) { return false }
+  var scratch = Scratch()
+  for row in 0..rows {
+    invariant every done in 0..row {
+      every column in 0..columns { has_passed(layers, done, column, original) }
+    }
+
+    if not row_passes(layers, LeafNumber(row), columns, original, edit scratch) { return false }
+  }
+
+  prove every cell: Cell {
+    are_in_range(layers, layers.size, cell) and 0 <= quanta_of(layers, cell) < max_quanta
+  } by {
+    if not (0 <= cell.row < rows
+        and 0 <= cell.column < columns
+        and 0 <= cell.i < leaf_size
+        and 0 <= cell.j < leaf_size) {
+      format.nothing_beyond(layers, rows, columns, cell)
+    }
+  }
+
+  true
+}
+
+fn are_inside(layers: [Layer], rows: Size, columns: Size) -> Bool {
+  claim if result { layers.all(layer => layer.fits(rows, columns)) }
+
+  layers.all(layer => end_of(layer.rows) <= rows and end_of(layer.columns) <= columns)
+}
+
 simd fn row_passes<T: Float + Ordered>(
   layers: [Layer],
-  sheet: Sheet<T>,
   row: LeafNumber,
-  allowance: Allowance,
+  columns: LeafCount,
+  original: Original<T>?,
   edit scratch: Scratch,
 ) -> Bool {
-  require row < sheet.rows
-  proved require allowance.is_usable()
-
   claim if result {
-    every column in 0..sheet.columns {
-      is_good(layers, row, column, sheet.leaf_at(row, column), allowance)
-    }
+    every column in 0..columns { has_passed(layers, row, column, original) }
   }
 
   var units = [[0; leaf_size]; leaf_size]
   pieces = layers.map(layer => unpacking.pieces_in(layer, row))
-  for number in 0..sheet.columns {
+  for number in 0..columns {
     column = LeafNumber(number)
-    exact = sheet.leaf(row, column)
-    if number + 1 < sheet.columns { sheet.prefetch(row, column + 1) }
+    if original is some(wanted) and number + 1 < columns { wanted.sheet.prefetch(row, column + 1) }
 
-    // Nearly every leaf is blank, or is in just one block and has some of its allowance to spare.
+    // These are shortcuts past `leaf_passes`, for speed. Nearly every leaf is blank, or is in just
+    // one block and has some of its allowance to spare.
     match cover_of(layers, pieces, row, column) {
-      :nothing => if sheet.is_blank(row, column) {
-        prove is_good(layers, row, column, exact, allowance) by {
-          blank_is_good(layers, row, column, exact, allowance)
-        }
-
+      :nothing => if is_blank(original, row, column) {
+        proof blank_has_passed(layers, row, column, original)
         continue
       }
       :one(at, piece) => if piece.unpack(layers[at], row, column, edit units)
-          and are_well_within(exact, units, layers[at].shift, allowance) {
-        prove is_good(layers, row, column, exact, allowance) by {
-          one_is_good(layers, at, row, column, units, exact, allowance)
-        }
-
+          and units_pass(units, layers[at].shift)
+          and are_well_within(original, row, column, units, layers[at].shift) {
+        proof one_has_passed(layers, at, row, column, units, original)
         continue
       }
       :several => {}
     }
 
-    if not leaf_passes(layers, pieces, row, column, exact, allowance, edit scratch) { return false }
+    if not leaf_passes(layers, pieces, row, column, original, edit scratch) { return false }
   }
 
   true
+}
+
+inline fn is_blank<T: Float + Ordered>(
+  original: Original<T>?,
+  row: LeafNumber,
+  column: LeafNumber,
+) -> Bool {
+  claim if result and original is some(wanted) { sheet.is_zero(wanted.sheet.leaf_at(row, column)) }
+
+  wanted = original else return true
+  wanted.sheet.is_blank(row, column)
+}
+
+// No entry is negative, or too large in units or in quanta.
+spec fn are_sound_units(units: Grid, shift: Shift) -> Bool {
+  every i in 0..leaf_size {
+    every j in 0..leaf_size {
+      0 <= units[i][j] < max_units and units[i][j] * (1 << shift) < max_quanta
+    }
+  }
+}
+
+inline fn units_pass(units: Grid, shift: Shift) -> Bool {
+  claim if result { are_sound_units(units, shift) }
+
+  peak = peak_of(units) else return false
+  i128(peak) <= (max_quanta - 1) >> shift
 }
 
 spec fn are_within<T: Float + Ordered>(
@@ -216,27 +210,29 @@ spec fn are_within<T: Float + Ordered>(
 ) -> Bool {
   every i in 0..leaf_size {
     every j in 0..leaf_size {
-      0 <= units[i][j] < max_units
-        and allowance.accepts_quanta(F64(exact[i][j]), units[i][j] * (1 << shift))
+      allowance.accepts_quanta(F64(exact[i][j]), units[i][j] * (1 << shift))
     }
   }
 }
 
 // A quick test in T, which only passes entries that have room for its rounding.
 inline fn are_well_within<T: Float + Ordered>(
-  exact: Leaf<T>,
+  original: Original<T>?,
+  row: LeafNumber,
+  column: LeafNumber,
   units: Grid,
   shift: Shift,
-  allowance: Allowance,
 ) -> Bool {
-  proved require allowance.is_usable(), sheet.is_in_range(exact)
+  proved require are_sound_units(units, shift)
 
-  claim if result { are_within(exact, units, shift, allowance) }
-
-  peak = peak_of(units) else return false
-  if i128(peak) > (max_quanta - 1) >> shift or allowance.relative < least_relative<T>() {
-    return false
+  claim if result and original is some(wanted) {
+    are_within(wanted.sheet.leaf_at(row, column), units, shift, wanted.allowance)
   }
+
+  wanted = original else return true
+  exact = wanted.sheet.leaf(row, column)
+  allowance = wanted.allowance
+  if allowance.relative < least_relative<T>() { return false }
 
   (unit, gauge) = (T(format.square_meters(i128(1) << shift)), allowance.gauge<T>())
   var misses = [u32(0); leaf_size]
@@ -254,10 +250,6 @@ inline fn are_well_within<T: Float + Ordered>(
 
   if misses != [0; leaf_size] { return false }
   prove every i in 0..leaf_size {
-    every j in 0..leaf_size { units[i][j] * (1 << shift) < max_quanta }
-  }
-
-  prove every i in 0..leaf_size {
     every j in 0..leaf_size {
       allowance.accepts_quanta(F64(exact[i][j]), units[i][j] * (1 << shift))
     }
@@ -274,20 +266,20 @@ simd fn leaf_passes<T: Float + Ordered>(
   pieces: [List<Piece>],
   row: LeafNumber,
   column: LeafNumber,
-  exact: Leaf<T>,
-  allowance: Allowance,
+  original: Original<T>?,
   edit scratch: Scratch,
 ) -> Bool {
   proved require pieces.size == layers.size
   proved require every at, layer in layers { unpacking.are_all(pieces[at], layer, row) }
 
-  claim if result { is_good(layers, row, column, exact, allowance) }
+  claim if result { has_passed(layers, row, column, original) }
 
   if not add_layers(layers, pieces, row, column, edit scratch) { return false }
+  wanted = original else return true
   if scratch.quanta.ceiling == 0 {
-    are_droppable(exact, allowance)
+    are_droppable(wanted.sheet.leaf(row, column), wanted.allowance)
   } else {
-    are_accepted(exact, scratch.quanta, allowance)
+    are_accepted(wanted.sheet.leaf(row, column), scratch.quanta, wanted.allowance)
   }
 }
 

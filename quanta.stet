@@ -120,7 +120,7 @@ pub inline fn peak_of(units: Grid) -> Int? {
   if peak < max_units { Int(peak) } else { none }
 }
 
-pub spec fn are_at_most(units: Grid, peak: Int) -> Bool {
+spec fn are_at_most(units: Grid, peak: Int) -> Bool {
   every i in 0..leaf_size {
     every j in 0..leaf_size { 0 <= units[i][j] <= peak }
   }
