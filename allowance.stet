@@ -1,4 +1,18 @@
 // The error check that every block has to pass.
+//
+// Three stages test entries in floats, and each keeps back some of the allowance for its rounding.
+//
+//     stage            method           share of the caller's allowance
+//     the audit        for_audit        99.98% in F32, and all of it in F64
+//     its quick test   for_quick_test   99.96% of the audit's
+//     the packer       for_packer       99.90%
+//
+// The promise to the caller only rests on the first two. It's proved that what the quick test
+// passes the audit would, and that what the audit passes is within the caller's allowance.
+//
+// The packer has to be the tightest. If it were looser than the quick test, more leaves would need
+// the audit's slow one. If it were looser than the audit, tiles would fail their audit, and be
+// stored again in whole quanta.
 
 import ./format { Shift, max_quanta, max_units, square_meters }
 
@@ -21,8 +35,12 @@ pub fn Allowance.is_valid(self) -> Bool {
 }
 
 pub inline fn Allowance.for_entry(self, exact: F64) -> F64 {
-  share = @relative * exact
-  if share > @absolute { share } else { @absolute }
+  larger_part(@relative, @absolute, exact)
+}
+
+inline fn larger_part<T: Float + Ordered>(relative: T, absolute: T, exact: T) -> T {
+  share = relative * exact
+  if share > absolute { share } else { absolute }
 }
 
 // Two errors are refused however small they are. A negative exchange would move heat from cold to
@@ -47,58 +65,65 @@ fn is_f64<T: Float + Ordered>() -> Bool { F64(T.epsilon()) == F64.epsilon() }
 // No error can be this many square meters, since no entry is, so a larger allowance is no looser.
 const max_absolute = 1e8
 
+// The audit sees copies of the entries. Rounding one to F32 moves it by at most 2^-24 of itself,
+// which is 0.006% of the tightest allowance that suits F32. This keeps back 0.02%.
+const audit_share = 0.9998
+
 // Returns an allowance for entries that were rounded to T, which keeps the true ones within this.
-internal fn Allowance.for_copies<T: Float + Ordered>(self) -> Allowance {
+internal fn Allowance.for_audit<T: Float + Ordered>(self) -> Allowance {
   claim if @is_valid() { result.is_usable() }
 
   absolute = if @absolute < max_absolute { @absolute } else { max_absolute }
   if is_f64<T>() { return Allowance { ..self, absolute } }
-  Allowance { relative: 0.9998 * @relative, absolute: 0.9998 * absolute }
+  Allowance { relative: audit_share * @relative, absolute: audit_share * absolute }
 }
 
 internal spec fn Allowance.is_usable(self) -> Bool {
   0.0 <= @relative < 1.0 and 0.9 * min_absolute <= @absolute <= max_absolute
 }
 
-// The tightest relative allowance that a Gauge can test in T.
-pub inline fn least_relative<T: Float + Ordered>() -> F64 { 8000.0 * F64(T.epsilon()) + 1e-8 }
+// A share of an allowance, for testing entries in T.
+pub type Check<T: Float + Ordered> { relative: T, absolute: T }
 
-// An allowance, less enough for the rounding of a quick test in T.
-pub type Gauge<T: Float + Ordered> { relative: T, absolute: T }
-
-internal inline fn Allowance.gauge<T: Float + Ordered>(self) -> Gauge<T> {
-  Gauge { relative: T(0.9996 * @relative), absolute: T(0.9996 * @absolute) }
+inline fn Allowance.share<T: Float + Ordered>(self, share: F64) -> Check<T> {
+  Check { relative: T(share * @relative), absolute: T(share * @absolute) }
 }
 
-inline fn Gauge.for_entry(self, exact: T) -> T {
-  share = @relative * exact
-  if share > @absolute { share } else { @absolute }
+pub inline fn Check.for_entry(self, exact: T) -> T { larger_part(@relative, @absolute, exact) }
+
+// The quick test works out a packed entry in T, and may be off by about an epsilon of it. It's only
+// used for a relative part of at least so many epsilons, so that's at most 0.014% of the allowance.
+// This many of F32's are 0.095%, so the quick test covers every allowance that suits F32.
+const least_epsilons = 8000.0
+
+// The quick test keeps back 0.04%, which is more than that.
+const quick_test_share = 0.9996
+
+// The tightest relative part that the quick test can be used for. In F64 the 1e-8 decides, since
+// the proof only knows an entry's square meters to within 1e-13 of themselves.
+pub inline fn least_quick_relative<T: Float + Ordered>() -> F64 {
+  least_epsilons * F64(T.epsilon()) + 1e-8
 }
 
-pub inline fn Gauge.accepts(self, exact: T, units: Int, unit: T) -> Bool {
+// This is called on the audit's allowance.
+internal inline fn Allowance.for_quick_test<T: Float + Ordered>(self) -> Check<T> {
+  @share<T>(quick_test_share)
+}
+
+// The quick test, of an entry that's packed as so many units.
+pub inline fn Check.accepts(self, exact: T, units: Int, unit: T) -> Bool {
   @allows(exact, T(units).mul_add(unit, -exact))
 }
 
-inline fn Gauge.allows(self, exact: T, error: T) -> Bool {
+inline fn Check.allows(self, exact: T, error: T) -> Bool {
   error.abs() <= if exact > 0.0 { @for_entry(exact) } else { 0.0 }
 }
 
-// A check in floats keeps back this share of the allowance. That's more than the rounding of an
-// entry to a type that the allowance suits, and of the check's own arithmetic.
-const held_back = 1.0 / 1024.0
+// The packer keeps back about 0.1%. That's more than the other two stages do together, and leaves
+// room for its own arithmetic.
+const packer_share = 1.0 - 1.0 / 1024.0
 
-// An allowance, for checking entries of type T.
-pub type Check<T: Float + Ordered> { relative: T, absolute: T }
-
-pub fn Check.new(allowance: Allowance) -> Check<T> {
-  kept = 1.0 - held_back
-  Check { relative: T(kept * allowance.relative), absolute: T(kept * allowance.absolute) }
-}
-
-pub inline fn Check.for_entry(self, exact: T) -> T {
-  share = @relative * exact
-  if share > @absolute { share } else { @absolute }
-}
+internal fn Allowance.for_packer<T: Float + Ordered>(self) -> Check<T> { @share<T>(packer_share) }
 
 // Returns how far a packed exchange could move and still be accepted. It's left to the caller to
 // keep a zero exactly zero, so that has no limit.

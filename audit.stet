@@ -4,7 +4,7 @@
 // as whole quanta, and judges the very numbers that `exchange` will return. A tile that's loaded
 // takes the same walk, but has no *original* to be compared with, so it only has to be sound.
 
-import ./allowance { Allowance, gauge_is_safe, least_relative }
+import ./allowance { Allowance, least_quick_relative, quick_test_is_safe }
 import ./format {
   Cell, Layer, LeafNumber, Shift, are_in_range, are_sound, end_of, max_quanta, max_units, quanta_of,
 }
@@ -232,19 +232,19 @@ inline fn are_well_within<T: Float + Ordered>(
   wanted = original else return true
   exact = wanted.sheet.leaf(row, column)
   allowance = wanted.allowance
-  if allowance.relative < least_relative<T>() { return false }
+  if allowance.relative < least_quick_relative<T>() { return false }
 
-  (unit, gauge) = (T(format.square_meters(i128(1) << shift)), allowance.gauge<T>())
+  (unit, check) = (T(format.square_meters(i128(1) << shift)), allowance.for_quick_test<T>())
   var misses = [u32(0); leaf_size]
   for i in 0..leaf_size {
     invariant every done in 0..i {
       every j in 0..leaf_size {
-        misses[j] != 0 or gauge.accepts(exact[done][j], units[done][j], unit)
+        misses[j] != 0 or check.accepts(exact[done][j], units[done][j], unit)
       }
     }
 
     for j in 0..leaf_size {
-      misses[j] = if gauge.accepts(exact[i][j], units[i][j], unit) { misses[j] } else { 1 }
+      misses[j] = if check.accepts(exact[i][j], units[i][j], unit) { misses[j] } else { 1 }
     }
   }
 
@@ -254,7 +254,7 @@ inline fn are_well_within<T: Float + Ordered>(
       allowance.accepts_quanta(F64(exact[i][j]), units[i][j] * (1 << shift))
     }
   } by {
-    gauge_is_safe(allowance, exact[i][j], units[i][j], shift)
+    quick_test_is_safe(allowance, exact[i][j], units[i][j], shift)
   }
 
   true

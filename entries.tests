@@ -8,7 +8,7 @@ fn bytes_per_entry(relative: F64, absolute: F64, values: [F64]) -> Int {
   var leaf = [[0.0; leaf_size]; leaf_size], tile = Tile {}
   for at, value in values { leaf[at / leaf_size][at % leaf_size] = value }
   allowed = Allowance { relative, absolute }
-  check = Check<F64>.new(allowed)
+  check = allowed.for_packer<F64>()
   add_entries(edit tile, Ladder.for_entries(values.max() else 0.0), 0, 0, leaf, check)
   for at in 0..leaf_size * leaf_size {
     packed = square_meters(tile.quanta_at(at / leaf_size, at % leaf_size))
@@ -60,6 +60,6 @@ test "an entry that would be rounded out of its allowance as it's read is stored
 test "a leaf that's too large for its ladder is a failure, and not a panic" {
   var tile = Tile {}
   (leaf, check) =
-    ([[1.0; leaf_size]; leaf_size], Check<F64>.new(Allowance { relative: 0.01, absolute: 1e-21 }))
+    ([[1.0; leaf_size]; leaf_size], Allowance { relative: 0.01, absolute: 1e-21 }.for_packer<F64>())
   expect add_entries(edit tile, Ladder.for_entries(0.75), 0, 0, leaf, check) fails DoesNotFit {}
 }

@@ -44,14 +44,14 @@ internal fn pack<T: Float + Ordered>(
         row,
         column,
         sheet.leaf_at(row, column),
-        allowance.for_copies<T>(),
+        allowance.for_audit<T>(),
       )
     }
   }
 
   // If the packer gives up, it proposes nothing, which the audit refuses.
   proposed = propose(sheet, rows, columns, allowance) catch DoesNotFit(_) { List<Layer>() }
-  layers = settle(proposed, sheet, allowance.for_copies<T>())
+  layers = settle(proposed, sheet, allowance.for_audit<T>())
   passes.prepare(layers, sheet.rows, sheet.columns)
 }
 
@@ -104,7 +104,7 @@ fn propose<T: Float + Ordered>(
   require rows.size == sheet.rows, columns.size == sheet.columns
 
   // A leaf is only dropped if the audit will agree, so this asks just what that does.
-  (peak, audited) = (sheet.peak(), allowance.for_copies<T>())
+  (peak, audited) = (sheet.peak(), allowance.for_audit<T>())
   if audited.accepts(peak, 0.0) { return [] }
 
   var unpacked: Marks = [0; max_leaves]
@@ -130,7 +130,7 @@ fn propose<T: Float + Ordered>(
   (_, bits) = (peak / allowance.for_entry(peak)).frexp()
   var packer = Packer {
     sheet,
-    check: Check<T>.new(allowance),
+    check: allowance.for_packer<T>(),
     ladder: Ladder.for_entries(peak),
     pattern_ladder: Ladder.for_patterns(largest_total(sheet, distant) * (1.0 + allowance.relative)),
     entry_bytes: EntryBytes.of(max(bits.ceil_div(8), 1)) else fail DoesNotFit {},

@@ -60,8 +60,8 @@ test "a tile that's just too large to drop is still one block of patterns" {
 fn expect_mended<T: Float + Ordered>(areas: [F64], allowed: Allowance, take bad: List<Layer>) {
   (rows, columns) = (List<Size>.filled_by(20, i => i), List<Size>.filled_by(20, j => 20 + j))
   sheet = Sheet<T>.read(rows, columns, false, 1e7, (a, b) => areas[20 * a + b - 20])
-  expect not audit.passes(bad, sheet, allowed.for_copies<T>())
-  tile = Tile { layers: settle(bad, sheet, allowed.for_copies<T>()) }
+  expect not audit.passes(bad, sheet, allowed.for_audit<T>())
+  tile = Tile { layers: settle(bad, sheet, allowed.for_audit<T>()) }
   for at, area in areas {
     expect_allowed(square_meters(tile.quanta_at(at / 20, at % 20)), area, allowed)
   }
@@ -107,7 +107,7 @@ fn expect_proposal_passes<T: Float + Ordered>(model: Model, allowed: Allowance, 
 
   sheet = Sheet<T>.read(rows, columns, is_whole, 1e7, (a, b) => model.area(a, b))
   layers = propose(sheet, boxes_of(rows, model), boxes_of(columns, model), allowed)
-  expect audit.passes(layers, sheet, allowed.for_copies<T>())
+  expect audit.passes(layers, sheet, allowed.for_audit<T>())
 }
 
 fn boxes_of(patch: [Size], model: Model) -> List<Bounds> {

@@ -16,7 +16,7 @@ fn fitted(allowance: Allowance, area: fn(Int, Int) -> F64) -> (Int, Int)? {
     Ladder.for_patterns(96.0 * sheet.peak()),
     sheet,
     whole,
-    Check<F64>.new(allowance),
+    allowance.for_packer<F64>(),
     3,
   ) {
     expect tile.layers.is_empty()

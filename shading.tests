@@ -9,7 +9,7 @@ fn fits(area: fn(Int, Int) -> F64) -> Bool {
     for j in 0..leaf_size { exact[i][j] = F32(area(i, j)) }
   }
 
-  check = Check<F32>.new(Allowance { relative: 0.01, absolute: 0.1 })
+  check = Allowance { relative: 0.01, absolute: 0.1 }.for_packer<F32>()
   codes = fit(exact, F32(1), check) else return false
   tile.layer(0).add_shaded(Place { row: 0, column: 0, weight: 1 }, codes)
   for i in 0..leaf_size {

@@ -1,15 +1,17 @@
 part of allowance
 
 // An entry that passes the quick test is accepted as `exchange` will return it.
-pub proof fn gauge_is_safe<T: Float + Ordered>(
+pub proof fn quick_test_is_safe<T: Float + Ordered>(
   allowance: Allowance,
   exact: T,
   units: Int,
   shift: Shift,
 ) {
-  require allowance.is_usable(), allowance.relative >= least_relative<T>(), 0.0 <= F64(exact) <= 1e8
+  require allowance.is_usable(),
+    allowance.relative >= least_quick_relative<T>(),
+    0.0 <= F64(exact) <= 1e8
   require 0 <= units < max_units, units * (1 << shift) < max_quanta
-  require allowance.gauge<T>().accepts(exact, units, T(square_meters(i128(1) << shift)))
+  require allowance.for_quick_test<T>().accepts(exact, units, T(square_meters(i128(1) << shift)))
 
   claim allowance.accepts_quanta(F64(exact), units * (1 << shift))
 
@@ -21,15 +23,17 @@ pub proof fn gauge_is_safe<T: Float + Ordered>(
 }
 
 proof fn near_is_safe<T: Float + Ordered>(allowance: Allowance, exact: T, error: T, packed: F64) {
-  require allowance.is_usable(), allowance.relative >= least_relative<T>(), 0.0 <= F64(exact) <= 1e8
+  require allowance.is_usable(),
+    allowance.relative >= least_quick_relative<T>(),
+    0.0 <= F64(exact) <= 1e8
   require packed == 0.0 or 2e-22 <= packed <= 1e8, is_near<T>(F64(error), F64(exact), packed)
-  require allowance.gauge<T>().allows(exact, error)
+  require allowance.for_quick_test<T>().allows(exact, error)
 
   claim allowance.accepts(F64(exact), packed)
 
   if exact > 0.0 {
-    gauge_is_tighter(allowance, exact)
-    widened(error, allowance.gauge<T>().for_entry(exact))
+    quick_test_is_tighter(allowance, exact)
+    widened(error, allowance.for_quick_test<T>().for_entry(exact))
     room_is_enough<T>(packed, F64(exact), F64(error), allowance.for_entry(F64(exact)))
   } else {
     zero_stays_zero<T>(packed, F64(exact), F64(error))
@@ -42,7 +46,7 @@ spec fn is_near<T: Float + Ordered>(error: F64, exact: F64, packed: F64) -> Bool
 
   -1e9 <= error <= 1e9
     and (packed - exact - error).abs()
-      <= 1.4e-4 * least_relative<T>() * packed + 1e-7 * error.abs() + 1e-30
+      <= 1.4e-4 * least_quick_relative<T>() * packed + 1e-7 * error.abs() + 1e-30
 }
 
 proof fn widened<T: Float + Ordered>(error: T, limit: T) {
@@ -67,19 +71,21 @@ proof fn error_is_near<T: Float + Ordered>(units: Int, unit: F64, exact: T, pack
   claim is_near<T>(F64(T(units).mul_add(T(unit), -exact)), F64(exact), packed)
 }
 
-proof fn gauge_is_tighter<T: Float + Ordered>(allowance: Allowance, exact: T) {
-  require allowance.is_usable(), allowance.relative >= least_relative<T>(), 0.0 <= F64(exact) <= 1e8
+proof fn quick_test_is_tighter<T: Float + Ordered>(allowance: Allowance, exact: T) {
+  require allowance.is_usable(),
+    allowance.relative >= least_quick_relative<T>(),
+    0.0 <= F64(exact) <= 1e8
 
   spec allowed = allowance.for_entry(F64(exact))
 
-  claim 0.0 <= F64(allowance.gauge<T>().for_entry(exact)) <= 0.99961 * allowed
-  claim 0.999 * least_relative<T>() * F64(exact) <= allowed and 9e-22 <= allowed <= 1e9
+  claim 0.0 <= F64(allowance.for_quick_test<T>().for_entry(exact)) <= 0.99961 * allowed
+  claim 0.999 * least_quick_relative<T>() * F64(exact) <= allowed and 9e-22 <= allowed <= 1e9
 }
 
 proof fn room_is_enough<T: Float + Ordered>(packed: F64, exact: F64, error: F64, allowed: F64) {
   require 0.0 <= packed <= 1e8, 0.0 <= exact <= 1e8, 9e-22 <= allowed <= 1e9
   require -0.99961 * allowed <= error <= 0.99961 * allowed,
-    0.999 * least_relative<T>() * exact <= allowed
+    0.999 * least_quick_relative<T>() * exact <= allowed
   require is_near<T>(error, exact, packed)
 
   claim (packed - exact).abs() <= allowed
@@ -95,7 +101,7 @@ pub proof fn copies_are_safe<T: Float + Ordered>(
   quanta: Int,
 ) {
   require allowance.is_valid(), allowance.suits<T>(), 0.0 <= exact <= 1e7, held == F64(T(exact))
-  require allowance.for_copies<T>().accepts_quanta(held, quanta)
+  require allowance.for_audit<T>().accepts_quanta(held, quanta)
 
   claim allowance.accepts_quanta(exact, quanta)
 
@@ -103,12 +109,12 @@ pub proof fn copies_are_safe<T: Float + Ordered>(
   packed = square_meters(i128(quanta))
   if is_f64<T>() {
     prove held == exact
-    same_is_safe(allowance, allowance.for_copies<T>(), exact, held, packed)
+    same_is_safe(allowance, allowance.for_audit<T>(), exact, held, packed)
   } else {
     prove (held - exact).abs() <= 1e-7 * exact + 1e-40
       and (exact > 0.0 or held == 0.0)
       and 0.0 <= held <= 2e7
-    rounded_is_safe(allowance, allowance.for_copies<T>(), exact, held, packed)
+    rounded_is_safe(allowance, allowance.for_audit<T>(), exact, held, packed)
   }
 }
 
@@ -136,9 +142,9 @@ proof fn rounded_is_safe(
     0.0 <= held <= 2e7,
     0.0 <= packed <= 7e7
   require (held - exact).abs() <= 1e-7 * exact + 1e-40, exact > 0.0 or held == 0.0
-  require identical(strict.relative, 0.9998 * allowance.relative)
+  require identical(strict.relative, audit_share * allowance.relative)
   require allowance.absolute >= max_absolute
-    or identical(strict.absolute, 0.9998 * allowance.absolute)
+    or identical(strict.absolute, audit_share * allowance.absolute)
   require strict.accepts(held, packed)
 
   claim allowance.accepts(exact, packed)

@@ -82,7 +82,7 @@ proof fn good_leaves_are_packed<T: Float + Ordered>(
   require sheet.is_read(source_of(groups, row, column, truth), sheet.columns, 0)
   require every down in 0..sheet.rows {
     every across in 0..sheet.columns {
-      audit.is_good(tile.layers, down, across, sheet.leaf_at(down, across), allowed.for_copies<T>())
+      audit.is_good(tile.layers, down, across, sheet.leaf_at(down, across), allowed.for_audit<T>())
     }
   }
 
@@ -108,7 +108,7 @@ proof fn good_entry_is_kept<T: Float + Ordered>(
   allowed: Allowance,
 ) {
   require allowed.is_valid(), allowed.suits<T>(), 0 <= cell.i < leaf_size, 0 <= cell.j < leaf_size
-  require audit.is_good(tile.layers, cell.row, cell.column, leaf, allowed.for_copies<T>())
+  require audit.is_good(tile.layers, cell.row, cell.column, leaf, allowed.for_audit<T>())
   require sheet.holds(leaf[cell.i][cell.j], exact, max_exchange)
 
   claim is_kept(allowed, exact, tile.quanta(cell))
