@@ -4,17 +4,14 @@
 //     refusal FIRST END
 
 import heat_matrix { Allowance, Position }
+import ./harness { UsageError }
 
-type UsageError {}
-
-UsageError is Shown {
-  fn text(self) -> Text { "usage: refusal FIRST END" }
-}
+const misuse = UsageError { usage: "refusal FIRST END" }
 
 fn main() {
-  [first_text, end_text] = Env.args() else fail UsageError {}
-  first = first_text.to_int() else fail UsageError {}
-  end = end_text.to_int() else fail UsageError {}
+  [first_text, end_text] = Env.args() else fail misuse
+  first = first_text.to_int() else fail misuse
+  end = end_text.to_int() else fail misuse
   positions = List.filled_by(100_000, i => Position { x: F64(i) / 100.0, y: 0.0, z: 0.0 })
 
   start = Clock.monotonic()

@@ -4,30 +4,24 @@
 //     transient [SURFACES STEPS]
 
 import heat_matrix { Allowance, Operator }
+import ./harness { UsageError, unsafe_allowance }
 import ./satellite { Part, Surface }
 import ./two_tanks
 
 // A step's seconds, over a panel's heat capacity in joules for each square meter and kelvin.
 const kelvins_per_flux = 2.0 / 2400.0
 
-type UsageError {}
-
-UsageError is Shown {
-  fn text(self) -> Text { "usage: transient [SURFACES STEPS]" }
-}
+const misuse = UsageError { usage: "transient [SURFACES STEPS]" }
 
 fn main() -> u8 {
   (count, steps) = match Env.args() {
     [] => (50_000, 500)
     [count_text, steps_text] => (positive(count_text.to_int()), positive(steps_text.to_int()))
-    else => fail UsageError {}
+    else => fail misuse
   }
 
-  // The absolute part is a tenth of what the relative part allows an average entry. That would lose
-  // a small surface's heat, so give your own model the one that README.md advises.
   surfaces = two_tanks.mesh(count)
-  mean_exchange = surfaces.sum(surface => surface.area) / F64(surfaces.size * surfaces.size)
-  allowed = Allowance { relative: 0.01, absolute: 0.001 * mean_exchange }
+  allowed = unsafe_allowance(surfaces, relative: 0.01)
 
   start = Clock.monotonic()
   operator = heat_matrix.compress(
@@ -61,7 +55,7 @@ fn main() -> u8 {
 }
 
 fn positive(number: Int?) -> Int {
-  if number is some(found) and found > 0 { found } else { fail UsageError {} }
+  if number is some(found) and found > 0 { found } else { fail misuse }
 }
 
 fn mean_kelvin(surfaces: [Surface], kelvins: [F64], part: Part) -> F64 {
