@@ -321,6 +321,14 @@ inline fn ask_four(
 
   (first, second, third, fourth) = (four[0], four[1], four[2], four[3])
   for k, other in others {
+    // With some closures, the prover can't find this for itself.
+    invariant every i in 0..4 {
+      every done in 0..k {
+        (a, b) = if is_turned { (others[done], four[i]) } else { (four[i], others[done]) }
+        identical(lines[i][done], answer(a, b, exchange))
+      }
+    }
+
     lines[0][k] = if is_turned { exchange(other, first) } else { exchange(first, other) }
     lines[1][k] = if is_turned { exchange(other, second) } else { exchange(second, other) }
     lines[2][k] = if is_turned { exchange(other, third) } else { exchange(third, other) }
