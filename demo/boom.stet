@@ -1,6 +1,6 @@
 // Calls the whole package, so that its `must` line has `stet prove` show that nothing there
 // overflows or indexes out of range. In the package itself, that line would be asked of every
-// user's release.
+// user's release. To learn the package, read example/main.stet instead.
 must only panic explicitly
 
 import heat_matrix { Allowance, Position }

@@ -1,4 +1,5 @@
-// Packs the exchange table of a small satellite, and prints where its heat goes.
+// Packs the exchange table of a small satellite, and prints where its heat goes. Its allowance
+// only suits this mesh, so start your own program from example/main.stet.
 
 import heat_matrix { Allowance }
 import ./satellite { Part }
