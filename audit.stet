@@ -37,7 +37,7 @@ internal fn passes<T: Float + Ordered>(
 }
 
 // Returns true only if the layers are sound in a tile of so many leaves. This is `passes` without
-// its comparisons, so it accepts all that that does, and whatever is saved will load.
+// its comparisons, so it accepts every tile that `passes` did, and a save will load.
 internal fn passes_alone(layers: [Layer], rows: LeafCount, columns: LeafCount) -> Bool {
   claim if result { are_sound(layers, rows, columns) }
 
@@ -175,6 +175,7 @@ simd fn row_passes<T: Float + Ordered>(
   true
 }
 
+// The original is all zeros there, or there's no original.
 inline fn is_blank<T: Float + Ordered>(
   original: Original<T>?,
   row: LeafNumber,
@@ -215,7 +216,8 @@ spec fn are_within<T: Float + Ordered>(
   }
 }
 
-// A quick test in T, which only passes entries that have room for its rounding.
+// A quick test in T, which only passes entries that have room for its rounding. With no original,
+// they all pass.
 inline fn are_well_within<T: Float + Ordered>(
   original: Original<T>?,
   row: LeafNumber,
@@ -260,7 +262,8 @@ inline fn are_well_within<T: Float + Ordered>(
   true
 }
 
-// Unpacks one leaf against another exactly, and judges it as `Allowance.accepts` does.
+// Unpacks one leaf against another exactly, and compares it with any original as
+// `Allowance.accepts` does.
 simd fn leaf_passes<T: Float + Ordered>(
   layers: [Layer],
   pieces: [List<Piece>],
